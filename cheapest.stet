@@ -10,4 +10,5 @@ pub type Days = offers.Days
 pub type SupplierId = offers.SupplierId
 pub type PriceBreak = offers.PriceBreak
 pub type Offer = offers.Offer
+pub type Order = offers.Order
 pub type ConflictingBreaks = offers.ConflictingBreaks

@@ -18,6 +18,15 @@ pub data Offer {
   breaks: List<PriceBreak> = [],
 }
 
+// `quantity` units from the offer at position `offer` in the item's list, for `total` cents.
+pub data Order {
+  offer: Size,
+  supplier: SupplierId,
+  lead_days: Days,
+  quantity: Quantity,
+  total: i128,
+}
+
 // The offer at this position in its item's list gives two prices for one quantity.
 pub data ConflictingBreaks { offer: Size, quantity: Quantity }
 
