@@ -48,25 +48,29 @@ pub fn total_cost(setup_fee: Cents, unit_price: Cents, quantity: Quantity) -> i1
 // starts at the minimum order. `position` is only for naming the offer in a failure.
 pub fn Offer.list_tiers(self, position: Size, edit tiers: List<PriceBreak>)
     fails ConflictingBreaks {
-  if not @breaks.is_sorted_by(each => each.quantity) {
-    sorted = Offer { ..self, breaks: @breaks.sorted_by(each => each.quantity) }
-    return sorted.list_tiers(position, edit tiers)
-  }
-
   tiers.clear()
-  var tier = PriceBreak { quantity: @min_order, unit_price: @unit_price }
-  for at, next in @breaks {
-    if at > 0 and @breaks[at - 1].quantity == next.quantity and @breaks[at - 1] != next {
+  tiers.push(PriceBreak { quantity: @min_order, unit_price: @unit_price })
+  if @breaks.is_sorted_by(each => each.quantity) {
+    apply_breaks(@breaks, position, edit tiers)
+  } else {
+    apply_breaks(@breaks.sorted_by(each => each.quantity), position, edit tiers)
+  }
+}
+
+fn apply_breaks(sorted: [PriceBreak], position: Size, edit tiers: List<PriceBreak>)
+    fails ConflictingBreaks {
+  require tiers.size > 0
+
+  for at, next in sorted {
+    if at > 0 and sorted[at - 1].quantity == next.quantity and sorted[at - 1] != next {
       fail ConflictingBreaks { offer: position, quantity: next.quantity }
     }
 
-    if next.quantity > tier.quantity {
-      tiers.push(tier)
-      tier = next
+    top = tiers.size - 1
+    if next.quantity > tiers[top].quantity {
+      tiers.push(next)
     } else {
-      tier.unit_price = next.unit_price
+      tiers[top].unit_price = next.unit_price
     }
   }
-
-  tiers.push(tier)
 }
