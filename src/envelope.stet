@@ -14,6 +14,8 @@ pub type Envelope { pub readonly pieces: List<Piece> = [], spare: List<Piece> = 
 
 pub fn Envelope.new() -> Envelope { Envelope {} }
 
+pub fn Envelope.clear(edit self) { @pieces.clear() }
+
 // Gives an offer the quantities at which it's strictly cheaper, so a tie goes to the offer that was
 // added first.
 pub fn Envelope.add(edit self, offer: Size, setup_fee: Cents, tiers: [PriceBreak]) {
