@@ -1,0 +1,158 @@
+// One item's envelopes as bytes, and the search in them. A record has, in this order:
+//
+//   4 bytes        seven widths of 4 bits each, as `Widths` lists them
+//   3 numbers      how many rows, pieces and winning offers there are
+//   for each row   the earliest deadline that it serves
+//   for each piece its start, in rising order
+//   for each row   a bit for each piece, which is set if the piece is in that row's envelope
+//   for each piece its unit price; then the same for the index of its winning offer
+//   for each offer its position; then the same for its supplier, lead days and setup fee
+//
+// A lookup counts the deadlines and the starts that it has reached. The first count picks a row,
+// and the last piece of that row within the second count is the cheapest.
+
+import ./deadlines { Envelopes }
+import ./offers { Offer, Order, Quantity, total_cost }
+import ./packing { BitRow, Column, Width, bit_row_size, put_column, width_for, width_of }
+
+data Widths {
+  count: Width,
+  days: Width,
+  start: Width,
+  price: Width,
+  position: Width,
+  supplier: Width,
+  fee: Width,
+}
+
+const widths_size = 4
+
+fn Widths.bits(self) -> u32 {
+  u32(
+    @count | @days << 4 | @start << 8 | @price << 12 | @position << 16 | @supplier << 20
+      | @fee << 24
+  )
+}
+
+inline fn Widths.from_bits(bits: u32) -> Widths {
+  Widths {
+    count: Int(bits & 15),
+    days: Int((bits >> 4) & 15),
+    start: Int((bits >> 8) & 15),
+    price: Int((bits >> 12) & 15),
+    position: Int((bits >> 16) & 15),
+    supplier: Int((bits >> 20) & 15),
+    fee: Int((bits >> 24) & 15),
+  }
+}
+
+// Where each part of a record is.
+type Layout {
+  row_count: Size,
+  piece_count: Size,
+  deadlines: Column,
+  starts: Column,
+  rows_start: Size,
+  prices: Column,
+  winners: Column,
+  positions: Column,
+  suppliers: Column,
+  lead_days: Column,
+  fees: Column,
+}
+
+inline fn Layout.read(bytes: [u8], start: Size) -> Layout {
+  widths = Widths.from_bits(bytes.load_le32(start))
+  counts = Column { start: start + widths_size, width: widths.count }
+  (row_count, piece_count, winner_count) =
+    (counts.get(bytes, 0), counts.get(bytes, 1), counts.get(bytes, 2))
+
+  deadlines = Column { start: counts.end(3), width: widths.days }
+  starts = Column { start: deadlines.end(row_count), width: widths.start }
+  rows_start = starts.end(piece_count)
+  prices = Column { start: rows_start + row_count * bit_row_size(piece_count), width: widths.price }
+  winners = Column { start: prices.end(piece_count), width: widths.count }
+  positions = Column { start: winners.end(piece_count), width: widths.position }
+  suppliers = Column { start: positions.end(winner_count), width: widths.supplier }
+  lead_days = Column { start: suppliers.end(winner_count), width: widths.days }
+  fees = Column { start: lead_days.end(winner_count), width: widths.fee }
+  Layout {
+    row_count,
+    piece_count,
+    deadlines,
+    starts,
+    rows_start,
+    prices,
+    winners,
+    positions,
+    suppliers,
+    lead_days,
+    fees,
+  }
+}
+
+inline fn envelope_bits(rows_start: Size, piece_count: Size, row: Size) -> BitRow {
+  BitRow { start: rows_start + row * bit_row_size(piece_count) }
+}
+
+// Appends the record of the envelopes, which have to be those of these offers.
+pub fn write(edit out: List<u8>, offers: [Offer], envelopes: Envelopes) {
+  deadlines = envelopes.deadlines
+  pieces = envelopes.pieces
+  winners = envelopes.winners
+
+  // Each row has a winner of its own and each winner has a piece, so pieces are the most numerous.
+  widths = Widths {
+    count: width_of(pieces.size),
+    days: width_for(deadlines, days => days),
+    start: width_for(pieces, piece => piece.start),
+    price: width_for(pieces, piece => piece.unit_price),
+    position: width_for(winners, position => position),
+    supplier: width_for(winners, position => offers[position].supplier),
+    fee: width_for(winners, position => offers[position].setup_fee),
+  }
+
+  out.put_le32(widths.bits())
+  put_column(edit out, widths.count, [deadlines.size, pieces.size, winners.size], count => count)
+  put_column(edit out, widths.days, deadlines, days => days)
+  put_column(edit out, widths.start, pieces, piece => piece.start)
+  write_rows(edit out, envelopes)
+  put_column(edit out, widths.price, pieces, piece => piece.unit_price)
+  put_column(edit out, widths.count, pieces, piece => piece.winner)
+  put_column(edit out, widths.position, winners, position => position)
+  put_column(edit out, widths.supplier, winners, position => offers[position].supplier)
+  put_column(edit out, widths.days, winners, position => offers[position].lead_days)
+  put_column(edit out, widths.fee, winners, position => offers[position].setup_fee)
+}
+
+fn write_rows(edit out: List<u8>, envelopes: Envelopes) {
+  (rows_start, piece_count) = (out.size, envelopes.pieces.size)
+  out.grow_by(envelopes.deadlines.size * bit_row_size(piece_count), 0)
+  for index, piece in envelopes.pieces {
+    for row in piece.first_row..piece.end_row {
+      envelope_bits(rows_start, piece_count, row).set(edit out, index)
+    }
+  }
+}
+
+// Searches the record that begins at `start`.
+pub fn lookup(bytes: [u8], start: Size, quantity: Quantity, deadline: Int) -> Order? {
+  layout = Layout.read(bytes, start)
+  rows_reached = layout.deadlines.count_up_to(bytes, layout.row_count, deadline)
+  if rows_reached == 0 { return none }
+
+  pieces_reached = layout.starts.count_up_to(bytes, layout.piece_count, quantity)
+  envelope = envelope_bits(layout.rows_start, layout.piece_count, rows_reached - 1)
+  layout.order(bytes, try envelope.last_before(bytes, pieces_reached), quantity)
+}
+
+inline fn Layout.order(self, bytes: [u8], piece: Size, quantity: Quantity) -> Order {
+  winner = @winners.get(bytes, piece)
+  Order {
+    offer: @positions.get(bytes, winner),
+    supplier: @suppliers.get(bytes, winner),
+    lead_days: @lead_days.get(bytes, winner),
+    quantity,
+    total: total_cost(@fees.get(bytes, winner), @prices.get(bytes, piece), quantity),
+  }
+}
