@@ -1,8 +1,19 @@
-// Names the cheapest offer for any quantity and deadline.
+// Names the cheapest offer for any quantity and deadline, from a catalog that's one block of bytes.
+//
+// The block has, in this order, with every number's lowest byte first:
+//
+//   8 bytes        `signature`
+//   for each item  its record, which src/record.stet describes
+//   for each item  where its record starts, in as many bytes as the index's own start needs
+//   8 bytes        where that index starts
+//   8 bytes        how many items there are
 
 pub module
 
+import ./src/deadlines { Envelopes }
 import ./src/offers
+import ./src/packing { Column, put_column, width_of }
+import ./src/record
 
 pub type Cents = offers.Cents
 pub type Quantity = offers.Quantity
@@ -12,3 +23,48 @@ pub type PriceBreak = offers.PriceBreak
 pub type Offer = offers.Offer
 pub type Order = offers.Order
 pub type ConflictingBreaks = offers.ConflictingBreaks
+
+// The last byte is the format's version.
+const signature = "CHEAPST1"
+
+pub data UnknownItem { item: Int }
+
+UnknownItem is Shown {
+  fn text(self) -> Text { "the catalog has no item {@item}" }
+}
+
+// Packs each item as it's added, so the offers of only one item need to be in memory at a time.
+pub unique type Builder { block: List<u8>, record_starts: List<Size>, envelopes: Envelopes }
+
+pub fn Builder.new() -> Builder {
+  Builder { block: copy signature.bytes, record_starts: [], envelopes: Envelopes() }
+}
+
+// Adds an item and returns its number. Items count up from 0, and one that's refused takes none.
+pub fn Builder.add_item(edit self, item_offers: [Offer]) -> Size fails ConflictingBreaks {
+  @envelopes.rebuild(item_offers)
+  @record_starts.push(@block.size)
+  record.write(edit @block, item_offers, @envelopes)
+  @record_starts.size - 1
+}
+
+pub fn Builder.finish(take self) -> Catalog {
+  var block = take @block
+  index = Column { start: block.size, width: width_of(block.size) }
+  put_column(edit block, index.width, @record_starts, start => start)
+  block.put_le_i64(index.start)
+  block.put_le_i64(@record_starts.size)
+  Catalog { block, index, size: @record_starts.size }
+}
+
+// `size` is the number of items.
+pub type Catalog { block: List<u8>, index: Column, pub readonly size: Size }
+
+// Finds the cheapest way to get `quantity` units of an item in at most `deadline` days.
+pub fn Catalog.lookup(self, item: Int, quantity: Quantity, deadline: Int) -> Order?
+    fails UnknownItem {
+  claim fails == not (0 <= item < @size)
+
+  if not (0 <= item < @size) { fail UnknownItem { item } }
+  record.lookup(@block, @index.get(@block, item), quantity, deadline)
+}

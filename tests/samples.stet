@@ -28,3 +28,34 @@ pub fn crowded(edit rng: Rng) -> List<Offer> {
 fn breaks_at(quantities: [Int], max_price: Int, edit rng: Rng) -> List<PriceBreak> {
   Set.of(quantities).map(quantity => PriceBreak { quantity, unit_price: rng.between(0, max_price) })
 }
+
+// A number from 0 to the largest Int, with every length as likely as any other.
+pub fn any_size(edit rng: Rng) -> Int {
+  bits = if rng.chance(0.2) { u64.max_value() } else { rng.next() }
+  Int(bits >> 1) >> rng.below(64)
+}
+
+// Offers whose numbers need columns of every width, and whose totals overflow an Int.
+pub fn extreme(edit rng: Rng) -> List<Offer> {
+  List.filled_by(rng.below(7), _ => {
+    quantities = Set.of(List.filled_by(rng.below(4), _ => max(1, any_size(edit rng))))
+    Offer {
+      supplier: any_size(edit rng),
+      lead_days: any_size(edit rng),
+      unit_price: any_size(edit rng),
+      setup_fee: any_size(edit rng),
+      min_order: max(1, any_size(edit rng)),
+      breaks: quantities.map(quantity => PriceBreak { quantity, unit_price: any_size(edit rng) }),
+    }
+  })
+}
+
+// The worst case for size: each offer has a deadline of its own, and stays cheapest somewhere.
+pub fn all_winners(count: Size) -> List<Offer> {
+  List.filled_by(count, rank => Offer {
+    supplier: rank,
+    lead_days: rank * 7 % count,
+    unit_price: count - rank,
+    setup_fee: rank * rank,
+  })
+}
