@@ -22,6 +22,7 @@ pub type SupplierId = offers.SupplierId
 pub type PriceBreak = offers.PriceBreak
 pub type Offer = offers.Offer
 pub type Order = offers.Order
+pub type Answer = offers.Answer
 pub type ConflictingBreaks = offers.ConflictingBreaks
 
 // The last byte is the format's version.
@@ -61,7 +62,7 @@ pub fn Builder.finish(take self) -> Catalog {
 pub type Catalog { block: List<u8>, index: Column, pub readonly size: Size }
 
 // Finds the cheapest way to get `quantity` units of an item in at most `deadline` days.
-pub fn Catalog.lookup(self, item: Int, quantity: Quantity, deadline: Int) -> Order?
+pub fn Catalog.lookup(self, item: Int, quantity: Quantity, deadline: Int) -> Answer
     fails UnknownItem {
   claim fails == not (0 <= item < @size)
 

@@ -7,12 +7,17 @@ import ./envelope { Envelope }
 import ./offers { Cents, ConflictingBreaks, Days, Offer, PriceBreak, Quantity }
 
 // A piece of the envelopes of the rows in first_row..end_row. `winner` is an index into `winners`.
+//
+// A piece is a bargain if no larger order beats the order at its start. No line slopes down, so the
+// best way to order extra is always the start of the next bargain. A later row only has more orders
+// to beat it, so a piece is a bargain in the rows first_row..bargain_end_row.
 pub data SharedPiece {
   start: Quantity,
   unit_price: Cents,
   winner: Size,
   first_row: Size,
   end_row: Size,
+  bargain_end_row: Size,
 }
 
 // One of these is reused for item after item, so that building a catalog seldom allocates.
@@ -57,6 +62,7 @@ pub fn Envelopes.rebuild(edit self, offers: [Offer]) fails ConflictingBreaks {
     ends_day = at + 1 == offers.size or offers[@by_delivery[at + 1]].lead_days > days
     if ends_day and @envelope.pieces.any(piece => offers[piece.offer].lead_days == days) {
       @add_row(days)
+      @mark_bargains(offers)
     }
   }
 
@@ -92,7 +98,19 @@ fn Envelopes.add_row(edit self, deadline: Days) {
         winner,
         first_row,
         end_row: first_row + 1,
+        bargain_end_row: first_row,
       })
     }
+  }
+}
+
+// Finds the bargains of the latest row.
+fn Envelopes.mark_bargains(edit self, offers: [Offer]) {
+  var best: (i128, Days)? = none
+  for at, piece in reverse @envelope.pieces {
+    rank = (piece.cost(piece.start), offers[piece.offer].lead_days)
+    if best is some(larger) and larger < rank { continue }
+    best = rank
+    @pieces[@row[at]].bargain_end_row = @deadlines.size
   }
 }

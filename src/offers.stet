@@ -27,6 +27,52 @@ pub data Order {
   total: i128,
 }
 
+// What a lookup finds among the offers that arrive in time.
+pub type Answer =
+  // No offer arrives in time.
+  | unavailable
+  // The cheapest order of just the quantity that was asked for. No larger order costs less.
+  | exact(Order)
+  // That order, and then the cheapest larger one, which costs less.
+  | cheaper_with_extra(Order, Order)
+  // The quantity is below every minimum order, and this is the cheapest larger order.
+  | only_with_extra(Order)
+
+// Chooses what to say, given the best order of the exact quantity and the best larger order.
+pub fn Answer.of(exact: Order?, larger: Order?) -> Answer {
+  claim result.exact_order() == exact
+  claim (result.cheapest_order() is none) == (exact is none and larger is none)
+  claim if result is :cheaper_with_extra(asked, extra) { extra.total < asked.total }
+  claim if result.cheapest_order() is some(chosen) {
+    (exact == chosen or larger == chosen)
+      and chosen.total <= (exact?.total else chosen.total)
+      and chosen.total <= (larger?.total else chosen.total)
+  }
+
+  match (exact, larger) {
+    (none, none) => :unavailable
+    (none, some(extra)) => :only_with_extra(extra)
+    (some(asked), some(extra)) if extra.total < asked.total => :cheaper_with_extra(asked, extra)
+    (some(asked), _) => :exact(asked)
+  }
+}
+
+// The best order for a buyer who can't take any extra.
+pub fn Answer.exact_order(self) -> Order? {
+  match self {
+    :exact(order) | :cheaper_with_extra(order, _) => order
+    :unavailable | :only_with_extra(_) => none
+  }
+}
+
+// The best order for a buyer who doesn't mind extra.
+pub fn Answer.cheapest_order(self) -> Order? {
+  match self {
+    :exact(order) | :cheaper_with_extra(_, order) | :only_with_extra(order) => order
+    :unavailable => none
+  }
+}
+
 // The offer at this position in its item's list gives two prices for one quantity.
 pub data ConflictingBreaks { offer: Size, quantity: Quantity }
 

@@ -93,3 +93,19 @@ pub inline fn BitRow.last_before(self, bytes: [u8], end: Size) -> Size? {
 
   none
 }
+
+// Returns the first bit that's set in from..end.
+pub inline fn BitRow.first_in(self, bytes: [u8], from: Size, end: Size) -> Size? {
+  var at = from
+  while at < end {
+    word = bytes.load_le64(@start + at / 8) >> (at % 8)
+    if word != 0 {
+      found = at + word.trailing_zeros()
+      return if found < end { found } else { none }
+    }
+
+    at += 64 - at % 8
+  }
+
+  none
+}

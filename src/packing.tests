@@ -41,5 +41,6 @@ test "the nearest set bit is found, even several words away" (seed: Int) {
   bytes = padded(out)
   for at in 0..=count {
     expect row.last_before(bytes, at) == bits.filter(bit => bit < at).max()
+    expect row.first_in(bytes, at, count) == bits.filter(bit => bit >= at).min()
   }
 }

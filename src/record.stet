@@ -4,15 +4,17 @@
 //   3 numbers      how many rows, pieces and winning offers there are
 //   for each row   the earliest deadline that it serves
 //   for each piece its start, in rising order
-//   for each row   a bit for each piece, which is set if the piece is in that row's envelope
+//   for each row   a bit for each piece, which is set if the piece is in that row's envelope,
+//                  and then from a new byte, a bit for each that's a bargain (see deadlines.stet)
 //   for each piece its unit price; then the same for the index of its winning offer
 //   for each offer its position; then the same for its supplier, lead days and setup fee
 //
 // A lookup counts the deadlines and the starts that it has reached. The first count picks a row,
-// and the last piece of that row within the second count is the cheapest.
+// and the last piece of that row within the second count is the cheapest. The first bargain past
+// that count is the best way to order extra.
 
 import ./deadlines { Envelopes }
-import ./offers { Offer, Order, Quantity, total_cost }
+import ./offers { Answer, Offer, Order, Quantity, total_cost }
 import ./packing { BitRow, Column, Width, bit_row_size, put_column, width_for, width_of }
 
 data Widths {
@@ -70,7 +72,7 @@ inline fn Layout.read(bytes: [u8], start: Size) -> Layout {
   deadlines = Column { start: counts.end(3), width: widths.days }
   starts = Column { start: deadlines.end(row_count), width: widths.start }
   rows_start = starts.end(piece_count)
-  prices = Column { start: rows_start + row_count * bit_row_size(piece_count), width: widths.price }
+  prices = Column { start: rows_start + row_count * row_size(piece_count), width: widths.price }
   winners = Column { start: prices.end(piece_count), width: widths.count }
   positions = Column { start: winners.end(piece_count), width: widths.position }
   suppliers = Column { start: positions.end(winner_count), width: widths.supplier }
@@ -91,8 +93,13 @@ inline fn Layout.read(bytes: [u8], start: Size) -> Layout {
   }
 }
 
-inline fn envelope_bits(rows_start: Size, piece_count: Size, row: Size) -> BitRow {
-  BitRow { start: rows_start + row * bit_row_size(piece_count) }
+data Row { envelope: BitRow, bargains: BitRow }
+
+fn row_size(piece_count: Size) -> Size { 2 * bit_row_size(piece_count) }
+
+inline fn Row.at(rows_start: Size, piece_count: Size, row: Size) -> Row {
+  start = rows_start + row * row_size(piece_count)
+  Row { envelope: BitRow { start }, bargains: BitRow { start: start + bit_row_size(piece_count) } }
 }
 
 // Appends the record of the envelopes, which have to be those of these offers.
@@ -127,23 +134,30 @@ pub fn write(edit out: List<u8>, offers: [Offer], envelopes: Envelopes) {
 
 fn write_rows(edit out: List<u8>, envelopes: Envelopes) {
   (rows_start, piece_count) = (out.size, envelopes.pieces.size)
-  out.grow_by(envelopes.deadlines.size * bit_row_size(piece_count), 0)
+  out.grow_by(envelopes.deadlines.size * row_size(piece_count), 0)
   for index, piece in envelopes.pieces {
     for row in piece.first_row..piece.end_row {
-      envelope_bits(rows_start, piece_count, row).set(edit out, index)
+      bits = Row.at(rows_start, piece_count, row)
+      bits.envelope.set(edit out, index)
+      if row < piece.bargain_end_row { bits.bargains.set(edit out, index) }
     }
   }
 }
 
 // Searches the record that begins at `start`.
-pub fn lookup(bytes: [u8], start: Size, quantity: Quantity, deadline: Int) -> Order? {
+pub fn lookup(bytes: [u8], start: Size, quantity: Quantity, deadline: Int) -> Answer {
   layout = Layout.read(bytes, start)
   rows_reached = layout.deadlines.count_up_to(bytes, layout.row_count, deadline)
-  if rows_reached == 0 { return none }
+  if rows_reached == 0 { return :unavailable }
 
   pieces_reached = layout.starts.count_up_to(bytes, layout.piece_count, quantity)
-  envelope = envelope_bits(layout.rows_start, layout.piece_count, rows_reached - 1)
-  layout.order(bytes, try envelope.last_before(bytes, pieces_reached), quantity)
+  row = Row.at(layout.rows_start, layout.piece_count, rows_reached - 1)
+  covering = row.envelope.last_before(bytes, pieces_reached)
+  bargain = row.bargains.first_in(bytes, pieces_reached, layout.piece_count)
+  Answer.of(
+    covering.map(piece => layout.order(bytes, piece, quantity)),
+    bargain.map(piece => layout.order(bytes, piece, layout.starts.get(bytes, piece))),
+  )
 }
 
 inline fn Layout.order(self, bytes: [u8], piece: Size, quantity: Quantity) -> Order {

@@ -22,7 +22,7 @@ test "the format, worked by hand" {
     [2, 2, 2],                 // The counts
     [3, 20],                   // The deadlines
     [1, 0, 44, 1],             // The starts, 1 and 300
-    [0b01, 0b11],              // The rows
+    [0b01, 0b01, 0b11, 0b11],  // Each row's envelope and bargains
     [9, 4, 0, 1],              // The pieces' prices and winners
     [1, 0, 88, 77, 3, 20],     // The winners' positions, suppliers and lead days
   ])
@@ -36,7 +36,7 @@ test "a lookup agrees with pricing every offer" (seed: Int) {
   bytes = concat([[0xff], record_of(offers), [0xff; 8]])
   for deadline in -1..=samples.crowded_days + 1 {
     for quantity in 1..=2 * samples.crowded_quantity {
-      expect lookup(bytes, 1, quantity, deadline) == plain.best_exact(offers, quantity, deadline)
+      expect lookup(bytes, 1, quantity, deadline) == plain.answer(offers, quantity, deadline)
     }
   }
 }

@@ -1,4 +1,4 @@
-import cheapest { Builder, Catalog, ConflictingBreaks, Offer, PriceBreak, UnknownItem }
+import cheapest { Builder, Catalog, ConflictingBreaks, Offer, Order, PriceBreak, UnknownItem }
 import random
 import ./plain
 import ./samples
@@ -26,22 +26,82 @@ fn expect_plain_answers(catalog: Catalog, item: Int, offers: [Offer], more_quant
   quantities.retain(quantity => quantity >= 1)
   for deadline in deadlines {
     for quantity in quantities {
-      expect catalog.lookup(item, quantity, deadline)
-        == plain.best_exact(offers, quantity, deadline)
+      expect catalog.lookup(item, quantity, deadline) == plain.answer(offers, quantity, deadline)
     }
   }
 }
 
 test "an offer is in time on the day of the deadline, and not a day later" {
   catalog = catalog_of([[flat(1, 10, 1), flat(2, 3, 900)]])
-  expect catalog.lookup(0, 5, 10)?.supplier == 1
-  expect catalog.lookup(0, 5, 9)?.supplier == 2
-  expect catalog.lookup(0, 5, 2) is none
+  expect catalog.lookup(0, 5, 10).exact_order()?.supplier == 1
+  expect catalog.lookup(0, 5, 9).exact_order()?.supplier == 2
+  expect catalog.lookup(0, 5, 2) is :unavailable
 }
 
 test "a tie goes to the earlier delivery, and then to the offer that's listed first" {
   catalog = catalog_of([[flat(1, 9, 5), flat(3, 4, 5), flat(2, 4, 5)]])
-  expect catalog.lookup(0, 7, 30)?.supplier == 3
+  expect catalog.lookup(0, 7, 30).exact_order()?.supplier == 3
+}
+
+fn with_break(offer: Offer, quantity: Int, unit_price: Int) -> Offer {
+  Offer { ..offer, breaks: offer.breaks + [PriceBreak { quantity, unit_price }] }
+}
+
+test "extra is suggested only where it costs strictly less" {
+  catalog = catalog_of([[with_break(flat(1, 2, 10), 100, 8)]])
+  order = Order { offer: 0, supplier: 1, lead_days: 2, quantity: 100, total: 800 }
+  expect catalog.lookup(0, 80, 2) == :exact(Order { ..order, quantity: 80 })
+  expect catalog.lookup(0, 81, 2)
+    == :cheaper_with_extra(Order { ..order, quantity: 81, total: 810 }, order)
+  expect catalog.lookup(0, 100, 2) == :exact(order)
+}
+
+test "a quantity below every minimum order can only be had with extra" {
+  catalog = catalog_of([[Offer { ..flat(1, 2, 10), min_order: 50, setup_fee: 7 }]])
+  order = Order { offer: 0, supplier: 1, lead_days: 2, quantity: 50, total: 507 }
+  expect catalog.lookup(0, 49, 2) == :only_with_extra(order)
+  expect catalog.lookup(0, 50, 2) == :exact(order)
+}
+
+test "extra that ties goes to the earlier delivery, and then to the smaller order" {
+  // Each of these minimum orders costs 600.
+  catalog = catalog_of([
+    [
+      Offer { ..flat(1, 9, 6), min_order: 100 },
+      Offer { ..flat(2, 4, 2), min_order: 300 },
+      Offer { ..flat(3, 4, 3), min_order: 200 },
+    ],
+  ])
+
+  expect catalog.lookup(0, 10, 30).cheapest_order()?.supplier == 3
+}
+
+test "extra that would arrive late isn't suggested" {
+  catalog = catalog_of([[flat(1, 2, 10), Offer { ..flat(2, 9, 1), min_order: 100 }]])
+  expect catalog.lookup(0, 50, 8) is :exact(_)
+  expect catalog.lookup(0, 50, 9) is :cheaper_with_extra(_, _)
+}
+
+// The package and the plain version both assume that only breaks are worth trying. This doesn't.
+test "no order of any larger quantity beats the cheapest answer" (seed: Int) {
+  var rng = random.new(seed)
+  offers = samples.crowded(edit rng)
+  catalog = catalog_of([offers])
+  for deadline in 0..=samples.crowded_days {
+    var lowest: i128? = none
+    for quantity in reverse 1..3 * samples.crowded_quantity {
+      if plain.best_exact(offers, quantity, deadline) is some(order) {
+        lowest = min(order.total, lowest else order.total)
+      }
+
+      chosen = catalog.lookup(0, quantity, deadline).cheapest_order()
+      if quantity <= samples.crowded_quantity { expect chosen?.total == lowest }
+      if chosen is some(order) {
+        offer = offers[order.offer]
+        expect offer.lead_days <= deadline and order.quantity >= max(quantity, offer.min_order)
+      }
+    }
+  }
 }
 
 test "an item that isn't in the catalog is refused" {
@@ -84,7 +144,7 @@ test "an item may have hundreds of pieces and deadlines" {
   catalog = catalog_of([offers])
   for deadline in [0, 63, 64, 255, 256, 299] {
     for quantity in 1..=610 {
-      expect catalog.lookup(0, quantity, deadline) == plain.best_exact(offers, quantity, deadline)
+      expect catalog.lookup(0, quantity, deadline) == plain.answer(offers, quantity, deadline)
     }
   }
 }

@@ -1,7 +1,7 @@
 // The slow and obvious version, which prices every offer. It's written from the spec, and must
 // share no code with the package.
 
-import cheapest { Offer, Order, Quantity }
+import cheapest { Answer, Offer, Order, Quantity }
 
 fn priced(position: Size, offer: Offer, quantity: Quantity) -> Order {
   var unit_price = offer.unit_price, reached = 0
@@ -34,4 +34,35 @@ pub fn best_exact(offers: [Offer], quantity: Quantity, deadline: Int) -> Order? 
   }
 
   best
+}
+
+// The best order of more than this quantity. An offer's total only falls at a break, so it's enough
+// to try its smallest such order and its breaks.
+fn best_larger(offers: [Offer], quantity: Quantity, deadline: Int) -> Order? {
+  one_more = try quantity.checked_add(1)
+  var best: Order? = none
+  for position, offer in offers {
+    if offer.lead_days > deadline { continue }
+    smallest = max(one_more, offer.min_order)
+    best = better(best, priced(position, offer, smallest))
+    for each in offer.breaks {
+      if each.quantity > smallest { best = better(best, priced(position, offer, each.quantity)) }
+    }
+  }
+
+  best
+}
+
+pub fn answer(offers: [Offer], quantity: Quantity, deadline: Int) -> Answer {
+  exact = best_exact(offers, quantity, deadline)
+  larger = best_larger(offers, quantity, deadline)
+  if exact is some(asked) {
+    if larger is some(extra) and extra.total < asked.total {
+      return :cheaper_with_extra(asked, extra)
+    }
+
+    return :exact(asked)
+  }
+
+  if larger is some(extra) { :only_with_extra(extra) } else { :unavailable }
 }
