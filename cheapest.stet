@@ -7,9 +7,11 @@
 //   for each item  where its record starts, in as many bytes as the index's own start needs
 //   8 bytes        where that index starts
 //   8 bytes        how many items there are
+//   4 bytes        the CRC-32 of all that comes before
 
 pub module
 
+import crc
 import ./src/deadlines { Envelopes }
 import ./src/offers
 import ./src/packing { Column, put_column, width_of }
@@ -27,6 +29,22 @@ pub type ConflictingBreaks = offers.ConflictingBreaks
 
 // The last byte is the format's version.
 const signature = "CHEAPST1"
+
+// The trailer also serves as the padding that reads of the records and the index need.
+const trailer_size = 20
+const checksum_size = 4
+
+pub type LoadError = not_a_catalog | other_version | damaged
+
+LoadError is Shown {
+  fn text(self) -> Text {
+    match self {
+      :not_a_catalog => "the bytes aren't a catalog"
+      :other_version => "the catalog is in another version of the format"
+      :damaged => "the catalog is damaged or incomplete"
+    }
+  }
+}
 
 pub data UnknownItem { item: Int }
 
@@ -55,11 +73,43 @@ pub fn Builder.finish(take self) -> Catalog {
   put_column(edit block, index.width, @record_starts, start => start)
   block.put_le_i64(index.start)
   block.put_le_i64(@record_starts.size)
+  block.put_le32(crc.crc32(0, block))
   Catalog { block, index, size: @record_starts.size }
 }
 
 // `size` is the number of items.
 pub type Catalog { block: List<u8>, index: Column, pub readonly size: Size }
+
+// The whole catalog, to save or send.
+pub fn Catalog.bytes(self) -> [u8] { @block }
+
+// Takes over what `bytes` returned. It checks the whole block once, and unpacks nothing.
+pub fn Catalog.from_bytes(take block: List<u8>) -> Catalog fails LoadError {
+  if not block.starts_with(signature[..signature.size - 1]) { fail :not_a_catalog }
+  if block.size < signature.size + trailer_size { fail :damaged }
+  if not block.starts_with(signature) { fail :other_version }
+
+  checksum_start = block.size - checksum_size
+  if crc.crc32(0, block[..checksum_start]) != block.load_le32(checksum_start) { fail :damaged }
+
+  // Anyone can write a matching checksum, so the structure is checked too.
+  index_end = block.size - trailer_size
+  index_start = Size.of(block.load_le64(index_end)) else fail :damaged
+  size = Size.of(block.load_le64(index_end + 8)) else fail :damaged
+  if index_start < signature.size { fail :damaged }
+  index = Column { start: index_start, width: width_of(index_start) }
+  if index_start + size * index.width != index_end { fail :damaged }
+
+  var end = index_start
+  for item in reverse 0..size {
+    start = index.get(block, item)
+    if start > end or not record.is_searchable(block, start, end) { fail :damaged }
+    end = start
+  }
+
+  if end != signature.size { fail :damaged }
+  Catalog { block, index, size }
+}
 
 // Finds the cheapest way to get `quantity` units of an item in at most `deadline` days.
 pub fn Catalog.lookup(self, item: Int, quantity: Quantity, deadline: Int) -> Answer

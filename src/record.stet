@@ -15,7 +15,9 @@
 
 import ./deadlines { Envelopes }
 import ./offers { Answer, Offer, Order, Quantity, total_cost }
-import ./packing { BitRow, Column, Width, bit_row_size, put_column, width_for, width_of }
+import ./packing {
+  BitRow, Column, Natural, Width, bit_row_size, padding, put_column, width_for, width_of,
+}
 
 data Widths {
   count: Width,
@@ -63,11 +65,18 @@ type Layout {
   fees: Column,
 }
 
+inline fn counts_column(record_start: Size, widths: Widths) -> Column {
+  Column { start: record_start + widths_size, width: widths.count }
+}
+
+inline fn read_counts(bytes: [u8], counts: Column) -> (Natural, Natural, Natural) {
+  (counts.get(bytes, 0), counts.get(bytes, 1), counts.get(bytes, 2))
+}
+
 inline fn Layout.read(bytes: [u8], start: Size) -> Layout {
   widths = Widths.from_bits(bytes.load_le32(start))
-  counts = Column { start: start + widths_size, width: widths.count }
-  (row_count, piece_count, winner_count) =
-    (counts.get(bytes, 0), counts.get(bytes, 1), counts.get(bytes, 2))
+  counts = counts_column(start, widths)
+  (row_count, piece_count, winner_count) = read_counts(bytes, counts)
 
   deadlines = Column { start: counts.end(3), width: widths.days }
   starts = Column { start: deadlines.end(row_count), width: widths.start }
@@ -144,7 +153,41 @@ fn write_rows(edit out: List<u8>, envelopes: Envelopes) {
   }
 }
 
-// Searches the record that begins at `start`.
+// Whether start..end is a record that a lookup can search without reading outside it, or finding a
+// number that's outside its type. It can't tell whether the prices are the suppliers' own.
+pub fn is_searchable(bytes: [u8], start: Size, end: Size) -> Bool {
+  require end + padding <= bytes.size
+
+  size = end - start
+  if size < widths_size { return false }
+  bits = bytes.load_le32(start)
+  for shift in 0..32 by 4 {
+    if (bits >> shift) & 15 > 8 { return false }
+  }
+
+  // The counts have to be small enough to lay out before the layout can be compared with the size.
+  counts = counts_column(start, Widths.from_bits(bits))
+  if counts.end(3) > end { return false }
+  (row_count, piece_count, winner_count) = read_counts(bytes, counts)
+  if not (row_count <= winner_count <= piece_count <= size) { return false }
+  if i128(row_count) * row_size(piece_count) > size { return false }
+
+  layout = Layout.read(bytes, start)
+  if layout.fees.end(winner_count) != end { return false }
+  for piece in 0..piece_count {
+    if layout.starts.get(bytes, piece) == 0 or layout.winners.get(bytes, piece) >= winner_count {
+      return false
+    }
+  }
+
+  for winner in 0..winner_count {
+    if Size.of(layout.positions.get(bytes, winner)) is none { return false }
+  }
+
+  true
+}
+
+// Searches the record that begins at `start`, which `write` wrote or `is_searchable` accepted.
 pub fn lookup(bytes: [u8], start: Size, quantity: Quantity, deadline: Int) -> Answer {
   layout = Layout.read(bytes, start)
   rows_reached = layout.deadlines.count_up_to(bytes, layout.row_count, deadline)

@@ -119,6 +119,7 @@ test "an item that's refused leaves the builder as it was" {
   ]) fails ConflictingBreaks { offer: 1, quantity: 10 }
   expect builder.add_item([flat(3, 2, 8)]) == 0
   catalog = builder.finish()
+  expect catalog.bytes() == catalog_of([[flat(3, 2, 8)]]).bytes()
   expect catalog.size == 1
   expect_plain_answers(catalog, 0, [flat(3, 2, 8)], [])
 }
