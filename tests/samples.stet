@@ -59,3 +59,36 @@ pub fn all_winners(count: Size) -> List<Offer> {
     setup_fee: rank * rank,
   })
 }
+
+const lead_times = [1, 2, 3, 5, 7, 10, 14, 21, 28, 42, 56, 84]
+const break_quantities = [10, 25, 100, 250, 1000, 2500, 10_000]
+const min_orders = [1, 1, 1, 5, 10, 100, 500, 3000]
+
+// Dozens of offers for one part. Slower offers, and those with a fee or a minimum, tend to have
+// lower prices, so that many of them are cheapest somewhere.
+pub fn market(edit rng: Rng) -> List<Offer> {
+  list_price = rng.between(50, 20_000)
+  List.filled_by(rng.between(24, 48), _ => {
+    (slowness, bulk, fee_level) =
+      (rng.below(lead_times.size), rng.below(min_orders.size), rng.below(4))
+    unit_price =
+      list_price * (rng.between(110, 130) - 3 * slowness - 2 * bulk - 4 * fee_level) / 100
+
+    var breaks = List<PriceBreak>(), price = unit_price
+    for quantity in break_quantities {
+      if rng.chance(0.5) {
+        price = price * rng.between(88, 97) / 100
+        breaks.push(PriceBreak { quantity, unit_price: price })
+      }
+    }
+
+    Offer {
+      supplier: rng.below(5000),
+      lead_days: lead_times[slowness],
+      unit_price,
+      setup_fee: fee_level * rng.between(500, 10_000),
+      min_order: min_orders[bulk],
+      breaks,
+    }
+  })
+}
