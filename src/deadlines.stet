@@ -20,7 +20,7 @@ pub data SharedPiece {
   bargain_end_row: Size,
 }
 
-// One of these is reused for item after item, so that building a catalog seldom allocates.
+// One of these is reused for item after item, so that its lists are only allocated once.
 pub type Envelopes {
   // The earliest deadline that each row serves, in rising order.
   pub readonly deadlines: List<Days> = [],

@@ -31,6 +31,9 @@ data Widths {
 
 const widths_size = 4
 
+// This covers the record of a typical item with dozens of offers.
+const prefetch_size = 512
+
 fn Widths.bits(self) -> u32 {
   u32(
     @count | @days << 4 | @start << 8 | @price << 12 | @position << 16 | @supplier << 20
@@ -189,6 +192,9 @@ pub fn is_searchable(bytes: [u8], start: Size, end: Size) -> Bool {
 
 // Searches the record that begins at `start`, which `write` wrote or `is_searchable` accepted.
 pub fn lookup(bytes: [u8], start: Size, quantity: Quantity, deadline: Int) -> Answer {
+  // In a large catalog a lookup mostly waits for memory, and each read would wait for the last.
+  for offset in 64..=prefetch_size by 64 { bytes.prefetch(start + offset) }
+
   layout = Layout.read(bytes, start)
   rows_reached = layout.deadlines.count_up_to(bytes, layout.row_count, deadline)
   if rows_reached == 0 { return :unavailable }
