@@ -117,5 +117,33 @@ pub fn Catalog.lookup(self, item: Int, quantity: Quantity, deadline: Int) -> Ans
   claim fails == not (0 <= item < @size)
 
   if not (0 <= item < @size) { fail UnknownItem { item } }
-  record.lookup(@block, @index.get(@block, item), quantity, deadline)
+  start = @index.get(@block, item)
+  record.prefetch(@block, start)
+  record.lookup(@block, start, quantity, deadline)
+}
+
+pub data Query { item: Int, quantity: Quantity, deadline: Int }
+
+// How many queries ahead `lookup_all` fetches a record. It fetches the index twice as far ahead.
+const lookahead = 4
+
+// Answers each query, as for a bill of materials. In a large catalog it's faster than a loop over
+// `lookup`, since it fetches the next records from memory while it searches one.
+pub fn Catalog.lookup_all(self, queries: [Query]) -> List<Answer> fails UnknownItem {
+  claim fails == queries.any(query => not (0 <= query.item < @size))
+  claim if succeeds { result.size == queries.size }
+
+  if queries.first_where(query => not (0 <= query.item < @size)) is some(query) {
+    fail UnknownItem { item: query.item }
+  }
+
+  List.filled_by(queries.size, at => {
+    if queries.get(at + 2 * lookahead) is some(later) { @index.prefetch(@block, later.item) }
+    if queries.get(at + lookahead) is some(soon) {
+      record.prefetch(@block, @index.get(@block, soon.item))
+    }
+
+    query = queries[at]
+    record.lookup(@block, @index.get(@block, query.item), query.quantity, query.deadline)
+  })
 }

@@ -1,15 +1,13 @@
 // Builds a large catalog, times it, and compares a sample of its answers with pricing every offer.
 // Its one argument is the number of items. It exits with 1 if an answer is wrong.
 
-import cheapest { Answer, Builder, Catalog, Offer, Quantity }
+import cheapest { Answer, Builder, Catalog, Offer, Query }
 import random
 import /tests/plain
 import /tests/samples
 
 const query_count = 2_000_000
 const compared_count = 20_000
-
-data Query { item: Size, quantity: Quantity, deadline: Int }
 
 // An item's offers are made again when they're needed, since millions of them would fill memory.
 fn offers_of(item: Size) -> List<Offer> {
@@ -65,6 +63,16 @@ fn time_lookups(catalog: Catalog, queries: [Query]) {
   Console.print("lookup: {nanos_each(Clock.monotonic() - start, queries.size)} ns (sum {sum})")
 }
 
+fn time_batches(catalog: Catalog, queries: [Query]) {
+  var sum: i128 = 0
+  start = Clock.monotonic()
+  for batch in queries.chunks(200) {
+    for answer in catalog.lookup_all(batch) { sum += total_of(answer) }
+  }
+
+  Console.print("lookup_all: {nanos_each(Clock.monotonic() - start, queries.size)} ns (sum {sum})")
+}
+
 fn count_wrong(catalog: Catalog, queries: [Query]) -> Int {
   offers = queries.map(query => offers_of(query.item))
   start = Clock.monotonic()
@@ -93,6 +101,7 @@ fn main() -> u8 {
   catalog = reload(build(item_count))
   queries = random_queries(item_count)
   time_lookups(catalog, queries)
+  time_batches(catalog, queries)
   wrong = count_wrong(catalog, queries[..compared_count])
   Console.print("wrong: {wrong} of {compared_count}")
   if wrong == 0 { 0 } else { 1 }

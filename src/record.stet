@@ -190,11 +190,14 @@ pub fn is_searchable(bytes: [u8], start: Size, end: Size) -> Bool {
   true
 }
 
+// In a large catalog a lookup mostly waits for memory, and without this each read would wait for
+// the one before.
+pub inline fn prefetch(bytes: [u8], start: Size) {
+  for offset in 0..prefetch_size by 64 { bytes.prefetch(start + offset) }
+}
+
 // Searches the record that begins at `start`, which `write` wrote or `is_searchable` accepted.
 pub fn lookup(bytes: [u8], start: Size, quantity: Quantity, deadline: Int) -> Answer {
-  // In a large catalog a lookup mostly waits for memory, and each read would wait for the last.
-  for offset in 64..=prefetch_size by 64 { bytes.prefetch(start + offset) }
-
   layout = Layout.read(bytes, start)
   rows_reached = layout.deadlines.count_up_to(bytes, layout.row_count, deadline)
   if rows_reached == 0 { return :unavailable }

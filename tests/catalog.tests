@@ -1,4 +1,6 @@
-import cheapest { Builder, Catalog, ConflictingBreaks, Offer, Order, PriceBreak, UnknownItem }
+import cheapest {
+  Builder, Catalog, ConflictingBreaks, Offer, Order, PriceBreak, Query, UnknownItem,
+}
 import random
 import ./plain
 import ./samples
@@ -148,4 +150,22 @@ test "an item may have hundreds of pieces and deadlines" {
       expect catalog.lookup(0, quantity, deadline) == plain.answer(offers, quantity, deadline)
     }
   }
+}
+
+test "a batch of any size gets each query's own answer" {
+  var rng = random.new(3)
+  items = List.filled_by(5, _ => samples.market(edit rng))
+  queries = List.filled_by(each(0, 1, 4, 5, 8, 9, 200), _ => Query {
+    item: rng.below(items.size),
+    quantity: rng.between(1, 3000),
+    deadline: rng.below(90),
+  })
+
+  expect catalog_of(items).lookup_all(queries)
+    == queries.map(query => plain.answer(items[query.item], query.quantity, query.deadline))
+}
+
+test "a batch with an unknown item is refused, and names the first" {
+  queries = [0, 7, -1].map(item => Query { item, quantity: 1, deadline: 1 })
+  expect catalog_of([[]]).lookup_all(queries) fails UnknownItem { item: 7 }
 }
