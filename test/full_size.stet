@@ -1,0 +1,37 @@
+// Checks sizes that are too slow for an ordinary test: a million items, and one enormous item.
+
+import cheapest { Builder, Catalog, Offer }
+import random
+import /tests/plain
+import /tests/samples
+
+// Items repeat after this many. It's a prime, so that a wrong index is unlikely to find a twin.
+const distinct_items = 1009
+
+data WrongAnswer { item: Int, quantity: Int, deadline: Int }
+
+fn check(item_count: Size, kinds: [List<Offer>], query_count: Size, max_deadline: Size) {
+  var builder = Builder()
+  for item in 0..item_count { _ = builder.add_item(kinds[item % kinds.size]) }
+  built = builder.finish()
+  catalog = Catalog.from_bytes(copy built.bytes())
+
+  var rng = random.new(2)
+  for at in 1..=query_count {
+    item = at * (item_count - 1) / query_count
+    quantity = 1 + rng.below(1 << rng.below(16))
+    deadline = rng.between(0, max_deadline)
+    expected = plain.answer(kinds[item % kinds.size], quantity, deadline)
+    if catalog.lookup(item, quantity, deadline) != expected {
+      fail WrongAnswer { item, quantity, deadline }
+    }
+  }
+
+  Console.print("{item_count.with_noun("item", "items")} in {catalog.bytes().size} bytes")
+}
+
+fn main() {
+  var rng = random.new(1)
+  check(1_000_000, List.filled_by(distinct_items, _ => samples.market(edit rng)), 200_000, 90)
+  check(1, [samples.all_winners(5000)], 2000, 5000)
+}
