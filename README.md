@@ -69,7 +69,7 @@ These are from one core of a virtual machine, for items of 24 to 48 offers with 
 | The same in `lookup_all` | 70 ns | 160 ns | 240 ns |
 
 Pricing every offer takes about 2,500 ns. To measure it yourself, run
-`stet build bench/main.stet -o tmp/bench && tmp/bench 1000000`. An item's size and building time are
+`stet build bench/main.stet -o tmp/bench && tmp/bench market 1000000 tmp/catalog`. An item's size and building time are
 quadratic at worst: 5,000 offers that all win somewhere, each with its own lead time, take 12 MB.
 
 ## What's proved

@@ -1,37 +1,63 @@
-// Builds a large catalog, times it, and compares a sample of its answers with pricing every offer.
-// Its one argument is the number of items. It exits with 1 if an answer is wrong.
+// Builds a catalog an item at a time, saves it, loads it and asks it 40 million lookups, half
+// of them singly and half in bills of materials. Making up the offers and queries isn't timed.
+// It exits with 1 if a sampled answer differs from pricing every offer.
 
 import cheapest { Answer, Builder, Catalog, Offer, Query }
-import random
+import io
+import random { Rng }
 import /tests/plain
 import /tests/samples
 
-const query_count = 2_000_000
+const lookups_each_way = 20_000_000
 const compared_count = 20_000
 
+// How many are made up at a time, between readings of the clock.
+const items_at_once = 50
+const queries_at_once = 10_000
+
+// The kinds of item. `part` is the usual one, and the others show what tuning for it costs them.
+type Kind = part | market | costly | single | extreme
+
 // An item's offers are made again when they're needed, since millions of them would fill memory.
-fn offers_of(item: Size) -> List<Offer> {
+fn offers_of(kind: Kind, item: Size) -> List<Offer> {
   var rng = random.stream(1, item)
-  samples.market(edit rng)
+  match kind {
+    :part => samples.part(edit rng)
+    :market => samples.market(edit rng)
+    :costly => samples.in_currency(samples.part(edit rng), 1000)
+    :single => [Offer { supplier: rng.below(5000), lead_days: 7, unit_price: rng.below(20_000) }]
+    :extreme => samples.extreme(edit rng)
+  }
 }
 
-fn random_queries(item_count: Size) -> List<Query> {
-  var rng = random.new(2)
-  List.filled_by(query_count, _ => Query {
+fn random_queries(count: Size, item_count: Size, edit rng: Rng) -> List<Query> {
+  List.filled_by(count, _ => Query {
     item: rng.below(item_count),
-    quantity: 1 + rng.below(1 << rng.below(16)),
-    deadline: rng.below(90),
+    quantity: rng.between(1, 50_000 >> rng.below(15)),
+    deadline: rng.between(0, 90),
   })
 }
 
-fn total_of(answer: Answer) -> i128 { answer.cheapest_order()?.total else 0 }
+// Reads what a buyer would, so that the compiler can't leave that work out.
+fn digest(answer: Answer) -> Int {
+  match answer {
+    :unavailable => 0
+    :exact(order) => Int.wrap(order.total) +% order.supplier
+    :cheaper_with_extra(order, extra) =>
+      Int.wrap(order.total - extra.total) +% order.supplier +% extra.supplier +% extra.quantity
+    :only_with_extra(extra) => Int.wrap(extra.total) +% extra.supplier +% extra.quantity
+  }
+}
 
-fn nanos_each(time: Duration, count: Size) -> Int { time.micros() * 1000 / count }
+fn report(step: Str, time: Duration, count: Size) {
+  Console.print("{step}: {time.ms()} ms, {time.micros() * 1000 / count} ns each")
+}
 
-fn build(item_count: Size) -> Catalog {
+fn build_and_save(kind: Kind, item_count: Size, file: Path) {
   var builder = Builder(), time = 0s
-  for first in 0..item_count by 1000 {
-    batch = List.filled_by(min(1000, item_count - first), at => offers_of(first + at))
+  for first in 0..item_count by items_at_once {
+    batch =
+      List.filled_by(min(items_at_once, item_count - first), at => offers_of(kind, first + at))
     start = Clock.monotonic()
     for offers in batch { _ = builder.add_item(offers) }
     time += Clock.monotonic() - start
@@ -39,70 +65,85 @@ fn build(item_count: Size) -> Catalog {
 
   start = Clock.monotonic()
   catalog = builder.finish()
-  time += Clock.monotonic() - start
-  Console.print("build: {nanos_each(time, item_count)} ns an item")
-  Console.print("size: {catalog.bytes().size / item_count} bytes an item")
+  finished = Clock.monotonic()
+  report("build", time + (finished - start), item_count)
+  io.save(file, catalog.bytes(), durable: false)
+  report("write", Clock.monotonic() - finished, item_count)
+  Console.print("size: {catalog.bytes().size / item_count} bytes each")
+}
+
+fn load(file: Path) -> Catalog {
+  start = Clock.monotonic()
+  bytes = io.read(file)
+  was_read = Clock.monotonic()
+  catalog = Catalog.from_bytes(bytes)
+  report("from_bytes", Clock.monotonic() - was_read, catalog.size)
+  report("read", was_read - start, catalog.size)
   catalog
 }
 
-fn reload(take catalog: Catalog) -> Catalog {
-  bytes = copy catalog.bytes()
-  start = Clock.monotonic()
-  loaded = Catalog.from_bytes(bytes)
-  Console.print("load: {(Clock.monotonic() - start).ms()} ms")
-  loaded
-}
-
-fn time_lookups(catalog: Catalog, queries: [Query]) {
-  var sum: i128 = 0
-  start = Clock.monotonic()
+fn look_up_singly(catalog: Catalog, queries: [Query]) -> Int {
+  var sum = 0
   for query in queries {
-    sum += total_of(catalog.lookup(query.item, query.quantity, query.deadline))
+    sum +%= digest(catalog.lookup(query.item, query.quantity, query.deadline))
   }
 
-  Console.print("lookup: {nanos_each(Clock.monotonic() - start, queries.size)} ns (sum {sum})")
+  sum
 }
 
-fn time_batches(catalog: Catalog, queries: [Query]) {
-  var sum: i128 = 0
-  start = Clock.monotonic()
-  for batch in queries.chunks(200) {
-    for answer in catalog.lookup_all(batch) { sum += total_of(answer) }
+fn look_up_bills(catalog: Catalog, queries: [Query], edit rng: Rng) -> Int {
+  var sum = 0, at: Size = 0
+  while at < queries.size {
+    bill = queries[at..].first_items(rng.between(20, 500))
+    for answer in catalog.lookup_all(bill) { sum +%= digest(answer) }
+    at += bill.size
   }
 
-  Console.print("lookup_all: {nanos_each(Clock.monotonic() - start, queries.size)} ns (sum {sum})")
+  sum
 }
 
-fn count_wrong(catalog: Catalog, queries: [Query]) -> Int {
-  offers = queries.map(query => offers_of(query.item))
-  start = Clock.monotonic()
-  expected = List.filled_by(
-    queries.size,
-    at => plain.answer(offers[at], queries[at].quantity, queries[at].deadline),
-  )
-  Console.print("pricing every offer: {nanos_each(Clock.monotonic() - start, queries.size)} ns")
-
-  var wrong = 0
-  for at, query in queries {
-    if catalog.lookup(query.item, query.quantity, query.deadline) != expected[at] { wrong += 1 }
+fn time_lookups(catalog: Catalog) {
+  var rng = random.new(2), sum = 0, singly = 0s, in_bills = 0s
+  for _ in 0..lookups_each_way by queries_at_once {
+    queries = random_queries(2 * queries_at_once, catalog.size, edit rng)
+    start = Clock.monotonic()
+    sum +%= look_up_singly(catalog, queries[..queries_at_once])
+    middle = Clock.monotonic()
+    sum +%= look_up_bills(catalog, queries[queries_at_once..], edit rng)
+    singly += middle - start
+    in_bills += Clock.monotonic() - middle
   }
 
-  wrong
+  report("lookup", singly, lookups_each_way)
+  report("lookup_all", in_bills, lookups_each_way)
+  Console.print("digest: {sum}")
+}
+
+fn count_wrong(kind: Kind, catalog: Catalog) -> Int {
+  var rng = random.new(3)
+  random_queries(compared_count, catalog.size, edit rng).count(query => {
+    expected = plain.answer(offers_of(kind, query.item), query.quantity, query.deadline)
+    catalog.lookup(query.item, query.quantity, query.deadline) != expected
+  })
+}
+
+fn usage() -> u8 {
+  Log.line("usage: bench {Kind.all.map(kind => kind.name).join("|")} ITEMS SCRATCH_FILE")
+  2
 }
 
 fn main() -> u8 {
-  arguments = Env.args()
-  item_count = arguments.first()?.to_int() else 0
-  if arguments.size != 1 or item_count < 1 {
-    Log.line("usage: bench ITEMS")
-    return 2
-  }
+  [kind_name, count, file_name] = Env.args() else return usage()
+  kind = Kind.from_name(kind_name) else return usage()
+  item_count = count.to_int() else return usage()
+  if item_count < 1 { return usage() }
 
-  catalog = reload(build(item_count))
-  queries = random_queries(item_count)
-  time_lookups(catalog, queries)
-  time_batches(catalog, queries)
-  wrong = count_wrong(catalog, queries[..compared_count])
+  file: Path = "{file_name}"
+  build_and_save(kind, item_count, file)
+  catalog = load(file)
+  io.remove(file)
+  time_lookups(catalog)
+  wrong = count_wrong(kind, catalog)
   Console.print("wrong: {wrong} of {compared_count}")
   if wrong == 0 { 0 } else { 1 }
 }

@@ -92,3 +92,48 @@ pub fn market(edit rng: Rng) -> List<Offer> {
     }
   })
 }
+
+const part_lead_times = [1, 2, 3, 5, 7, 10, 14, 21, 30, 45, 60, 90]
+const part_min_orders = [5, 10, 25, 50, 100, 250, 500, 1000, 2000, 3000]
+const part_break_quantities = [10, 25, 50, 100, 250, 500, 1000, 2500, 5000, 10_000]
+
+// The benchmark's usual item. It's like `market`, but has 20 to 60 offers, and is as likely to cost
+// cents as dollars, so that fees often matter more than prices.
+pub fn part(edit rng: Rng) -> List<Offer> {
+  list_price = rng.between(10_000, 20_000) >> rng.below(12)
+  List.filled_by(rng.between(20, 60), _ => {
+    slowness = rng.below(part_lead_times.size)
+    bulk = if rng.chance(0.5) { 0 } else { rng.between(1, part_min_orders.size) }
+    unit_price = max(2, list_price * (rng.between(750, 1000) - 20 * slowness - 15 * bulk) / 1000)
+    Offer {
+      supplier: rng.below(5000),
+      lead_days: part_lead_times[slowness],
+      unit_price,
+      setup_fee: if rng.chance(0.8) { rng.between(1, 30_000) } else { 0 },
+      min_order: if bulk == 0 { 1 } else { part_min_orders[bulk - 1] },
+      breaks: falling_breaks(unit_price, rng.below(8), edit rng),
+    }
+  })
+}
+
+fn falling_breaks(unit_price: Int, count: Size, edit rng: Rng) -> List<PriceBreak> {
+  var breaks = List<PriceBreak>(), price = unit_price
+  for at, quantity in part_break_quantities {
+    if price > 1 and rng.below(part_break_quantities.size - at) < count - breaks.size {
+      price = price * rng.between(88, 97) / 100
+      breaks.push(PriceBreak { quantity, unit_price: price })
+    }
+  }
+
+  breaks
+}
+
+// The same offers in a currency with `rate` units to the cent.
+pub fn in_currency(offers: [Offer], rate: Int) -> List<Offer> {
+  offers.map(offer => Offer {
+    ..offer,
+    unit_price: offer.unit_price * rate,
+    setup_fee: offer.setup_fee * rate,
+    breaks: offer.breaks.map(each => PriceBreak { ..each, unit_price: each.unit_price * rate }),
+  })
+}
