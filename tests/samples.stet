@@ -137,3 +137,57 @@ pub fn in_currency(offers: [Offer], rate: Int) -> List<Offer> {
     breaks: offer.breaks.map(each => PriceBreak { ..each, unit_price: each.unit_price * rate }),
   })
 }
+
+// A number from 0 to `most`, which is often at or near one of those ends.
+pub fn near_ends(most: Int, edit rng: Rng) -> Int {
+  distance = rng.between(0, most) >> rng.below(20)
+  if rng.chance(0.5) { distance } else { most - distance }
+}
+
+// Offers that use all of 16 bits, so that lines cross late and large totals differ by a cent.
+pub fn barely_narrow(edit rng: Rng) -> List<Offer> {
+  List.filled_by(rng.below(12), _ => {
+    quantities = Set.of(List.filled_by(rng.below(4), _ => 1 + near_ends(65_534, edit rng)))
+    Offer {
+      supplier: near_ends(65_535, edit rng),
+      lead_days: near_ends(254, edit rng),
+      unit_price: near_ends(65_535, edit rng),
+      setup_fee: near_ends(65_534, edit rng),
+      min_order: 1 + near_ends(65_534, edit rng) * rng.below(2),
+      breaks: quantities.map(quantity => PriceBreak {
+        quantity,
+        unit_price: near_ends(65_535, edit rng),
+      }),
+    }
+  })
+}
+
+// Offers whose prices go up and down at many of the quantities up to `last_break`, so that an
+// envelope may have a piece for each.
+pub fn jagged(count: Size, last_break: Int, edit rng: Rng) -> List<Offer> {
+  List.filled_by(count, supplier => Offer {
+    supplier,
+    lead_days: rng.below(40),
+    unit_price: 200,
+    setup_fee: rng.below(300),
+    min_order: rng.between(1, 3),
+    breaks: breaks_at(
+      List.filled_by(rng.below(2 * last_break), _ => rng.between(1, last_break)),
+      200,
+      edit rng,
+    ),
+  })
+}
+
+// Each of `count` offers has `tier_count` tiers, and beats the one before it at every quantity.
+pub fn layered(count: Size, tier_count: Size) -> List<Offer> {
+  List.filled_by(count, rank => {
+    unit_price = (count - rank) * tier_count
+    breaks = List.filled_by(tier_count - 1, at => PriceBreak {
+      quantity: 10 * (at + 1),
+      unit_price: unit_price - at - 1,
+    })
+
+    Offer { supplier: rank, lead_days: rank, unit_price, breaks }
+  })
+}

@@ -1,0 +1,151 @@
+// Items whose numbers fit in 16 bits, as those of most parts do. src/sweep.stet works on these.
+
+import cpu/simd
+import cpu/simd512
+import ./offers { Offer, PriceBreak }
+
+// No two narrow lines cross past this quantity, so whatever is cheapest there stays cheapest.
+pub const top_quantity = 65_535
+pub const max_fee = top_quantity - 1
+
+// One more is kept back, to mean "never".
+pub const max_days = 254
+
+pub const max_offers = 256
+
+// For all of an item's offers together, counting each base price.
+pub const max_prices = 2048
+
+// Prices are copied this many at a time, so there's room for that many more after an item's last.
+pub const price_stride = 8
+
+// A quantity in the low half, and its unit price in the high half.
+pub type PackedPrice = u32
+
+// The offer's prices are first_price..end_price of its item's. The first has the minimum order and
+// the base price, and the breaks follow by rising quantity.
+pub data NarrowOffer {
+  setup_fee: u16 = 0,
+  supplier: u16 = 0,
+  lead_days: u8 = 0,
+  first_price: u16 = 0,
+  end_price: u16 = 0,
+}
+
+pub data NarrowItem { offers: [NarrowOffer], prices: [PackedPrice] }
+
+// Where an item is in a `NarrowItems`.
+pub data Place { first_offer: Size, end_offer: Size, first_price: Size }
+
+// The lists are longer than their counts, so that they needn't grow or be zeroed for each item.
+pub type NarrowItems {
+  offers: List<NarrowOffer> = [],
+  prices: List<PackedPrice> = [],
+  offer_count: Size = 0,
+  price_count: Size = 0,
+}
+
+pub fn NarrowItems.new() -> NarrowItems { NarrowItems {} }
+
+pub fn NarrowItems.clear(edit self) { (@offer_count, @price_count) = (0, 0) }
+
+pub fn NarrowItems.get(self, place: Place) -> NarrowItem {
+  NarrowItem {
+    offers: @offers[place.first_offer..place.end_offer],
+    prices: @prices[place.first_price..],
+  }
+}
+
+const price_room = max_prices + 1 + price_stride
+
+// Copies an item in. Returns none if it isn't narrow, or an offer has two prices for one quantity.
+pub fn NarrowItems.add(edit self, offers: [Offer]) -> Place? {
+  if offers.size > max_offers { return none }
+
+  (first_offer, end_offer, first_price) = (@offer_count, @offer_count + offers.size, @price_count)
+  @offers.grow_to(end_offer, NarrowOffer {})
+  @prices.grow_to(first_price + price_room, 0)
+  @price_count += try put_offers(
+    offers,
+    edit @offers[first_offer..end_offer],
+    edit @prices[first_price..first_price + price_room],
+  )
+  @offer_count = end_offer
+  Place { first_offer, end_offer, first_price }
+}
+
+// Returns how many prices it wrote.
+simd fn put_offers(offers: [Offer], edit out: [NarrowOffer], edit prices: [PackedPrice]) -> Size? {
+  require out.size == offers.size, prices.size == price_room
+
+  simd512.enable()
+  simd.enable_gathers()
+  var count: Size = 0
+  for position, offer in offers {
+    if offer.setup_fee > max_fee or offer.lead_days > max_days { return none }
+    if offer.breaks.size >= max_prices - count { return none }
+    supplier = try u16.of(offer.supplier)
+    prices[count] = try packed(offer.min_order, offer.unit_price)
+    if not put_few_breaks(offer.breaks, edit prices[count + 1..]) {
+      if not put_any_breaks(offer.breaks, edit prices[count + 1..]) { return none }
+    }
+
+    end = count + 1 + offer.breaks.size
+    out[position] = NarrowOffer {
+      setup_fee: u16(offer.setup_fee),
+      supplier,
+      lead_days: u8(offer.lead_days),
+      first_price: u16(count),
+      end_price: u16(end),
+    }
+
+    count = end
+  }
+
+  count
+}
+
+inline fn packed(quantity: Int, unit_price: Int) -> PackedPrice? {
+  u32(try u16.of(quantity)) | u32(try u16.of(unit_price)) << 16
+}
+
+// Handles a short list that's in order, without a loop whose length the processor would have to
+// guess. If it returns false, what it wrote is of no use.
+inline fn put_few_breaks(breaks: [PriceBreak], edit prices: [PackedPrice]) -> Bool {
+  require prices.size >= price_stride
+
+  if breaks.size == 0 { return true }
+  if breaks.size > price_stride { return false }
+
+  last = breaks.size - 1
+  var at = [0; price_stride], quantities = [0; price_stride], unit_prices = [0; price_stride]
+  for k in 0..price_stride { at[k] = min(k, last) }
+  for k in 0..price_stride {
+    quantities[k] = breaks[at[k]].quantity
+    unit_prices[k] = breaks[at[k]].unit_price
+  }
+
+  for k in 0..price_stride { prices[k] = u32.wrap(quantities[k] | unit_prices[k] <<% 16) }
+  var bad: u8 = 0
+  for k in 0..price_stride {
+    is_wide = quantities[k] | unit_prices[k] > 65535
+    is_unsorted = (k < last) & (quantities[(k + 1) % price_stride] <= quantities[k])
+    bad |= if is_wide | is_unsorted { u8(1) << k } else { 0 }
+  }
+
+  bad == 0
+}
+
+fn put_any_breaks(breaks: [PriceBreak], edit prices: [PackedPrice]) -> Bool {
+  edit own = prices[..breaks.size]
+  for at, next in breaks {
+    own[at] = packed(next.quantity, next.unit_price) else return false
+  }
+
+  own.sort_by_int(price => u16.wrap(price))
+  for at in 1..own.size {
+    if u16.wrap(own[at - 1]) == u16.wrap(own[at]) and own[at - 1] != own[at] { return false }
+  }
+
+  true
+}

@@ -1,0 +1,235 @@
+// A narrow item's envelopes for all deadlines, with each piece kept once. It does the job of
+// src/deadlines.stet, which explains rows and bargains.
+//
+// The pieces are put in an order that saves recording where or when each one ends. Of those that
+// a quantity and a deadline have reached, the first is the cheapest. That's so because a new piece
+// goes just after its neighbor on the right: ahead of those on its left, and of those it covers.
+
+import masks
+import cpu/simd512
+import ./lanes { LaneEnvelope, Tiers, moved_bits, rivals_at_once }
+import ./narrow {
+  NarrowItem, NarrowOffer, PackedPrice, max_days, max_offers, max_prices, price_stride,
+  top_quantity,
+}
+
+pub const max_pieces = 254
+
+// A piece that's in the envelope from the deadline `first_day` on, until others cover it. It's a
+// bargain for the deadlines first_day..bargain_end_day. `offer` is a position in the item's list.
+pub data NarrowPiece {
+  start: u16 = 0,
+  unit_price: u16 = 0,
+  offer: u8 = 0,
+  first_day: u8 = 0,
+  bargain_end_day: u8 = 0,
+}
+
+// A tag has three bytes. From the top, they're the lead time, the offer's position and the piece's
+// number, which is this until a row records it. A piece whose start moves counts as a new one.
+const unnumbered = u8(moved_bits)
+
+// The number that stands for the start of the pieces' order.
+const head: u8 = 255
+
+const queue_size = max_prices + 2 * rivals_at_once
+
+// An item's prices in order of delivery, with what each needs to know of its offer.
+type Queue {
+  prices: [PackedPrice; queue_size] = [0; queue_size],
+  // The minimum order in the low half, and the setup fee in the high half.
+  terms: [u32; queue_size] = [0; queue_size],
+  tags: [u32; queue_size] = [0; queue_size],
+  // The prices of the offers with the nth lead time are day_ends[n]..day_ends[n + 1].
+  day_ends: [u16; 257] = [0; 257],
+  day_count: Size = 0,
+}
+
+// The envelope gives a tie to the offer that was added first, so this order is what gives it to
+// the earlier delivery, and then to the offer that was listed first.
+simd fn sort_by_delivery(offers: [NarrowOffer], edit sorted: [u16; max_offers]) {
+  require offers.size <= max_offers
+
+  simd512.enable()
+  var keys = [u16.max_value(); max_offers]
+  for position, offer in offers { keys[position] = u16(offer.lead_days) << 8 | u16(position) }
+  if offers.size <= 64 {
+    for key in keys[..offers.size] { sorted[count_below(keys, 0, key)] = key }
+  } else {
+    for key in keys[..offers.size] {
+      sorted[[0, 64, 128, 192].sum(from => count_below(keys, from, key))] = key
+    }
+  }
+}
+
+inline fn count_below(keys: [u16; max_offers], from: Int, key: u16) -> Int {
+  masks.bitmask_x64(k => keys[from + k] < key).count_ones()
+}
+
+simd fn Queue.fill(edit self, item: NarrowItem, keys: [u16]) {
+  var size: Size = 0, day_count: Size = 0, day: u8 = max_days + 1
+  for key in keys {
+    offer = item.offers[key & 255]
+    var from = Int(offer.first_price)
+    terms = item.prices[from] & 0xffff | u32(offer.setup_fee) << 16
+    tag = u32(key) << 8 | u32(unnumbered)
+    @put(size, item.prices[from..from + price_stride], terms, tag)
+    while from + price_stride < offer.end_price {
+      from += price_stride
+      size += price_stride
+      @put(size, item.prices[from..from + price_stride], terms, tag)
+    }
+
+    size += offer.end_price - from
+    day_count += Int(offer.lead_days != day)
+    day = offer.lead_days
+    @day_ends[day_count] = u16(size)
+  }
+
+  @tags[size] = 0
+  @day_count = day_count
+}
+
+inline fn Queue.put(edit self, at: Size, prices: [PackedPrice], terms: u32, tag: u32) {
+  require at <= max_prices, prices.size == price_stride
+
+  for k in 0..price_stride { @prices[at + k] = prices[k] }
+  for k in 0..price_stride { @terms[at + k] = terms }
+  for k in 0..price_stride { @tags[at + k] = tag }
+}
+
+// Each price lasts until its offer's next one. A tier that's all below the minimum order is empty.
+inline fn Queue.tiers(self, from: Size) -> Tiers<rivals_at_once> {
+  require from <= max_prices
+
+  var tiers = Tiers<rivals_at_once> {}
+  for k in 0..rivals_at_once {
+    (price, terms, tag) = (@prices[from + k], @terms[from + k], @tags[from + k])
+    before_next = i32(@prices[from + k + 1] & 0xffff) - 1
+    tiers.firsts[k] = F32(i32(max(price & 0xffff, terms & 0xffff)))
+    tiers.lasts[k] = F32(if @tags[from + k + 1] == tag { before_next } else { top_quantity })
+    tiers.prices[k] = F32(i32(price >> 16))
+    tiers.fees[k] = F32(i32(terms >> 16))
+    tiers.tags[k] = tag
+  }
+
+  tiers
+}
+
+// The pieces of the rows so far, by their numbers.
+type Rows {
+  // Here `bargain_end_day` is a row, since that row's day may not be known yet.
+  pieces: [NarrowPiece; 256] = [NarrowPiece {}; 256],
+  // The piece that's next in the order.
+  next: [u8; 256] = [0; 256],
+  days: [u8; 256] = [0; 256],
+  piece_count: u8 = 0,
+  count: u8 = 0,
+}
+
+inline fn whole(number: F32) -> u32 { u32(number.to_int_clamped(0, top_quantity)) }
+
+// Records the envelope as it stands. Returns false if there may be too many pieces.
+inline fn Rows.add<n>(edit self, edit envelope: LaneEnvelope<n>, day: u8) -> Bool {
+  if @piece_count + envelope.size > max_pieces { return false }
+  row = @count
+  @days[row] = day
+  @count += 1
+
+  var starts = [u32(0); n], prices = [u32(0); n], totals = [u32(0); n]
+  for k in 0..n {
+    starts[k] = whole(envelope.pieces.firsts[k])
+    prices[k] = whole(envelope.pieces.prices[k])
+    totals[k] = starts[k] * prices[k] + whole(envelope.pieces.fees[k])
+  }
+
+  // Which pieces are new is hard to predict, so each is written as if it were, and only a new one
+  // is then counted.
+  var count = @piece_count, right = head, best = Int.max_value()
+  for lane in reverse envelope.first_supplied()..envelope.size {
+    tag = envelope.pieces.tags[lane]
+    is_new = u8.wrap(tag) == unnumbered
+    number = min(u8.wrap(tag), count)
+    envelope.pieces.tags[lane] = tag & ~moved_bits | u32(number)
+    @pieces[count] = NarrowPiece {
+      start: u16(starts[lane]),
+      unit_price: u16(prices[lane]),
+      offer: u8.wrap(tag >> 8),
+      first_day: day,
+      bargain_end_day: row,
+    }
+
+    following = @next[right]
+    @next[count] = following
+    @next[right] = if is_new { count } else { following }
+    count += u8(Int(is_new))
+    right = number
+
+    rank = Int(totals[lane]) << 16 | Int(tag >> 16)
+    @pieces[number].bargain_end_day += u8(Int(rank <= best))
+    best = min(best, rank)
+  }
+
+  @piece_count = count
+  true
+}
+
+// Replaces the rows with the queue's. Returns false if they don't fit, with `n` lanes for each.
+simd fn Rows.rebuild<n>(edit self, queue: Queue) -> Bool {
+  simd512.enable()
+  (@piece_count, @count) = (0, 0)
+  var envelope = LaneEnvelope<n>.new()
+  for day in 0..queue.day_count {
+    (start, end) = (Int(queue.day_ends[day]), Int(queue.day_ends[day + 1]))
+    var has_changed = false
+    for from in start..end by rivals_at_once {
+      rivals = queue.tiers(from)
+      var hopefuls =
+        envelope.undercut_by(rivals) & ((u32(1) << min(end - from, rivals_at_once)) - 1)
+      if hopefuls == 0 { continue }
+
+      // This copy can stay in registers, since it's never read a lane at a time.
+      var changed = copy envelope
+      while hopefuls != 0 {
+        if not changed.add(rivals.get(hopefuls.trailing_zeros())) { return false }
+        hopefuls &= hopefuls - 1
+      }
+
+      envelope = copy changed
+      has_changed = true
+    }
+
+    if has_changed and not @add(edit envelope, u8(queue.tags[start] >> 16)) { return false }
+  }
+
+  @days[@count] = max_days + 1
+  true
+}
+
+// One of these is reused for item after item, so that it's only set up once.
+pub type Sweep {
+  by_delivery: [u16; max_offers] = [0; max_offers],
+  queue: Queue = Queue {},
+  rows: Rows = Rows {},
+}
+
+pub fn Sweep.new() -> Sweep { Sweep {} }
+
+// Finds the item's pieces. Returns false if there are too many, in all or for one deadline.
+pub fn Sweep.run(edit self, item: NarrowItem) -> Bool {
+  sort_by_delivery(item.offers, edit @by_delivery)
+  @queue.fill(item, @by_delivery[..item.offers.size])
+  @rows.rebuild<16>(@queue) or @rows.rebuild<32>(@queue)
+}
+
+pub fn Sweep.piece_count(self) -> u8 { @rows.piece_count }
+
+// Visits the pieces in their order, with each one's place in it.
+pub inline fn Sweep.each_piece(self, visit: fn(Int, NarrowPiece)) {
+  var number = head
+  for at in 0..Int(@rows.piece_count) {
+    number = @rows.next[number]
+    piece = @rows.pieces[number]
+    visit(at, NarrowPiece { ..piece, bargain_end_day: @rows.days[piece.bargain_end_day] })
+  }
+}
