@@ -142,6 +142,39 @@ test "numbers of every size agree with pricing every offer" (seed: Int) {
   expect_plain_answers(catalog_of([offers]), 0, offers, quantities)
 }
 
+test "realistic items agree with pricing every offer" (seed: Int) {
+  var rng = random.new(seed)
+  offers = if rng.chance(0.5) { samples.part(edit rng) } else { samples.market(edit rng) }
+  quantities = List.filled_by(10, _ => rng.between(1, 50_000 >> rng.below(15)))
+  expect_plain_answers(catalog_of([offers]), 0, offers, quantities)
+}
+
+test "numbers that just fit in 16 bits agree with pricing every offer" (seed: Int) {
+  var rng = random.new(seed)
+  offers = samples.barely_narrow(edit rng)
+  quantities = List.filled_by(20, _ => samples.near_ends(65_537, edit rng))
+  expect_plain_answers(catalog_of([offers]), 0, offers, quantities)
+}
+
+test "prices that go up and down agree with pricing every offer" (seed: Int) {
+  var rng = random.new(seed)
+  offers = samples.jagged(rng.below(8), rng.between(1, 50), edit rng)
+  expect_plain_answers(catalog_of([offers]), 0, offers, [])
+}
+
+test "items on each side of a compact record's limits agree with pricing every offer" {
+  (count, tier_count) =
+    each((8, 8), (13, 5), (2, 32), (2, 33), (85, 1), (86, 1), (84, 3), (85, 3), (23, 11))
+  offers = samples.layered(count, tier_count)
+  expect_plain_answers(catalog_of([offers]), 0, offers, [])
+}
+
+test "the last of many offers can win" {
+  count = each(64, 65, 256, 257)
+  offers = List.filled_by(count, position => flat(position, (count - position) % 3, 300 - position))
+  expect_plain_answers(catalog_of([offers]), 0, offers, [])
+}
+
 test "an item may have hundreds of pieces and deadlines" {
   offers = samples.all_winners(300)
   catalog = catalog_of([offers])

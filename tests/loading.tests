@@ -1,6 +1,11 @@
-import cheapest { Builder, Catalog, Offer }
+import cheapest { Builder, Catalog, Offer, Query }
+import codec
 import crc
 import random
+import /src/compact
+import /src/deadlines { Envelopes }
+import /src/packing { put_column, width_of }
+import /src/record
 import ./plain
 import ./samples
 
@@ -22,20 +27,66 @@ fn with_matching_checksum(take bytes: List<u8>) -> List<u8> {
   bytes
 }
 
+// Writes version 1 of the format, as the package used to.
+fn old_bytes_of(items: [List<Offer>]) -> List<u8> {
+  var bytes = copy "CHEAPST1".bytes, starts = List<Size>(), envelopes = Envelopes()
+  for offers in items {
+    starts.push(bytes.size)
+    envelopes.rebuild(offers)
+    record.write(edit bytes, offers, envelopes)
+  }
+
+  index_start = bytes.size
+  put_column(edit bytes, width_of(index_start), starts, start => start)
+  bytes.put_le_i64(index_start)
+  bytes.put_le_i64(items.size)
+  bytes.put_le32(0)
+  with_matching_checksum(bytes)
+}
+
+test "these tests write version 1 just as the old package did" {
+  saved = [
+    "434845415053543111111101040605000203040101090a10130404050515113a320303030002000103000402",
+    "04020003040700020401020002030404131b0012240000000031784003010101f5fb01841eb7f0e306b70201",
+    "01516d9a5b3af4f000643c0b5af5fb0144fb0411111101030303000102010204010103030707030201000102",
+    "0001020001020001020001040841456b90000000000000000400000000000000834bd530",
+  ]
+
+  expect old_bytes_of(sample_items(1)) == codec.from_hex(saved.join(""))
+}
+
 test "a loaded catalog gives the same answers" (
   seed: Int,
   quantity: cheapest.Quantity,
   deadline: u8,
 ) {
   items = sample_items(seed)
-  catalog = Catalog.from_bytes(bytes_of(items))
-  expect catalog.size == items.size and catalog.bytes() == bytes_of(items)
-  for item, offers in items {
-    expect catalog.lookup(item, quantity, deadline) == plain.answer(offers, quantity, deadline)
+  for bytes in [bytes_of(items), old_bytes_of(items)] {
+    catalog = Catalog.from_bytes(bytes)
+    expect catalog.size == items.size and catalog.bytes() == bytes
+    for item, offers in items {
+      expected = plain.answer(offers, quantity, deadline)
+      expect catalog.lookup(item, quantity, deadline) == expected
+      expect catalog.lookup_all([Query { item, quantity, deadline }]) == [expected]
+    }
   }
 }
 
 test "the block's format, worked by hand" {
+  expected = concat([
+    "CHEAPST2",
+    [0, 0],  // Two records without offers
+    [0; 1152],
+    [8, 0, 9, 0],                 // The index
+    [0x8a, 4, 0, 0, 0, 0, 0, 0],  // Where the index starts
+    [2, 0, 0, 0, 0, 0, 0, 0],     // The number of items
+    [0, 0, 0, 0],
+  ])
+
+  expect bytes_of([[], []]) == with_matching_checksum(expected)
+}
+
+test "version 1 of the format, worked by hand" {
   expected = concat([
     "CHEAPST1",
     [0, 0, 0, 0, 0, 0, 0, 0],   // Two records without offers
@@ -45,11 +96,12 @@ test "the block's format, worked by hand" {
     [0, 0, 0, 0],
   ])
 
-  expect bytes_of([[], []]) == with_matching_checksum(expected)
+  expect old_bytes_of([[], []]) == with_matching_checksum(expected)
 }
 
 test "an empty catalog loads, and so does one with a very large item" {
   expect Catalog.from_bytes(bytes_of([])).size == 0
+  expect Catalog.from_bytes(old_bytes_of([])).size == 0
   expect Catalog.from_bytes(bytes_of([samples.all_winners(600)])).size == 1
 }
 
@@ -57,12 +109,12 @@ test "other data and other versions are told apart from damage" {
   expect Catalog.from_bytes([]) fails :not_a_catalog
   expect Catalog.from_bytes(copy "item,supplier,price".bytes) fails :not_a_catalog
   var bytes = bytes_of([])
-  bytes[7] = '2'
+  bytes[7] = '3'
   expect Catalog.from_bytes(bytes) fails :other_version
 }
 
 test "a catalog that's cut short or has a flipped bit is refused" {
-  bytes = bytes_of(sample_items(1))
+  bytes = each(bytes_of(sample_items(1)), old_bytes_of(sample_items(1)))
   for at in 8..bytes.size {
     expect Catalog.from_bytes(copy bytes[..at]) fails :damaged
     for bit in 0..8 {
@@ -73,13 +125,18 @@ test "a catalog that's cut short or has a flipped bit is refused" {
   }
 }
 
-test "a forged catalog is refused or can be searched, and never causes a panic" (seed: Int) {
+fn search_forgeries(bytes: [u8], seed: Int) {
+  // Most of a small catalog is the zeros after its records, where a change would test little.
+  zeros = bytes.find_bytes([0; compact.reach]) else bytes.size
+  places = List
+    .filled_by(bytes.size, at => at)
+    .filter(at => at >= 8 and not (zeros + 16 <= at < zeros + compact.reach - 16))
+
   var rng = random.new(seed)
-  bytes = bytes_of(sample_items(seed))
   for _ in 0..40 {
     var forged = copy bytes
     for _ in 0..rng.between(1, 3) {
-      forged[rng.between(8, bytes.size - 1)] = if rng.chance(0.5) {
+      forged[places[rng.below(places.size)]] = if rng.chance(0.5) {
         u8(rng.below(10))
       } else {
         u8.wrap(rng.next())
@@ -95,4 +152,9 @@ test "a forged catalog is refused or can be searched, and never causes a panic" 
       }
     }
   }
+}
+
+test "a forged catalog is refused or can be searched, and never causes a panic" (seed: Int) {
+  search_forgeries(bytes_of(sample_items(seed)), seed)
+  search_forgeries(old_bytes_of(sample_items(seed)), seed)
 }

@@ -1,0 +1,204 @@
+// A narrow item's envelopes as bytes, and the search in them. A compact record has, in this order:
+//
+//   1 byte         how many pieces there are, which are in the order that src/sweep.stet gives
+//   for each piece 1 byte, its first day
+//   for each piece 1 byte, the day on which it stops being a bargain
+//   for each piece 2 bytes, its start
+//   for each piece 2 bytes, its unit price
+//   for each piece 1 byte, where its offer is among the winners, counted in pairs of bytes
+//   for each winner 2 bytes of setup fee, 2 of supplier, 1 of position and 1 of lead days
+//
+// A lookup compares its quantity and deadline with 64 pieces at once. Of those that it has reached
+// in both, the first is the cheapest. The last bargain that starts past its quantity is the best
+// way to order extra.
+//
+// In a large catalog a lookup mostly waits for memory. The processor starts the caller's next few
+// lookups meanwhile, but only if each has few instructions that wait, so those count for a lot.
+
+import masks
+import cpu/simd512
+import ./narrow { NarrowOffer, max_days, top_quantity }
+import ./offers { Answer, Order, Quantity, total_cost }
+import ./sweep { Sweep }
+
+const piece_size = 7
+const winner_size = 6
+const winner_step = winner_size / 2
+const max_winners = 255 / winner_step
+
+const pieces_at_once = 64
+
+// A search may read this many bytes from a record's start, though it ignores those past its end.
+pub const reach = 1152
+
+// `bytes` starts at the record, and goes on past its end.
+data Compact { bytes: [u8], count: u8 }
+
+inline fn Compact.first_day(self, piece: Size) -> u8 { @bytes[1 + piece] }
+inline fn Compact.bargain_end_day(self, piece: Size) -> u8 { @bytes[1 + Int(@count) + piece] }
+
+inline fn Compact.start(self, piece: Size) -> u16 {
+  @bytes.load_le16(1 + 2 * Int(@count) + 2 * piece)
+}
+
+inline fn Compact.unit_price(self, piece: Size) -> u16 {
+  @bytes.load_le16(1 + 4 * Int(@count) + 2 * piece)
+}
+
+inline fn Compact.winner(self, piece: Size) -> u8 { @bytes[1 + 6 * Int(@count) + piece] }
+
+// Appends the record of the sweep's pieces, which have to be those of these offers. Returns false,
+// and appends nothing, if there are too many winners.
+pub fn write(edit out: List<u8>, offers: [NarrowOffer], sweep: Sweep) -> Bool {
+  (start, count) = (out.size, Int(sweep.piece_count()))
+  winners_start = 1 + piece_size * count
+  out.grow_by(winners_start + winner_size * count, 0)
+  edit record = out[start..]
+  record[0] = u8(count)
+
+  // Offers are numbered as their first pieces come up, without a branch on whether one has.
+  var numbers = [u8.max_value(); 256], winners = [u8(0); 256], winner_count: u8 = 0
+  sweep.each_piece((at, piece) => {
+    number = min(numbers[piece.offer], winner_count)
+    numbers[piece.offer] = number
+    winners[number] = piece.offer
+    winner_count += u8(Int(number == winner_count))
+
+    record[1 + at] = piece.first_day
+    record[1 + count + at] = piece.bargain_end_day
+    record.store_le16(1 + 2 * count + 2 * at, piece.start)
+    record.store_le16(1 + 4 * count + 2 * at, piece.unit_price)
+    record[1 + 6 * count + at] = number
+  })
+
+  if winner_count > max_winners {
+    out.truncate(start)
+    return false
+  }
+
+  for edit number in record[1 + 6 * count..winners_start] { number *= winner_step }
+  for number, position in winners[..winner_count] {
+    (offer, at) = (offers[position], winners_start + winner_size * number)
+    record.store_le16(at, offer.setup_fee)
+    record.store_le16(at + 2, offer.supplier)
+    record[at + 4] = position
+    record[at + 5] = offer.lead_days
+  }
+
+  out.truncate(start + winners_start + winner_size * Int(winner_count))
+  true
+}
+
+// Whether start..end is a record whose pieces all have a start and one of its own winners. It can't
+// tell whether the prices are the suppliers' own.
+pub simd fn is_searchable(bytes: [u8], start: Size, end: Size) -> Bool {
+  require start < end, end + reach <= bytes.size
+
+  count = Int(bytes[start])
+  winners_size = end - start - 1 - piece_size * count
+  if not (0 <= winners_size <= winner_size * min(count, max_winners))
+      or winners_size % winner_size != 0 {
+    return false
+  }
+
+  winners_end = u8(winners_size / 2)
+  record = Compact { bytes: bytes[start..], count: u8(count) }
+  for from in 0..count by pieces_at_once {
+    starts = record.bytes[1 + 2 * count + 2 * from..][..2 * pieces_at_once]
+    winners = record.bytes[1 + 6 * count + from..][..pieces_at_once]
+    bad = masks.bitmask_x64(k => starts.load_le16(2 * k) == 0)
+      | masks.bitmask_x64(k => (winners[k] >= winners_end) | (winners[k] % winner_step != 0))
+    if bad & low_bits[min(count - from, pieces_at_once)] != 0 { return false }
+  }
+
+  true
+}
+
+const low_bits = all_low_bits()
+
+fn all_low_bits() -> [u64; pieces_at_once + 1] {
+  var all = [u64(0); pieces_at_once + 1]
+  for count in 1..=pieces_at_once { all[count] = all[count - 1] << 1 | 1 }
+  all
+}
+
+// How far a piece is from one end of 64, or 64 if there's none.
+type Distance = Int where 0 <= it <= pieces_at_once
+
+// Searches the 64 pieces that begin at `from`. Returns how far the cheapest is from the first of
+// them, and how far the best bargain is from the last.
+inline fn Compact.search(self, from: Size, quantity: u16, deadline: u8) -> (Distance, Distance) {
+  reached = masks.bitmask_x64(k => @start(from + k) <= quantity)
+  in_time = masks.bitmask_x64(k => @first_day(from + k) <= deadline)
+    & low_bits[min(@count - from, pieces_at_once)]
+  bargains = masks.bitmask_x64(k => deadline < @bargain_end_day(from + k))
+  ((reached & in_time).trailing_zeros(), (~reached & in_time & bargains).leading_zeros())
+}
+
+simd fn search_few(bytes: [u8], count: u8, quantity: u16, deadline: u8) -> (Distance, Distance) {
+  require bytes.size == reach, count <= pieces_at_once
+
+  simd512.enable()
+  Compact { bytes, count }.search(0, quantity, deadline)
+}
+
+inline fn Compact.order(self, piece: Size, quantity: Quantity) -> Order {
+  at = 1 + piece_size * Int(@count) + 2 * Int(@winner(piece))
+  Order {
+    offer: @bytes[at + 4],
+    supplier: @bytes.load_le16(at + 2),
+    lead_days: @bytes[at + 5],
+    quantity,
+    total: total_cost(@bytes.load_le16(at), @unit_price(piece), quantity),
+  }
+}
+
+// Whether `lookup_quickly` can answer this, in a record that begins with `first_byte`.
+pub inline fn is_quick(first_byte: u8, quantity: Quantity, deadline: Int) -> Bool {
+  quantity <= top_quantity and deadline >= 0 and first_byte <= pieces_at_once
+}
+
+// The same as `lookup`, in fewer instructions.
+pub inline fn lookup_quickly(bytes: [u8], quantity: Quantity, deadline: Int) -> Answer {
+  require bytes.size == reach, is_quick(bytes[0], quantity, deadline)
+
+  record = Compact { bytes, count: bytes[0] }
+  (cheapest, from_last) =
+    search_few(bytes, record.count, u16(quantity), u8(min(deadline, max_days)))
+  if from_last == pieces_at_once {
+    if cheapest == pieces_at_once { return :unavailable }
+    return :exact(record.order(cheapest, quantity))
+  }
+
+  bargain = pieces_at_once - 1 - from_last
+  extra = record.order(bargain, record.start(bargain))
+  if cheapest == pieces_at_once { return :only_with_extra(extra) }
+  asked = record.order(cheapest, quantity)
+  if Int(extra.total) < Int(asked.total) {
+    :cheaper_with_extra(asked, extra)
+  } else {
+    :exact(asked)
+  }
+}
+
+// Searches the record at the start of `bytes`, which `write` wrote or `is_searchable` accepted.
+pub simd fn lookup(bytes: [u8], quantity: Quantity, deadline: Int) -> Answer {
+  simd512.enable()
+  if deadline < 0 { return :unavailable }
+
+  // No piece starts after these, so a larger quantity or deadline reaches the same ones.
+  (narrow_quantity, day) = (u16(min(quantity, top_quantity)), u8(min(deadline, max_days)))
+  record = Compact { bytes, count: bytes[0] }
+  var cheapest: Size? = none, bargain: Size? = none
+  for from in 0..Int(record.count) by pieces_at_once {
+    (from_first, from_last) =
+      Compact { ..record, bytes: bytes[..reach] }.search(from, narrow_quantity, day)
+    if cheapest is none and from_first < pieces_at_once { cheapest = from + from_first }
+    if from_last < pieces_at_once { bargain = from + pieces_at_once - 1 - from_last }
+  }
+
+  Answer.of(
+    cheapest.map(piece => record.order(piece, quantity)),
+    bargain.map(piece => record.order(piece, record.start(piece))),
+  )
+}
