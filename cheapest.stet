@@ -6,22 +6,25 @@
 //   for each item  its compact record (src/compact.stet), or else `general_mark` and its general
 //                  record (src/record.stet)
 //   1,152 bytes    zeros, since a search reads past the end of its record
-//   for each item  where its record starts, in as many bytes as the index's own start needs
-//   8 bytes        where that index starts
+//   for each item  the size of its record, in LEB128
+//   8 bytes        where those sizes start
 //   8 bytes        how many items there are
 //   4 bytes        the CRC-32 of all that comes before
 //
-// Version 1, which is still read, has only general records, with no marks or zeros.
+// Version 1, which is still read, has only general records, with no marks or zeros. In place of the
+// sizes it has where each record starts, in as many bytes as that list's own start needs.
 
 pub module
 
 import crc
 import hint
+import leb128
 import ./src/compact
 import ./src/deadlines { Envelopes }
+import ./src/index { Index }
 import ./src/narrow { NarrowItems }
 import ./src/offers
-import ./src/packing { Column, put_column, width_of }
+import ./src/packing { Column, width_of }
 import ./src/record
 import ./src/sweep { Sweep }
 
@@ -67,7 +70,7 @@ UnknownItem is Shown {
 // Packs each item as it's added, so the offers of only one item need to be in memory at a time.
 pub unique type Builder {
   block: List<u8>,
-  record_starts: List<Size>,
+  index: Index,
   narrow: NarrowItems,
   sweep: Box<Sweep>,
   envelopes: Envelopes,
@@ -76,7 +79,7 @@ pub unique type Builder {
 pub fn Builder.new() -> Builder {
   Builder {
     block: copy signature.bytes,
-    record_starts: [],
+    index: Index(signature.size),
     narrow: NarrowItems(),
     sweep: Box.of(Sweep()),
     envelopes: Envelopes(),
@@ -85,15 +88,14 @@ pub fn Builder.new() -> Builder {
 
 // Adds an item and returns its number. Items count up from 0, and one that's refused takes none.
 pub fn Builder.add_item(edit self, item_offers: [Offer]) -> Size fails ConflictingBreaks {
-  start = @block.size
   if not @write_compact(item_offers) {
     @envelopes.rebuild(item_offers)
     @block.push(general_mark)
     record.write(edit @block, item_offers, @envelopes)
   }
 
-  @record_starts.push(start)
-  @record_starts.size - 1
+  @index.push(@block.size)
+  @index.count() - 1
 }
 
 fn Builder.write_compact(edit self, item_offers: [Offer]) -> Bool {
@@ -106,16 +108,20 @@ fn Builder.write_compact(edit self, item_offers: [Offer]) -> Bool {
 pub fn Builder.finish(take self) -> Catalog {
   var block = take @block
   block.grow_by(compact.reach, 0)
-  index = Column { start: block.size, width: width_of(block.size) }
-  put_column(edit block, index.width, @record_starts, start => start)
-  block.put_le_i64(index.start)
-  block.put_le_i64(@record_starts.size)
+  sizes_start = block.size
+  size = @index.count()
+  for item in 0..size {
+    leb128.put(edit block, u64(@index.start(item + 1) - @index.start(item)))
+  }
+
+  block.put_le_i64(sizes_start)
+  block.put_le_i64(size)
   block.put_le32(crc.crc32(0, block))
-  Catalog { block, index, is_old: false, size: @record_starts.size }
+  Catalog { block, index: take @index, is_old: false, size }
 }
 
 // `size` is the number of items.
-pub type Catalog { block: List<u8>, index: Column, is_old: Bool, pub readonly size: Size }
+pub type Catalog { block: List<u8>, index: Index, is_old: Bool, pub readonly size: Size }
 
 // The whole catalog, to save or send.
 pub fn Catalog.bytes(self) -> [u8] { @block }
@@ -131,22 +137,53 @@ pub fn Catalog.from_bytes(take block: List<u8>) -> Catalog fails LoadError {
   if crc.crc32(0, block[..checksum_start]) != block.load_le32(checksum_start) { fail :damaged }
 
   // Anyone can write a matching checksum, so the structure is checked too.
-  index_end = block.size - trailer_size
-  index_start = Size.of(block.load_le64(index_end)) else fail :damaged
-  size = Size.of(block.load_le64(index_end + 8)) else fail :damaged
-  if index_start < signature.size { fail :damaged }
-  index = Column { start: index_start, width: width_of(index_start) }
-  if index_start + size * index.width != index_end { fail :damaged }
-
-  var end = if is_old { index_start } else { index_start - compact.reach }
-  for item in reverse 0..size {
-    start = index.get(block, item)
-    if start >= end or not is_searchable(block, is_old, start, end) { fail :damaged }
-    end = start
+  trailer = block.size - trailer_size
+  list_start = Size.of(block.load_le64(trailer)) else fail :damaged
+  size = Size.of(block.load_le64(trailer + 8)) else fail :damaged
+  if not (signature.size <= list_start <= trailer) { fail :damaged }
+  found = if is_old {
+    read_starts(block, list_start, size)
+  } else {
+    read_sizes(block, list_start, size)
   }
 
-  if end != signature.size { fail :damaged }
+  index = take found else fail :damaged
+  for item in 0..size {
+    if not is_searchable(block, is_old, index.start(item), index.start(item + 1)) { fail :damaged }
+  }
+
   Catalog { block, index, is_old, size }
+}
+
+// Returns none unless the list reaches the trailer, and its records fill the space that they have.
+fn read_sizes(block: [u8], list_start: Size, count: Size) -> Index? {
+  list = block[list_start..block.size - trailer_size]
+  records_end = list_start - compact.reach
+  var index = Index(signature.size), at = 0, end: Size = signature.size
+  for _ in 0..count {
+    size = try Size.of(try leb128.read(list, edit at))
+    if not (0 < size <= records_end - end) { return none }
+    end += size
+    index.push(end)
+  }
+
+  if at == list.size and end == records_end { index } else { none }
+}
+
+// The same for version 1.
+fn read_starts(block: [u8], list_start: Size, count: Size) -> Index? {
+  starts = Column { start: list_start, width: width_of(list_start) }
+  if list_start + count * starts.width != block.size - trailer_size { return none }
+  if (if count > 0 { starts.get(block, 0) } else { list_start }) != signature.size { return none }
+
+  var index = Index(signature.size)
+  for item in 0..count {
+    end = if item + 1 < count { starts.get(block, item + 1) } else { list_start }
+    if not (index.start(item) < end <= list_start) { return none }
+    index.push(end)
+  }
+
+  index
 }
 
 fn is_searchable(block: [u8], is_old: Bool, start: Size, end: Size) -> Bool {
@@ -161,9 +198,26 @@ pub inline fn Catalog.lookup(self, item: Int, quantity: Quantity, deadline: Int)
   claim fails == not (0 <= item < @size)
 
   if not (0 <= item < @size) { fail UnknownItem { item } }
-  start = @index.get(@block, item)
-  record.prefetch(@block, start)
-  @search(start, quantity, deadline)
+  @search(@fetch(item), quantity, deadline)
+}
+
+const cache_line = 64
+
+// Starts to fetch an item's record from memory, and returns where it starts. Without this each read
+// would wait for the one before. Only so many cache lines can be on their way at once, so it works
+// inward from both ends, which for most sizes takes no branch and no line that isn't needed.
+inline fn Catalog.fetch(self, item: Size) -> Size {
+  start = @index.start(item)
+  size = max(Int(@index.size_hint(item)), 3 * cache_line + 1)
+  for line in 0..4 { @block.prefetch(start + line * cache_line) }
+  for line in 0..4 { @block.prefetch(start + size - 1 - (3 - line) * cache_line) }
+  if size > 15 * cache_line / 2 {
+    for offset in 4 * cache_line..min(size, compact.reach) - 3 * cache_line by cache_line {
+      @block.prefetch(start + offset)
+    }
+  }
+
+  start
 }
 
 inline fn Catalog.search(self, start: Size, quantity: Quantity, deadline: Int) -> Answer {
@@ -174,7 +228,13 @@ inline fn Catalog.search(self, start: Size, quantity: Quantity, deadline: Int) -
     }
   }
 
-  @search_any(start, quantity, deadline)
+  // Taking this apart lets the compiler keep the usual answer in registers, and not in its place.
+  match @search_any(start, quantity, deadline) {
+    :unavailable => :unavailable
+    :exact(order) => :exact(order)
+    :cheaper_with_extra(order, extra) => :cheaper_with_extra(order, extra)
+    :only_with_extra(extra) => :only_with_extra(extra)
+  }
 }
 
 fn Catalog.search_any(self, start: Size, quantity: Quantity, deadline: Int) -> Answer {
@@ -200,12 +260,10 @@ pub fn Catalog.lookup_all(self, queries: [Query]) -> List<Answer> fails UnknownI
   }
 
   List.filled_by(queries.size, at => {
-    if queries.get(at + 2 * lookahead) is some(later) { @index.prefetch(@block, later.item) }
-    if queries.get(at + lookahead) is some(soon) {
-      record.prefetch(@block, @index.get(@block, soon.item))
-    }
+    if queries.get(at + 2 * lookahead) is some(later) { @index.prefetch(later.item) }
+    if queries.get(at + lookahead) is some(soon) { _ = @fetch(soon.item) }
 
     query = queries[at]
-    @search(@index.get(@block, query.item), query.quantity, query.deadline)
+    @search(@index.start(query.item), query.quantity, query.deadline)
   })
 }

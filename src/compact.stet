@@ -167,13 +167,13 @@ pub inline fn lookup_quickly(bytes: [u8], quantity: Quantity, deadline: Int) -> 
     search_few(bytes, record.count, u16(quantity), u8(min(deadline, max_days)))
   if from_last == pieces_at_once {
     if cheapest == pieces_at_once { return :unavailable }
-    return :exact(record.order(cheapest, quantity))
+    return :exact(record.order(cheapest, u16(quantity)))
   }
 
   bargain = pieces_at_once - 1 - from_last
   extra = record.order(bargain, record.start(bargain))
   if cheapest == pieces_at_once { return :only_with_extra(extra) }
-  asked = record.order(cheapest, quantity)
+  asked = record.order(cheapest, u16(quantity))
   if Int(extra.total) < Int(asked.total) {
     :cheaper_with_extra(asked, extra)
   } else {

@@ -55,10 +55,6 @@ pub inline fn Column.get(self, bytes: [u8], index: Size) -> Natural {
   Int.wrap(bytes.load_le64(@start + index * @width)) & masks[@width]
 }
 
-pub inline fn Column.prefetch(self, bytes: [u8], index: Size) {
-  bytes.prefetch(@start + index * @width)
-}
-
 pub inline fn Column.end(self, count: Size) -> Size { @start + count * @width }
 
 // Counts how many of a sorted column's `count` numbers are at most `key`.

@@ -31,9 +31,6 @@ data Widths {
 
 const widths_size = 4
 
-// This covers the record of a typical item with dozens of offers.
-const prefetch_size = 512
-
 fn Widths.bits(self) -> u32 {
   u32(
     @count | @days << 4 | @start << 8 | @price << 12 | @position << 16 | @supplier << 20
@@ -188,12 +185,6 @@ pub fn is_searchable(bytes: [u8], start: Size, end: Size) -> Bool {
   }
 
   true
-}
-
-// In a large catalog a lookup mostly waits for memory, and without this each read would wait for
-// the one before.
-pub inline fn prefetch(bytes: [u8], start: Size) {
-  for offset in 0..prefetch_size by 64 { bytes.prefetch(start + offset) }
 }
 
 // Searches the record that begins at `start`, which `write` wrote or `is_searchable` accepted.

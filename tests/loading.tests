@@ -77,8 +77,8 @@ test "the block's format, worked by hand" {
     "CHEAPST2",
     [0, 0],  // Two records without offers
     [0; 1152],
-    [8, 0, 9, 0],                 // The index
-    [0x8a, 4, 0, 0, 0, 0, 0, 0],  // Where the index starts
+    [1, 1],                       // Their sizes
+    [0x8a, 4, 0, 0, 0, 0, 0, 0],  // Where the sizes start
     [2, 0, 0, 0, 0, 0, 0, 0],     // The number of items
     [0, 0, 0, 0],
   ])
