@@ -19,14 +19,13 @@ pub module
 import crc
 import hint
 import leb128
-import ./src/compact
+import ./src/batch { Batch }
+import ./src/compact { general_mark }
 import ./src/deadlines { Envelopes }
 import ./src/index { Index }
-import ./src/narrow { NarrowItems }
 import ./src/offers
 import ./src/packing { Column, width_of }
 import ./src/record
-import ./src/sweep { Sweep }
 
 pub type Cents = offers.Cents
 pub type Quantity = offers.Quantity
@@ -41,9 +40,6 @@ pub type ConflictingBreaks = offers.ConflictingBreaks
 // The last byte is the format's version.
 const signature = "CHEAPST2"
 const old_signature = "CHEAPST1"
-
-// No compact record begins with this byte.
-const general_mark: u8 = 255
 
 // The trailer also serves as the padding that reads of the records and the index need.
 const trailer_size = 20
@@ -67,57 +63,64 @@ UnknownItem is Shown {
   fn text(self) -> Text { "the catalog has no item {@item}" }
 }
 
-// Packs each item as it's added, so the offers of only one item need to be in memory at a time.
+// A builder fills this many batches, and then packs them on all cores.
+const batches_at_once = 32
+
+// Only the last few thousand items' offers are kept, and the rest are packed.
 pub unique type Builder {
   block: List<u8>,
-  index: Index,
-  narrow: NarrowItems,
-  sweep: Box<Sweep>,
-  envelopes: Envelopes,
+  // Of the block so far. It's quicker to work out while each record is still in a cache.
+  checksum: u32,
+  index: Index = Index(signature.size),
+  item_count: Size = 0,
+  batches: List<Batch> = [Batch()],
+  // The batch that takes the next item. Those before it are full.
+  filling: Size = 0,
+  envelopes: Envelopes = Envelopes(),
 }
 
 pub fn Builder.new() -> Builder {
-  Builder {
-    block: copy signature.bytes,
-    index: Index(signature.size),
-    narrow: NarrowItems(),
-    sweep: Box.of(Sweep()),
-    envelopes: Envelopes(),
-  }
+  Builder { block: copy signature.bytes, checksum: crc.crc32(0, signature) }
 }
 
 // Adds an item and returns its number. Items count up from 0, and one that's refused takes none.
 pub fn Builder.add_item(edit self, item_offers: [Offer]) -> Size fails ConflictingBreaks {
-  if not @write_compact(item_offers) {
-    @envelopes.rebuild(item_offers)
-    @block.push(general_mark)
-    record.write(edit @block, item_offers, @envelopes)
+  @batches[@filling].add(item_offers, edit @envelopes)
+  if @batches[@filling].is_full() {
+    if @filling + 1 == batches_at_once { @pack() } else { @filling += 1 }
+    if @filling == @batches.size { @batches.push(Batch()) }
   }
 
-  @index.push(@block.size)
-  @index.count() - 1
+  @item_count += 1
+  @item_count - 1
 }
 
-fn Builder.write_compact(edit self, item_offers: [Offer]) -> Bool {
-  @narrow.clear()
-  place = @narrow.add(item_offers) else return false
-  item = @narrow.get(place)
-  @sweep.run(item) and compact.write(edit @block, item.offers, @sweep)
+// Moves the items that are waiting into the block.
+fn Builder.pack(edit self) {
+  @batches[..=@filling].parallel_each((_, edit batch) => batch.pack())
+  for batch in @batches[..=@filling] {
+    for end in batch.ends { @index.push(@block.size + end) }
+    @block.extend(batch.records)
+    @checksum = crc.crc32(@checksum, batch.records)
+  }
+
+  @filling = 0
 }
 
 pub fn Builder.finish(take self) -> Catalog {
+  @pack()
   var block = take @block
+  records_end = block.size
   block.grow_by(compact.reach, 0)
   sizes_start = block.size
-  size = @index.count()
-  for item in 0..size {
+  for item in 0..@item_count {
     leb128.put(edit block, u64(@index.start(item + 1) - @index.start(item)))
   }
 
   block.put_le_i64(sizes_start)
-  block.put_le_i64(size)
-  block.put_le32(crc.crc32(0, block))
-  Catalog { block, index: take @index, is_old: false, size }
+  block.put_le_i64(@item_count)
+  block.put_le32(crc.crc32(@checksum, block[records_end..]))
+  Catalog { block, index: take @index, is_old: false, size: @item_count }
 }
 
 // `size` is the number of items.

@@ -34,6 +34,25 @@ pub data NarrowOffer {
 
 pub data NarrowItem { offers: [NarrowOffer], prices: [PackedPrice] }
 
+// Returns the offers that the item was made from, with their breaks in order.
+pub fn NarrowItem.widened(self) -> List<Offer> {
+  @offers.map(offer => {
+    base = unpacked(@prices[offer.first_price])
+    Offer {
+      supplier: offer.supplier,
+      lead_days: offer.lead_days,
+      unit_price: base.unit_price,
+      setup_fee: offer.setup_fee,
+      min_order: base.quantity,
+      breaks: @prices[offer.first_price + 1..offer.end_price].map(unpacked),
+    }
+  })
+}
+
+fn unpacked(price: PackedPrice) -> PriceBreak {
+  PriceBreak { quantity: Int(price & 0xffff), unit_price: Int(price >> 16) }
+}
+
 // Where an item is in a `NarrowItems`.
 pub data Place { first_offer: Size, end_offer: Size, first_price: Size }
 

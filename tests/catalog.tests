@@ -185,6 +185,32 @@ test "an item may have hundreds of pieces and deadlines" {
   }
 }
 
+test "items of every kind keep their numbers, across several rounds of packing" {
+  kinds: List<List<Offer>> = [
+    [flat(1, 1, 1 << 40)],
+    [],
+    samples.layered(1, 33),
+    samples.all_winners(520),
+  ]
+  items = List.filled_by(4200, item => match item {
+    100 | 2100 => kinds[3]
+    else => if item % 50 < 3 { kinds[item % 50] } else { [flat(item, 1, item)] }
+  })
+
+  catalog = catalog_of(items)
+  for item, offers in items {
+    expect catalog.lookup(item, 99, 9) == plain.answer(offers, 99, 9)
+  }
+}
+
+test "a catalog may end just as a round of packing does" {
+  count = each(63, 64, 65, 2047, 2048, 2049)
+  built = catalog_of(List.filled_by(count, item => List.filled(1, flat(item, 1, 1))))
+  catalog = Catalog.from_bytes(copy built.bytes())
+  expect catalog.size == count
+    and catalog.lookup(count - 1, 1, 1).exact_order()?.supplier == count - 1
+}
+
 test "a batch of any size gets each query's own answer" {
   var rng = random.new(3)
   items = List.filled_by(5, _ => samples.market(edit rng))
