@@ -250,10 +250,16 @@ fn Catalog.search_any(self, start: Size, quantity: Quantity, deadline: Int) -> A
 pub data Query { item: Int, quantity: Quantity, deadline: Int }
 
 // How many queries ahead `lookup_all` fetches a record. It fetches the index twice as far ahead.
-const lookahead = 4
+const lookahead = 6
+
+// Other cores only pay for themselves on a long list, in a catalog that outgrows one core's cache.
+const min_shared_queries = 96
+const min_shared_bytes = 4 << 20
+const queries_per_share = 32
 
 // Answers each query, as for a bill of materials. In a large catalog it's faster than a loop over
-// `lookup`, since it fetches the next records from memory while it searches one.
+// `lookup`, since it fetches the next records from memory while it searches one, and shares a long
+// list among the cores.
 pub fn Catalog.lookup_all(self, queries: [Query]) -> List<Answer> fails UnknownItem {
   claim fails == queries.any(query => not (0 <= query.item < @size))
   claim if succeeds { result.size == queries.size }
@@ -262,11 +268,26 @@ pub fn Catalog.lookup_all(self, queries: [Query]) -> List<Answer> fails UnknownI
     fail UnknownItem { item: query.item }
   }
 
-  List.filled_by(queries.size, at => {
+  var answers = List.filled(queries.size, Answer.unavailable)
+  if queries.size < min_shared_queries or @block.size < min_shared_bytes {
+    @answer_each(queries, edit answers)
+  } else {
+    answers.parallel_chunks(queries_per_share, (first, edit share) => {
+      @answer_each(queries[first..first + share.size], edit share)
+    })
+  }
+
+  answers
+}
+
+fn Catalog.answer_each(self, queries: [Query], edit answers: [Answer]) {
+  require answers.size == queries.size
+
+  for query in queries.first_items(2 * lookahead) { @index.prefetch(query.item) }
+  for query in queries.first_items(lookahead) { _ = @fetch(query.item) }
+  for at, query in queries {
     if queries.get(at + 2 * lookahead) is some(later) { @index.prefetch(later.item) }
     if queries.get(at + lookahead) is some(soon) { _ = @fetch(soon.item) }
-
-    query = queries[at]
-    @search(@index.start(query.item), query.quantity, query.deadline)
-  })
+    answers[at] = @search(@index.start(query.item), query.quantity, query.deadline)
+  }
 }

@@ -1,6 +1,6 @@
 // Checks sizes that are too slow for an ordinary test: a million items, and one enormous item.
 
-import cheapest { Builder, Catalog, Offer }
+import cheapest { Builder, Catalog, Offer, Query }
 import random
 import /tests/plain
 import /tests/samples
@@ -17,13 +17,21 @@ fn check(item_count: Size, kinds: [List<Offer>], query_count: Size, max_deadline
   catalog = Catalog.from_bytes(copy built.bytes())
 
   var rng = random.new(2)
-  for at in 1..=query_count {
-    item = at * (item_count - 1) / query_count
-    quantity = 1 + rng.below(1 << rng.below(16))
-    deadline = rng.between(0, max_deadline)
-    expected = plain.answer(kinds[item % kinds.size], quantity, deadline)
-    if catalog.lookup(item, quantity, deadline) != expected {
-      fail WrongAnswer { item, quantity, deadline }
+  queries = List.filled_by(query_count, at => Query {
+    item: (at + 1) * (item_count - 1) / query_count,
+    quantity: 1 + rng.below(1 << rng.below(16)),
+    deadline: rng.between(0, max_deadline),
+  })
+
+  // Tests don't get threads, so this is where a list is really shared among the cores.
+  for bill in queries.chunks(333) {
+    answers = catalog.lookup_all(bill)
+    for at, query in bill {
+      Query { item, quantity, deadline } = query
+      expected = plain.answer(kinds[item % kinds.size], quantity, deadline)
+      if catalog.lookup(item, quantity, deadline) != expected or answers[at] != expected {
+        fail WrongAnswer { item, quantity, deadline }
+      }
     }
   }
 
