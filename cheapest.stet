@@ -19,6 +19,7 @@ pub module
 import crc
 import hint
 import leb128
+import parallel
 import ./src/batch { Batch }
 import ./src/compact { general_mark }
 import ./src/deadlines { Envelopes }
@@ -129,33 +130,52 @@ pub type Catalog { block: List<u8>, index: Index, is_old: Bool, pub readonly siz
 // The whole catalog, to save or send.
 pub fn Catalog.bytes(self) -> [u8] { @block }
 
-// Takes over what `bytes` returned. It checks the whole block once, and unpacks nothing.
+// Takes over what `bytes` returned. It checks the whole block, and unpacks only the index.
 pub fn Catalog.from_bytes(take block: List<u8>) -> Catalog fails LoadError {
   if not block.starts_with(signature[..signature.size - 1]) { fail :not_a_catalog }
   if block.size < signature.size + trailer_size { fail :damaged }
   is_old = block.starts_with(old_signature)
   if not is_old and not block.starts_with(signature) { fail :other_version }
 
-  checksum_start = block.size - checksum_size
-  if crc.crc32(0, block[..checksum_start]) != block.load_le32(checksum_start) { fail :damaged }
-
   // Anyone can write a matching checksum, so the structure is checked too.
-  trailer = block.size - trailer_size
-  list_start = Size.of(block.load_le64(trailer)) else fail :damaged
-  size = Size.of(block.load_le64(trailer + 8)) else fail :damaged
-  if not (signature.size <= list_start <= trailer) { fail :damaged }
-  found = if is_old {
-    read_starts(block, list_start, size)
-  } else {
-    read_sizes(block, list_start, size)
-  }
-
+  (is_intact, found) =
+    parallel.both_complete(() => has_matching_checksum(block), () => read_index(block, is_old))
+  if not is_intact { fail :damaged }
   index = take found else fail :damaged
-  for item in 0..size {
-    if not is_searchable(block, is_old, index.start(item), index.start(item + 1)) { fail :damaged }
+  size = index.count()
+  Catalog { block, index, is_old, size }
+}
+
+fn has_matching_checksum(block: [u8]) -> Bool {
+  checksum_start = block.size - checksum_size
+  crc.crc32(0, block[..checksum_start]) == block.load_le32(checksum_start)
+}
+
+const records_per_share = 4096
+
+// Returns none unless every record can be searched.
+fn read_index(block: [u8], is_old: Bool) -> Index? {
+  trailer = block.size - trailer_size
+  list_start = try Size.of(block.load_le64(trailer))
+  count = try Size.of(block.load_le64(trailer + 8))
+  if not (signature.size <= list_start <= trailer) { return none }
+
+  index = try if is_old {
+    read_starts(block, list_start, count)
+  } else {
+    read_sizes(block, list_start, count)
   }
 
-  Catalog { block, index, is_old, size }
+  verdicts = parallel.filled_by(count.ceil_div(records_per_share), share => {
+    first = share * records_per_share
+    for item in first..min(first + records_per_share, count) {
+      if not is_searchable(block, is_old, index.start(item), index.start(item + 1)) { return false }
+    }
+
+    true
+  })
+
+  if verdicts.has(false) { none } else { index }
 }
 
 // Returns none unless the list reaches the trailer, and its records fill the space that they have.
