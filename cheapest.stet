@@ -5,7 +5,7 @@
 //   8 bytes        `signature`
 //   for each item  its compact record (src/compact.stet), or else `general_mark` and its general
 //                  record (src/record.stet)
-//   1,152 bytes    zeros, since a search reads past the end of its record
+//   1,024 bytes    zeros, since a search reads past the end of its record
 //   for each item  the size of its record, in LEB128
 //   8 bytes        where those sizes start
 //   8 bytes        how many items there are
@@ -42,9 +42,12 @@ pub type ConflictingBreaks = offers.ConflictingBreaks
 const signature = "CHEAPST2"
 const old_signature = "CHEAPST1"
 
-// The trailer also serves as the padding that reads of the records and the index need.
+// The trailer also serves as the padding that reads of version 1's records and starts need.
 const trailer_size = 20
 const checksum_size = 4
+
+// Other cores only pay for themselves in a block that outgrows one core's cache.
+const min_shared_bytes = 4 << 20
 
 pub type LoadError = not_a_catalog | other_version | damaged
 
@@ -138,8 +141,12 @@ pub fn Catalog.from_bytes(take block: List<u8>) -> Catalog fails LoadError {
   if not is_old and not block.starts_with(signature) { fail :other_version }
 
   // Anyone can write a matching checksum, so the structure is checked too.
-  (is_intact, found) =
+  (is_intact, found) = if block.size < min_shared_bytes {
+    (has_matching_checksum(block), read_index(block, is_old))
+  } else {
     parallel.both_complete(() => has_matching_checksum(block), () => read_index(block, is_old))
+  }
+
   if not is_intact { fail :damaged }
   index = take found else fail :damaged
   size = index.count()
@@ -251,7 +258,7 @@ inline fn Catalog.search(self, start: Size, quantity: Quantity, deadline: Int) -
     }
   }
 
-  // Taking this apart lets the compiler keep the usual answer in registers, and not in its place.
+  // If this were returned whole, the compiler would pass the usual answer through memory too.
   match @search_any(start, quantity, deadline) {
     :unavailable => :unavailable
     :exact(order) => :exact(order)
@@ -272,9 +279,8 @@ pub data Query { item: Int, quantity: Quantity, deadline: Int }
 // How many queries ahead `lookup_all` fetches a record. It fetches the index twice as far ahead.
 const lookahead = 6
 
-// Other cores only pay for themselves on a long list, in a catalog that outgrows one core's cache.
+// A shorter list is answered before other cores could help.
 const min_shared_queries = 96
-const min_shared_bytes = 4 << 20
 const queries_per_share = 32
 
 // Answers each query, as for a bill of materials. In a large catalog it's faster than a loop over

@@ -29,7 +29,7 @@ const max_winners = 255 / winner_step
 const pieces_at_once = 64
 
 // A search may read this many bytes from a record's start, though it ignores those past its end.
-pub const reach = 1152
+pub const reach = 1024
 
 // No compact record begins with this byte, so it marks a general record.
 pub const general_mark: u8 = 255
@@ -176,12 +176,7 @@ pub inline fn lookup_quickly(bytes: [u8], quantity: Quantity, deadline: Int) -> 
   bargain = pieces_at_once - 1 - from_last
   extra = record.order(bargain, record.start(bargain))
   if cheapest == pieces_at_once { return :only_with_extra(extra) }
-  asked = record.order(cheapest, u16(quantity))
-  if Int(extra.total) < Int(asked.total) {
-    :cheaper_with_extra(asked, extra)
-  } else {
-    :exact(asked)
-  }
+  Answer.of(record.order(cheapest, u16(quantity)), extra)
 }
 
 // Searches the record at the start of `bytes`, which `write` wrote or `is_searchable` accepted.

@@ -76,9 +76,9 @@ test "the block's format, worked by hand" {
   expected = concat([
     "CHEAPST2",
     [0, 0],  // Two records without offers
-    [0; 1152],
+    [0; 1024],
     [1, 1],                       // Their sizes
-    [0x8a, 4, 0, 0, 0, 0, 0, 0],  // Where the sizes start
+    [0x0a, 4, 0, 0, 0, 0, 0, 0],  // Where the sizes start
     [2, 0, 0, 0, 0, 0, 0, 0],     // The number of items
     [0, 0, 0, 0],
   ])
