@@ -17,7 +17,6 @@
 pub module
 
 import crc
-import hint
 import leb128
 import parallel
 import ./src/batch { Batch }
@@ -268,7 +267,6 @@ inline fn Catalog.search(self, start: Size, quantity: Quantity, deadline: Int) -
 }
 
 fn Catalog.search_any(self, start: Size, quantity: Quantity, deadline: Int) -> Answer {
-  hint.no_inline()
   if @is_old { return record.lookup(@block, start, quantity, deadline) }
   if @block[start] == general_mark { return record.lookup(@block, start + 1, quantity, deadline) }
   compact.lookup(@block[start..], quantity, deadline)
