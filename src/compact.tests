@@ -1,16 +1,21 @@
 import ./narrow { NarrowItems }
 import ./offers { Offer, PriceBreak }
+import /tests/samples
 
-fn sample_record() -> List<u8> {
-  breaks: List<PriceBreak> = [PriceBreak { quantity: 300, unit_price: 4 }]
+fn record_of(offers: [Offer]) -> List<u8> {
   var items = NarrowItems(), sweep = Sweep(), out = List<u8>()
-  place = items.add([
-    Offer { supplier: 77, lead_days: 20, unit_price: 10, setup_fee: 5, breaks },
-    Offer { supplier: 88, lead_days: 3, unit_price: 9, min_order: 200 },
-  ]) else panic("it's narrow")
+  place = items.add(offers) else panic("it's narrow")
   expect sweep.run(items.get(place))
   expect write(edit out, items.get(place).offers, sweep)
   out
+}
+
+fn sample_record() -> List<u8> {
+  breaks: List<PriceBreak> = [PriceBreak { quantity: 300, unit_price: 4 }]
+  record_of([
+    Offer { supplier: 77, lead_days: 20, unit_price: 10, setup_fee: 5, breaks },
+    Offer { supplier: 88, lead_days: 3, unit_price: 9, min_order: 200 },
+  ])
 }
 
 test "the format, worked by hand" {
@@ -33,4 +38,22 @@ test "a record with a wrong count, a start of 0 or a stray winner is refused" {
   (at, byte) = each((0, 2), (0, 4), (0, 254), (11, 0), (20, 4), (20, 6))
   bytes[at] = u8(byte)
   expect not is_searchable(bytes, 0, size)
+}
+
+test "a start of 0 or a stray winner is refused in any of a long record's pieces" {
+  record = record_of(samples.layered(84, 3))
+  (size, count) = (record.size, Int(record[0]))
+  expect count == 252
+  bytes = concat([record, [0; reach]])
+  expect is_searchable(bytes, 0, size)
+  for piece in 0..count {
+    var forged = copy bytes
+    forged.store_le16(1 + 2 * count + 2 * piece, 0)
+    expect not is_searchable(forged, 0, size)
+    for winner in [1, 84 * winner_step] {
+      forged = copy bytes
+      forged[1 + 6 * count + piece] = u8(winner)
+      expect not is_searchable(forged, 0, size)
+    }
+  }
 }

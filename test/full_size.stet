@@ -10,11 +10,25 @@ const distinct_items = 1009
 
 data WrongAnswer { item: Int, quantity: Int, deadline: Int }
 
+data DamageMissed { at: Int }
+
+// Tests don't get threads, so this is where the checksum really runs beside the other checks.
+fn check_damage(block: [u8]) {
+  for eighths in 1..=8 {
+    at = (block.size - 1) * eighths / 8
+    var flipped = copy block
+    flipped[at] ^= 1
+    _ = Catalog.from_bytes(flipped) catch :damaged { continue }
+    fail DamageMissed { at }
+  }
+}
+
 fn check(item_count: Size, kinds: [List<Offer>], query_count: Size, max_deadline: Size) {
   var builder = Builder()
   for item in 0..item_count { _ = builder.add_item(kinds[item % kinds.size]) }
   built = builder.finish()
   catalog = Catalog.from_bytes(copy built.bytes())
+  check_damage(built.bytes())
 
   var rng = random.new(2)
   queries = List.filled_by(query_count, at => Query {

@@ -1,6 +1,7 @@
 import cheapest { Builder, Catalog, Offer, Query }
 import codec
 import crc
+import leb128
 import random
 import /src/compact
 import /src/deadlines { Envelopes }
@@ -122,6 +123,58 @@ test "a catalog that's cut short or has a flipped bit is refused" {
       flipped[at] ^= u8(1) << bit
       expect Catalog.from_bytes(flipped) fails :damaged
     }
+  }
+}
+
+// Lays out version 2 of the format around these records, whatever they hold.
+fn block_of(records: [List<u8>]) -> List<u8> {
+  var bytes = concat(["CHEAPST2", records.join([]), [0; compact.reach]])
+  sizes_start = bytes.size
+  for each in records { leb128.put(edit bytes, u64(each.size)) }
+  bytes.put_le_i64(sizes_start)
+  bytes.put_le_i64(records.size)
+  bytes.put_le32(0)
+  with_matching_checksum(bytes)
+}
+
+fn record_of(offers: List<Offer>) -> List<u8> {
+  bytes = bytes_of([offers])
+  copy bytes[8..Int(bytes.load_le64(bytes.size - 20)) - compact.reach]
+}
+
+// A block of 4 MB or more is checked by other code, on several cores.
+test "a large catalog that's cut short or has a flipped bit is refused" {
+  set_time_limit(120s)
+  one = record_of(samples.layered(8, 8))
+  bytes = block_of(List.filled(9000, one))
+  expect bytes.size > 4 << 20
+  expect Catalog.from_bytes(bytes).size == 9000
+  expect Catalog.from_bytes(copy bytes[..bytes.size - 1]) fails :damaged
+
+  // Only the checksum can notice these: three lead times, the padding and the checksum itself.
+  for at in [
+    8 + one.size,
+    8 + 4500 * one.size,
+    8 + 9000 * one.size,
+    9 + 9000 * one.size,
+    bytes.size,
+  ] {
+    var flipped = copy bytes
+    flipped[at - 1] ^= 1
+    expect Catalog.from_bytes(flipped) fails :damaged
+  }
+}
+
+// Records are checked in shares of 4,096.
+test "a record that can't be searched is refused, wherever it is in the catalog" {
+  unit_price = each(5, 1 << 40)
+  good = record_of([Offer { supplier: 1, lead_days: 2, unit_price }])
+  var records = List.filled(8200, good)
+  expect Catalog.from_bytes(block_of(records)).size == 8200
+  for item in [0, 4095, 4096, 8191, 8192, 8199] {
+    records[item].push(0)
+    expect Catalog.from_bytes(block_of(records)) fails :damaged
+    records[item] = good
   }
 }
 
