@@ -4,19 +4,35 @@
 
 // The index holds the low 16 bits of each record's start, and then of the last one's end. Each
 // group of 2^group_bits of those has a base, which is less than 2^16 before all of them.
-pub type Index { lows: List<u16>, bases: List<Size>, group_bits: GroupBits } where lows.size > 0
+pub type Index {
+  lows: List<u16>,
+  bases: List<Size>,
+  group_bits: GroupBits,
+  // The numbers that it stands for.
+  pub readonly starts: ProofOnly<List<Size>>,
+} where lows.size > 0
+  claim @starts.size == @lows.size and @bases.size == ((@lows.size - 1) >> @group_bits) + 1
+  claim every later in 0..@starts.size {
+    every item in 0..later { @starts[item] <= @starts[later] }
+  }
+  claim every item, start in @starts { @lows[item] == start % 65_536 }
+  claim every item, start in @starts { 0 <= start - @bases[item >> @group_bits] < 65_536 }
 
 type GroupBits = Int where 0 <= it <= 7
 
 // An index of no records, the first of which will begin at `start`.
 pub fn Index.new(start: Size) -> Index {
-  Index { lows: [u16.wrap(start)], bases: [start], group_bits: 7 }
+  claim result.starts == [start]
+
+  Index { lows: [u16.wrap(start)], bases: [start], group_bits: 7, starts: proof_only([start]) }
 }
 
 pub inline fn Index.count(self) -> Size { @lows.size - 1 }
 
 // Where an item's record starts. One past the last item, it's where the records end.
 pub inline fn Index.start(self, item: Size) -> Size {
+  claim item < @starts.size and result == @starts[item]
+
   base = @bases[item >> @group_bits]
   base + Int(@lows[item] -% u16.wrap(base))
 }
@@ -30,8 +46,11 @@ pub inline fn Index.prefetch(self, item: Int) { @lows.prefetch(item) }
 pub fn Index.push(edit self, end: Size) {
   require end >= @start(@count())
 
+  claim @starts == old @starts + [end]
+
   next = @lows.size
   while next >> @group_bits < @bases.size and end - @bases[@bases.size - 1] > u16.max_value() {
+    invariant @starts == old @starts
     decreases @group_bits
 
     @halve_groups()
@@ -39,9 +58,12 @@ pub fn Index.push(edit self, end: Size) {
 
   if next >> @group_bits == @bases.size { @bases.push(end) }
   @lows.push(u16.wrap(end))
+  @starts = proof_only(@starts + [end])
 }
 
 inline fn Index.halve_groups(edit self) {
+  claim @starts == old @starts and @group_bits == old @group_bits - 1
+
   group_bits: GroupBits = @group_bits - 1
   @bases = List.filled_by((@count() >> group_bits) + 1, group => @start(group << group_bits))
   @group_bits = group_bits
