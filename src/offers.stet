@@ -1,5 +1,7 @@
 // What suppliers offer, and what an order costs.
 
+import ./rules { break_reached, has_one_price_each, max_quantity, price_at }
+
 pub type Cents = Int where it >= 0
 pub type Quantity = Int where it >= 1
 pub type Days = Int where it >= 0
@@ -90,24 +92,76 @@ pub fn total_cost(setup_fee: Cents, unit_price: Cents, quantity: Quantity) -> i1
   i128(unit_price) * quantity + setup_fee
 }
 
+// The tiers rise from the base's quantity, and each has the price that applies until the next.
+spec fn are_tiers(tiers: [PriceBreak], base: PriceBreak, breaks: [PriceBreak]) -> Bool {
+  tiers.size > 0
+    and tiers[0].quantity == base.quantity
+    and are_rising(tiers)
+    and every at in 0..tiers.size {
+      every quantity in tiers[at].quantity..=tier_end(tiers, at) {
+        tiers[at].unit_price == (break_reached(breaks, quantity)?.unit_price else base.unit_price)
+      }
+    }
+}
+
+pub spec fn are_tiers_of(tiers: [PriceBreak], offer: Offer) -> Bool {
+  tiers.size > 0
+    and tiers[0].quantity == offer.min_order
+    and are_rising(tiers)
+    and every at in 0..tiers.size {
+      every quantity in tiers[at].quantity..=tier_end(tiers, at) {
+        tiers[at].unit_price == price_at(offer, quantity)
+      }
+    }
+}
+
+pub spec fn are_rising(tiers: [PriceBreak]) -> Bool {
+  every later in 0..tiers.size {
+    every at in 0..later { tiers[at].quantity < tiers[later].quantity }
+  }
+}
+
+// The last quantity that a tier prices.
+pub spec fn tier_end(tiers: [PriceBreak], at: Int) -> Int {
+  if tiers.get(at + 1) is some(next) { next.quantity - 1 } else { max_quantity }
+}
+
 // Replaces `tiers` with the prices that an order can really get, by rising quantity. The first tier
 // starts at the minimum order. `position` is only for naming the offer in a failure.
 pub fn Offer.list_tiers(self, position: Size, edit tiers: List<PriceBreak>)
     fails ConflictingBreaks {
+  claim succeeds == has_one_price_each(@breaks)
+  claim if succeeds { are_tiers_of(tiers, self) }
+
   tiers.clear()
   tiers.push(PriceBreak { quantity: @min_order, unit_price: @unit_price })
   if @breaks.is_sorted_by(each => each.quantity) {
     apply_breaks(@breaks, position, edit tiers)
   } else {
-    apply_breaks(@breaks.sorted_by(each => each.quantity), position, edit tiers)
+    sorted = @breaks.sorted_by(each => each.quantity)
+    apply_breaks(sorted, position, edit tiers)
+    prove every quantity in 1..=max_quantity {
+      break_reached(sorted, quantity) == break_reached(@breaks, quantity)
+    }
   }
 }
 
 fn apply_breaks(sorted: [PriceBreak], position: Size, edit tiers: List<PriceBreak>)
     fails ConflictingBreaks {
-  require tiers.size > 0
+  require tiers.size == 1
+  proved require every later in 0..sorted.size {
+    every at in 0..later { sorted[at].quantity <= sorted[later].quantity }
+  }
+
+  spec base = old tiers[0]
+  claim succeeds == has_one_price_each(sorted)
+  claim if succeeds { are_tiers(tiers, base, sorted) }
 
   for at, next in sorted {
+    invariant has_one_price_each(sorted[..at]) and are_tiers(tiers, base, sorted[..at])
+    invariant tiers[tiers.size - 1].quantity
+      == if at == 0 { base.quantity } else { max(base.quantity, sorted[at - 1].quantity) }
+
     if at > 0 and sorted[at - 1].quantity == next.quantity and sorted[at - 1] != next {
       fail ConflictingBreaks { offer: position, quantity: next.quantity }
     }

@@ -1,0 +1,118 @@
+// Rules 1 to 5 of NOTES.md, as claims state them. Nothing here runs.
+//
+// An order is named by its offer's position in the item's list, and its quantity.
+
+import ./offers { Answer, Offer, Order, PriceBreak }
+
+pub const max_quantity = Int.max_value()
+
+// The highest of the breaks that an order of this quantity reaches.
+pub spec fn break_reached(breaks: [PriceBreak], quantity: Int) -> PriceBreak? {
+  claim if result is some(found) { breaks.has(found) and found.quantity <= quantity }
+  claim every each in breaks {
+    if each.quantity <= quantity { result is some(found) and each.quantity <= found.quantity }
+  }
+
+  last = breaks.last() else return none
+  earlier = break_reached(breaks[..breaks.size - 1], quantity)
+  if (earlier?.quantity else 0) < last.quantity <= quantity { last } else { earlier }
+}
+
+pub spec fn price_at(offer: Offer, quantity: Int) -> Int {
+  opaque
+
+  claim result >= 0
+
+  break_reached(offer.breaks, quantity)?.unit_price else offer.unit_price
+}
+
+// What the supplier charges.
+pub spec fn charge(offer: Offer, quantity: Int) -> Int {
+  offer.setup_fee + price_at(offer, quantity) * quantity
+}
+
+// No two of the breaks give different prices for one quantity.
+pub spec fn has_one_price_each(breaks: [PriceBreak]) -> Bool {
+  every one in breaks {
+    every other in breaks { one.quantity != other.quantity or one == other }
+  }
+}
+
+// The offer arrives in time, and takes an order of this size.
+pub spec fn can_order(offers: [Offer], deadline: Int, position: Int, quantity: Int) -> Bool {
+  0 <= position < offers.size
+    and offers[position].lead_days <= deadline
+    and offers[position].min_order <= quantity <= max_quantity
+}
+
+// The first order is cheaper than the other. Or they tie, and it's the first to arrive, or then the
+// smaller, or then the first that's listed.
+pub spec fn beats(offers: [Offer], position: Int, quantity: Int, other: Int, amount: Int) -> Bool {
+  0 <= position < offers.size
+    and 0 <= other < offers.size
+    and (charge(offers[position], quantity), Int(offers[position].lead_days), quantity, position)
+      < (charge(offers[other], amount), Int(offers[other].lead_days), amount, other)
+}
+
+// The order can be placed, and none of a quantity in low..=high beats it.
+pub spec fn is_best(
+  offers: [Offer],
+  deadline: Int,
+  position: Int,
+  quantity: Int,
+  low: Int,
+  high: Int,
+) -> Bool {
+  can_order(offers, deadline, position, quantity)
+    and low <= quantity <= high
+    and every other in 0..offers.size {
+      every amount in low..=high {
+        not (can_order(offers, deadline, other, amount)
+          and beats(offers, other, amount, position, quantity))
+      }
+    }
+}
+
+// The order has its own offer's supplier, lead time and total.
+pub spec fn is_quote(offers: [Offer], order: Order) -> Bool {
+  offers.get(order.offer) is some(offer)
+    and order.supplier == offer.supplier
+    and order.lead_days == offer.lead_days
+    and order.total == charge(offer, order.quantity)
+}
+
+pub spec fn is_best_quote(
+  offers: [Offer],
+  deadline: Int,
+  order: Order,
+  low: Int,
+  high: Int,
+) -> Bool {
+  is_quote(offers, order) and is_best(offers, deadline, order.offer, order.quantity, low, high)
+}
+
+pub spec fn is_supplied(offers: [Offer], deadline: Int, quantity: Int) -> Bool {
+  any position in 0..offers.size { can_order(offers, deadline, position, quantity) }
+}
+
+// The one answer that the rules allow.
+pub spec fn is_right(answer: Answer, offers: [Offer], quantity: Int, deadline: Int) -> Bool {
+  opaque
+
+  match answer {
+    :unavailable => every offer in offers { offer.lead_days > deadline }
+    :exact(order) => is_best_quote(offers, deadline, order, quantity, quantity)
+      and every other in 0..offers.size {
+        every amount in quantity + 1..=max_quantity {
+          if can_order(offers, deadline, other, amount) {
+            order.total <= charge(offers[other], amount)
+          }
+        }
+      }
+    :cheaper_with_extra(order, extra) => is_best_quote(offers, deadline, order, quantity, quantity)
+      and is_best_quote(offers, deadline, extra, quantity + 1, max_quantity)
+      and extra.total < order.total
+    :only_with_extra(extra) => not is_supplied(offers, deadline, quantity)
+      and is_best_quote(offers, deadline, extra, quantity + 1, max_quantity)
+  }
+}
