@@ -323,8 +323,8 @@ pub proof fn serves_later(pieces: [Seen], offers: [Offer], from: Int, to: Int) {
 }
 
 pub proof fn serves_in_any_order(pieces: [Seen], others: [Seen], offers: [Offer], deadline: Int) {
-  require every piece in pieces { others.has(piece) }
-  require every piece in others { pieces.has(piece) }
+  require every piece in pieces { not piece.is_live or others.has(piece) }
+  require every piece in others { not piece.is_live or pieces.has(piece) }
   require serves(pieces, offers, deadline)
 
   claim serves(others, offers, deadline)
@@ -341,7 +341,7 @@ pub proof fn serves_in_any_order(pieces: [Seen], others: [Seen], offers: [Offer]
   }
 
   prove every piece in others { is_fairly_marked(others, offers, deadline, piece) } by {
-    prove is_fairly_marked(pieces, offers, deadline, piece)
+    if piece.is_live { prove is_fairly_marked(pieces, offers, deadline, piece) }
   }
 }
 
