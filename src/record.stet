@@ -13,11 +13,16 @@
 // and the last piece of that row within the second count is the cheapest. The first bargain past
 // that count is the best way to order extra.
 
-import ./deadlines { Envelopes }
+part proofs/record
+
+import ./deadlines { Envelopes, SharedPiece, is_row_for, seen_in }
 import ./offers { Answer, Offer, Order, Quantity, total_cost }
 import ./packing {
-  BitRow, Column, Natural, Width, bit_row_size, padding, put_column, width_for, width_of,
+  BitRow, Column, Natural, Width, are_copied, bit_at, bit_row_size, number_at, padding, put_column,
+  width_for, width_of,
 }
+import ./proofs/model
+import ./rules { is_right }
 
 data Widths {
   count: Width,
@@ -74,6 +79,8 @@ inline fn read_counts(bytes: [u8], counts: Column) -> (Natural, Natural, Natural
 }
 
 inline fn Layout.read(bytes: [u8], start: Size) -> Layout {
+  claim result.follows(plan_at(bytes, start))
+
   widths = Widths.from_bits(bytes.load_le32(start))
   counts = counts_column(start, widths)
   (row_count, piece_count, winner_count) = read_counts(bytes, counts)
@@ -158,10 +165,15 @@ fn write_rows(edit out: List<u8>, envelopes: Envelopes) {
 pub fn is_searchable(bytes: [u8], start: Size, end: Size) -> Bool {
   require end + padding <= bytes.size
 
+  claim never panics
+  claim result == is_sound(bytes, start, end)
+
   size = end - start
   if size < widths_size { return false }
   bits = bytes.load_le32(start)
   for shift in 0..32 by 4 {
+    invariant every place in 0..shift / 4 { nibble(bits, place) <= 8 }
+
     if (bits >> shift) & 15 > 8 { return false }
   }
 
@@ -174,14 +186,28 @@ pub fn is_searchable(bytes: [u8], start: Size, end: Size) -> Bool {
 
   layout = Layout.read(bytes, start)
   if layout.fees.end(winner_count) != end { return false }
+  spec plan = plan_at(bytes, start)
+  prove layout.follows(plan)
+    and plan.winner_count == winner_count
+    and plan.piece_count == piece_count
   for piece in 0..piece_count {
+    invariant every done in 0..piece {
+      plan.starts.at(bytes, done) != 0 and plan.winners.at(bytes, done) < plan.winner_count
+    }
+
     if layout.starts.get(bytes, piece) == 0 or layout.winners.get(bytes, piece) >= winner_count {
+      prove plan.starts.at(bytes, piece) == 0 or plan.winners.at(bytes, piece) >= plan.winner_count
       return false
     }
   }
 
   for winner in 0..winner_count {
-    if Size.of(layout.positions.get(bytes, winner)) is none { return false }
+    invariant every done in 0..winner { plan.positions.at(bytes, done) <= 1 << 56 }
+
+    if Size.of(layout.positions.get(bytes, winner)) is none {
+      prove plan.positions.at(bytes, winner) > 1 << 56
+      return false
+    }
   }
 
   true
@@ -189,18 +215,25 @@ pub fn is_searchable(bytes: [u8], start: Size, end: Size) -> Bool {
 
 // Searches the record that begins at `start`, which `write` wrote or `is_searchable` accepted.
 pub fn lookup(bytes: [u8], start: Size, quantity: Quantity, deadline: Int) -> Answer {
+  claim every offers: List<Offer> {
+    if holds(bytes, start, offers) { is_right(result, offers, quantity, deadline) }
+  }
+
   layout = Layout.read(bytes, start)
   rows_reached = layout.deadlines.count_up_to(bytes, layout.row_count, deadline)
-  if rows_reached == 0 { return :unavailable }
+  if rows_reached == 0 {
+    proof found_is_right(bytes, start, quantity, deadline, 0, 0, none, none)
+    return :unavailable
+  }
 
   pieces_reached = layout.starts.count_up_to(bytes, layout.piece_count, quantity)
   row = Row.at(layout.rows_start, layout.piece_count, rows_reached - 1)
   covering = row.envelope.last_before(bytes, pieces_reached)
   bargain = row.bargains.first_in(bytes, pieces_reached, layout.piece_count)
-  Answer.of(
-    covering.map(piece => layout.order(bytes, piece, quantity)),
-    bargain.map(piece => layout.order(bytes, piece, layout.starts.get(bytes, piece))),
-  )
+  exact = covering.map(piece => layout.order(bytes, piece, quantity))
+  extra = bargain.map(piece => layout.order(bytes, piece, layout.starts.get(bytes, piece)))
+  proof found_is_right(bytes, start, quantity, deadline, rows_reached, pieces_reached, exact, extra)
+  Answer.of(exact, extra)
 }
 
 inline fn Layout.order(self, bytes: [u8], piece: Size, quantity: Quantity) -> Order {
