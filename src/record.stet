@@ -13,13 +13,13 @@
 // and the last piece of that row within the second count is the cheapest. The first bargain past
 // that count is the best way to order extra.
 
-part proofs/record
+part proofs/record, proofs/record_writing
 
 import ./deadlines { Envelopes, SharedPiece, is_row_for, seen_in }
-import ./offers { Answer, Offer, Order, Quantity, total_cost }
+import ./offers { Answer, Days, Offer, Order, Quantity, total_cost }
 import ./packing {
-  BitRow, Column, Natural, Width, are_copied, bit_at, bit_row_size, number_at, padding, put_column,
-  width_for, width_of,
+  BitRow, Column, Natural, Width, are_copied, bit_at, bit_row_size, fits, number_at, padding,
+  put_column, width_for, width_of,
 }
 import ./proofs/model
 import ./rules { is_right }
@@ -120,6 +120,11 @@ inline fn Row.at(rows_start: Size, piece_count: Size, row: Size) -> Row {
 
 // Appends the record of the envelopes, which have to be those of these offers.
 pub fn write(edit out: List<u8>, offers: [Offer], envelopes: Envelopes) {
+  proved require envelopes.are_of(offers)
+
+  spec start = old out.size
+  claim is_sound(out, start, out.size) and out[..start] == old out and holds(out, start, offers)
+
   deadlines = envelopes.deadlines
   pieces = envelopes.pieces
   winners = envelopes.winners
@@ -136,26 +141,134 @@ pub fn write(edit out: List<u8>, offers: [Offer], envelopes: Envelopes) {
   }
 
   out.put_le32(widths.bits())
-  put_column(edit out, widths.count, [deadlines.size, pieces.size, winners.size], count => count)
-  put_column(edit out, widths.days, deadlines, days => days)
-  put_column(edit out, widths.start, pieces, piece => piece.start)
+  spec plan = plan_for(start, widths.bits(), deadlines.size, pieces.size, winners.size)
+  proof widths_read_back(widths)
+  write_deadlines(edit out, widths, envelopes, proof_only(plan))
+  spec with_deadlines = out
+  write_pieces(edit out, widths, envelopes, proof_only(plan))
+  spec with_pieces = out
+  write_winners(edit out, widths, offers, winners, proof_only(plan))
+  proof parts_are_whole(with_deadlines, with_pieces, out, start, widths.bits(), offers, envelopes)
+}
+
+inline fn write_deadlines(
+  edit out: List<u8>,
+  widths: Widths,
+  envelopes: Envelopes,
+  plan: ProofOnly<Plan>,
+) {
+  proved require plan.counts.start == out.size
+    and plan.is_for(widths, envelopes.deadlines.size, envelopes.pieces.size, envelopes.winners.size)
+  proved require envelopes.deadlines.size <= envelopes.winners.size <= envelopes.pieces.size
+    and fits(envelopes.pieces.size, widths.count)
+  proved require every days in envelopes.deadlines { fits(days, widths.days) }
+
+  claim out.size == plan.starts.start and out[..old out.size] == old out
+  claim has_deadlines(out, plan, envelopes.deadlines)
+
+  counts = [envelopes.deadlines.size, envelopes.pieces.size, envelopes.winners.size]
+  put_column(edit out, widths.count, counts, count => count)
+  spec with_counts = out
+  put_column(edit out, widths.days, envelopes.deadlines, days => days)
+  proof field_stays(with_counts, out, plan.counts, 3)
+}
+
+inline fn write_pieces(
+  edit out: List<u8>,
+  widths: Widths,
+  envelopes: Envelopes,
+  plan: ProofOnly<Plan>,
+) {
+  proved require plan.starts.start == out.size
+    and plan.is_for(widths, envelopes.deadlines.size, envelopes.pieces.size, envelopes.winners.size)
+  proved require every piece in envelopes.pieces {
+    fits(piece.start, widths.start)
+      and fits(piece.unit_price, widths.price)
+      and fits(piece.winner, widths.count)
+      and piece.bargain_end_row <= piece.end_row <= envelopes.deadlines.size
+  }
+
+  claim out.size == plan.positions.start and out[..old out.size] == old out
+  claim has_pieces(out, plan, envelopes.pieces)
+
+  put_column(edit out, widths.start, envelopes.pieces, piece => piece.start)
+  spec with_starts = out
   write_rows(edit out, envelopes)
-  put_column(edit out, widths.price, pieces, piece => piece.unit_price)
-  put_column(edit out, widths.count, pieces, piece => piece.winner)
+  spec with_rows = out
+  put_column(edit out, widths.price, envelopes.pieces, piece => piece.unit_price)
+  spec with_prices = out
+  put_column(edit out, widths.count, envelopes.pieces, piece => piece.winner)
+  proof field_stays(with_starts, out, plan.starts, plan.piece_count)
+  proof rows_move(
+    with_rows, plan.rows_start, out, plan.rows_start, plan.row_count, envelopes.pieces,
+  )
+  proof field_stays(with_prices, out, plan.prices, plan.piece_count)
+}
+
+inline fn write_winners(
+  edit out: List<u8>,
+  widths: Widths,
+  offers: [Offer],
+  winners: [Size],
+  plan: ProofOnly<Plan>,
+) {
+  proved require plan.positions.start == out.size
+    and plan.is_for(widths, plan.row_count, plan.piece_count, winners.size)
+  proved require every position in winners {
+    position < offers.size
+      and fits(position, widths.position)
+      and fits(offers[position].supplier, widths.supplier)
+      and fits(offers[position].lead_days, widths.days)
+      and fits(offers[position].setup_fee, widths.fee)
+  }
+
+  claim out.size == plan.end() and out[..old out.size] == old out
+  claim has_winners(out, plan, offers, winners)
+
   put_column(edit out, widths.position, winners, position => position)
+  spec with_positions = out
   put_column(edit out, widths.supplier, winners, position => offers[position].supplier)
+  spec with_suppliers = out
   put_column(edit out, widths.days, winners, position => offers[position].lead_days)
+  spec with_days = out
   put_column(edit out, widths.fee, winners, position => offers[position].setup_fee)
+  proof field_stays(with_positions, out, plan.positions, winners.size)
+  proof field_stays(with_suppliers, out, plan.suppliers, winners.size)
+  proof field_stays(with_days, out, plan.lead_days, winners.size)
 }
 
 fn write_rows(edit out: List<u8>, envelopes: Envelopes) {
+  proved require every piece in envelopes.pieces {
+    piece.bargain_end_row <= piece.end_row <= envelopes.deadlines.size
+  }
+
+  spec row_count = envelopes.deadlines.size
+  claim out.size == row_start(old out.size, envelopes.pieces.size, row_count)
+    and out[..old out.size] == old out
+  claim has_rows(out, old out.size, row_count, envelopes.pieces)
+
   (rows_start, piece_count) = (out.size, envelopes.pieces.size)
   out.grow_by(envelopes.deadlines.size * row_size(piece_count), 0)
+  proof no_bits_yet(out, rows_start, row_count, envelopes.pieces)
   for index, piece in envelopes.pieces {
+    invariant out.size == row_start(rows_start, piece_count, row_count)
+      and out[..rows_start] == old out
+    invariant has_bits(out, rows_start, row_count, envelopes.pieces, index, 0)
+
     for row in piece.first_row..piece.end_row {
+      invariant out.size == row_start(rows_start, piece_count, row_count)
+        and out[..rows_start] == old out
+      invariant has_bits(out, rows_start, row_count, envelopes.pieces, index, row)
+
+      spec before = out
       bits = Row.at(rows_start, piece_count, row)
       bits.envelope.set(edit out, index)
-      if row < piece.bargain_end_row { bits.bargains.set(edit out, index) }
+      spec between = out
+      proof one_bit_is_set(before, out, rows_start, row_count, piece_count, row, 0, index)
+      if row < piece.bargain_end_row {
+        bits.bargains.set(edit out, index)
+        proof one_bit_is_set(between, out, rows_start, row_count, piece_count, row, 1, index)
+      }
     }
   }
 }

@@ -118,36 +118,63 @@ pub spec fn is_sound(bytes: [u8], start: Int, end: Int) -> Bool {
     and every winner in 0..plan.winner_count { plan.positions.at(bytes, winner) <= 1 << 56 }
 }
 
+// `side` is 0 for a row's envelope, and 1 for its bargains.
+spec fn row_bit(
+  bytes: [u8],
+  rows_start: Int,
+  piece_count: Int,
+  row: Int,
+  side: Int,
+  index: Int,
+) -> Bool {
+  opaque
+
+  bit_at(bytes, row_start(rows_start, piece_count, row) + side * half_row(piece_count), index)
+}
+
 spec fn has_rows(bytes: [u8], rows_start: Int, row_count: Int, pieces: [SharedPiece]) -> Bool {
   every row in 0..row_count {
-    every index in 0..pieces.size {
-      at = row_start(rows_start, pieces.size, row)
-      bit_at(bytes, at, index) == (pieces[index].first_row <= row < pieces[index].end_row)
-        and bit_at(bytes, at + half_row(pieces.size), index)
-          == (pieces[index].first_row <= row < pieces[index].bargain_end_row)
+    every index, piece in pieces {
+      row_bit(bytes, rows_start, pieces.size, row, 0, index)
+          == (piece.first_row <= row < piece.end_row)
+        and row_bit(bytes, rows_start, pieces.size, row, 1, index)
+          == (piece.first_row <= row < piece.bargain_end_row)
     }
   }
 }
 
-spec fn stores(bytes: [u8], plan: Plan, offers: [Offer], envelopes: Envelopes) -> Bool {
-  (pieces, winners) = (envelopes.pieces, envelopes.winners)
-  plan.row_count == envelopes.deadlines.size
-    and plan.piece_count == pieces.size
-    and plan.winner_count == winners.size
-    and (every row, days in envelopes.deadlines { plan.deadlines.at(bytes, row) == days })
-    and (every index, piece in pieces {
+spec fn has_deadlines(bytes: [u8], plan: Plan, deadlines: [Days]) -> Bool {
+  plan.row_count == deadlines.size
+    and plan.counts.at(bytes, 0) == plan.row_count
+    and plan.counts.at(bytes, 1) == plan.piece_count
+    and plan.counts.at(bytes, 2) == plan.winner_count
+    and every row, days in deadlines { plan.deadlines.at(bytes, row) == days }
+}
+
+spec fn has_pieces(bytes: [u8], plan: Plan, pieces: [SharedPiece]) -> Bool {
+  plan.piece_count == pieces.size
+    and has_rows(bytes, plan.rows_start, plan.row_count, pieces)
+    and every index, piece in pieces {
       plan.starts.at(bytes, index) == piece.start
         and plan.prices.at(bytes, index) == piece.unit_price
         and plan.winners.at(bytes, index) == piece.winner
-    })
-    and has_rows(bytes, plan.rows_start, plan.row_count, pieces)
-    and every winner, position in winners {
-      position < offers.size
-        and plan.positions.at(bytes, winner) == position
-        and plan.suppliers.at(bytes, winner) == offers[position].supplier
-        and plan.lead_days.at(bytes, winner) == offers[position].lead_days
-        and plan.fees.at(bytes, winner) == offers[position].setup_fee
     }
+}
+
+spec fn has_winners(bytes: [u8], plan: Plan, offers: [Offer], winners: [Size]) -> Bool {
+  plan.winner_count == winners.size and every winner, position in winners {
+    position < offers.size
+      and plan.positions.at(bytes, winner) == position
+      and plan.suppliers.at(bytes, winner) == offers[position].supplier
+      and plan.lead_days.at(bytes, winner) == offers[position].lead_days
+      and plan.fees.at(bytes, winner) == offers[position].setup_fee
+  }
+}
+
+spec fn stores(bytes: [u8], plan: Plan, offers: [Offer], envelopes: Envelopes) -> Bool {
+  has_deadlines(bytes, plan, envelopes.deadlines)
+    and has_pieces(bytes, plan, envelopes.pieces)
+    and has_winners(bytes, plan, offers, envelopes.winners)
 }
 
 // The record at `start` has the envelopes of these offers.
@@ -296,6 +323,10 @@ proof fn found_in_envelopes(
         == (rows > 0 and index < reached and bit_at(bytes, at, index))
       and model.is_ahead(seen[index], quantity)
         == (rows > 0 and index >= reached and bit_at(bytes, at + half_row(plan.piece_count), index))
+  } by {
+    prove row_bit(bytes, plan.rows_start, seen.size, rows - 1, 0, index) == bit_at(bytes, at, index)
+    prove row_bit(bytes, plan.rows_start, seen.size, rows - 1, 1, index)
+      == bit_at(bytes, at + half_row(seen.size), index)
   }
 
   prove every index in 0..seen.size {
