@@ -15,10 +15,14 @@
 // In a large catalog a lookup mostly waits for memory. The processor starts the caller's next few
 // lookups meanwhile, but only if each has few instructions that wait, so those count for a lot.
 
+part proofs/compact
+
 import masks
 import cpu/simd512
 import ./narrow { NarrowOffer, max_days, top_quantity }
-import ./offers { Answer, Order, Quantity, total_cost }
+import ./offers { Answer, Offer, Order, Quantity, total_cost }
+import ./proofs/model { Seen, serves }
+import ./rules { is_right }
 import ./sweep { Sweep }
 
 const piece_size = 7
@@ -97,6 +101,9 @@ pub fn write(edit out: List<u8>, offers: [NarrowOffer], sweep: Sweep) -> Bool {
 pub simd fn is_searchable(bytes: [u8], start: Size, end: Size) -> Bool {
   require start < end, end + reach <= bytes.size
 
+  claim never panics
+  claim result == is_sound(bytes[start..], end - start)
+
   count = Int(bytes[start])
   winners_size = end - start - 1 - piece_size * count
   if not (0 <= winners_size <= winner_size * min(count, max_winners))
@@ -107,11 +114,27 @@ pub simd fn is_searchable(bytes: [u8], start: Size, end: Size) -> Bool {
   winners_end = u8(winners_size / 2)
   record = Compact { bytes: bytes[start..], count: u8(count) }
   for from in 0..count by pieces_at_once {
+    invariant every piece in 0..min(from, count) {
+      is_sound_piece(record.bytes, piece, winners_size)
+    }
+
     starts = record.bytes[1 + 2 * count + 2 * from..][..2 * pieces_at_once]
     winners = record.bytes[1 + 6 * count + from..][..pieces_at_once]
-    bad = masks.bitmask_x64(k => starts.load_le16(2 * k) == 0)
-      | masks.bitmask_x64(k => (winners[k] >= winners_end) | (winners[k] % winner_step != 0))
-    if bad & low_bits[min(count - from, pieces_at_once)] != 0 { return false }
+    zeros = masks.bitmask_x64(k => starts.load_le16(2 * k) == 0)
+    strays = masks.bitmask_x64(k => (winners[k] >= winners_end) | (winners[k] % winner_step != 0))
+    bad = (zeros | strays) & low_bits[min(count - from, pieces_at_once)]
+    proof low_bits_are(min(count - from, pieces_at_once))
+    proof ends_of(bad)
+    prove every k in 0..64 {
+      has_bit(bad, k)
+        == (from + k < count and not is_sound_piece(record.bytes, from + k, winners_size))
+    }
+
+    prove every piece in from..min(from + 64, count) {
+      has_bit(bad, piece - from) != is_sound_piece(record.bytes, piece, winners_size)
+    }
+
+    if bad != 0 { return false }
   }
 
   true
@@ -131,21 +154,44 @@ type Distance = Int where 0 <= it <= pieces_at_once
 // Searches the 64 pieces that begin at `from`. Returns how far the cheapest is from the first of
 // them, and how far the best bargain is from the last.
 inline fn Compact.search(self, from: Size, quantity: u16, deadline: u8) -> (Distance, Distance) {
+  proved require @bytes.size == reach and @count == @bytes[0] and from <= min(@count, 192)
+
+  claim never panics
+  claim finds(@bytes, from, quantity, deadline, result.0, result.1)
+
   reached = masks.bitmask_x64(k => @start(from + k) <= quantity)
   in_time = masks.bitmask_x64(k => @first_day(from + k) <= deadline)
     & low_bits[min(@count - from, pieces_at_once)]
   bargains = masks.bitmask_x64(k => deadline < @bargain_end_day(from + k))
-  ((reached & in_time).trailing_zeros(), (~reached & in_time & bargains).leading_zeros())
+  (behind, ahead) = (reached & in_time, ~reached & in_time & bargains)
+  proof low_bits_are(min(@count - from, pieces_at_once))
+  prove every k in 0..64 {
+    has_bit(behind, k) == is_reached(@bytes, from + k, quantity, deadline)
+  }
+
+  prove every k in 0..64 {
+    has_bit(ahead, k) == is_ahead(@bytes, from + k, quantity, deadline)
+  }
+
+  proof masks_find(@bytes, from, quantity, deadline, behind, ahead)
+  (behind.trailing_zeros(), ahead.leading_zeros())
 }
 
 simd fn search_few(bytes: [u8], count: u8, quantity: u16, deadline: u8) -> (Distance, Distance) {
   require bytes.size == reach, count <= pieces_at_once
+  proved require count == bytes[0]
+
+  claim finds(bytes, 0, quantity, deadline, result.0, result.1)
 
   simd512.enable()
   Compact { bytes, count }.search(0, quantity, deadline)
 }
 
 inline fn Compact.order(self, piece: Size, quantity: Quantity) -> Order {
+  proved require @bytes.size > 0 and @count == @bytes[0]
+
+  claim is_order_of(@bytes, piece, quantity, result)
+
   at = 1 + piece_size * Int(@count) + 2 * Int(@winner(piece))
   Order {
     offer: @bytes[at + 4],
@@ -164,10 +210,17 @@ pub inline fn is_quick(first_byte: u8, quantity: Quantity, deadline: Int) -> Boo
 // The same as `lookup`, in fewer instructions.
 pub inline fn lookup_quickly(bytes: [u8], quantity: Quantity, deadline: Int) -> Answer {
   require bytes.size == reach, is_quick(bytes[0], quantity, deadline)
+  proved require bytes.size == reach, is_quick(bytes[0], quantity, deadline)
+
+  claim is_answer_in(bytes, quantity, deadline, result)
+  claim same as lookup
 
   record = Compact { bytes, count: bytes[0] }
   (cheapest, from_last) =
     search_few(bytes, record.count, u16(quantity), u8(min(deadline, max_days)))
+  prove cheapest_in(bytes, quantity, min(deadline, max_days))
+    == if cheapest == pieces_at_once { -1 } else { Int(cheapest) }
+  prove bargain_in(bytes, quantity, min(deadline, max_days)) == pieces_at_once - 1 - from_last
   if from_last == pieces_at_once {
     if cheapest == pieces_at_once { return :unavailable }
     return :exact(record.order(cheapest, u16(quantity)))
@@ -181,6 +234,8 @@ pub inline fn lookup_quickly(bytes: [u8], quantity: Quantity, deadline: Int) -> 
 
 // Searches the record at the start of `bytes`, which `write` wrote or `is_searchable` accepted.
 pub simd fn lookup(bytes: [u8], quantity: Quantity, deadline: Int) -> Answer {
+  claim is_answer_in(bytes, quantity, deadline, result)
+
   simd512.enable()
   if deadline < 0 { return :unavailable }
 
@@ -189,12 +244,24 @@ pub simd fn lookup(bytes: [u8], quantity: Quantity, deadline: Int) -> Answer {
   record = Compact { bytes, count: bytes[0] }
   var cheapest: Size? = none, bargain: Size? = none
   for from in 0..Int(record.count) by pieces_at_once {
+    invariant is_first(bytes, quantity, day, min(from, record.count), cheapest else -1)
+    invariant is_last(bytes, quantity, day, min(from, record.count), bargain else -1)
+
     (from_first, from_last) =
       Compact { ..record, bytes: bytes[..reach] }.search(from, narrow_quantity, day)
+    prove every piece in from..from + 64 {
+      is_reached(bytes, piece, quantity, day)
+          == is_reached(bytes[..reach], piece, narrow_quantity, day)
+        and is_ahead(bytes, piece, quantity, day)
+          == is_ahead(bytes[..reach], piece, narrow_quantity, day)
+    }
+
     if cheapest is none and from_first < pieces_at_once { cheapest = from + from_first }
     if from_last < pieces_at_once { bargain = from + pieces_at_once - 1 - from_last }
   }
 
+  prove cheapest_in(bytes, quantity, day) == (cheapest else -1)
+  prove bargain_in(bytes, quantity, day) == (bargain else -1)
   Answer.of(
     cheapest.map(piece => record.order(piece, quantity)),
     bargain.map(piece => record.order(piece, record.start(piece))),
