@@ -1,22 +1,22 @@
 // A narrow item's lower envelope, with one piece in each lane of a vector. It does the job of
 // src/envelope.stet, but compares a cost line with every piece at once.
 //
-// The numbers are floats because vectors can divide those, and every result is still exact. Each
-// is a whole number of at most 17 bits, and an F32 holds 24. A product that needs more is rounded,
-// but is then far beyond the difference of fees that it's compared with. A quotient that isn't
-// whole is too far from a whole number to be rounded to one.
+// Every cost fits in 32 bits, since its price, fee and quantity each fit in 16.
 
 import ./narrow { top_quantity }
 
 // One offer's cost line for the quantities first..=last. Its pieces carry its `tag`.
-pub data Tier { first: F32, last: F32, unit_price: F32, setup_fee: F32, tag: u32 }
+pub data Tier { first: u32, last: u32, unit_price: u32, setup_fee: u32, tag: u32 }
+
+// It never wraps for numbers of 16 bits, and a guard would be slow in a vector.
+pub inline fn Tier.cost(self, quantity: u32) -> u32 { @setup_fee +% @unit_price *% quantity }
 
 // A tier in each lane. A lane whose last quantity is below its first is empty.
 pub data Tiers<n> {
-  firsts: [F32; n] = [1.0; n],
-  lasts: [F32; n] = [0.0; n],
-  prices: [F32; n] = [0.0; n],
-  fees: [F32; n] = [0.0; n],
+  firsts: [u32; n] = [1; n],
+  lasts: [u32; n] = [0; n],
+  prices: [u32; n] = [0; n],
+  fees: [u32; n] = [0; n],
   tags: [u32; n] = [0; n],
 }
 
@@ -34,28 +34,19 @@ pub inline fn Tiers.get(self, lane: Size) -> Tier {
 pub const moved_bits: u32 = 255
 
 // The price and fee of the quantities that nobody supplies. Every real line is cheaper.
-const unsupplied: F32 = 65_536.0
+const unsupplied: u32 = 65_535
 
 // The first `size` lanes are the pieces in order, which cover every quantity. The rest are empty.
 pub data LaneEnvelope<n> { pieces: Tiers<n>, size: Int }
 
 pub inline fn LaneEnvelope.new() -> LaneEnvelope<n> {
   var pieces = Tiers<n> { prices: [unsupplied; n], fees: [unsupplied; n] }
-  pieces.lasts[0] = F32(top_quantity)
+  pieces.lasts[0] = top_quantity
   LaneEnvelope { pieces, size: 1 }
 }
 
 // The first lane that has a real offer's piece.
 pub inline fn LaneEnvelope.first_supplied(self) -> Size { Int(@pieces.fees[0] == unsupplied) }
-
-// `max` and `min` take more instructions, to allow for NaN.
-inline fn higher(a: F32, b: F32) -> F32 {
-  if a > b { a } else { b }
-}
-
-inline fn lower(a: F32, b: F32) -> F32 {
-  if a < b { a } else { b }
-}
 
 // Returns a bit for each lane that passes the test.
 inline fn lanes_where<n>(passes: fn(Int) -> Bool) -> u32 {
@@ -72,52 +63,57 @@ pub const rivals_at_once = 16
 // Returns a bit for each rival that's strictly cheaper somewhere. Most aren't, and this rules them
 // out faster than `add` would.
 pub inline fn LaneEnvelope.undercut_by(self, rivals: Tiers<rivals_at_once>) -> u32 {
-  var savings = [F32(0); rivals_at_once]
+  var is_cheaper = [u32(0); rivals_at_once]
   for lane in 0..@size {
     held = @pieces.get(lane)
     for k in 0..rivals_at_once {
-      (first, last) = (higher(rivals.firsts[k], held.first), lower(rivals.lasts[k], held.last))
-      best_quantity = if rivals.prices[k] < held.unit_price { last } else { first }
-      saving =
-        (held.unit_price - rivals.prices[k]) * best_quantity + (held.setup_fee - rivals.fees[k])
-      savings[k] = if (first <= last) & (saving > 0.0) { saving } else { savings[k] }
+      is_cheaper[k] = if undercuts_somewhere(rivals.get(k), held) { 1 } else { is_cheaper[k] }
     }
   }
 
-  lanes_where<rivals_at_once>(k => savings[k] > 0.0)
+  lanes_where<rivals_at_once>(k => is_cheaper[k] > 0)
+}
+
+inline fn undercuts_somewhere(rival: Tier, held: Tier) -> Bool {
+  (first, last) = (max(rival.first, held.first), min(rival.last, held.last))
+  best_quantity = if rival.unit_price < held.unit_price { last } else { first }
+  (first <= last) & (rival.cost(best_quantity) < held.cost(best_quantity))
+}
+
+inline fn undercuts_first(rival: Tier, held: Tier) -> Bool {
+  (first, last) = (max(rival.first, held.first), min(rival.last, held.last))
+  (first <= last) & (rival.cost(first) < held.cost(first))
+}
+
+inline fn undercuts_last(rival: Tier, held: Tier) -> Bool {
+  (first, last) = (max(rival.first, held.first), min(rival.last, held.last))
+  (first <= last) & (rival.cost(last) < held.cost(last))
+}
+
+// The first quantity that a rival wins from a piece. Both sides are worked out, to save a branch.
+inline fn first_won(rival: Tier, held: Tier, wins_first: Bool) -> u32 {
+  crossing = (rival.setup_fee -% held.setup_fee) / max(1, held.unit_price -% rival.unit_price) +% 1
+  if wins_first { max(rival.first, held.first) } else { crossing }
+}
+
+// The same for the last. It rounds differently, because a tie goes to `held` in both directions.
+inline fn last_won(rival: Tier, held: Tier, wins_last: Bool) -> u32 {
+  crossing = (held.setup_fee -% rival.setup_fee -% 1) / max(1, rival.unit_price -% held.unit_price)
+  if wins_last { min(rival.last, held.last) } else { crossing }
 }
 
 // Gives a rival the quantities at which it's strictly cheaper, so a tie goes to the tier that was
 // added first. Returns false if the lanes run out, and the envelope is then of no use.
 pub inline fn LaneEnvelope.add(edit self, rival: Tier) -> Bool {
   // Each pass gives it the first unbroken run of quantities that it wins.
-  for _ in 0..n {
-    // The quantities that it shares with each piece, and how the two lines differ.
-    var firsts = [F32(0); n], lasts = [F32(0); n], markups = [F32(0); n], rebates = [F32(0); n]
-    for k in 0..n {
-      firsts[k] = higher(@pieces.firsts[k], rival.first)
-      lasts[k] = lower(@pieces.lasts[k], rival.last)
-      markups[k] = rival.unit_price - @pieces.prices[k]
-      rebates[k] = @pieces.fees[k] - rival.setup_fee
-    }
-
-    wins_first =
-      lanes_where<n>(k => (firsts[k] <= lasts[k]) & (markups[k] * firsts[k] < rebates[k]))
-    wins_last = lanes_where<n>(k => (firsts[k] <= lasts[k]) & (markups[k] * lasts[k] < rebates[k]))
+  for _ in 0..=n {
+    wins_first = lanes_where<n>(k => undercuts_first(rival, @pieces.get(k)))
+    wins_last = lanes_where<n>(k => undercuts_last(rival, @pieces.get(k)))
     wins = wins_first | wins_last
-    if wins == 0 { break }
+    if wins == 0 { return true }
 
     takes_first = wins_first & lanes_where<n>(k => rival.first <= @pieces.firsts[k])
     takes_last = wins_last & lanes_where<n>(k => @pieces.lasts[k] <= rival.last)
-
-    // Narrow the shared quantities to those that it wins.
-    for k in 0..n {
-      meeting = rebates[k] / markups[k]
-      (after, before) = (meeting.floor() + 1.0, meeting.ceil() - 1.0)
-      firsts[k] = if markups[k] * firsts[k] < rebates[k] { firsts[k] } else { after }
-      lasts[k] = if markups[k] * lasts[k] < rebates[k] { lasts[k] } else { before }
-    }
-
     left = wins.trailing_zeros()
     right = (wins & ~(wins_last & wins_first >> 1)).trailing_zeros()
     splice = Splice {
@@ -127,13 +123,15 @@ pub inline fn LaneEnvelope.add(edit self, rival: Tier) -> Bool {
       rest: right + Int(takes_last >> right & 1),
     }
 
+    first = first_won(rival, @pieces.get(left), wins_first >> left & 1 == 1)
+    last = last_won(rival, @pieces.get(right), wins_last >> right & 1 == 1)
     @size += splice.lane + 1 - splice.rest
     if @size > n { return false }
-    @pieces.splice(splice, Tier { ..rival, first: firsts[left], last: lasts[right] })
-    if wins >> right == 1 { break }
+    @pieces.splice(splice, Tier { ..rival, first, last })
+    if wins >> right == 1 { return true }
   }
 
-  true
+  false
 }
 
 // A new piece takes quantities from those in left..=right. It goes in `lane`, and is followed by
@@ -161,13 +159,13 @@ inline fn Tiers.splice(edit self, splice: Splice, piece: Tier) {
   for k in 0..n {
     is_new = i32(k) == lane
     starts_later = (i32(k) > lane) & (sources[k] == right)
-    first = if starts_later { piece.last + 1.0 } else { kept.firsts[k] }
+    first = if starts_later { piece.last +% 1 } else { kept.firsts[k] }
     last = if i32(k) == left {
-      piece.first - 1.0
+      piece.first -% 1
     } else if sources[k] < i32(n) {
       kept.lasts[k]
     } else {
-      0.0
+      0
     }
 
     tag = if starts_later { kept.tags[k] | moved_bits } else { kept.tags[k] }

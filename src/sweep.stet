@@ -105,11 +105,11 @@ inline fn Queue.tiers(self, from: Size) -> Tiers<rivals_at_once> {
   var tiers = Tiers<rivals_at_once> {}
   for k in 0..rivals_at_once {
     (price, terms, tag) = (@prices[from + k], @terms[from + k], @tags[from + k])
-    before_next = i32(@prices[from + k + 1] & 0xffff) - 1
-    tiers.firsts[k] = F32(i32(max(price & 0xffff, terms & 0xffff)))
-    tiers.lasts[k] = F32(if @tags[from + k + 1] == tag { before_next } else { top_quantity })
-    tiers.prices[k] = F32(i32(price >> 16))
-    tiers.fees[k] = F32(i32(terms >> 16))
+    before_next = (@prices[from + k + 1] & 0xffff) -% 1
+    tiers.firsts[k] = max(price & 0xffff, terms & 0xffff)
+    tiers.lasts[k] = if @tags[from + k + 1] == tag { before_next } else { top_quantity }
+    tiers.prices[k] = price >> 16
+    tiers.fees[k] = terms >> 16
     tiers.tags[k] = tag
   }
 
@@ -127,8 +127,6 @@ type Rows {
   count: u8 = 0,
 }
 
-inline fn whole(number: F32) -> u32 { u32(number.to_int_clamped(0, top_quantity)) }
-
 // Records the envelope as it stands. Returns false if there may be too many pieces.
 inline fn Rows.add<n>(edit self, edit envelope: LaneEnvelope<n>, day: u8) -> Bool {
   if @piece_count + envelope.size > max_pieces { return false }
@@ -136,11 +134,9 @@ inline fn Rows.add<n>(edit self, edit envelope: LaneEnvelope<n>, day: u8) -> Boo
   @days[row] = day
   @count += 1
 
-  var starts = [u32(0); n], prices = [u32(0); n], totals = [u32(0); n]
+  var totals = [u32(0); n]
   for k in 0..n {
-    starts[k] = whole(envelope.pieces.firsts[k])
-    prices[k] = whole(envelope.pieces.prices[k])
-    totals[k] = starts[k] * prices[k] + whole(envelope.pieces.fees[k])
+    totals[k] = envelope.pieces.get(k).cost(envelope.pieces.firsts[k])
   }
 
   // Which pieces are new is hard to predict, so each is written as if it were, and only a new one
@@ -152,8 +148,8 @@ inline fn Rows.add<n>(edit self, edit envelope: LaneEnvelope<n>, day: u8) -> Boo
     number = min(u8.wrap(tag), count)
     envelope.pieces.tags[lane] = tag & ~moved_bits | u32(number)
     @pieces[count] = NarrowPiece {
-      start: u16(starts[lane]),
-      unit_price: u16(prices[lane]),
+      start: u16.wrap(envelope.pieces.firsts[lane]),
+      unit_price: u16.wrap(envelope.pieces.prices[lane]),
       offer: u8.wrap(tag >> 8),
       first_day: day,
       bargain_end_day: row,
