@@ -3,13 +3,20 @@
 //
 // Every cost fits in 32 bits, since its price, fee and quantity each fit in 16.
 
-import ./narrow { top_quantity }
+part proofs/lanes
+
+import ./narrow { max_fee, top_quantity }
+import ./proofs/lines { Line, cheaper }
 
 // One offer's cost line for the quantities first..=last. Its pieces carry its `tag`.
 pub data Tier { first: u32, last: u32, unit_price: u32, setup_fee: u32, tag: u32 }
 
 // It never wraps for numbers of 16 bits, and a guard would be slow in a vector.
-pub inline fn Tier.cost(self, quantity: u32) -> u32 { @setup_fee +% @unit_price *% quantity }
+pub inline fn Tier.cost(self, quantity: u32) -> u32 {
+  claim if @is_narrow() and quantity <= top_quantity { result == @line().cost(quantity) }
+
+  @setup_fee +% @unit_price *% quantity
+}
 
 // A tier in each lane. A lane whose last quantity is below its first is empty.
 pub data Tiers<n> {
@@ -34,12 +41,14 @@ pub inline fn Tiers.get(self, lane: Size) -> Tier {
 pub const moved_bits: u32 = 255
 
 // The price and fee of the quantities that nobody supplies. Every real line is cheaper.
-const unsupplied: u32 = 65_535
+pub const unsupplied: u32 = 65_535
 
 // The first `size` lanes are the pieces in order, which cover every quantity. The rest are empty.
 pub data LaneEnvelope<n> { pieces: Tiers<n>, size: Int }
 
 pub inline fn LaneEnvelope.new() -> LaneEnvelope<n> {
+  claim result.is_whole() and result.list() == [no_tier]
+
   var pieces = Tiers<n> { prices: [unsupplied; n], fees: [unsupplied; n] }
   pieces.lasts[0] = top_quantity
   LaneEnvelope { pieces, size: 1 }
@@ -50,8 +59,12 @@ pub inline fn LaneEnvelope.first_supplied(self) -> Size { Int(@pieces.fees[0] ==
 
 // Returns a bit for each lane that passes the test.
 inline fn lanes_where<n>(passes: fn(Int) -> Bool) -> u32 {
+  claim every k in 0..32 { has_bit32(result, k) == (k < n and passes(k)) }
+
   var bits: u32 = 0
   for k in 0..n {
+    invariant every j in 0..32 { has_bit32(bits, j) == (j < k and passes(j)) }
+
     bits |= if passes(k) { u32(1) << k } else { 0 }
   }
 
@@ -63,10 +76,28 @@ pub const rivals_at_once = 16
 // Returns a bit for each rival that's strictly cheaper somewhere. Most aren't, and this rules them
 // out faster than `add` would.
 pub inline fn LaneEnvelope.undercut_by(self, rivals: Tiers<rivals_at_once>) -> u32 {
+  proved require @is_whole()
+
+  claim every k in 0..rivals_at_once {
+    if rivals.get(k).is_narrow() and not has_bit32(result, k) { withstands(@list(), rivals.get(k)) }
+  }
+
   var is_cheaper = [u32(0); rivals_at_once]
   for lane in 0..@size {
+    invariant every k in 0..rivals_at_once {
+      if is_cheaper[k] == 0 and rivals.get(k).is_narrow() {
+        withstands(@list()[..lane], rivals.get(k))
+      }
+    }
+
     held = @pieces.get(lane)
+    spec before = is_cheaper
     for k in 0..rivals_at_once {
+      invariant every j in 0..rivals_at_once {
+        is_cheaper[j]
+          == if j < k and undercuts_somewhere(rivals.get(j), held) { 1 } else { before[j] }
+      }
+
       is_cheaper[k] = if undercuts_somewhere(rivals.get(k), held) { 1 } else { is_cheaper[k] }
     }
   }
@@ -75,29 +106,48 @@ pub inline fn LaneEnvelope.undercut_by(self, rivals: Tiers<rivals_at_once>) -> u
 }
 
 inline fn undercuts_somewhere(rival: Tier, held: Tier) -> Bool {
+  claim if rival.is_narrow() and held.is_narrow() and not result { is_unbeaten(held, rival) }
+
+  proof wins_at_an_end(rival, held)
   (first, last) = (max(rival.first, held.first), min(rival.last, held.last))
   best_quantity = if rival.unit_price < held.unit_price { last } else { first }
   (first <= last) & (rival.cost(best_quantity) < held.cost(best_quantity))
 }
 
 inline fn undercuts_first(rival: Tier, held: Tier) -> Bool {
+  claim if rival.is_narrow() and held.is_narrow() { result == wins_first_of(rival, held) }
+
   (first, last) = (max(rival.first, held.first), min(rival.last, held.last))
   (first <= last) & (rival.cost(first) < held.cost(first))
 }
 
 inline fn undercuts_last(rival: Tier, held: Tier) -> Bool {
+  claim if rival.is_narrow() and held.is_narrow() { result == wins_last_of(rival, held) }
+
   (first, last) = (max(rival.first, held.first), min(rival.last, held.last))
   (first <= last) & (rival.cost(last) < held.cost(last))
 }
 
 // The first quantity that a rival wins from a piece. Both sides are worked out, to save a branch.
 inline fn first_won(rival: Tier, held: Tier, wins_first: Bool) -> u32 {
+  proved require rival.is_narrow() and held.is_narrow() and wins_first == wins_first_of(rival, held)
+  proved require wins_first or wins_last_of(rival, held)
+
+  claim is_first_win(rival, held, result)
+
+  proof crosses_downward(rival, held)
   crossing = (rival.setup_fee -% held.setup_fee) / max(1, held.unit_price -% rival.unit_price) +% 1
   if wins_first { max(rival.first, held.first) } else { crossing }
 }
 
 // The same for the last. It rounds differently, because a tie goes to `held` in both directions.
 inline fn last_won(rival: Tier, held: Tier, wins_last: Bool) -> u32 {
+  proved require rival.is_narrow() and held.is_narrow() and wins_last == wins_last_of(rival, held)
+  proved require wins_last or wins_first_of(rival, held)
+
+  claim is_last_win(rival, held, result)
+
+  proof crosses_upward(rival, held)
   crossing = (held.setup_fee -% rival.setup_fee -% 1) / max(1, rival.unit_price -% held.unit_price)
   if wins_last { min(rival.last, held.last) } else { crossing }
 }
@@ -105,40 +155,112 @@ inline fn last_won(rival: Tier, held: Tier, wins_last: Bool) -> u32 {
 // Gives a rival the quantities at which it's strictly cheaper, so a tie goes to the tier that was
 // added first. Returns false if the lanes run out, and the envelope is then of no use.
 pub inline fn LaneEnvelope.add(edit self, rival: Tier) -> Bool {
+  proved require @is_whole() and rival.is_rival()
+
+  claim if result {
+    @is_whole() and has_taken((old self).list(), @list(), rival) and withstands(@list(), rival)
+  }
+
   // Each pass gives it the first unbroken run of quantities that it wins.
   for _ in 0..=n {
-    wins_first = lanes_where<n>(k => undercuts_first(rival, @pieces.get(k)))
-    wins_last = lanes_where<n>(k => undercuts_last(rival, @pieces.get(k)))
-    wins = wins_first | wins_last
-    if wins == 0 { return true }
+    invariant @is_whole() and has_taken((old self).list(), @list(), rival)
 
-    takes_first = wins_first & lanes_where<n>(k => rival.first <= @pieces.firsts[k])
-    takes_last = wins_last & lanes_where<n>(k => @pieces.lasts[k] <= rival.last)
-    left = wins.trailing_zeros()
-    right = (wins & ~(wins_last & wins_first >> 1)).trailing_zeros()
-    splice = Splice {
-      left,
-      right,
-      lane: left + 1 - Int(takes_first >> left & 1),
-      rest: right + Int(takes_last >> right & 1),
+    spec held = @list()
+    (wins_first, wins_last) = @ends_won_by(rival)
+    wins = wins_first | wins_last
+    if wins == 0 {
+      proof wins_nothing(held, rival, wins_first, wins_last)
+      return true
     }
 
-    first = first_won(rival, @pieces.get(left), wins_first >> left & 1 == 1)
-    last = last_won(rival, @pieces.get(right), wins_last >> right & 1 == 1)
-    @size += splice.lane + 1 - splice.rest
-    if @size > n { return false }
-    @pieces.splice(splice, Tier { ..rival, first, last })
-    if wins >> right == 1 { return true }
+    (splice, piece) = @first_run(rival, wins_first, wins_last)
+    if @size + splice.lane + 1 - splice.rest > n { return false }
+    @splice(splice, piece)
+    proof splice_takes((old self).list(), held, @list(), splice, piece, rival)
+    if wins >> splice.right == 1 { return true }
   }
 
   false
+}
+
+// Of the quantities that a rival shares with each piece, whether it wins the first, and the last.
+inline fn LaneEnvelope.ends_won_by(self, rival: Tier) -> (u32, u32) {
+  proved require @is_whole() and rival.is_rival()
+
+  claim are_ends_won(@list(), rival, result.0, result.1)
+
+  (
+    lanes_where<n>(k => undercuts_first(rival, @pieces.get(k))),
+    lanes_where<n>(k => undercuts_last(rival, @pieces.get(k))),
+  )
+}
+
+// Returns the first unbroken run of quantities that a rival wins, and where it goes.
+inline fn LaneEnvelope.first_run(
+  self,
+  rival: Tier,
+  wins_first: u32,
+  wins_last: u32,
+) -> (Splice, Tier) {
+  proved require @is_whole() and rival.is_rival()
+  proved require are_ends_won(@list(), rival, wins_first, wins_last) and wins_first | wins_last != 0
+
+  claim fits(@list(), result.0, result.1) and is_won(@list(), result.1, rival)
+  claim if (wins_first | wins_last) >> result.0.right == 1 { is_all_won(@list(), result.1, rival) }
+
+  wins = wins_first | wins_last
+  left = wins.trailing_zeros()
+  right = (wins & ~(wins_last & wins_first >> 1)).trailing_zeros()
+  proof run_of_bits(wins_first, wins_last, left, right)
+  first = first_won(rival, @pieces.get(left), wins_first >> left & 1 == 1)
+  last = last_won(rival, @pieces.get(right), wins_last >> right & 1 == 1)
+
+  takes_first = wins_first & lanes_where<n>(k => rival.first <= @pieces.firsts[k])
+  takes_last = wins_last & lanes_where<n>(k => @pieces.lasts[k] <= rival.last)
+  prove has_bit32(takes_first, left) == (first == @pieces.firsts[left])
+  prove has_bit32(takes_last, right) == (last == @pieces.lasts[right])
+  splice = Splice {
+    left,
+    right,
+    lane: left + 1 - Int(takes_first >> left & 1),
+    rest: right + Int(takes_last >> right & 1),
+  }
+
+  proof run_is_won(@list(), rival, left, right, Tier { ..rival, first, last })
+  (splice, Tier { ..rival, first, last })
 }
 
 // A new piece takes quantities from those in left..=right. It goes in `lane`, and is followed by
 // those from `rest` on. So `left` is kept if it's before `lane`, and `right` if it's `rest`.
 data Splice { left: Int, right: Int, lane: Int, rest: Int }
 
+inline fn LaneEnvelope.splice(edit self, splice: Splice, piece: Tier) {
+  proved require @is_whole() and fits(@list(), splice, piece) and piece.is_rival()
+  proved require @size + splice.lane + 1 - splice.rest <= n
+
+  claim @is_whole() and is_spliced((old self).list(), @list(), splice, piece)
+
+  @size += splice.lane + 1 - splice.rest
+  @pieces.splice(splice, piece)
+  prove is_spliced((old self).list(), @list(), splice, piece)
+  proof splice_tiles((old self).list(), @list(), splice, piece)
+}
+
 inline fn Tiers.splice(edit self, splice: Splice, piece: Tier) {
+  proved require 0 <= splice.left <= splice.lane <= splice.left + 1 and splice.lane < n
+  proved require splice.left <= splice.right <= splice.rest <= splice.right + 1 <= n
+  proved require piece.first >= 1 and piece.last <= top_quantity
+
+  claim every k in 0..n {
+    source = splice.source(k)
+    if k == splice.lane or source < n {
+      @get(k)
+        == spliced((old self).get(if k == splice.lane { 0 } else { source }), splice, piece, k)
+    } else {
+      @get(k) == Tier { ..(old self).get(source - n), last: 0 }
+    }
+  }
+
   (left, right, lane) = (i32(splice.left), i32(splice.right), i32(splice.lane))
   gap = i32(splice.rest - splice.lane - 1)
   var sources = [i32(0); n], kept = Tiers<n> {}
