@@ -1,8 +1,12 @@
 // Items whose numbers fit in 16 bits, as those of most parts do. src/sweep.stet works on these.
 
+part proofs/narrow
+
 import cpu/simd
 import cpu/simd512
 import ./offers { Offer, PriceBreak }
+import ./proofs/model { are_alike }
+import ./rules { break_reached, has_one_price_each, max_quantity, price_at }
 
 // No two narrow lines cross past this quantity, so whatever is cheapest there stays cheapest.
 pub const top_quantity = 65_535
@@ -32,21 +36,42 @@ pub data NarrowOffer {
   end_price: u16 = 0,
 }
 
-pub data NarrowItem { offers: [NarrowOffer], prices: [PackedPrice] }
+// `source` is the offers that it was made from.
+pub data NarrowItem { offers: [NarrowOffer], prices: [PackedPrice], source: ProofOnly<List<Offer>> }
 
 // Returns the offers that the item was made from, with their breaks in order.
 pub fn NarrowItem.widened(self) -> List<Offer> {
-  @offers.map(offer => {
+  proved require @is_faithful()
+
+  claim are_alike(result, @source) and every offer in result { has_one_price_each(offer.breaks) }
+
+  var offers = List<Offer>()
+  for at, offer in @offers {
+    invariant are_alike(offers, @source[..at])
+      and every each in offers { has_one_price_each(each.breaks) }
+
+    prove is_offer(offer, @prices, @source[at])
     base = unpacked(@prices[offer.first_price])
-    Offer {
+    wide = Offer {
       supplier: offer.supplier,
       lead_days: offer.lead_days,
       unit_price: base.unit_price,
       setup_fee: offer.setup_fee,
       min_order: base.quantity,
-      breaks: @prices[offer.first_price + 1..offer.end_price].map(unpacked),
+      breaks: unpacked_all(@prices[offer.first_price + 1..offer.end_price]),
     }
-  })
+
+    proof same_prices(offer, @prices, wide, @source[at])
+    offers.push(wide)
+  }
+
+  offers
+}
+
+fn unpacked_all(prices: [PackedPrice]) -> List<PriceBreak> {
+  claim result.size == prices.size and every at, price in prices { is_packed(price, result[at]) }
+
+  prices.map(unpacked)
 }
 
 fn unpacked(price: PackedPrice) -> PriceBreak {
@@ -54,7 +79,12 @@ fn unpacked(price: PackedPrice) -> PriceBreak {
 }
 
 // Where an item is in a `NarrowItems`.
-pub data Place { first_offer: Size, end_offer: Size, first_price: Size }
+pub data Place {
+  first_offer: Size,
+  end_offer: Size,
+  first_price: Size,
+  source: ProofOnly<List<Offer>>,
+}
 
 // The lists are longer than their counts, so that they needn't grow or be zeroed for each item.
 pub type NarrowItems {
@@ -63,15 +93,32 @@ pub type NarrowItems {
   offer_count: Size = 0,
   price_count: Size = 0,
 }
+  claim @offer_count <= @offers.size and @price_count <= @prices.size
 
 pub fn NarrowItems.new() -> NarrowItems { NarrowItems {} }
 
 pub fn NarrowItems.clear(edit self) { (@offer_count, @price_count) = (0, 0) }
 
 pub fn NarrowItems.get(self, place: Place) -> NarrowItem {
+  proved require @has(place)
+
+  claim result.is_faithful() and result.source == place.source
+
+  prove every at, offer in place.source {
+    is_offer(@offers[place.first_offer + at], @prices[place.first_price..], offer)
+  } by {
+    offer_stays(
+      @offers[place.first_offer + at],
+      @prices[place.first_price..@price_count],
+      @prices[place.first_price..],
+      offer,
+    )
+  }
+
   NarrowItem {
     offers: @offers[place.first_offer..place.end_offer],
     prices: @prices[place.first_price..],
+    source: place.source,
   }
 }
 
@@ -79,6 +126,10 @@ const price_room = max_prices + 1 + price_stride
 
 // Copies an item in. Returns none if it isn't narrow, or an offer has two prices for one quantity.
 pub fn NarrowItems.add(edit self, offers: [Offer]) -> Place? {
+  claim if result is some(place) { @has(place) and place.source == offers }
+  claim result is none or every offer in offers { has_one_price_each(offer.breaks) }
+  claim @keeps(old self)
+
   if offers.size > max_offers { return none }
 
   (first_offer, end_offer, first_price) = (@offer_count, @offer_count + offers.size, @price_count)
@@ -90,17 +141,31 @@ pub fn NarrowItems.add(edit self, offers: [Offer]) -> Place? {
     edit @prices[first_price..first_price + price_room],
   )
   @offer_count = end_offer
-  Place { first_offer, end_offer, first_price }
+  prove @prices[first_price..@price_count]
+    == @prices[first_price..first_price + price_room][..@price_count - first_price]
+  prove every at, offer in offers {
+    is_offer(@offers[first_offer + at], @prices[first_price..@price_count], offer)
+  }
+
+  Place { first_offer, end_offer, first_price, source: proof_only(offers) }
 }
 
 // Returns how many prices it wrote.
 simd fn put_offers(offers: [Offer], edit out: [NarrowOffer], edit prices: [PackedPrice]) -> Size? {
   require out.size == offers.size, prices.size == price_room
 
+  claim if result is some(count) {
+    count <= max_prices and every at, offer in offers { is_offer(out[at], prices[..count], offer) }
+  }
+
   simd512.enable()
   simd.enable_gathers()
   var count: Size = 0
   for position, offer in offers {
+    invariant count <= max_prices
+      and every at in 0..position { is_offer(out[at], prices[..count], offers[at]) }
+
+    spec before = prices[..count]
     if offer.setup_fee > max_fee or offer.lead_days > max_days { return none }
     if offer.breaks.size >= max_prices - count { return none }
     supplier = try u16.of(offer.supplier)
@@ -118,6 +183,12 @@ simd fn put_offers(offers: [Offer], edit out: [NarrowOffer], edit prices: [Packe
       end_price: u16(end),
     }
 
+    prove prices[..end][count + 1..end] == prices[count + 1..][..offer.breaks.size]
+    prove is_offer(out[position], prices[..end], offer)
+    prove every at in 0..position { is_offer(out[at], prices[..end], offers[at]) } by {
+      offer_stays(out[at], before, prices[..end], offers[at])
+    }
+
     count = end
   }
 
@@ -125,6 +196,10 @@ simd fn put_offers(offers: [Offer], edit out: [NarrowOffer], edit prices: [Packe
 }
 
 inline fn packed(quantity: Int, unit_price: Int) -> PackedPrice? {
+  claim if result is some(price) {
+    quantity_of(price) == quantity and unit_price_of(price) == unit_price
+  }
+
   u32(try u16.of(quantity)) | u32(try u16.of(unit_price)) << 16
 }
 
@@ -132,6 +207,10 @@ inline fn packed(quantity: Int, unit_price: Int) -> PackedPrice? {
 // guess. If it returns false, what it wrote is of no use.
 inline fn put_few_breaks(breaks: [PriceBreak], edit prices: [PackedPrice]) -> Bool {
   require prices.size >= price_stride
+
+  claim if result {
+    breaks.size <= prices.size and are_breaks(prices[..breaks.size], breaks)
+  }
 
   if breaks.size == 0 { return true }
   if breaks.size > price_stride { return false }
@@ -147,22 +226,41 @@ inline fn put_few_breaks(breaks: [PriceBreak], edit prices: [PackedPrice]) -> Bo
   for k in 0..price_stride { prices[k] = u32.wrap(quantities[k] | unit_prices[k] <<% 16) }
   var bad: u8 = 0
   for k in 0..price_stride {
+    invariant if bad == 0 {
+      every j in 0..min(k, breaks.size) {
+        is_packed(prices[j], breaks[j])
+          and (j == last or breaks[j].quantity < breaks[j + 1].quantity)
+      }
+    }
+
     is_wide = quantities[k] | unit_prices[k] > 65535
     is_unsorted = (k < last) & (quantities[(k + 1) % price_stride] <= quantities[k])
     bad |= if is_wide | is_unsorted { u8(1) << k } else { 0 }
+  }
+
+  prove if bad == 0 { are_breaks(prices[..breaks.size], breaks) } by {
+    rising_are_breaks(prices[..breaks.size], breaks)
   }
 
   bad == 0
 }
 
 fn put_any_breaks(breaks: [PriceBreak], edit prices: [PackedPrice]) -> Bool {
+  claim if result {
+    breaks.size <= prices.size and are_breaks(prices[..breaks.size], breaks)
+  }
+
   edit own = prices[..breaks.size]
   for at, next in breaks {
+    invariant every done in 0..at { is_packed(own[done], breaks[done]) }
+
     own[at] = packed(next.quantity, next.unit_price) else return false
   }
 
   own.sort_by_int(price => u16.wrap(price))
   for at in 1..own.size {
+    invariant are_in_order(own[..min(at, own.size)])
+
     if u16.wrap(own[at - 1]) == u16.wrap(own[at]) and own[at - 1] != own[at] { return false }
   }
 

@@ -409,3 +409,68 @@ pub proof fn nothing_serves_early(pieces: [Seen], offers: [Offer], deadline: Int
 
   claim serves(pieces, offers, deadline)
 }
+
+// The two lists may give their breaks in different orders, but are otherwise the same.
+pub spec fn are_alike(offers: [Offer], others: [Offer]) -> Bool {
+  offers.size == others.size and every at in 0..offers.size { is_alike(offers[at], others[at]) }
+}
+
+pub spec fn is_alike(offer: Offer, other: Offer) -> Bool {
+  offer.supplier == other.supplier
+    and offer.lead_days == other.lead_days
+    and offer.setup_fee == other.setup_fee
+    and offer.min_order == other.min_order
+    and every quantity in 1..=max_quantity {
+      price_at(offer, quantity) == price_at(other, quantity)
+    }
+}
+
+proof fn best_is_alike(
+  offers: [Offer],
+  others: [Offer],
+  deadline: Int,
+  position: Int,
+  quantity: Int,
+  low: Int,
+  high: Int,
+) {
+  require are_alike(offers, others)
+
+  claim is_best(offers, deadline, position, quantity, low, high)
+    == is_best(others, deadline, position, quantity, low, high)
+
+  prove every other in 0..offers.size {
+    every amount in low..=high {
+      can_order(offers, deadline, other, amount) == can_order(others, deadline, other, amount)
+        and (amount < 1
+          or amount > max_quantity
+          or charge(offers[other], amount) == charge(others[other], amount))
+    }
+  }
+}
+
+pub proof fn serves_alike(pieces: [Seen], offers: [Offer], others: [Offer], deadline: Int) {
+  require are_alike(offers, others), serves(pieces, offers, deadline)
+
+  claim serves(pieces, others, deadline)
+
+  prove every quantity in 1..=max_quantity {
+    serves_quantity(pieces, others, deadline, quantity)
+  } by {
+    prove serves_quantity(pieces, offers, deadline, quantity)
+    prove is_supplied(offers, deadline, quantity) == is_supplied(others, deadline, quantity)
+    prove every piece in pieces {
+      if answers(pieces, offers, deadline, piece, quantity) {
+        answers(pieces, others, deadline, piece, quantity)
+      }
+    } by {
+      best_is_alike(offers, others, deadline, piece.offer, quantity, quantity, quantity)
+      best_is_alike(offers, others, deadline, piece.offer, quantity, quantity - 1, max_quantity)
+    }
+  }
+
+  prove every piece in pieces { is_fairly_marked(pieces, others, deadline, piece) } by {
+    prove is_fairly_marked(pieces, offers, deadline, piece)
+    best_is_alike(offers, others, deadline, piece.offer, piece.start, piece.start, max_quantity)
+  }
+}
