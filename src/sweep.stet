@@ -5,13 +5,18 @@
 // a quantity and a deadline have reached, the first is the cheapest. That's so because a new piece
 // goes just after its neighbor on the right: ahead of those on its left, and of those it covers.
 
+part proofs/queue
+
 import masks
 import cpu/simd512
-import ./lanes { LaneEnvelope, Tiers, moved_bits, rivals_at_once }
+import ./lanes { LaneEnvelope, Tier, Tiers, moved_bits, rivals_at_once }
 import ./narrow {
-  NarrowItem, NarrowOffer, PackedPrice, max_days, max_offers, max_prices, price_stride,
-  top_quantity,
+  NarrowItem, NarrowOffer, PackedPrice, max_days, max_fee, max_offers, max_prices, price_stride,
+  quantity_of, top_quantity, unit_price_of,
 }
+import ./offers { Offer }
+import ./proofs/lines { Line, Rank }
+import ./proofs/model { Seen, is_bargain, serves }
 
 pub const max_pieces = 254
 
@@ -50,48 +55,126 @@ type Queue {
 simd fn sort_by_delivery(offers: [NarrowOffer], edit sorted: [u16; max_offers]) {
   require offers.size <= max_offers
 
+  claim is_delivery_order(offers, sorted[..offers.size])
+
   simd512.enable()
   var keys = [u16.max_value(); max_offers]
-  for position, offer in offers { keys[position] = u16(offer.lead_days) << 8 | u16(position) }
+  for position, offer in offers {
+    invariant are_keys(offers[..position], keys)
+
+    keys[position] = u16(offer.lead_days) << 8 | u16(position)
+  }
+
+  proof ranks_are_places(offers, keys)
   if offers.size <= 64 {
-    for key in keys[..offers.size] { sorted[count_below(keys, 0, key)] = key }
+    for done, key in keys[..offers.size] {
+      invariant every at in 0..done { sorted.get(rank_of(keys, keys[at])) == keys[at] }
+
+      proof rank_in_parts(offers, keys, key)
+      sorted[count_below(keys, 0, key)] = key
+    }
   } else {
-    for key in keys[..offers.size] {
-      sorted[[0, 64, 128, 192].sum(from => count_below(keys, from, key))] = key
+    for done, key in keys[..offers.size] {
+      invariant every at in 0..done { sorted.get(rank_of(keys, keys[at])) == keys[at] }
+
+      proof rank_in_parts(offers, keys, key)
+      rank = count_below(keys, 0, key)
+        + count_below(keys, 64, key)
+        + count_below(keys, 128, key)
+        + count_below(keys, 192, key)
+      sorted[rank] = key
     }
   }
+
+  proof ranks_sort(offers, keys, sorted[..offers.size])
 }
 
 inline fn count_below(keys: [u16; max_offers], from: Int, key: u16) -> Int {
-  masks.bitmask_x64(k => keys[from + k] < key).count_ones()
+  proved require 0 <= from <= max_offers - 64
+
+  claim result == rank_of(keys[from..from + 64], key)
+
+  below = masks.bitmask_x64(k => keys[from + k] < key)
+  proof ones_are_rank(below, keys[from..from + 64], key)
+  below.count_ones()
 }
 
 simd fn Queue.fill(edit self, item: NarrowItem, keys: [u16]) {
-  var size: Size = 0, day_count: Size = 0, day: u8 = max_days + 1
-  for key in keys {
-    offer = item.offers[key & 255]
-    var from = Int(offer.first_price)
-    terms = item.prices[from] & 0xffff | u32(offer.setup_fee) << 16
-    tag = u32(key) << 8 | u32(unnumbered)
-    @put(size, item.prices[from..from + price_stride], terms, tag)
-    while from + price_stride < offer.end_price {
-      from += price_stride
-      size += price_stride
-      @put(size, item.prices[from..from + price_stride], terms, tag)
-    }
+  proved require item.is_faithful() and is_delivery_order(item.offers, keys)
 
-    size += offer.end_price - from
+  claim @is_of(item.source)
+
+  var size: Size = 0, day_count: Size = 0, day: u8 = max_days + 1
+  @day_ends[0] = 0
+  for done, key in keys {
+    invariant size < queue_size and are_tiers_for(@list(size), item.source, keys[..done])
+    invariant day_count <= done and are_days(@list(size), @day_ends[..day_count + 1])
+    invariant day == if done == 0 { max_days + 1 } else { keys[done - 1] / 256 }
+
+    spec before = @list(size)
+    spec old_ends = @day_ends[..day_count + 1]
+    offer = item.offers[key & 255]
+    spec start = size
+    spec old_queue = self
+    size = @put_offer(size, item.prices, offer, key)
+    proof list_grows(old_queue, self, start, size, item, keys, done)
+    proof tiers_with_offer(before, @list(size), item, keys, done)
+    spec filled = self
     day_count += Int(offer.lead_days != day)
     day = offer.lead_days
     @day_ends[day_count] = u16(size)
+    proof list_stays(filled, self, size)
+    proof days_with_offer(before, @list(size), old_ends, @day_ends[..day_count + 1], key / 256)
   }
 
+  spec filled = self
   @tags[size] = 0
   @day_count = day_count
+  proof list_stays(filled, self, size)
+  proof all_tiers(@list(size), item, keys)
+}
+
+// Adds an offer's prices at `start`, and returns where they end.
+inline fn Queue.put_offer(
+  edit self,
+  start: Size,
+  prices: [PackedPrice],
+  offer: NarrowOffer,
+  key: u16,
+) -> Size {
+  proved require offer.first_price < offer.end_price <= prices.size
+
+  claim result == start + offer.end_price - offer.first_price and result < queue_size
+  claim @agrees(old self, start)
+    and @has_offer(start, result, prices, offer, key)
+    and @day_ends == old @day_ends
+
+  var size = start, from = Int(offer.first_price)
+  terms = prices[from] & 0xffff | u32(offer.setup_fee) << 16
+  tag = u32(key) << 8 | u32(unnumbered)
+  @put(size, prices[from..from + price_stride], terms, tag)
+  while from + price_stride < offer.end_price {
+    invariant offer.first_price <= from < offer.end_price
+      and size == start + from - offer.first_price
+      and size <= max_prices
+    invariant @agrees(old self, start) and @day_ends == old @day_ends
+    invariant @has_offer(start, size + price_stride, prices, offer, key)
+
+    from += price_stride
+    size += price_stride
+    @put(size, prices[from..from + price_stride], terms, tag)
+  }
+
+  size + offer.end_price - from
 }
 
 inline fn Queue.put(edit self, at: Size, prices: [PackedPrice], terms: u32, tag: u32) {
   require at <= max_prices, prices.size == price_stride
+
+  claim @agrees(old self, at) and @day_ends == old @day_ends
+  claim every place in at..at + price_stride {
+    @prices[place] == prices[place - at] and @terms[place] == terms and @tags[place] == tag
+  }
 
   for k in 0..price_stride { @prices[at + k] = prices[k] }
   for k in 0..price_stride { @terms[at + k] = terms }
@@ -102,8 +185,16 @@ inline fn Queue.put(edit self, at: Size, prices: [PackedPrice], terms: u32, tag:
 inline fn Queue.tiers(self, from: Size) -> Tiers<rivals_at_once> {
   require from <= max_prices
 
+  claim every k in 0..rivals_at_once {
+    result.get(k) == @tier(from + k, @tags[from + k + 1] == @tags[from + k])
+  }
+
   var tiers = Tiers<rivals_at_once> {}
   for k in 0..rivals_at_once {
+    invariant every j in 0..k {
+      tiers.get(j) == @tier(from + j, @tags[from + j + 1] == @tags[from + j])
+    }
+
     (price, terms, tag) = (@prices[from + k], @terms[from + k], @tags[from + k])
     before_next = (@prices[from + k + 1] & 0xffff) -% 1
     tiers.firsts[k] = max(price & 0xffff, terms & 0xffff)
