@@ -5,11 +5,13 @@
 // a quantity and a deadline have reached, the first is the cheapest. That's so because a new piece
 // goes just after its neighbor on the right: ahead of those on its left, and of those it covers.
 
-part proofs/queue
+part proofs/queue, proofs/days
 
 import masks
 import cpu/simd512
-import ./lanes { LaneEnvelope, Tier, Tiers, moved_bits, rivals_at_once }
+import ./lanes {
+  LaneEnvelope, Tier, Tiers, are_left_of, are_tiling, line_at, moved_bits, no_tier, rivals_at_once,
+}
 import ./narrow {
   NarrowItem, NarrowOffer, PackedPrice, max_days, max_fee, max_offers, max_prices, price_stride,
   quantity_of, top_quantity, unit_price_of,
@@ -17,6 +19,7 @@ import ./narrow {
 import ./offers { Offer }
 import ./proofs/lines { Line, Rank }
 import ./proofs/model { Seen, is_bargain, serves }
+import ./rules { can_order, is_supplied, max_quantity, price_at }
 
 pub const max_pieces = 254
 
@@ -220,6 +223,10 @@ type Rows {
 
 // Records the envelope as it stands. Returns false if there may be too many pieces.
 inline fn Rows.add<n>(edit self, edit envelope: LaneEnvelope<n>, day: u8) -> Bool {
+  proved require envelope.is_whole()
+
+  claim envelope.is_whole() and are_renumbered((old envelope).list(), envelope.list())
+
   if @piece_count + envelope.size > max_pieces { return false }
   row = @count
   @days[row] = day
@@ -234,6 +241,8 @@ inline fn Rows.add<n>(edit self, edit envelope: LaneEnvelope<n>, day: u8) -> Boo
   // is then counted.
   var count = @piece_count, right = head, best = Int.max_value()
   for lane in reverse envelope.first_supplied()..envelope.size {
+    invariant is_retagged(old envelope, envelope)
+
     tag = envelope.pieces.tags[lane]
     is_new = u8.wrap(tag) == unnumbered
     number = min(u8.wrap(tag), count)
@@ -258,35 +267,102 @@ inline fn Rows.add<n>(edit self, edit envelope: LaneEnvelope<n>, day: u8) -> Boo
   }
 
   @piece_count = count
+  proof renumbering_keeps_lines((old envelope).list(), envelope.list())
   true
 }
 
+type Change = unchanged | changed | too_many_pieces
+
+// Adds the queue's tiers in start..end to the envelope.
+inline fn Queue.add_to<n>(
+  self,
+  edit envelope: LaneEnvelope<n>,
+  start: Size,
+  end: Size,
+  offers: ProofOnly<List<Offer>>,
+) -> Change {
+  spec tiers = @list(@size())
+  proved require @is_of(offers) and start <= end <= tiers.size
+  proved require envelope.is_whole() and is_lower(envelope.list(), offers, tiers, start, 0, 0)
+
+  claim result is :too_many_pieces
+    or (envelope.is_whole()
+      and is_lower(envelope.list(), offers, tiers, end, 0, 0)
+      and are_left_of((old envelope).list(), envelope.list()))
+  claim result is not :unchanged or envelope == old envelope
+
+  var has_changed = false
+  for from in start..end by rivals_at_once {
+    invariant envelope.is_whole() and is_lower(envelope.list(), offers, tiers, min(from, end), 0, 0)
+    invariant are_left_of((old envelope).list(), envelope.list())
+      and (has_changed or envelope == old envelope)
+
+    rivals = @tiers(from)
+    count = min(end - from, rivals_at_once)
+    prove every k in 0..count {
+      rivals.get(k) == tiers[from + k] and rivals.get(k).is_rival()
+    }
+
+    undercutting = envelope.undercut_by(rivals)
+    var hopefuls = undercutting & ((u32(1) << count) - 1)
+    prove every k in 0..32 {
+      has_bit32(hopefuls, k) == (k < count and has_bit32(undercutting, k))
+    }
+
+    prove every at in from..from + count {
+      has_bit32(hopefuls, at - from) or lanes.withstands(envelope.list(), tiers[at])
+    } by {
+      prove rivals.get(at - from) == tiers[at]
+    }
+
+    proof lower_with_hopefuls(envelope.list(), offers, tiers, from, from + count, hopefuls)
+    if hopefuls == 0 { continue }
+
+    // This copy can stay in registers, since it's never read a lane at a time.
+    var changed = copy envelope
+    while hopefuls != 0 {
+      invariant changed.is_whole()
+        and is_lower(changed.list(), offers, tiers, from + count, from, hopefuls)
+      invariant are_left_of((old envelope).list(), changed.list())
+      invariant every k in count..32 { not has_bit32(hopefuls, k) }
+
+      spec held = changed.list()
+      proof lowest_hopeful(hopefuls)
+      if not changed.add(rivals.get(hopefuls.trailing_zeros())) { return :too_many_pieces }
+      proof lower_with_rival(held, changed.list(), offers, tiers, from + count, from, hopefuls)
+      proof left_of_left((old envelope).list(), held, changed.list())
+      hopefuls &= hopefuls - 1
+    }
+
+    envelope = copy changed
+    has_changed = true
+  }
+
+  if has_changed { :changed } else { :unchanged }
+}
+
 // Replaces the rows with the queue's. Returns false if they don't fit, with `n` lanes for each.
-simd fn Rows.rebuild<n>(edit self, queue: Queue) -> Bool {
+simd fn Rows.rebuild<n>(edit self, queue: Queue, offers: ProofOnly<List<Offer>>) -> Bool {
+  proved require queue.is_of(offers)
+
   simd512.enable()
   (@piece_count, @count) = (0, 0)
   var envelope = LaneEnvelope<n>.new()
-  for day in 0..queue.day_count {
-    (start, end) = (Int(queue.day_ends[day]), Int(queue.day_ends[day + 1]))
-    var has_changed = false
-    for from in start..end by rivals_at_once {
-      rivals = queue.tiers(from)
-      var hopefuls =
-        envelope.undercut_by(rivals) & ((u32(1) << min(end - from, rivals_at_once)) - 1)
-      if hopefuls == 0 { continue }
+  spec tiers = queue.list(queue.size())
+  proof nothing_is_lower(offers, tiers)
+  for nth in 0..queue.day_count {
+    invariant envelope.is_whole()
+      and is_lower(envelope.list(), offers, tiers, queue.day_ends[nth], 0, 0)
 
-      // This copy can stay in registers, since it's never read a lane at a time.
-      var changed = copy envelope
-      while hopefuls != 0 {
-        if not changed.add(rivals.get(hopefuls.trailing_zeros())) { return false }
-        hopefuls &= hopefuls - 1
-      }
-
-      envelope = copy changed
-      has_changed = true
-    }
-
-    if has_changed and not @add(edit envelope, u8(queue.tags[start] >> 16)) { return false }
+    (start, end) = (Int(queue.day_ends[nth]), Int(queue.day_ends[nth + 1]))
+    prove is_day(tiers, start, end)
+    day = u8(queue.tags[start] >> 16)
+    change = queue.add_to(edit envelope, start, end, offers)
+    if change is :too_many_pieces { return false }
+    proof lower_spans(envelope.list(), offers, tiers, end, day)
+    spec unnumbered_pieces = envelope.list()
+    if change is :changed and not @add(edit envelope, day) { return false }
+    proof renumbering_keeps_lines(unnumbered_pieces, envelope.list())
   }
 
   @days[@count] = max_days + 1
@@ -304,9 +380,11 @@ pub fn Sweep.new() -> Sweep { Sweep {} }
 
 // Finds the item's pieces. Returns false if there are too many, in all or for one deadline.
 pub fn Sweep.run(edit self, item: NarrowItem) -> Bool {
+  proved require item.is_faithful()
+
   sort_by_delivery(item.offers, edit @by_delivery)
   @queue.fill(item, @by_delivery[..item.offers.size])
-  @rows.rebuild<16>(@queue) or @rows.rebuild<32>(@queue)
+  @rows.rebuild<16>(@queue, item.source) or @rows.rebuild<32>(@queue, item.source)
 }
 
 pub fn Sweep.piece_count(self) -> u8 { @rows.piece_count }
