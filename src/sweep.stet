@@ -5,7 +5,7 @@
 // a quantity and a deadline have reached, the first is the cheapest. That's so because a new piece
 // goes just after its neighbor on the right: ahead of those on its left, and of those it covers.
 
-part proofs/queue, proofs/days
+part proofs/queue, proofs/days, proofs/rows
 
 import masks
 import cpu/simd512
@@ -219,35 +219,65 @@ type Rows {
   days: [u8; 256] = [0; 256],
   piece_count: u8 = 0,
   count: u8 = 0,
+  // Where each piece is in the order.
+  places: ProofOnly<List<Int>> = proof_only([]),
 }
 
 // Records the envelope as it stands. Returns false if there may be too many pieces.
-inline fn Rows.add<n>(edit self, edit envelope: LaneEnvelope<n>, day: u8) -> Bool {
-  proved require envelope.is_whole()
+inline fn Rows.add<n>(
+  edit self,
+  edit envelope: LaneEnvelope<n>,
+  day: u8,
+  offers: ProofOnly<List<Offer>>,
+) -> Bool {
+  proved require envelope.is_whole() and are_spans(envelope.list(), offers, day) and day <= max_days
+  proved require @are_of(offers, day)
+    and has_lanes(@book(@piece_count), @day_list(), envelope.list(), offers)
 
   claim envelope.is_whole() and are_renumbered((old envelope).list(), envelope.list())
+  claim if result {
+    @are_of(offers, day + 1)
+      and has_lanes(@book(@piece_count), @day_list(), envelope.list(), offers)
+      and are_numbered(envelope.list())
+  }
 
   if @piece_count + envelope.size > max_pieces { return false }
+  spec before = @book(@piece_count)
+  spec old_days = @day_list()
   row = @count
   @days[row] = day
   @count += 1
 
   var totals = [u32(0); n]
   for k in 0..n {
+    invariant every j in 0..k {
+      totals[j] == envelope.pieces.get(j).cost(envelope.pieces.firsts[j])
+    }
+
     totals[k] = envelope.pieces.get(k).cost(envelope.pieces.firsts[k])
   }
 
-  // Which pieces are new is hard to predict, so each is written as if it were, and only a new one
-  // is then counted.
   var count = @piece_count, right = head, best = Int.max_value()
+  spec spans = envelope.list()
+  proof starts_recording(before, old_days, spans, offers, day)
   for lane in reverse envelope.first_supplied()..envelope.size {
-    invariant is_retagged(old envelope, envelope)
+    invariant is_retagged(old envelope, envelope) and @day_list() == old_days + [day]
+    invariant count == @places.size and count + lane <= max_pieces and are_linked(@next, @places)
+    invariant is_recording(before, @book(count), envelope.list(), offers, day, row, lane, right)
+    invariant lines.is_least(
+      offers,
+      day,
+      rank_in(best),
+      if lane == spans.size { max_quantity + 1 } else { spans[lane].first },
+    )
 
+    spec held = envelope.list()
+    spec book = @book(count)
     tag = envelope.pieces.tags[lane]
-    is_new = u8.wrap(tag) == unnumbered
-    number = min(u8.wrap(tag), count)
-    envelope.pieces.tags[lane] = tag & ~moved_bits | u32(number)
-    @pieces[count] = NarrowPiece {
+    rank = Int(totals[lane]) << 16 | Int(tag >> 16)
+    prove rank == 65_536 * spans[lane].line().cost(spans[lane].first) + day_in(spans[lane])
+    proof rank_decides(spans, offers, day, lane, best, rank)
+    piece = NarrowPiece {
       start: u16.wrap(envelope.pieces.firsts[lane]),
       unit_price: u16.wrap(envelope.pieces.prices[lane]),
       offer: u8.wrap(tag >> 8),
@@ -255,20 +285,68 @@ inline fn Rows.add<n>(edit self, edit envelope: LaneEnvelope<n>, day: u8) -> Boo
       bargain_end_day: row,
     }
 
-    following = @next[right]
-    @next[count] = following
-    @next[right] = if is_new { count } else { following }
-    count += u8(Int(is_new))
-    right = number
-
-    rank = Int(totals[lane]) << 16 | Int(tag >> 16)
-    @pieces[number].bargain_end_day += u8(Int(rank <= best))
+    prove are_renumbered(spans, held) and held[lane].tag == tag and is_piece_of(piece, held[lane])
+    proof numbers_are_known(before, book, spans, held, offers, day, row, lane, right)
+    spec old_right = right
+    right = @record(edit count, piece, u8.wrap(tag), right, rank <= best)
+    envelope.pieces.tags[lane] = tag & ~moved_bits | u32(right)
+    prove envelope.pieces.tags[lane] == 256 * (tag / 256) + right
+    proof records_lane(
+      before,
+      book,
+      @book(count),
+      spans,
+      held,
+      envelope.list(),
+      offers,
+      day,
+      row,
+      lane,
+      old_right,
+      right,
+      piece,
+    )
     best = min(best, rank)
   }
 
+  spec book = @book(count)
   @piece_count = count
-  proof renumbering_keeps_lines((old envelope).list(), envelope.list())
+  prove @book(count) == book and are_renumbered(spans, envelope.list())
+  proof renumbering_keeps_spans(spans, envelope.list(), offers, day)
+  proof ends_recording(before, book, old_days, envelope.list(), offers, day, right)
   true
+}
+
+// Returns a piece's number. One that's new is counted, and goes just after `right` in the order.
+// Which are new is hard to predict, so each is written as if it were.
+inline fn Rows.record(
+  edit self,
+  edit count: u8,
+  piece: NarrowPiece,
+  known: u8,
+  right: u8,
+  is_marked: Bool,
+) -> u8 {
+  proved require count == @places.size < max_pieces and are_linked(@next, @places)
+  proved require (right == head or right < count) and (known == unnumbered or known < count)
+
+  claim count == @places.size <= old count + 1
+    and are_linked(@next, @places)
+    and @day_list() == (old self).day_list()
+  claim result == min(known, old count)
+  claim is_step((old self).book(old count), @book(count), piece, result, right, is_marked)
+
+  is_new = known == unnumbered
+  number = min(known, count)
+  @pieces[count] = piece
+  following = @next[right]
+  @next[count] = following
+  @next[right] = if is_new { count } else { following }
+  count += u8(Int(is_new))
+  @pieces[number].bargain_end_day += u8(Int(is_marked))
+  @places = proof_only(if is_new { with_one_after(@places, right) } else { @places })
+  proof stay_linked(old @next, @next, old @places, right, is_new)
+  number
 }
 
 type Change = unchanged | changed | too_many_pieces
@@ -345,27 +423,46 @@ inline fn Queue.add_to<n>(
 simd fn Rows.rebuild<n>(edit self, queue: Queue, offers: ProofOnly<List<Offer>>) -> Bool {
   proved require queue.is_of(offers)
 
+  claim if result {
+    @are_of(offers, Int.max_value() + 1) and @days[@count] == max_days + 1
+  }
+
   simd512.enable()
-  (@piece_count, @count) = (0, 0)
+  (@piece_count, @count, @places) = (0, 0, proof_only([]))
   var envelope = LaneEnvelope<n>.new()
   spec tiers = queue.list(queue.size())
   proof nothing_is_lower(offers, tiers)
+  proof no_rows_yet(offers, tiers)
   for nth in 0..queue.day_count {
     invariant envelope.is_whole()
       and is_lower(envelope.list(), offers, tiers, queue.day_ends[nth], 0, 0)
+    invariant @are_of(offers, next_day(tiers, queue.day_ends[nth]))
+    invariant has_lanes(@book(@piece_count), @day_list(), envelope.list(), offers)
+      and are_numbered(envelope.list())
 
     (start, end) = (Int(queue.day_ends[nth]), Int(queue.day_ends[nth + 1]))
-    prove is_day(tiers, start, end)
+    prove is_day(tiers, start, end) and is_tier_of(offers, tiers[start])
     day = u8(queue.tags[start] >> 16)
+    prove day == next_day(tiers, start) and day <= max_days
+    spec held = envelope.list()
     change = queue.add_to(edit envelope, start, end, offers)
     if change is :too_many_pieces { return false }
-    proof lower_spans(envelope.list(), offers, tiers, end, day)
-    spec unnumbered_pieces = envelope.list()
-    if change is :changed and not @add(edit envelope, day) { return false }
-    proof renumbering_keeps_lines(unnumbered_pieces, envelope.list())
+    spec spans = envelope.list()
+    proof lower_spans(spans, offers, tiers, end, day)
+    if change is :changed {
+      proof lanes_stay(@book(@piece_count), @day_list(), held, spans, offers)
+      if not @add(edit envelope, day, offers) { return false }
+      proof renumbering_keeps_lines(spans, envelope.list())
+    } else {
+      proof day_is_quiet(@book(@piece_count), @day_list(), spans, offers, day)
+    }
+
+    proof rows_until_next(@book(@piece_count), @day_list(), offers, tiers, end, day)
   }
 
+  spec days = @day_list()
   @days[@count] = max_days + 1
+  prove @day_list() == days
   true
 }
 
@@ -381,6 +478,8 @@ pub fn Sweep.new() -> Sweep { Sweep {} }
 // Finds the item's pieces. Returns false if there are too many, in all or for one deadline.
 pub fn Sweep.run(edit self, item: NarrowItem) -> Bool {
   proved require item.is_faithful()
+
+  claim if result { @is_of(item.source) }
 
   sort_by_delivery(item.offers, edit @by_delivery)
   @queue.fill(item, @by_delivery[..item.offers.size])

@@ -1,0 +1,646 @@
+part of sweep
+
+// The pieces so far by their numbers, and where each is in the order.
+spec data Book { pieces: List<NarrowPiece>, places: List<Int> }
+
+spec fn Rows.book(self, count: u8) -> Book { Book { pieces: @pieces[..count], places: @places } }
+spec fn Rows.day_list(self) -> [u8] { @days[..@count] }
+
+spec fn last_day(days: [u8]) -> Int {
+  if days.last() is some(day) { Int(day) } else { -1 }
+}
+
+// The order
+
+spec fn place_of(places: [Int], number: Int) -> Int { places.get(number) else -1 }
+
+spec fn is_linked(next: [u8], places: [Int], number: Int) -> Bool {
+  place_of(places, number) + 1 >= places.size
+    or (next.get(number) is some(after)
+      and after < places.size
+      and places[after] == place_of(places, number) + 1)
+}
+
+spec fn are_places(places: [Int]) -> Bool {
+  places.size <= max_pieces
+    and (every place in places { 0 <= place < places.size })
+    and every number in 0..places.size {
+      every other in 0..places.size { number == other or places[number] != places[other] }
+    }
+}
+
+spec fn are_linked(next: [u8], places: [Int]) -> Bool {
+  are_places(places)
+    and is_linked(next, places, head)
+    and every number in 0..places.size { is_linked(next, places, number) }
+}
+
+spec fn with_one_after(places: [Int], right: Int) -> [Int] {
+  opaque
+
+  claim result.size == places.size + 1 and result[places.size] == place_of(places, right) + 1
+  claim every number in 0..places.size {
+    result[number] == places[number] + Int(places[number] > place_of(places, right))
+  }
+
+  places.map(place => place + Int(place > place_of(places, right))) + [place_of(places, right) + 1]
+}
+
+proof fn stay_linked(before: [u8], next: [u8], places: [Int], right: Int, is_new: Bool) {
+  require are_linked(before, places),
+    places.size < max_pieces,
+    right == head or 0 <= right < places.size
+  require before.size == 256, next.size == 256
+  require next[places.size] == before[right],
+    next[right] == if is_new { places.size } else { before[right] }
+  require every number in 0..256 {
+    number == right or number == places.size or next[number] == before[number]
+  }
+
+  spec now = if is_new { with_one_after(places, right) } else { places }
+  claim are_linked(next, now)
+
+  prove is_linked(before, places, right) and are_places(now) and is_linked(next, now, head)
+  prove every number in 0..now.size { is_linked(next, now, number) } by {
+    prove number == places.size or is_linked(before, places, number)
+  }
+}
+
+// What the rows serve
+
+spec fn seen_piece(book: Book, days: [u8], number: Int, day: Int) -> Seen {
+  piece = book.pieces.get(number) else NarrowPiece {}
+  Seen {
+    start: piece.start,
+    unit_price: piece.unit_price,
+    offer: piece.offer,
+    place: place_of(book.places, number),
+    is_live: piece.first_day <= day,
+    is_marked: days.get(piece.bargain_end_day) is not some(end) or day < end,
+  }
+}
+
+spec fn seen_in(book: Book, days: [u8], day: Int) -> [Seen] {
+  opaque
+
+  claim result.size == book.pieces.size
+  claim every number in 0..result.size { result[number] == seen_piece(book, days, number, day) }
+
+  range_list(0, book.pieces.size).map(number => seen_piece(book, days, number, day))
+}
+
+spec fn is_orderable(offers: [Offer], piece: NarrowPiece) -> Bool {
+  can_order(offers, piece.first_day, piece.offer, piece.start)
+}
+
+spec fn is_sound_book(book: Book, days: [u8], offers: [Offer]) -> Bool {
+  book.places.size == book.pieces.size
+    and days.size <= last_day(days) + 1 <= max_days + 1
+    and (every day in days { day <= last_day(days) })
+    and every piece in book.pieces {
+      is_orderable(offers, piece)
+        and piece.first_day <= last_day(days)
+        and piece.bargain_end_day <= days.size
+    }
+}
+
+// It serves every deadline before `end`.
+spec fn is_book_of(book: Book, days: [u8], offers: [Offer], end: Int) -> Bool {
+  is_sound_book(book, days, offers)
+    and last_day(days) < end
+    and every deadline in Int.min_value()..end {
+      serves(seen_in(book, days, min(deadline, max_days)), offers, deadline)
+    }
+}
+
+spec fn Rows.are_of(self, offers: [Offer], end: Int) -> Bool {
+  are_linked(@next, @places) and is_book_of(@book(@piece_count), @day_list(), offers, end)
+}
+
+pub spec fn Sweep.is_of(self, offers: [Offer]) -> Bool {
+  @rows.are_of(offers, Int.max_value() + 1) and @rows.days[@rows.count] == max_days + 1
+}
+
+spec fn next_day(tiers: [Tier], at: Int) -> Int {
+  if tiers.get(at) is some(tier) { day_in(tier) } else { Int.max_value() + 1 }
+}
+
+proof fn each_offer_has_a_tier(offers: [Offer], tiers: [Tier]) {
+  require are_all_tiers(tiers, offers)
+
+  claim every position in 0..offers.size {
+    any tier in tiers { day_in(tier) == offers[position].lead_days }
+  } by {
+    prove has_all_of(tiers, offers[position], position) and narrow.is_narrow_offer(offers[position])
+    prove any tier in tiers { key_in(tier) % 256 == position and tier.covers(top_quantity) }
+  }
+}
+
+proof fn no_rows_yet(offers: [Offer], tiers: [Tier]) {
+  require are_all_tiers(tiers, offers)
+
+  spec empty = Book { pieces: [], places: [] }
+  claim is_book_of(empty, [], offers, next_day(tiers, 0))
+
+  each_offer_has_a_tier(offers, tiers)
+  prove every offer in offers { offer.lead_days >= next_day(tiers, 0) }
+  prove every deadline in Int.min_value()..next_day(tiers, 0) {
+    serves(seen_in(empty, [], min(deadline, max_days)), offers, deadline)
+  } by {
+    model.nothing_serves_early(seen_in(empty, [], min(deadline, max_days)), offers, deadline)
+  }
+}
+
+proof fn book_serves_later(book: Book, days: [u8], offers: [Offer], from: Int, end: Int) {
+  require -1 <= from <= max_days, from < end, is_book_of(book, days, offers, from + 1)
+  require every later in from + 1..end { model.is_quiet(offers, from, later) }
+
+  claim is_book_of(book, days, offers, end)
+
+  prove serves(seen_in(book, days, min(from, max_days)), offers, from)
+  prove every later in from + 1..end {
+    serves(seen_in(book, days, min(later, max_days)), offers, later)
+  } by {
+    prove seen_in(book, days, min(later, max_days)) == seen_in(book, days, from)
+    model.serves_later(seen_in(book, days, from), offers, from, later)
+  }
+}
+
+proof fn rows_until_next(
+  book: Book,
+  days: [u8],
+  offers: [Offer],
+  tiers: [Tier],
+  end: Int,
+  day: u8,
+) {
+  require are_all_tiers(tiers, offers),
+    0 < end <= tiers.size,
+    day_in(tiers[end - 1]) == day,
+    day < next_day(tiers, end)
+  require day <= max_days, is_book_of(book, days, offers, day + 1)
+
+  claim is_book_of(book, days, offers, next_day(tiers, end))
+
+  each_offer_has_a_tier(offers, tiers)
+  prove every offer in offers { not (day < offer.lead_days < next_day(tiers, end)) }
+  prove every later in day + 1..next_day(tiers, end) { model.is_quiet(offers, day, later) } by {
+    lines.quiet_without_offers(offers, day, later)
+  }
+
+  book_serves_later(book, days, offers, day, next_day(tiers, end))
+}
+
+// The lanes' pieces in the book
+
+spec fn number_in(piece: Tier) -> Int { Int(piece.tag) % 256 }
+
+spec fn is_piece_of(piece: NarrowPiece, tier: Tier) -> Bool {
+  piece.start == tier.first
+    and piece.unit_price == tier.unit_price
+    and piece.offer == key_in(tier) % 256
+}
+
+// It's in the book, ahead of every other piece that its quantities reach.
+spec fn is_recorded(book: Book, tier: Tier) -> Bool {
+  number = number_in(tier)
+  number < book.pieces.size == book.places.size
+    and is_piece_of(book.pieces[number], tier)
+    and every other in 0..book.pieces.size {
+      other == number
+        or book.pieces[other].start > tier.last
+        or book.places[number] < book.places[other]
+    }
+}
+
+spec fn bargain_end(book: Book, tier: Tier) -> Int {
+  book.pieces.get(number_in(tier))?.bargain_end_day else 0
+}
+
+spec fn is_bargain_at(offers: [Offer], day: Int, tier: Tier) -> Bool {
+  is_bargain(offers, day, key_in(tier) % 256, tier.first)
+}
+
+spec fn has_number(tier: Tier) -> Bool { is_real(tier) and not tier.has_moved() }
+
+spec fn are_numbered(pieces: [Tier]) -> Bool {
+  every piece in pieces { not is_real(piece) or has_number(piece) }
+}
+
+spec fn has_lane(book: Book, days: [u8], tier: Tier, offers: [Offer]) -> Bool {
+  is_recorded(book, tier)
+    and day_in(tier) <= last_day(days)
+    and (bargain_end(book, tier) == days.size or not is_bargain_at(offers, last_day(days), tier))
+}
+
+spec fn has_lanes(book: Book, days: [u8], pieces: [Tier], offers: [Offer]) -> Bool {
+  every tier in pieces { not has_number(tier) or has_lane(book, days, tier, offers) }
+}
+
+proof fn lanes_stay(book: Book, days: [u8], held: [Tier], pieces: [Tier], offers: [Offer]) {
+  require has_lanes(book, days, held, offers), are_left_of(held, pieces)
+
+  claim has_lanes(book, days, pieces, offers)
+}
+
+// The piece that has the quantity, or else the last.
+proof fn span_at(pieces: [Tier], offers: [Offer], day: Int, quantity: Int) {
+  require are_spans(pieces, offers, day), 1 <= quantity <= max_quantity
+
+  spec piece = pieces[lanes.lane_at(pieces, min(quantity, top_quantity))]
+  claim piece.first <= quantity <= span_end(piece) and is_span(offers, day, piece)
+  claim is_real(piece) == is_supplied(offers, day, quantity)
+  claim not is_real(piece) or lines.is_winning(offers, day, real_line(piece.line()), quantity)
+
+  lanes.lane_covers(pieces, min(quantity, top_quantity))
+}
+
+proof fn day_is_quiet(book: Book, days: [u8], pieces: [Tier], offers: [Offer], day: u8) {
+  require day <= max_days, is_book_of(book, days, offers, day), are_spans(pieces, offers, day)
+  require has_lanes(book, days, pieces, offers), are_numbered(pieces)
+
+  claim is_book_of(book, days, offers, day + 1)
+
+  prove every position in 0..offers.size {
+    every quantity in 1..=max_quantity {
+      if can_order(offers, day, position, quantity) {
+        any other in 0..offers.size {
+          can_order(offers, day - 1, other, quantity)
+            and not rules.beats(offers, position, quantity, other, quantity)
+        }
+      }
+    }
+  } by {
+    span_at(pieces, offers, day, quantity)
+    piece = pieces[lanes.lane_at(pieces, min(quantity, top_quantity))]
+    if can_order(offers, day, position, quantity) {
+      prove has_lane(book, days, piece, offers)
+      prove can_order(offers, day - 1, key_in(piece) % 256, quantity)
+      prove not rules.beats(offers, position, quantity, key_in(piece) % 256, quantity)
+    }
+  }
+
+  book_serves_later(book, days, offers, day - 1, day + 1)
+}
+
+// Recording a row
+
+spec fn rank_in(best: Int) -> Rank? {
+  if best == Int.max_value() {
+    none
+  } else {
+    Rank { total: best / 65_536, lead_days: best % 65_536 }
+  }
+}
+
+proof fn rank_decides(pieces: [Tier], offers: [Offer], day: u8, lane: Int, best: Int, rank: Int) {
+  require are_spans(pieces, offers, day),
+    Int(not is_real(pieces[0])) <= lane < pieces.size,
+    best <= Int.max_value()
+  require rank == 65_536 * pieces[lane].line().cost(pieces[lane].first) + day_in(pieces[lane]),
+    rank < Int.max_value()
+  require lines.is_least(
+    offers,
+    day,
+    rank_in(best),
+    if lane + 1 == pieces.size { max_quantity + 1 } else { pieces[lane + 1].first },
+  )
+
+  claim is_bargain_at(offers, day, pieces[lane]) == (rank <= best)
+  claim lines.is_least(offers, day, rank_in(min(best, rank)), pieces[lane].first)
+
+  piece = pieces[lane]
+  prove is_span(offers, day, piece) and is_real(piece)
+  prove lane + 1 == pieces.size or lanes.are_neighbors(piece, pieces[lane + 1])
+  own = Rank { total: piece.line().cost(piece.first), lead_days: day_in(piece) }
+  prove rank_in(rank) == own
+  lines.least_with_span(
+    offers,
+    day,
+    real_line(piece.line()),
+    piece.first,
+    span_end(piece),
+    rank_in(best),
+    own,
+  )
+}
+
+// What `Rows.record` does.
+spec fn is_step(
+  book: Book,
+  after: Book,
+  piece: NarrowPiece,
+  number: Int,
+  right: Int,
+  is_marked: Bool,
+) -> Bool {
+  is_new = number == book.pieces.size
+  source = book.pieces.get(number) else piece
+  0 <= number <= book.pieces.size
+    and after.pieces.size == book.pieces.size + Int(is_new)
+    and after.places == (if is_new { with_one_after(book.places, right) } else { book.places })
+    and is_like(after.pieces[number], source)
+    and after.pieces[number].bargain_end_day == source.bargain_end_day + Int(is_marked)
+    and every other in 0..book.pieces.size {
+      other == number or after.pieces[other] == book.pieces[other]
+    }
+}
+
+spec fn is_like(piece: NarrowPiece, other: NarrowPiece) -> Bool {
+  piece == NarrowPiece { ..other, bargain_end_day: piece.bargain_end_day }
+}
+
+// The book has gained pieces and marks for this row only.
+spec fn extends(before: Book, book: Book, offers: [Offer], day: Int, row: Int) -> Bool {
+  before.places.size == before.pieces.size <= book.pieces.size == book.places.size
+    and (every number in 0..before.pieces.size {
+      (was, now) = (before.pieces[number], book.pieces[number])
+      is_like(now, was)
+        and was.bargain_end_day <= row
+        and (now.bargain_end_day == was.bargain_end_day
+          or (was.bargain_end_day == row and now.bargain_end_day == row + 1))
+    })
+    and (every number in before.pieces.size..book.pieces.size {
+      now = book.pieces[number]
+      now.first_day == day and now.bargain_end_day <= row + 1 and is_orderable(offers, now)
+    })
+    and every number in 0..before.pieces.size {
+      every other in 0..before.pieces.size {
+        (book.places[number] < book.places[other]) == (before.places[number] < before.places[other])
+      }
+    }
+}
+
+spec fn is_done(book: Book, tier: Tier, offers: [Offer], day: Int, row: Int) -> Bool {
+  has_number(tier)
+    and is_recorded(book, tier)
+    and (bargain_end(book, tier) == row + 1) == is_bargain_at(offers, day, tier)
+}
+
+spec fn is_to_do(book: Book, tier: Tier, offers: [Offer], day: Int, row: Int) -> Bool {
+  not has_number(tier)
+    or (is_recorded(book, tier)
+      and bargain_end(book, tier) <= row
+      and (bargain_end(book, tier) == row or not is_bargain_at(offers, day, tier)))
+}
+
+// The lanes from `lane` on are done, and `right` is the number of the first of those.
+spec fn is_recording(
+  before: Book,
+  book: Book,
+  pieces: [Tier],
+  offers: [Offer],
+  day: Int,
+  row: Int,
+  lane: Int,
+  right: Int,
+) -> Bool {
+  opaque
+
+  0 <= lane <= pieces.size
+    and extends(before, book, offers, day, row)
+    and right == (if lane == pieces.size { Int(head) } else { number_in(pieces[lane]) })
+    and (every at in lane..pieces.size { is_done(book, pieces[at], offers, day, row) })
+    and (every at in 0..lane { is_to_do(book, pieces[at], offers, day, row) })
+    and every number in 0..book.pieces.size {
+      book.pieces[number].bargain_end_day <= row
+        or any at in lane..pieces.size { number_in(pieces[at]) == number }
+    }
+}
+
+proof fn starts_recording(book: Book, days: [u8], pieces: [Tier], offers: [Offer], day: Int) {
+  require is_book_of(book, days, offers, day),
+    has_lanes(book, days, pieces, offers),
+    are_spans(pieces, offers, day)
+
+  claim is_recording(book, book, pieces, offers, day, days.size, pieces.size, head)
+  claim lines.is_least(offers, day, none, max_quantity + 1)
+
+  prove every at in 0..pieces.size { is_to_do(book, pieces[at], offers, day, days.size) } by {
+    if has_number(pieces[at]) and is_bargain_at(offers, day, pieces[at]) {
+      prove has_lane(book, days, pieces[at], offers) and is_span(offers, day, pieces[at])
+      lines.bargain_earlier(offers, last_day(days), day, key_in(pieces[at]) % 256, pieces[at].first)
+    }
+  }
+}
+
+proof fn renumbering_keeps_spans(spans: [Tier], pieces: [Tier], offers: [Offer], day: Int) {
+  require are_spans(spans, offers, day), are_renumbered(spans, pieces)
+
+  claim are_spans(pieces, offers, day)
+
+  renumbering_keeps_lines(spans, pieces)
+  prove every lane in 0..pieces.size { is_span(offers, day, pieces[lane]) } by {
+    prove is_span(offers, day, spans[lane]) and pieces[lane].line() == spans[lane].line()
+  }
+}
+
+proof fn numbers_are_known(
+  before: Book,
+  book: Book,
+  spans: [Tier],
+  held: [Tier],
+  offers: [Offer],
+  day: Int,
+  row: Int,
+  lane: Int,
+  right: Int,
+) {
+  require are_spans(spans, offers, day),
+    are_renumbered(spans, held),
+    Int(not is_real(spans[0])) <= lane < spans.size
+  require is_recording(before, book, held, offers, day, row, lane + 1, right)
+
+  claim is_real(held[lane]) and can_order(offers, day, key_in(held[lane]) % 256, held[lane].first)
+  claim right == head or right < book.pieces.size
+  claim held[lane].has_moved()
+    or (number_in(held[lane]) < book.pieces.size and bargain_end(book, held[lane]) <= row)
+
+  prove is_span(offers, day, spans[lane]) and is_to_do(book, held[lane], offers, day, row)
+  prove lines.is_winning(offers, day, real_line(spans[lane].line()), spans[lane].first)
+  prove lane + 1 == held.size or is_done(book, held[lane + 1], offers, day, row)
+}
+
+proof fn records_lane(
+  before: Book,
+  book: Book,
+  after: Book,
+  spans: [Tier],
+  held: [Tier],
+  pieces: [Tier],
+  offers: [Offer],
+  day: Int,
+  row: Int,
+  lane: Int,
+  right: Int,
+  number: Int,
+  piece: NarrowPiece,
+) {
+  require are_spans(spans, offers, day),
+    are_renumbered(spans, held),
+    Int(not is_real(spans[0])) <= lane < spans.size
+  require is_recording(before, book, held, offers, day, row, lane + 1, right),
+    are_places(book.places),
+    book.pieces.size < max_pieces
+  require is_piece_of(piece, held[lane]), piece.first_day == day, piece.bargain_end_day == row
+  require number == min(number_in(held[lane]), book.pieces.size)
+  require is_step(book, after, piece, number, right, is_bargain_at(offers, day, spans[lane]))
+  require pieces.size == held.size,
+    is_renumbered(held[lane], pieces[lane]),
+    number_in(pieces[lane]) == number
+  require every at in 0..held.size { at == lane or pieces[at] == held[at] }
+
+  claim is_recording(before, after, pieces, offers, day, row, lane, number)
+
+  numbers_are_known(before, book, spans, held, offers, day, row, lane, right)
+  renumbering_keeps_lines(spans, held)
+  prove is_to_do(book, held[lane], offers, day, row) and extends(before, book, offers, day, row)
+  prove lane + 1 == held.size or is_done(book, held[lane + 1], offers, day, row)
+  prove every one in 0..book.pieces.size {
+    every other in 0..book.pieces.size {
+      (after.places[one] < after.places[other]) == (book.places[one] < book.places[other])
+    }
+  }
+
+  prove extends(before, after, offers, day, row)
+  prove is_recorded(after, pieces[lane])
+  prove is_done(after, pieces[lane], offers, day, row)
+  prove every at in lane + 1..held.size { is_done(after, pieces[at], offers, day, row) } by {
+    prove is_done(book, held[at], offers, day, row)
+      and held[lane].last < held[at].first
+      and number_in(held[at]) != number
+    prove book.places[number_in(held[at])] <= book.places[right]
+    prove is_recorded(after, held[at])
+  }
+
+  prove every at in 0..lane { is_to_do(after, pieces[at], offers, day, row) } by {
+    prove is_to_do(book, held[at], offers, day, row) and held[at].last < held[lane].first
+    if has_number(held[at]) {
+      prove number_in(held[at]) != number and is_recorded(after, held[at])
+    }
+  }
+}
+
+proof fn row_serves(
+  before: Book,
+  book: Book,
+  days: [u8],
+  pieces: [Tier],
+  offers: [Offer],
+  day: u8,
+  right: Int,
+) {
+  require is_sound_book(book, days, offers), last_day(days) == day, are_spans(pieces, offers, day)
+  require is_recording(
+    before,
+    book,
+    pieces,
+    offers,
+    day,
+    days.size - 1,
+    Int(not is_real(pieces[0])),
+    right,
+  )
+
+  spec seen = seen_in(book, days, day)
+  claim serves(seen, offers, day)
+
+  row = days.size - 1
+  prove every number in 0..seen.size {
+    seen[number].is_live
+      and seen[number].is_marked == (book.pieces[number].bargain_end_day == row + 1)
+  }
+
+  prove every lane in 0..pieces.size {
+    not is_real(pieces[lane]) or is_done(book, pieces[lane], offers, day, row)
+  }
+
+  prove every quantity in 1..=max_quantity {
+    model.serves_quantity(seen, offers, day, quantity)
+  } by {
+    span_at(pieces, offers, day, quantity)
+    tier = pieces[lanes.lane_at(pieces, min(quantity, top_quantity))]
+    if is_real(tier) {
+      prove is_done(book, tier, offers, day, row)
+      lines.drop_is_at_start(
+        offers,
+        day,
+        real_line(tier.line()),
+        tier.first,
+        span_end(tier),
+        quantity,
+      )
+      prove model.comes_first(seen, seen[number_in(tier)], quantity)
+      prove model.answers(seen, offers, day, seen[number_in(tier)], quantity)
+    } else {
+      prove every number in 0..seen.size { seen[number].start > quantity } by {
+        prove is_orderable(offers, book.pieces[number])
+          and not can_order(offers, day, book.pieces[number].offer, quantity)
+      }
+    }
+  }
+
+  prove every lane in 0..pieces.size {
+    not is_real(pieces[lane])
+      or model.is_fairly_marked(seen, offers, day, seen[number_in(pieces[lane])])
+  } by {
+    tier = pieces[lane]
+    if is_real(tier) {
+      prove is_done(book, tier, offers, day, row) and is_span(offers, day, tier)
+      prove lines.is_winning(offers, day, real_line(tier.line()), tier.first)
+      prove model.comes_first(seen, seen[number_in(tier)], tier.first)
+    }
+  }
+
+  prove every number in 0..seen.size { model.is_fairly_marked(seen, offers, day, seen[number]) }
+}
+
+proof fn ends_recording(
+  before: Book,
+  book: Book,
+  old_days: [u8],
+  pieces: [Tier],
+  offers: [Offer],
+  day: u8,
+  right: Int,
+) {
+  require day <= max_days, is_book_of(before, old_days, offers, day), are_spans(pieces, offers, day)
+  require is_recording(
+    before,
+    book,
+    pieces,
+    offers,
+    day,
+    old_days.size,
+    Int(not is_real(pieces[0])),
+    right,
+  )
+
+  spec days = old_days + [day]
+  claim is_book_of(book, days, offers, day + 1)
+    and has_lanes(book, days, pieces, offers)
+    and are_numbered(pieces)
+
+  prove extends(before, book, offers, day, old_days.size) and last_day(days) == day
+  prove is_sound_book(book, days, offers)
+  prove every lane in 0..pieces.size {
+    not is_real(pieces[lane])
+      or (has_number(pieces[lane]) and has_lane(book, days, pieces[lane], offers))
+  } by {
+    prove is_span(offers, day, pieces[lane])
+    prove not is_real(pieces[lane]) or is_done(book, pieces[lane], offers, day, old_days.size)
+  }
+
+  row_serves(before, book, days, pieces, offers, day, right)
+  prove every deadline in Int.min_value()..Int(day) {
+    serves(seen_in(book, days, min(deadline, max_days)), offers, deadline)
+  } by {
+    prove serves(seen_in(before, old_days, min(deadline, max_days)), offers, deadline)
+    model.serves_with_more(
+      seen_in(before, old_days, deadline),
+      seen_in(book, days, deadline),
+      offers,
+      deadline,
+    )
+  }
+}
