@@ -49,7 +49,7 @@ pub fn Batch.pack(edit self) {
     match next {
       :narrow(place) => {
         item = @narrow_items.get(place)
-        if not (sweep.run(item) and compact.write(edit @records, item.offers, sweep)) {
+        if not (sweep.run(item) and compact.write(edit @records, item, sweep)) {
           write_general(edit @records, item.widened(), edit envelopes) catch _ {
             panic("a narrow item has no conflicting breaks")
           }

@@ -15,15 +15,15 @@
 // In a large catalog a lookup mostly waits for memory. The processor starts the caller's next few
 // lookups meanwhile, but only if each has few instructions that wait, so those count for a lot.
 
-part proofs/compact
+part proofs/compact, proofs/compact_writing
 
 import masks
 import cpu/simd512
-import ./narrow { NarrowOffer, max_days, top_quantity }
+import ./narrow { NarrowItem, NarrowOffer, max_days, top_quantity }
 import ./offers { Answer, Offer, Order, Quantity, total_cost }
 import ./proofs/model { Seen, serves }
 import ./rules { is_right }
-import ./sweep { Sweep }
+import ./sweep { NarrowPiece, Sweep, head, max_pieces, pieces_are_sound, pieces_serve }
 
 const piece_size = 7
 const winner_size = 6
@@ -54,18 +54,61 @@ inline fn Compact.unit_price(self, piece: Size) -> u16 {
 
 inline fn Compact.winner(self, piece: Size) -> u8 { @bytes[1 + 6 * Int(@count) + piece] }
 
-// Appends the record of the sweep's pieces, which have to be those of these offers. Returns false,
-// and appends nothing, if there are too many winners.
-pub fn write(edit out: List<u8>, offers: [NarrowOffer], sweep: Sweep) -> Bool {
+// Appends the record of the sweep's pieces, which have to be this item's. Returns false, and
+// appends nothing, if there are too many winners.
+pub fn write(edit out: List<u8>, item: NarrowItem, sweep: Sweep) -> Bool {
+  proved require item.is_faithful() and sweep.is_of(item.source)
+
+  claim out.size >= old out.size
+    and out[..old out.size] == old out
+    and (result or out.size == old out.size)
+  claim if result { is_record(out[old out.size..], item.source) }
+
+  proof pieces_are_sound(sweep, item.source)
   (start, count) = (out.size, Int(sweep.piece_count()))
   winners_start = 1 + piece_size * count
   out.grow_by(winners_start + winner_size * count, 0)
-  edit record = out[start..]
+  var winners = [u8(0); 256]
+  winner_count = put_pieces(edit out[start..], sweep, edit winners)
+  if winner_count > max_winners {
+    out.truncate(start)
+    return false
+  }
+
+  spec with_pieces = out[start..]
+  put_winners(edit out[start..], count, item.offers, winners[..winner_count])
+  spec whole = out[start..]
+  size = winners_start + winner_size * Int(winner_count)
+  proof parts_are_whole(with_pieces, whole, item, sweep, winners[..winner_count])
+  out.truncate(start + size)
+  proof moves(whole, out[start..], size, item.source)
+  true
+}
+
+// Lists the positions of the offers that have a piece, and returns how many there are.
+inline fn put_pieces(edit record: [u8], sweep: Sweep, edit winners: [u8; 256]) -> u8 {
+  proved require sweep.piece_count() <= max_pieces
+    and record.size > piece_size * Int(sweep.piece_count())
+
+  claim record.size == old record.size and result <= sweep.piece_count() == record[0]
+  claim has_pieces(record, sweep, winners[..result], sweep.piece_count())
+
+  count = Int(sweep.piece_count())
   record[0] = u8(count)
 
   // Offers are numbered as their first pieces come up, without a branch on whether one has.
-  var numbers = [u8.max_value(); 256], winners = [u8(0); 256], winner_count: u8 = 0
-  sweep.each_piece((at, piece) => {
+  var numbers = [u8.max_value(); 256], winner_count: u8 = 0, reached = head
+  for at in 0..count {
+    invariant reached == sweep.number_at(at - 1) and winner_count <= at and record[0] == count
+    invariant every offer, number in numbers {
+      number == 255 or (number < winner_count and winners[number] == offer)
+    }
+
+    invariant has_pieces(record, sweep, winners[..winner_count], at)
+
+    spec before = record
+    spec old_winners = winners[..winner_count]
+    piece = sweep.next_piece(edit reached)
     number = min(numbers[piece.offer], winner_count)
     numbers[piece.offer] = number
     winners[number] = piece.offer
@@ -76,24 +119,45 @@ pub fn write(edit out: List<u8>, offers: [NarrowOffer], sweep: Sweep) -> Bool {
     record.store_le16(1 + 2 * count + 2 * at, piece.start)
     record.store_le16(1 + 4 * count + 2 * at, piece.unit_price)
     record[1 + 6 * count + at] = number
-  })
-
-  if winner_count > max_winners {
-    out.truncate(start)
-    return false
+    prove every done in 0..at { piece_in(record, done) == piece_in(before, done) }
+    prove is_stored(piece_in(record, at), piece) and piece_in(record, at).winner == number
+    proof one_more_piece(before, record, sweep, old_winners, winners[..winner_count], at)
   }
 
-  for edit number in record[1 + 6 * count..winners_start] { number *= winner_step }
-  for number, position in winners[..winner_count] {
-    (offer, at) = (offers[position], winners_start + winner_size * number)
+  winner_count
+}
+
+inline fn put_winners(edit record: [u8], count: Size, offers: [NarrowOffer], winners: [u8]) {
+  spec winners_start = 1 + piece_size * count
+  proved require record.size >= winners_start + winner_size * winners.size
+    and winners.size <= max_winners
+  proved require every position in winners { position < offers.size }
+  proved require every at in 1 + 6 * count..winners_start { record[at] < winners.size }
+
+  claim is_scaled(old record, record, count, count)
+  claim has_winners(record, winners_start, offers, winners)
+
+  for piece in 0..count {
+    invariant is_scaled(old record, record, count, piece)
+
+    record[1 + 6 * count + piece] *= winner_step
+  }
+
+  for number, position in winners {
+    invariant is_scaled(old record, record, count, count)
+    invariant has_winners(record, winners_start, offers, winners[..number])
+
+    spec before = record
+    (offer, at) = (offers[position], 1 + piece_size * count + winner_size * number)
     record.store_le16(at, offer.setup_fee)
     record.store_le16(at + 2, offer.supplier)
     record[at + 4] = position
     record[at + 5] = offer.lead_days
+    prove every done in 0..number {
+      terms_at(record, winners_start + winner_size * done)
+        == terms_at(before, winners_start + winner_size * done)
+    }
   }
-
-  out.truncate(start + winners_start + winner_size * Int(winner_count))
-  true
 }
 
 // Whether start..end is a record whose pieces all have a start and one of its own winners. It can't

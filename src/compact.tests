@@ -6,7 +6,7 @@ fn record_of(offers: [Offer]) -> List<u8> {
   var items = NarrowItems(), sweep = Sweep(), out = List<u8>()
   place = items.add(offers) else panic("it's narrow")
   expect sweep.run(items.get(place))
-  expect write(edit out, items.get(place).offers, sweep)
+  expect write(edit out, items.get(place), sweep)
   out
 }
 

@@ -38,7 +38,7 @@ pub data NarrowPiece {
 const unnumbered = u8(moved_bits)
 
 // The number that stands for the start of the pieces' order.
-const head: u8 = 255
+pub const head: u8 = 255
 
 const queue_size = max_prices + 2 * rivals_at_once
 
@@ -488,12 +488,11 @@ pub fn Sweep.run(edit self, item: NarrowItem) -> Bool {
 
 pub fn Sweep.piece_count(self) -> u8 { @rows.piece_count }
 
-// Visits the pieces in their order, with each one's place in it.
-pub inline fn Sweep.each_piece(self, visit: fn(Int, NarrowPiece)) {
-  var number = head
-  for at in 0..Int(@rows.piece_count) {
-    number = @rows.next[number]
-    piece = @rows.pieces[number]
-    visit(at, NarrowPiece { ..piece, bargain_end_day: @rows.days[piece.bargain_end_day] })
-  }
+// Moves `number` on to the next piece in the order, and returns that piece. It starts as `head`.
+pub inline fn Sweep.next_piece(self, edit number: u8) -> NarrowPiece {
+  claim number == @number_after(old number) and result == @piece(number)
+
+  number = @rows.next[number]
+  piece = @rows.pieces[number]
+  NarrowPiece { ..piece, bargain_end_day: @rows.days[piece.bargain_end_day] }
 }

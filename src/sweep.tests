@@ -9,7 +9,8 @@ fn Sweep.pieces_of(edit self, offers: [Offer]) -> List<NarrowPiece>? {
   var items = NarrowItems(), pieces = List<NarrowPiece>()
   place = items.add(offers) else panic("it's narrow")
   if not @run(items.get(place)) { return none }
-  @each_piece((_, piece) => pieces.push(piece))
+  var number = head
+  for _ in 0..Int(@piece_count()) { pieces.push(@next_piece(edit number)) }
   pieces
 }
 

@@ -644,3 +644,79 @@ proof fn ends_recording(
     )
   }
 }
+
+// The pieces in their order
+
+pub spec fn Sweep.number_after(self, number: u8) -> u8 { @rows.next[number] }
+
+pub spec fn Sweep.number_at(self, place: Int) -> u8 {
+  if place < 0 { head } else { @number_after(@number_at(place - 1)) }
+}
+
+pub spec fn Sweep.piece(self, number: u8) -> NarrowPiece {
+  opaque
+
+  NarrowPiece {
+    ..@rows.pieces[number],
+    bargain_end_day: @rows.days[@rows.pieces[number].bargain_end_day],
+  }
+}
+
+pub spec fn Sweep.piece_at(self, place: Int) -> NarrowPiece { @piece(@number_at(place)) }
+
+pub spec fn NarrowPiece.seen(self, place: Int, day: Int) -> Seen {
+  Seen {
+    start: @start,
+    unit_price: @unit_price,
+    offer: @offer,
+    place,
+    is_live: @first_day <= day,
+    is_marked: day < @bargain_end_day,
+  }
+}
+
+proof fn links_reach(sweep: Sweep, place: Int) {
+  require are_linked(sweep.rows.next, sweep.rows.places), 0 <= place < sweep.rows.places.size
+
+  claim sweep.rows.places.get(sweep.number_at(place)) == place
+
+  if place > 0 { links_reach(sweep, place - 1) }
+  prove is_linked(sweep.rows.next, sweep.rows.places, sweep.number_at(place - 1))
+}
+
+pub proof fn pieces_are_sound(sweep: Sweep, offers: [Offer]) {
+  require sweep.is_of(offers)
+
+  claim sweep.piece_count() <= max_pieces
+  claim every place in 0..Int(sweep.piece_count()) {
+    sweep.piece_at(place).start >= 1 and sweep.piece_at(place).offer < offers.size
+  } by {
+    links_reach(sweep, place)
+    prove is_orderable(offers, sweep.rows.book(sweep.piece_count()).pieces[sweep.number_at(place)])
+  }
+}
+
+pub proof fn pieces_serve(sweep: Sweep, offers: [Offer], seen: [Seen], deadline: Int) {
+  spec day = min(deadline, max_days)
+
+  require sweep.is_of(offers),
+    Int.min_value() <= deadline <= Int.max_value(),
+    seen.size == sweep.piece_count()
+  require every place in 0..seen.size { seen[place] == sweep.piece_at(place).seen(place, day) }
+
+  claim serves(seen, offers, deadline)
+
+  (book, days) = (sweep.rows.book(sweep.piece_count()), sweep.rows.day_list())
+  numbered = seen_in(book, days, day)
+  prove every place in 0..seen.size { numbered.get(sweep.number_at(place)) == seen[place] } by {
+    links_reach(sweep, place)
+    prove book.pieces[sweep.number_at(place)].bargain_end_day <= days.size
+  }
+
+  prove every number in 0..numbered.size { seen.get(book.places[number]) == numbered[number] } by {
+    links_reach(sweep, book.places[number])
+    prove sweep.number_at(book.places[number]) == number
+  }
+
+  model.serves_in_any_order(numbered, seen, offers, deadline)
+}
