@@ -1,10 +1,13 @@
 // Items that wait to be packed together, so that each core can pack a batch of its own.
 
+part proofs/batch
+
 import ./compact { general_mark }
 import ./deadlines { Envelopes }
-import ./narrow { NarrowItems, Place }
+import ./narrow { NarrowItem, NarrowItems, Place }
 import ./offers { ConflictingBreaks, Offer }
 import ./record
+import ./rules { has_one_price_each }
 import ./sweep { Sweep }
 
 const batch_size = 64
@@ -13,7 +16,7 @@ const batch_size = 64
 const full_bytes = 1 << 16
 
 // A general item is packed at once, since its offers are only borrowed and may have to be refused.
-type Waiting = narrow(Place) | general(Size)
+type Waiting = narrow(Place) | general(Size, Size)
 
 pub type Batch {
   waiting: List<Waiting> = [],
@@ -22,9 +25,18 @@ pub type Batch {
   // What `pack` made, and where each record ends in it.
   pub readonly records: List<u8> = [],
   pub readonly ends: List<Size> = [],
+  // The offers of the items that are waiting, and of those that `pack` made records of.
+  pub readonly items: ProofOnly<List<List<Offer>>> = proof_only([]),
+  pub readonly packed: ProofOnly<List<List<Offer>>> = proof_only([]),
 }
+  claim are_waiting(@waiting, @narrow_items, @general_records, @items)
+  claim are_records(@records, [0] + @ends, @packed)
 
-pub fn Batch.new() -> Batch { Batch {} }
+pub fn Batch.new() -> Batch {
+  claim result.items.is_empty()
+
+  Batch {}
+}
 
 pub fn Batch.is_full(self) -> Bool {
   @waiting.size >= batch_size or @general_records.size >= full_bytes
@@ -32,46 +44,97 @@ pub fn Batch.is_full(self) -> Bool {
 
 // `envelopes` is only scratch space.
 pub fn Batch.add(edit self, offers: [Offer], edit envelopes: Envelopes) fails ConflictingBreaks {
-  if @narrow_items.add(offers) is some(place) {
+  claim succeeds == every offer in offers { has_one_price_each(offer.breaks) }
+  claim @items == if succeeds { old @items + [offers] } else { old @items }
+
+  found = @narrow_items.add(offers)
+  proof keep_waiting(
+    @waiting,
+    old @narrow_items,
+    @narrow_items,
+    @general_records,
+    @general_records,
+    @items,
+  )
+  if found is some(place) {
     @waiting.push(:narrow(place))
   } else {
+    start = @general_records.size
     write_general(edit @general_records, offers, edit envelopes)
-    @waiting.push(:general(@general_records.size))
+    proof keep_waiting(
+      @waiting,
+      @narrow_items,
+      @narrow_items,
+      old @general_records,
+      @general_records,
+      @items,
+    )
+    @waiting.push(:general(start, @general_records.size))
   }
+
+  @items = proof_only(@items + [offers])
 }
 
 // Replaces the records with those of the items that were waiting.
 pub fn Batch.pack(edit self) {
+  claim @packed == old @items and @items.is_empty()
+
   @records.clear()
   @ends.clear()
-  var sweep = Sweep(), envelopes = Envelopes(), copied: Size = 0
-  for next in @waiting {
+  var sweep = Sweep(), envelopes = Envelopes()
+  for at, next in @waiting {
+    invariant are_records(@records, [0] + @ends, @items[..at])
+
+    spec before = @records
+    prove is_waiting(next, @narrow_items, @general_records, @items[at])
     match next {
-      :narrow(place) => {
-        item = @narrow_items.get(place)
-        if not (sweep.run(item) and compact.write(edit @records, item, sweep)) {
-          write_general(edit @records, item.widened(), edit envelopes) catch _ {
-            panic("a narrow item has no conflicting breaks")
-          }
-        }
-      }
-      :general(end) => {
-        @records.extend(@general_records[copied..end])
-        copied = end
-      }
+      :narrow(place) =>
+        write_narrow(edit @records, @narrow_items.get(place), edit sweep, edit envelopes)
+      :general(start, end) => @records.extend(@general_records[start..end])
     }
 
+    proof one_more_record(before, @records, [0] + @ends, @items[..at], @items[at])
     @ends.push(@records.size)
   }
 
   @waiting.clear()
   @narrow_items.clear()
   @general_records.clear()
+  (@packed, @items) = (@items, proof_only([]))
+}
+
+// An item with too many pieces or winners gets a general record after all.
+inline fn write_narrow(
+  edit out: List<u8>,
+  item: NarrowItem,
+  edit sweep: Sweep,
+  edit envelopes: Envelopes,
+) {
+  proved require item.is_faithful()
+
+  claim (old out).is_prefix_of(out) and is_record(out[old out.size..], item.source)
+
+  if sweep.run(item) and compact.write(edit out, item, sweep) { return }
+  offers = item.widened()
+  write_general(edit out, offers, edit envelopes) catch _ { never }
+  proof record.holds_alike(out[old out.size..], 1, offers, item.source)
 }
 
 fn write_general(edit out: List<u8>, offers: [Offer], edit envelopes: Envelopes)
     fails ConflictingBreaks {
+  claim succeeds == every offer in offers { has_one_price_each(offer.breaks) }
+  claim (old out).is_prefix_of(out)
+  claim if succeeds { is_general(out[old out.size..], offers) } else { out == old out }
+
   envelopes.rebuild(offers)
   out.push(general_mark)
   record.write(edit out, offers, envelopes)
+  proof record.moves(
+    out,
+    old out.size + 1,
+    out[old out.size..],
+    1,
+    out.size - old out.size - 1,
+    offers,
+  )
 }

@@ -249,3 +249,31 @@ pub proof fn moves(bytes: [u8], from: Int, others: [u8], to: Int, size: Int, off
     rows_move(bytes, plan.rows_start, others, moved.rows_start, plan.row_count, envelopes.pieces)
   }
 }
+
+pub proof fn holds_alike(bytes: [u8], start: Int, offers: [Offer], others: [Offer]) {
+  require holds(bytes, start, offers), model.are_alike(offers, others)
+
+  claim holds(bytes, start, others)
+
+  plan = plan_at(bytes, start)
+  prove every envelopes: Envelopes {
+    if envelopes.are_of(offers) and stores(bytes, plan, offers, envelopes) {
+      envelopes.are_of(others) and stores(bytes, plan, others, envelopes)
+    }
+  } by {
+    prove every row in -1..envelopes.deadlines.size {
+      every deadline in Int.min_value()..=Int.max_value() {
+        if is_row_for(envelopes.deadlines, row, deadline) {
+          model.serves(seen_in(envelopes.pieces, envelopes.winners, row), others, deadline)
+        }
+      }
+    } by {
+      model.serves_alike(
+        seen_in(envelopes.pieces, envelopes.winners, row),
+        offers,
+        others,
+        deadline,
+      )
+    }
+  }
+}

@@ -1,0 +1,101 @@
+part of batch
+
+pub spec fn is_general(bytes: [u8], offers: [Offer]) -> Bool {
+  bytes.first() == general_mark
+    and record.is_sound(bytes, 1, bytes.size)
+    and record.holds(bytes, 1, offers)
+}
+
+// These bytes are just the record of these offers, of either kind.
+pub spec fn is_record(bytes: [u8], offers: [Offer]) -> Bool {
+  opaque
+
+  claim if result { bytes.size > 0 }
+
+  is_general(bytes, offers) or compact.is_record(bytes, offers)
+}
+
+pub spec fn has_record(bytes: [u8], start: Int, end: Int, offers: [Offer]) -> Bool {
+  0 <= start < end <= bytes.size and is_record(bytes[start..end], offers)
+}
+
+// Each item's record is between two of the starts, and the last ends with the bytes.
+pub spec fn are_records(bytes: [u8], starts: [Size], items: [List<Offer>]) -> Bool {
+  starts.size == items.size + 1
+    and starts[items.size] == bytes.size
+    and every item, offers in items { has_record(bytes, starts[item], starts[item + 1], offers) }
+}
+
+pub proof fn record_stays(bytes: [u8], more: [u8], start: Int, end: Int, offers: [Offer]) {
+  require bytes.is_prefix_of(more), has_record(bytes, start, end, offers)
+
+  claim has_record(more, start, end, offers)
+
+  prove more[start..end] == bytes[start..end]
+}
+
+proof fn one_more_record(
+  bytes: [u8],
+  more: [u8],
+  starts: [Size],
+  items: [List<Offer>],
+  offers: List<Offer>,
+) {
+  require are_records(bytes, starts, items),
+    bytes.is_prefix_of(more),
+    is_record(more[bytes.size..], offers),
+    more.size <= 1 << 56
+
+  claim are_records(more, starts + [more.size], items + [offers])
+
+  prove every item in 0..items.size {
+    has_record(more, starts[item], starts[item + 1], items[item])
+  } by {
+    record_stays(bytes, more, starts[item], starts[item + 1], items[item])
+  }
+}
+
+spec fn is_waiting(
+  next: Waiting,
+  narrow_items: NarrowItems,
+  general_records: [u8],
+  offers: [Offer],
+) -> Bool {
+  match next {
+    :narrow(place) => narrow_items.has(place) and place.source == offers
+    :general(start, end) => has_record(general_records, start, end, offers)
+  }
+}
+
+spec fn are_waiting(
+  waiting: [Waiting],
+  narrow_items: NarrowItems,
+  general_records: [u8],
+  items: [List<Offer>],
+) -> Bool {
+  waiting.size == items.size and every at, offers in items {
+    is_waiting(waiting[at], narrow_items, general_records, offers)
+  }
+}
+
+proof fn keep_waiting(
+  waiting: [Waiting],
+  narrow_items: NarrowItems,
+  more_items: NarrowItems,
+  records: [u8],
+  more_records: [u8],
+  items: [List<Offer>],
+) {
+  require are_waiting(waiting, narrow_items, records, items),
+    more_items.keeps(narrow_items),
+    records.is_prefix_of(more_records)
+
+  claim are_waiting(waiting, more_items, more_records, items)
+
+  prove every at, offers in items { is_waiting(waiting[at], more_items, more_records, offers) } by {
+    match waiting[at] {
+      :narrow(place) => narrow.place_stays(narrow_items, more_items, place)
+      :general(start, end) => record_stays(records, more_records, start, end, offers)
+    }
+  }
+}
