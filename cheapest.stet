@@ -16,16 +16,19 @@
 
 pub module
 
+part src/proofs/block, src/proofs/builder
+
 import crc
 import leb128
 import parallel
-import ./src/batch { Batch }
+import ./src/batch { Batch, are_records, has_record }
 import ./src/compact { general_mark }
 import ./src/deadlines { Envelopes }
 import ./src/index { Index }
 import ./src/offers
 import ./src/packing { Column, width_of }
 import ./src/record
+import ./src/rules { has_one_price_each, is_right }
 
 pub type Cents = offers.Cents
 pub type Quantity = offers.Quantity
@@ -74,66 +77,175 @@ pub unique type Builder {
   block: List<u8>,
   // Of the block so far. It's quicker to work out while each record is still in a cache.
   checksum: u32,
-  index: Index = Index(signature.size),
+  index: Index,
   item_count: Size = 0,
-  batches: List<Batch> = [Batch()],
+  batches: List<Batch>,
   // The batch that takes the next item. Those before it are full.
   filling: Size = 0,
   envelopes: Envelopes = Envelopes(),
+  // The offers of every item so far.
+  pub readonly items: ProofOnly<List<List<Offer>>> = proof_only([]),
 }
+  claim @item_count == @items.size and @filling < @batches.size <= batches_at_once
+  claim @index.count() <= @items.size
+    and is_started(@block, @checksum, @index.starts, @items[..@index.count()])
+  claim @items[@index.count()..] == items_in(@batches[..=@filling])
+  claim every later in @filling + 1..@batches.size { @batches[later].items.is_empty() }
 
 pub fn Builder.new() -> Builder {
-  Builder { block: copy signature.bytes, checksum: crc.crc32(0, signature) }
+  claim result.items.is_empty()
+
+  Builder {
+    block: copy signature.bytes,
+    checksum: crc.crc32(0, signature),
+    index: Index(signature.size),
+    batches: [Batch()],
+  }
 }
 
 // Adds an item and returns its number. Items count up from 0, and one that's refused takes none.
 pub fn Builder.add_item(edit self, item_offers: [Offer]) -> Size fails ConflictingBreaks {
-  @batches[@filling].add(item_offers, edit @envelopes)
-  if @batches[@filling].is_full() {
-    if @filling + 1 == batches_at_once { @pack() } else { @filling += 1 }
-    if @filling == @batches.size { @batches.push(Batch()) }
+  claim succeeds == every offer in item_offers { has_one_price_each(offer.breaks) }
+  claim if succeeds {
+    result == old @items.size and @items == old @items + [item_offers]
   }
 
+  claim if fails { @items == old @items }
+
+  @batches[@filling].add(item_offers, edit @envelopes)
   @item_count += 1
+  @items = proof_only(@items + [item_offers])
+  if @batches[@filling].is_full() {
+    if @filling + 1 == batches_at_once { @pack() } else { @start_batch() }
+  }
+
   @item_count - 1
+}
+
+inline fn Builder.start_batch(edit self) {
+  proved require @filling + 1 < batches_at_once
+
+  claim @items == old @items
+
+  @filling += 1
+  if @filling == @batches.size { @batches.push(Batch()) }
 }
 
 // Moves the items that are waiting into the block.
 fn Builder.pack(edit self) {
-  @batches[..=@filling].parallel_each((_, edit batch) => batch.pack())
-  for batch in @batches[..=@filling] {
-    for end in batch.ends { @index.push(@block.size + end) }
-    @block.extend(batch.records)
-    @checksum = crc.crc32(@checksum, batch.records)
+  claim @items == old @items and @index.count() == @items.size
+
+  spec done = @items[..@index.count()]
+  spec waiting = @batches[..=@filling]
+  pack_each(edit @batches[..=@filling])
+  for at, batch in @batches[..=@filling] {
+    invariant is_started(@block, @checksum, @index.starts, done + items_in(waiting[..at]))
+
+    append_batch(
+      edit @block,
+      edit @checksum,
+      edit @index,
+      batch,
+      proof_only(done + items_in(waiting[..at])),
+    )
+    prove items_in(waiting[..at + 1]) == items_in(waiting[..at]) + batch.packed
   }
 
   @filling = 0
 }
 
+fn pack_each(edit batches: [Batch]) {
+  claim batches.size == old batches.size
+  claim every at, batch in batches {
+    batch.packed == (old batches)[at].items and batch.items.is_empty()
+  }
+
+  batches.parallel_each((_, edit batch) => batch.pack())
+}
+
+fn append_batch(
+  edit block: List<u8>,
+  edit checksum: u32,
+  edit index: Index,
+  batch: Batch,
+  items: ProofOnly<List<List<Offer>>>,
+) {
+  proved require is_started(block, checksum, index.starts, items)
+
+  claim is_started(block, checksum, index.starts, items + batch.packed)
+
+  for at, end in batch.ends {
+    invariant are_shifted(old index.starts, index.starts, batch.ends[..at], block.size)
+
+    index.push(block.size + end)
+  }
+
+  block.extend(batch.records)
+  checksum = crc.crc32(checksum, batch.records)
+  proof crc.crc32_of_concatenation(0, old block, batch.records)
+  proof records_join(
+    old block,
+    old index.starts,
+    items,
+    batch.records,
+    batch.ends,
+    batch.packed,
+    index.starts,
+  )
+}
+
 pub fn Builder.finish(take self) -> Catalog {
+  claim result.size == (old self).items.size
+  claim every item, item_offers in (old self).items { result.holds(item, item_offers) }
+
   @pack()
+  spec records = @block
+  spec starts = @index.starts
+  spec items = @items
   var block = take @block
   records_end = block.size
   block.grow_by(compact.reach, 0)
   sizes_start = block.size
-  for item in 0..@item_count {
-    leb128.put(edit block, u64(@index.start(item + 1) - @index.start(item)))
-  }
-
+  put_sizes(edit block, @index)
+  spec with_sizes = block
   block.put_le_i64(sizes_start)
   block.put_le_i64(@item_count)
+  spec unsealed = block
   block.put_le32(crc.crc32(@checksum, block[records_end..]))
+  proof crc.crc32_of_concatenation(0, records, unsealed[records_end..])
+  prove records + unsealed[records_end..] == unsealed
+    and block[..block.size - checksum_size] == unsealed
+  prove block[sizes_start..block.size - trailer_size] == with_sizes[sizes_start..]
+  proof finished_block(records, block, starts, items)
   Catalog { block, index: take @index, is_old: false, size: @item_count }
+}
+
+fn put_sizes(edit block: List<u8>, index: Index) {
+  claim block == old block + sizes_from(index.starts, 0)
+
+  for item in 0..index.count() {
+    invariant block + sizes_from(index.starts, item) == old block + sizes_from(index.starts, 0)
+
+    leb128.put(edit block, u64(index.start(item + 1) - index.start(item)))
+  }
 }
 
 // `size` is the number of items.
 pub type Catalog { block: List<u8>, index: Index, is_old: Bool, pub readonly size: Size }
+  claim @size == @index.count()
+    and @is_old == @block.starts_with(old_signature)
+    and is_block(@block, @index.starts)
 
 // The whole catalog, to save or send.
 pub fn Catalog.bytes(self) -> [u8] { @block }
 
 // Takes over what `bytes` returned. It checks the whole block, and unpacks only the index.
 pub fn Catalog.from_bytes(take block: List<u8>) -> Catalog fails LoadError {
+  claim if succeeds { result.bytes() == old block and is_sealed(old block) }
+  claim every starts: List<Size> {
+    if is_block(old block, starts) { succeeds and result.index.starts == starts }
+  }
+
   if not block.starts_with(signature[..signature.size - 1]) { fail :not_a_catalog }
   if block.size < signature.size + trailer_size { fail :damaged }
   is_old = block.starts_with(old_signature)
@@ -153,6 +265,10 @@ pub fn Catalog.from_bytes(take block: List<u8>) -> Catalog fails LoadError {
 }
 
 fn has_matching_checksum(block: [u8]) -> Bool {
+  require block.size >= checksum_size
+
+  claim result == is_sealed(block)
+
   checksum_start = block.size - checksum_size
   crc.crc32(0, block[..checksum_start]) == block.load_le32(checksum_start)
 }
@@ -161,6 +277,13 @@ const records_per_share = 4096
 
 // Returns none unless every record can be searched.
 fn read_index(block: [u8], is_old: Bool) -> Index? {
+  require block.size >= signature.size + trailer_size
+
+  claim if result is some(index) { is_indexed(block, is_old, index.starts) }
+  claim every starts: List<Size> {
+    if is_indexed(block, is_old, starts) { result is some(index) and index.starts == starts }
+  }
+
   trailer = block.size - trailer_size
   list_start = try Size.of(block.load_le64(trailer))
   count = try Size.of(block.load_le64(trailer + 8))
@@ -172,24 +295,48 @@ fn read_index(block: [u8], is_old: Bool) -> Index? {
     read_sizes(block, list_start, count)
   }
 
-  verdicts = parallel.filled_by(count.ceil_div(records_per_share), share => {
-    first = share * records_per_share
-    for item in first..min(first + records_per_share, count) {
-      if not is_searchable(block, is_old, index.start(item), index.start(item + 1)) { return false }
+  verdicts = parallel.filled_by(
+    count.ceil_div(records_per_share),
+    share => are_searchable(block, is_old, index, share),
+  )
+  prove if not verdicts.has(false) {
+    every item in 0..count { is_sound(block, is_old, index.starts, item) }
+  } by {
+    prove every item in 0..count { is_sound(block, is_old, index.starts, item) } by {
+      prove verdicts[item / records_per_share]
     }
-
-    true
-  })
+  }
 
   if verdicts.has(false) { none } else { index }
 }
 
 // Returns none unless the list reaches the trailer, and its records fill the space that they have.
 fn read_sizes(block: [u8], list_start: Size, count: Size) -> Index? {
+  require list_start + trailer_size <= block.size
+
+  claim if result is some(index) { lists_sizes(block, list_start, count, index.starts) }
+  claim every starts: List<Size> {
+    if lists_sizes(block, list_start, count, starts) {
+      result is some(index) and index.starts == starts
+    }
+  }
+
   list = block[list_start..block.size - trailer_size]
   records_end = list_start - compact.reach
   var index = Index(signature.size), at = 0, end: Size = signature.size
-  for _ in 0..count {
+  for item in 0..count {
+    invariant 0 <= at <= list.size
+      and index.count() == item
+      and index.starts[item] == end
+      and index.starts[0] == signature.size
+    invariant every done in 0..item { index.starts[done] < index.starts[done + 1] <= records_end }
+    invariant every starts: List<Size> {
+      starts.size != count + 1
+        or starts[0] != signature.size
+        or are_sizes(list, 0, starts, 0)
+          == (index.starts.is_prefix_of(starts) and are_sizes(list, at, starts, item))
+    }
+
     size = try Size.of(try leb128.read(list, edit at))
     if not (0 < size <= records_end - end) { return none }
     end += size
@@ -201,13 +348,29 @@ fn read_sizes(block: [u8], list_start: Size, count: Size) -> Index? {
 
 // The same for version 1.
 fn read_starts(block: [u8], list_start: Size, count: Size) -> Index? {
-  starts = Column { start: list_start, width: width_of(list_start) }
-  if list_start + count * starts.width != block.size - trailer_size { return none }
-  if (if count > 0 { starts.get(block, 0) } else { list_start }) != signature.size { return none }
+  require list_start + trailer_size <= block.size
+
+  claim if result is some(index) { lists_starts(block, list_start, count, index.starts) }
+  claim every starts: List<Size> {
+    if lists_starts(block, list_start, count, starts) {
+      result is some(index) and index.starts == starts
+    }
+  }
+
+  column = Column { start: list_start, width: width_of(list_start) }
+  if list_start + count * column.width != block.size - trailer_size { return none }
+  if (if count > 0 { column.get(block, 0) } else { list_start }) != signature.size { return none }
 
   var index = Index(signature.size)
   for item in 0..count {
-    end = if item + 1 < count { starts.get(block, item + 1) } else { list_start }
+    invariant index.count() == item and every done in 0..=item {
+      index.starts[done] == listed_start(block, list_start, count, done)
+    }
+
+    invariant every done in 0..item { index.starts[done] < index.starts[done + 1] <= list_start }
+
+    end = if item + 1 < count { column.get(block, item + 1) } else { list_start }
+    prove end == listed_start(block, list_start, count, item + 1)
     if not (index.start(item) < end <= list_start) { return none }
     index.push(end)
   }
@@ -215,7 +378,34 @@ fn read_starts(block: [u8], list_start: Size, count: Size) -> Index? {
   index
 }
 
-fn is_searchable(block: [u8], is_old: Bool, start: Size, end: Size) -> Bool {
+// Checks one share of the records.
+fn are_searchable(block: [u8], is_old: Bool, index: Index, share: Size) -> Bool {
+  proved require are_inside(block, is_old, index.starts)
+    and share * records_per_share < index.count()
+
+  claim never panics
+  claim result
+    == every item in share * records_per_share
+        ..min((share + 1) * records_per_share, index.count()) {
+          is_sound(block, is_old, index.starts, item)
+        }
+
+  first = share * records_per_share
+  for item in first..min(first + records_per_share, index.count()) {
+    invariant every done in first..item { is_sound(block, is_old, index.starts, done) }
+
+    if not is_searchable(block, is_old, index, item) { return false }
+  }
+
+  true
+}
+
+inline fn is_searchable(block: [u8], is_old: Bool, index: Index, item: Size) -> Bool {
+  proved require are_inside(block, is_old, index.starts) and item < index.count()
+
+  claim result == is_sound(block, is_old, index.starts, item)
+
+  (start, end) = (index.start(item), index.start(item + 1))
   if is_old { return record.is_searchable(block, start, end) }
   if block[start] == general_mark { return record.is_searchable(block, start + 1, end) }
   compact.is_searchable(block, start, end)

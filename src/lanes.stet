@@ -28,6 +28,8 @@ pub data Tiers<n> {
 }
 
 pub inline fn Tiers.get(self, lane: Size) -> Tier {
+  require lane < n
+
   Tier {
     first: @firsts[lane],
     last: @lasts[lane],

@@ -1,0 +1,99 @@
+part of cheapest
+
+// The block's format, as claims state it. `starts` has where each record starts, and then where the
+// last one ends.
+
+// The checksum matches all that comes before it.
+pub spec fn is_sealed(block: [u8]) -> Bool {
+  end = block.size - checksum_size
+  end >= 0 and crc.crc32_of(0, block[..end]) == block.load_le32(end)
+}
+
+// The sizes of the records from `item` on are all that's in the list from `at` on.
+spec fn are_sizes(list: [u8], at: Int, starts: [Size], item: Int) -> Bool {
+  decreases starts.size - item
+
+  if not (0 <= at <= list.size and 0 <= item < starts.size) { return false }
+  if item + 1 == starts.size { return at == list.size }
+  length = leb128.end(list[at..], 0)
+  length > 0
+    and leb128.first(list[at..]) == starts[item + 1] - starts[item]
+    and are_sizes(list, at + length, starts, item + 1)
+}
+
+spec fn fill(starts: [Size], count: Int, end: Int) -> Bool {
+  count >= 0
+    and starts.size == count + 1
+    and starts[0] == signature.size
+    and starts[count] == end
+    and every item in 0..count { starts[item] < starts[item + 1] <= end }
+}
+
+spec fn lists_sizes(block: [u8], list_start: Int, count: Int, starts: [Size]) -> Bool {
+  0 <= list_start <= block.size - trailer_size
+    and fill(starts, count, list_start - compact.reach)
+    and are_sizes(block[list_start..block.size - trailer_size], 0, starts, 0)
+}
+
+spec fn listed_start(block: [u8], list_start: Size, count: Int, item: Int) -> Int {
+  width = width_of(list_start)
+  if item < count { packing.number_at(block, list_start + item * width, width) } else { list_start }
+}
+
+spec fn lists_starts(block: [u8], list_start: Size, count: Int, starts: [Size]) -> Bool {
+  list_start + count * width_of(list_start) == block.size - trailer_size
+    and fill(starts, count, list_start)
+    and every item in 0..=count { starts[item] == listed_start(block, list_start, count, item) }
+}
+
+// Each record is followed by as many bytes as a search may read.
+spec fn are_inside(block: [u8], is_old: Bool, starts: [Size]) -> Bool {
+  every item in 0..starts.size - 1 {
+    starts[item]
+      < starts[item + 1]
+      <= block.size - if is_old { packing.padding } else { compact.reach }
+  }
+}
+
+spec fn is_sound(block: [u8], is_old: Bool, starts: [Size], item: Int) -> Bool {
+  opaque
+
+  if not (0 <= item < starts.size - 1 and starts[item] < block.size) { return false }
+  (start, end) = (starts[item], starts[item + 1])
+  if is_old { return record.is_sound(block, start, end) }
+  if block[start] == general_mark { return record.is_sound(block, start + 1, end) }
+  compact.is_sound(block[start..], end - start)
+}
+
+spec fn is_indexed(block: [u8], is_old: Bool, starts: [Size]) -> Bool {
+  trailer = block.size - trailer_size
+  if trailer < signature.size { return false }
+  list_start = Size.of(block.load_le64(trailer)) else return false
+  count = Size.of(block.load_le64(trailer + 8)) else return false
+  signature.size <= list_start <= trailer
+    and (if is_old {
+      lists_starts(block, list_start, count, starts)
+    } else {
+      lists_sizes(block, list_start, count, starts)
+    })
+    and every item in 0..count { is_sound(block, is_old, starts, item) }
+}
+
+pub spec fn is_block(block: [u8], starts: [Size]) -> Bool {
+  is_old = old_signature.bytes.is_prefix_of(block)
+  (is_old or signature.bytes.is_prefix_of(block))
+    and is_sealed(block)
+    and is_indexed(block, is_old, starts)
+}
+
+spec fn record_holds(block: [u8], is_old: Bool, start: Int, item_offers: [Offer]) -> Bool {
+  if not (0 <= start < block.size) { return false }
+  if is_old { return record.holds(block, start, item_offers) }
+  if block[start] == general_mark { return record.holds(block, start + 1, item_offers) }
+  compact.holds(block[start..], item_offers)
+}
+
+// The item's record was made from these offers.
+pub spec fn Catalog.holds(self, item: Int, item_offers: [Offer]) -> Bool {
+  0 <= item < @size and record_holds(@block, @is_old, @index.starts[item], item_offers)
+}

@@ -1,0 +1,119 @@
+part of cheapest
+
+spec fn items_in(batches: [Batch]) -> [List<Offer>] {
+  latest = batches.last() else return []
+  items_in(batches[..batches.size - 1]) + latest.items
+}
+
+// The block has its signature, and the records of these items.
+spec fn is_started(block: [u8], checksum: u32, starts: [Size], items: [List<Offer>]) -> Bool {
+  signature.bytes.is_prefix_of(block)
+    and checksum == crc.crc32_of(0, block)
+    and are_records(block, starts, items)
+    and starts[0] == signature.size
+}
+
+spec fn are_shifted(before: [Size], starts: [Size], ends: [Size], shift: Int) -> Bool {
+  starts.size == before.size + ends.size
+    and (every at in 0..before.size { starts[at] == before[at] })
+    and every at in before.size..starts.size { starts[at] == shift + ends[at - before.size] }
+}
+
+proof fn records_join(
+  block: [u8],
+  before: [Size],
+  items: [List<Offer>],
+  records: [u8],
+  ends: [Size],
+  more: [List<Offer>],
+  starts: [Size],
+) {
+  require are_records(block, before, items),
+    are_records(records, [0] + ends, more),
+    are_shifted(before, starts, ends, block.size)
+
+  claim are_records(block + records, starts, items + more)
+
+  (whole, own) = (block + records, [0] + ends)
+  prove every item in 0..items.size + more.size {
+    has_record(whole, starts[item], starts[item + 1], (items + more)[item])
+  } by {
+    if item < items.size {
+      batch.record_stays(block, whole, starts[item], starts[item + 1], items[item])
+    } else {
+      at = item - items.size
+      prove has_record(records, own[at], own[at + 1], more[at])
+      prove starts[item] == block.size + own[at] and starts[item + 1] == block.size + own[at + 1]
+      prove whole[starts[item]..starts[item + 1]] == records[own[at]..own[at + 1]]
+    }
+  }
+}
+
+spec fn sizes_from(starts: [Size], item: Int) -> [u8] {
+  decreases starts.size - item
+
+  if not (0 <= item < starts.size - 1) { return [] }
+  leb128.encoding(max(0, starts[item + 1] - starts[item])) + sizes_from(starts, item + 1)
+}
+
+proof fn sizes_read_back(list: [u8], at: Int, starts: [Size], item: Int) {
+  require 0 <= at <= list.size, 0 <= item < starts.size, list[at..] == sizes_from(starts, item)
+  require every each in 0..starts.size - 1 { starts[each] < starts[each + 1] }
+  decreases starts.size - item
+
+  claim are_sizes(list, at, starts, item)
+
+  if item + 1 < starts.size {
+    size = starts[item + 1] - starts[item]
+    leb128.reads_back(list[at..], u64(size))
+    sizes_read_back(list, at + leb128.encoding(size).size, starts, item + 1)
+  }
+}
+
+proof fn record_in_block(block: [u8], starts: [Size], item: Int, item_offers: [Offer]) {
+  require 0 <= item < starts.size - 1,
+    has_record(block, starts[item], starts[item + 1], item_offers)
+
+  claim is_sound(block, false, starts, item)
+    and record_holds(block, false, starts[item], item_offers)
+
+  (start, size) = (starts[item], starts[item + 1] - starts[item])
+  own = block[start..start + size]
+  if block[start] == general_mark {
+    prove batch.is_general(own, item_offers)
+    record.moves(own, 1, block, start + 1, size - 1, item_offers)
+  } else {
+    prove compact.is_record(own, item_offers)
+    compact.moves(own, block[start..], size, item_offers)
+  }
+}
+
+proof fn finished_block(records: [u8], block: [u8], starts: [Size], items: [List<Offer>]) {
+  spec list_start = records.size + compact.reach
+  spec trailer = block.size - trailer_size
+
+  require signature.bytes.is_prefix_of(records),
+    are_records(records, starts, items),
+    starts[0] == signature.size
+  require records.is_prefix_of(block),
+    list_start <= trailer,
+    block[list_start..trailer] == sizes_from(starts, 0),
+    is_sealed(block)
+  require block.size <= 1 << 56, items.size <= 1 << 56
+  require block.load_le64(trailer) == list_start, block.load_le64(trailer + 8) == items.size
+
+  claim is_block(block, starts) and not old_signature.bytes.is_prefix_of(block)
+  claim every item, item_offers in items { record_holds(block, false, starts[item], item_offers) }
+
+  prove block[7] == '2'
+  prove every item in 0..items.size {
+    starts[item] < starts[item + 1] <= records.size
+      and is_sound(block, false, starts, item)
+      and record_holds(block, false, starts[item], items[item])
+  } by {
+    batch.record_stays(records, block, starts[item], starts[item + 1], items[item])
+    record_in_block(block, starts, item, items[item])
+  }
+
+  sizes_read_back(block[list_start..trailer], 0, starts, 0)
+}
