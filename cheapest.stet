@@ -241,6 +241,8 @@ pub fn Catalog.bytes(self) -> [u8] { @block }
 
 // Takes over what `bytes` returned. It checks the whole block, and unpacks only the index.
 pub fn Catalog.from_bytes(take block: List<u8>) -> Catalog fails LoadError {
+  claim never panics
+  claim terminates
   claim if succeeds { result.bytes() == old block and is_sealed(old block) }
   claim every starts: List<Size> {
     if is_block(old block, starts) { succeeds and result.index.starts == starts }
@@ -414,9 +416,22 @@ inline fn is_searchable(block: [u8], is_old: Bool, index: Index, item: Size) -> 
 // Finds the cheapest way to get `quantity` units of an item in at most `deadline` days.
 pub inline fn Catalog.lookup(self, item: Int, quantity: Quantity, deadline: Int) -> Answer
     fails UnknownItem {
+  claim never panics
+  claim terminates
   claim fails == not (0 <= item < @size)
+  claim every item_offers: List<Offer> {
+    if @holds(item, item_offers) {
+      succeeds and is_right(result, item_offers, quantity, deadline)
+    }
+  }
+
+  // The answer only depends on the block, whatever is in it.
+  claim if succeeds {
+    result == search_any(@block, @is_old, @index.starts[item], quantity, deadline)
+  }
 
   if not (0 <= item < @size) { fail UnknownItem { item } }
+  proof item_can_be_searched(self, item)
   @search(@fetch(item), quantity, deadline)
 }
 
@@ -426,6 +441,11 @@ const cache_line = 64
 // would wait for the one before. Only so many cache lines can be on their way at once, so it works
 // inward from both ends, which for most sizes takes no branch and no line that isn't needed.
 inline fn Catalog.fetch(self, item: Size) -> Size {
+  proved require item < @size
+
+  claim never panics
+  claim result == @index.starts[item]
+
   start = @index.start(item)
   size = max(Int(@index.size_hint(item)), 3 * cache_line + 1)
   for line in 0..4 { @block.prefetch(start + line * cache_line) }
@@ -440,15 +460,21 @@ inline fn Catalog.fetch(self, item: Size) -> Size {
 }
 
 inline fn Catalog.search(self, start: Size, quantity: Quantity, deadline: Int) -> Answer {
+  proved require can_search(@block, @is_old, start)
+
+  claim never panics
+  claim result == search_any(@block, @is_old, start, quantity, deadline)
+
   if not @is_old {
     bytes = @block[start..start + compact.reach]
     if compact.is_quick(bytes[0], quantity, deadline) {
+      proof compact.reach_is_enough(@block[start..], bytes, quantity, deadline)
       return compact.lookup_quickly(bytes, quantity, deadline)
     }
   }
 
   // If this were returned whole, the compiler would pass the usual answer through memory too.
-  match @search_any(start, quantity, deadline) {
+  match search_any(@block, @is_old, start, quantity, deadline) {
     :unavailable => :unavailable
     :exact(order) => :exact(order)
     :cheaper_with_extra(order, extra) => :cheaper_with_extra(order, extra)
@@ -456,10 +482,32 @@ inline fn Catalog.search(self, start: Size, quantity: Quantity, deadline: Int) -
   }
 }
 
-fn Catalog.search_any(self, start: Size, quantity: Quantity, deadline: Int) -> Answer {
-  if @is_old { return record.lookup(@block, start, quantity, deadline) }
-  if @block[start] == general_mark { return record.lookup(@block, start + 1, quantity, deadline) }
-  compact.lookup(@block[start..], quantity, deadline)
+fn search_any(block: [u8], is_old: Bool, start: Size, quantity: Quantity, deadline: Int) -> Answer {
+  proved require can_search(block, is_old, start)
+
+  claim never panics
+  claim terminates
+  claim is_old
+    or block[start] == general_mark
+    or compact.is_answer_in(block[start..], quantity, deadline, result)
+  claim every item_offers: List<Offer> {
+    if record_holds(block, is_old, start, item_offers) {
+      is_right(result, item_offers, quantity, deadline)
+    }
+  }
+
+  if is_old { return record.lookup(block, start, quantity, deadline) }
+  if block[start] == general_mark { return record.lookup(block, start + 1, quantity, deadline) }
+  answer = compact.lookup(block[start..], quantity, deadline)
+  prove every item_offers: List<Offer> {
+    if compact.holds(block[start..], item_offers) {
+      is_right(answer, item_offers, quantity, deadline)
+    }
+  } by {
+    compact.answer_is_right(block[start..], item_offers, quantity, deadline, answer)
+  }
+
+  answer
 }
 
 pub data Query { item: Int, quantity: Quantity, deadline: Int }
@@ -475,8 +523,14 @@ const queries_per_share = 32
 // `lookup`, since it fetches the next records from memory while it searches one, and shares a long
 // list among the cores.
 pub fn Catalog.lookup_all(self, queries: [Query]) -> List<Answer> fails UnknownItem {
+  claim never panics
+  claim terminates
   claim fails == queries.any(query => not (0 <= query.item < @size))
-  claim if succeeds { result.size == queries.size }
+  claim if succeeds {
+    result.size == queries.size and every at, query in queries {
+      result[at] == @lookup(query.item, query.quantity, query.deadline)
+    }
+  }
 
   if queries.first_where(query => not (0 <= query.item < @size)) is some(query) {
     fail UnknownItem { item: query.item }
@@ -487,6 +541,10 @@ pub fn Catalog.lookup_all(self, queries: [Query]) -> List<Answer> fails UnknownI
     @answer_each(queries, edit answers)
   } else {
     answers.parallel_chunks(queries_per_share, (first, edit share) => {
+      invariant every at in 0..first {
+        answers[at] == @lookup(queries[at].item, queries[at].quantity, queries[at].deadline)
+      }
+
       @answer_each(queries[first..first + share.size], edit share)
     })
   }
@@ -496,10 +554,21 @@ pub fn Catalog.lookup_all(self, queries: [Query]) -> List<Answer> fails UnknownI
 
 fn Catalog.answer_each(self, queries: [Query], edit answers: [Answer]) {
   require answers.size == queries.size
+  proved require every query in queries { 0 <= query.item < @size }
+
+  claim never panics
+  claim every at, query in queries {
+    answers[at] == @lookup(query.item, query.quantity, query.deadline)
+  }
 
   for query in queries.first_items(2 * lookahead) { @index.prefetch(query.item) }
   for query in queries.first_items(lookahead) { _ = @fetch(query.item) }
   for at, query in queries {
+    invariant every done in 0..at {
+      answers[done] == @lookup(queries[done].item, queries[done].quantity, queries[done].deadline)
+    }
+
+    proof item_can_be_searched(self, query.item)
     if queries.get(at + 2 * lookahead) is some(later) { @index.prefetch(later.item) }
     if queries.get(at + lookahead) is some(soon) { _ = @fetch(soon.item) }
     answers[at] = @search(@index.start(query.item), query.quantity, query.deadline)

@@ -276,6 +276,7 @@ pub inline fn lookup_quickly(bytes: [u8], quantity: Quantity, deadline: Int) -> 
   require bytes.size == reach, is_quick(bytes[0], quantity, deadline)
   proved require bytes.size == reach, is_quick(bytes[0], quantity, deadline)
 
+  claim never panics
   claim is_answer_in(bytes, quantity, deadline, result)
   claim same as lookup
 
@@ -298,6 +299,10 @@ pub inline fn lookup_quickly(bytes: [u8], quantity: Quantity, deadline: Int) -> 
 
 // Searches the record at the start of `bytes`, which `write` wrote or `is_searchable` accepted.
 pub simd fn lookup(bytes: [u8], quantity: Quantity, deadline: Int) -> Answer {
+  proved require can_search(bytes)
+
+  claim never panics
+  claim terminates
   claim is_answer_in(bytes, quantity, deadline, result)
 
   simd512.enable()

@@ -27,24 +27,37 @@ pub fn Index.new(start: Size) -> Index {
   Index { lows: [u16.wrap(start)], bases: [start], group_bits: 7, starts: proof_only([start]) }
 }
 
-pub inline fn Index.count(self) -> Size { @lows.size - 1 }
+pub inline fn Index.count(self) -> Size {
+  claim result + 1 == @starts.size
+
+  @lows.size - 1
+}
 
 // Where an item's record starts. One past the last item, it's where the records end.
 pub inline fn Index.start(self, item: Size) -> Size {
-  claim item < @starts.size and result == @starts[item]
+  proved require item < @starts.size
+
+  claim never panics
+  claim result == @starts[item]
 
   base = @bases[item >> @group_bits]
   base + Int(@lows[item] -% u16.wrap(base))
 }
 
 // The size of an item's record, modulo 2^16.
-pub inline fn Index.size_hint(self, item: Size) -> u16 { @lows[item + 1] -% @lows[item] }
+pub inline fn Index.size_hint(self, item: Size) -> u16 {
+  proved require item + 1 < @starts.size
+
+  claim never panics
+
+  @lows[item + 1] -% @lows[item]
+}
 
 pub inline fn Index.prefetch(self, item: Int) { @lows.prefetch(item) }
 
 // Adds a record that ends at `end`.
 pub fn Index.push(edit self, end: Size) {
-  require end >= @start(@count())
+  proved require end >= @starts[@starts.size - 1]
 
   claim @starts == old @starts + [end]
 

@@ -116,6 +116,10 @@ pub spec fn is_sorted(bytes: [u8], column: Column, count: Int) -> Bool {
 
 // Counts how many of a sorted column's `count` numbers are at most `key`.
 pub inline fn Column.count_up_to(self, bytes: [u8], count: Size, key: Int) -> Size {
+  proved require @start + count * @width + padding <= bytes.size
+
+  claim never panics
+  claim terminates
   claim result <= count
   claim if is_sorted(bytes, self, count) {
     every index in 0..count {
@@ -160,6 +164,10 @@ pub inline fn BitRow.set(self, edit bytes: [u8], bit: Size) {
 
 // Returns the last bit that's set in 0..end.
 pub inline fn BitRow.last_before(self, bytes: [u8], end: Size) -> Size? {
+  proved require @start + (end + 7) / 8 + padding <= bytes.size
+
+  claim never panics
+  claim terminates
   claim if result is some(found) { found < end and bit_at(bytes, @start, found) }
   claim every bit in 0..end {
     if bit_at(bytes, @start, bit) { result is some(found) and bit <= found }
@@ -182,6 +190,10 @@ pub inline fn BitRow.last_before(self, bytes: [u8], end: Size) -> Size? {
 
 // Returns the first bit that's set in from..end.
 pub inline fn BitRow.first_in(self, bytes: [u8], from: Size, end: Size) -> Size? {
+  proved require @start + (end + 7) / 8 + padding <= bytes.size and end <= bytes.size
+
+  claim never panics
+  claim terminates
   claim if result is some(found) { from <= found < end and bit_at(bytes, @start, found) }
   claim every bit in from..end {
     if bit_at(bytes, @start, bit) { result is some(found) and found <= bit }

@@ -44,6 +44,20 @@ fn Widths.bits(self) -> u32 {
 }
 
 inline fn Widths.from_bits(bits: u32) -> Widths {
+  proved require every place in 0..8 { nibble(bits, place) <= 8 }
+
+  claim never panics
+  claim result.count == nibble(bits, 0)
+    and result.days == nibble(bits, 1)
+    and result.start == nibble(bits, 2)
+  claim result.price == nibble(bits, 3) and result.position == nibble(bits, 4)
+  claim result.supplier == nibble(bits, 5) and result.fee == nibble(bits, 6)
+
+  prove nibble(bits, 0) <= 8
+    and nibble(bits, 1) <= 8
+    and nibble(bits, 2) <= 8
+    and nibble(bits, 3) <= 8
+  prove nibble(bits, 4) <= 8 and nibble(bits, 5) <= 8 and nibble(bits, 6) <= 8
   Widths {
     count: Int(bits & 15),
     days: Int((bits >> 4) & 15),
@@ -79,8 +93,20 @@ inline fn read_counts(bytes: [u8], counts: Column) -> (Natural, Natural, Natural
 }
 
 inline fn Layout.read(bytes: [u8], start: Size) -> Layout {
+  proved require can_lay_out(bytes, start)
+
+  claim never panics
   claim result.follows(plan_at(bytes, start))
 
+  spec plan = plan_at(bytes, start)
+  proof plan_is_in_order(
+    start,
+    bits_at(bytes, start),
+    plan.row_count,
+    plan.piece_count,
+    plan.winner_count,
+  )
+  prove every place in 0..8 { nibble(bytes.load_le32(start), place) <= 8 }
   widths = Widths.from_bits(bytes.load_le32(start))
   counts = counts_column(start, widths)
   (row_count, piece_count, winner_count) = read_counts(bytes, counts)
@@ -328,10 +354,16 @@ pub fn is_searchable(bytes: [u8], start: Size, end: Size) -> Bool {
 
 // Searches the record that begins at `start`, which `write` wrote or `is_searchable` accepted.
 pub fn lookup(bytes: [u8], start: Size, quantity: Quantity, deadline: Int) -> Answer {
+  proved require can_search(bytes, start)
+
+  claim never panics
+  claim terminates
   claim every offers: List<Offer> {
     if holds(bytes, start, offers) { is_right(result, offers, quantity, deadline) }
   }
 
+  plan: ProofOnly<Plan> = proof_only(plan_at(bytes, start))
+  proof all_can_be_read(bytes, start)
   layout = Layout.read(bytes, start)
   rows_reached = layout.deadlines.count_up_to(bytes, layout.row_count, deadline)
   if rows_reached == 0 {
@@ -343,13 +375,26 @@ pub fn lookup(bytes: [u8], start: Size, quantity: Quantity, deadline: Int) -> An
   row = Row.at(layout.rows_start, layout.piece_count, rows_reached - 1)
   covering = row.envelope.last_before(bytes, pieces_reached)
   bargain = row.bargains.first_in(bytes, pieces_reached, layout.piece_count)
-  exact = covering.map(piece => layout.order(bytes, piece, quantity))
-  extra = bargain.map(piece => layout.order(bytes, piece, layout.starts.get(bytes, piece)))
+  prove covering is not some(near) or can_read(bytes, plan, near)
+  prove bargain is not some(far) or can_read(bytes, plan, far)
+  exact = covering.map(piece => layout.order(bytes, piece, quantity, plan))
+  extra = bargain.map(piece => layout.order(bytes, piece, layout.starts.get(bytes, piece), plan))
   proof found_is_right(bytes, start, quantity, deadline, rows_reached, pieces_reached, exact, extra)
   Answer.of(exact, extra)
 }
 
-inline fn Layout.order(self, bytes: [u8], piece: Size, quantity: Quantity) -> Order {
+inline fn Layout.order(
+  self,
+  bytes: [u8],
+  piece: Size,
+  quantity: Quantity,
+  plan: ProofOnly<Plan>,
+) -> Order {
+  proved require @follows(plan) and can_read(bytes, plan, piece)
+
+  claim never panics
+  claim is_order_in(bytes, plan, piece, quantity, result)
+
   winner = @winners.get(bytes, piece)
   Order {
     offer: @positions.get(bytes, winner),

@@ -97,3 +97,22 @@ spec fn record_holds(block: [u8], is_old: Bool, start: Int, item_offers: [Offer]
 pub spec fn Catalog.holds(self, item: Int, item_offers: [Offer]) -> Bool {
   0 <= item < @size and record_holds(@block, @is_old, @index.starts[item], item_offers)
 }
+
+spec fn can_search(block: [u8], is_old: Bool, start: Int) -> Bool {
+  if is_old { return record.can_search(block, start) }
+  0 <= start <= block.size - compact.reach
+    and if block[start] == general_mark {
+      record.can_search(block, start + 1)
+    } else {
+      compact.can_search(block[start..])
+    }
+}
+
+proof fn item_can_be_searched(catalog: Catalog, item: Int) {
+  require 0 <= item < catalog.size
+
+  claim can_search(catalog.block, catalog.is_old, catalog.index.starts[item])
+
+  prove are_inside(catalog.block, catalog.is_old, catalog.index.starts)
+  prove is_sound(catalog.block, catalog.is_old, catalog.index.starts, item)
+}

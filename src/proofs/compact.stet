@@ -50,6 +50,13 @@ pub spec fn is_sound(bytes: [u8], size: Int) -> Bool {
     and every piece in 0..count { is_sound_piece(bytes, piece, winners_size) }
 }
 
+// Whatever a search reads is in the bytes.
+pub spec fn can_search(bytes: [u8]) -> Bool {
+  bytes.size >= reach and every piece in 0..count_in(bytes) {
+    1 + piece_size * count_in(bytes) + 2 * piece_in(bytes, piece).winner + winner_size <= bytes.size
+  }
+}
+
 spec fn seen_piece(bytes: [u8], piece: Int, day: Int) -> Seen {
   stored = piece_in(bytes, piece)
   Seen {
@@ -288,4 +295,23 @@ pub proof fn moves(bytes: [u8], others: [u8], size: Int, offers: [Offer]) {
   }
 
   prove every day in Int.min_value()..=max_days { seen_in(others, day) == seen_in(bytes, day) }
+}
+
+pub proof fn reach_is_enough(bytes: [u8], near: [u8], quantity: Int, deadline: Int) {
+  require bytes.size >= reach, near == bytes[..reach], count_in(bytes) <= pieces_at_once
+
+  claim every answer: Answer {
+    is_answer_in(near, quantity, deadline, answer)
+      == is_answer_in(bytes, quantity, deadline, answer)
+  }
+
+  day = min(deadline, max_days)
+  prove count_in(near) == count_in(bytes)
+  prove every piece in 0..count_in(bytes) {
+    piece_in(near, piece) == piece_in(bytes, piece)
+      and terms_in(near, piece) == terms_in(bytes, piece)
+  }
+
+  prove cheapest_in(near, quantity, day) == cheapest_in(bytes, quantity, day)
+  prove bargain_in(near, quantity, day) == bargain_in(bytes, quantity, day)
 }

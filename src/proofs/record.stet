@@ -118,6 +118,82 @@ pub spec fn is_sound(bytes: [u8], start: Int, end: Int) -> Bool {
     and every winner in 0..plan.winner_count { plan.positions.at(bytes, winner) <= 1 << 56 }
 }
 
+// The counts can be read, and are too small for the layout to overflow.
+spec fn can_lay_out(bytes: [u8], start: Int) -> Bool {
+  plan = plan_at(bytes, start)
+  start >= 0
+    and plan.counts.end(3) + padding <= bytes.size
+    and (every place in 0..8 { nibble(bits_at(bytes, start), place) <= 8 })
+    and plan.row_count <= plan.winner_count <= plan.piece_count <= bytes.size
+    and plan.prices.start - plan.rows_start <= bytes.size
+}
+
+// Every number of one piece can be read, and fits its type.
+spec fn can_read(bytes: [u8], plan: Plan, piece: Int) -> Bool {
+  winner = plan.winners.at(bytes, piece)
+  end = bytes.size - padding
+  plan.starts.end(piece) <= end
+    and plan.prices.end(piece) <= end
+    and plan.winners.end(piece) <= end
+    and plan.positions.end(winner) <= end
+    and plan.suppliers.end(winner) <= end
+    and plan.lead_days.end(winner) <= end
+    and plan.fees.end(winner) <= end
+    and winner <= bytes.size
+    and plan.starts.at(bytes, piece) >= 1
+    and plan.positions.at(bytes, winner) <= 1 << 56
+}
+
+proof fn ends_earlier(field: Field, index: Int, count: Int) {
+  require field.width >= 0, index <= count
+
+  claim field.end(index) <= field.end(count)
+}
+
+proof fn all_can_be_read(bytes: [u8], start: Int) {
+  require can_search(bytes, start)
+
+  spec plan = plan_at(bytes, start)
+  claim can_lay_out(bytes, start) and plan.starts.start <= plan.rows_start <= bytes.size - padding
+  claim every piece in 0..plan.piece_count { can_read(bytes, plan, piece) }
+  claim every row in 0..plan.row_count {
+    plan.rows_start
+      <= row_start(plan.rows_start, plan.piece_count, row)
+      <= bytes.size - padding - 2 * half_row(plan.piece_count)
+  }
+
+  plan_is_in_order(
+    start,
+    bits_at(bytes, start),
+    plan.row_count,
+    plan.piece_count,
+    plan.winner_count,
+  )
+  prove every piece in 0..plan.piece_count { can_read(bytes, plan, piece) } by {
+    winner = plan.winners.at(bytes, piece)
+    ends_earlier(plan.starts, piece, plan.piece_count)
+    ends_earlier(plan.prices, piece, plan.piece_count)
+    ends_earlier(plan.winners, piece, plan.piece_count)
+    ends_earlier(plan.positions, winner, plan.winner_count)
+    ends_earlier(plan.suppliers, winner, plan.winner_count)
+    ends_earlier(plan.lead_days, winner, plan.winner_count)
+    ends_earlier(plan.fees, winner, plan.winner_count)
+  }
+
+  prove every row in 0..plan.row_count {
+    plan.rows_start
+      <= row_start(plan.rows_start, plan.piece_count, row)
+      <= plan.prices.start - 2 * half_row(plan.piece_count)
+  } by {
+    rows_are_apart(plan.piece_count, row, plan.row_count)
+  }
+}
+
+pub spec fn can_search(bytes: [u8], start: Int) -> Bool {
+  end = plan_at(bytes, start).end()
+  is_sound(bytes, start, end) and end + padding <= bytes.size
+}
+
 // `side` is 0 for a row's envelope, and 1 for its bargains.
 spec fn row_bit(
   bytes: [u8],
