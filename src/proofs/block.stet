@@ -9,6 +9,23 @@ pub spec fn is_sealed(block: [u8]) -> Bool {
   end >= 0 and crc.crc32_of(0, block[..end]) == block.load_le32(end)
 }
 
+pub proof fn one_byte_unseals(block: [u8], damaged: [u8], at: Int, byte: u8) {
+  require is_sealed(block),
+    0 <= at < block.size,
+    block[at] != byte,
+    damaged == block.with_item_at(at, byte)
+
+  claim not is_sealed(damaged)
+
+  end = block.size - checksum_size
+  if at < end {
+    prove damaged[..end] == block[..end].with_item_at(at, byte)
+    crc.crc32_shows_change(0, block[..end], at, byte)
+  } else {
+    prove damaged[..end] == block[..end]
+  }
+}
+
 // The sizes of the records from `item` on are all that's in the list from `at` on.
 spec fn are_sizes(list: [u8], at: Int, starts: [Size], item: Int) -> Bool {
   decreases starts.size - item

@@ -1,0 +1,138 @@
+// The rules of NOTES.md from end to end, through the calls that a user makes. Nothing imports this.
+
+import ./cheapest { Answer, Builder, Catalog, Offer, Quantity }
+import ./src/rules { can_order, charge, has_one_price_each, is_right, max_quantity }
+
+// Whatever else is in the catalog, an item that's added gets the answer that the rules allow, and
+// gets it again once the catalog has been saved and loaded.
+pub fn look_up_saved(
+  items: [List<Offer>],
+  item: Size,
+  quantity: Quantity,
+  deadline: Int,
+) -> (Answer, Answer) {
+  require item < items.size
+
+  claim succeeds == every offers in items {
+    every offer in offers { has_one_price_each(offer.breaks) }
+  }
+
+  claim if succeeds {
+    is_right(result.0, items[item], quantity, deadline) and result.1 == result.0
+  }
+
+  var builder = Builder()
+  for at, offers in items {
+    invariant builder.items == items[..at]
+    invariant every earlier in items[..at] {
+      every offer in earlier { has_one_price_each(offer.breaks) }
+    }
+
+    _ = builder.add_item(offers)
+  }
+
+  built = builder.finish()
+  loaded = Catalog.from_bytes(copy built.bytes())
+  (built.lookup(item, quantity, deadline), loaded.lookup(item, quantity, deadline))
+}
+
+// What follows from a right answer, in a buyer's terms.
+
+// Rules 1 and 3, of both the exact order and any extra.
+pub proof fn quotes_are_kept(answer: Answer, offers: [Offer], quantity: Quantity, deadline: Int) {
+  require is_right(answer, offers, quantity, deadline)
+
+  claim every found in [answer.exact_order(), answer.cheapest_order()] {
+    if found is some(order) {
+      offers.get(order.offer) is some(offer)
+        and order.supplier == offer.supplier
+        and order.total == charge(offer, order.quantity)
+        and order.lead_days == offer.lead_days <= deadline
+        and order.quantity >= max(quantity, offer.min_order)
+    }
+  }
+
+  claim if answer.exact_order() is some(order) { order.quantity == quantity }
+}
+
+// Rules 2 and 4.
+pub proof fn no_offer_is_better(
+  answer: Answer,
+  offers: [Offer],
+  quantity: Quantity,
+  deadline: Int,
+  other: Offer,
+) {
+  require is_right(answer, offers, quantity, deadline)
+  require offers.has(other), other.lead_days <= deadline, other.min_order <= quantity
+
+  claim answer.exact_order() is some(order)
+    and order.total <= charge(other, quantity)
+    and (order.total < charge(other, quantity) or order.lead_days <= other.lead_days)
+
+  prove every position, offer in offers {
+    offer != other or can_order(offers, deadline, position, quantity)
+  }
+}
+
+// Rule 5.
+pub proof fn extra_is_told(answer: Answer, offers: [Offer], quantity: Quantity, deadline: Int) {
+  require is_right(answer, offers, quantity, deadline)
+
+  claim if answer.exact_order() is some(order) {
+    (answer is :cheaper_with_extra(_, _)) == any position in 0..offers.size {
+      any larger in quantity + 1..=max_quantity {
+        can_order(offers, deadline, position, larger)
+          and charge(offers[position], larger) < order.total
+      }
+    }
+  }
+
+  claim every position in 0..offers.size {
+    every amount in quantity..=max_quantity {
+      if can_order(offers, deadline, position, amount) {
+        answer.cheapest_order() is some(order) and order.total <= charge(offers[position], amount)
+      }
+    }
+  }
+}
+
+// The rules leave nothing open, so both kinds of record give the same answers.
+pub proof fn one_answer_is_right(
+  answer: Answer,
+  other: Answer,
+  offers: [Offer],
+  quantity: Quantity,
+  deadline: Int,
+) {
+  require is_right(answer, offers, quantity, deadline), is_right(other, offers, quantity, deadline)
+
+  claim answer == other
+
+  prove answer.exact_order() == other.exact_order()
+}
+
+// Rule 6.
+
+// Any catalog loads again, with the same answers. That includes one that was loaded from version 1.
+pub fn loads_back(catalog: Catalog, item: Size, quantity: Quantity, deadline: Int) -> Bool {
+  require item < catalog.size
+
+  claim succeeds and result
+
+  loaded = Catalog.from_bytes(copy catalog.bytes())
+  loaded.size == catalog.size
+    and loaded.lookup(item, quantity, deadline) == catalog.lookup(item, quantity, deadline)
+}
+
+// A change to any one byte is refused, however large the catalog is.
+pub fn load_damaged(catalog: Catalog, at: Size, byte: u8) -> Catalog {
+  require at < catalog.bytes().size, catalog.bytes()[at] != byte
+
+  claim fails
+
+  var damaged = copy catalog.bytes()
+  damaged[at] = byte
+  proof cheapest.one_byte_unseals(catalog.bytes(), damaged, at, byte)
+  Catalog.from_bytes(damaged)
+}
