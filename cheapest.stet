@@ -16,6 +16,8 @@
 
 pub module
 
+must only panic explicitly
+
 part src/proofs/block, src/proofs/builder
 
 import crc
@@ -540,16 +542,32 @@ pub fn Catalog.lookup_all(self, queries: [Query]) -> List<Answer> fails UnknownI
   if queries.size < min_shared_queries or @block.size < min_shared_bytes {
     @answer_each(queries, edit answers)
   } else {
-    answers.parallel_chunks(queries_per_share, (first, edit share) => {
-      invariant every at in 0..first {
-        answers[at] == @lookup(queries[at].item, queries[at].quantity, queries[at].deadline)
-      }
+    @answer_in_shares(queries, edit answers)
+  }
 
-      @answer_each(queries[first..first + share.size], edit share)
-    })
+  prove every at, query in queries {
+    answers[at] == @lookup(query.item, query.quantity, query.deadline)
+  } by {
+    given_is_looked_up(self, query, answers[at])
   }
 
   answers
+}
+
+fn Catalog.answer_in_shares(self, queries: [Query], edit answers: [Answer]) {
+  require answers.size == queries.size
+  proved require every query in queries { 0 <= query.item < @size }
+
+  claim never panics
+  claim terminates
+  claim every at, query in queries { @gives(query, answers[at]) }
+
+  answers.parallel_chunks(queries_per_share, (first, edit share) => {
+    invariant every at in 0..min(first, queries.size) { @gives(queries[at], answers[at]) }
+
+    @answer_each(queries[first..first + share.size], edit share)
+    prove every at in first..first + share.size { @gives(queries[at], share[at - first]) }
+  })
 }
 
 fn Catalog.answer_each(self, queries: [Query], edit answers: [Answer]) {
@@ -557,16 +575,13 @@ fn Catalog.answer_each(self, queries: [Query], edit answers: [Answer]) {
   proved require every query in queries { 0 <= query.item < @size }
 
   claim never panics
-  claim every at, query in queries {
-    answers[at] == @lookup(query.item, query.quantity, query.deadline)
-  }
+  claim terminates
+  claim every at, query in queries { @gives(query, answers[at]) }
 
   for query in queries.first_items(2 * lookahead) { @index.prefetch(query.item) }
   for query in queries.first_items(lookahead) { _ = @fetch(query.item) }
   for at, query in queries {
-    invariant every done in 0..at {
-      answers[done] == @lookup(queries[done].item, queries[done].quantity, queries[done].deadline)
-    }
+    invariant every done in 0..at { @gives(queries[done], answers[done]) }
 
     proof item_can_be_searched(self, query.item)
     if queries.get(at + 2 * lookahead) is some(later) { @index.prefetch(later.item) }

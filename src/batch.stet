@@ -44,6 +44,7 @@ pub fn Batch.is_full(self) -> Bool {
 
 // `envelopes` is only scratch space.
 pub fn Batch.add(edit self, offers: [Offer], edit envelopes: Envelopes) fails ConflictingBreaks {
+  claim terminates
   claim succeeds == every offer in offers { has_one_price_each(offer.breaks) }
   claim @items == if succeeds { old @items + [offers] } else { old @items }
 
@@ -77,6 +78,7 @@ pub fn Batch.add(edit self, offers: [Offer], edit envelopes: Envelopes) fails Co
 
 // Replaces the records with those of the items that were waiting.
 pub fn Batch.pack(edit self) {
+  claim terminates
   claim @packed == old @items and @items.is_empty()
 
   @records.clear()

@@ -75,6 +75,9 @@ pub fn Index.push(edit self, end: Size) {
 }
 
 inline fn Index.halve_groups(edit self) {
+  proved require @group_bits > 0
+
+  claim never panics
   claim @starts == old @starts and @group_bits == old @group_bits - 1
 
   group_bits: GroupBits = @group_bits - 1

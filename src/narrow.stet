@@ -69,12 +69,19 @@ pub fn NarrowItem.widened(self) -> List<Offer> {
 }
 
 fn unpacked_all(prices: [PackedPrice]) -> List<PriceBreak> {
+  proved require every price in prices { quantity_of(price) >= 1 }
+
   claim result.size == prices.size and every at, price in prices { is_packed(price, result[at]) }
 
   prices.map(unpacked)
 }
 
 fn unpacked(price: PackedPrice) -> PriceBreak {
+  proved require quantity_of(price) >= 1
+
+  claim never panics
+  claim is_packed(price, result)
+
   PriceBreak { quantity: Int(price & 0xffff), unit_price: Int(price >> 16) }
 }
 
@@ -154,6 +161,7 @@ pub fn NarrowItems.add(edit self, offers: [Offer]) -> Place? {
 simd fn put_offers(offers: [Offer], edit out: [NarrowOffer], edit prices: [PackedPrice]) -> Size? {
   require out.size == offers.size, prices.size == price_room
 
+  claim result is none or are_few(out)
   claim if result is some(count) {
     count <= max_prices and every at, offer in offers { is_offer(out[at], prices[..count], offer) }
   }
@@ -162,6 +170,7 @@ simd fn put_offers(offers: [Offer], edit out: [NarrowOffer], edit prices: [Packe
   simd.enable_gathers()
   var count: Size = 0
   for position, offer in offers {
+    invariant count == price_count_of(out[..position]) and are_few(out[..position])
     invariant count <= max_prices
       and every at in 0..position { is_offer(out[at], prices[..count], offers[at]) }
 
@@ -246,6 +255,8 @@ inline fn put_few_breaks(breaks: [PriceBreak], edit prices: [PackedPrice]) -> Bo
 }
 
 fn put_any_breaks(breaks: [PriceBreak], edit prices: [PackedPrice]) -> Bool {
+  require breaks.size <= prices.size
+
   claim if result {
     breaks.size <= prices.size and are_breaks(prices[..breaks.size], breaks)
   }

@@ -96,6 +96,9 @@ pub inline fn put_column<T>(
 pub data Column { start: Size, width: Width }
 
 pub inline fn Column.get(self, bytes: [u8], index: Size) -> Natural {
+  proved require @start + index * @width + padding <= bytes.size
+
+  claim never panics
   claim result == number_at(bytes, @start + index * @width, @width)
 
   word = bytes.load_le64(@start + index * @width)
@@ -103,7 +106,13 @@ pub inline fn Column.get(self, bytes: [u8], index: Size) -> Natural {
   Int.wrap(word) & masks[@width]
 }
 
-pub inline fn Column.end(self, count: Size) -> Size { @start + count * @width }
+pub inline fn Column.end(self, count: Size) -> Size {
+  proved require @start + count * @width <= Size.largest()
+
+  claim never panics
+
+  @start + count * @width
+}
 
 pub spec fn is_sorted(bytes: [u8], column: Column, count: Int) -> Bool {
   every later in 0..count {
@@ -152,7 +161,10 @@ pub data BitRow { start: Size }
 pub fn bit_row_size(bit_count: Size) -> Size { (bit_count + 7) / 8 }
 
 pub inline fn BitRow.set(self, edit bytes: [u8], bit: Size) {
-  claim bytes.size == old bytes.size and @start + bit / 8 < bytes.size
+  proved require @start + bit / 8 < bytes.size
+
+  claim never panics
+  claim bytes.size == old bytes.size
   claim every at in 0..bytes.size { at == @start + bit / 8 or bytes[at] == (old bytes)[at] }
   claim every low in 0..8 {
     has_bit(bytes[@start + bit / 8], low)

@@ -16,7 +16,7 @@
 part proofs/record, proofs/record_writing
 
 import ./deadlines { Envelopes, SharedPiece, is_row_for, seen_in }
-import ./offers { Answer, Days, Offer, Order, Quantity, total_cost }
+import ./offers { Answer, Cents, Days, Offer, Order, Quantity, SupplierId, total_cost }
 import ./packing {
   BitRow, Column, Natural, Width, are_copied, bit_at, bit_row_size, fits, number_at, padding,
   put_column, width_for, width_of,
@@ -153,7 +153,7 @@ pub fn write(edit out: List<u8>, offers: [Offer], envelopes: Envelopes) {
 
   deadlines = envelopes.deadlines
   pieces = envelopes.pieces
-  winners = envelopes.winners
+  winners = list_winners(offers, envelopes.winners)
 
   // Each row has a winner of its own and each winner has a piece, so pieces are the most numerous.
   widths = Widths {
@@ -161,9 +161,9 @@ pub fn write(edit out: List<u8>, offers: [Offer], envelopes: Envelopes) {
     days: width_for(deadlines, days => days),
     start: width_for(pieces, piece => piece.start),
     price: width_for(pieces, piece => piece.unit_price),
-    position: width_for(winners, position => position),
-    supplier: width_for(winners, position => offers[position].supplier),
-    fee: width_for(winners, position => offers[position].setup_fee),
+    position: width_for(winners, winner => winner.position),
+    supplier: width_for(winners, winner => winner.supplier),
+    fee: width_for(winners, winner => winner.setup_fee),
   }
 
   out.put_le32(widths.bits())
@@ -173,8 +173,27 @@ pub fn write(edit out: List<u8>, offers: [Offer], envelopes: Envelopes) {
   spec with_deadlines = out
   write_pieces(edit out, widths, envelopes, proof_only(plan))
   spec with_pieces = out
-  write_winners(edit out, widths, offers, winners, proof_only(plan))
+  write_winners(edit out, widths, winners, proof_only(plan))
   proof parts_are_whole(with_deadlines, with_pieces, out, start, widths.bits(), offers, envelopes)
+}
+
+data Winner { position: Size, supplier: SupplierId, lead_days: Days, setup_fee: Cents }
+
+fn list_winners(offers: [Offer], positions: [Size]) -> List<Winner> {
+  proved require every position in positions { position < offers.size }
+
+  claim are_winners(result, offers, positions)
+
+  var winners = List<Winner>()
+  winners.reserve(positions.size)
+  for at, position in positions {
+    invariant are_winners(winners, offers, positions[..at])
+
+    Offer { supplier, lead_days, setup_fee, .. } = offers[position]
+    winners.push(Winner { position, supplier, lead_days, setup_fee })
+  }
+
+  winners
 }
 
 inline fn write_deadlines(
@@ -234,30 +253,33 @@ inline fn write_pieces(
 inline fn write_winners(
   edit out: List<u8>,
   widths: Widths,
-  offers: [Offer],
-  winners: [Size],
+  winners: [Winner],
   plan: ProofOnly<Plan>,
 ) {
   proved require plan.positions.start == out.size
     and plan.is_for(widths, plan.row_count, plan.piece_count, winners.size)
-  proved require every position in winners {
-    position < offers.size
-      and fits(position, widths.position)
-      and fits(offers[position].supplier, widths.supplier)
-      and fits(offers[position].lead_days, widths.days)
-      and fits(offers[position].setup_fee, widths.fee)
+  proved require every winner in winners {
+    fits(winner.position, widths.position)
+      and fits(winner.supplier, widths.supplier)
+      and fits(winner.lead_days, widths.days)
+      and fits(winner.setup_fee, widths.fee)
   }
 
   claim out.size == plan.end() and out[..old out.size] == old out
-  claim has_winners(out, plan, offers, winners)
+  claim every at, winner in winners {
+    plan.positions.at(out, at) == winner.position
+      and plan.suppliers.at(out, at) == winner.supplier
+      and plan.lead_days.at(out, at) == winner.lead_days
+      and plan.fees.at(out, at) == winner.setup_fee
+  }
 
-  put_column(edit out, widths.position, winners, position => position)
+  put_column(edit out, widths.position, winners, winner => winner.position)
   spec with_positions = out
-  put_column(edit out, widths.supplier, winners, position => offers[position].supplier)
+  put_column(edit out, widths.supplier, winners, winner => winner.supplier)
   spec with_suppliers = out
-  put_column(edit out, widths.days, winners, position => offers[position].lead_days)
+  put_column(edit out, widths.days, winners, winner => winner.lead_days)
   spec with_days = out
-  put_column(edit out, widths.fee, winners, position => offers[position].setup_fee)
+  put_column(edit out, widths.fee, winners, winner => winner.setup_fee)
   proof field_stays(with_positions, out, plan.positions, winners.size)
   proof field_stays(with_suppliers, out, plan.suppliers, winners.size)
   proof field_stays(with_days, out, plan.lead_days, winners.size)
@@ -274,7 +296,9 @@ fn write_rows(edit out: List<u8>, envelopes: Envelopes) {
   claim has_rows(out, old out.size, row_count, envelopes.pieces)
 
   (rows_start, piece_count) = (out.size, envelopes.pieces.size)
-  out.grow_by(envelopes.deadlines.size * row_size(piece_count), 0)
+  size = envelopes.deadlines.size.checked_mul(row_size(piece_count))
+    else panic("an item's rows fit in memory")
+  out.grow_by(size, 0)
   proof no_bits_yet(out, rows_start, row_count, envelopes.pieces)
   for index, piece in envelopes.pieces {
     invariant out.size == row_start(rows_start, piece_count, row_count)
@@ -287,6 +311,7 @@ fn write_rows(edit out: List<u8>, envelopes: Envelopes) {
       invariant has_bits(out, rows_start, row_count, envelopes.pieces, index, row)
 
       spec before = out
+      proof rows_are_apart(piece_count, row, row_count)
       bits = Row.at(rows_start, piece_count, row)
       bits.envelope.set(edit out, index)
       spec between = out
@@ -341,10 +366,10 @@ pub fn is_searchable(bytes: [u8], start: Size, end: Size) -> Bool {
   }
 
   for winner in 0..winner_count {
-    invariant every done in 0..winner { plan.positions.at(bytes, done) <= 1 << 56 }
+    invariant every done in 0..winner { plan.positions.at(bytes, done) <= Size.largest() }
 
     if Size.of(layout.positions.get(bytes, winner)) is none {
-      prove plan.positions.at(bytes, winner) > 1 << 56
+      prove plan.positions.at(bytes, winner) > Size.largest()
       return false
     }
   }

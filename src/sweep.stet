@@ -110,6 +110,9 @@ simd fn Queue.fill(edit self, item: NarrowItem, keys: [u16]) {
   var size: Size = 0, day_count: Size = 0, day: u8 = max_days + 1
   @day_ends[0] = 0
   for done, key in keys {
+    invariant size
+      == prices_up_to(item.offers, if done == 0 { -1 } else { Int(keys[done - 1]) })
+      <= max_prices
     invariant size < queue_size and are_tiers_for(@list(size), item.source, keys[..done])
     invariant day_count <= done and are_days(@list(size), @day_ends[..day_count + 1])
     invariant day == if done == 0 { max_days + 1 } else { keys[done - 1] / 256 }
@@ -119,6 +122,7 @@ simd fn Queue.fill(edit self, item: NarrowItem, keys: [u16]) {
     offer = item.offers[key & 255]
     spec start = size
     spec old_queue = self
+    proof prices_with_offer(item.offers, keys, done)
     size = @put_offer(size, item.prices, offer, key)
     proof list_grows(old_queue, self, start, size, item, keys, done)
     proof tiers_with_offer(before, @list(size), item, keys, done)
@@ -145,7 +149,8 @@ inline fn Queue.put_offer(
   offer: NarrowOffer,
   key: u16,
 ) -> Size {
-  proved require offer.first_price < offer.end_price <= prices.size
+  proved require offer.first_price < offer.end_price <= prices.size - price_stride
+  proved require start + offer.end_price - offer.first_price <= max_prices
 
   claim result == start + offer.end_price - offer.first_price and result < queue_size
   claim @agrees(old self, start)
@@ -329,7 +334,10 @@ inline fn Rows.record(
 ) -> u8 {
   proved require count == @places.size < max_pieces and are_linked(@next, @places)
   proved require (right == head or right < count) and (known == unnumbered or known < count)
+  proved require piece.bargain_end_day < 255
+    and (known == unnumbered or @pieces[known].bargain_end_day < 255)
 
+  claim never panics
   claim count == @places.size <= old count + 1
     and are_linked(@next, @places)
     and @day_list() == (old self).day_list()

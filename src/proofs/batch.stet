@@ -44,7 +44,7 @@ proof fn one_more_record(
   require are_records(bytes, starts, items),
     bytes.is_prefix_of(more),
     is_record(more[bytes.size..], offers),
-    more.size <= 1 << 56
+    more.size <= Size.largest()
 
   claim are_records(more, starts + [more.size], items + [offers])
 

@@ -133,3 +133,18 @@ proof fn item_can_be_searched(catalog: Catalog, item: Int) {
   prove are_inside(catalog.block, catalog.is_old, catalog.index.starts)
   prove is_sound(catalog.block, catalog.is_old, catalog.index.starts, item)
 }
+
+spec fn Catalog.gives(self, query: Query, answer: Answer) -> Bool {
+  opaque
+
+  0 <= query.item < @size
+    and can_search(@block, @is_old, @index.starts[query.item])
+    and search_any(@block, @is_old, @index.starts[query.item], query.quantity, query.deadline)
+      == answer
+}
+
+proof fn given_is_looked_up(catalog: Catalog, query: Query, answer: Answer) {
+  require catalog.gives(query, answer)
+
+  claim catalog.lookup(query.item, query.quantity, query.deadline) == answer
+}

@@ -99,7 +99,7 @@ proof fn finished_block(records: [u8], block: [u8], starts: [Size], items: [List
     list_start <= trailer,
     block[list_start..trailer] == sizes_from(starts, 0),
     is_sealed(block)
-  require block.size <= 1 << 56, items.size <= 1 << 56
+  require block.size <= Size.largest(), items.size <= Size.largest()
   require block.load_le64(trailer) == list_start, block.load_le64(trailer + 8) == items.size
 
   claim is_block(block, starts) and not old_signature.bytes.is_prefix_of(block)

@@ -43,9 +43,21 @@ pub spec fn is_offer(narrow: NarrowOffer, prices: [PackedPrice], offer: Offer) -
     and are_breaks(prices[narrow.first_price + 1..narrow.end_price], offer.breaks)
 }
 
+pub spec fn price_count_of(offers: [NarrowOffer]) -> Int {
+  latest = offers.last() else return 0
+  price_count_of(offers[..offers.size - 1]) + latest.end_price - latest.first_price
+}
+
+pub spec fn are_few(offers: [NarrowOffer]) -> Bool {
+  price_count_of(offers) <= max_prices
+    and every offer in offers { offer.first_price < offer.end_price <= max_prices }
+}
+
 // It has the terms of the offers that it was made from.
 pub spec fn NarrowItem.is_faithful(self) -> Bool {
   @offers.size == @source.size <= max_offers
+    and @prices.size >= price_room
+    and are_few(@offers)
     and every at in 0..@offers.size { is_offer(@offers[at], @prices, @source[at]) }
 }
 
@@ -54,7 +66,8 @@ pub spec fn NarrowItems.has(self, place: Place) -> Bool {
 
   place.first_offer + place.source.size == place.end_offer <= @offer_count
     and place.source.size <= max_offers
-    and place.first_price <= @price_count
+    and place.first_price <= min(@price_count, @prices.size - price_room)
+    and are_few(@offers[place.first_offer..place.end_offer])
     and every at, offer in place.source {
       is_offer(@offers[place.first_offer + at], @prices[place.first_price..@price_count], offer)
     }
@@ -63,6 +76,7 @@ pub spec fn NarrowItems.has(self, place: Place) -> Bool {
 pub spec fn NarrowItems.keeps(self, before: NarrowItems) -> Bool {
   before.offer_count <= @offer_count
     and before.price_count <= @price_count
+    and before.prices.size <= @prices.size
     and (every at in 0..before.offer_count { @offers[at] == before.offers[at] })
     and every at in 0..before.price_count { @prices[at] == before.prices[at] }
 }
@@ -72,6 +86,8 @@ pub proof fn place_stays(before: NarrowItems, items: NarrowItems, place: Place) 
 
   claim items.has(place)
 
+  prove items.offers[place.first_offer..place.end_offer]
+    == before.offers[place.first_offer..place.end_offer]
   prove every at, offer in place.source {
     is_offer(
       items.offers[place.first_offer + at],

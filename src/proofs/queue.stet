@@ -97,6 +97,66 @@ proof fn ranks_sort(offers: [NarrowOffer], keys: [u16], placed: [u16]) {
   }
 }
 
+// How many prices the offers with keys up to this one have.
+spec fn prices_up_to(offers: [NarrowOffer], key: Int) -> Int {
+  claim if key < 0 { result == 0 }
+
+  latest = offers.last() else return 0
+  own = if 256 * latest.lead_days + offers.size - 1 <= key {
+    latest.end_price - latest.first_price
+  } else {
+    0
+  }
+
+  prices_up_to(offers[..offers.size - 1], key) + own
+}
+
+proof fn prices_are_part(offers: [NarrowOffer], key: Int) {
+  require every offer in offers { offer.first_price < offer.end_price }
+
+  claim prices_up_to(offers, key) <= narrow.price_count_of(offers)
+
+  if offers.size > 0 { prices_are_part(offers[..offers.size - 1], key) }
+}
+
+proof fn prices_between(offers: [NarrowOffer], low: Int, high: Int, position: Int) {
+  require low < high,
+    position >= 0,
+    every at, offer in offers {
+      (low < 256 * offer.lead_days + at <= high) == (at == position)
+    }
+
+  claim prices_up_to(offers, high) - prices_up_to(offers, low)
+    == if position < offers.size {
+      offers[position].end_price - offers[position].first_price
+    } else {
+      0
+    }
+
+  if offers.size > 0 {
+    prices_between(offers[..offers.size - 1], low, high, position)
+  }
+}
+
+proof fn prices_with_offer(offers: [NarrowOffer], keys: [u16], done: Int) {
+  require narrow.are_few(offers),
+    is_delivery_order(offers, keys),
+    0 <= done < keys.size <= max_offers
+
+  spec previous = if done == 0 { -1 } else { Int(keys[done - 1]) }
+  spec offer = offers[keys[done] % 256]
+  claim prices_up_to(offers, previous) + offer.end_price - offer.first_price
+    == prices_up_to(offers, keys[done])
+    <= max_prices
+
+  prove every at, each in offers {
+    any key in keys { key == 256 * each.lead_days + at }
+  }
+
+  prices_between(offers, previous, keys[done], keys[done] % 256)
+  prices_are_part(offers, keys[done])
+}
+
 // The queue
 
 spec fn Queue.tier(self, at: Int, has_next: Bool) -> Tier {
@@ -218,7 +278,7 @@ spec fn Queue.size(self) -> Int { @day_ends.get(@day_count) else 0 }
 
 spec fn Queue.is_of(self, offers: [Offer]) -> Bool {
   @day_count <= max_offers
-    and @size() < queue_size
+    and @size() <= max_prices
     and @tags[@size()] == 0
     and are_all_tiers(@list(@size()), offers)
     and are_days(@list(@size()), @day_ends[..@day_count + 1])

@@ -115,7 +115,7 @@ pub spec fn is_sound(bytes: [u8], start: Int, end: Int) -> Bool {
     and (every piece in 0..plan.piece_count {
       plan.starts.at(bytes, piece) != 0 and plan.winners.at(bytes, piece) < plan.winner_count
     })
-    and every winner in 0..plan.winner_count { plan.positions.at(bytes, winner) <= 1 << 56 }
+    and every winner in 0..plan.winner_count { plan.positions.at(bytes, winner) <= Size.largest() }
 }
 
 // The counts can be read, and are too small for the layout to overflow.
@@ -141,7 +141,7 @@ spec fn can_read(bytes: [u8], plan: Plan, piece: Int) -> Bool {
     and plan.fees.end(winner) <= end
     and winner <= bytes.size
     and plan.starts.at(bytes, piece) >= 1
-    and plan.positions.at(bytes, winner) <= 1 << 56
+    and plan.positions.at(bytes, winner) <= Size.largest()
 }
 
 proof fn ends_earlier(field: Field, index: Int, count: Int) {

@@ -8,6 +8,18 @@ proof fn widths_read_back(widths: Widths) {
   claim nibble(bits, 6) == widths.fee and nibble(bits, 7) == 0
 }
 
+spec fn are_winners(winners: [Winner], offers: [Offer], positions: [Size]) -> Bool {
+  winners.size == positions.size and every at, position in positions {
+    offers.get(position) is some(offer)
+      and winners[at] == Winner {
+        position,
+        supplier: offer.supplier,
+        lead_days: offer.lead_days,
+        setup_fee: offer.setup_fee,
+      }
+  }
+}
+
 // Each field follows the one before it.
 spec fn Plan.is_packed(self) -> Bool {
   @counts.start >= widths_size
