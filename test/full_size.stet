@@ -1,7 +1,7 @@
 // Checks sizes that are too slow for an ordinary test: a million items, and one enormous item.
 
 import cheapest { Builder, Catalog, Offer, Query }
-import random
+import random { Rng }
 import /tests/plain
 import /tests/samples
 
@@ -33,7 +33,7 @@ fn check(item_count: Size, kinds: [List<Offer>], query_count: Size, max_deadline
   var rng = random.new(2)
   queries = List.filled_by(query_count, at => Query {
     item: (at + 1) * (item_count - 1) / query_count,
-    quantity: 1 + rng.below(1 << rng.below(16)),
+    quantity: 1 + rng.below(1 << rng.below(18)),
     deadline: rng.between(0, max_deadline),
   })
 
@@ -52,8 +52,30 @@ fn check(item_count: Size, kinds: [List<Offer>], query_count: Size, max_deadline
   Console.print("{item_count.with_noun("item", "items")} in {catalog.bytes().size} bytes")
 }
 
+type Awkward = crowded | barely_narrow | jagged
+
+fn awkward(kind: Awkward, edit rng: Rng) -> List<Offer> {
+  match kind {
+    :crowded => samples.crowded(edit rng)
+    :barely_narrow => samples.barely_narrow(edit rng)
+    :jagged => samples.jagged(rng.below(8), rng.between(1, 50), edit rng)
+  }
+}
+
 fn main() {
   var rng = random.new(1)
   check(1_000_000, List.filled_by(distinct_items, _ => samples.market(edit rng)), 200_000, 90)
+
+  // Tests run vector code a lane at a time, so this is where its real instructions meet ties, costs
+  // that use all 32 bits, and envelopes that fill the lanes.
+  for (kind, max_deadline) in [
+    (Awkward.crowded, samples.crowded_days),
+    (:barely_narrow, 255),
+    (:jagged, 40),
+  ] {
+    kinds = List.filled_by(distinct_items, _ => awkward(kind, edit rng))
+    check(distinct_items, kinds, 100_000, max_deadline)
+  }
+
   check(1, [samples.all_winners(5000)], 2000, 5000)
 }

@@ -156,6 +156,12 @@ test "numbers that just fit in 16 bits agree with pricing every offer" (seed: In
   expect_plain_answers(catalog_of([offers]), 0, offers, quantities)
 }
 
+test "the dearest line that fits in 16 bits is still an offer, and can be beaten by a cent" {
+  dearest = Offer { ..flat(1, 1, 65_535), setup_fee: 65_534, min_order: each(1, 65_535) }
+  offers = [dearest, Offer { ..dearest, supplier: 2, lead_days: 2, setup_fee: 65_533 }]
+  expect_plain_answers(catalog_of([offers]), 0, offers, [65_534, 65_535, 65_536])
+}
+
 test "prices that go up and down agree with pricing every offer" (seed: Int) {
   var rng = random.new(seed)
   offers = samples.jagged(rng.below(8), rng.between(1, 50), edit rng)
