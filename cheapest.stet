@@ -184,7 +184,6 @@ fn append_batch(
 
   block.extend(batch.records)
   checksum = crc.crc32(checksum, batch.records)
-  proof crc.crc32_of_concatenation(0, old block, batch.records)
   proof records_join(
     old block,
     old index.starts,
@@ -209,15 +208,9 @@ pub fn Builder.finish(take self) -> Catalog {
   block.grow_by(compact.reach, 0)
   sizes_start = block.size
   put_sizes(edit block, @index)
-  spec with_sizes = block
   block.put_le_i64(sizes_start)
   block.put_le_i64(@item_count)
-  spec unsealed = block
   block.put_le32(crc.crc32(@checksum, block[records_end..]))
-  proof crc.crc32_of_concatenation(0, records, unsealed[records_end..])
-  prove records + unsealed[records_end..] == unsealed
-    and block[..block.size - checksum_size] == unsealed
-  prove block[sizes_start..block.size - trailer_size] == with_sizes[sizes_start..]
   proof finished_block(records, block, starts, items)
   Catalog { block, index: take @index, is_old: false, size: @item_count }
 }
@@ -226,8 +219,6 @@ fn put_sizes(edit block: List<u8>, index: Index) {
   claim block == old block + sizes_from(index.starts, 0)
 
   for item in 0..index.count() {
-    invariant block + sizes_from(index.starts, item) == old block + sizes_from(index.starts, 0)
-
     leb128.put(edit block, u64(index.start(item + 1) - index.start(item)))
   }
 }
@@ -396,8 +387,6 @@ fn are_searchable(block: [u8], is_old: Bool, index: Index, share: Size) -> Bool 
 
   first = share * records_per_share
   for item in first..min(first + records_per_share, index.count()) {
-    invariant every done in first..item { is_sound(block, is_old, index.starts, done) }
-
     if not is_searchable(block, is_old, index, item) { return false }
   }
 
@@ -545,12 +534,6 @@ pub fn Catalog.lookup_all(self, queries: [Query]) -> List<Answer> fails UnknownI
     @answer_in_shares(queries, edit answers)
   }
 
-  prove every at, query in queries {
-    answers[at] == @lookup(query.item, query.quantity, query.deadline)
-  } by {
-    given_is_looked_up(self, query, answers[at])
-  }
-
   answers
 }
 
@@ -566,7 +549,6 @@ fn Catalog.answer_in_shares(self, queries: [Query], edit answers: [Answer]) {
     invariant every at in 0..min(first, queries.size) { @gives(queries[at], answers[at]) }
 
     @answer_each(queries[first..first + share.size], edit share)
-    prove every at in first..first + share.size { @gives(queries[at], share[at - first]) }
   })
 }
 
@@ -581,8 +563,6 @@ fn Catalog.answer_each(self, queries: [Query], edit answers: [Answer]) {
   for query in queries.first_items(2 * lookahead) { @index.prefetch(query.item) }
   for query in queries.first_items(lookahead) { _ = @fetch(query.item) }
   for at, query in queries {
-    invariant every done in 0..at { @gives(queries[done], answers[done]) }
-
     proof item_can_be_searched(self, query.item)
     if queries.get(at + 2 * lookahead) is some(later) { @index.prefetch(later.item) }
     if queries.get(at + lookahead) is some(soon) { _ = @fetch(soon.item) }

@@ -69,10 +69,6 @@ pub proof fn no_offer_is_better(
   claim answer.exact_order() is some(order)
     and order.total <= charge(other, quantity)
     and (order.total < charge(other, quantity) or order.lead_days <= other.lead_days)
-
-  prove every position, offer in offers {
-    offer != other or can_order(offers, deadline, position, quantity)
-  }
 }
 
 // Rule 5.
@@ -108,8 +104,6 @@ pub proof fn one_answer_is_right(
   require is_right(answer, offers, quantity, deadline), is_right(other, offers, quantity, deadline)
 
   claim answer == other
-
-  prove answer.exact_order() == other.exact_order()
 }
 
 // Rule 6.

@@ -62,14 +62,6 @@ pub fn Batch.add(edit self, offers: [Offer], edit envelopes: Envelopes) fails Co
   } else {
     start = @general_records.size
     write_general(edit @general_records, offers, edit envelopes)
-    proof keep_waiting(
-      @waiting,
-      @narrow_items,
-      @narrow_items,
-      old @general_records,
-      @general_records,
-      @items,
-    )
     @waiting.push(:general(start, @general_records.size))
   }
 
@@ -87,15 +79,12 @@ pub fn Batch.pack(edit self) {
   for at, next in @waiting {
     invariant are_records(@records, [0] + @ends, @items[..at])
 
-    spec before = @records
-    prove is_waiting(next, @narrow_items, @general_records, @items[at])
     match next {
       :narrow(place) =>
         write_narrow(edit @records, @narrow_items.get(place), edit sweep, edit envelopes)
       :general(start, end) => @records.extend(@general_records[start..end])
     }
 
-    proof one_more_record(before, @records, [0] + @ends, @items[..at], @items[at])
     @ends.push(@records.size)
   }
 

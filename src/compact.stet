@@ -106,8 +106,6 @@ inline fn put_pieces(edit record: [u8], sweep: Sweep, edit winners: [u8; 256]) -
 
     invariant has_pieces(record, sweep, winners[..winner_count], at)
 
-    spec before = record
-    spec old_winners = winners[..winner_count]
     piece = sweep.next_piece(edit reached)
     number = min(numbers[piece.offer], winner_count)
     numbers[piece.offer] = number
@@ -119,9 +117,6 @@ inline fn put_pieces(edit record: [u8], sweep: Sweep, edit winners: [u8; 256]) -
     record.store_le16(1 + 2 * count + 2 * at, piece.start)
     record.store_le16(1 + 4 * count + 2 * at, piece.unit_price)
     record[1 + 6 * count + at] = number
-    prove every done in 0..at { piece_in(record, done) == piece_in(before, done) }
-    prove is_stored(piece_in(record, at), piece) and piece_in(record, at).winner == number
-    proof one_more_piece(before, record, sweep, old_winners, winners[..winner_count], at)
   }
 
   winner_count
@@ -137,26 +132,14 @@ inline fn put_winners(edit record: [u8], count: Size, offers: [NarrowOffer], win
   claim is_scaled(old record, record, count, count)
   claim has_winners(record, winners_start, offers, winners)
 
-  for piece in 0..count {
-    invariant is_scaled(old record, record, count, piece)
-
-    record[1 + 6 * count + piece] *= winner_step
-  }
+  for piece in 0..count { record[1 + 6 * count + piece] *= winner_step }
 
   for number, position in winners {
-    invariant is_scaled(old record, record, count, count)
-    invariant has_winners(record, winners_start, offers, winners[..number])
-
-    spec before = record
     (offer, at) = (offers[position], 1 + piece_size * count + winner_size * number)
     record.store_le16(at, offer.setup_fee)
     record.store_le16(at + 2, offer.supplier)
     record[at + 4] = position
     record[at + 5] = offer.lead_days
-    prove every done in 0..number {
-      terms_at(record, winners_start + winner_size * done)
-        == terms_at(before, winners_start + winner_size * done)
-    }
   }
 }
 
@@ -178,24 +161,15 @@ pub simd fn is_searchable(bytes: [u8], start: Size, end: Size) -> Bool {
   winners_end = u8(winners_size / 2)
   record = Compact { bytes: bytes[start..], count: u8(count) }
   for from in 0..count by pieces_at_once {
-    invariant every piece in 0..min(from, count) {
-      is_sound_piece(record.bytes, piece, winners_size)
-    }
-
     starts = record.bytes[1 + 2 * count + 2 * from..][..2 * pieces_at_once]
     winners = record.bytes[1 + 6 * count + from..][..pieces_at_once]
     zeros = masks.bitmask_x64(k => starts.load_le16(2 * k) == 0)
     strays = masks.bitmask_x64(k => (winners[k] >= winners_end) | (winners[k] % winner_step != 0))
     bad = (zeros | strays) & low_bits[min(count - from, pieces_at_once)]
     proof low_bits_are(min(count - from, pieces_at_once))
-    proof ends_of(bad)
     prove every k in 0..64 {
       has_bit(bad, k)
         == (from + k < count and not is_sound_piece(record.bytes, from + k, winners_size))
-    }
-
-    prove every piece in from..min(from + 64, count) {
-      has_bit(bad, piece - from) != is_sound_piece(record.bytes, piece, winners_size)
     }
 
     if bad != 0 { return false }
@@ -229,13 +203,6 @@ inline fn Compact.search(self, from: Size, quantity: u16, deadline: u8) -> (Dist
   bargains = masks.bitmask_x64(k => deadline < @bargain_end_day(from + k))
   (behind, ahead) = (reached & in_time, ~reached & in_time & bargains)
   proof low_bits_are(min(@count - from, pieces_at_once))
-  prove every k in 0..64 {
-    has_bit(behind, k) == is_reached(@bytes, from + k, quantity, deadline)
-  }
-
-  prove every k in 0..64 {
-    has_bit(ahead, k) == is_ahead(@bytes, from + k, quantity, deadline)
-  }
 
   proof masks_find(@bytes, from, quantity, deadline, behind, ahead)
   (behind.trailing_zeros(), ahead.leading_zeros())
@@ -283,8 +250,6 @@ pub inline fn lookup_quickly(bytes: [u8], quantity: Quantity, deadline: Int) -> 
   record = Compact { bytes, count: bytes[0] }
   (cheapest, from_last) =
     search_few(bytes, record.count, u16(quantity), u8(min(deadline, max_days)))
-  prove cheapest_in(bytes, quantity, min(deadline, max_days))
-    == if cheapest == pieces_at_once { -1 } else { Int(cheapest) }
   prove bargain_in(bytes, quantity, min(deadline, max_days)) == pieces_at_once - 1 - from_last
   if from_last == pieces_at_once {
     if cheapest == pieces_at_once { return :unavailable }

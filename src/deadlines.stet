@@ -130,8 +130,9 @@ pub fn Envelopes.rebuild(edit self, offers: [Offer]) fails ConflictingBreaks {
   for at in 0..offers.size {
     spec turn = turn_of(offers, @by_delivery, at)
 
-    invariant is_delivery_order(offers, @by_delivery)
     invariant every done in 0..at { has_one_price_each(offers[@by_delivery[done]].breaks) }
+
+    // The envelope has the best of the offers so far, and the rows serve every earlier day.
     invariant is_lower(@envelope.pieces, offers, turn.day, turn.next)
     invariant are_rows(@deadlines, @pieces, @winners, @row, offers, turn.day)
 
@@ -205,12 +206,7 @@ fn Envelopes.end_day(edit self, offers: [Offer], day: Days, next: ProofOnly<Turn
       day,
     )
   } else {
-    proof day_is_quiet(@envelope.pieces, offers, day)
     proof rows_serve_later(@deadlines, @pieces, @winners, offers, day - 1, day + 1)
-  }
-
-  prove every later in day..next.day { model.is_quiet(offers, day, later) } by {
-    lines.quiet_without_offers(offers, day, later)
   }
 
   proof rows_serve_later(@deadlines, @pieces, @winners, offers, day, next.day)
@@ -240,13 +236,7 @@ fn Envelopes.add_row(edit self, deadline: Days, offers: ProofOnly<List<Offer>>) 
 
   var passed: Size = 0
   for at, piece in @envelope.pieces {
-    invariant grows(old @pieces, @pieces, old @winners, @winners, first_row)
     invariant is_row_of(@row, @pieces, @winners, @envelope.pieces[..at], first_row + 1)
-    invariant @winners.size <= @pieces.size
-      and every each in @pieces { each.winner < @winners.size }
-    invariant every position in @winners {
-      position < offers.size and offers[position].lead_days <= deadline
-    }
 
     while passed < @previous_row.size and @pieces[@previous_row[passed]].start < piece.start {
       passed += 1
@@ -287,8 +277,8 @@ fn Envelopes.mark_bargains(edit self, offers: [Offer]) {
 
   var best: (i128, Days)? = none
   for at, piece in reverse @envelope.pieces {
+    // `best` is the rank of the best order of any quantity that's been passed.
     invariant lines.is_least(offers, day, rank_in(best), piece_end(@envelope.pieces, at - 1) + 1)
-    invariant only_marks(old @pieces, @pieces, @winners, offers, day, @deadlines.size)
     invariant has_marks(@row, @pieces, @envelope.pieces, offers, day, @deadlines.size, at)
 
     rank = (piece.cost(piece.start), offers[piece.offer].lead_days)

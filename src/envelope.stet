@@ -64,12 +64,6 @@ pub fn Envelope.add(edit self, offer: Size, setup_fee: Cents, tiers: [PriceBreak
     next += 1
   }
 
-  prove every quantity in 1..tiers[0].quantity {
-    line_at(@pieces, quantity) == line_at(@spare, quantity)
-  } by {
-    ignores_later(@spare, next, quantity)
-  }
-
   for at, tier in tiers {
     invariant is_merged(@pieces, @spare, offer, setup_fee, tiers, tier_end(tiers, at - 1) + 1)
     invariant has_reached(@spare, next, tier_end(tiers, at - 1) + 1)

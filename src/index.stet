@@ -63,7 +63,6 @@ pub fn Index.push(edit self, end: Size) {
 
   next = @lows.size
   while next >> @group_bits < @bases.size and end - @bases[@bases.size - 1] > u16.max_value() {
-    invariant @starts == old @starts
     decreases @group_bits
 
     @halve_groups()

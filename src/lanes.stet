@@ -93,13 +93,7 @@ pub inline fn LaneEnvelope.undercut_by(self, rivals: Tiers<rivals_at_once>) -> u
     }
 
     held = @pieces.get(lane)
-    spec before = is_cheaper
     for k in 0..rivals_at_once {
-      invariant every j in 0..rivals_at_once {
-        is_cheaper[j]
-          == if j < k and undercuts_somewhere(rivals.get(j), held) { 1 } else { before[j] }
-      }
-
       is_cheaper[k] = if undercuts_somewhere(rivals.get(k), held) { 1 } else { is_cheaper[k] }
     }
   }
@@ -165,6 +159,7 @@ pub inline fn LaneEnvelope.add(edit self, rival: Tier) -> Bool {
 
   // Each pass gives it the first unbroken run of quantities that it wins.
   for _ in 0..=n {
+    // It has only taken quantities at which it's strictly cheaper.
     invariant @is_whole() and has_taken((old self).list(), @list(), rival)
 
     spec held = @list()
@@ -220,7 +215,6 @@ inline fn LaneEnvelope.first_run(
   takes_first = wins_first & lanes_where<n>(k => rival.first <= @pieces.firsts[k])
   takes_last = wins_last & lanes_where<n>(k => @pieces.lasts[k] <= rival.last)
   prove has_bit32(takes_first, left) == (first == @pieces.firsts[left])
-  prove has_bit32(takes_last, right) == (last == @pieces.lasts[right])
   splice = Splice {
     left,
     right,
@@ -244,7 +238,6 @@ inline fn LaneEnvelope.splice(edit self, splice: Splice, piece: Tier) {
 
   @size += splice.lane + 1 - splice.rest
   @pieces.splice(splice, piece)
-  prove is_spliced((old self).list(), @list(), splice, piece)
   proof splice_tiles((old self).list(), @list(), splice, piece)
 }
 

@@ -47,10 +47,6 @@ pub fn NarrowItem.widened(self) -> List<Offer> {
 
   var offers = List<Offer>()
   for at, offer in @offers {
-    invariant are_alike(offers, @source[..at])
-      and every each in offers { has_one_price_each(each.breaks) }
-
-    prove is_offer(offer, @prices, @source[at])
     base = unpacked(@prices[offer.first_price])
     wide = Offer {
       supplier: offer.supplier,
@@ -111,17 +107,6 @@ pub fn NarrowItems.get(self, place: Place) -> NarrowItem {
 
   claim result.is_faithful() and result.source == place.source
 
-  prove every at, offer in place.source {
-    is_offer(@offers[place.first_offer + at], @prices[place.first_price..], offer)
-  } by {
-    offer_stays(
-      @offers[place.first_offer + at],
-      @prices[place.first_price..@price_count],
-      @prices[place.first_price..],
-      offer,
-    )
-  }
-
   NarrowItem {
     offers: @offers[place.first_offer..place.end_offer],
     prices: @prices[place.first_price..],
@@ -148,11 +133,6 @@ pub fn NarrowItems.add(edit self, offers: [Offer]) -> Place? {
     edit @prices[first_price..first_price + price_room],
   )
   @offer_count = end_offer
-  prove @prices[first_price..@price_count]
-    == @prices[first_price..first_price + price_room][..@price_count - first_price]
-  prove every at, offer in offers {
-    is_offer(@offers[first_offer + at], @prices[first_price..@price_count], offer)
-  }
 
   Place { first_offer, end_offer, first_price, source: proof_only(offers) }
 }
@@ -171,8 +151,6 @@ simd fn put_offers(offers: [Offer], edit out: [NarrowOffer], edit prices: [Packe
   var count: Size = 0
   for position, offer in offers {
     invariant count == price_count_of(out[..position]) and are_few(out[..position])
-    invariant count <= max_prices
-      and every at in 0..position { is_offer(out[at], prices[..count], offers[at]) }
 
     spec before = prices[..count]
     if offer.setup_fee > max_fee or offer.lead_days > max_days { return none }
@@ -192,7 +170,6 @@ simd fn put_offers(offers: [Offer], edit out: [NarrowOffer], edit prices: [Packe
       end_price: u16(end),
     }
 
-    prove prices[..end][count + 1..end] == prices[count + 1..][..offer.breaks.size]
     prove is_offer(out[position], prices[..end], offer)
     prove every at in 0..position { is_offer(out[at], prices[..end], offers[at]) } by {
       offer_stays(out[at], before, prices[..end], offers[at])
@@ -245,10 +222,6 @@ inline fn put_few_breaks(breaks: [PriceBreak], edit prices: [PackedPrice]) -> Bo
     is_wide = quantities[k] | unit_prices[k] > 65535
     is_unsorted = (k < last) & (quantities[(k + 1) % price_stride] <= quantities[k])
     bad |= if is_wide | is_unsorted { u8(1) << k } else { 0 }
-  }
-
-  prove if bad == 0 { are_breaks(prices[..breaks.size], breaks) } by {
-    rising_are_breaks(prices[..breaks.size], breaks)
   }
 
   bad == 0

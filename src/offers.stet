@@ -158,7 +158,6 @@ fn apply_breaks(sorted: [PriceBreak], position: Size, edit tiers: List<PriceBrea
   claim if succeeds { are_tiers(tiers, base, sorted) }
 
   for at, next in sorted {
-    invariant has_one_price_each(sorted[..at]) and are_tiers(tiers, base, sorted[..at])
     invariant tiers[tiers.size - 1].quantity
       == if at == 0 { base.quantity } else { max(base.quantity, sorted[at - 1].quantity) }
 

@@ -72,7 +72,6 @@ pub inline fn put_column<T>(
   out.grow_by(items.size * width + padding, 0)
   for done, item in items {
     invariant at == start + done * width and out.size == start + items.size * width + padding
-    invariant out[..start] == old out
     invariant every index in 0..done {
       if fits(number(items[index]), width) {
         number_at(out, start + index * width, width) == number(items[index])
@@ -87,9 +86,7 @@ pub inline fn put_column<T>(
     at += width
   }
 
-  spec padded = out
   out.truncate(at)
-  proof column_moves(padded, start, out, start, width, items.size)
 }
 
 // Numbers of one width, which begin at the byte `start`.

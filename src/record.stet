@@ -53,11 +53,6 @@ inline fn Widths.from_bits(bits: u32) -> Widths {
   claim result.price == nibble(bits, 3) and result.position == nibble(bits, 4)
   claim result.supplier == nibble(bits, 5) and result.fee == nibble(bits, 6)
 
-  prove nibble(bits, 0) <= 8
-    and nibble(bits, 1) <= 8
-    and nibble(bits, 2) <= 8
-    and nibble(bits, 3) <= 8
-  prove nibble(bits, 4) <= 8 and nibble(bits, 5) <= 8 and nibble(bits, 6) <= 8
   Widths {
     count: Int(bits & 15),
     days: Int((bits >> 4) & 15),
@@ -106,7 +101,6 @@ inline fn Layout.read(bytes: [u8], start: Size) -> Layout {
     plan.piece_count,
     plan.winner_count,
   )
-  prove every place in 0..8 { nibble(bytes.load_le32(start), place) <= 8 }
   widths = Widths.from_bits(bytes.load_le32(start))
   counts = counts_column(start, widths)
   (row_count, piece_count, winner_count) = read_counts(bytes, counts)
@@ -186,9 +180,7 @@ fn list_winners(offers: [Offer], positions: [Size]) -> List<Winner> {
 
   var winners = List<Winner>()
   winners.reserve(positions.size)
-  for at, position in positions {
-    invariant are_winners(winners, offers, positions[..at])
-
+  for position in positions {
     Offer { supplier, lead_days, setup_fee, .. } = offers[position]
     winners.push(Winner { position, supplier, lead_days, setup_fee })
   }
@@ -237,13 +229,11 @@ inline fn write_pieces(
   claim has_pieces(out, plan, envelopes.pieces)
 
   put_column(edit out, widths.start, envelopes.pieces, piece => piece.start)
-  spec with_starts = out
   write_rows(edit out, envelopes)
   spec with_rows = out
   put_column(edit out, widths.price, envelopes.pieces, piece => piece.unit_price)
   spec with_prices = out
   put_column(edit out, widths.count, envelopes.pieces, piece => piece.winner)
-  proof field_stays(with_starts, out, plan.starts, plan.piece_count)
   proof rows_move(
     with_rows, plan.rows_start, out, plan.rows_start, plan.row_count, envelopes.pieces,
   )
@@ -278,11 +268,9 @@ inline fn write_winners(
   put_column(edit out, widths.supplier, winners, winner => winner.supplier)
   spec with_suppliers = out
   put_column(edit out, widths.days, winners, winner => winner.lead_days)
-  spec with_days = out
   put_column(edit out, widths.fee, winners, winner => winner.setup_fee)
   proof field_stays(with_positions, out, plan.positions, winners.size)
   proof field_stays(with_suppliers, out, plan.suppliers, winners.size)
-  proof field_stays(with_days, out, plan.lead_days, winners.size)
 }
 
 fn write_rows(edit out: List<u8>, envelopes: Envelopes) {
@@ -299,19 +287,11 @@ fn write_rows(edit out: List<u8>, envelopes: Envelopes) {
   size = envelopes.deadlines.size.checked_mul(row_size(piece_count))
     else panic("an item's rows fit in memory")
   out.grow_by(size, 0)
-  proof no_bits_yet(out, rows_start, row_count, envelopes.pieces)
   for index, piece in envelopes.pieces {
-    invariant out.size == row_start(rows_start, piece_count, row_count)
-      and out[..rows_start] == old out
-    invariant has_bits(out, rows_start, row_count, envelopes.pieces, index, 0)
-
     for row in piece.first_row..piece.end_row {
-      invariant out.size == row_start(rows_start, piece_count, row_count)
-        and out[..rows_start] == old out
       invariant has_bits(out, rows_start, row_count, envelopes.pieces, index, row)
 
       spec before = out
-      proof rows_are_apart(piece_count, row, row_count)
       bits = Row.at(rows_start, piece_count, row)
       bits.envelope.set(edit out, index)
       spec between = out
@@ -336,8 +316,6 @@ pub fn is_searchable(bytes: [u8], start: Size, end: Size) -> Bool {
   if size < widths_size { return false }
   bits = bytes.load_le32(start)
   for shift in 0..32 by 4 {
-    invariant every place in 0..shift / 4 { nibble(bits, place) <= 8 }
-
     if (bits >> shift) & 15 > 8 { return false }
   }
 

@@ -62,11 +62,7 @@ simd fn sort_by_delivery(offers: [NarrowOffer], edit sorted: [u16; max_offers]) 
 
   simd512.enable()
   var keys = [u16.max_value(); max_offers]
-  for position, offer in offers {
-    invariant are_keys(offers[..position], keys)
-
-    keys[position] = u16(offer.lead_days) << 8 | u16(position)
-  }
+  for position, offer in offers { keys[position] = u16(offer.lead_days) << 8 | u16(position) }
 
   proof ranks_are_places(offers, keys)
   if offers.size <= 64 {
@@ -80,7 +76,6 @@ simd fn sort_by_delivery(offers: [NarrowOffer], edit sorted: [u16; max_offers]) 
     for done, key in keys[..offers.size] {
       invariant every at in 0..done { sorted.get(rank_of(keys, keys[at])) == keys[at] }
 
-      proof rank_in_parts(offers, keys, key)
       rank = count_below(keys, 0, key)
         + count_below(keys, 64, key)
         + count_below(keys, 128, key)
@@ -113,7 +108,6 @@ simd fn Queue.fill(edit self, item: NarrowItem, keys: [u16]) {
     invariant size
       == prices_up_to(item.offers, if done == 0 { -1 } else { Int(keys[done - 1]) })
       <= max_prices
-    invariant size < queue_size and are_tiers_for(@list(size), item.source, keys[..done])
     invariant day_count <= done and are_days(@list(size), @day_ends[..day_count + 1])
     invariant day == if done == 0 { max_days + 1 } else { keys[done - 1] / 256 }
 
@@ -126,11 +120,9 @@ simd fn Queue.fill(edit self, item: NarrowItem, keys: [u16]) {
     size = @put_offer(size, item.prices, offer, key)
     proof list_grows(old_queue, self, start, size, item, keys, done)
     proof tiers_with_offer(before, @list(size), item, keys, done)
-    spec filled = self
     day_count += Int(offer.lead_days != day)
     day = offer.lead_days
     @day_ends[day_count] = u16(size)
-    proof list_stays(filled, self, size)
     proof days_with_offer(before, @list(size), old_ends, @day_ends[..day_count + 1], key / 256)
   }
 
@@ -162,10 +154,6 @@ inline fn Queue.put_offer(
   tag = u32(key) << 8 | u32(unnumbered)
   @put(size, prices[from..from + price_stride], terms, tag)
   while from + price_stride < offer.end_price {
-    invariant offer.first_price <= from < offer.end_price
-      and size == start + from - offer.first_price
-      and size <= max_prices
-    invariant @agrees(old self, start) and @day_ends == old @day_ends
     invariant @has_offer(start, size + price_stride, prices, offer, key)
 
     from += price_stride
@@ -199,10 +187,6 @@ inline fn Queue.tiers(self, from: Size) -> Tiers<rivals_at_once> {
 
   var tiers = Tiers<rivals_at_once> {}
   for k in 0..rivals_at_once {
-    invariant every j in 0..k {
-      tiers.get(j) == @tier(from + j, @tags[from + j + 1] == @tags[from + j])
-    }
-
     (price, terms, tag) = (@prices[from + k], @terms[from + k], @tags[from + k])
     before_next = (@prices[from + k + 1] & 0xffff) -% 1
     tiers.firsts[k] = max(price & 0xffff, terms & 0xffff)
@@ -264,11 +248,12 @@ inline fn Rows.add<n>(
 
   var count = @piece_count, right = head, best = Int.max_value()
   spec spans = envelope.list()
-  proof starts_recording(before, old_days, spans, offers, day)
   for lane in reverse envelope.first_supplied()..envelope.size {
     invariant is_retagged(old envelope, envelope) and @day_list() == old_days + [day]
     invariant count == @places.size and count + lane <= max_pieces and are_linked(@next, @places)
     invariant is_recording(before, @book(count), envelope.list(), offers, day, row, lane, right)
+
+    // `best` is the rank of the best order of any quantity that's been passed.
     invariant lines.is_least(
       offers,
       day,
@@ -316,7 +301,6 @@ inline fn Rows.add<n>(
 
   spec book = @book(count)
   @piece_count = count
-  prove @book(count) == book and are_renumbered(spans, envelope.list())
   proof renumbering_keeps_spans(spans, envelope.list(), offers, day)
   proof ends_recording(before, book, old_days, envelope.list(), offers, day, right)
   true
@@ -353,7 +337,6 @@ inline fn Rows.record(
   count += u8(Int(is_new))
   @pieces[number].bargain_end_day += u8(Int(is_marked))
   @places = proof_only(if is_new { with_one_after(@places, right) } else { @places })
-  proof stay_linked(old @next, @next, old @places, right, is_new)
   number
 }
 
@@ -439,7 +422,6 @@ simd fn Rows.rebuild<n>(edit self, queue: Queue, offers: ProofOnly<List<Offer>>)
   (@piece_count, @count, @places) = (0, 0, proof_only([]))
   var envelope = LaneEnvelope<n>.new()
   spec tiers = queue.list(queue.size())
-  proof nothing_is_lower(offers, tiers)
   proof no_rows_yet(offers, tiers)
   for nth in 0..queue.day_count {
     invariant envelope.is_whole()
@@ -468,9 +450,7 @@ simd fn Rows.rebuild<n>(edit self, queue: Queue, offers: ProofOnly<List<Offer>>)
     proof rows_until_next(@book(@piece_count), @day_list(), offers, tiers, end, day)
   }
 
-  spec days = @day_list()
   @days[@count] = max_days + 1
-  prove @day_list() == days
   true
 }
 

@@ -1,3 +1,5 @@
+// What a batch holds, and what it means for bytes to be an item's record.
+
 part of batch
 
 pub spec fn is_general(bytes: [u8], offers: [Offer]) -> Bool {
@@ -30,29 +32,6 @@ pub proof fn record_stays(bytes: [u8], more: [u8], start: Int, end: Int, offers:
   require bytes.is_prefix_of(more), has_record(bytes, start, end, offers)
 
   claim has_record(more, start, end, offers)
-
-  prove more[start..end] == bytes[start..end]
-}
-
-proof fn one_more_record(
-  bytes: [u8],
-  more: [u8],
-  starts: [Size],
-  items: [List<Offer>],
-  offers: List<Offer>,
-) {
-  require are_records(bytes, starts, items),
-    bytes.is_prefix_of(more),
-    is_record(more[bytes.size..], offers),
-    more.size <= Size.largest()
-
-  claim are_records(more, starts + [more.size], items + [offers])
-
-  prove every item in 0..items.size {
-    has_record(more, starts[item], starts[item + 1], items[item])
-  } by {
-    record_stays(bytes, more, starts[item], starts[item + 1], items[item])
-  }
 }
 
 spec fn is_waiting(
@@ -91,11 +70,4 @@ proof fn keep_waiting(
     records.is_prefix_of(more_records)
 
   claim are_waiting(waiting, more_items, more_records, items)
-
-  prove every at, offers in items { is_waiting(waiting[at], more_items, more_records, offers) } by {
-    match waiting[at] {
-      :narrow(place) => narrow.place_stays(narrow_items, more_items, place)
-      :general(start, end) => record_stays(records, more_records, start, end, offers)
-    }
-  }
 }

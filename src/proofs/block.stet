@@ -1,3 +1,5 @@
+// Which blocks are catalogs, and what their items hold.
+
 part of cheapest
 
 // The block's format, as claims state it. `starts` has where each record starts, and then where the
@@ -18,12 +20,7 @@ pub proof fn one_byte_unseals(block: [u8], damaged: [u8], at: Int, byte: u8) {
   claim not is_sealed(damaged)
 
   end = block.size - checksum_size
-  if at < end {
-    prove damaged[..end] == block[..end].with_item_at(at, byte)
-    crc.crc32_shows_change(0, block[..end], at, byte)
-  } else {
-    prove damaged[..end] == block[..end]
-  }
+  if at < end { crc.crc32_shows_change(0, block[..end], at, byte) }
 }
 
 // The sizes of the records from `item` on are all that's in the list from `at` on.
@@ -130,7 +127,6 @@ proof fn item_can_be_searched(catalog: Catalog, item: Int) {
 
   claim can_search(catalog.block, catalog.is_old, catalog.index.starts[item])
 
-  prove are_inside(catalog.block, catalog.is_old, catalog.index.starts)
   prove is_sound(catalog.block, catalog.is_old, catalog.index.starts, item)
 }
 
@@ -141,10 +137,4 @@ spec fn Catalog.gives(self, query: Query, answer: Answer) -> Bool {
     and can_search(@block, @is_old, @index.starts[query.item])
     and search_any(@block, @is_old, @index.starts[query.item], query.quantity, query.deadline)
       == answer
-}
-
-proof fn given_is_looked_up(catalog: Catalog, query: Query, answer: Answer) {
-  require catalog.gives(query, answer)
-
-  claim catalog.lookup(query.item, query.quantity, query.deadline) == answer
 }

@@ -1,3 +1,5 @@
+// What a builder has written so far, and why the finished block holds every item.
+
 part of cheapest
 
 spec fn items_in(batches: [Batch]) -> [List<Offer>] {
@@ -33,20 +35,6 @@ proof fn records_join(
     are_shifted(before, starts, ends, block.size)
 
   claim are_records(block + records, starts, items + more)
-
-  (whole, own) = (block + records, [0] + ends)
-  prove every item in 0..items.size + more.size {
-    has_record(whole, starts[item], starts[item + 1], (items + more)[item])
-  } by {
-    if item < items.size {
-      batch.record_stays(block, whole, starts[item], starts[item + 1], items[item])
-    } else {
-      at = item - items.size
-      prove has_record(records, own[at], own[at + 1], more[at])
-      prove starts[item] == block.size + own[at] and starts[item + 1] == block.size + own[at + 1]
-      prove whole[starts[item]..starts[item + 1]] == records[own[at]..own[at + 1]]
-    }
-  }
 }
 
 spec fn sizes_from(starts: [Size], item: Int) -> [u8] {
@@ -65,7 +53,6 @@ proof fn sizes_read_back(list: [u8], at: Int, starts: [Size], item: Int) {
 
   if item + 1 < starts.size {
     size = starts[item + 1] - starts[item]
-    leb128.reads_back(list[at..], u64(size))
     sizes_read_back(list, at + leb128.encoding(size).size, starts, item + 1)
   }
 }
@@ -80,11 +67,9 @@ proof fn record_in_block(block: [u8], starts: [Size], item: Int, item_offers: [O
   (start, size) = (starts[item], starts[item + 1] - starts[item])
   own = block[start..start + size]
   if block[start] == general_mark {
-    prove batch.is_general(own, item_offers)
     record.moves(own, 1, block, start + 1, size - 1, item_offers)
   } else {
     prove compact.is_record(own, item_offers)
-    compact.moves(own, block[start..], size, item_offers)
   }
 }
 
@@ -111,7 +96,6 @@ proof fn finished_block(records: [u8], block: [u8], starts: [Size], items: [List
       and is_sound(block, false, starts, item)
       and record_holds(block, false, starts[item], items[item])
   } by {
-    batch.record_stays(records, block, starts[item], starts[item + 1], items[item])
     record_in_block(block, starts, item, items[item])
   }
 

@@ -1,3 +1,5 @@
+// What a compact record means, and why searching it gives the right answer.
+
 part of compact
 
 // The format again, a piece at a time. Here `bytes` always starts at the record.
@@ -198,20 +200,6 @@ proof fn low_bits_are(count: Int) {
   require 0 <= count <= 64
 
   claim every k in 0..64 { has_bit(low_bits[count], k) == (k < count) }
-
-  prove low_bits[count] == (1 << count) - 1 by { cases count }
-}
-
-proof fn ends_of(mask: u64) {
-  claim if mask == 0 {
-    mask.trailing_zeros() == 64 and mask.leading_zeros() == 64
-  } else {
-    has_bit(mask, mask.trailing_zeros()) and has_bit(mask, 63 - mask.leading_zeros())
-  }
-
-  claim every k in 0..64 {
-    not has_bit(mask, k) or mask.trailing_zeros() <= k <= 63 - mask.leading_zeros()
-  }
 }
 
 proof fn masks_find(bytes: [u8], from: Int, quantity: Int, day: Int, behind: u64, ahead: u64) {
@@ -224,13 +212,6 @@ proof fn masks_find(bytes: [u8], from: Int, quantity: Int, day: Int, behind: u64
   }
 
   claim finds(bytes, from, quantity, day, behind.trailing_zeros(), ahead.leading_zeros())
-
-  ends_of(behind)
-  ends_of(ahead)
-  prove every piece in from..from + 64 {
-    has_bit(behind, piece - from) == is_reached(bytes, piece, quantity, day)
-      and has_bit(ahead, piece - from) == is_ahead(bytes, piece, quantity, day)
-  }
 }
 
 spec fn order_of(bytes: [u8], piece: Int, quantity: Quantity) -> Order? {
@@ -275,9 +256,7 @@ pub proof fn answer_is_right(
   }
 
   prove exact is not some(order) or model.is_on(offers, seen[cheapest], order, quantity)
-  prove extra is not some(more) or model.is_on(offers, seen[bargain], more, seen[bargain].start)
   model.search_is_right(seen, offers, quantity, deadline, exact, extra)
-  prove answer == Answer.of(exact, extra)
 }
 
 // Only the record's own bytes matter.
@@ -287,12 +266,6 @@ pub proof fn moves(bytes: [u8], others: [u8], size: Int, offers: [Offer]) {
     every at in 0..size { others[at] == bytes[at] }
 
   claim is_sound(others, size) and (holds(others, offers) or not holds(bytes, offers))
-
-  prove count_in(others) == count_in(bytes)
-  prove every piece in 0..count_in(bytes) {
-    piece_in(others, piece) == piece_in(bytes, piece)
-      and terms_in(others, piece) == terms_in(bytes, piece)
-  }
 
   prove every day in Int.min_value()..=max_days { seen_in(others, day) == seen_in(bytes, day) }
 }
@@ -305,13 +278,8 @@ pub proof fn reach_is_enough(bytes: [u8], near: [u8], quantity: Int, deadline: I
       == is_answer_in(bytes, quantity, deadline, answer)
   }
 
-  day = min(deadline, max_days)
-  prove count_in(near) == count_in(bytes)
   prove every piece in 0..count_in(bytes) {
     piece_in(near, piece) == piece_in(bytes, piece)
       and terms_in(near, piece) == terms_in(bytes, piece)
   }
-
-  prove cheapest_in(near, quantity, day) == cheapest_in(bytes, quantity, day)
-  prove bargain_in(near, quantity, day) == bargain_in(bytes, quantity, day)
 }

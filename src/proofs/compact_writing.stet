@@ -1,3 +1,5 @@
+// Why a compact record reads back as it was written.
+
 part of compact
 
 // These bytes are just the record of these offers.
@@ -21,24 +23,6 @@ spec fn has_pieces(record: [u8], sweep: Sweep, winners: [u8], done: Int) -> Bool
     and every position in winners {
       any at in 0..done { sweep.piece_at(at).offer == position }
     }
-}
-
-proof fn one_more_piece(
-  before: [u8],
-  record: [u8],
-  sweep: Sweep,
-  old_winners: [u8],
-  winners: [u8],
-  at: Int,
-) {
-  require at >= 0,
-    has_pieces(before, sweep, old_winners, at),
-    every done in 0..at { piece_in(record, done) == piece_in(before, done) }
-  require is_stored(piece_in(record, at), sweep.piece_at(at)),
-    winners.get(piece_in(record, at).winner) == sweep.piece_at(at).offer
-  require winners == old_winners or winners == old_winners + [sweep.piece_at(at).offer]
-
-  claim has_pieces(record, sweep, winners, at + 1)
 }
 
 // The pieces are as they were, but the first `done` now count their winners in pairs of bytes.
@@ -87,19 +71,6 @@ proof fn parts_are_whole(
 
   pieces_are_sound(sweep, item.source)
   prove count_in(record) == count
-  prove every at in 0..count {
-    is_stored(piece_in(record, at), sweep.piece_at(at))
-      and is_sound_piece(record, at, winner_size * winners.size)
-      and terms_in(record, at).position == sweep.piece_at(at).offer
-      and are_terms_of(terms_in(record, at), item.source)
-  } by {
-    (number, position) = (piece_in(with_pieces, at).winner, sweep.piece_at(at).offer)
-    prove piece_in(record, at)
-      == Stored { ..piece_in(with_pieces, at), winner: winner_step * number }
-    prove winners[number] == position
-      and narrow.is_offer(item.offers[position], item.prices, item.source[position])
-    prove terms_in(record, at) == terms_at(record, 1 + piece_size * count + winner_size * number)
-  }
 
   prove every deadline in Int.min_value()..=Int.max_value() {
     serves(seen_in(record, min(deadline, max_days)), item.source, deadline)

@@ -1,3 +1,5 @@
+// Why the lanes have the cheapest offers once a day's tiers have been added.
+
 part of sweep
 
 // The envelope, as each day's tiers are added.
@@ -49,12 +51,6 @@ spec fn is_lower(
   }
 }
 
-proof fn nothing_is_lower(offers: [Offer], tiers: [Tier]) {
-  claim is_lower([no_tier], offers, tiers, 0, 0, 0)
-
-  prove every quantity in 1..=top_quantity { line_at([no_tier], quantity) == no_tier.line() }
-}
-
 proof fn lower_with_hopefuls(
   pieces: [Tier],
   offers: [Offer],
@@ -77,7 +73,6 @@ proof fn lower_with_hopefuls(
     is_lowest_at(line_at(pieces, quantity), offers, tiers, end, from, hopefuls, quantity)
   } by {
     keyed = line_at(pieces, quantity)
-    prove is_lowest_at(keyed, offers, tiers, from, 0, 0, quantity)
     prove every at in from..end {
       has_bit32(hopefuls, at - from) or is_ahead_of(keyed, tiers[at], quantity)
     } by {
@@ -123,17 +118,6 @@ proof fn lower_with_rival(
   lowest_hopeful(hopefuls)
   lanes.withstands_each(pieces, tiers[turn])
   prove is_tier_of(offers, tiers[turn]) and is_waiting(turn, end, from, hopefuls)
-  prove every at in 0..tiers.size {
-    is_waiting(at, end, from, rest) == (at > turn and is_waiting(at, end, from, hopefuls))
-      and (at >= turn or not is_waiting(at, end, from, hopefuls))
-  }
-
-  prove every quantity in 1..=top_quantity {
-    is_lowest_at(line_at(pieces, quantity), offers, tiers, end, from, rest, quantity)
-  } by {
-    prove is_lowest_at(line_at(held, quantity), offers, tiers, end, from, hopefuls, quantity)
-    prove is_ahead_of(line_at(pieces, quantity), tiers[turn], quantity)
-  }
 }
 
 proof fn left_of_left(first: [Tier], second: [Tier], third: [Tier]) {
@@ -186,14 +170,12 @@ proof fn lowest_is_winning(
       and keyed.offer / 256 <= day
   }
 
-  prove keyed == no_tier.line() or keyed.setup_fee <= max_fee
   prove every other in 0..offers.size {
     if can_order(offers, day, other, quantity) {
       keyed != no_tier.line()
         and not rules.beats(offers, other, quantity, keyed.offer % 256, quantity)
     }
   } by {
-    prove has_all_of(tiers, offers[other], other)
     prove every at, tier in tiers {
       if key_in(tier) % 256 == other and tier.covers(quantity) {
         keyed != no_tier.line()
@@ -201,8 +183,6 @@ proof fn lowest_is_winning(
       }
     } by {
       prove is_tier_of(offers, tier) and is_keyed(offers, tier.line(), quantity) and at < end
-      prove is_ahead_of(keyed, tier, quantity)
-      prove tier.line().cost(quantity) < no_tier.line().cost(quantity)
     }
   }
 }
@@ -214,23 +194,6 @@ proof fn wins_past_top(offers: [Offer], day: Int, line: Line, quantity: Int) {
     top_quantity <= quantity <= max_quantity
 
   claim lines.is_winning(offers, day, line, quantity)
-
-  prove narrow.is_narrow_offer(offers[line.offer])
-    and price_at(offers[line.offer], quantity) == line.unit_price
-  prove every other in 0..offers.size {
-    not (can_order(offers, day, other, quantity)
-      and rules.beats(offers, other, quantity, line.offer, quantity))
-  } by {
-    if can_order(offers, day, other, quantity) {
-      price = price_at(offers[other], top_quantity)
-      prove narrow.is_narrow_offer(offers[other]) and price_at(offers[other], quantity) == price
-      prove can_order(offers, day, other, top_quantity)
-        and not rules.beats(offers, other, top_quantity, line.offer, top_quantity)
-      prove line.unit_price <= price
-      prove line.unit_price == price
-        or line.cost(quantity) < offers[other].setup_fee + price * quantity
-    }
-  }
 }
 
 proof fn lower_spans(pieces: [Tier], offers: [Offer], tiers: [Tier], end: Int, day: Int) {
@@ -248,8 +211,6 @@ proof fn lower_spans(pieces: [Tier], offers: [Offer], tiers: [Tier], end: Int, d
       is_winning_piece(offers, day, pieces[lane], quantity)
     }
   } by {
-    lanes.lane_covers(pieces, quantity)
-    prove pieces[lane].covers(quantity) and line_at(pieces, quantity) == pieces[lane].line()
     lowest_is_winning(line_at(pieces, quantity), offers, tiers, end, day, quantity)
   }
 
@@ -263,19 +224,12 @@ proof fn lower_spans(pieces: [Tier], offers: [Offer], tiers: [Tier], end: Int, d
       } by {
         if quantity > top_quantity {
           wins_past_top(offers, day, real_line(piece.line()), quantity)
-        } else {
-          prove is_winning_piece(offers, day, piece, quantity)
         }
       }
     } else {
-      prove every other in 0..offers.size {
-        not can_order(offers, day, other, piece.last) and narrow.is_narrow_offer(offers[other])
-      }
-
       if lane > 0 {
         left = pieces[lane - 1]
         prove lanes.are_neighbors(left, piece) and is_winning_piece(offers, day, left, left.last)
-        prove can_order(offers, day, key_in(left) % 256, piece.last)
       }
     }
   }
@@ -313,10 +267,5 @@ proof fn renumbering_keeps_lines(before: [Tier], pieces: [Tier]) {
   claim are_tiling(pieces)
   claim every quantity in 1..=top_quantity {
     line_at(pieces, quantity) == line_at(before, quantity)
-  } by {
-    prove are_tiling(pieces)
-    lanes.lane_covers(before, quantity)
-    lanes.lane_covers(pieces, quantity)
-    prove pieces[lanes.lane_at(before, quantity)].covers(quantity)
   }
 }

@@ -1,3 +1,5 @@
+// Why each row of a general item's envelopes serves its deadlines.
+
 part of deadlines
 
 // The order of the offers
@@ -53,16 +55,6 @@ proof fn nothing_added_yet(offers: [Offer], positions: [Size]) {
   spec turn = turn_of(offers, positions, 0)
   claim is_lower([], offers, turn.day, turn.next)
   claim rows_serve([], [], [], offers, turn.day)
-
-  prove every position in 0..offers.size {
-    not lines.is_added(offers, turn.day, turn.next, position)
-  }
-
-  prove every deadline in Int.min_value()..turn.day {
-    serves(seen_in([], [], -1), offers, deadline)
-  } by {
-    model.nothing_serves_early(seen_in([], [], -1), offers, deadline)
-  }
 }
 
 spec fn tier_at(tiers: [PriceBreak], quantity: Int) -> Int {
@@ -122,23 +114,6 @@ proof fn lower_until_next(envelope: [Piece], offers: [Offer], positions: [Size],
   claim is_lower(envelope, offers, turn.day, turn.next) and turn.day >= day
   claim every offer in offers { not (day < offer.lead_days < turn.day) }
   claim if turn.day > day { is_envelope(envelope, offers, day) }
-
-  prove every other in 0..offers.size {
-    lines.is_added(offers, day, positions[at] + 1, other)
-      == lines.is_added(offers, turn.day, turn.next, other)
-  }
-
-  prove every quantity in 1..=max_quantity {
-    lines.is_lowest(offers, turn.day, turn.next, line_at(envelope, quantity), quantity)
-      and (turn.day == day or lines.is_winning(offers, day, line_at(envelope, quantity), quantity))
-  } by {
-    found = line_at(envelope, quantity)
-    lines.lowest_stays(offers, day, positions[at] + 1, turn.day, turn.next, found, quantity)
-    if turn.day > day {
-      lines.lowest_stays(offers, day, positions[at] + 1, day + 1, 0, found, quantity)
-      lines.lowest_wins(offers, day, found, quantity)
-    }
-  }
 }
 
 proof fn envelope_spans(envelope: [Piece], offers: [Offer], day: Int) {
@@ -156,8 +131,6 @@ proof fn envelope_spans(envelope: [Piece], offers: [Offer], day: Int) {
     } by {
       line_at_is(envelope, at, quantity)
     }
-
-    prove lines.is_winning(offers, day, piece.line(), piece.start)
   }
 }
 
@@ -171,25 +144,6 @@ spec fn piece_at(envelope: [Piece], quantity: Int) -> Int {
   } else {
     piece_at(envelope[..envelope.size - 1], quantity)
   }
-}
-
-proof fn day_is_quiet(envelope: [Piece], offers: [Offer], day: Int) {
-  require are_in_order(envelope), is_envelope(envelope, offers, day)
-  require every piece in envelope {
-    piece.offer < offers.size and offers[piece.offer].lead_days < day
-  }
-
-  claim model.is_quiet(offers, day - 1, day) and model.is_quiet(offers, day - 1, day - 1)
-
-  prove every quantity in 1..=max_quantity {
-    lines.is_winning(offers, day, line_at(envelope, quantity), quantity)
-      and (line_at(envelope, quantity) is not some(line)
-        or can_order(offers, day - 1, line.offer, quantity))
-  } by {
-    line_at_is(envelope, piece_at(envelope, quantity), quantity)
-  }
-
-  lines.quiet_without_offers(offers, day - 1, day - 1)
 }
 
 // The rows
@@ -353,25 +307,12 @@ proof fn rows_with_row(
   claim are_rows(deadlines, pieces, winners, row, offers, day + 1)
 
   count = old_deadlines.size
-  prove is_row_of(row, pieces, winners, envelope, count + 1)
-  prove are_consistent(deadlines, pieces, winners, offers)
-  prove are_marked(deadlines, pieces, winners, offers)
   latest_row_serves(row, pieces, winners, envelope, offers, deadlines)
 
   // A bargain was one in the row before too, so the earlier rows keep their marks.
   prove every at in 0..old_pieces.size {
     pieces[at].bargain_end_row == old_pieces[at].bargain_end_row
       or (old_pieces[at].bargain_end_row == count and pieces[at].bargain_end_row == count + 1)
-  } by {
-    if pieces[at].bargain_end_row != old_pieces[at].bargain_end_row {
-      lines.bargain_earlier(
-        offers,
-        old_deadlines[count - 1],
-        day,
-        winners[pieces[at].winner],
-        pieces[at].start,
-      )
-    }
   }
 
   prove every earlier in -1..count {
@@ -414,10 +355,6 @@ proof fn latest_row_serves(
 
   plain = envelope.map(piece => seen_alone(piece, offers, day))
   envelope_serves(envelope, plain, offers, day)
-  prove every at in 0..envelope.size { seen[row[at]] == plain[at] }
-  prove every index in 0..pieces.size {
-    if seen[index].is_live { plain.has(seen[index]) }
-  }
 
   model.serves_in_any_order(plain, seen, offers, day)
 }
@@ -448,21 +385,7 @@ proof fn envelope_serves(envelope: [Piece], seen: [Seen], offers: [Offer], day: 
     at = piece_at(envelope, quantity)
     line_at_is(envelope, at, quantity)
     prove lines.is_winning(offers, day, line_at(envelope, quantity), quantity)
-    if at >= 0 {
-      lines.drop_is_at_start(
-        offers,
-        day,
-        envelope[at].line(),
-        envelope[at].start,
-        piece_end(envelope, at),
-        quantity,
-      )
-      prove model.answers(seen, offers, day, seen[at], quantity)
-    }
-  }
-
-  prove every at in 0..seen.size { model.is_fairly_marked(seen, offers, day, seen[at]) } by {
-    prove lines.is_winning(offers, day, envelope[at].line(), envelope[at].start)
+    if at >= 0 { prove model.answers(seen, offers, day, seen[at], quantity) }
   }
 }
 
@@ -481,7 +404,6 @@ proof fn rows_serve_later(
   claim rows_serve(deadlines, pieces, winners, offers, end)
 
   latest = seen_in(pieces, winners, deadlines.size - 1)
-  prove is_row_for(deadlines, deadlines.size - 1, from)
   prove every later in from..end { serves(latest, offers, later) } by {
     model.serves_later(latest, offers, from, later)
   }

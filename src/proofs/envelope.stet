@@ -1,3 +1,5 @@
+// The terms and lemmas of the proof of `Envelope.add`.
+
 part of envelope
 
 pub proof fn line_at_is(pieces: [Piece], at: Int, quantity: Int) {
@@ -17,14 +19,6 @@ spec fn has_reached(pieces: [Piece], count: Int, end: Int) -> Bool {
   0 <= count <= pieces.size
     and (count == 0 or pieces[count - 1].start < end)
     and (count == pieces.size or end <= pieces[count].start)
-}
-
-proof fn ignores_later(pieces: [Piece], count: Int, quantity: Int) {
-  require 0 <= count <= pieces.size, every at in count..pieces.size { quantity < pieces[at].start }
-
-  claim line_at(pieces[..count], quantity) == line_at(pieces, quantity)
-
-  if count < pieces.size { ignores_later(pieces[..pieces.size - 1], count, quantity) }
 }
 
 proof fn merges_more(

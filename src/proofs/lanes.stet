@@ -1,3 +1,5 @@
+// Why the lanes give a rival just the quantities at which it's strictly cheaper.
+
 part of lanes
 
 // Its `offer` is the rest of the tag, without the bits that say whether a piece has moved.
@@ -81,8 +83,6 @@ pub proof fn lane_covers(pieces: [Tier], quantity: Int) {
   spec found = lane_at(pieces, quantity)
   claim pieces[found].covers(quantity) and line_at(pieces, quantity) == pieces[found].line()
   claim every lane in 0..pieces.size { lane == found or not pieces[lane].covers(quantity) }
-
-  if found + 1 < pieces.size { prove are_neighbors(pieces[found], pieces[found + 1]) }
 }
 
 // One rival and one piece
@@ -127,7 +127,7 @@ proof fn wins_at_an_end(rival: Tier, held: Tier) {
 proof fn wins_between(rival: Tier, held: Tier, first: Int, last: Int, quantity: Int) {
   require undercuts(rival, held, first), undercuts(rival, held, last), first <= quantity <= last
 
-  claim undercuts(rival, held, quantity) by { cases rival.unit_price < held.unit_price }
+  claim undercuts(rival, held, quantity)
 }
 
 proof fn crosses_downward(rival: Tier, held: Tier) {
@@ -146,12 +146,6 @@ proof fn crosses_downward(rival: Tier, held: Tier) {
     crossing = (rival.setup_fee - held.setup_fee) / (held.unit_price - rival.unit_price)
     prove every quantity in 0..=u32.max_value() {
       (rival.line().cost(quantity) < held.line().cost(quantity)) == (quantity > crossing)
-    } by {
-      quotient_divides(
-        rival.setup_fee - held.setup_fee,
-        held.unit_price - rival.unit_price,
-        quantity,
-      )
     }
   }
 }
@@ -172,20 +166,8 @@ proof fn crosses_upward(rival: Tier, held: Tier) {
     crossing = (held.setup_fee - rival.setup_fee - 1) / (rival.unit_price - held.unit_price)
     prove every quantity in 0..=u32.max_value() {
       (rival.line().cost(quantity) < held.line().cost(quantity)) == (quantity <= crossing)
-    } by {
-      quotient_divides(
-        held.setup_fee - rival.setup_fee - 1,
-        rival.unit_price - held.unit_price,
-        quantity,
-      )
     }
   }
-}
-
-proof fn quotient_divides(fees: Int, prices: Int, quantity: Int) {
-  require fees >= 0, prices > 0
-
-  claim (prices * quantity <= fees) == (quantity <= fees / prices)
 }
 
 // One rival and every piece
@@ -207,8 +189,6 @@ pub proof fn withstands_each(pieces: [Tier], rival: Tier) {
     (any piece in pieces { undercuts(rival, piece, quantity) })
       == (rival.covers(quantity)
         and rival.line().cost(quantity) < line_at(pieces, quantity).cost(quantity))
-  } by {
-    lane_covers(pieces, quantity)
   }
 }
 
@@ -245,9 +225,7 @@ proof fn wins_nothing(pieces: [Tier], rival: Tier, wins_first: u32, wins_last: u
 
   claim withstands(pieces, rival)
 
-  prove wins_first == 0 and wins_last == 0
   prove every lane in 0..pieces.size { is_unbeaten(pieces[lane], rival) } by {
-    prove not has_bit32(wins_first, lane) and not has_bit32(wins_last, lane)
     wins_at_an_end(rival, pieces[lane])
   }
 }
@@ -315,7 +293,6 @@ proof fn run_is_won(pieces: [Tier], rival: Tier, left: Int, right: Int, run: Tie
   } by {
     lane_covers(pieces, quantity)
     lane = lane_at(pieces, quantity)
-    prove left <= lane <= right
     first = if lane == left { run.first } else { max(rival.first, pieces[lane].first) }
     last = if lane == right { run.last } else { min(rival.last, pieces[lane].last) }
     wins_between(rival, pieces[lane], first, last, quantity)
@@ -331,7 +308,6 @@ proof fn run_is_won(pieces: [Tier], rival: Tier, left: Int, right: Int, run: Tie
     }
   } by {
     lane_covers(pieces, quantity)
-    prove undercuts(rival, pieces[lane_at(pieces, quantity)], quantity)
     wins_at_an_end(rival, pieces[lane_at(pieces, quantity)])
   }
 }
@@ -377,33 +353,6 @@ proof fn splice_tiles(before: [Tier], pieces: [Tier], splice: Splice, piece: Tie
     is_spliced(before, pieces, splice, piece)
 
   claim are_tiling(pieces)
-
-  prove every lane in 0..pieces.size {
-    pieces[lane].is_narrow() and pieces[lane].first <= pieces[lane].last
-  }
-
-  prove every lane in 1..pieces.size { are_neighbors(pieces[lane - 1], pieces[lane]) } by {
-    source = splice.source(lane)
-    prove source < 1 or source >= before.size or are_neighbors(before[source - 1], before[source])
-  }
-
-  prove every later in 0..pieces.size {
-    every lane in 0..later { pieces[lane].last < pieces[later].first }
-  } by {
-    neighbors_are_in_order(pieces, lane, later)
-  }
-}
-
-proof fn neighbors_are_in_order(pieces: [Tier], lane: Int, later: Int) {
-  require every at in 0..pieces.size { pieces[at].first <= pieces[at].last }
-  require every at in 1..pieces.size { are_neighbors(pieces[at - 1], pieces[at]) }
-  require 0 <= lane < later < pieces.size
-
-  claim pieces[lane].last < pieces[later].first
-
-  prove are_neighbors(pieces[later - 1], pieces[later])
-
-  if lane + 1 < later { neighbors_are_in_order(pieces, lane, later - 1) }
 }
 
 proof fn moving_keeps_line(tag: u32) {
@@ -426,14 +375,10 @@ proof fn splice_changes_run(
   claim line_at(pieces, quantity)
     == if piece.covers(quantity) { piece.line() } else { line_at(before, quantity) }
 
-  lane_covers(before, quantity)
   lane_covers(pieces, quantity)
   lane = lane_at(pieces, quantity)
   prove pieces[splice.lane] == piece
-  if lane != splice.lane {
-    prove before[splice.source(lane)].covers(quantity)
-    moving_keeps_line(before[splice.source(lane)].tag)
-  }
+  if lane != splice.lane { moving_keeps_line(before[splice.source(lane)].tag) }
 }
 
 proof fn splice_takes(
@@ -465,8 +410,6 @@ proof fn splice_takes(
   } by {
     if lane != splice.lane { moving_keeps_line(before[splice.source(lane)].tag) }
   }
-
-  prove are_left_of(before, pieces)
 
   withstands_each(pieces, rival)
 }

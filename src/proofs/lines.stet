@@ -91,25 +91,6 @@ pub spec fn spans(offers: [Offer], deadline: Int, line: Line, first: Int, last: 
   first <= last and every quantity in first..=last { is_winning(offers, deadline, line, quantity) }
 }
 
-// No line slopes down, so nothing that it spans beats the order at its start.
-proof fn start_is_least(
-  offers: [Offer],
-  deadline: Int,
-  line: Line,
-  first: Int,
-  last: Int,
-  other: Int,
-  amount: Int,
-) {
-  require spans(offers, deadline, line, first, last), first <= amount <= last
-  require can_order(offers, deadline, other, amount)
-
-  claim not beats(offers, other, amount, line.offer, first)
-
-  prove is_winning(offers, deadline, line, first) and is_winning(offers, deadline, line, amount)
-  prove line.unit_price * first <= line.unit_price * amount
-}
-
 pub proof fn drop_is_at_start(
   offers: [Offer],
   deadline: Int,
@@ -122,12 +103,6 @@ pub proof fn drop_is_at_start(
 
   claim if is_drop(offers, deadline, line.offer, quantity) {
     quantity == first and is_bargain(offers, deadline, line.offer, first)
-  }
-
-  if quantity > first {
-    prove is_winning(offers, deadline, line, quantity - 1)
-      and is_winning(offers, deadline, line, quantity)
-    prove beats(offers, line.offer, quantity - 1, line.offer, quantity)
   }
 }
 
@@ -192,16 +167,11 @@ pub proof fn least_with_span(
   claim is_bargain(offers, deadline, line.offer, first) == leads
   claim is_least(offers, deadline, if leads { rank } else { best }, first)
 
-  prove is_winning(offers, deadline, line, first)
-  prove can_order(offers, deadline, line.offer, first)
-    and rank_of(offers[line.offer], first) == rank
   prove every other in 0..offers.size {
     every amount in first..=last {
       if can_order(offers, deadline, other, amount) {
         not beats(offers, other, amount, line.offer, first)
       }
     }
-  } by {
-    start_is_least(offers, deadline, line, first, last, other, amount)
   }
 }

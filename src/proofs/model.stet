@@ -194,8 +194,6 @@ proof fn exact_is_best(
   require found_exact(pieces, offers, quantity, exact)
 
   claim is_best_exact(offers, quantity, deadline, exact)
-
-  prove serves_quantity(pieces, offers, deadline, quantity)
 }
 
 proof fn extra_is_nearest(
@@ -210,29 +208,12 @@ proof fn extra_is_nearest(
 
   claim is_nearest(offers, quantity, deadline, extra)
 
-  prove every piece in pieces { is_fairly_marked(pieces, offers, deadline, piece) }
   prove every other in 0..offers.size {
     every amount in quantity + 1..=max_quantity {
       if is_drop(offers, deadline, other, amount) {
         extra is some(near) and near.quantity <= amount
       }
     }
-  } by {
-    drop_is_marked(pieces, offers, deadline, other, amount)
-  }
-}
-
-proof fn drop_is_marked(pieces: [Seen], offers: [Offer], deadline: Int, offer: Int, quantity: Int) {
-  require serves(pieces, offers, deadline), is_drop(offers, deadline, offer, quantity)
-
-  claim any piece in pieces {
-    piece.is_live and piece.is_marked and piece.start == quantity
-  }
-
-  prove serves_quantity(pieces, offers, deadline, quantity)
-  prove is_supplied(offers, deadline, quantity)
-  prove every piece in pieces {
-    if wins(offers, deadline, piece.offer, piece.unit_price, quantity) { piece.offer == offer }
   }
 }
 
@@ -305,20 +286,13 @@ pub proof fn serves_later(pieces: [Seen], offers: [Offer], from: Int, to: Int) {
 
   prove every quantity in 1..=max_quantity { serves_quantity(pieces, offers, to, quantity) } by {
     prove serves_quantity(pieces, offers, from, quantity)
-    prove is_supplied(offers, from, quantity) == is_supplied(offers, to, quantity)
     prove every piece in pieces {
       if answers(pieces, offers, from, piece, quantity) {
         answers(pieces, offers, to, piece, quantity)
       }
     } by {
       best_stays(offers, from, to, piece.offer, quantity, quantity, quantity)
-      best_stays(offers, from, to, piece.offer, quantity, quantity - 1, max_quantity)
     }
-  }
-
-  prove every piece in pieces { is_fairly_marked(pieces, offers, to, piece) } by {
-    prove is_fairly_marked(pieces, offers, from, piece)
-    best_stays(offers, from, to, piece.offer, piece.start, piece.start, max_quantity)
   }
 }
 
@@ -332,16 +306,11 @@ pub proof fn serves_in_any_order(pieces: [Seen], others: [Seen], offers: [Offer]
   prove every quantity in 1..=max_quantity {
     serves_quantity(others, offers, deadline, quantity)
   } by {
-    prove serves_quantity(pieces, offers, deadline, quantity)
     prove every piece in pieces {
       if answers(pieces, offers, deadline, piece, quantity) {
         answers(others, offers, deadline, piece, quantity)
       }
     }
-  }
-
-  prove every piece in others { is_fairly_marked(others, offers, deadline, piece) } by {
-    if piece.is_live { prove is_fairly_marked(pieces, offers, deadline, piece) }
   }
 }
 
@@ -361,46 +330,10 @@ pub spec fn is_extension(more: [Seen], pieces: [Seen]) -> Bool {
     }
 }
 
-proof fn stays_first(pieces: [Seen], more: [Seen], at: Int, quantity: Int) {
-  require is_extension(more, pieces),
-    0 <= at < pieces.size,
-    comes_first(pieces, pieces[at], quantity)
-
-  claim comes_first(more, more[at], quantity)
-
-  prove every other in 0..more.size {
-    if is_reached(more[other], quantity) {
-      more[other] == more[at] or more[at].place < more[other].place
-    }
-  } by {
-    prove is_reached(pieces[other], quantity)
-  }
-}
-
 pub proof fn serves_with_more(pieces: [Seen], more: [Seen], offers: [Offer], deadline: Int) {
   require is_extension(more, pieces), serves(pieces, offers, deadline)
 
   claim serves(more, offers, deadline)
-
-  prove every quantity in 1..=max_quantity {
-    serves_quantity(more, offers, deadline, quantity)
-  } by {
-    prove serves_quantity(pieces, offers, deadline, quantity)
-    prove every at in 0..pieces.size {
-      if answers(pieces, offers, deadline, pieces[at], quantity) {
-        answers(more, offers, deadline, more[at], quantity)
-      }
-    } by {
-      stays_first(pieces, more, at, quantity)
-    }
-  }
-
-  prove every at in 0..more.size { is_fairly_marked(more, offers, deadline, more[at]) } by {
-    if more[at].is_live and more[at].is_marked {
-      prove is_fairly_marked(pieces, offers, deadline, pieces[at])
-      stays_first(pieces, more, at, pieces[at].start)
-    }
-  }
 }
 
 pub proof fn nothing_serves_early(pieces: [Seen], offers: [Offer], deadline: Int) {
@@ -438,15 +371,6 @@ proof fn best_is_alike(
 
   claim is_best(offers, deadline, position, quantity, low, high)
     == is_best(others, deadline, position, quantity, low, high)
-
-  prove every other in 0..offers.size {
-    every amount in low..=high {
-      can_order(offers, deadline, other, amount) == can_order(others, deadline, other, amount)
-        and (amount < 1
-          or amount > max_quantity
-          or charge(offers[other], amount) == charge(others[other], amount))
-    }
-  }
 }
 
 pub proof fn serves_alike(pieces: [Seen], offers: [Offer], others: [Offer], deadline: Int) {
@@ -457,8 +381,6 @@ pub proof fn serves_alike(pieces: [Seen], offers: [Offer], others: [Offer], dead
   prove every quantity in 1..=max_quantity {
     serves_quantity(pieces, others, deadline, quantity)
   } by {
-    prove serves_quantity(pieces, offers, deadline, quantity)
-    prove is_supplied(offers, deadline, quantity) == is_supplied(others, deadline, quantity)
     prove every piece in pieces {
       if answers(pieces, offers, deadline, piece, quantity) {
         answers(pieces, others, deadline, piece, quantity)
@@ -470,7 +392,6 @@ pub proof fn serves_alike(pieces: [Seen], offers: [Offer], others: [Offer], dead
   }
 
   prove every piece in pieces { is_fairly_marked(pieces, others, deadline, piece) } by {
-    prove is_fairly_marked(pieces, offers, deadline, piece)
     best_is_alike(offers, others, deadline, piece.offer, piece.start, piece.start, max_quantity)
   }
 }

@@ -1,3 +1,5 @@
+// What it means for a narrow item to have its offers' terms.
+
 part of narrow
 
 pub spec fn quantity_of(price: PackedPrice) -> Int { Int(price) % 65_536 }
@@ -85,23 +87,6 @@ pub proof fn place_stays(before: NarrowItems, items: NarrowItems, place: Place) 
   require before.has(place), items.keeps(before)
 
   claim items.has(place)
-
-  prove items.offers[place.first_offer..place.end_offer]
-    == before.offers[place.first_offer..place.end_offer]
-  prove every at, offer in place.source {
-    is_offer(
-      items.offers[place.first_offer + at],
-      items.prices[place.first_price..items.price_count],
-      offer,
-    )
-  } by {
-    offer_stays(
-      before.offers[place.first_offer + at],
-      before.prices[place.first_price..before.price_count],
-      items.prices[place.first_price..items.price_count],
-      offer,
-    )
-  }
 }
 
 proof fn offer_stays(
@@ -115,23 +100,6 @@ proof fn offer_stays(
     every at in 0..prices.size { more[at] == prices[at] }
 
   claim is_offer(narrow, more, offer)
-
-  prove more[narrow.first_price + 1..narrow.end_price]
-    == prices[narrow.first_price + 1..narrow.end_price]
-}
-
-proof fn rising_are_breaks(prices: [PackedPrice], breaks: [PriceBreak]) {
-  require prices.size == breaks.size <= price_stride
-  require every at in 0..breaks.size {
-    is_packed(prices[at], breaks[at])
-      and (at == breaks.size - 1 or breaks[at].quantity < breaks[at + 1].quantity)
-  }
-
-  claim are_breaks(prices, breaks)
-
-  prove every later in 0..breaks.size {
-    every at in 0..later { breaks[at].quantity < breaks[later].quantity }
-  }
 }
 
 proof fn same_prices(narrow: NarrowOffer, prices: [PackedPrice], wide: Offer, offer: Offer) {
@@ -145,8 +113,6 @@ proof fn same_prices(narrow: NarrowOffer, prices: [PackedPrice], wide: Offer, of
   claim has_one_price_each(wide.breaks)
   claim every quantity in 1..=max_quantity { price_at(wide, quantity) == price_at(offer, quantity) }
 
-  prove every each in wide.breaks { offer.breaks.has(each) }
-  prove every each in offer.breaks { wide.breaks.has(each) }
   prove every quantity in 1..=max_quantity {
     break_reached(wide.breaks, quantity) == break_reached(offer.breaks, quantity)
   }
@@ -171,22 +137,6 @@ pub proof fn price_applies(narrow: NarrowOffer, prices: [PackedPrice], offer: Of
   ) {
     price_at(offer, quantity) == unit_price_of(prices[at])
   }
-
-  own = prices[narrow.first_price + 1..narrow.end_price]
-  index = at - narrow.first_price - 1
-  prove index + 1 == own.size or own[index + 1] == prices[at + 1]
-  prove index == -1 or own[index] == prices[at]
-  prove every quantity in max(quantity_of(prices[at]), offer.min_order)..=price_end(
-    narrow, prices, at,
-  ) {
-    price_at(offer, quantity) == unit_price_of(prices[at])
-  } by {
-    if index == -1 {
-      prove break_reached(offer.breaks, quantity) is none
-    } else {
-      prove break_reached(offer.breaks, quantity) is some(found) and is_packed(own[index], found)
-    }
-  }
 }
 
 // Nothing about the offer changes past the top quantity.
@@ -203,9 +153,4 @@ pub proof fn offer_is_narrow(narrow: NarrowOffer, prices: [PackedPrice], offer: 
   require is_offer(narrow, prices, offer)
 
   claim is_narrow_offer(offer)
-
-  prove every each in offer.breaks { each.quantity <= top_quantity }
-  prove every quantity in top_quantity..=max_quantity {
-    break_reached(offer.breaks, quantity) == break_reached(offer.breaks, top_quantity)
-  }
 }

@@ -1,3 +1,5 @@
+// Why packed numbers and bits read back.
+
 part of packing
 
 proof fn load_has_number(bytes: [u8], at: Int, width: Int) {
@@ -6,16 +8,10 @@ proof fn load_has_number(bytes: [u8], at: Int, width: Int) {
   claim Int.wrap(bytes.load_le64(at)) & masks[width] == number_at(bytes, at, width)
   claim if fits(bytes.load_le64(at), width) { number_at(bytes, at, width) == bytes.load_le64(at) }
 
-  loads_64(bytes, at)
-  prove little_endian(bytes[at..at + 8]) % pow256(width)
-      == little_endian(bytes[at..at + width]) by {
-    cases width
-  }
+  prove little_endian(bytes[at..at + 8]) % pow256(width) == little_endian(bytes[at..at + width])
 
   prove Int.wrap(bytes.load_le64(at)) & masks[width]
-      == bytes.load_le64(at) % pow256(width) % (1 << 63) by {
-    cases width
-  }
+    == bytes.load_le64(at) % pow256(width) % (1 << 63)
 }
 
 // The `size` bytes at `from` in one list are those at `to` in the other.
@@ -29,8 +25,6 @@ pub proof fn number_moves(bytes: [u8], from: Int, others: [u8], to: Int, width: 
   require are_copied(bytes, from, others, to, width)
 
   claim number_at(others, to, width) == number_at(bytes, from, width)
-
-  prove others[to..to + width] == bytes[from..from + width]
 }
 
 pub proof fn column_moves(bytes: [u8], from: Int, others: [u8], to: Int, width: Int, count: Int) {
@@ -38,8 +32,6 @@ pub proof fn column_moves(bytes: [u8], from: Int, others: [u8], to: Int, width: 
 
   claim every index in 0..count {
     number_at(others, to + index * width, width) == number_at(bytes, from + index * width, width)
-  } by {
-    number_moves(bytes, from + index * width, others, to + index * width, width)
   }
 }
 
@@ -56,9 +48,7 @@ proof fn load_has_bits(bytes: [u8], start: Int, byte: Int) {
 proof fn load_has_bit(bytes: [u8], at: Int, bit: Int) {
   require 0 <= at, at + 8 <= bytes.size, 0 <= bit < 64
 
-  claim has_bit(bytes.load_le64(at), bit) == has_bit(bytes[at + bit / 8], bit % 8) by {
-    cases bit / 8
-  }
+  claim has_bit(bytes.load_le64(at), bit) == has_bit(bytes[at + bit / 8], bit % 8)
 }
 
 proof fn highest_bit(word: u64, count: Int) {

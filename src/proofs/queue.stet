@@ -1,3 +1,5 @@
+// Why the queue has every tier of an item's offers, in order of delivery.
+
 part of sweep
 
 // Sorting. An offer's key is its lead time and then its position, in a byte each.
@@ -34,7 +36,7 @@ proof fn ones_are_rank(mask: u64, keys: [u16], key: u16) {
 
   claim mask.count_ones() == rank_of(keys, key)
 
-  prove mask.count_ones() == ones_below(mask, 64) by { unfold ones_below(mask, 64) 65 }
+  prove mask.count_ones() == ones_below(mask, 64)
   prove every end in 0..=64 { ones_below(mask, end) == rank_of(keys[..end], key) }
 }
 
@@ -49,14 +51,6 @@ proof fn rank_in_parts(offers: [NarrowOffer], keys: [u16], key: u16) {
   claim if offers.size <= 64 { rank_of(keys, key) == rank_of(keys[0..64], key) }
 }
 
-proof fn rank_rises(keys: [u16], at: Int, key: u16) {
-  require 0 <= at < keys.size, keys[at] < key
-
-  claim rank_of(keys, keys[at]) < rank_of(keys, key)
-
-  if at < keys.size - 1 { rank_rises(keys[..keys.size - 1], at, key) }
-}
-
 proof fn ranks_are_places(offers: [NarrowOffer], keys: [u16]) {
   require are_keys(offers, keys)
 
@@ -64,9 +58,6 @@ proof fn ranks_are_places(offers: [NarrowOffer], keys: [u16]) {
     every other in 0..offers.size {
       at == other or rank_of(keys, keys[at]) != rank_of(keys, keys[other])
     }
-  } by {
-    if keys[at] < keys[other] { rank_rises(keys, at, keys[other]) }
-    if keys[other] < keys[at] { rank_rises(keys, other, keys[at]) }
   }
 }
 
@@ -87,9 +78,7 @@ proof fn ranks_sort(offers: [NarrowOffer], keys: [u16], placed: [u16]) {
   prove every at in 0..sorted.size { placed[at] == sorted[at] } by {
     key = sorted[at]
     prove rank_of(sorted[..at], key) == at and rank_of(sorted[at..], key) == 0
-    prove rank_of(sorted, key) == at
     prove rank_of(own, key) == at and rank_of(keys[offers.size..], key) == 0
-    prove rank_of(keys, key) == at and own.has(key)
   }
 
   prove every position in 0..offers.size {
@@ -148,10 +137,6 @@ proof fn prices_with_offer(offers: [NarrowOffer], keys: [u16], done: Int) {
   claim prices_up_to(offers, previous) + offer.end_price - offer.first_price
     == prices_up_to(offers, keys[done])
     <= max_prices
-
-  prove every at, each in offers {
-    any key in keys { key == 256 * each.lead_days + at }
-  }
 
   prices_between(offers, previous, keys[done], keys[done] % 256)
   prices_are_part(offers, keys[done])
@@ -341,11 +326,6 @@ proof fn list_grows(
   claim adds_offer(before.list(start), queue.list(end), item.prices, offer, keys[done])
 
   source = item.source[keys[done] % 256]
-  prove narrow.is_offer(offer, item.prices, source) and start < end
-  prove start == 0
-    or (key_in(before.list(start)[start - 1]) < keys[done]
-      and queue.tags[start - 1] != queue.tags[start])
-  prove every at in 0..start { queue.list(end)[at] == before.list(start)[at] }
   prove every at in start..end {
     is_tier_at(queue.list(end)[at], item.prices, offer, keys[done], offer.first_price + at - start)
   } by {
@@ -418,11 +398,6 @@ proof fn days_with_offer(before: [Tier], tiers: [Tier], old_ends: [u16], ends: [
   require every at in 0..ends.size - 1 { ends[at] == old_ends[at] }
 
   claim are_days(tiers, ends)
-
-  prove every at in 0..ends.size - 1 { is_day(tiers, ends[at], ends[at + 1]) } by {
-    prove at + 1 >= old_ends.size or is_day(before, old_ends[at], old_ends[at + 1])
-    prove at + 2 >= old_ends.size or is_day(before, old_ends[at + 1], old_ends[at + 2])
-  }
 }
 
 proof fn all_tiers(tiers: [Tier], item: NarrowItem, keys: [u16]) {
@@ -431,8 +406,4 @@ proof fn all_tiers(tiers: [Tier], item: NarrowItem, keys: [u16]) {
     are_tiers_for(tiers, item.source, keys)
 
   claim are_all_tiers(tiers, item.source)
-
-  prove every position, offer in item.source { narrow.is_narrow_offer(offer) } by {
-    narrow.offer_is_narrow(item.offers[position], item.prices, offer)
-  }
 }

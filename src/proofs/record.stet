@@ -1,3 +1,5 @@
+// What a general record means, and why searching it gives the right answer.
+
 part of record
 
 // The format again, in numbers that can't overflow.
@@ -184,8 +186,6 @@ proof fn all_can_be_read(bytes: [u8], start: Int) {
     plan.rows_start
       <= row_start(plan.rows_start, plan.piece_count, row)
       <= plan.prices.start - 2 * half_row(plan.piece_count)
-  } by {
-    rows_are_apart(plan.piece_count, row, plan.row_count)
   }
 }
 
@@ -399,10 +399,6 @@ proof fn found_in_envelopes(
         == (rows > 0 and index < reached and bit_at(bytes, at, index))
       and model.is_ahead(seen[index], quantity)
         == (rows > 0 and index >= reached and bit_at(bytes, at + half_row(plan.piece_count), index))
-  } by {
-    prove row_bit(bytes, plan.rows_start, seen.size, rows - 1, 0, index) == bit_at(bytes, at, index)
-    prove row_bit(bytes, plan.rows_start, seen.size, rows - 1, 1, index)
-      == bit_at(bytes, at + half_row(seen.size), index)
   }
 
   prove every index in 0..seen.size {

@@ -1,3 +1,5 @@
+// Why a general record reads back as it was written, wherever it's copied to.
+
 part of record
 
 proof fn widths_read_back(widths: Widths) {
@@ -56,8 +58,6 @@ proof fn field_moves(bytes: [u8], field: Field, others: [u8], moved: Field, coun
   require are_copied(bytes, field.start, others, moved.start, count * field.width)
 
   claim every index in 0..count { moved.at(others, index) == field.at(bytes, index) }
-
-  packing.column_moves(bytes, field.start, others, moved.start, field.width, count)
 }
 
 proof fn field_stays(bytes: [u8], more: [u8], field: Field, count: Int) {
@@ -68,8 +68,6 @@ proof fn field_stays(bytes: [u8], more: [u8], field: Field, count: Int) {
     field.end(count) <= bytes.size
 
   claim every index in 0..count { field.at(more, index) == field.at(bytes, index) }
-
-  field_moves(bytes, field, more, field, count)
 }
 
 // Rows
@@ -91,29 +89,6 @@ spec fn has_bits(
         and row_bit(bytes, rows_start, pieces.size, row, 1, index)
           == (is_done and piece.first_row <= row < piece.bargain_end_row)
     }
-  }
-}
-
-proof fn rows_are_apart(piece_count: Int, row: Int, later: Int) {
-  require 0 <= row < later, piece_count >= 0
-
-  claim 0 <= row * (2 * half_row(piece_count))
-  claim row * (2 * half_row(piece_count)) + 2 * half_row(piece_count)
-    <= later * (2 * half_row(piece_count))
-}
-
-proof fn no_bits_yet(bytes: [u8], rows_start: Int, row_count: Int, pieces: [SharedPiece]) {
-  require rows_start >= 0, every at in rows_start..bytes.size { bytes[at] == 0 }
-
-  claim has_bits(bytes, rows_start, row_count, pieces, 0, 0)
-
-  prove every row in 0..row_count {
-    every index in 0..pieces.size {
-      not row_bit(bytes, rows_start, pieces.size, row, 0, index)
-        and not row_bit(bytes, rows_start, pieces.size, row, 1, index)
-    }
-  } by {
-    rows_are_apart(pieces.size, row, row_count)
   }
 }
 
@@ -145,12 +120,6 @@ proof fn one_bit_is_set(
             or row_bit(before, rows_start, piece_count, other, half, index))
       }
     }
-  } by {
-    if other < row { rows_are_apart(piece_count, other, row) }
-    if row < other { rows_are_apart(piece_count, row, other) }
-    prove (row_start(rows_start, piece_count, other) + half * half_row(piece_count) + index / 8
-        == byte)
-      == (other == row and half == side and index / 8 == bit / 8)
   }
 }
 
@@ -166,17 +135,6 @@ proof fn rows_move(
   require are_copied(bytes, from, others, to, row_count * (2 * half_row(pieces.size)))
 
   claim has_rows(others, to, row_count, pieces)
-
-  prove every row in 0..row_count {
-    every index in 0..pieces.size {
-      row_bit(others, to, pieces.size, row, 0, index)
-          == row_bit(bytes, from, pieces.size, row, 0, index)
-        and row_bit(others, to, pieces.size, row, 1, index)
-          == row_bit(bytes, from, pieces.size, row, 1, index)
-    }
-  } by {
-    rows_are_apart(pieces.size, row, row_count)
-  }
 }
 
 // The whole record
@@ -229,8 +187,6 @@ proof fn parts_are_whole(
   rows_move(with_pieces, plan.rows_start, bytes, plan.rows_start, plan.row_count, envelopes.pieces)
   prove has_pieces(bytes, plan, envelopes.pieces)
   prove plan_at(bytes, start) == plan
-  prove stores(bytes, plan_at(bytes, start), offers, envelopes)
-  prove plan.piece_count <= plan.piece_count * plan.counts.width
 }
 
 // A record means the same wherever it's copied to.

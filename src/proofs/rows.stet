@@ -1,3 +1,5 @@
+// Why the first piece that a quantity and a deadline reach is the cheapest.
+
 part of sweep
 
 // The pieces so far by their numbers, and where each is in the order.
@@ -44,26 +46,6 @@ spec fn with_one_after(places: [Int], right: Int) -> [Int] {
   }
 
   places.map(place => place + Int(place > place_of(places, right))) + [place_of(places, right) + 1]
-}
-
-proof fn stay_linked(before: [u8], next: [u8], places: [Int], right: Int, is_new: Bool) {
-  require are_linked(before, places),
-    places.size < max_pieces,
-    right == head or 0 <= right < places.size
-  require before.size == 256, next.size == 256
-  require next[places.size] == before[right],
-    next[right] == if is_new { places.size } else { before[right] }
-  require every number in 0..256 {
-    number == right or number == places.size or next[number] == before[number]
-  }
-
-  spec now = if is_new { with_one_after(places, right) } else { places }
-  claim are_linked(next, now)
-
-  prove is_linked(before, places, right) and are_places(now) and is_linked(next, now, head)
-  prove every number in 0..now.size { is_linked(next, now, number) } by {
-    prove number == places.size or is_linked(before, places, number)
-  }
 }
 
 // What the rows serve
@@ -125,30 +107,11 @@ spec fn next_day(tiers: [Tier], at: Int) -> Int {
   if tiers.get(at) is some(tier) { day_in(tier) } else { Int.max_value() + 1 }
 }
 
-proof fn each_offer_has_a_tier(offers: [Offer], tiers: [Tier]) {
-  require are_all_tiers(tiers, offers)
-
-  claim every position in 0..offers.size {
-    any tier in tiers { day_in(tier) == offers[position].lead_days }
-  } by {
-    prove has_all_of(tiers, offers[position], position) and narrow.is_narrow_offer(offers[position])
-    prove any tier in tiers { key_in(tier) % 256 == position and tier.covers(top_quantity) }
-  }
-}
-
 proof fn no_rows_yet(offers: [Offer], tiers: [Tier]) {
   require are_all_tiers(tiers, offers)
 
   spec empty = Book { pieces: [], places: [] }
   claim is_book_of(empty, [], offers, next_day(tiers, 0))
-
-  each_offer_has_a_tier(offers, tiers)
-  prove every offer in offers { offer.lead_days >= next_day(tiers, 0) }
-  prove every deadline in Int.min_value()..next_day(tiers, 0) {
-    serves(seen_in(empty, [], min(deadline, max_days)), offers, deadline)
-  } by {
-    model.nothing_serves_early(seen_in(empty, [], min(deadline, max_days)), offers, deadline)
-  }
 }
 
 proof fn book_serves_later(book: Book, days: [u8], offers: [Offer], from: Int, end: Int) {
@@ -157,11 +120,9 @@ proof fn book_serves_later(book: Book, days: [u8], offers: [Offer], from: Int, e
 
   claim is_book_of(book, days, offers, end)
 
-  prove serves(seen_in(book, days, min(from, max_days)), offers, from)
   prove every later in from + 1..end {
     serves(seen_in(book, days, min(later, max_days)), offers, later)
   } by {
-    prove seen_in(book, days, min(later, max_days)) == seen_in(book, days, from)
     model.serves_later(seen_in(book, days, from), offers, from, later)
   }
 }
@@ -181,12 +142,6 @@ proof fn rows_until_next(
   require day <= max_days, is_book_of(book, days, offers, day + 1)
 
   claim is_book_of(book, days, offers, next_day(tiers, end))
-
-  each_offer_has_a_tier(offers, tiers)
-  prove every offer in offers { not (day < offer.lead_days < next_day(tiers, end)) }
-  prove every later in day + 1..next_day(tiers, end) { model.is_quiet(offers, day, later) } by {
-    lines.quiet_without_offers(offers, day, later)
-  }
 
   book_serves_later(book, days, offers, day, next_day(tiers, end))
 }
@@ -272,12 +227,6 @@ proof fn day_is_quiet(book: Book, days: [u8], pieces: [Tier], offers: [Offer], d
     }
   } by {
     span_at(pieces, offers, day, quantity)
-    piece = pieces[lanes.lane_at(pieces, min(quantity, top_quantity))]
-    if can_order(offers, day, position, quantity) {
-      prove has_lane(book, days, piece, offers)
-      prove can_order(offers, day - 1, key_in(piece) % 256, quantity)
-      prove not rules.beats(offers, position, quantity, key_in(piece) % 256, quantity)
-    }
   }
 
   book_serves_later(book, days, offers, day - 1, day + 1)
@@ -310,10 +259,7 @@ proof fn rank_decides(pieces: [Tier], offers: [Offer], day: u8, lane: Int, best:
   claim lines.is_least(offers, day, rank_in(min(best, rank)), pieces[lane].first)
 
   piece = pieces[lane]
-  prove is_span(offers, day, piece) and is_real(piece)
-  prove lane + 1 == pieces.size or lanes.are_neighbors(piece, pieces[lane + 1])
   own = Rank { total: piece.line().cost(piece.first), lead_days: day_in(piece) }
-  prove rank_in(rank) == own
   lines.least_with_span(
     offers,
     day,
@@ -408,31 +354,10 @@ spec fn is_recording(
     }
 }
 
-proof fn starts_recording(book: Book, days: [u8], pieces: [Tier], offers: [Offer], day: Int) {
-  require is_book_of(book, days, offers, day),
-    has_lanes(book, days, pieces, offers),
-    are_spans(pieces, offers, day)
-
-  claim is_recording(book, book, pieces, offers, day, days.size, pieces.size, head)
-  claim lines.is_least(offers, day, none, max_quantity + 1)
-
-  prove every at in 0..pieces.size { is_to_do(book, pieces[at], offers, day, days.size) } by {
-    if has_number(pieces[at]) and is_bargain_at(offers, day, pieces[at]) {
-      prove has_lane(book, days, pieces[at], offers) and is_span(offers, day, pieces[at])
-      lines.bargain_earlier(offers, last_day(days), day, key_in(pieces[at]) % 256, pieces[at].first)
-    }
-  }
-}
-
 proof fn renumbering_keeps_spans(spans: [Tier], pieces: [Tier], offers: [Offer], day: Int) {
   require are_spans(spans, offers, day), are_renumbered(spans, pieces)
 
   claim are_spans(pieces, offers, day)
-
-  renumbering_keeps_lines(spans, pieces)
-  prove every lane in 0..pieces.size { is_span(offers, day, pieces[lane]) } by {
-    prove is_span(offers, day, spans[lane]) and pieces[lane].line() == spans[lane].line()
-  }
 }
 
 proof fn numbers_are_known(
@@ -455,10 +380,6 @@ proof fn numbers_are_known(
   claim right == head or right < book.pieces.size
   claim held[lane].has_moved()
     or (number_in(held[lane]) < book.pieces.size and bargain_end(book, held[lane]) <= row)
-
-  prove is_span(offers, day, spans[lane]) and is_to_do(book, held[lane], offers, day, row)
-  prove lines.is_winning(offers, day, real_line(spans[lane].line()), spans[lane].first)
-  prove lane + 1 == held.size or is_done(book, held[lane + 1], offers, day, row)
 }
 
 proof fn records_lane(
@@ -495,30 +416,12 @@ proof fn records_lane(
   numbers_are_known(before, book, spans, held, offers, day, row, lane, right)
   renumbering_keeps_lines(spans, held)
   prove is_to_do(book, held[lane], offers, day, row) and extends(before, book, offers, day, row)
-  prove lane + 1 == held.size or is_done(book, held[lane + 1], offers, day, row)
-  prove every one in 0..book.pieces.size {
-    every other in 0..book.pieces.size {
-      (after.places[one] < after.places[other]) == (book.places[one] < book.places[other])
-    }
-  }
 
   prove extends(before, after, offers, day, row)
   prove is_recorded(after, pieces[lane])
-  prove is_done(after, pieces[lane], offers, day, row)
-  prove every at in lane + 1..held.size { is_done(after, pieces[at], offers, day, row) } by {
-    prove is_done(book, held[at], offers, day, row)
-      and held[lane].last < held[at].first
-      and number_in(held[at]) != number
-    prove book.places[number_in(held[at])] <= book.places[right]
-    prove is_recorded(after, held[at])
-  }
+  prove every at in lane + 1..held.size { is_done(after, pieces[at], offers, day, row) }
 
-  prove every at in 0..lane { is_to_do(after, pieces[at], offers, day, row) } by {
-    prove is_to_do(book, held[at], offers, day, row) and held[at].last < held[lane].first
-    if has_number(held[at]) {
-      prove number_in(held[at]) != number and is_recorded(after, held[at])
-    }
-  }
+  prove every at in 0..lane { is_to_do(after, pieces[at], offers, day, row) }
 }
 
 proof fn row_serves(
@@ -561,7 +464,6 @@ proof fn row_serves(
     span_at(pieces, offers, day, quantity)
     tier = pieces[lanes.lane_at(pieces, min(quantity, top_quantity))]
     if is_real(tier) {
-      prove is_done(book, tier, offers, day, row)
       lines.drop_is_at_start(
         offers,
         day,
@@ -571,12 +473,6 @@ proof fn row_serves(
         quantity,
       )
       prove model.comes_first(seen, seen[number_in(tier)], quantity)
-      prove model.answers(seen, offers, day, seen[number_in(tier)], quantity)
-    } else {
-      prove every number in 0..seen.size { seen[number].start > quantity } by {
-        prove is_orderable(offers, book.pieces[number])
-          and not can_order(offers, day, book.pieces[number].offer, quantity)
-      }
     }
   }
 
@@ -587,12 +483,8 @@ proof fn row_serves(
     tier = pieces[lane]
     if is_real(tier) {
       prove is_done(book, tier, offers, day, row) and is_span(offers, day, tier)
-      prove lines.is_winning(offers, day, real_line(tier.line()), tier.first)
-      prove model.comes_first(seen, seen[number_in(tier)], tier.first)
     }
   }
-
-  prove every number in 0..seen.size { model.is_fairly_marked(seen, offers, day, seen[number]) }
 }
 
 proof fn ends_recording(
@@ -621,21 +513,10 @@ proof fn ends_recording(
     and has_lanes(book, days, pieces, offers)
     and are_numbered(pieces)
 
-  prove extends(before, book, offers, day, old_days.size) and last_day(days) == day
-  prove is_sound_book(book, days, offers)
-  prove every lane in 0..pieces.size {
-    not is_real(pieces[lane])
-      or (has_number(pieces[lane]) and has_lane(book, days, pieces[lane], offers))
-  } by {
-    prove is_span(offers, day, pieces[lane])
-    prove not is_real(pieces[lane]) or is_done(book, pieces[lane], offers, day, old_days.size)
-  }
-
   row_serves(before, book, days, pieces, offers, day, right)
   prove every deadline in Int.min_value()..Int(day) {
     serves(seen_in(book, days, min(deadline, max_days)), offers, deadline)
   } by {
-    prove serves(seen_in(before, old_days, min(deadline, max_days)), offers, deadline)
     model.serves_with_more(
       seen_in(before, old_days, deadline),
       seen_in(book, days, deadline),
@@ -681,7 +562,6 @@ proof fn links_reach(sweep: Sweep, place: Int) {
   claim sweep.rows.places.get(sweep.number_at(place)) == place
 
   if place > 0 { links_reach(sweep, place - 1) }
-  prove is_linked(sweep.rows.next, sweep.rows.places, sweep.number_at(place - 1))
 }
 
 pub proof fn pieces_are_sound(sweep: Sweep, offers: [Offer]) {
@@ -692,7 +572,6 @@ pub proof fn pieces_are_sound(sweep: Sweep, offers: [Offer]) {
     sweep.piece_at(place).start >= 1 and sweep.piece_at(place).offer < offers.size
   } by {
     links_reach(sweep, place)
-    prove is_orderable(offers, sweep.rows.book(sweep.piece_count()).pieces[sweep.number_at(place)])
   }
 }
 
@@ -708,15 +587,9 @@ pub proof fn pieces_serve(sweep: Sweep, offers: [Offer], seen: [Seen], deadline:
 
   (book, days) = (sweep.rows.book(sweep.piece_count()), sweep.rows.day_list())
   numbered = seen_in(book, days, day)
-  prove every place in 0..seen.size { numbered.get(sweep.number_at(place)) == seen[place] } by {
-    links_reach(sweep, place)
-    prove book.pieces[sweep.number_at(place)].bargain_end_day <= days.size
-  }
+  prove every place in 0..seen.size { numbered.get(sweep.number_at(place)) == seen[place] }
 
-  prove every number in 0..numbered.size { seen.get(book.places[number]) == numbered[number] } by {
-    links_reach(sweep, book.places[number])
-    prove sweep.number_at(book.places[number]) == number
-  }
+  prove every number in 0..numbered.size { seen.get(book.places[number]) == numbered[number] }
 
   model.serves_in_any_order(numbered, seen, offers, deadline)
 }
