@@ -87,20 +87,41 @@ of `part` for general records. An item's size and building time are quadratic at
 that all win somewhere, each with its own lead time, take 12 MB.
 
 ## What's proved
-- A fee plus a price times a quantity is computed exactly for an answer, and never overflows.
-- For a general record, the quantity at which one cost line starts or stops being strictly cheaper
-  than another is found exactly. Building an envelope from those crossings is only tested, and so are
-  a compact record's crossings.
-- Given the best exact order and the best larger one, an answer keeps the exact one, and suggests the
-  larger one beside it just when that costs strictly less. Finding those two orders is only tested.
-- `lookup` and `lookup_all` fail just when an item isn't in the catalog.
+These hold for every list of offers, quantity and deadline, and for both kinds of record, from
+`add_item` through the bytes to the answer. src/rules.stet says what a right answer is, and shares no
+code with the package. proved.stet states the rules on the calls that you make. Those two are all that
+a reviewer has to read, and src/proofs/ has the reasons.
+
+- Each order in an answer has the supplier and lead time of the offer that it names, and exactly the
+  total that offer charges. It arrives by the deadline, and meets the offer's minimum order.
+- If any offer can supply the quantity in time, you get an exact order, and no such offer is cheaper.
+  A tie goes to the earlier delivery, and then to the offer that's listed first.
+- Extra is suggested just when some larger order costs strictly less, or when only a larger one can be
+  placed. It's the cheapest of all larger orders, with ties going to the earlier delivery and then to
+  the smaller order.
+- `lookup_all` gives each query the answer that `lookup` does, and the quick search of a compact record
+  gives that of the full one. `lookup` and `lookup_all` fail just when an item isn't in the catalog.
+- `add_item` fails just when an offer has two prices for one quantity. Items are numbered in order, and
+  one that's refused takes no number and changes no answer.
+- Any catalog's `bytes()` load again, with the same answers.
+- A block of any size only loads if its checksum matches and every piece of every record can be
+  searched. So a change to any one byte is refused.
+- Loading and looking up always end, and never panic, even on a forged block.
+- No index, sum or conversion can fail while building either, and packing an item always ends. Two
+  things are left to run time: a panic if one item's record would have over 2^63 bytes, and the overflow
+  check on the count of items.
+
+The proofs assume that the standard library does what it says, that work on several cores has a plain
+loop's result, and that memory doesn't run out.
 
 ## What's only tested
-- That a lookup gives the supplier and total that pricing every offer gives (tests/plain.stet), never
-  chooses a late offer, respects minimum orders, breaks ties by delivery and finds the best way to
-  order extra. The tests use small numbers that often tie, items on each side of a compact record's
-  limits, numbers up to the largest Int, items with thousands of pieces, and a million items.
-- That a loaded catalog of either version gives the same answers, and that one that's cut short or
-  has a flipped bit is refused.
-- That a forged block can't cause a panic. Reads of the block are also bounds-checked at run time. The
-  checksum only catches accidents, so a forger can still change the answers.
+- That damage to more than one byte is refused, as when a block is cut short. That rests on a 32-bit
+  checksum, which can miss about one accident in four billion. It's no defense against a forger, who can
+  change the answers.
+- That a block which the old package wrote in version 1 gives its offers' answers.
+- Which `LoadError` a bad block gets, and which offer, quantity or item a failure names.
+- That ordinary items get compact records, and that the format stays as it's written down.
+- That the built program does what the source says, on real vector instructions and threads.
+  test/full_size.stet compares it with pricing every offer (tests/plain.stet), on a million items, on
+  ties and on the largest numbers of a compact record. The other tests make the same comparison, which
+  also checks src/rules.stet against a second reading of the spec.
