@@ -89,8 +89,8 @@ that all win somewhere, each with its own lead time, take 12 MB.
 ## What's proved
 These hold for every list of offers, quantity and deadline, and for both kinds of record, from
 `add_item` through the bytes to the answer. src/rules.stet says what a right answer is, and shares no
-code with the package. proved.stet states the rules on the calls that you make. Those two are all that
-a reviewer has to read, and src/proofs/ has the reasons.
+code with the package. proved.stet and the claims in cheapest.stet state the rules on the calls that
+you make, and src/proofs/ has the reasons.
 
 - Each order in an answer has the supplier and lead time of the offer that it names, and exactly the
   total that offer charges. It arrives by the deadline, and meets the offer's minimum order.
