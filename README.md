@@ -100,9 +100,10 @@ you make, and src/proofs/ has the reasons.
   placed. It's the cheapest of all larger orders, with ties going to the earlier delivery and then to
   the smaller order.
 - `lookup_all` gives each query the answer that `lookup` does, and the quick search of a compact record
-  gives that of the full one. `lookup` and `lookup_all` fail just when an item isn't in the catalog.
-- `add_item` fails just when an offer has two prices for one quantity. Items are numbered in order, and
-  one that's refused takes no number and changes no answer.
+  gives that of the full one. `lookup` and `lookup_all` fail just when an item isn't in the catalog,
+  and they name that item.
+- `add_item` fails just when an offer has two prices for one quantity, and it names that offer and
+  quantity. Items are numbered in order, and one that's refused takes no number and changes no answer.
 - Any catalog's `bytes()` load again, with the same answers.
 - A block of any size only loads if its checksum matches and every piece of every record can be
   searched. So a change to any one byte is refused.
@@ -119,7 +120,7 @@ loop's result, and that memory doesn't run out.
   checksum, which can miss about one accident in four billion. It's no defense against a forger, who can
   change the answers.
 - That a block which the old package wrote in version 1 gives its offers' answers.
-- Which `LoadError` a bad block gets, and which offer, quantity or item a failure names.
+- Which `LoadError` a bad block gets.
 - That ordinary items get compact records, and that the format stays as it's written down.
 - That the built program does what the source says, on real vector instructions and threads.
   test/full_size.stet compares it with pricing every offer (tests/plain.stet), on a million items, on

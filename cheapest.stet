@@ -108,6 +108,7 @@ pub fn Builder.new() -> Builder {
 // Adds an item and returns its number. Items count up from 0, and one that's refused takes none.
 pub fn Builder.add_item(edit self, item_offers: [Offer]) -> Size fails ConflictingBreaks {
   claim succeeds == every offer in item_offers { has_one_price_each(offer.breaks) }
+  claim if fails ConflictingBreaks(conflict) { conflict.is_in(item_offers) }
   claim if succeeds {
     result == old @items.size and @items == old @items + [item_offers]
   }
@@ -410,6 +411,7 @@ pub inline fn Catalog.lookup(self, item: Int, quantity: Quantity, deadline: Int)
   claim never panics
   claim terminates
   claim fails == not (0 <= item < @size)
+  claim if fails UnknownItem(unknown) { unknown.item == item }
   claim every item_offers: List<Offer> {
     if @holds(item, item_offers) {
       succeeds and is_right(result, item_offers, quantity, deadline)
@@ -517,6 +519,10 @@ pub fn Catalog.lookup_all(self, queries: [Query]) -> List<Answer> fails UnknownI
   claim never panics
   claim terminates
   claim fails == queries.any(query => not (0 <= query.item < @size))
+  claim if fails UnknownItem(unknown) {
+    not (0 <= unknown.item < @size) and queries.any(query => query.item == unknown.item)
+  }
+
   claim if succeeds {
     result.size == queries.size and every at, query in queries {
       result[at] == @lookup(query.item, query.quantity, query.deadline)

@@ -46,6 +46,7 @@ pub fn Batch.is_full(self) -> Bool {
 pub fn Batch.add(edit self, offers: [Offer], edit envelopes: Envelopes) fails ConflictingBreaks {
   claim terminates
   claim succeeds == every offer in offers { has_one_price_each(offer.breaks) }
+  claim if fails ConflictingBreaks(conflict) { conflict.is_in(offers) }
   claim @items == if succeeds { old @items + [offers] } else { old @items }
 
   found = @narrow_items.add(offers)
@@ -114,6 +115,7 @@ inline fn write_narrow(
 fn write_general(edit out: List<u8>, offers: [Offer], edit envelopes: Envelopes)
     fails ConflictingBreaks {
   claim succeeds == every offer in offers { has_one_price_each(offer.breaks) }
+  claim if fails ConflictingBreaks(conflict) { conflict.is_in(offers) }
   claim (old out).is_prefix_of(out)
   claim if succeeds { is_general(out[old out.size..], offers) } else { out == old out }
 

@@ -116,6 +116,7 @@ pub spec fn Envelopes.are_of(self, offers: [Offer]) -> Bool {
 // Replaces the contents with the envelopes of these offers.
 pub fn Envelopes.rebuild(edit self, offers: [Offer]) fails ConflictingBreaks {
   claim succeeds == every offer in offers { has_one_price_each(offer.breaks) }
+  claim if fails ConflictingBreaks(conflict) { conflict.is_in(offers) }
   claim if succeeds { @are_of(offers) }
 
   @deadlines.clear()

@@ -1,6 +1,6 @@
 // What suppliers offer, and what an order costs.
 
-import ./rules { break_reached, has_one_price_each, max_quantity, price_at }
+import ./rules { break_reached, has_one_price_each, has_two_prices, max_quantity, price_at }
 
 pub type Cents = Int where it >= 0
 pub type Quantity = Int where it >= 1
@@ -84,6 +84,10 @@ ConflictingBreaks is Shown {
   }
 }
 
+pub spec fn ConflictingBreaks.is_in(self, offers: [Offer]) -> Bool {
+  offers.get(@offer) is some(offer) and has_two_prices(offer.breaks, @quantity)
+}
+
 // The result is an i128 so that no fee, price or quantity can overflow it.
 pub fn total_cost(setup_fee: Cents, unit_price: Cents, quantity: Quantity) -> i128 {
   claim never panics
@@ -132,6 +136,9 @@ pub fn Offer.list_tiers(self, position: Size, edit tiers: List<PriceBreak>)
     fails ConflictingBreaks {
   claim succeeds == has_one_price_each(@breaks)
   claim if succeeds { are_tiers_of(tiers, self) }
+  claim if fails ConflictingBreaks { offer, quantity } {
+    offer == position and has_two_prices(@breaks, quantity)
+  }
 
   tiers.clear()
   tiers.push(PriceBreak { quantity: @min_order, unit_price: @unit_price })
@@ -156,6 +163,9 @@ fn apply_breaks(sorted: [PriceBreak], position: Size, edit tiers: List<PriceBrea
   spec base = old tiers[0]
   claim succeeds == has_one_price_each(sorted)
   claim if succeeds { are_tiers(tiers, base, sorted) }
+  claim if fails ConflictingBreaks { offer, quantity } {
+    offer == position and has_two_prices(sorted, quantity)
+  }
 
   for at, next in sorted {
     invariant tiers[tiers.size - 1].quantity

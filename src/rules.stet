@@ -38,6 +38,15 @@ pub spec fn has_one_price_each(breaks: [PriceBreak]) -> Bool {
   }
 }
 
+// Two of the breaks give different prices for this quantity.
+pub spec fn has_two_prices(breaks: [PriceBreak], quantity: Int) -> Bool {
+  any one in breaks {
+    any other in breaks {
+      one.quantity == quantity == other.quantity and one.unit_price != other.unit_price
+    }
+  }
+}
+
 // The offer arrives in time, and takes an order of this size.
 pub spec fn can_order(offers: [Offer], deadline: Int, position: Int, quantity: Int) -> Bool {
   0 <= position < offers.size

@@ -108,7 +108,8 @@ test "no order of any larger quantity beats the cheapest answer" (seed: Int) {
 
 test "an item that isn't in the catalog is refused" {
   item = each(Int.min_value(), -1, 2, Int.max_value())
-  expect catalog_of([[], [flat(1, 1, 1)]]).lookup(item, 1, 1) fails UnknownItem { .. }
+  expect catalog_of([[], [flat(1, 1, 1)]]).lookup(item, 1, 1) fails UnknownItem { item: named }
+    and named == item
   expect catalog_of([]).lookup(0, 1, 1) fails UnknownItem { item: 0 }
 }
 
@@ -124,6 +125,14 @@ test "an item that's refused leaves the builder as it was" {
   expect catalog.bytes() == catalog_of([[flat(3, 2, 8)]]).bytes()
   expect catalog.size == 1
   expect_plain_answers(catalog, 0, [flat(3, 2, 8)], [])
+}
+
+test "a refusal names the offer by its place in the list, whenever it arrives" {
+  position = each(0..3)
+  var offers: List<Offer> = [flat(1, 9, 5), flat(2, 1, 5), flat(3, 4, 5)], builder = Builder()
+  offers[position] = with_break(with_break(with_break(offers[position], 10, 4), 5, 4), 10, 3)
+  expect builder.add_item(offers) fails ConflictingBreaks { offer, quantity: 10 }
+    and offer == position
 }
 
 test "crowded items agree with pricing every offer" (seed: Int) {
