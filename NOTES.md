@@ -7,6 +7,9 @@
 - **What does an offer cost below its minimum order?** It can't fill that quantity. Its minimum is
   considered as a way of ordering extra, so the buyer is never sent surplus without being told.
 - **Can an order be split?** No. An answer is one order from one offer, and stock is unlimited.
+- **Should an enormous item be refused?** The spec has dozens of offers for an item and gives no limit,
+  so none is. But thousands of offers with as many lead times can fill memory (README.md has sizes).
+  The alternatives are a limit that `add_item` enforces, or a new format with a slower search for them.
 
 ## Rules that must always hold
 1. The total that I'm quoted is exactly what that supplier charges, to the cent.

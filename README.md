@@ -83,8 +83,13 @@ has a million items of 20 to 60 offers each, with 12 lead times.
 Those lookups mostly wait for memory. Among a thousand items one takes 20 ns, and pricing every offer
 takes about 2,500 ns. To measure it yourself, run
 `stet build bench/main.stet -o tmp/bench && tmp/bench part 1000000 tmp/catalog`, or `costly` in place
-of `part` for general records. An item's size and building time are quadratic at worst: 5,000 offers
-that all win somewhere, each with its own lead time, take 12 MB.
+of `part` for general records.
+
+Nothing limits one item's size, so if strangers send the offers, limit how many an item may have. At
+worst, the size grows about as fast as the number of prices times the square of the number of different
+lead times. Offers that are made to do that (`sawtooth` in tests/samples.stet) take 23 KB for 60 of
+them, 8.4 MB for 500 and 7.9 GB for 5,000, and three times that while they're built. Even with one lead
+time, building can take time in the square of the offers: 12 s for 40,000 that all win somewhere.
 
 ## What's proved
 These hold for every list of offers, quantity and deadline, and for both kinds of record, from

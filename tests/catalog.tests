@@ -200,6 +200,16 @@ test "an item may have hundreds of pieces and deadlines" {
   }
 }
 
+test "offers that each win many separate ranges agree with pricing every offer" {
+  offers = samples.sawtooth(60)
+  expect_plain_answers(catalog_of([offers]), 0, offers, [])
+}
+
+test "such offers take no more room than README.md says" {
+  (count, most_bytes) = each((60, 23_000), (500, 8_400_000))
+  expect catalog_of([samples.sawtooth(count)]).bytes().size <= most_bytes
+}
+
 test "items of every kind keep their numbers, across several rounds of packing" {
   kinds: List<List<Offer>> = [
     [flat(1, 1, 1 << 40)],

@@ -50,13 +50,26 @@ pub fn extreme(edit rng: Rng) -> List<Offer> {
   })
 }
 
-// The worst case for size: each offer has a deadline of its own, and stays cheapest somewhere.
+// Each offer has a deadline of its own, and stays cheapest somewhere.
 pub fn all_winners(count: Size) -> List<Offer> {
   List.filled_by(count, rank => Offer {
     supplier: rank,
     lead_days: rank * 7 % count,
     unit_price: count - rank,
     setup_fee: rank * rank,
+  })
+}
+
+// Offers whose record grows with the cube of their count. The first half's minimum orders make the
+// lowest total a row of teeth. Each of the rest is a flat fee that cuts a little more off every
+// tooth, a day later than the one before.
+pub fn sawtooth(count: Size) -> List<Offer> {
+  total = 1_000_000_000
+  List.filled_by(count, rank => if rank < count / 2 {
+    min_order = 2 * rank + 1
+    Offer { supplier: rank, lead_days: rank, unit_price: total / min_order, min_order }
+  } else {
+    Offer { supplier: rank, lead_days: rank, unit_price: 0, setup_fee: total + count - rank }
   })
 }
 
