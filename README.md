@@ -45,7 +45,7 @@ it can't overflow.
 | `builder.finish()` | Returns the catalog, which can't be changed afterward. |
 | `catalog.lookup(item, quantity, deadline)` | Returns an `Answer`. It fails if there's no such item. |
 | `catalog.lookup_all(queries)` | Does the same for a list of `Query`, and is faster in a large catalog. |
-| `answer.exact_order()`, `answer.cheapest_order()` | Return the best `Order` without extra, or with extra allowed, if there is one. |
+| `answer.exact_order()`, `answer.cheapest_order()` | Return the best `Order` without extra, or with extra allowed, if there is one. Extra that only ties isn't chosen, even if it arrives sooner. |
 | `catalog.bytes()`, `Catalog.from_bytes(bytes)` | Save and load the block. Loading refuses a damaged one. Blocks are saved in version 2 of the format, and version 1 still loads. |
 
 An `Order` has the `supplier`, `total`, `quantity` and `lead_days`, and `offer`, its position in the

@@ -78,6 +78,14 @@ test "extra that ties goes to the earlier delivery, and then to the smaller orde
   expect catalog.lookup(0, 10, 30).cheapest_order()?.supplier == 3
 }
 
+// Rules 4 and 5 of NOTES.md meet here.
+test "extra that costs the same isn't suggested, even if it would arrive sooner" {
+  catalog = catalog_of([[flat(1, 10, 10), Offer { ..flat(2, 2, 5), min_order: 20 }]])
+  order = Order { offer: 0, supplier: 1, lead_days: 10, quantity: 10, total: 100 }
+  expect catalog.lookup(0, 10, 14) == :exact(order)
+  expect catalog.lookup(0, 10, 14).cheapest_order() == order
+}
+
 test "extra that would arrive late isn't suggested" {
   catalog = catalog_of([[flat(1, 2, 10), Offer { ..flat(2, 9, 1), min_order: 100 }]])
   expect catalog.lookup(0, 50, 8) is :exact(_)
