@@ -39,6 +39,10 @@ of the highest break that it reaches. Ties go to the earlier delivery. Any Int t
 can be a price, a fee, a lead time or a supplier, and quantities start at 1. A total is an `i128`, so
 it can't overflow.
 
+A number outside those ranges, such as a quantity or a minimum order of 0, panics on your own line that
+passes it. So check numbers from outside with `Quantity.of(n)`, `Cents.of(n)`, `Days.of(n)` or
+`SupplierId.of(n)`, which return none for them.
+
 | Call | What it does |
 |-|-|
 | `builder.add_item(offers)` | Adds an item and returns its number, counting from 0. It fails if an offer has two prices for one quantity. |
@@ -46,7 +50,7 @@ it can't overflow.
 | `catalog.lookup(item, quantity, deadline)` | Returns an `Answer`. It fails if there's no such item. |
 | `catalog.lookup_all(queries)` | Does the same for a list of `Query`, and is faster in a large catalog. |
 | `answer.exact_order()`, `answer.cheapest_order()` | Return the best `Order` without extra, or with extra allowed, if there is one. Extra that only ties isn't chosen, even if it arrives sooner. |
-| `catalog.bytes()`, `Catalog.from_bytes(bytes)` | Save and load the block. Loading refuses a damaged one. Blocks are saved in version 2 of the format, and version 1 still loads. |
+| `catalog.bytes()`, `Catalog.from_bytes(bytes)` | Save and load the block. Loading refuses a damaged one. New blocks are in version 2 of the format. One in version 1 still loads, and stays in that version. |
 
 An `Order` has the `supplier`, `total`, `quantity` and `lead_days`, and `offer`, its position in the
 item's list. demo/main.stet is a longer example: `stet build demo/main.stet -o tmp/demo && tmp/demo`.
@@ -104,14 +108,12 @@ you make, and src/proofs/ has the reasons.
 - Extra is suggested just when some larger order costs strictly less, or when only a larger one can be
   placed. It's the cheapest of all larger orders, with ties going to the earlier delivery and then to
   the smaller order.
-- `lookup_all` gives each query the answer that `lookup` does, and the quick search of a compact record
-  gives that of the full one. `lookup` and `lookup_all` fail just when an item isn't in the catalog,
-  and they name that item.
+- `lookup_all` gives each query the answer that `lookup` does. They fail just when an item isn't in the
+  catalog, and they name that item.
 - `add_item` fails just when an offer has two prices for one quantity, and it names that offer and
   quantity. Items are numbered in order, and one that's refused takes no number and changes no answer.
 - Any catalog's `bytes()` load again, with the same answers.
-- A block of any size only loads if its checksum matches and every piece of every record can be
-  searched. So a change to any one byte is refused.
+- A block only loads if its checksum matches. A change to any one byte is refused, at any size.
 - Loading and looking up always end, and never panic, even on a forged block.
 - No index, sum or conversion can fail while building either, and packing an item always ends. Two
   things are left to run time: a panic if one item's record would have over 2^63 bytes, and the overflow
@@ -126,8 +128,12 @@ loop's result, and that memory doesn't run out.
   change the answers.
 - That a block which the old package wrote in version 1 gives its offers' answers.
 - Which `LoadError` a bad block gets.
-- That ordinary items get compact records, and that the format stays as it's written down.
+- Everything about size: that only pieces which are cheapest somewhere are kept, each once, and that
+  ordinary items get compact records.
+- That the format stays as it's written down, so that a block which you save today loads in a later
+  version of the package.
 - That the built program does what the source says, on real vector instructions and threads.
   test/full_size.stet compares it with pricing every offer (tests/plain.stet), on a million items, on
-  ties and on the largest numbers of a compact record. The other tests make the same comparison, which
-  also checks src/rules.stet against a second reading of the spec.
+  ties and on the largest numbers of a compact record. It only tries the widest vectors that its machine
+  has. The other tests make the same comparison, which also checks src/rules.stet against a second
+  reading of the spec.
