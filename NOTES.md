@@ -1,28 +1,32 @@
 # Notes
 ## Open questions
-- **Does a price break apply to the whole order?** It's taken to, as in a distributor's price list.
-  That's what can make a larger order cheaper. Prices for only the units past a break aren't offered.
-- **Can a unit cost a fraction of a cent?** The spec wants exact cents and gives no rounding, so
-  prices are whole cents. Price a cheaper part by the pack.
-- **What does an offer cost below its minimum order?** It can't fill that quantity. Its minimum is
-  considered as a way of ordering extra, so the buyer is never sent surplus without being told.
-- **Can an order be split?** No. An answer is one order from one offer, and stock is unlimited.
-- **What if ordering extra costs the same, and arrives sooner?** The spec gives ties to the earlier
-  delivery, but only suggests extra that costs less. The second is taken to win: 10 units for $1 in
-  10 days are chosen over 20 for $1 in 2 days, even by `cheapest_order()`.
-- **Should an enormous item be refused?** The spec has dozens of offers for an item and gives no limit,
-  so none is. But thousands of offers with as many lead times can fill memory (README.md has sizes).
-  The alternatives are a limit that `add_item` enforces, or a new format with a slower search for them.
+None.
 
 ## Rules that must always hold
-1. The total that I'm quoted is exactly what that supplier charges, to the cent.
-2. No offer that arrives in time is cheaper, and if any can supply me, I get an answer.
-3. I'm never sent to an offer that arrives after my deadline, or that won't take so small an order.
-4. If two offers cost the same, I get the one that arrives first, unless only that one needs extra.
-5. I'm told whenever ordering extra would cost less, and never when it wouldn't.
+1. Every order that I'm quoted is one that its supplier will take: in time, in stock, in whole packs
+   and at least the minimum, at exactly the total quoted.
+2. If a supplier would take just my quantity in time, I get an exact order, and no such order is cheaper.
+3. No order that a supplier would take in time covers my quantity for less than the cheapest that I'm
+   shown.
+4. If two orders that cover my quantity cost the same, I get the one that arrives first, unless only
+   that one needs extra.
+5. I'm told whenever ordering extra would cost less, or is the only way to cover my quantity, and
+   never otherwise.
 6. A saved catalog gives the same answers when it's loaded, and a damaged one is refused.
+7. I'm told that supply is short only when no offer can cover my quantity in time, and then no offer
+   can send more than I'm shown. A short answer has no exact order and no cheapest order.
+8. I'm told that an item is unavailable only when no order of any size can be placed in time.
 
 ## Other rules
 - An offer that arrives on the day of the deadline is in time.
 - If both the total and the delivery tie, the smaller order wins, and then the offer listed first.
-- Breaks may be listed in any order, and may raise the price. Two prices for one quantity are refused.
+- Among short orders of one size, the lower total wins, then the earlier delivery, and then the offer
+  listed first.
+- Rounding up to a pack is ordering extra, and so is rising to a minimum or a break. No order is above
+  the largest quantity, so rounding that would pass it leaves the buyer short.
+- An order is never split. Each offer's stock is its own, even if two have one supplier, and a lookup
+  uses none up.
+- A minimum, a break or a stock needn't be a whole number of packs.
+- An offer that takes no order at all isn't an error. It keeps its position, and is never named.
+- Breaks may be listed in any order, and may raise the price. Two prices for one quantity are refused,
+  even if the offer is sold out or can't reach that quantity.
