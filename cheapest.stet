@@ -34,6 +34,7 @@ import ./src/rules { has_one_price_each, is_right }
 
 pub type Cents = offers.Cents
 pub type Quantity = offers.Quantity
+pub type Stock = offers.Stock
 pub type Days = offers.Days
 pub type SupplierId = offers.SupplierId
 pub type PriceBreak = offers.PriceBreak
@@ -472,6 +473,7 @@ inline fn Catalog.search(self, start: Size, quantity: Quantity, deadline: Int) -
     :exact(order) => :exact(order)
     :cheaper_with_extra(order, extra) => :cheaper_with_extra(order, extra)
     :only_with_extra(extra) => :only_with_extra(extra)
+    :short(most) => :short(most)
   }
 }
 

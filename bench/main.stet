@@ -46,6 +46,7 @@ fn digest(answer: Answer) -> Int {
     :cheaper_with_extra(order, extra) =>
       Int.wrap(order.total - extra.total) +% order.supplier +% extra.supplier +% extra.quantity
     :only_with_extra(extra) => Int.wrap(extra.total) +% extra.supplier +% extra.quantity
+    :short(most) => Int.wrap(most.total) +% most.supplier +% most.quantity
   }
 }
 

@@ -31,6 +31,7 @@ fn advise(answer: Answer) -> Text {
     :exact(order) => describe(order)
     :cheaper_with_extra(order, extra) => "{describe(order)}, or {describe(extra)}"
     :only_with_extra(extra) => "too few to order, so {describe(extra)}"
+    :short(most) => "not enough in stock, only {describe(most)}"
   }
 }
 

@@ -4,13 +4,16 @@ import ./rules { break_reached, has_one_price_each, has_two_prices, max_quantity
 
 pub type Cents = Int where it >= 0
 pub type Quantity = Int where it >= 1
+pub type Stock = Int where it >= 0
 pub type Days = Int where it >= 0
 pub type SupplierId = Int where it >= 0
 
 // In an order of at least `quantity`, every unit costs `unit_price`.
 pub data PriceBreak { quantity: Quantity, unit_price: Cents }
 
-// One supplier's terms for one item. `unit_price` applies until the first of the breaks.
+// One supplier's terms for one item. `unit_price` applies until the first of the breaks. It takes
+// an order that's at least `min_order`, at most `stock`, and a multiple of `pack_size`. All three
+// count units, as prices and breaks do.
 pub data Offer {
   supplier: SupplierId,
   lead_days: Days,
@@ -18,6 +21,9 @@ pub data Offer {
   setup_fee: Cents = 0,
   min_order: Quantity = 1,
   breaks: List<PriceBreak> = [],
+  // No order is above the largest quantity, so this much is unlimited.
+  stock: Stock = max_quantity,
+  pack_size: Quantity = 1,
 }
 
 // `quantity` units from the offer at position `offer` in the item's list, for `total` cents.
@@ -31,14 +37,16 @@ pub data Order {
 
 // What a lookup finds among the offers that arrive in time.
 pub type Answer =
-  // No offer arrives in time.
+  // No order of any size can be placed.
   | unavailable
   // The cheapest order of just the quantity that was asked for. No larger order costs less.
   | exact(Order)
   // That order, and then the cheapest larger one, which costs less.
   | cheaper_with_extra(Order, Order)
-  // The quantity is below every minimum order, and this is the cheapest larger order.
+  // No offer takes just that quantity, and this is the cheapest larger order.
   | only_with_extra(Order)
+  // No offer can cover the quantity, and this is the largest order that can be placed.
+  | short(Order)
 
 // Chooses what to say, given the best order of the exact quantity and the best larger order.
 pub fn Answer.of(exact: Order?, larger: Order?) -> Answer {
@@ -63,7 +71,7 @@ pub fn Answer.of(exact: Order?, larger: Order?) -> Answer {
 pub fn Answer.exact_order(self) -> Order? {
   match self {
     :exact(order) | :cheaper_with_extra(order, _) => order
-    :unavailable | :only_with_extra(_) => none
+    :unavailable | :only_with_extra(_) | :short(_) => none
   }
 }
 
@@ -71,7 +79,7 @@ pub fn Answer.exact_order(self) -> Order? {
 pub fn Answer.cheapest_order(self) -> Order? {
   match self {
     :exact(order) | :cheaper_with_extra(_, order) | :only_with_extra(order) => order
-    :unavailable => none
+    :unavailable | :short(_) => none
   }
 }
 

@@ -1,4 +1,4 @@
-// Rules 1 to 5 of NOTES.md, as claims state them. Nothing here runs.
+// The rules of NOTES.md about answers, as claims state them. Nothing here runs.
 //
 // An order is named by its offer's position in the item's list, and its quantity.
 
@@ -47,11 +47,16 @@ pub spec fn has_two_prices(breaks: [PriceBreak], quantity: Int) -> Bool {
   }
 }
 
+// The supplier accepts an order of this size.
+pub spec fn takes(offer: Offer, quantity: Int) -> Bool {
+  offer.min_order <= quantity <= offer.stock and quantity % offer.pack_size == 0
+}
+
 // The offer arrives in time, and takes an order of this size.
 pub spec fn can_order(offers: [Offer], deadline: Int, position: Int, quantity: Int) -> Bool {
   0 <= position < offers.size
     and offers[position].lead_days <= deadline
-    and offers[position].min_order <= quantity <= max_quantity
+    and takes(offers[position], quantity)
 }
 
 // The first order is cheaper than the other. Or they tie, and it's the first to arrive, or then the
@@ -104,12 +109,19 @@ pub spec fn is_supplied(offers: [Offer], deadline: Int, quantity: Int) -> Bool {
   any position in 0..offers.size { can_order(offers, deadline, position, quantity) }
 }
 
+// No order of `least` units or more can be placed.
+pub spec fn has_none_from(offers: [Offer], deadline: Int, least: Int) -> Bool {
+  every position in 0..offers.size {
+    every amount in least..=max_quantity { not can_order(offers, deadline, position, amount) }
+  }
+}
+
 // The one answer that the rules allow.
 pub spec fn is_right(answer: Answer, offers: [Offer], quantity: Int, deadline: Int) -> Bool {
   opaque
 
   match answer {
-    :unavailable => every offer in offers { offer.lead_days > deadline }
+    :unavailable => has_none_from(offers, deadline, 1)
     :exact(order) => is_best_quote(offers, deadline, order, quantity, quantity)
       and every other in 0..offers.size {
         every amount in quantity + 1..=max_quantity {
@@ -123,5 +135,8 @@ pub spec fn is_right(answer: Answer, offers: [Offer], quantity: Int, deadline: I
       and extra.total < order.total
     :only_with_extra(extra) => not is_supplied(offers, deadline, quantity)
       and is_best_quote(offers, deadline, extra, quantity + 1, max_quantity)
+    :short(most) => most.quantity < quantity
+      and has_none_from(offers, deadline, most.quantity + 1)
+      and is_best_quote(offers, deadline, most, most.quantity, most.quantity)
   }
 }

@@ -24,11 +24,22 @@ fn rank(order: Order) -> (i128, Int, Int, Int) {
   (order.total, order.lead_days, order.quantity, order.offer)
 }
 
+pub fn takes(offer: Offer, quantity: Int) -> Bool {
+  offer.min_order <= quantity <= offer.stock and quantity % offer.pack_size == 0
+}
+
+// The offer's smallest order of at least this quantity.
+fn smallest_from(offer: Offer, quantity: Quantity) -> Quantity? {
+  packs = max(quantity, offer.min_order).ceil_div(offer.pack_size)
+  amount = try packs.checked_mul(offer.pack_size)
+  if amount <= offer.stock { amount } else { none }
+}
+
 // The best order of exactly this quantity.
 pub fn best_exact(offers: [Offer], quantity: Quantity, deadline: Int) -> Order? {
   var best: Order? = none
   for position, offer in offers {
-    if offer.lead_days <= deadline and offer.min_order <= quantity {
+    if offer.lead_days <= deadline and takes(offer, quantity) {
       best = better(best, priced(position, offer, quantity))
     }
   }
@@ -37,20 +48,33 @@ pub fn best_exact(offers: [Offer], quantity: Quantity, deadline: Int) -> Order? 
 }
 
 // The best order of more than this quantity. An offer's total only falls at a break, so it's enough
-// to try its smallest such order and its breaks.
+// to try its smallest such order, and its smallest that reaches each break.
 fn best_larger(offers: [Offer], quantity: Quantity, deadline: Int) -> Order? {
   one_more = try quantity.checked_add(1)
   var best: Order? = none
   for position, offer in offers {
     if offer.lead_days > deadline { continue }
-    smallest = max(one_more, offer.min_order)
+    smallest = smallest_from(offer, one_more) else continue
     best = better(best, priced(position, offer, smallest))
     for each in offer.breaks {
-      if each.quantity > smallest { best = better(best, priced(position, offer, each.quantity)) }
+      if each.quantity > smallest and smallest_from(offer, each.quantity) is some(amount) {
+        best = better(best, priced(position, offer, amount))
+      }
     }
   }
 
   best
+}
+
+// The best order of the largest quantity that any offer takes.
+fn largest(offers: [Offer], deadline: Int) -> Order? {
+  var most = 0
+  for offer in offers {
+    amount = offer.stock / offer.pack_size * offer.pack_size
+    if offer.lead_days <= deadline and takes(offer, amount) { most = max(most, amount) }
+  }
+
+  best_exact(offers, try Quantity.of(most), deadline)
 }
 
 pub fn answer(offers: [Offer], quantity: Quantity, deadline: Int) -> Answer {
@@ -64,5 +88,6 @@ pub fn answer(offers: [Offer], quantity: Quantity, deadline: Int) -> Answer {
     return :exact(asked)
   }
 
-  if larger is some(extra) { :only_with_extra(extra) } else { :unavailable }
+  if larger is some(extra) { return :only_with_extra(extra) }
+  if largest(offers, deadline) is some(most) { :short(most) } else { :unavailable }
 }

@@ -176,6 +176,7 @@ pub spec fn is_answer_in(bytes: [u8], quantity: Int, deadline: Int, answer: Answ
       and extra.total < order.total
     :only_with_extra(extra) =>
       cheapest == -1 and bargain >= 0 and is_order_of(bytes, bargain, far.start, extra)
+    :short(_) => false
   }
 }
 
