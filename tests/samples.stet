@@ -204,3 +204,53 @@ pub fn layered(count: Size, tier_count: Size) -> List<Offer> {
     Offer { supplier: rank, lead_days: rank, unit_price, breaks }
   })
 }
+
+// No stock or pack size in `crowded_supply` offers is larger than this.
+pub const crowded_stock = 40
+
+// Crowded offers, most of which have a small stock or pack.
+pub fn crowded_supply(edit rng: Rng) -> List<Offer> {
+  crowded(edit rng).map(offer => Offer {
+    ..offer,
+    stock: if rng.chance(0.8) { rng.between(0, crowded_stock) } else { offer.stock },
+    pack_size: if rng.chance(0.6) { rng.between(1, 6) } else { 1 },
+  })
+}
+
+// Extreme offers, with stocks and packs of every size too.
+pub fn extreme_supply(edit rng: Rng) -> List<Offer> {
+  extreme(edit rng).map(offer => Offer {
+    ..offer,
+    stock: if rng.chance(0.5) { any_size(edit rng) } else { offer.stock - rng.below(3) },
+    pack_size: if rng.chance(0.5) { max(1, any_size(edit rng)) } else { rng.between(1, 4) },
+  })
+}
+
+const pack_sizes = [5, 10, 25, 50, 100, 250, 500, 1000, 2500, 3000, 5000]
+
+// The benchmark's usual item with stock and packs. It's a `part` that's sold singly and in four
+// sizes of pack, of which the larger tend to be cheaper. Nine offers in ten have a stock, which is
+// as likely to be dozens as millions.
+pub fn stocked(edit rng: Rng) -> List<Offer> {
+  var sizes = copy pack_sizes[..]
+  rng.shuffle(edit sizes)
+  own_sizes = [1] + sizes[..4].sorted()
+  part(edit rng).map(offer => {
+    bulk = rng.below(own_sizes.size)
+    percent = 100 - 3 * bulk
+    Offer {
+      ..offer,
+      unit_price: offer.unit_price * percent / 100,
+      breaks: offer.breaks.map(each => PriceBreak {
+        ..each,
+        unit_price: each.unit_price * percent / 100,
+      }),
+      stock: match rng.below(10) {
+        0 => offer.stock
+        1 => 0
+        else => rng.between(0, 4_000_000 >> rng.below(17))
+      },
+      pack_size: own_sizes[bulk],
+    }
+  })
+}
