@@ -2,43 +2,62 @@
 //
 // An envelope can't hold these, since the cheapest offer may change with every unit.
 
-import ./offers { Cents, ConflictingBreaks, Days, Offer, PriceBreak, Quantity, total_cost }
-
-// The orders that one offer takes at one price: the multiples of `pack_size` from `first` to
-// `last`, which are both among them. `offer` is a position in the item's list.
-pub data Lot {
-  first: Quantity,
-  last: Quantity,
-  pack_size: Quantity,
-  unit_price: Cents,
-  setup_fee: Cents,
-  lead_days: Days,
-  offer: Size,
+import ./offers {
+  Cents, ConflictingBreaks, Days, Offer, Order, PriceBreak, Quantity, SupplierId, total_cost,
 }
 
-pub fn Lot.cost(self, quantity: Quantity) -> i128 { total_cost(@setup_fee, @unit_price, quantity) }
+// What all of one offer's lots have in common. `offer` is a position in the item's list.
+pub data Terms {
+  offer: Size,
+  supplier: SupplierId,
+  lead_days: Days,
+  setup_fee: Cents,
+  pack_size: Quantity,
+}
+
+// The orders that one offer takes at one price: each whole number of packs from `first` to `last`,
+// which are both among them.
+pub data Lot { first: Quantity, last: Quantity, unit_price: Cents, terms: Terms }
+
+pub inline fn Lot.cost(self, quantity: Quantity) -> i128 {
+  total_cost(@terms.setup_fee, @unit_price, quantity)
+}
+
+pub inline fn Lot.order(self, quantity: Quantity) -> Order {
+  Terms { offer, supplier, lead_days, .. } = @terms
+  Order { offer, supplier, lead_days, quantity, total: @cost(quantity) }
+}
+
+// The smallest of its orders that covers the quantity. Its total only rises from there.
+pub inline fn Lot.covering(self, quantity: Quantity) -> Quantity {
+  proved require quantity <= @last
+
+  if quantity <= @first { @first } else { quantity.round_up(@terms.pack_size) }
+}
+
+// As many units as fill whole packs.
+pub inline fn in_whole_packs(units: Int, pack_size: Quantity) -> Int { units - units % pack_size }
 
 // Lists every order that the offers take.
 pub fn list_lots(offers: [Offer]) -> List<Lot> fails ConflictingBreaks {
   var lots = List<Lot>(), tiers = List<PriceBreak>()
   for position, offer in offers {
     offer.list_tiers(position, edit tiers)
-    for at, tier in tiers {
-      Offer { pack_size, setup_fee, lead_days, stock, .. } = offer
-      end = if tiers.get(at + 1) is some(next) { min(next.quantity - 1, stock) } else { stock }
-      last = end - end % pack_size
-      if last < tier.quantity { continue }
-      lots.push(Lot {
-        first: tier.quantity.round_up(pack_size),
-        last,
-        pack_size,
-        unit_price: tier.unit_price,
-        setup_fee,
-        lead_days,
-        offer: position,
-      })
-    }
+    add_lots(edit lots, position, offer, tiers)
   }
 
   lots
+}
+
+fn add_lots(edit lots: List<Lot>, position: Size, offer: Offer, tiers: [PriceBreak]) {
+  Offer { supplier, lead_days, setup_fee, pack_size, stock, .. } = offer
+  terms = Terms { offer: position, supplier, lead_days, setup_fee, pack_size }
+  for at, tier in tiers {
+    end = if tiers.get(at + 1) is some(next) { min(next.quantity - 1, stock) } else { stock }
+    last = in_whole_packs(end, pack_size)
+    if last >= tier.quantity {
+      first = tier.quantity.round_up(pack_size)
+      lots.push(Lot { first, last, unit_price: tier.unit_price, terms })
+    }
+  }
 }

@@ -34,7 +34,7 @@ test "no lot goes past the largest quantity" {
 }
 
 fn Lot.has(self, quantity: Int) -> Bool {
-  @first <= quantity <= @last and quantity % @pack_size == 0
+  @first <= quantity <= @last and quantity % @terms.pack_size == 0
 }
 
 test "each order that an offer takes is in one lot, at its own total" (seed: Int) {
@@ -43,7 +43,7 @@ test "each order that an offer takes is in one lot, at its own total" (seed: Int
   lots = list_lots(offers)
   for position, offer in offers {
     for quantity in 1..=2 * samples.crowded_stock {
-      found = lots.filter(lot => lot.offer == position and lot.has(quantity))
+      found = lots.filter(lot => lot.terms.offer == position and lot.has(quantity))
       expect found.size == Int(plain.takes(offer, quantity))
       expect found.first()?.cost(quantity)
         == plain.best_exact([offer], quantity, offer.lead_days)?.total

@@ -1,0 +1,54 @@
+import random
+import ./lots { list_lots }
+import ./offers { Offer, PriceBreak }
+import /tests/plain
+import /tests/samples
+
+fn record_of(offers: [Offer]) -> List<u8> {
+  var out = List<u8>()
+  write(edit out, list_lots(offers))
+  out
+}
+
+fn sample_record() -> List<u8> {
+  breaks: List<PriceBreak> = [PriceBreak { quantity: 110, unit_price: 4 }]
+  record_of([
+    Offer { supplier: 66, lead_days: 1, unit_price: 1, stock: 0 },
+    Offer { supplier: 77, lead_days: 20, unit_price: 10, setup_fee: 5, pack_size: 25, breaks },
+    Offer { supplier: 88, lead_days: 3, unit_price: 9, stock: 300 },
+  ])
+}
+
+test "the format, worked by hand" {
+  expect sample_record() == concat([
+    [255],
+    [1, 1, 2, 1, 1, 3],     // The lots' widths and count
+    [25, 100, 0, 10, 0],    // 25 to 100 at 10
+    [125, 0, 0, 4, 0],      // 125 or more at 4
+    [1, 44, 1, 9, 1],       // 1 to 300 at 9
+    [1, 1, 1, 1, 1, 1, 2],  // The terms' widths and count
+    [1, 77, 20, 5, 25],
+    [2, 88, 3, 0, 1],
+  ])
+}
+
+test "a record with a first of 0, part of a pack, stray terms or a pack of 0 is refused" {
+  size = sample_record().size
+  var bytes = concat([sample_record(), [0; padding + 1]])
+  expect is_searchable(bytes, size)
+  expect not is_searchable(bytes, size - 1) and not is_searchable(bytes, size + 1)
+  (at, byte) = each((7, 0), (8, 101), (11, 2), (33, 0))
+  bytes[at] = u8(byte)
+  expect not is_searchable(bytes, size)
+}
+
+test "a lookup agrees with pricing every offer" (seed: Int) {
+  var rng = random.new(seed)
+  offers = samples.crowded_supply(edit rng)
+  bytes = concat([record_of(offers), [0xff; padding]])
+  for deadline in -1..=samples.crowded_days + 1 {
+    for quantity in 1..=samples.crowded_stock + 10 {
+      expect lookup(bytes, quantity, deadline) == plain.answer(offers, quantity, deadline)
+    }
+  }
+}
