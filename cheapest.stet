@@ -3,8 +3,8 @@
 // The block has, in this order, with every number's lowest byte first:
 //
 //   8 bytes        `signature`
-//   for each item  its compact record (src/compact.stet), or else `general_mark` and its general
-//                  record (src/record.stet)
+//   for each item  its compact record (src/compact.stet), or else `general_mark` and either its
+//                  general record (src/record.stet) or its limited record (src/limited.stet)
 //   1,024 bytes    zeros, since a search reads past the end of its record
 //   for each item  the size of its record, in LEB128
 //   8 bytes        where those sizes start
@@ -27,6 +27,7 @@ import ./src/batch { Batch, are_records, has_record }
 import ./src/compact { general_mark }
 import ./src/deadlines { Envelopes }
 import ./src/index { Index }
+import ./src/limited
 import ./src/offers
 import ./src/packing { Column, width_of }
 import ./src/record
@@ -402,8 +403,9 @@ inline fn is_searchable(block: [u8], is_old: Bool, index: Index, item: Size) -> 
 
   (start, end) = (index.start(item), index.start(item + 1))
   if is_old { return record.is_searchable(block, start, end) }
-  if block[start] == general_mark { return record.is_searchable(block, start + 1, end) }
-  compact.is_searchable(block, start, end)
+  if block[start] != general_mark { return compact.is_searchable(block, start, end) }
+  if block[start + 1] != limited.mark { return record.is_searchable(block, start + 1, end) }
+  limited.is_searchable(block[start + 1..], end - start - 1)
 }
 
 // Finds the cheapest way to get `quantity` units of an item in at most `deadline` days.
@@ -492,7 +494,14 @@ fn search_any(block: [u8], is_old: Bool, start: Size, quantity: Quantity, deadli
   }
 
   if is_old { return record.lookup(block, start, quantity, deadline) }
-  if block[start] == general_mark { return record.lookup(block, start + 1, quantity, deadline) }
+  if block[start] == general_mark {
+    if block[start + 1] != limited.mark {
+      return record.lookup(block, start + 1, quantity, deadline)
+    }
+
+    return limited.lookup(block[start + 1..], quantity, deadline)
+  }
+
   answer = compact.lookup(block[start..], quantity, deadline)
   prove every item_offers: List<Offer> {
     if compact.holds(block[start..], item_offers) {

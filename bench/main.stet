@@ -15,14 +15,16 @@ const compared_count = 20_000
 const items_at_once = 50
 const queries_at_once = 10_000
 
-// The kinds of item. `part` is the usual one, and the others show what tuning for it costs them.
-type Kind = part | market | costly | single | extreme
+// The kinds of item. `part` is the usual one, and `stocked` the usual one with stocks and packs.
+// The others show what tuning for those costs them.
+type Kind = part | stocked | market | costly | single | extreme
 
 // An item's offers are made again when they're needed, since millions of them would fill memory.
 fn offers_of(kind: Kind, item: Size) -> List<Offer> {
   var rng = random.stream(1, item)
   match kind {
     :part => samples.part(edit rng)
+    :stocked => samples.stocked(edit rng)
     :market => samples.market(edit rng)
     :costly => samples.in_currency(samples.part(edit rng), 1000)
     :single => [Offer { supplier: rng.below(5000), lead_days: 7, unit_price: rng.below(20_000) }]

@@ -4,6 +4,8 @@ part proofs/batch
 
 import ./compact { general_mark }
 import ./deadlines { Envelopes }
+import ./limited
+import ./lots { list_lots }
 import ./narrow { NarrowItem, NarrowItems, Place }
 import ./offers { ConflictingBreaks, Offer }
 import ./record
@@ -12,16 +14,17 @@ import ./sweep { Sweep }
 
 const batch_size = 64
 
-// A batch is full once its general records take this much, which limits the memory that waits.
+// A batch is full once the records that were packed at once take this much, which limits the memory
+// that waits.
 const full_bytes = 1 << 16
 
-// A general item is packed at once, since its offers are only borrowed and may have to be refused.
-type Waiting = narrow(Place) | general(Size, Size)
+// Any other item is packed at once, since its offers are only borrowed and may have to be refused.
+type Waiting = narrow(Place) | ready(Size, Size)
 
 pub type Batch {
   waiting: List<Waiting> = [],
   narrow_items: NarrowItems = NarrowItems(),
-  general_records: List<u8> = [],
+  ready_records: List<u8> = [],
   // What `pack` made, and where each record ends in it.
   pub readonly records: List<u8> = [],
   pub readonly ends: List<Size> = [],
@@ -29,7 +32,7 @@ pub type Batch {
   pub readonly items: ProofOnly<List<List<Offer>>> = proof_only([]),
   pub readonly packed: ProofOnly<List<List<Offer>>> = proof_only([]),
 }
-  claim are_waiting(@waiting, @narrow_items, @general_records, @items)
+  claim are_waiting(@waiting, @narrow_items, @ready_records, @items)
   claim are_records(@records, [0] + @ends, @packed)
 
 pub fn Batch.new() -> Batch {
@@ -39,7 +42,7 @@ pub fn Batch.new() -> Batch {
 }
 
 pub fn Batch.is_full(self) -> Bool {
-  @waiting.size >= batch_size or @general_records.size >= full_bytes
+  @waiting.size >= batch_size or @ready_records.size >= full_bytes
 }
 
 // `envelopes` is only scratch space.
@@ -49,21 +52,27 @@ pub fn Batch.add(edit self, offers: [Offer], edit envelopes: Envelopes) fails Co
   claim if fails ConflictingBreaks(conflict) { conflict.is_in(offers) }
   claim @items == if succeeds { old @items + [offers] } else { old @items }
 
-  found = @narrow_items.add(offers)
+  is_limited = offers.any(offer => offer.is_limited())
+  found = if is_limited { none } else { @narrow_items.add(offers) }
   proof keep_waiting(
     @waiting,
     old @narrow_items,
     @narrow_items,
-    @general_records,
-    @general_records,
+    @ready_records,
+    @ready_records,
     @items,
   )
   if found is some(place) {
     @waiting.push(:narrow(place))
   } else {
-    start = @general_records.size
-    write_general(edit @general_records, offers, edit envelopes)
-    @waiting.push(:general(start, @general_records.size))
+    start = @ready_records.size
+    if is_limited {
+      write_limited(edit @ready_records, offers)
+    } else {
+      write_general(edit @ready_records, offers, edit envelopes)
+    }
+
+    @waiting.push(:ready(start, @ready_records.size))
   }
 
   @items = proof_only(@items + [offers])
@@ -83,7 +92,7 @@ pub fn Batch.pack(edit self) {
     match next {
       :narrow(place) =>
         write_narrow(edit @records, @narrow_items.get(place), edit sweep, edit envelopes)
-      :general(start, end) => @records.extend(@general_records[start..end])
+      :ready(start, end) => @records.extend(@ready_records[start..end])
     }
 
     @ends.push(@records.size)
@@ -91,7 +100,7 @@ pub fn Batch.pack(edit self) {
 
   @waiting.clear()
   @narrow_items.clear()
-  @general_records.clear()
+  @ready_records.clear()
   (@packed, @items) = (@items, proof_only([]))
 }
 
@@ -130,4 +139,10 @@ fn write_general(edit out: List<u8>, offers: [Offer], edit envelopes: Envelopes)
     out.size - old out.size - 1,
     offers,
   )
+}
+
+fn write_limited(edit out: List<u8>, offers: [Offer]) fails ConflictingBreaks {
+  lots = list_lots(offers)
+  out.push(general_mark)
+  limited.write(edit out, lots)
 }

@@ -26,6 +26,9 @@ pub data Offer {
   pack_size: Quantity = 1,
 }
 
+// Whether it turns down some orders that meet its minimum.
+pub fn Offer.is_limited(self) -> Bool { @stock < max_quantity or @pack_size > 1 }
+
 // `quantity` units from the offer at position `offer` in the item's list, for `total` cents.
 pub data Order {
   offer: Size,

@@ -22,6 +22,12 @@ fn sample_items(seed: Int) -> List<List<Offer>> {
   [samples.crowded(edit rng), [], samples.extreme(edit rng), samples.all_winners(3)]
 }
 
+fn limited_items(seed: Int) -> List<List<Offer>> {
+  var rng = random.new(seed)
+  sold_out = Offer { supplier: 1, lead_days: 1, unit_price: 1, stock: 0 }
+  [samples.crowded_supply(edit rng), [sold_out], [], samples.extreme_supply(edit rng)]
+}
+
 fn with_matching_checksum(take bytes: List<u8>) -> List<u8> {
   end = bytes.size - 4
   bytes.store_le32(end, crc.crc32(0, bytes[..end]))
@@ -115,7 +121,7 @@ test "other data and other versions are told apart from damage" {
 }
 
 test "a catalog that's cut short or has a flipped bit is refused" {
-  bytes = each(bytes_of(sample_items(1)), old_bytes_of(sample_items(1)))
+  bytes = each(bytes_of(sample_items(1)), old_bytes_of(sample_items(1)), bytes_of(limited_items(1)))
   for at in 8..bytes.size {
     expect Catalog.from_bytes(copy bytes[..at]) fails :damaged
     for bit in 0..8 {
@@ -223,4 +229,5 @@ fn search_forgeries(bytes: [u8], seed: Int) {
 test "a forged catalog is refused or can be searched, and never causes a panic" (seed: Int) {
   search_forgeries(bytes_of(sample_items(seed)), seed)
   search_forgeries(old_bytes_of(sample_items(seed)), seed)
+  search_forgeries(bytes_of(limited_items(seed)), seed)
 }
