@@ -2,7 +2,7 @@
 //
 // The block has, in this order, with every number's lowest byte first:
 //
-//   8 bytes        `signature`
+//   8 bytes        `signature`, or `limited_signature` if it has a limited record
 //   for each item  its compact record (src/compact.stet), or else `general_mark` and either its
 //                  general record (src/record.stet) or its limited record (src/limited.stet)
 //   1,024 bytes    zeros, since a search reads past the end of its record
@@ -44,8 +44,11 @@ pub type Order = offers.Order
 pub type Answer = offers.Answer
 pub type ConflictingBreaks = offers.ConflictingBreaks
 
-// The last byte is the format's version.
+// The last byte is the format's version. Version 3 only adds limited records, which a package that
+// reads version 2 would take for damage. A block with none stays in version 2, so that it still
+// can.
 const signature = "CHEAPST2"
+const limited_signature = "CHEAPST3"
 const old_signature = "CHEAPST1"
 
 // The trailer also serves as the padding that reads of version 1's records and starts need.
@@ -203,17 +206,22 @@ pub fn Builder.finish(take self) -> Catalog {
   claim every item, item_offers in (old self).items { result.holds(item, item_offers) }
 
   @pack()
-  spec records = @block
   spec starts = @index.starts
   spec items = @items
-  var block = take @block
+  var block = take @block, checksum = @checksum
+  if @batches.any(batch => batch.has_taken_limited) {
+    block[..signature.size].copy_from(limited_signature)
+    checksum = crc.crc32(0, block)
+  }
+
+  spec records = block
   records_end = block.size
   block.grow_by(compact.reach, 0)
   sizes_start = block.size
   put_sizes(edit block, @index)
   block.put_le_i64(sizes_start)
   block.put_le_i64(@item_count)
-  block.put_le32(crc.crc32(@checksum, block[records_end..]))
+  block.put_le32(crc.crc32(checksum, block[records_end..]))
   proof finished_block(records, block, starts, items)
   Catalog { block, index: take @index, is_old: false, size: @item_count }
 }
@@ -247,7 +255,9 @@ pub fn Catalog.from_bytes(take block: List<u8>) -> Catalog fails LoadError {
   if not block.starts_with(signature[..signature.size - 1]) { fail :not_a_catalog }
   if block.size < signature.size + trailer_size { fail :damaged }
   is_old = block.starts_with(old_signature)
-  if not is_old and not block.starts_with(signature) { fail :other_version }
+  if not (is_old or block.starts_with(signature) or block.starts_with(limited_signature)) {
+    fail :other_version
+  }
 
   // Anyone can write a matching checksum, so the structure is checked too.
   (is_intact, found) = if block.size < min_shared_bytes {

@@ -28,6 +28,8 @@ pub type Batch {
   // What `pack` made, and where each record ends in it.
   pub readonly records: List<u8> = [],
   pub readonly ends: List<Size> = [],
+  // Whether it has ever taken an item with a stock or a pack.
+  pub readonly has_taken_limited: Bool = false,
   // The offers of the items that are waiting, and of those that `pack` made records of.
   pub readonly items: ProofOnly<List<List<Offer>>> = proof_only([]),
   pub readonly packed: ProofOnly<List<List<Offer>>> = proof_only([]),
@@ -68,6 +70,7 @@ pub fn Batch.add(edit self, offers: [Offer], edit envelopes: Envelopes) fails Co
     start = @ready_records.size
     if is_limited {
       write_limited(edit @ready_records, offers)
+      @has_taken_limited = true
     } else {
       write_general(edit @ready_records, offers, edit envelopes)
     }

@@ -62,6 +62,29 @@ test "these tests write version 1 just as the old package did" {
   expect old_bytes_of(sample_items(1)) == codec.from_hex(saved.join(""))
 }
 
+test "items without stocks or packs are saved just as they were before there were any" {
+  records = [
+    "434845415053543206040304040002ffff04ff0304130010000a000100090001000000020000000300030003",
+    "0000030006090c2400020007040000040003031200010004041300000002001b000200000200ff3178400301",
+    "0101f5fb01841eb7f0e306b7020101516d9a5b3af4f000643c0b5af5fb0144fb0403020100ffffff04000200",
+    "0100010002000300000306040002000202010001000101000000000000",
+  ]
+
+  saved = records.join("") + "00".repeat(1024) + "49012728a1040000000000000400000000000000c8abada7"
+  expect bytes_of(sample_items(1)) == codec.from_hex(saved)
+}
+
+test "a block is in version 3 just when it has an item with a stock or a pack" {
+  plain_offer = Offer { supplier: 1, lead_days: 2, unit_price: 3 }
+  offer =
+    each(plain_offer, Offer { ..plain_offer, stock: 9 }, Offer { ..plain_offer, pack_size: 2 })
+  var items = List.filled(2100, List.filled(1, plain_offer))
+  items[each(0, 100, 2099)] = [plain_offer, offer]
+  bytes = bytes_of(items)
+  expect bytes.starts_with(if offer == plain_offer { "CHEAPST2" } else { "CHEAPST3" })
+  expect Catalog.from_bytes(bytes).size == 2100
+}
+
 test "a loaded catalog gives the same answers" (
   seed: Int,
   quantity: cheapest.Quantity,
@@ -116,7 +139,7 @@ test "other data and other versions are told apart from damage" {
   expect Catalog.from_bytes([]) fails :not_a_catalog
   expect Catalog.from_bytes(copy "item,supplier,price".bytes) fails :not_a_catalog
   var bytes = bytes_of([])
-  bytes[7] = '3'
+  bytes[7] = '4'
   expect Catalog.from_bytes(bytes) fails :other_version
 }
 
