@@ -8,6 +8,7 @@ import ./limited
 import ./lots { list_lots }
 import ./narrow { NarrowItem, NarrowItems, Place }
 import ./offers { ConflictingBreaks, Offer }
+import ./pruning { pruned }
 import ./record
 import ./rules { has_one_price_each }
 import ./sweep { Sweep }
@@ -145,7 +146,7 @@ fn write_general(edit out: List<u8>, offers: [Offer], edit envelopes: Envelopes)
 }
 
 fn write_limited(edit out: List<u8>, offers: [Offer]) fails ConflictingBreaks {
-  lots = list_lots(offers)
+  lots = pruned(list_lots(offers))
   out.push(general_mark)
   limited.write(edit out, lots)
 }
