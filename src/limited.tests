@@ -23,12 +23,15 @@ test "the format, worked by hand" {
   expect sample_record() == concat([
     [255],
     [1, 1, 2, 1, 1, 3],     // The lots' widths and count
-    [25, 100, 0, 10, 0],    // 25 to 100 at 10
-    [125, 0, 0, 4, 0],      // 125 or more at 4
-    [1, 44, 1, 9, 1],       // 1 to 300 at 9
+    [1, 44, 1, 9, 0],       // 1 to 300 at 9
+    [25, 100, 0, 10, 1],    // 25 to 100 at 10
+    [125, 0, 0, 4, 1],      // 125 or more at 4
     [1, 1, 1, 1, 1, 1, 2],  // The terms' widths and count
-    [1, 77, 20, 5, 25],
     [2, 88, 3, 0, 1],
+    [1, 77, 20, 5, 25],
+    [3, 13, 13],  // The keys of the lead days, the firsts and the lasts
+    [1, 14, 23],
+    [28, 22, 247],
   ])
 }
 
@@ -37,7 +40,7 @@ test "a record with a first of 0, part of a pack, stray terms or a pack of 0 is 
   var bytes = concat([sample_record(), [0; padding + 1]])
   expect is_searchable(bytes, size)
   expect not is_searchable(bytes, size - 1) and not is_searchable(bytes, size + 1)
-  (at, byte) = each((7, 0), (8, 101), (11, 2), (33, 0))
+  (at, byte) = each((7, 0), (13, 101), (11, 2), (33, 0))
   bytes[at] = u8(byte)
   expect not is_searchable(bytes, size)
 }
@@ -45,9 +48,27 @@ test "a record with a first of 0, part of a pack, stray terms or a pack of 0 is 
 test "a lookup agrees with pricing every offer" (seed: Int) {
   var rng = random.new(seed)
   offers = samples.crowded_supply(edit rng)
-  bytes = concat([record_of(offers), [0xff; padding]])
+  bytes = concat([record_of(offers), [each(u8(0), 0xff); overrun]])
   for deadline in -1..=samples.crowded_days + 1 {
     for quantity in 1..=samples.crowded_stock + 10 {
+      expect lookup(bytes, quantity, deadline) == plain.answer(offers, quantity, deadline)
+    }
+  }
+}
+
+test "a lookup agrees on each side of 64 and 128 lots" {
+  count = each(63, 64, 65, 128, 129)
+  offers = samples.all_winners(count).map(offer => Offer {
+    ..offer,
+    min_order: 1 + offer.supplier * 5 % count,
+    stock: 2 * count - offer.supplier,
+    pack_size: 1 + offer.supplier % 3,
+  })
+
+  bytes = concat([record_of(offers), [0; overrun]])
+  expect Limited.read(bytes).lots.count == count
+  for deadline in [0, count / 2, count] {
+    for quantity in 1..=2 * count + 1 {
       expect lookup(bytes, quantity, deadline) == plain.answer(offers, quantity, deadline)
     }
   }
