@@ -10,6 +10,8 @@ import /tests/samples
 
 const lookups_each_way = 20_000_000
 const compared_count = 20_000
+const priced_items = 1000
+const priced_count = 200_000
 
 // How many are made up at a time, between readings of the clock.
 const items_at_once = 50
@@ -122,6 +124,20 @@ fn time_lookups(catalog: Catalog) {
   Console.print("digest: {sum}")
 }
 
+// This is kind to the plain version, since only the first items are asked and they stay in a cache.
+fn time_pricing(kind: Kind) {
+  var rng = random.new(4), sum = 0
+  items = List.filled_by(priced_items, item => offers_of(kind, item))
+  queries = random_queries(priced_count, priced_items, edit rng)
+  start = Clock.monotonic()
+  for query in queries {
+    sum +%= digest(plain.answer(items[query.item], query.quantity, query.deadline))
+  }
+
+  report("pricing every offer", Clock.monotonic() - start, priced_count)
+  Console.print("digest: {sum}")
+}
+
 fn count_wrong(kind: Kind, catalog: Catalog) -> Int {
   var rng = random.new(3)
   random_queries(compared_count, catalog.size, edit rng).count(query => {
@@ -146,6 +162,7 @@ fn main() -> u8 {
   catalog = load(file)
   io.remove(file)
   time_lookups(catalog)
+  time_pricing(kind)
   wrong = count_wrong(kind, catalog)
   Console.print("wrong: {wrong} of {compared_count}")
   if wrong == 0 { 0 } else { 1 }
