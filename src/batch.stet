@@ -5,7 +5,7 @@ part proofs/batch
 import ./compact { general_mark }
 import ./deadlines { Envelopes }
 import ./limited
-import ./lots { list_lots }
+import ./lots { Lot, are_lots_of, list_lots }
 import ./narrow { NarrowItem, NarrowItems, Place }
 import ./offers { ConflictingBreaks, Offer }
 import ./pruning { pruned }
@@ -15,17 +15,19 @@ import ./sweep { Sweep }
 
 const batch_size = 64
 
-// A batch is full once the records that were packed at once take this much, which limits the memory
-// that waits.
+// A batch is full once its general records or its lots reach these, which limits the memory that
+// waits.
 const full_bytes = 1 << 16
+const full_lots = 1 << 13
 
-// Any other item is packed at once, since its offers are only borrowed and may have to be refused.
-type Waiting = narrow(Place) | ready(Size, Size)
+// A general item is packed at once, since its offers are only borrowed and may have to be refused.
+type Waiting = narrow(Place) | general(Size, Size) | limited(List<Lot>)
 
 pub type Batch {
   waiting: List<Waiting> = [],
   narrow_items: NarrowItems = NarrowItems(),
-  ready_records: List<u8> = [],
+  general_records: List<u8> = [],
+  lot_count: Size = 0,
   // What `pack` made, and where each record ends in it.
   pub readonly records: List<u8> = [],
   pub readonly ends: List<Size> = [],
@@ -35,7 +37,7 @@ pub type Batch {
   pub readonly items: ProofOnly<List<List<Offer>>> = proof_only([]),
   pub readonly packed: ProofOnly<List<List<Offer>>> = proof_only([]),
 }
-  claim are_waiting(@waiting, @narrow_items, @ready_records, @items)
+  claim are_waiting(@waiting, @narrow_items, @general_records, @items)
   claim are_records(@records, [0] + @ends, @packed)
 
 pub fn Batch.new() -> Batch {
@@ -45,7 +47,7 @@ pub fn Batch.new() -> Batch {
 }
 
 pub fn Batch.is_full(self) -> Bool {
-  @waiting.size >= batch_size or @ready_records.size >= full_bytes
+  @waiting.size >= batch_size or @general_records.size >= full_bytes or @lot_count >= full_lots
 }
 
 // `envelopes` is only scratch space.
@@ -55,30 +57,32 @@ pub fn Batch.add(edit self, offers: [Offer], edit envelopes: Envelopes) fails Co
   claim if fails ConflictingBreaks(conflict) { conflict.is_in(offers) }
   claim @items == if succeeds { old @items + [offers] } else { old @items }
 
-  is_limited = offers.any(offer => offer.is_limited())
-  found = if is_limited { none } else { @narrow_items.add(offers) }
+  if offers.any(offer => offer.is_limited()) { return @add_limited(offers) }
+  found = @narrow_items.add(offers)
   proof keep_waiting(
     @waiting,
     old @narrow_items,
     @narrow_items,
-    @ready_records,
-    @ready_records,
+    @general_records,
+    @general_records,
     @items,
   )
   if found is some(place) {
     @waiting.push(:narrow(place))
   } else {
-    start = @ready_records.size
-    if is_limited {
-      write_limited(edit @ready_records, offers)
-      @has_taken_limited = true
-    } else {
-      write_general(edit @ready_records, offers, edit envelopes)
-    }
-
-    @waiting.push(:ready(start, @ready_records.size))
+    start = @general_records.size
+    write_general(edit @general_records, offers, edit envelopes)
+    @waiting.push(:general(start, @general_records.size))
   }
 
+  @items = proof_only(@items + [offers])
+}
+
+fn Batch.add_limited(edit self, offers: [Offer]) fails ConflictingBreaks {
+  lots = list_lots(offers)
+  @lot_count += lots.size
+  @waiting.push(:limited(lots))
+  @has_taken_limited = true
   @items = proof_only(@items + [offers])
 }
 
@@ -96,7 +100,8 @@ pub fn Batch.pack(edit self) {
     match next {
       :narrow(place) =>
         write_narrow(edit @records, @narrow_items.get(place), edit sweep, edit envelopes)
-      :ready(start, end) => @records.extend(@ready_records[start..end])
+      :general(start, end) => @records.extend(@general_records[start..end])
+      :limited(lots) => write_limited(edit @records, lots)
     }
 
     @ends.push(@records.size)
@@ -104,7 +109,8 @@ pub fn Batch.pack(edit self) {
 
   @waiting.clear()
   @narrow_items.clear()
-  @ready_records.clear()
+  @general_records.clear()
+  @lot_count = 0
   (@packed, @items) = (@items, proof_only([]))
 }
 
@@ -145,8 +151,7 @@ fn write_general(edit out: List<u8>, offers: [Offer], edit envelopes: Envelopes)
   )
 }
 
-fn write_limited(edit out: List<u8>, offers: [Offer]) fails ConflictingBreaks {
-  lots = pruned(list_lots(offers))
+fn write_limited(edit out: List<u8>, lots: [Lot]) {
   out.push(general_mark)
-  limited.write(edit out, lots)
+  limited.write(edit out, pruned(lots))
 }

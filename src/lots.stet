@@ -5,6 +5,7 @@
 import ./offers {
   Cents, ConflictingBreaks, Days, Offer, Order, PriceBreak, Quantity, SupplierId, total_cost,
 }
+import ./rules { beats, can_order, max_quantity, price_at, takes }
 
 // What all of one offer's lots have in common. `offer` is a position in the item's list.
 pub data Terms {
@@ -37,6 +38,42 @@ pub inline fn Lot.covering(self, quantity: Quantity) -> Quantity {
 
 // As many units as fill whole packs.
 pub inline fn in_whole_packs(units: Int, pack_size: Quantity) -> Int { units - units % pack_size }
+
+// The lot's orders are all ones that its offer takes, on these terms and at this price.
+pub spec fn is_offered(lot: Lot, offers: [Offer]) -> Bool {
+  offers.get(lot.terms.offer) is some(offer)
+    and lot.terms.supplier == offer.supplier
+    and lot.terms.lead_days == offer.lead_days
+    and lot.terms.setup_fee == offer.setup_fee
+    and lot.terms.pack_size == offer.pack_size
+    and offer.min_order <= lot.first <= lot.last <= offer.stock
+    and lot.first % offer.pack_size == 0
+    and lot.last % offer.pack_size == 0
+    and every quantity in lot.first..=lot.last { price_at(offer, quantity) == lot.unit_price }
+}
+
+pub spec fn is_in(lot: Lot, position: Int, quantity: Int) -> Bool {
+  lot.terms.offer == position and lot.first <= quantity <= lot.last
+}
+
+// Another offer beats this order with the same quantity, and is no later.
+pub spec fn is_outdone(offers: [Offer], position: Int, quantity: Int) -> Bool {
+  0 <= position < offers.size and any other in 0..offers.size {
+    can_order(offers, offers[position].lead_days, other, quantity)
+      and beats(offers, other, quantity, position, quantity)
+  }
+}
+
+// The lots have only orders that the offers take, and have all of those that aren't outdone.
+pub spec fn are_lots_of(lots: [Lot], offers: [Offer]) -> Bool {
+  (every lot in lots { is_offered(lot, offers) }) and every position, offer in offers {
+    every quantity in 1..=max_quantity {
+      if takes(offer, quantity) {
+        is_outdone(offers, position, quantity) or any lot in lots { is_in(lot, position, quantity) }
+      }
+    }
+  }
+}
 
 // Lists every order that the offers take.
 pub fn list_lots(offers: [Offer]) -> List<Lot> fails ConflictingBreaks {

@@ -147,3 +147,17 @@ test "realistic stocks and packs agree with pricing every offer" (seed: Int) {
   var rng = random.new(seed)
   expect_plain_answers(samples.stocked(edit rng), edit rng)
 }
+
+test "items keep their numbers when many lots fill a batch early, across several rounds of packing" {
+  one = Offer { supplier: 0, lead_days: 1, unit_price: 9, stock: 50 }
+  items = List.filled_by(2500, item => match item % 500 {
+    0 => List.filled(9000, Offer { ..one, supplier: item })
+    else =>
+      List.filled(1, Offer { ..one, supplier: item, stock: item % 3 * (Int.max_value() / 2) + 1 })
+  })
+
+  catalog = catalog_of(items)
+  for item, offers in items {
+    expect catalog.lookup(item, 99, 9) == plain.answer(offers, 99, 9)
+  }
+}

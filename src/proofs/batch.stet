@@ -37,23 +37,25 @@ pub proof fn record_stays(bytes: [u8], more: [u8], start: Int, end: Int, offers:
 spec fn is_waiting(
   next: Waiting,
   narrow_items: NarrowItems,
-  ready_records: [u8],
+  general_records: [u8],
   offers: [Offer],
 ) -> Bool {
   match next {
     :narrow(place) => narrow_items.has(place) and place.source == offers
-    :ready(start, end) => has_record(ready_records, start, end, offers)
+    :general(start, end) => has_record(general_records, start, end, offers)
+    :limited(lots) => are_lots_of(lots, offers)
   }
 }
 
 spec fn are_waiting(
   waiting: [Waiting],
   narrow_items: NarrowItems,
-  ready_records: [u8],
+  general_records: [u8],
   items: [List<Offer>],
 ) -> Bool {
-  waiting.size == items.size
-    and every at, offers in items { is_waiting(waiting[at], narrow_items, ready_records, offers) }
+  waiting.size == items.size and every at, offers in items {
+    is_waiting(waiting[at], narrow_items, general_records, offers)
+  }
 }
 
 proof fn keep_waiting(
