@@ -1,4 +1,4 @@
-// Packs three offers for one part, and asks where to buy it.
+// Packs the offers for two parts, and asks where to buy them.
 
 import cheapest { Answer, Builder, Catalog, Offer, Order, PriceBreak }
 
@@ -20,6 +20,15 @@ fn bearing_offers() -> List<Offer> {
   ]
 }
 
+// The corner shop has only 300, and the others sell whole boxes or reels.
+fn resistor_offers() -> List<Offer> {
+  [
+    Offer { supplier: 0, lead_days: 1, unit_price: 12, stock: 300 },
+    Offer { supplier: 1, lead_days: 5, unit_price: 10, pack_size: 50, stock: 2020 },
+    Offer { supplier: 2, lead_days: 30, unit_price: 7, pack_size: 1000 },
+  ]
+}
+
 fn describe(order: Order) -> Text {
   dollars = "${order.total / 100}.{Int(order.total % 100).zero_pad(2)}"
   "{order.quantity} from {suppliers[order.supplier]} for {dollars}"
@@ -30,21 +39,27 @@ fn advise(answer: Answer) -> Text {
     :unavailable => "nothing arrives in time"
     :exact(order) => describe(order)
     :cheaper_with_extra(order, extra) => "{describe(order)}, or {describe(extra)}"
-    :only_with_extra(extra) => "too few to order, so {describe(extra)}"
-    :short(most) => "not enough in stock, only {describe(most)}"
+    :only_with_extra(extra) => "nobody sells just that many, so {describe(extra)}"
+    :short(most) => "supply is short, and the most is {describe(most)}"
   }
 }
 
 fn report() -> List<Text> {
   var builder = Builder()
   bearing = builder.add_item(bearing_offers())
+  resistor = builder.add_item(resistor_offers())
   built = builder.finish()
 
   // A real program would write these bytes to a file, and load them in another run.
   catalog = Catalog.from_bytes(copy built.bytes())
 
-  [(20, 0), (30, 7), (90, 7), (400, 7), (400, 30)].map(((quantity, deadline)) => {
-    "{quantity} in {deadline} days: {advise(catalog.lookup(bearing, quantity, deadline))}"
+  ask(catalog, bearing, "bearings", [(20, 0), (30, 7), (90, 7), (400, 7), (400, 30)])
+    + ask(catalog, resistor, "resistors", [(290, 7), (584, 7), (750, 30), (5000, 7), (5000, 30)])
+}
+
+fn ask(catalog: Catalog, item: Int, name: Str, needs: [(Int, Int)]) -> List<Text> {
+  needs.map(((quantity, deadline)) => {
+    "{quantity} {name} in {deadline} days: {advise(catalog.lookup(item, quantity, deadline))}"
   })
 }
 
