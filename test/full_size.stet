@@ -52,13 +52,15 @@ fn check(item_count: Size, kinds: [List<Offer>], query_count: Size, max_deadline
   Console.print("{item_count.with_noun("item", "items")} in {catalog.bytes().size} bytes")
 }
 
-type Awkward = crowded | barely_narrow | jagged
+type Awkward = crowded | barely_narrow | jagged | crowded_supply | extreme_supply
 
 fn awkward(kind: Awkward, edit rng: Rng) -> List<Offer> {
   match kind {
     :crowded => samples.crowded(edit rng)
     :barely_narrow => samples.barely_narrow(edit rng)
     :jagged => samples.jagged(rng.below(8), rng.between(1, 50), edit rng)
+    :crowded_supply => samples.crowded_supply(edit rng)
+    :extreme_supply => samples.extreme_supply(edit rng)
   }
 }
 
@@ -72,10 +74,15 @@ fn main() {
     (Awkward.crowded, samples.crowded_days),
     (:barely_narrow, 255),
     (:jagged, 40),
+    (:crowded_supply, samples.crowded_days),
+    (Awkward.extreme_supply, Size.largest()),
   ] {
     kinds = List.filled_by(distinct_items, _ => awkward(kind, edit rng))
     check(distinct_items, kinds, 100_000, max_deadline)
   }
 
   check(1, [samples.all_winners(5000)], 2000, 5000)
+
+  check(200_000, List.filled_by(distinct_items, _ => samples.stocked(edit rng)), 100_000, 90)
+  check(1, [samples.with_own_packs(samples.all_winners(5000))], 2000, 5000)
 }

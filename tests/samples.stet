@@ -254,3 +254,13 @@ pub fn stocked(edit rng: Rng) -> List<Offer> {
     }
   })
 }
+
+// The same offers, each with a stock and a pack size of its own, so that none can stand in for
+// another.
+pub fn with_own_packs(offers: [Offer]) -> List<Offer> {
+  List.filled_by(offers.size, at => Offer {
+    ..offers[at],
+    pack_size: offers.size + at,
+    stock: offers.size * (4 + at % 20),
+  })
+}
