@@ -30,6 +30,7 @@ import ./src/index { Index }
 import ./src/limited
 import ./src/offers
 import ./src/packing { Column, width_of }
+import ./src/proofs/unlimited { are_unlimited }
 import ./src/record
 import ./src/rules { has_one_price_each, is_right }
 
@@ -210,8 +211,10 @@ pub fn Builder.finish(take self) -> Catalog {
   spec items = @items
   var block = take @block, checksum = @checksum
   if @batches.any(batch => batch.has_taken_limited) {
+    spec before = block
     block[..signature.size].copy_from(limited_signature)
     checksum = crc.crc32(0, block)
+    proof records_ignore_signature(before, block, starts, items)
   }
 
   spec records = block
@@ -514,7 +517,7 @@ fn search_any(block: [u8], is_old: Bool, start: Size, quantity: Quantity, deadli
 
   answer = compact.lookup(block[start..], quantity, deadline)
   prove every item_offers: List<Offer> {
-    if compact.holds(block[start..], item_offers) {
+    if compact.holds(block[start..], item_offers) and are_unlimited(item_offers) {
       is_right(answer, item_offers, quantity, deadline)
     }
   } by {

@@ -1,6 +1,6 @@
 // The rules of NOTES.md from end to end, through the calls that a user makes. Nothing imports this.
 
-import ./cheapest { Answer, Builder, Catalog, Offer, Quantity }
+import ./cheapest { Answer, Builder, Catalog, Offer, Order, Quantity }
 import ./src/rules { can_order, charge, has_one_price_each, is_right, max_quantity }
 
 // Whatever else is in the catalog, an item that's added gets the answer that the rules allow, and
@@ -38,21 +38,35 @@ pub fn look_up_saved(
 
 // What follows from a right answer, in a buyer's terms.
 
-// Rules 1 and 3, of both the exact order and any extra.
+// The supplier would take an order of this size, and deliver it in time. This is worded apart from
+// src/rules.stet, so that a slip there would show.
+spec fn would_take(offer: Offer, deadline: Int, amount: Int) -> Bool {
+  offer.lead_days <= deadline
+    and amount >= offer.min_order
+    and amount <= offer.stock
+    and amount / offer.pack_size * offer.pack_size == amount
+}
+
+spec fn is_kept(order: Order, offers: [Offer], deadline: Int) -> Bool {
+  offers.get(order.offer) is some(offer)
+    and order.supplier == offer.supplier
+    and order.lead_days == offer.lead_days
+    and order.total == charge(offer, order.quantity)
+    and would_take(offer, deadline, order.quantity)
+}
+
+// Rule 1, of the exact order, any extra and a short order.
 pub proof fn quotes_are_kept(answer: Answer, offers: [Offer], quantity: Quantity, deadline: Int) {
   require is_right(answer, offers, quantity, deadline)
 
   claim every found in [answer.exact_order(), answer.cheapest_order()] {
     if found is some(order) {
-      offers.get(order.offer) is some(offer)
-        and order.supplier == offer.supplier
-        and order.total == charge(offer, order.quantity)
-        and order.lead_days == offer.lead_days <= deadline
-        and order.quantity >= max(quantity, offer.min_order)
+      is_kept(order, offers, deadline) and order.quantity >= quantity
     }
   }
 
   claim if answer.exact_order() is some(order) { order.quantity == quantity }
+  claim if answer is :short(most) { is_kept(most, offers, deadline) and most.quantity < quantity }
 }
 
 // Rules 2 and 4.
@@ -64,14 +78,18 @@ pub proof fn no_offer_is_better(
   other: Offer,
 ) {
   require is_right(answer, offers, quantity, deadline)
-  require offers.has(other), other.lead_days <= deadline, other.min_order <= quantity
+  require offers.has(other), would_take(other, deadline, quantity)
 
   claim answer.exact_order() is some(order)
     and order.total <= charge(other, quantity)
     and (order.total < charge(other, quantity) or order.lead_days <= other.lead_days)
+
+  prove any position in 0..offers.size {
+    offers[position] == other and can_order(offers, deadline, position, quantity)
+  }
 }
 
-// Rule 5.
+// Rules 3 and 5.
 pub proof fn extra_is_told(answer: Answer, offers: [Offer], quantity: Quantity, deadline: Int) {
   require is_right(answer, offers, quantity, deadline)
 
@@ -86,14 +104,35 @@ pub proof fn extra_is_told(answer: Answer, offers: [Offer], quantity: Quantity, 
 
   claim every position in 0..offers.size {
     every amount in quantity..=max_quantity {
-      if can_order(offers, deadline, position, amount) {
+      if would_take(offers[position], deadline, amount) {
         answer.cheapest_order() is some(order) and order.total <= charge(offers[position], amount)
       }
     }
   }
 }
 
-// The rules leave nothing open, so both kinds of record give the same answers.
+// Rules 7 and 8.
+pub proof fn supply_is_not_understated(
+  answer: Answer,
+  offers: [Offer],
+  quantity: Quantity,
+  deadline: Int,
+  other: Offer,
+  amount: Quantity,
+) {
+  require is_right(answer, offers, quantity, deadline)
+  require offers.has(other), would_take(other, deadline, amount)
+
+  claim answer is not :unavailable
+  claim if answer is :short(most) { amount <= most.quantity < quantity }
+  claim if answer is :short(_) {
+    answer.exact_order() is none and answer.cheapest_order() is none
+  }
+
+  prove any position in 0..offers.size { can_order(offers, deadline, position, amount) }
+}
+
+// The rules leave nothing open, so all kinds of record give the same answers.
 pub proof fn one_answer_is_right(
   answer: Answer,
   other: Answer,

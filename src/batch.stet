@@ -8,6 +8,7 @@ import ./limited
 import ./lots { Lot, are_lots_of, list_lots }
 import ./narrow { NarrowItem, NarrowItems, Place }
 import ./offers { ConflictingBreaks, Offer }
+import ./proofs/unlimited { are_unlimited }
 import ./pruning { pruned }
 import ./record
 import ./rules { has_one_price_each }
@@ -27,7 +28,8 @@ pub type Batch {
   waiting: List<Waiting> = [],
   narrow_items: NarrowItems = NarrowItems(),
   general_records: List<u8> = [],
-  lot_count: Size = 0,
+  // How many more lots would fill it.
+  lot_room: Size = full_lots,
   // What `pack` made, and where each record ends in it.
   pub readonly records: List<u8> = [],
   pub readonly ends: List<Size> = [],
@@ -47,7 +49,7 @@ pub fn Batch.new() -> Batch {
 }
 
 pub fn Batch.is_full(self) -> Bool {
-  @waiting.size >= batch_size or @general_records.size >= full_bytes or @lot_count >= full_lots
+  @waiting.size >= batch_size or @general_records.size >= full_bytes or @lot_room == 0
 }
 
 // `envelopes` is only scratch space.
@@ -79,8 +81,12 @@ pub fn Batch.add(edit self, offers: [Offer], edit envelopes: Envelopes) fails Co
 }
 
 fn Batch.add_limited(edit self, offers: [Offer]) fails ConflictingBreaks {
+  claim succeeds == every offer in offers { has_one_price_each(offer.breaks) }
+  claim if fails ConflictingBreaks(conflict) { conflict.is_in(offers) }
+  claim @items == if succeeds { old @items + [offers] } else { old @items }
+
   lots = list_lots(offers)
-  @lot_count += lots.size
+  @lot_room -= min(lots.size, @lot_room)
   @waiting.push(:limited(lots))
   @has_taken_limited = true
   @items = proof_only(@items + [offers])
@@ -101,7 +107,7 @@ pub fn Batch.pack(edit self) {
       :narrow(place) =>
         write_narrow(edit @records, @narrow_items.get(place), edit sweep, edit envelopes)
       :general(start, end) => @records.extend(@general_records[start..end])
-      :limited(lots) => write_limited(edit @records, lots)
+      :limited(lots) => write_limited(edit @records, lots, proof_only(@items[at]))
     }
 
     @ends.push(@records.size)
@@ -110,7 +116,7 @@ pub fn Batch.pack(edit self) {
   @waiting.clear()
   @narrow_items.clear()
   @general_records.clear()
-  @lot_count = 0
+  @lot_room = full_lots
   (@packed, @items) = (@items, proof_only([]))
 }
 
@@ -121,7 +127,7 @@ inline fn write_narrow(
   edit sweep: Sweep,
   edit envelopes: Envelopes,
 ) {
-  proved require item.is_faithful()
+  proved require item.is_faithful() and are_unlimited(item.source)
 
   claim (old out).is_prefix_of(out) and is_record(out[old out.size..], item.source)
 
@@ -151,7 +157,13 @@ fn write_general(edit out: List<u8>, offers: [Offer], edit envelopes: Envelopes)
   )
 }
 
-fn write_limited(edit out: List<u8>, lots: [Lot]) {
+fn write_limited(edit out: List<u8>, lots: [Lot], offers: ProofOnly<List<Offer>>) {
+  proved require are_lots_of(lots, offers)
+
+  claim (old out).is_prefix_of(out) and is_record(out[old out.size..], offers)
+
   out.push(general_mark)
-  limited.write(edit out, pruned(lots))
+  bytes = limited.record_of(pruned(lots, offers), offers)
+  out.extend(bytes)
+  prove out[old out.size..][1..] == bytes
 }

@@ -4,15 +4,11 @@ import ./offers { Offer, PriceBreak }
 import /tests/plain
 import /tests/samples
 
-fn record_of(offers: [Offer]) -> List<u8> {
-  var out = List<u8>()
-  write(edit out, list_lots(offers))
-  out
-}
+fn bytes_of(offers: [Offer]) -> List<u8> { record_of(list_lots(offers), proof_only(offers)) }
 
 fn sample_record() -> List<u8> {
   breaks: List<PriceBreak> = [PriceBreak { quantity: 110, unit_price: 4 }]
-  record_of([
+  bytes_of([
     Offer { supplier: 66, lead_days: 1, unit_price: 1, stock: 0 },
     Offer { supplier: 77, lead_days: 20, unit_price: 10, setup_fee: 5, pack_size: 25, breaks },
     Offer { supplier: 88, lead_days: 3, unit_price: 9, stock: 300 },
@@ -48,7 +44,7 @@ test "a record with a first of 0, part of a pack, stray terms or a pack of 0 is 
 test "a lookup agrees with pricing every offer" (seed: Int) {
   var rng = random.new(seed)
   offers = samples.crowded_supply(edit rng)
-  bytes = concat([record_of(offers), [each(u8(0), 0xff); overrun]])
+  bytes = concat([bytes_of(offers), [each(u8(0), 0xff); overrun]])
   for deadline in -1..=samples.crowded_days + 1 {
     for quantity in 1..=samples.crowded_stock + 10 {
       expect lookup(bytes, quantity, deadline) == plain.answer(offers, quantity, deadline)
@@ -65,7 +61,7 @@ test "a lookup agrees on each side of 64 and 128 lots" {
     pack_size: 1 + offer.supplier % 3,
   })
 
-  bytes = concat([record_of(offers), [0; overrun]])
+  bytes = concat([bytes_of(offers), [0; overrun]])
   expect Limited.read(bytes).lots.count == count
   for deadline in [0, count / 2, count] {
     for quantity in 1..=2 * count + 1 {

@@ -2,10 +2,13 @@
 //
 // An envelope can't hold these, since the cheapest offer may change with every unit.
 
+part proofs/lots
+
 import ./offers {
-  Cents, ConflictingBreaks, Days, Offer, Order, PriceBreak, Quantity, SupplierId, total_cost,
+  Cents, ConflictingBreaks, Days, Offer, Order, PriceBreak, Quantity, SupplierId, are_tiers_of,
+  tier_end, total_cost,
 }
-import ./rules { beats, can_order, max_quantity, price_at, takes }
+import ./rules { beats, can_order, charge, has_one_price_each, max_quantity, price_at, takes }
 
 // What all of one offer's lots have in common. `offer` is a position in the item's list.
 pub data Terms {
@@ -21,80 +24,108 @@ pub data Terms {
 pub data Lot { first: Quantity, last: Quantity, unit_price: Cents, terms: Terms }
 
 pub inline fn Lot.cost(self, quantity: Quantity) -> i128 {
+  claim never panics
+  claim result == cost_in(self, quantity)
+
   total_cost(@terms.setup_fee, @unit_price, quantity)
 }
 
 pub inline fn Lot.order(self, quantity: Quantity) -> Order {
+  claim never panics
+  claim is_order_of(self, quantity, result)
+
   Terms { offer, supplier, lead_days, .. } = @terms
   Order { offer, supplier, lead_days, quantity, total: @cost(quantity) }
 }
 
 // The smallest of its orders that covers the quantity. Its total only rises from there.
 pub inline fn Lot.covering(self, quantity: Quantity) -> Quantity {
-  proved require quantity <= @last
+  proved require quantity <= @last and @last % @terms.pack_size == 0
 
-  if quantity <= @first { @first } else { quantity.round_up(@terms.pack_size) }
-}
+  claim never panics
+  claim result == covering_in(self, quantity)
 
-// As many units as fill whole packs.
-pub inline fn in_whole_packs(units: Int, pack_size: Quantity) -> Int { units - units % pack_size }
-
-// The lot's orders are all ones that its offer takes, on these terms and at this price.
-pub spec fn is_offered(lot: Lot, offers: [Offer]) -> Bool {
-  offers.get(lot.terms.offer) is some(offer)
-    and lot.terms.supplier == offer.supplier
-    and lot.terms.lead_days == offer.lead_days
-    and lot.terms.setup_fee == offer.setup_fee
-    and lot.terms.pack_size == offer.pack_size
-    and offer.min_order <= lot.first <= lot.last <= offer.stock
-    and lot.first % offer.pack_size == 0
-    and lot.last % offer.pack_size == 0
-    and every quantity in lot.first..=lot.last { price_at(offer, quantity) == lot.unit_price }
-}
-
-pub spec fn is_in(lot: Lot, position: Int, quantity: Int) -> Bool {
-  lot.terms.offer == position and lot.first <= quantity <= lot.last
-}
-
-// Another offer beats this order with the same quantity, and is no later.
-pub spec fn is_outdone(offers: [Offer], position: Int, quantity: Int) -> Bool {
-  0 <= position < offers.size and any other in 0..offers.size {
-    can_order(offers, offers[position].lead_days, other, quantity)
-      and beats(offers, other, quantity, position, quantity)
+  if quantity <= @first {
+    @first
+  } else {
+    up_to_packs(quantity, @terms.pack_size, proof_only(@last))
   }
 }
 
-// The lots have only orders that the offers take, and have all of those that aren't outdone.
-pub spec fn are_lots_of(lots: [Lot], offers: [Offer]) -> Bool {
-  (every lot in lots { is_offered(lot, offers) }) and every position, offer in offers {
-    every quantity in 1..=max_quantity {
-      if takes(offer, quantity) {
-        is_outdone(offers, position, quantity) or any lot in lots { is_in(lot, position, quantity) }
-      }
-    }
+// The most units, up to this many, that fill whole packs.
+pub inline fn down_to_packs(units: Int, pack_size: Quantity) -> Int {
+  proved require units >= 0
+
+  claim never panics
+  claim 0 <= result <= units < result + pack_size and result % pack_size == 0
+  claim every whole in 0..=units { whole % pack_size != 0 or whole <= result } by {
+    if whole % pack_size == 0 { packs_are_apart(result, whole, pack_size) }
   }
+
+  units - units % pack_size
+}
+
+// The fewest units, from this many up, that fill whole packs. `last` shows that they fit in an Int.
+pub inline fn up_to_packs(units: Quantity, pack_size: Quantity, last: ProofOnly<Int>) -> Quantity {
+  proved require units <= last and last % pack_size == 0
+
+  claim never panics
+  claim result == rounded_up(units, pack_size) and units <= result <= last
+  claim every whole in units..=max_quantity { whole % pack_size != 0 or result <= whole } by {
+    if whole % pack_size == 0 { packs_are_apart(whole, result, pack_size) }
+  }
+
+  proof packs_are_apart(last, rounded_up(units, pack_size), pack_size)
+  rounded = units.round_up(pack_size)
+  proof packs_are_apart(rounded, rounded_up(units, pack_size), pack_size)
+  proof packs_are_apart(rounded_up(units, pack_size), rounded, pack_size)
+  rounded
 }
 
 // Lists every order that the offers take.
 pub fn list_lots(offers: [Offer]) -> List<Lot> fails ConflictingBreaks {
+  claim succeeds == every offer in offers { has_one_price_each(offer.breaks) }
+  claim if fails ConflictingBreaks(conflict) { conflict.is_in(offers) }
+  claim if succeeds { are_lots_of(result, offers) }
+
   var lots = List<Lot>(), tiers = List<PriceBreak>()
   for position, offer in offers {
+    invariant every done in 0..position { has_one_price_each(offers[done].breaks) }
+    invariant every lot in lots { is_offered(lot, offers) }
+    invariant every done in 0..position { has_orders(lots, done, offers[done], max_quantity) }
+
     offer.list_tiers(position, edit tiers)
-    add_lots(edit lots, position, offer, tiers)
+    add_lots(edit lots, offers, position, tiers)
   }
 
   lots
 }
 
-fn add_lots(edit lots: List<Lot>, position: Size, offer: Offer, tiers: [PriceBreak]) {
-  Offer { supplier, lead_days, setup_fee, pack_size, stock, .. } = offer
+fn add_lots(edit lots: List<Lot>, offers: [Offer], position: Size, tiers: [PriceBreak]) {
+  proved require position < offers.size and are_tiers_of(tiers, offers[position])
+  proved require every lot in lots { is_offered(lot, offers) }
+
+  claim (old lots).is_prefix_of(lots) and every lot in lots { is_offered(lot, offers) }
+  claim has_orders(lots, position, offers[position], max_quantity)
+
+  Offer { supplier, lead_days, setup_fee, pack_size, stock, .. } = offers[position]
   terms = Terms { offer: position, supplier, lead_days, setup_fee, pack_size }
   for at, tier in tiers {
+    invariant (old lots).is_prefix_of(lots) and every lot in lots { is_offered(lot, offers) }
+    invariant has_orders(
+      lots,
+      position,
+      offers[position],
+      if at == 0 { 0 } else { tier_end(tiers, at - 1) },
+    )
+
     end = if tiers.get(at + 1) is some(next) { min(next.quantity - 1, stock) } else { stock }
-    last = in_whole_packs(end, pack_size)
+    last = down_to_packs(end, pack_size)
     if last >= tier.quantity {
-      first = tier.quantity.round_up(pack_size)
-      lots.push(Lot { first, last, unit_price: tier.unit_price, terms })
+      first = up_to_packs(tier.quantity, pack_size, proof_only(last))
+      lot = Lot { first, last, unit_price: tier.unit_price, terms }
+      prove is_offered(lot, offers)
+      lots.push(lot)
     }
   }
 }

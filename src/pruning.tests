@@ -3,7 +3,7 @@ import ./offers { Offer }
 
 // Each lot that's kept, as its offer's position, its first and its last.
 fn kept_of(offers: [Offer]) -> List<(Int, Int, Int)> {
-  pruned(list_lots(offers))
+  pruned(list_lots(offers), proof_only(offers))
     .map(lot => (Int(lot.terms.offer), Int(lot.first), Int(lot.last)))
     .sorted()
 }

@@ -22,6 +22,7 @@ import ./packing {
   put_column, width_for, width_of,
 }
 import ./proofs/model
+import ./proofs/unlimited { are_unlimited }
 import ./rules { is_right }
 
 data Widths {
@@ -362,7 +363,9 @@ pub fn lookup(bytes: [u8], start: Size, quantity: Quantity, deadline: Int) -> An
   claim never panics
   claim terminates
   claim every offers: List<Offer> {
-    if holds(bytes, start, offers) { is_right(result, offers, quantity, deadline) }
+    if holds(bytes, start, offers) and are_unlimited(offers) {
+      is_right(result, offers, quantity, deadline)
+    }
   }
 
   plan: ProofOnly<Plan> = proof_only(plan_at(bytes, start))

@@ -19,7 +19,8 @@ import ./narrow {
 import ./offers { Offer }
 import ./proofs/lines { Line, Rank }
 import ./proofs/model { Seen, is_bargain, serves }
-import ./rules { can_order, is_supplied, max_quantity, price_at }
+import ./proofs/unlimited { can_order, is_supplied }
+import ./rules { max_quantity, price_at }
 
 pub const max_pieces = 254
 

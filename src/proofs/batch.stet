@@ -8,13 +8,14 @@ pub spec fn is_general(bytes: [u8], offers: [Offer]) -> Bool {
     and record.holds(bytes, 1, offers)
 }
 
-// These bytes are just the record of these offers, of either kind.
+// These bytes are just the record of these offers, of any kind.
 pub spec fn is_record(bytes: [u8], offers: [Offer]) -> Bool {
   opaque
 
   claim if result { bytes.size > 0 }
 
-  is_general(bytes, offers) or compact.is_record(bytes, offers)
+  (are_unlimited(offers) and (is_general(bytes, offers) or compact.is_record(bytes, offers)))
+    or (bytes.first() == general_mark and limited.is_record(bytes[1..], offers))
 }
 
 pub spec fn has_record(bytes: [u8], start: Int, end: Int, offers: [Offer]) -> Bool {
@@ -41,7 +42,7 @@ spec fn is_waiting(
   offers: [Offer],
 ) -> Bool {
   match next {
-    :narrow(place) => narrow_items.has(place) and place.source == offers
+    :narrow(place) => narrow_items.has(place) and place.source == offers and are_unlimited(offers)
     :general(start, end) => has_record(general_records, start, end, offers)
     :limited(lots) => are_lots_of(lots, offers)
   }

@@ -69,12 +69,17 @@ spec fn are_inside(block: [u8], is_old: Bool, starts: [Size]) -> Bool {
   }
 }
 
+spec fn is_limited_at(block: [u8], start: Int) -> Bool {
+  block.get(start) == general_mark and block.get(start + 1) == limited.mark
+}
+
 spec fn is_sound(block: [u8], is_old: Bool, starts: [Size], item: Int) -> Bool {
   opaque
 
   if not (0 <= item < starts.size - 1 and starts[item] < block.size) { return false }
   (start, end) = (starts[item], starts[item + 1])
   if is_old { return record.is_sound(block, start, end) }
+  if is_limited_at(block, start) { return limited.is_sound(block[start + 1..], end - start - 1) }
   if block[start] == general_mark { return record.is_sound(block, start + 1, end) }
   compact.is_sound(block[start..], end - start)
 }
@@ -93,15 +98,22 @@ spec fn is_indexed(block: [u8], is_old: Bool, starts: [Size]) -> Bool {
     and every item in 0..count { is_sound(block, is_old, starts, item) }
 }
 
+spec fn has_new_signature(block: [u8]) -> Bool {
+  signature.bytes.is_prefix_of(block) or limited_signature.bytes.is_prefix_of(block)
+}
+
 pub spec fn is_block(block: [u8], starts: [Size]) -> Bool {
   is_old = old_signature.bytes.is_prefix_of(block)
-  (is_old or signature.bytes.is_prefix_of(block))
-    and is_sealed(block)
-    and is_indexed(block, is_old, starts)
+  (is_old or has_new_signature(block)) and is_sealed(block) and is_indexed(block, is_old, starts)
 }
 
 spec fn record_holds(block: [u8], is_old: Bool, start: Int, item_offers: [Offer]) -> Bool {
   if not (0 <= start < block.size) { return false }
+  if not is_old and is_limited_at(block, start) {
+    return limited.holds(block[start + 1..], item_offers)
+  }
+
+  if not are_unlimited(item_offers) { return false }
   if is_old { return record.holds(block, start, item_offers) }
   if block[start] == general_mark { return record.holds(block, start + 1, item_offers) }
   compact.holds(block[start..], item_offers)
@@ -115,7 +127,9 @@ pub spec fn Catalog.holds(self, item: Int, item_offers: [Offer]) -> Bool {
 spec fn can_search(block: [u8], is_old: Bool, start: Int) -> Bool {
   if is_old { return record.can_search(block, start) }
   0 <= start <= block.size - compact.reach
-    and if block[start] == general_mark {
+    and if is_limited_at(block, start) {
+      limited.can_search(block[start + 1..])
+    } else if block[start] == general_mark {
       record.can_search(block, start + 1)
     } else {
       compact.can_search(block[start..])

@@ -66,10 +66,25 @@ proof fn record_in_block(block: [u8], starts: [Size], item: Int, item_offers: [O
 
   (start, size) = (starts[item], starts[item + 1] - starts[item])
   own = block[start..start + size]
-  if block[start] == general_mark {
-    record.moves(own, 1, block, start + 1, size - 1, item_offers)
-  } else {
+  if block[start] != general_mark {
     prove compact.is_record(own, item_offers)
+  } else if limited.is_record(own[1..], item_offers) {
+    limited.stays(own[1..], block[start + 1..], item_offers)
+  } else {
+    record.first_byte_is_widths(own, 1, size)
+    record.moves(own, 1, block, start + 1, size - 1, item_offers)
+  }
+}
+
+proof fn records_ignore_signature(before: [u8], block: [u8], starts: [Size], items: [List<Offer>]) {
+  require are_records(before, starts, items), every start in starts { start >= signature.size }
+  require block.size == before.size,
+    every at in signature.size..block.size { block[at] == before[at] }
+
+  claim are_records(block, starts, items)
+
+  prove every item in 0..items.size {
+    block[starts[item]..starts[item + 1]] == before[starts[item]..starts[item + 1]]
   }
 }
 
@@ -77,7 +92,7 @@ proof fn finished_block(records: [u8], block: [u8], starts: [Size], items: [List
   spec list_start = records.size + compact.reach
   spec trailer = block.size - trailer_size
 
-  require signature.bytes.is_prefix_of(records),
+  require has_new_signature(records),
     are_records(records, starts, items),
     starts[0] == signature.size
   require records.is_prefix_of(block),
@@ -90,7 +105,7 @@ proof fn finished_block(records: [u8], block: [u8], starts: [Size], items: [List
   claim is_block(block, starts) and not old_signature.bytes.is_prefix_of(block)
   claim every item, item_offers in items { record_holds(block, false, starts[item], item_offers) }
 
-  prove block[7] == '2'
+  prove block[7] != '1'
   prove every item in 0..items.size {
     starts[item] < starts[item + 1] <= records.size
       and is_sound(block, false, starts, item)

@@ -1,11 +1,9 @@
-// What both kinds of record have in common, and why searching one gives the right answer. Nothing
-// here runs.
+// What compact and general records have in common, and why searching one gives the right answer.
+// Nothing here runs.
 
 import ../offers { Answer, Offer, Order }
-import ../rules {
-  beats, can_order, charge, is_best, is_best_quote, is_quote, is_right, is_supplied, max_quantity,
-  price_at,
-}
+import ../rules { beats, charge, is_right, max_quantity, price_at }
+import ./unlimited { are_unlimited, can_order, is_best, is_best_quote, is_supplied, same_orders }
 
 // A piece, as a search for one deadline sees it. The search takes the live piece with the lowest
 // `place` among those that its quantity has reached.
@@ -134,11 +132,12 @@ pub proof fn search_is_right(
   exact: Order?,
   extra: Order?,
 ) {
-  require 1 <= quantity <= max_quantity, serves(pieces, offers, deadline)
+  require 1 <= quantity <= max_quantity, serves(pieces, offers, deadline), are_unlimited(offers)
   require found_exact(pieces, offers, quantity, exact), found_extra(pieces, offers, quantity, extra)
 
   claim is_right(Answer.of(exact, extra), offers, quantity, deadline)
 
+  same_orders(offers, deadline)
   exact_is_best(pieces, offers, quantity, deadline, exact)
   extra_is_nearest(pieces, offers, quantity, deadline, extra)
   prove every other in 0..offers.size {

@@ -120,6 +120,15 @@ pub spec fn is_sound(bytes: [u8], start: Int, end: Int) -> Bool {
     and every winner in 0..plan.winner_count { plan.positions.at(bytes, winner) <= Size.largest() }
 }
 
+// So a general record can't be mistaken for a limited one.
+pub proof fn first_byte_is_widths(bytes: [u8], start: Int, end: Int) {
+  require is_sound(bytes, start, end)
+
+  claim bytes[start] % 16 <= 8
+
+  prove nibble(bits_at(bytes, start), 0) == bytes[start] % 16
+}
+
 // The counts can be read, and are too small for the layout to overflow.
 spec fn can_lay_out(bytes: [u8], start: Int) -> Bool {
   plan = plan_at(bytes, start)
@@ -346,7 +355,7 @@ proof fn found_is_right(
   require is_found(bytes, plan_at(bytes, start), quantity, deadline, rows, reached, exact, extra)
 
   claim every offers: List<Offer> {
-    if holds(bytes, start, offers) {
+    if holds(bytes, start, offers) and are_unlimited(offers) {
       is_right(Answer.of(exact, extra), offers, quantity, deadline)
     }
   } by {
@@ -384,7 +393,7 @@ proof fn found_in_envelopes(
   extra: Order?,
 ) {
   require Int.min_value() <= deadline <= Int.max_value()
-  require envelopes.are_of(offers), stores(bytes, plan, offers, envelopes)
+  require envelopes.are_of(offers), stores(bytes, plan, offers, envelopes), are_unlimited(offers)
   require is_found(bytes, plan, quantity, deadline, rows, reached, exact, extra)
 
   claim is_right(Answer.of(exact, extra), offers, quantity, deadline)

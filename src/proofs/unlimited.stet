@@ -1,0 +1,58 @@
+// The terms of src/rules.stet as an envelope sees them, which is without stocks or packs. They mean
+// the same for the items that get envelopes, whose offers have neither. Nothing here runs.
+
+import ../offers { Offer, Order }
+import ../rules { beats, is_quote, max_quantity }
+
+pub spec fn are_unlimited(offers: [Offer]) -> Bool {
+  every offer in offers { offer.stock == max_quantity and offer.pack_size == 1 }
+}
+
+pub spec fn can_order(offers: [Offer], deadline: Int, position: Int, quantity: Int) -> Bool {
+  0 <= position < offers.size
+    and offers[position].lead_days <= deadline
+    and offers[position].min_order <= quantity <= max_quantity
+}
+
+pub spec fn is_best(
+  offers: [Offer],
+  deadline: Int,
+  position: Int,
+  quantity: Int,
+  low: Int,
+  high: Int,
+) -> Bool {
+  can_order(offers, deadline, position, quantity)
+    and low <= quantity <= high
+    and every other in 0..offers.size {
+      every amount in low..=high {
+        not (can_order(offers, deadline, other, amount)
+          and beats(offers, other, amount, position, quantity))
+      }
+    }
+}
+
+pub spec fn is_best_quote(
+  offers: [Offer],
+  deadline: Int,
+  order: Order,
+  low: Int,
+  high: Int,
+) -> Bool {
+  is_quote(offers, order) and is_best(offers, deadline, order.offer, order.quantity, low, high)
+}
+
+pub spec fn is_supplied(offers: [Offer], deadline: Int, quantity: Int) -> Bool {
+  any position in 0..offers.size { can_order(offers, deadline, position, quantity) }
+}
+
+pub proof fn same_orders(offers: [Offer], deadline: Int) {
+  require are_unlimited(offers)
+
+  claim every position in 0..offers.size {
+    every quantity in 1..=max_quantity {
+      rules.can_order(offers, deadline, position, quantity)
+        == can_order(offers, deadline, position, quantity)
+    }
+  }
+}
