@@ -163,7 +163,5 @@ fn write_limited(edit out: List<u8>, lots: [Lot], offers: ProofOnly<List<Offer>>
   claim (old out).is_prefix_of(out) and is_record(out[old out.size..], offers)
 
   out.push(general_mark)
-  bytes = limited.record_of(pruned(lots, offers), offers)
-  out.extend(bytes)
-  prove out[old out.size..][1..] == bytes
+  out.append(limited.record_of(pruned(lots, offers), offers))
 }

@@ -49,10 +49,6 @@ fn widths_for<n>(rows: [[Natural; n]]) -> [u8; n] {
 
   var widths = [u8(1); n]
   for column in 0..n {
-    invariant every done in 0..column {
-      1 <= widths[done] <= 8 and every row in rows { fits(row[done], widths[done]) }
-    }
-
     widths[column] = u8(max(1, width_for(rows, row => row[column])))
   }
 
@@ -70,9 +66,7 @@ inline fn put_row<n>(edit out: List<u8>, widths: [u8; n], row: [Natural; n]) {
     invariant (old out).is_prefix_of(out) and out.size == start + offset_of(widths, column)
     invariant every done in 0..column { cell_at(out, start, widths, done) == row[done] }
 
-    spec before = out
     put_number(edit out, widths[column], row[column])
-    proof cells_stay(before, out, start, widths, column)
   }
 }
 
@@ -99,7 +93,6 @@ pub fn Grid.checked<n>(bytes: [u8], start: Size, end: Size) -> Grid<n>? {
   var stride = 0
   for column, width in bytes[start + 1..start + 1 + n] {
     invariant stride == offset_of(shape.widths, column) and column <= stride <= 8 * column
-    invariant every done in 0..column { 1 <= shape.widths[done] <= 8 }
 
     if not (1 <= width <= 8) { return none }
     stride += width
@@ -118,13 +111,10 @@ pub inline fn Grid.read<n>(bytes: [u8], start: Size) -> Grid<n> {
   claim result.follows(shape_at(bytes, start, n))
 
   spec shape = shape_at(bytes, start, n)
-  proof count_fits(bytes, start, n, bytes.size - padding)
   var widths = [Width(1); n], stride: Size = 0
   for column in 0..n {
     invariant stride == offset_of(shape.widths, column) <= 8 * column
-    invariant every done in 0..column { widths[done] == shape.widths[done] }
 
-    prove bytes[start + 1 + column] == shape.widths[column]
     widths[column] = bytes[start + 1 + column]
     stride += widths[column]
   }
@@ -149,13 +139,10 @@ pub inline fn Grid.row(self, bytes: [u8], index: Size) -> [Natural; n] {
   claim @shape().has_row(bytes, index, result)
 
   spec shape = @shape()
-  proof row_is_inside(shape, index)
   var row = [Natural(0); n], at = @start + index * @stride
   for column in 0..n {
     invariant at == shape.row_start(index) + offset_of(shape.widths, column)
-    invariant every done in 0..column { row[done] == shape.cell(bytes, index, done) }
 
-    proof offsets_rise(shape.widths, column + 1, n)
     row[column] = Column { start: at, width: @widths[column] }.get(bytes, 0)
     at += @widths[column]
   }

@@ -18,7 +18,7 @@ part proofs/limited, proofs/limited_search
 
 import masks
 import cpu/simd512
-import ./grid { Grid, Shape, count_fits, grid_stays, is_grid, is_just_grid, put_grid, shape_at }
+import ./grid { Grid, Shape, grid_stays, is_grid, is_just_grid, put_grid, shape_at }
 import ./lots {
   Lot, Terms, are_lots_of, cost_in, covering_in, down_to_packs, has_stand_in, is_offered,
   is_order_of, packs_are_apart, stands_in,
@@ -42,7 +42,6 @@ inline fn key_of(number: Natural) -> u8 {
   claim result == 4 * shift_of(number) + (number >> shift_of(number))
 
   shift = max(0, u64(number).bit_width() - 3)
-  prove shift == shift_of(number)
   u8(4 * shift + (number >> shift))
 }
 
@@ -73,9 +72,7 @@ fn rows_of(lots: [Lot]) -> (List<LotRow>, List<TermsRow>) {
 
   var lot_rows = List<LotRow>(), terms_rows = List<TermsRow>()
   lot_rows.reserve(lots.size)
-  for at, lot in lots {
-    invariant are_rows_of(lot_rows, terms_rows, lots[..at])
-
+  for lot in lots {
     Terms { offer, supplier, lead_days, setup_fee, pack_size } = lot.terms
     terms_row: TermsRow = [offer, supplier, lead_days, setup_fee, pack_size]
     number = terms_rows.find_last(terms_row) else terms_rows.size
@@ -106,7 +103,6 @@ inline fn Limited.read(bytes: [u8]) -> Limited {
   claim never panics
   claim result.bytes == bytes and result.is_read()
 
-  proof parts_are_in_order(bytes, size_in(bytes))
   lots = Grid<4>.read(bytes, 1)
   terms = Grid<5>.read(bytes, lots.end())
   Limited { bytes, lots, terms, keys_start: terms.end() }
@@ -123,7 +119,6 @@ inline fn Limited.lot(self, index: Size) -> Lot {
   claim never panics
   claim result == lot_in(@bytes, index) and result.last % result.terms.pack_size == 0
 
-  proof parts_are_in_order(@bytes, size_in(@bytes))
   prove is_sound_lot(@bytes, index)
   [first, last, unit_price, number] = @lots.row(@bytes, index)
   [offer, supplier, lead_days, setup_fee, pack_size] = @terms.row(@bytes, number)
@@ -145,9 +140,7 @@ pub fn is_searchable(bytes: [u8], size: Size) -> Bool {
   claim result == is_sound(bytes, size)
 
   lots = Grid<4>.checked(bytes, 1, size) else return false
-  proof count_fits(bytes, 1, 4, size)
   terms = Grid<5>.checked(bytes, lots.end(), size) else return false
-  proof count_fits(bytes, lots_shape(bytes).end(), 5, size)
   if terms.end() + 3 * lots.count != size { return false }
   for index in 0..lots.count {
     invariant every done in 0..index { is_sound_lot(bytes, done) }
@@ -223,6 +216,8 @@ inline fn Limited.search(self, from: Size, quantity: Quantity, deadline: Days, e
   while left != 0 {
     invariant best.is_from(lots, quantity, deadline)
     invariant every k in 0..64 { not has_bit(left, k) or from + k < end }
+
+    // Only the lots that are left can have a better order.
     invariant if is_indexed(@bytes) { best.settles_all_but(lots, quantity, deadline, from, left) }
     decreases left
 
@@ -233,10 +228,11 @@ inline fn Limited.search(self, from: Size, quantity: Quantity, deadline: Days, e
     prove lot == lots[index]
     if lot.terms.lead_days <= deadline and quantity <= lot.last {
       best.consider(lot, quantity)
+
+      // It beats every later lot that also starts past the quantity.
       if lot.first > quantity { left &= reached }
     }
 
-    prove best.settles(lot, quantity, deadline)
     prove if is_indexed(@bytes) { best.settles_all_but(lots, quantity, deadline, from, left) } by {
       one_more_is_settled(lots, quantity, deadline, from, index, before, was_left, best, left)
     }
@@ -316,7 +312,6 @@ inline fn Limited.largest(self, deadline: Days) -> Order? {
 
   // The largest lots tend to come last, and once one is found its key rules out most of the rest.
   for index in reverse 0..@lots.count {
-    invariant is_a_last(most, lots, deadline)
     invariant most_key == if most is some(held) { key_of(held.quantity) } else { 0 }
     invariant if is_indexed(@bytes) {
       every done in index..lots.size { is_no_smaller(most, lots[done], deadline) }

@@ -45,11 +45,7 @@ pub inline fn Lot.covering(self, quantity: Quantity) -> Quantity {
   claim never panics
   claim result == covering_in(self, quantity)
 
-  if quantity <= @first {
-    @first
-  } else {
-    up_to_packs(quantity, @terms.pack_size, proof_only(@last))
-  }
+  if quantity <= @first { @first } else { quantity.round_up(@terms.pack_size) }
 }
 
 // The most units, up to this many, that fill whole packs.
@@ -58,28 +54,9 @@ pub inline fn down_to_packs(units: Int, pack_size: Quantity) -> Int {
 
   claim never panics
   claim 0 <= result <= units < result + pack_size and result % pack_size == 0
-  claim every whole in 0..=units { whole % pack_size != 0 or whole <= result } by {
-    if whole % pack_size == 0 { packs_are_apart(result, whole, pack_size) }
-  }
+  claim every whole in 0..=units { whole % pack_size != 0 or whole <= result }
 
   units - units % pack_size
-}
-
-// The fewest units, from this many up, that fill whole packs. `last` shows that they fit in an Int.
-pub inline fn up_to_packs(units: Quantity, pack_size: Quantity, last: ProofOnly<Int>) -> Quantity {
-  proved require units <= last and last % pack_size == 0
-
-  claim never panics
-  claim result == rounded_up(units, pack_size) and units <= result <= last
-  claim every whole in units..=max_quantity { whole % pack_size != 0 or result <= whole } by {
-    if whole % pack_size == 0 { packs_are_apart(whole, result, pack_size) }
-  }
-
-  proof packs_are_apart(last, rounded_up(units, pack_size), pack_size)
-  rounded = units.round_up(pack_size)
-  proof packs_are_apart(rounded, rounded_up(units, pack_size), pack_size)
-  proof packs_are_apart(rounded_up(units, pack_size), rounded, pack_size)
-  rounded
 }
 
 // Lists every order that the offers take.
@@ -90,10 +67,6 @@ pub fn list_lots(offers: [Offer]) -> List<Lot> fails ConflictingBreaks {
 
   var lots = List<Lot>(), tiers = List<PriceBreak>()
   for position, offer in offers {
-    invariant every done in 0..position { has_one_price_each(offers[done].breaks) }
-    invariant every lot in lots { is_offered(lot, offers) }
-    invariant every done in 0..position { has_orders(lots, done, offers[done], max_quantity) }
-
     offer.list_tiers(position, edit tiers)
     add_lots(edit lots, offers, position, tiers)
   }
@@ -111,7 +84,6 @@ fn add_lots(edit lots: List<Lot>, offers: [Offer], position: Size, tiers: [Price
   Offer { supplier, lead_days, setup_fee, pack_size, stock, .. } = offers[position]
   terms = Terms { offer: position, supplier, lead_days, setup_fee, pack_size }
   for at, tier in tiers {
-    invariant (old lots).is_prefix_of(lots) and every lot in lots { is_offered(lot, offers) }
     invariant has_orders(
       lots,
       position,
@@ -122,10 +94,8 @@ fn add_lots(edit lots: List<Lot>, offers: [Offer], position: Size, tiers: [Price
     end = if tiers.get(at + 1) is some(next) { min(next.quantity - 1, stock) } else { stock }
     last = down_to_packs(end, pack_size)
     if last >= tier.quantity {
-      first = up_to_packs(tier.quantity, pack_size, proof_only(last))
-      lot = Lot { first, last, unit_price: tier.unit_price, terms }
-      prove is_offered(lot, offers)
-      lots.push(lot)
+      first = tier.quantity.round_up(pack_size)
+      lots.push(Lot { first, last, unit_price: tier.unit_price, terms })
     }
   }
 }

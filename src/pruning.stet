@@ -3,11 +3,8 @@
 
 part proofs/pruning
 
-import ./lots {
-  Lot, Terms, are_lots_of, cost_in, down_to_packs, is_in, is_offered, is_outdone, up_to_packs,
-}
+import ./lots { Lot, Terms, are_lots_of, cost_in, down_to_packs, is_in, is_offered, is_outdone }
 import ./offers { Offer, Quantity }
-import ./rules { beats, can_order, max_quantity, takes }
 
 // Cuts such orders off the ends of each lot, and drops a lot that has no others. Some are left,
 // which only costs room: those in the middle of a lot, and a few whose rival comes later here.
@@ -17,7 +14,6 @@ pub fn pruned(take lots: List<Lot>, offers: ProofOnly<List<Offer>>) -> List<Lot>
   claim are_lots_of(result, offers)
 
   lots.sort_by(lot => (lot.terms.lead_days, lot.terms.pack_size, lot.unit_price))
-  prove are_lots_of(lots, offers)
   var kept = List<Lot>()
   for at, lot in lots {
     invariant every each in kept {
@@ -66,7 +62,6 @@ inline fn beaten_range(lot: Lot, rival: Lot) -> (Quantity, Quantity)? {
 
   (low, high) = (max(lot.first, rival.first), min(lot.last, rival.last))
   (at_low, at_high) = (margin(lot, rival, low), margin(lot, rival, high))
-  proof margin_is_straight(lot, rival, low, high)
   match (at_low >= 0, at_high >= 0) {
     (true, true) => (low, high)
     (true, false) => (low, low + Int(at_low / (rival.unit_price - lot.unit_price)))
@@ -93,7 +88,7 @@ inline fn without(lot: Lot, low: Quantity, high: Quantity, offers: ProofOnly<Lis
   pack_size = lot.terms.pack_size
   match (low <= lot.first, high >= lot.last) {
     (true, true) => none
-    (true, false) => Lot { ..lot, first: up_to_packs(high + 1, pack_size, proof_only(lot.last)) }
+    (true, false) => Lot { ..lot, first: (high + 1).round_up(pack_size) }
     (false, true) => Lot { ..lot, last: down_to_packs(low - 1, pack_size) }
     (false, false) => lot
   }

@@ -71,6 +71,7 @@ proof fn record_in_block(block: [u8], starts: [Size], item: Int, item_offers: [O
   } else if limited.is_record(own[1..], item_offers) {
     limited.stays(own[1..], block[start + 1..], item_offers)
   } else {
+    // A general record can't begin with a limited one's mark.
     record.first_byte_is_widths(own, 1, size)
     record.moves(own, 1, block, start + 1, size - 1, item_offers)
   }
@@ -82,10 +83,6 @@ proof fn records_ignore_signature(before: [u8], block: [u8], starts: [Size], ite
     every at in signature.size..block.size { block[at] == before[at] }
 
   claim are_records(block, starts, items)
-
-  prove every item in 0..items.size {
-    block[starts[item]..starts[item + 1]] == before[starts[item]..starts[item + 1]]
-  }
 }
 
 proof fn finished_block(records: [u8], block: [u8], starts: [Size], items: [List<Offer>]) {

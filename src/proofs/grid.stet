@@ -68,41 +68,6 @@ pub spec fn Grid.follows(self, shape: Shape) -> Bool {
   @shape() == shape and @stride == offset_of(shape.widths, n)
 }
 
-proof fn offsets_rise(widths: [u8], column: Int, later: Int) {
-  require 0 <= column <= later <= widths.size
-
-  claim offset_of(widths, column) <= offset_of(widths, later)
-}
-
-proof fn row_is_inside(shape: Shape, index: Int) {
-  require 0 <= index < shape.count
-
-  claim shape.start <= shape.row_start(index)
-  claim shape.row_start(index) + offset_of(shape.widths, shape.widths.size) <= shape.end()
-}
-
-pub proof fn count_fits(bytes: [u8], start: Int, columns: Int, end: Int) {
-  require is_grid(bytes, start, columns, end), columns >= 1
-
-  spec shape = shape_at(bytes, start, columns)
-  claim start < shape.start <= shape.start + shape.count <= shape.end()
-
-  prove offset_of(shape.widths, columns) >= 1
-}
-
-proof fn cells_stay(bytes: [u8], more: [u8], row_start: Int, widths: [u8], columns: Int) {
-  require bytes.is_prefix_of(more), 0 <= columns <= widths.size
-  require 0 <= row_start, row_start + offset_of(widths, columns) <= bytes.size
-
-  claim every column in 0..columns {
-    cell_at(more, row_start, widths, column) == cell_at(bytes, row_start, widths, column)
-  } by {
-    offsets_rise(widths, column + 1, columns)
-    at = row_start + offset_of(widths, column)
-    number_moves(bytes, at, more, at, widths[column])
-  }
-}
-
 proof fn rows_stay(bytes: [u8], more: [u8], shape: Shape) {
   require bytes.is_prefix_of(more), shape.start >= 0, shape.end() <= bytes.size
 
@@ -110,9 +75,6 @@ proof fn rows_stay(bytes: [u8], more: [u8], shape: Shape) {
     every column in 0..shape.widths.size {
       shape.cell(more, index, column) == shape.cell(bytes, index, column)
     }
-  } by {
-    row_is_inside(shape, index)
-    cells_stay(bytes, more, shape.row_start(index), shape.widths, shape.widths.size)
   }
 }
 
@@ -121,8 +83,6 @@ proof fn header_stays(bytes: [u8], more: [u8], start: Int, columns: Int) {
   require shape_at(bytes, start, columns).start <= bytes.size
 
   claim shape_at(more, start, columns) == shape_at(bytes, start, columns)
-
-  number_moves(bytes, start + 1 + columns, more, start + 1 + columns, bytes[start])
 }
 
 pub proof fn grid_stays(bytes: [u8], more: [u8], start: Int, columns: Int, end: Int) {
@@ -136,7 +96,5 @@ pub proof fn grid_stays(bytes: [u8], more: [u8], start: Int, columns: Int, end: 
     }
   }
 
-  count_fits(bytes, start, columns, end)
   header_stays(bytes, more, start, columns)
-  rows_stay(bytes, more, shape)
 }

@@ -114,9 +114,6 @@ proof fn parts_are_in_order(bytes: [u8], size: Int) {
   require is_sound(bytes, size)
 
   claim 0 <= lots_shape(bytes).count <= lots_shape(bytes).end() <= terms_shape(bytes).end() <= size
-
-  count_fits(bytes, 1, 4, size)
-  count_fits(bytes, lots_shape(bytes).end(), 5, size)
 }
 
 // Only the record's own bytes matter.
@@ -132,13 +129,6 @@ pub proof fn stays(bytes: [u8], more: [u8], offers: [Offer]) {
     is_sound_lot(more, index) and lot_in(more, index) == lot_in(bytes, index)
   } by {
     prove is_sound_lot(bytes, index)
-    prove every column in 0..4 {
-      lot_cell(more, index, column) == lot_cell(bytes, index, column)
-    }
-
-    prove every column in 0..5 {
-      terms_cell(more, index, column) == terms_cell(bytes, index, column)
-    }
   }
 
   prove lots_in(more) == lots_in(bytes)
@@ -194,5 +184,4 @@ proof fn parts_are_whole(
   }
 
   prove lots_in(bytes) == lots
-  prove is_indexed(bytes)
 }

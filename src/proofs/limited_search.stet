@@ -14,11 +14,7 @@ spec fn shift_of(number: Natural) -> Int {
 proof fn keys_rise(smaller: Natural, larger: Natural) {
   claim smaller > larger or key_of(smaller) <= key_of(larger)
 
-  if smaller <= larger {
-    prove shift_of(smaller) <= shift_of(larger)
-    shift = shift_of(smaller)
-    prove smaller >> shift <= larger >> shift by { cases shift }
-  }
+  if smaller <= larger { prove shift_of(smaller) <= shift_of(larger) }
 }
 
 // What decides between two orders.
@@ -141,12 +137,6 @@ proof fn one_more_is_settled(
   }
 
   claim best.settles_all_but(lots, quantity, deadline, from, left)
-
-  prove every other in 0..end {
-    if before.settles(lots[other], quantity, deadline) {
-      best.settles(lots[other], quantity, deadline)
-    }
-  }
 }
 
 // It's the last order of some lot that's in time.
@@ -180,15 +170,6 @@ proof fn covering_is_placed(
   require are_lots_of(lots, offers), is_covering(order, lots, quantity, deadline)
 
   claim can_place(order, offers, deadline) and order.quantity >= quantity
-
-  prove every lot in lots {
-    if can_cover(lot, quantity, deadline) and is_order_of(lot, covering_in(lot, quantity), order) {
-      can_place(order, offers, deadline) and order.quantity >= quantity
-    }
-  } by {
-    prove is_offered(lot, offers)
-    packs_are_apart(lot.last, order.quantity, lot.terms.pack_size)
-  }
 }
 
 // The order of `amount` from the offer at `other` is no better than what was found.
@@ -226,9 +207,7 @@ proof fn order_is_answered(
     }
   } by {
     least = covering_in(lot, quantity)
-    prove is_offered(lot, offers) and best.settles(lot, quantity, deadline)
     packs_are_apart(amount, least, lot.terms.pack_size)
-    prove quantity <= least <= amount
     prove cost_in(lot, least) <= cost_in(lot, amount) == charge(offers[lot.terms.offer], amount)
   }
 }
@@ -285,11 +264,6 @@ proof fn order_is_no_larger(
   claim is_no_larger(offers, other, amount, most)
 
   has_stand_in(lots, offers, deadline, other, amount)
-  prove every lot in lots {
-    if stands_in(lot, offers, deadline, other, amount) { is_no_larger(offers, other, amount, most) }
-  } by {
-    prove is_offered(lot, offers) and is_no_smaller(most, lot, deadline)
-  }
 }
 
 spec fn is_no_larger(offers: [Offer], other: Int, amount: Int, most: Order?) -> Bool {
@@ -323,8 +297,6 @@ proof fn uncovered_is_right(
       )
     }
   } by {
-    prove most is not some(placed)
-      or (can_place(placed, offers, deadline) and placed.quantity < quantity)
     prove every other in 0..offers.size {
       every amount in 1..=max_quantity {
         if can_order(offers, deadline, other, amount) { is_no_larger(offers, other, amount, most) }

@@ -37,15 +37,6 @@ proof fn margin_is_straight(lot: Lot, rival: Lot, from: Int, to: Int) {
     == margin_at(lot, rival, from) + (lot.unit_price - rival.unit_price) * (to - from)
 }
 
-proof fn packs_divide(quantity: Int, pack_size: Int, smaller: Int) {
-  require quantity >= 0, pack_size >= 1, smaller >= 1
-  require quantity % pack_size == 0, pack_size % smaller == 0
-
-  claim quantity % smaller == 0
-
-  prove quantity == quantity / pack_size * (pack_size / smaller) * smaller
-}
-
 proof fn range_is_outdone(lot: Lot, rival: Lot, offers: [Offer], low: Int, high: Int) {
   require is_offered(lot, offers), is_offered(rival, offers), is_beaten_range(lot, rival, low, high)
   require rival.terms.lead_days <= lot.terms.lead_days,
@@ -56,11 +47,7 @@ proof fn range_is_outdone(lot: Lot, rival: Lot, offers: [Offer], low: Int, high:
   prove every quantity in low..=high {
     if quantity % lot.terms.pack_size == 0 { is_outdone(offers, lot.terms.offer, quantity) }
   } by {
-    packs_divide(quantity, lot.terms.pack_size, rival.terms.pack_size)
     margin_is_straight(lot, rival, low, quantity)
     margin_is_straight(lot, rival, high, quantity)
-    prove margin_at(lot, rival, quantity) >= 0
-    prove can_order(offers, lot.terms.lead_days, rival.terms.offer, quantity)
-    prove beats(offers, rival.terms.offer, quantity, lot.terms.offer, quantity)
   }
 }

@@ -120,13 +120,10 @@ pub spec fn is_sound(bytes: [u8], start: Int, end: Int) -> Bool {
     and every winner in 0..plan.winner_count { plan.positions.at(bytes, winner) <= Size.largest() }
 }
 
-// So a general record can't be mistaken for a limited one.
 pub proof fn first_byte_is_widths(bytes: [u8], start: Int, end: Int) {
   require is_sound(bytes, start, end)
 
   claim bytes[start] % 16 <= 8
-
-  prove nibble(bits_at(bytes, start), 0) == bytes[start] % 16
 }
 
 // The counts can be read, and are too small for the layout to overflow.
