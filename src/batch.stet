@@ -59,7 +59,6 @@ pub fn Batch.add(edit self, offers: [Offer], edit envelopes: Envelopes) fails Co
   claim if fails ConflictingBreaks(conflict) { conflict.is_in(offers) }
   claim @items == if succeeds { old @items + [offers] } else { old @items }
 
-  if offers.any(offer => offer.is_limited()) { return @add_limited(offers) }
   found = @narrow_items.add(offers)
   proof keep_waiting(
     @waiting,
@@ -71,24 +70,17 @@ pub fn Batch.add(edit self, offers: [Offer], edit envelopes: Envelopes) fails Co
   )
   if found is some(place) {
     @waiting.push(:narrow(place))
+  } else if offers.any(offer => offer.is_limited()) {
+    lots = list_lots(offers)
+    @lot_room -= min(lots.size, @lot_room)
+    @waiting.push(:limited(lots))
+    @has_taken_limited = true
   } else {
     start = @general_records.size
     write_general(edit @general_records, offers, edit envelopes)
     @waiting.push(:general(start, @general_records.size))
   }
 
-  @items = proof_only(@items + [offers])
-}
-
-fn Batch.add_limited(edit self, offers: [Offer]) fails ConflictingBreaks {
-  claim succeeds == every offer in offers { has_one_price_each(offer.breaks) }
-  claim if fails ConflictingBreaks(conflict) { conflict.is_in(offers) }
-  claim @items == if succeeds { old @items + [offers] } else { old @items }
-
-  lots = list_lots(offers)
-  @lot_room -= min(lots.size, @lot_room)
-  @waiting.push(:limited(lots))
-  @has_taken_limited = true
   @items = proof_only(@items + [offers])
 }
 

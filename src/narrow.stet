@@ -1,4 +1,5 @@
-// Items whose numbers fit in 16 bits, as those of most parts do. src/sweep.stet works on these.
+// Items whose numbers fit in 16 bits, as those of most parts do, and that have no stocks or packs.
+// src/sweep.stet works on these.
 
 part proofs/narrow
 
@@ -6,6 +7,7 @@ import cpu/simd
 import cpu/simd512
 import ./offers { Offer, PriceBreak }
 import ./proofs/model { are_alike }
+import ./proofs/unlimited { are_unlimited }
 import ./rules { break_reached, has_one_price_each, max_quantity, price_at }
 
 // No two narrow lines cross past this quantity, so whatever is cheapest there stays cheapest.
@@ -118,7 +120,10 @@ const price_room = max_prices + 1 + price_stride
 
 // Copies an item in. Returns none if it isn't narrow, or an offer has two prices for one quantity.
 pub fn NarrowItems.add(edit self, offers: [Offer]) -> Place? {
-  claim if result is some(place) { @has(place) and place.source == offers }
+  claim if result is some(place) {
+    @has(place) and place.source == offers and are_unlimited(offers)
+  }
+
   claim result is none or every offer in offers { has_one_price_each(offer.breaks) }
   claim @keeps(old self)
 
@@ -141,7 +146,7 @@ pub fn NarrowItems.add(edit self, offers: [Offer]) -> Place? {
 simd fn put_offers(offers: [Offer], edit out: [NarrowOffer], edit prices: [PackedPrice]) -> Size? {
   require out.size == offers.size, prices.size == price_room
 
-  claim result is none or are_few(out)
+  claim result is none or (are_few(out) and are_unlimited(offers))
   claim if result is some(count) {
     count <= max_prices and every at, offer in offers { is_offer(out[at], prices[..count], offer) }
   }
@@ -153,7 +158,7 @@ simd fn put_offers(offers: [Offer], edit out: [NarrowOffer], edit prices: [Packe
     invariant count == price_count_of(out[..position]) and are_few(out[..position])
 
     spec before = prices[..count]
-    if offer.setup_fee > max_fee or offer.lead_days > max_days { return none }
+    if offer.setup_fee > max_fee or offer.lead_days > max_days or offer.is_limited() { return none }
     if offer.breaks.size >= max_prices - count { return none }
     supplier = try u16.of(offer.supplier)
     prices[count] = try packed(offer.min_order, offer.unit_price)

@@ -21,6 +21,8 @@ test "each number may reach its limit, and no more" {
     Offer { ..plain, unit_price: 65_535 + over },
     Offer { ..plain, setup_fee: 65_534 + over },
     Offer { ..plain, min_order: 65_535 + over },
+    Offer { ..plain, stock: Int.max_value() - over },
+    Offer { ..plain, pack_size: 1 + over },
     with_breaks([(5, 5), (65_535 + over, 1)]),
     with_breaks([(5, 65_535 + over), (6, 1)]),
   )
