@@ -1,6 +1,7 @@
 # cheapest
 A Stet package that names the cheapest supplier of an item for any quantity and deadline, and says
-when ordering extra would cost less. It packs millions of items into one block of bytes.
+when ordering extra would cost less. It only quotes orders that a supplier can fill, from stock and in
+whole packs. It packs millions of items into one block of bytes.
 
 Add it with `stet add PATH/TO/THIS/FOLDER parts/cheapest`, and then:
 
@@ -10,13 +11,14 @@ import parts/cheapest { Builder, Offer, PriceBreak }
 fn main() {
   var builder = Builder()
   bolt = builder.add_item([
-    Offer { supplier: 7, lead_days: 2, unit_price: 25 },
+    Offer { supplier: 7, lead_days: 2, unit_price: 25, stock: 500 },
     Offer {
       supplier: 8,
       lead_days: 10,
       unit_price: 20,
       setup_fee: 300,
       min_order: 50,
+      pack_size: 10,
       breaks: [PriceBreak { quantity: 100, unit_price: 15 }],
     },
   ])
@@ -28,20 +30,27 @@ fn main() {
     :exact(order) => "{order.supplier} charges {order.total}"
     :cheaper_with_extra(order, extra) =>
       "{order.supplier} charges {order.total}, but {extra.quantity} cost {extra.total} from {extra.supplier}"
-    :only_with_extra(extra) => "too few to order, but {extra.quantity} cost {extra.total}"
-    :unavailable => "nothing arrives in time"
+    :only_with_extra(extra) => "nobody sells just 90, but {extra.quantity} cost {extra.total}"
+    :short(most) => "only {most.quantity} can be had, from {most.supplier}"
+    :unavailable => "nothing can be had in time"
   })
 }
 ```
 
 Money is in cents. An order costs its setup fee plus its quantity times one unit price, which is that
 of the highest break that it reaches. Ties go to the earlier delivery. Any Int that isn't negative
-can be a price, a fee, a lead time or a supplier, and quantities start at 1. A total is an `i128`, so
-it can't overflow.
+can be a price, a fee, a lead time, a stock or a supplier, and quantities and pack sizes start at 1. A
+total is an `i128`, so it can't overflow.
 
-A number outside those ranges, such as a quantity or a minimum order of 0, panics on your own line that
-passes it. So check numbers from outside with `Quantity.of(n)`, `Cents.of(n)`, `Days.of(n)` or
-`SupplierId.of(n)`, which return none for them.
+An offer takes an order that's at least its `min_order`, at most its `stock`, and a multiple of its
+`pack_size`. Left out, the stock is unlimited and the pack size is 1. Prices are whole cents for one
+unit, and breaks count units too. Rounding up to a pack is ordering extra. If no offer can cover the
+quantity in time, the answer is `:short`, with the largest order that can be placed, or `:unavailable`
+if there's none. An order is never split between offers.
+
+A number outside those ranges, such as a quantity, a minimum order or a pack size of 0, panics on your
+own line that passes it. So check numbers from outside with `Quantity.of(n)`, `Stock.of(n)`,
+`Cents.of(n)`, `Days.of(n)` or `SupplierId.of(n)`, which return none for them.
 
 | Call | What it does |
 |-|-|
@@ -49,45 +58,58 @@ passes it. So check numbers from outside with `Quantity.of(n)`, `Cents.of(n)`, `
 | `builder.finish()` | Returns the catalog, which can't be changed afterward. |
 | `catalog.lookup(item, quantity, deadline)` | Returns an `Answer`. It fails if there's no such item. |
 | `catalog.lookup_all(queries)` | Does the same for a list of `Query`, and is faster in a large catalog. |
-| `answer.exact_order()`, `answer.cheapest_order()` | Return the best `Order` without extra, or with extra allowed, if there is one. Extra that only ties isn't chosen, even if it arrives sooner. |
-| `catalog.bytes()`, `Catalog.from_bytes(bytes)` | Save and load the block. Loading refuses a damaged one. New blocks are in version 2 of the format. One in version 1 still loads, and stays in that version. |
+| `answer.exact_order()`, `answer.cheapest_order()` | Return the best `Order` without extra, or with extra allowed, if there is one. Extra that only ties isn't chosen, even if it arrives sooner. Both return none for a short answer. |
+| `catalog.bytes()`, `Catalog.from_bytes(bytes)` | Save and load the block. Loading refuses a damaged one. A new block is in version 3 of the format if any offer has a stock or a pack, and otherwise in version 2. One in version 1 still loads, and stays in that version. |
 
 An `Order` has the `supplier`, `total`, `quantity` and `lead_days`, and `offer`, its position in the
 item's list. demo/main.stet is a longer example: `stet build demo/main.stet -o tmp/demo && tmp/demo`.
 
 ## How it works
-An item keeps only the pieces of its offers' cost lines that are cheapest somewhere, each once for
-all deadlines. It's packed in one of two ways, which give the same answers and can share a catalog.
+An item without stocks or packs keeps only the pieces of its offers' cost lines that are cheapest
+somewhere, each once for all deadlines. It's packed in one of two ways, which give the same answers.
 
 - **A compact record** (src/compact.stet) is for an item whose prices, fees, quantities and supplier
   numbers are below 65,535, with lead times below 255 days, at most 256 offers and an envelope of
   ordinary size. Each piece has the quantity and the deadline from which it applies, and they're
   ordered so that the first one that applies is the cheapest. A lookup compares 64 pieces at once.
-- **A general record** (src/record.stet) is for any other item, and for all those in a version 1
+- **A general record** (src/record.stet) is for any other such item, and for all those in a version 1
   block. Each deadline has a row of bits that pick its pieces. A lookup finds its deadline and its
   quantity by binary search, and then takes the nearest set bit on each side.
 
 So number your suppliers from 0, and rebuild an old catalog to get the faster lookups.
+
+With packs, the cheapest offer may change with every unit, so there's no such envelope. An item that has
+a stock or a pack gets **a limited record** (src/limited.stet), whatever the size of its numbers. That
+lists *lots*, each the orders that one offer takes at one price, less most of those that another offer
+beats and delivers no later. A lookup sifts 64 lots at once by one-byte keys, and prices the few that are
+left. All three kinds of record can share a catalog.
 
 The builder packs items about 2,000 at a time, on all cores. In a catalog of over 4 MB, the cores also
 share the checks on loading, and a `lookup_all` of 96 or more queries. That last one helps when such
 lists come back to back, and uses more processor time in all. `STET_CORES=1` keeps it to one core.
 
 These are from a shared virtual machine with AVX-512, and vary by a fifth from run to run. The catalog
-has a million items of 20 to 60 offers each, with 12 lead times.
+has a million items of 20 to 60 offers each, with 12 lead times. In the limited columns each item also
+has five pack sizes from 1 to 5,000, and nine offers in ten have a stock, from 0 to 4 million.
 
-| | Compact, 4 cores | Compact, 1 core | General, 4 cores |
-|-|-:|-:|-:|
-| The block | 301 MB | 301 MB | 375 MB |
-| Building | 1.6 s | 3.4 s | 13 s |
-| Checking it on loading | 30 ms | 75 ms | 45 ms |
-| A random `lookup` | 140 ns | 140 ns | 400 ns |
-| The same in `lookup_all` | 55 ns | 95 ns | 90 ns |
+| | Compact, 4 cores | Compact, 1 core | General, 4 cores | Limited, 4 cores | Limited, 1 core |
+|-|-:|-:|-:|-:|-:|
+| The block | 301 MB | 301 MB | 375 MB | 562 MB | 562 MB |
+| Building | 1.6 s | 3.4 s | 13 s | 15 s | 40 s |
+| Checking it on loading | 30 ms | 75 ms | 45 ms | 120 ms | 370 ms |
+| A random `lookup` | 140 ns | 140 ns | 400 ns | 740 ns | 740 ns |
+| The same in `lookup_all` | 55 ns | 95 ns | 90 ns | 210 ns | 430 ns |
 
-Those lookups mostly wait for memory. Among a thousand items one takes 20 ns, and pricing every offer
-takes about 2,500 ns. To measure it yourself, run
-`stet build bench/main.stet -o tmp/bench && tmp/bench part 1000000 tmp/catalog`, or `costly` in place
-of `part` for general records.
+Those lookups mostly wait for memory. Among a thousand items one takes about 20 ns in a compact record
+and 270 ns in a limited one, and pricing every offer takes 2,500 to 4,500 ns. Among the million limited
+items, pricing every offer took 5,300 ns, or seven times as long as a `lookup`. Five million of them
+took 2.8 GB, with the same lookup times. Other mixes of stocks and five pack sizes took 650 to 950 bytes
+an item. The smallest gain was just over three times, when asking for millions of units, so that many
+offers are out of the running or the answer is short.
+
+To measure it yourself, run
+`stet build bench/main.stet -o tmp/bench && tmp/bench part 1000000 tmp/catalog`. In place of `part`,
+write `costly` for general records, or `stocked` for limited ones.
 
 Nothing limits one item's size, so if strangers send the offers, limit how many an item may have. At
 worst, the size grows about as fast as the number of prices times the square of the number of different
@@ -95,19 +117,28 @@ lead times. Offers that are made to do that (`sawtooth` in tests/samples.stet) t
 them, 8.4 MB for 500 and 7.9 GB for 5,000, and three times that while they're built. Even with one lead
 time, building can take time in the square of the offers: 12 s for 40,000 that all win somewhere.
 
+A limited record has at most one lot for each price, so its size and a lookup's time only grow in step
+with the prices. Building one can take time in their square: 9 s for 40,000 offers that all win
+somewhere, and 20 s for one offer with 100,000 breaks.
+
 ## What's proved
-These hold for every list of offers, quantity and deadline, and for both kinds of record, from
+These hold for every list of offers, quantity and deadline, and for all three kinds of record, from
 `add_item` through the bytes to the answer. src/rules.stet says what a right answer is, and shares no
 code with the package. proved.stet and the claims in cheapest.stet state the rules on the calls that
 you make, and src/proofs/ has the reasons.
 
 - Each order in an answer has the supplier and lead time of the offer that it names, and exactly the
-  total that offer charges. It arrives by the deadline, and meets the offer's minimum order.
-- If any offer can supply the quantity in time, you get an exact order, and no such offer is cheaper.
+  total that offer charges. It arrives by the deadline, meets the offer's minimum order, is within its
+  stock and is a whole number of its packs. That includes the order in a short answer.
+- If any offer takes just that quantity in time, you get an exact order, and no such offer is cheaper.
   A tie goes to the earlier delivery, and then to the offer that's listed first.
 - Extra is suggested just when some larger order costs strictly less, or when only a larger one can be
   placed. It's the cheapest of all larger orders, with ties going to the earlier delivery and then to
   the smaller order.
+- The answer is short just when some order can be placed in time, but none for the quantity or more. It
+  names the largest, with ties going to the lower total, the earlier delivery and then the offer that's
+  listed first. It has no exact order and no cheapest order.
+- The answer is unavailable just when no order of any size can be placed in time.
 - `lookup_all` gives each query the answer that `lookup` does. They fail just when an item isn't in the
   catalog, and they name that item.
 - `add_item` fails just when an offer has two prices for one quantity, and it names that offer and
@@ -126,14 +157,15 @@ loop's result, and that memory doesn't run out.
 - That damage to more than one byte is refused, as when a block is cut short. That rests on a 32-bit
   checksum, which can miss about one accident in four billion. It's no defense against a forger, who can
   change the answers.
-- That a block which the old package wrote in version 1 gives its offers' answers.
+- That a block which an earlier package wrote, in version 1 or 2, gives its offers' answers.
+- That a new block is in version 3 just when it has a stock or a pack.
 - Which `LoadError` a bad block gets.
-- Everything about size: that only pieces which are cheapest somewhere are kept, each once, and that
-  ordinary items get compact records.
+- Everything about size: that only pieces which are cheapest somewhere are kept, each once, that
+  ordinary items get compact records, and that lots which are beaten get dropped.
 - That the format stays as it's written down, so that a block which you save today loads in a later
   version of the package.
 - That the built program does what the source says, on real vector instructions and threads.
   test/full_size.stet compares it with pricing every offer (tests/plain.stet), on a million items, on
-  ties and on the largest numbers of a compact record. It only tries the widest vectors that its machine
-  has. The other tests make the same comparison, which also checks src/rules.stet against a second
-  reading of the spec.
+  200,000 with stocks and packs, on ties and on the largest numbers of a record. It only tries the
+  widest vectors that its machine has. The other tests make the same comparison, which also checks
+  src/rules.stet against a second reading of the spec.

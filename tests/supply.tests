@@ -161,3 +161,9 @@ test "items keep their numbers when many lots fill a batch early, across several
     expect catalog.lookup(item, 99, 9) == plain.answer(offers, 99, 9)
   }
 }
+
+test "a usual item with stocks and packs takes about as much room as README.md says" {
+  var rng = random.new(1)
+  catalog = catalog_of(List.filled_by(200, _ => samples.stocked(edit rng)))
+  expect catalog.bytes().size <= 200 * 600
+}
