@@ -51,21 +51,3 @@ test "a lookup agrees with pricing every offer" (seed: Int) {
     }
   }
 }
-
-test "a lookup agrees on each side of 64 and 128 lots" {
-  count = each(63, 64, 65, 128, 129)
-  offers = samples.all_winners(count).map(offer => Offer {
-    ..offer,
-    min_order: 1 + offer.supplier * 5 % count,
-    stock: 2 * count - offer.supplier,
-    pack_size: 1 + offer.supplier % 3,
-  })
-
-  bytes = concat([bytes_of(offers), [0; overrun]])
-  expect Limited.read(bytes).lots.count == count
-  for deadline in [0, count / 2, count] {
-    for quantity in 1..=2 * count + 1 {
-      expect lookup(bytes, quantity, deadline) == plain.answer(offers, quantity, deadline)
-    }
-  }
-}

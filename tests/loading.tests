@@ -5,6 +5,8 @@ import leb128
 import random
 import /src/compact
 import /src/deadlines { Envelopes }
+import /src/limited
+import /src/lots { list_lots }
 import /src/packing { put_column, width_of }
 import /src/record
 import ./plain
@@ -217,6 +219,26 @@ test "a record that can't be searched is refused, wherever it is in the catalog"
     records[item].push(0)
     expect Catalog.from_bytes(block_of(records)) fails :damaged
     records[item] = good
+  }
+}
+
+test "a limited record with about 64 or 128 lots loads, and agrees with pricing every offer" {
+  count = each(63, 64, 65, 128, 129)
+  offers = samples.all_winners(count).map(offer => Offer {
+    ..offer,
+    min_order: 1 + offer.supplier * 5 % count,
+    stock: 2 * count - offer.supplier,
+    pack_size: 1 + offer.supplier % 3,
+  })
+
+  lots = list_lots(offers)
+  expect lots.size == count
+  unpruned = concat([[compact.general_mark], limited.record_of(lots, proof_only(offers))])
+  catalog = Catalog.from_bytes(block_of([unpruned]))
+  for deadline in [0, count / 2, count] {
+    for quantity in 1..=2 * count + 1 {
+      expect catalog.lookup(0, quantity, deadline) == plain.answer(offers, quantity, deadline)
+    }
   }
 }
 
