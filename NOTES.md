@@ -16,14 +16,20 @@ None.
 7. I'm told that supply is short only when no offer can cover my quantity in time, and then no offer
    can send more than I'm shown. A short answer has no exact order and no cheapest order.
 8. I'm told that an item is unavailable only when no order of any size can be placed in time.
+9. The total that I'm quoted includes the fee just when that order's value is below the supplier's
+   figure, or the supplier gives none. The value is the quantity times the unit price, without the fee.
+10. An item in which no offer waives its fee is priced as if there were no waivers.
 
 ## Other rules
 - An offer that arrives on the day of the deadline is in time.
 - If both the total and the delivery tie, the smaller order wins, and then the offer listed first.
 - Among short orders of one size, the lower total wins, then the earlier delivery, and then the offer
   listed first.
-- Rounding up to a pack is ordering extra, and so is rising to a minimum or a break. No order is above
-  the largest quantity, so rounding that would pass it leaves the buyer short.
+- Rounding up to a pack is ordering extra, and so is rising to a minimum, a break or the value that
+  waives a fee. No order is above the largest quantity, so rounding that would pass it leaves the buyer
+  short.
+- A waiver goes by the order that's quoted, with any extra, and not by the quantity that was asked for.
+  So a larger order pays the fee again if a break takes its value back below the figure.
 - An order is never split. Each offer's stock is its own, even if two have one supplier, and a lookup
   uses none up.
 - A minimum, a break or a stock needn't be a whole number of packs.
