@@ -76,6 +76,20 @@ test "items without stocks or packs are saved just as they were before there wer
   expect bytes_of(sample_items(1)) == codec.from_hex(saved)
 }
 
+test "items with stocks and packs are saved just as version 3 first saved them" {
+  records = [
+    "4348454150535433ffff01010101010b01040300161600010b140200030f040205080600010e020318180101",
+    "151e01040a220505190004062300070001010101010107060402000102030314020003011003050302220101",
+    "030424010704010e0103040326010203020102020304010302010d090305010e0d090e10040d0d0b080b0e0f",
+    "10f7f7ffff000101010100010101010100ffff0105080501020300000000fbffffffffffff7f059a1b0c0200",
+    "f5259e30bf00000000000000004e0300000001010108030505020311c4bd03e67456005c0000ffff01000003",
+    "0000000002b70f9ff10c8a12041c610e9ea36d3c06f5259e30bf154b0399f7f7",
+  ]
+
+  saved = records.join("") + "00".repeat(1024) + "7f0d0167fc0400000000000004000000000000006402b181"
+  expect bytes_of(limited_items(3)) == codec.from_hex(saved)
+}
+
 test "a block is in version 3 just when it has an item with a stock or a pack" {
   plain_offer = Offer { supplier: 1, lead_days: 2, unit_price: 3 }
   offer =
