@@ -18,7 +18,7 @@ None.
 8. I'm told that an item is unavailable only when no order of any size can be placed in time.
 9. The total that I'm quoted includes the fee just when that order's value is below the supplier's
    figure, or the supplier gives none. The value is the quantity times the unit price, without the fee.
-10. An item in which no offer waives its fee is priced as if there were no waivers.
+10. An item in which no offer waives its fee gets the same answers as before there were waivers.
 
 ## Other rules
 - An offer that arrives on the day of the deadline is in time.

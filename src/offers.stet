@@ -24,6 +24,8 @@ pub data Offer {
   // No order is above the largest quantity, so this much is unlimited.
   stock: Stock = max_quantity,
   pack_size: Quantity = 1,
+  // An order pays no setup fee if its quantity times its unit price is at least this.
+  fee_waived_from: Cents? = none,
 }
 
 // Whether it turns down some orders that meet its minimum.

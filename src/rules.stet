@@ -26,9 +26,15 @@ pub spec fn price_at(offer: Offer, quantity: Int) -> Int {
   break_reached(offer.breaks, quantity)?.unit_price else offer.unit_price
 }
 
+// The fee on an order of this value.
+pub spec fn fee_on(offer: Offer, value: Int) -> Int {
+  if offer.fee_waived_from is some(least) and value >= least { 0 } else { offer.setup_fee }
+}
+
 // What the supplier charges.
 pub spec fn charge(offer: Offer, quantity: Int) -> Int {
-  offer.setup_fee + price_at(offer, quantity) * quantity
+  value = price_at(offer, quantity) * quantity
+  fee_on(offer, value) + value
 }
 
 // No two of the breaks give different prices for one quantity.

@@ -11,7 +11,9 @@ fn priced(position: Size, offer: Offer, quantity: Quantity) -> Order {
     }
   }
 
-  total = i128(offer.setup_fee) + i128(quantity) * i128(unit_price)
+  value = i128(quantity) * i128(unit_price)
+  is_waived = offer.fee_waived_from is some(figure) and value >= figure
+  total = if is_waived { value } else { value + offer.setup_fee }
   Order { offer: position, supplier: offer.supplier, lead_days: offer.lead_days, quantity, total }
 }
 
@@ -47,8 +49,9 @@ pub fn best_exact(offers: [Offer], quantity: Quantity, deadline: Int) -> Order? 
   best
 }
 
-// The best order of more than this quantity. An offer's total only falls at a break, so it's enough
-// to try its smallest such order, and its smallest that reaches each break.
+// The best order of more than this quantity. An offer's total only falls at a break or where its
+// fee is waived. So it's enough to try its smallest such order, its smallest that reaches each
+// break, and its smallest that would reach the waiver at each of its prices.
 fn best_larger(offers: [Offer], quantity: Quantity, deadline: Int) -> Order? {
   one_more = try quantity.checked_add(1)
   var best: Order? = none
@@ -58,6 +61,14 @@ fn best_larger(offers: [Offer], quantity: Quantity, deadline: Int) -> Order? {
     best = better(best, priced(position, offer, smallest))
     for each in offer.breaks {
       if each.quantity > smallest and smallest_from(offer, each.quantity) is some(amount) {
+        best = better(best, priced(position, offer, amount))
+      }
+    }
+
+    figure = offer.fee_waived_from else continue
+    for unit_price in [offer.unit_price] + offer.breaks.map(each => each.unit_price) {
+      if unit_price == 0 { continue }
+      if smallest_from(offer, max(smallest, figure.ceil_div(unit_price))) is some(amount) {
         best = better(best, priced(position, offer, amount))
       }
     }
