@@ -33,7 +33,7 @@ pub type Batch {
   // What `pack` made, and where each record ends in it.
   pub readonly records: List<u8> = [],
   pub readonly ends: List<Size> = [],
-  // Whether it has ever taken an item with a stock or a pack.
+  // Whether it has ever taken an item with a stock, a pack or a waived fee.
   pub readonly has_taken_limited: Bool = false,
   // The offers of the items that are waiting, and of those that `pack` made records of.
   pub readonly items: ProofOnly<List<List<Offer>>> = proof_only([]),

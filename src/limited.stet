@@ -1,10 +1,10 @@
-// The lots of an item with stocks or packs as bytes, and the search in them. A limited record has,
-// in this order:
+// The lots of an item with stocks, packs or waived fees as bytes, and the search in them. A limited
+// record has, in this order:
 //
 //   1 byte         `mark`
 //   a grid         for each lot its first, its last, its unit price and the row of its terms
 //   a grid         for each offer that has a lot, its position, supplier, lead days, setup fee and
-//                  pack size
+//                  pack size; lots whose fee is waived have a row of their own, with a fee of 0
 //   for each lot   1 byte, the key of its lead days; then the same for its first, and its last
 //
 // src/grid.stet describes a grid. A last of 0 stands for as many packs as a quantity can hold, so

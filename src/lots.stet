@@ -1,6 +1,7 @@
-// The orders that an item's offers take, when they have stocks or packs.
+// The orders that an item's offers take, when they have stocks, packs or waivers.
 //
-// An envelope can't hold these, since the cheapest offer may change with every unit.
+// An envelope can't hold these. With packs the cheapest offer may change with every unit, and an
+// envelope's record has just one fee for each offer.
 
 part proofs/lots
 
@@ -10,7 +11,8 @@ import ./offers {
 }
 import ./rules { beats, can_order, charge, has_one_price_each, max_quantity, price_at, takes }
 
-// What all of one offer's lots have in common. `offer` is a position in the item's list.
+// What one offer's lots have in common, except that `setup_fee` is 0 in those where it's waived.
+// `offer` is a position in the item's list.
 pub data Terms {
   offer: Size,
   supplier: SupplierId,
@@ -19,8 +21,8 @@ pub data Terms {
   pack_size: Quantity,
 }
 
-// The orders that one offer takes at one price: each whole number of packs from `first` to `last`,
-// which are both among them.
+// The orders that one offer takes at one price and fee: each whole number of packs from `first` to
+// `last`, which are both among them.
 pub data Lot { first: Quantity, last: Quantity, unit_price: Cents, terms: Terms }
 
 pub inline fn Lot.cost(self, quantity: Quantity) -> i128 {
@@ -81,21 +83,34 @@ fn add_lots(edit lots: List<Lot>, offers: [Offer], position: Size, tiers: [Price
   claim (old lots).is_prefix_of(lots) and every lot in lots { is_offered(lot, offers) }
   claim has_orders(lots, position, offers[position], max_quantity)
 
-  Offer { supplier, lead_days, setup_fee, pack_size, stock, .. } = offers[position]
+  offer = offers[position]
+  Offer { supplier, lead_days, setup_fee, pack_size, stock, .. } = offer
   terms = Terms { offer: position, supplier, lead_days, setup_fee, pack_size }
   for at, tier in tiers {
-    invariant has_orders(
-      lots,
-      position,
-      offers[position],
-      if at == 0 { 0 } else { tier_end(tiers, at - 1) },
-    )
+    invariant has_orders(lots, position, offer, if at == 0 { 0 } else { tier_end(tiers, at - 1) })
 
     end = if tiers.get(at + 1) is some(next) { min(next.quantity - 1, stock) } else { stock }
-    last = down_to_packs(end, pack_size)
-    if last >= tier.quantity {
-      first = tier.quantity.round_up(pack_size)
-      lots.push(Lot { first, last, unit_price: tier.unit_price, terms })
+    fee_end = if setup_fee > 0 { min(end, offer.most_with_fee(tier.unit_price)) } else { end }
+    add_lot(edit lots, tier.quantity, fee_end, tier.unit_price, terms)
+    if fee_end < end {
+      start = max(tier.quantity, fee_end + 1)
+      add_lot(edit lots, start, end, tier.unit_price, Terms { ..terms, setup_fee: 0 })
     }
+  }
+}
+
+// Adds the whole packs in start..=end, if there are any.
+inline fn add_lot(
+  edit lots: List<Lot>,
+  start: Quantity,
+  end: Int,
+  unit_price: Cents,
+  terms: Terms,
+) {
+  proved require end >= 0
+
+  last = down_to_packs(end, terms.pack_size)
+  if last >= start {
+    lots.push(Lot { first: start.round_up(terms.pack_size), last, unit_price, terms })
   }
 }

@@ -33,13 +33,26 @@ test "no lot goes past the largest quantity" {
   expect ranges_of(Offer { ..boxed([]), pack_size: most }) == [(most, most, 20)]
 }
 
+fn fees_of(offer: Offer) -> List<(Int, Int, Int)> {
+  list_lots([offer]).map(lot => (Int(lot.first), Int(lot.last), Int(lot.terms.setup_fee)))
+}
+
+test "each price's orders are split where their value reaches the waiver" {
+  offer = Offer { ..boxed([(150, 10)]), stock: 300, setup_fee: 7, fee_waived_from: 2000 }
+  expect fees_of(offer) == [(75, 75, 7), (100, 125, 0), (150, 175, 7), (200, 300, 0)]
+  expect fees_of(Offer { ..offer, fee_waived_from: each(0, 1500) }) == [(75, 125, 0), (150, 300, 0)]
+  expect fees_of(Offer { ..offer, fee_waived_from: 3001 }) == [(75, 125, 7), (150, 300, 7)]
+  expect fees_of(Offer { ..offer, setup_fee: 0 }) == [(75, 125, 0), (150, 300, 0)]
+}
+
 fn Lot.has(self, quantity: Int) -> Bool {
   @first <= quantity <= @last and quantity % @terms.pack_size == 0
 }
 
 test "each order that an offer takes is in one lot, at its own total" (seed: Int) {
   var rng = random.new(seed)
-  offers = samples.crowded_supply(edit rng)
+  supply = samples.crowded_supply(edit rng)
+  offers = each(supply, samples.with_crowded_waivers(supply, edit rng))
   lots = list_lots(offers)
   for position, offer in offers {
     for quantity in 1..=2 * samples.crowded_stock {

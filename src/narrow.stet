@@ -1,5 +1,5 @@
-// Items whose numbers fit in 16 bits, as those of most parts do, and that have no stocks or packs.
-// src/sweep.stet works on these.
+// Items whose numbers fit in 16 bits, as those of most parts do, and that have no stocks, packs or
+// waived fees. src/sweep.stet works on these.
 
 part proofs/narrow
 

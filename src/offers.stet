@@ -28,8 +28,17 @@ pub data Offer {
   fee_waived_from: Cents? = none,
 }
 
-// Whether it turns down some orders that meet its minimum.
-pub fn Offer.is_limited(self) -> Bool { @stock < max_quantity or @pack_size > 1 }
+// Whether it limits its orders by a stock or a pack, or its fee by a waiver.
+pub fn Offer.is_limited(self) -> Bool {
+  @stock < max_quantity or @pack_size > 1 or (@fee_waived_from is not none and @setup_fee > 0)
+}
+
+// The most units that still pay the fee at this price. It's 0 if none do.
+pub fn Offer.most_with_fee(self, unit_price: Cents) -> Int {
+  figure = @fee_waived_from else return max_quantity
+  if figure == 0 { return 0 }
+  if unit_price == 0 { max_quantity } else { (figure - 1) / unit_price }
+}
 
 // `quantity` units from the offer at position `offer` in the item's list, for `total` cents.
 pub data Order {

@@ -90,10 +90,15 @@ test "items with stocks and packs are saved just as version 3 first saved them" 
   expect bytes_of(limited_items(3)) == codec.from_hex(saved)
 }
 
-test "a block is in version 3 just when it has an item with a stock or a pack" {
+test "a block is in version 3 just when it has an item with a stock, a pack or a waived fee" {
   plain_offer = Offer { supplier: 1, lead_days: 2, unit_price: 3 }
-  offer =
-    each(plain_offer, Offer { ..plain_offer, stock: 9 }, Offer { ..plain_offer, pack_size: 2 })
+  offer = each(
+    plain_offer,
+    Offer { ..plain_offer, stock: 9 },
+    Offer { ..plain_offer, pack_size: 2 },
+    Offer { ..plain_offer, setup_fee: 1, fee_waived_from: 9 },
+  )
+
   var items = List.filled(2100, List.filled(1, plain_offer))
   items[each(0, 100, 2099)] = [plain_offer, offer]
   bytes = bytes_of(items)

@@ -255,6 +255,35 @@ pub fn stocked(edit rng: Rng) -> List<Offer> {
   })
 }
 
+// No waiver that `with_crowded_waivers` gives is larger than this.
+pub const crowded_waiver = 60
+
+// The same offers, most of which waive their fees from a small value.
+pub fn with_crowded_waivers(offers: [Offer], edit rng: Rng) -> List<Offer> {
+  offers.map(offer => Offer {
+    ..offer,
+    fee_waived_from: if rng.chance(0.7) { rng.between(0, crowded_waiver) } else { none },
+  })
+}
+
+// The same with values of every size.
+pub fn with_extreme_waivers(offers: [Offer], edit rng: Rng) -> List<Offer> {
+  offers.map(offer => Offer {
+    ..offer,
+    fee_waived_from: if rng.chance(0.7) { any_size(edit rng) } else { none },
+  })
+}
+
+const waivers = [2500, 5000, 10_000, 20_000, 50_000, 100_000, 250_000]
+
+// The same with the values that suppliers use, from $25 to $2,500.
+pub fn with_usual_waivers(offers: [Offer], edit rng: Rng) -> List<Offer> {
+  offers.map(offer => Offer {
+    ..offer,
+    fee_waived_from: if rng.chance(0.7) { waivers[rng.below(waivers.size)] } else { none },
+  })
+}
+
 // The same offers, each with a stock and a pack size of its own, so that none can stand in for
 // another.
 pub fn with_own_packs(offers: [Offer]) -> List<Offer> {

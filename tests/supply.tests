@@ -4,7 +4,7 @@ import ./plain
 import ./samples
 import ./supply_cases { Case, Question }
 
-fn catalog_of(items: [List<Offer>]) -> Catalog {
+pub fn catalog_of(items: [List<Offer>]) -> Catalog {
   var builder = Builder()
   for number, offers in items { expect builder.add_item(offers) == number }
   builder.finish()
@@ -27,9 +27,10 @@ fn unlimited_case(supplier: Int) -> Case {
   }
 }
 
-test "they get them in one list too, saved and loaded among items that use neither feature" {
+// Asks one saved catalog all the questions, with an ordinary item before, between and after these.
+pub fn expect_answers_in_one_list(worked: [Case]) {
   var cases: List<Case> = [unlimited_case(0)], queries = List<Query>(), answers = List<Answer>()
-  for case in supply_cases.all() { cases.extend([case, unlimited_case(cases.size << 14)]) }
+  for case in worked { cases.extend([case, unlimited_case(cases.size << 14)]) }
   for item, case in cases {
     for question in case.questions {
       queries.push(Query { item, quantity: question.quantity, deadline: question.deadline })
@@ -40,6 +41,10 @@ test "they get them in one list too, saved and loaded among items that use neith
   built = catalog_of(cases.map(case => case.offers))
   loaded = Catalog.from_bytes(copy built.bytes())
   expect built.lookup_all(queries) == answers and loaded.lookup_all(queries) == answers
+}
+
+test "they get them in one list too, saved and loaded among items that use neither feature" {
+  expect_answers_in_one_list(supply_cases.all())
 }
 
 test "pricing every offer gives the answers that were worked by hand" {
@@ -69,7 +74,7 @@ test "two prices for one quantity are refused, even from an offer that's sold ou
 }
 
 // Tries every order of every offer, so it assumes nothing about which are worth trying.
-fn tried_answer(quantity: Int, deadline: Int, all_orders: [Order]) -> Answer {
+pub fn tried_answer(quantity: Int, deadline: Int, all_orders: [Order]) -> Answer {
   orders = all_orders.filter(order => order.lead_days <= deadline)
   exact = orders.first_where(order => order.quantity == quantity)
   extra = orders.first_where(order => order.quantity > quantity)
@@ -83,7 +88,7 @@ fn tried_answer(quantity: Int, deadline: Int, all_orders: [Order]) -> Answer {
 }
 
 // Best first.
-fn orders_up_to(offers: [Offer], most: Int) -> List<Order> {
+pub fn orders_up_to(offers: [Offer], most: Int) -> List<Order> {
   var orders = List<Order>()
   for position, offer in offers {
     for quantity in 1..=most {
@@ -111,7 +116,7 @@ test "crowded items agree with trying every order of every offer" (seed: Int) {
 }
 
 // Compares the two versions around some of the quantities at which something changes.
-fn expect_plain_answers(offers: List<Offer>, edit rng: random.Rng) {
+pub fn expect_plain_answers(offers: List<Offer>, edit rng: random.Rng) {
   built = catalog_of([offers])
   catalog = Catalog.from_bytes(copy built.bytes())
   var edges: List<Int> = [1, Int.max_value()]
@@ -121,6 +126,10 @@ fn expect_plain_answers(offers: List<Offer>, edit rng: random.Rng) {
     edges.extend([offer.min_order, offer.pack_size, offer.stock])
     edges.push(offer.stock - offer.stock % offer.pack_size)
     edges.extend(offer.breaks.map(each => Int(each.quantity)))
+    figure = offer.fee_waived_from else continue
+    for unit_price in [offer.unit_price] + offer.breaks.map(each => each.unit_price) {
+      if unit_price > 0 { edges.push(figure / unit_price) }
+    }
   }
 
   for _ in 0..300 {
