@@ -18,8 +18,8 @@ const items_at_once = 50
 const queries_at_once = 10_000
 
 // The kinds of item. `part` is the usual one, and `stocked` the usual one with stocks and packs.
-// The others show what tuning for those costs them.
-type Kind = part | stocked | market | costly | single | extreme
+// `waived` and `stocked_waived` add waivers to those. The others show what tuning for them costs.
+type Kind = part | stocked | waived | stocked_waived | market | costly | single | extreme
 
 // An item's offers are made again when they're needed, since millions of them would fill memory.
 fn offers_of(kind: Kind, item: Size) -> List<Offer> {
@@ -27,6 +27,8 @@ fn offers_of(kind: Kind, item: Size) -> List<Offer> {
   match kind {
     :part => samples.part(edit rng)
     :stocked => samples.stocked(edit rng)
+    :waived => samples.with_usual_waivers(samples.part(edit rng), edit rng)
+    :stocked_waived => samples.with_usual_waivers(samples.stocked(edit rng), edit rng)
     :market => samples.market(edit rng)
     :costly => samples.in_currency(samples.part(edit rng), 1000)
     :single => [Offer { supplier: rng.below(5000), lead_days: 7, unit_price: rng.below(20_000) }]

@@ -52,7 +52,14 @@ fn check(item_count: Size, kinds: [List<Offer>], query_count: Size, max_deadline
   Console.print("{item_count.with_noun("item", "items")} in {catalog.bytes().size} bytes")
 }
 
-type Awkward = crowded | barely_narrow | jagged | crowded_supply | extreme_supply
+type Awkward =
+  | crowded
+  | barely_narrow
+  | jagged
+  | crowded_supply
+  | extreme_supply
+  | crowded_waivers
+  | extreme_waivers
 
 fn awkward(kind: Awkward, edit rng: Rng) -> List<Offer> {
   match kind {
@@ -61,6 +68,8 @@ fn awkward(kind: Awkward, edit rng: Rng) -> List<Offer> {
     :jagged => samples.jagged(rng.below(8), rng.between(1, 50), edit rng)
     :crowded_supply => samples.crowded_supply(edit rng)
     :extreme_supply => samples.extreme_supply(edit rng)
+    :crowded_waivers => samples.with_crowded_waivers(samples.crowded_supply(edit rng), edit rng)
+    :extreme_waivers => samples.with_extreme_waivers(samples.extreme_supply(edit rng), edit rng)
   }
 }
 
@@ -76,6 +85,8 @@ fn main() {
     (:jagged, 40),
     (:crowded_supply, samples.crowded_days),
     (Awkward.extreme_supply, Size.largest()),
+    (:crowded_waivers, samples.crowded_days),
+    (Awkward.extreme_waivers, Size.largest()),
   ] {
     kinds = List.filled_by(distinct_items, _ => awkward(kind, edit rng))
     check(distinct_items, kinds, 100_000, max_deadline)
@@ -85,4 +96,12 @@ fn main() {
 
   check(200_000, List.filled_by(distinct_items, _ => samples.stocked(edit rng)), 100_000, 90)
   check(1, [samples.with_own_packs(samples.all_winners(5000))], 2000, 5000)
+
+  waiving = List.filled_by(distinct_items, at => {
+    offers = if at % 2 == 0 { samples.part(edit rng) } else { samples.stocked(edit rng) }
+    samples.with_usual_waivers(offers, edit rng)
+  })
+
+  check(200_000, waiving, 100_000, 90)
+  check(1, [samples.with_usual_waivers(samples.all_winners(5000), edit rng)], 2000, 5000)
 }
