@@ -1,4 +1,4 @@
-// Packs the offers for two parts, and asks where to buy them.
+// Packs the offers for three parts, and asks where to buy them.
 
 import cheapest { Answer, Builder, Catalog, Offer, Order, PriceBreak }
 
@@ -29,6 +29,14 @@ fn resistor_offers() -> List<Offer> {
   ]
 }
 
+// Midland charges $7 for handling, except on orders of $50 or more.
+fn hinge_offers() -> List<Offer> {
+  [
+    Offer { supplier: 0, lead_days: 1, unit_price: 105 },
+    Offer { supplier: 1, lead_days: 5, unit_price: 100, setup_fee: 700, fee_waived_from: 5000 },
+  ]
+}
+
 fn describe(order: Order) -> Text {
   dollars = "${order.total / 100}.{Int(order.total % 100).zero_pad(2)}"
   "{order.quantity} from {suppliers[order.supplier]} for {dollars}"
@@ -48,6 +56,7 @@ fn report() -> List<Text> {
   var builder = Builder()
   bearing = builder.add_item(bearing_offers())
   resistor = builder.add_item(resistor_offers())
+  hinge = builder.add_item(hinge_offers())
   built = builder.finish()
 
   // A real program would write these bytes to a file, and load them in another run.
@@ -55,6 +64,7 @@ fn report() -> List<Text> {
 
   ask(catalog, bearing, "bearings", [(20, 0), (30, 7), (90, 7), (400, 7), (400, 30)])
     + ask(catalog, resistor, "resistors", [(290, 7), (584, 7), (750, 30), (5000, 7), (5000, 30)])
+    + ask(catalog, hinge, "hinges", [(10, 7), (48, 7), (60, 7)])
 }
 
 fn ask(catalog: Catalog, item: Int, name: Str, needs: [(Int, Int)]) -> List<Text> {

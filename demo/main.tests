@@ -10,5 +10,8 @@ test "the demo's advice, worked by hand" {
     "750 resistors in 30 days: 750 from Midland Fasteners for $75.00, or 1000 from Harbor Imports for $70.00",
     "5000 resistors in 7 days: supply is short, and the most is 2000 from Midland Fasteners for $200.00",
     "5000 resistors in 30 days: 5000 from Harbor Imports for $350.00",
+    "10 hinges in 7 days: 10 from Corner Hardware for $10.50",
+    "48 hinges in 7 days: 48 from Corner Hardware for $50.40, or 50 from Midland Fasteners for $50.00",
+    "60 hinges in 7 days: 60 from Midland Fasteners for $60.00",
   ]
 }
