@@ -1,7 +1,7 @@
 // The rules of NOTES.md from end to end, through the calls that a user makes. Nothing imports this.
 
 import ./cheapest { Answer, Builder, Catalog, Offer, Order, Quantity }
-import ./src/rules { can_order, charge, has_one_price_each, is_right, max_quantity }
+import ./src/rules { can_order, charge, has_one_price_each, is_right, max_quantity, price_at }
 
 // Whatever else is in the catalog, an item that's added gets the answer that the rules allow, and
 // gets it again once the catalog has been saved and loaded.
@@ -130,6 +130,31 @@ pub proof fn supply_is_not_understated(
   }
 
   prove any position in 0..offers.size { can_order(offers, deadline, position, amount) }
+}
+
+// The order pays the whole fee or none of it, as the invoice will. This too is worded apart from
+// src/rules.stet.
+spec fn has_due_fee(order: Order, offers: [Offer]) -> Bool {
+  offer = offers.get(order.offer) else return false
+  value = order.quantity * price_at(offer, order.quantity)
+  figure = offer.fee_waived_from else return order.total == value + offer.setup_fee
+  order.total - value == if value < figure { offer.setup_fee } else { 0 }
+}
+
+// Rule 9, of the exact order, any extra and a short order.
+pub proof fn fees_are_due(answer: Answer, offers: [Offer], quantity: Quantity, deadline: Int) {
+  require is_right(answer, offers, quantity, deadline)
+
+  claim if answer.exact_order() is some(order) { has_due_fee(order, offers) }
+  claim if answer.cheapest_order() is some(order) { has_due_fee(order, offers) }
+  claim if answer is :short(most) { has_due_fee(most, offers) }
+}
+
+// Rule 10. The rules only see a waiver through `charge`, which without one is what it always was.
+pub proof fn charge_is_as_before(offer: Offer, quantity: Quantity) {
+  require offer.fee_waived_from is none or offer.setup_fee == 0
+
+  claim charge(offer, quantity) == offer.setup_fee + quantity * price_at(offer, quantity)
 }
 
 // The rules leave nothing open, so all kinds of record give the same answers.

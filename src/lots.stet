@@ -9,7 +9,9 @@ import ./offers {
   Cents, ConflictingBreaks, Days, Offer, Order, PriceBreak, Quantity, SupplierId, are_tiers_of,
   tier_end, total_cost,
 }
-import ./rules { beats, can_order, charge, has_one_price_each, max_quantity, price_at, takes }
+import ./rules {
+  beats, can_order, charge, fee_on, has_one_price_each, max_quantity, price_at, takes,
+}
 
 // What one offer's lots have in common, except that `setup_fee` is 0 in those where it's waived.
 // `offer` is a position in the item's list.

@@ -1,6 +1,6 @@
 // What suppliers offer, and what an order costs.
 
-import ./rules { break_reached, has_one_price_each, has_two_prices, max_quantity, price_at }
+import ./rules { break_reached, fee_on, has_one_price_each, has_two_prices, max_quantity, price_at }
 
 pub type Cents = Int where it >= 0
 pub type Quantity = Int where it >= 1
@@ -35,6 +35,11 @@ pub fn Offer.is_limited(self) -> Bool {
 
 // The most units that still pay the fee at this price. It's 0 if none do.
 pub fn Offer.most_with_fee(self, unit_price: Cents) -> Int {
+  claim result >= 0
+  claim every quantity in 1..=max_quantity {
+    fee_on(self, unit_price * quantity) == if quantity <= result { @setup_fee } else { 0 }
+  }
+
   figure = @fee_waived_from else return max_quantity
   if figure == 0 { return 0 }
   if unit_price == 0 { max_quantity } else { (figure - 1) / unit_price }

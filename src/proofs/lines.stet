@@ -1,9 +1,9 @@
 // Cost lines, as the proofs of both kinds of envelope see them. Nothing here runs.
 
 import ../offers { Offer }
-import ../rules { beats, charge, max_quantity, price_at }
+import ../rules { max_quantity, price_at }
 import ./model { is_bargain, is_drop, is_quiet, wins }
-import ./unlimited { can_order, is_supplied }
+import ./unlimited { beats, can_order, charge, is_supplied }
 
 pub spec data Line { offer: Int, unit_price: Int, setup_fee: Int }
 

@@ -7,12 +7,14 @@ pub spec fn is_offered(lot: Lot, offers: [Offer]) -> Bool {
   offers.get(lot.terms.offer) is some(offer)
     and lot.terms.supplier == offer.supplier
     and lot.terms.lead_days == offer.lead_days
-    and lot.terms.setup_fee == offer.setup_fee
     and lot.terms.pack_size == offer.pack_size
     and offer.min_order <= lot.first <= lot.last <= offer.stock
     and lot.first % offer.pack_size == 0
     and lot.last % offer.pack_size == 0
-    and every quantity in lot.first..=lot.last { price_at(offer, quantity) == lot.unit_price }
+    and every quantity in lot.first..=lot.last {
+      price_at(offer, quantity) == lot.unit_price
+        and fee_on(offer, lot.unit_price * quantity) == lot.terms.setup_fee
+    }
 }
 
 pub spec fn is_in(lot: Lot, position: Int, quantity: Int) -> Bool {

@@ -2,8 +2,10 @@
 // Nothing here runs.
 
 import ../offers { Answer, Offer, Order }
-import ../rules { beats, charge, is_right, max_quantity, price_at }
-import ./unlimited { are_unlimited, can_order, is_best, is_best_quote, is_supplied, same_orders }
+import ../rules { is_right, max_quantity, price_at }
+import ./unlimited {
+  are_unlimited, beats, can_order, charge, is_best, is_best_quote, is_supplied, same_orders,
+}
 
 // A piece, as a search for one deadline sees it. The search takes the live piece with the lowest
 // `place` among those that its quantity has reached.

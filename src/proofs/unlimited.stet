@@ -1,11 +1,26 @@
-// The terms of src/rules.stet as an envelope sees them, which is without stocks or packs. They mean
-// the same for the items that get envelopes, whose offers have neither. Nothing here runs.
+// The terms of src/rules.stet as an envelope sees them, which is without stocks, packs or waived
+// fees. They mean the same for the items that get envelopes, which have none. Nothing here runs.
 
 import ../offers { Offer, Order }
-import ../rules { beats, is_quote, max_quantity }
+import ../rules { max_quantity, price_at }
 
 pub spec fn are_unlimited(offers: [Offer]) -> Bool {
-  every offer in offers { offer.stock == max_quantity and offer.pack_size == 1 }
+  every offer in offers {
+    offer.stock == max_quantity
+      and offer.pack_size == 1
+      and (offer.fee_waived_from is none or offer.setup_fee == 0)
+  }
+}
+
+pub spec fn charge(offer: Offer, quantity: Int) -> Int {
+  offer.setup_fee + price_at(offer, quantity) * quantity
+}
+
+pub spec fn beats(offers: [Offer], position: Int, quantity: Int, other: Int, amount: Int) -> Bool {
+  0 <= position < offers.size
+    and 0 <= other < offers.size
+    and (charge(offers[position], quantity), Int(offers[position].lead_days), quantity, position)
+      < (charge(offers[other], amount), Int(offers[other].lead_days), amount, other)
 }
 
 pub spec fn can_order(offers: [Offer], deadline: Int, position: Int, quantity: Int) -> Bool {
@@ -39,7 +54,11 @@ pub spec fn is_best_quote(
   low: Int,
   high: Int,
 ) -> Bool {
-  is_quote(offers, order) and is_best(offers, deadline, order.offer, order.quantity, low, high)
+  offers.get(order.offer) is some(offer)
+    and order.supplier == offer.supplier
+    and order.lead_days == offer.lead_days
+    and order.total == charge(offer, order.quantity)
+    and is_best(offers, deadline, order.offer, order.quantity, low, high)
 }
 
 pub spec fn is_supplied(offers: [Offer], deadline: Int, quantity: Int) -> Bool {
@@ -54,5 +73,9 @@ pub proof fn same_orders(offers: [Offer], deadline: Int) {
       rules.can_order(offers, deadline, position, quantity)
         == can_order(offers, deadline, position, quantity)
     }
+  }
+
+  claim every offer in offers {
+    every quantity in 1..=max_quantity { rules.charge(offer, quantity) == charge(offer, quantity) }
   }
 }
