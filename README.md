@@ -17,6 +17,7 @@ fn main() {
       lead_days: 10,
       unit_price: 20,
       setup_fee: 300,
+      fee_waived_from: 5000,
       min_order: 50,
       pack_size: 10,
       breaks: [PriceBreak { quantity: 100, unit_price: 15 }],
@@ -39,8 +40,14 @@ fn main() {
 
 Money is in cents. An order costs its setup fee plus its quantity times one unit price, which is that
 of the highest break that it reaches. Ties go to the earlier delivery. Any Int that isn't negative
-can be a price, a fee, a lead time, a stock or a supplier, and quantities and pack sizes start at 1. A
-total is an `i128`, so it can't overflow.
+can be a price, a fee, a waiver, a lead time, a stock or a supplier, and quantities and pack sizes start
+at 1. A total is an `i128`, so it can't overflow.
+
+An order pays no setup fee if its value, the quantity times the unit price that it gets, is at least the
+offer's `fee_waived_from`. So "$7 handling, free on orders of $50 or more" is
+`setup_fee: 700, fee_waived_from: 5000`. Left out, the fee is never waived, and on an offer with no fee
+it changes nothing. Each order is judged alone, even in a list of queries. If ordering enough extra to
+lose the fee would cost less, the answer says so: at $1 each, 48 cost $55 but 50 cost $50.
 
 An offer takes an order that's at least its `min_order`, at most its `stock`, and a multiple of its
 `pack_size`. Left out, the stock is unlimited and the pack size is 1. Prices are whole cents for one
@@ -50,7 +57,8 @@ if there's none. An order is never split between offers.
 
 A number outside those ranges, such as a quantity, a minimum order or a pack size of 0, panics on your
 own line that passes it. So check numbers from outside with `Quantity.of(n)`, `Stock.of(n)`,
-`Cents.of(n)`, `Days.of(n)` or `SupplierId.of(n)`, which return none for them.
+`Cents.of(n)`, `Days.of(n)` or `SupplierId.of(n)`, which return none for them. Handle that none
+before you set `fee_waived_from`, where it would mean that the fee is never waived.
 
 | Call | What it does |
 |-|-|
@@ -59,14 +67,15 @@ own line that passes it. So check numbers from outside with `Quantity.of(n)`, `S
 | `catalog.lookup(item, quantity, deadline)` | Returns an `Answer`. It fails if there's no such item. |
 | `catalog.lookup_all(queries)` | Does the same for a list of `Query`, and is faster in a large catalog. |
 | `answer.exact_order()`, `answer.cheapest_order()` | Return the best `Order` without extra, or with extra allowed, if there is one. Extra that only ties isn't chosen, even if it arrives sooner. Both return none for a short answer. |
-| `catalog.bytes()`, `Catalog.from_bytes(bytes)` | Save and load the block. Loading refuses a damaged one. A new block is in version 3 of the format if any offer has a stock or a pack, and otherwise in version 2. One in version 1 still loads, and stays in that version. |
+| `catalog.bytes()`, `Catalog.from_bytes(bytes)` | Save and load the block. Loading refuses a damaged one. A new block is in version 3 of the format if any offer has a stock, a pack or a waived fee, and otherwise in version 2. One in version 1 still loads, and stays in that version. |
 
 An `Order` has the `supplier`, `total`, `quantity` and `lead_days`, and `offer`, its position in the
 item's list. demo/main.stet is a longer example: `stet build demo/main.stet -o tmp/demo && tmp/demo`.
 
 ## How it works
-An item without stocks or packs keeps only the pieces of its offers' cost lines that are cheapest
-somewhere, each once for all deadlines. It's packed in one of two ways, which give the same answers.
+An item without stocks, packs or waived fees keeps only the pieces of its offers' cost lines that are
+cheapest somewhere, each once for all deadlines. It's packed in one of two ways, which give the same
+answers.
 
 - **A compact record** (src/compact.stet) is for an item whose prices, fees, quantities and supplier
   numbers are below 65,535, with lead times below 255 days, at most 256 offers and an envelope of
@@ -79,10 +88,10 @@ somewhere, each once for all deadlines. It's packed in one of two ways, which gi
 So number your suppliers from 0, and rebuild an old catalog to get the faster lookups.
 
 With packs, the cheapest offer may change with every unit, so there's no such envelope. An item that has
-a stock or a pack gets **a limited record** (src/limited.stet), whatever the size of its numbers. That
-lists *lots*, each the orders that one offer takes at one price, less most of those that another offer
-beats and delivers no later. A lookup sifts 64 lots at once by one-byte keys, and prices the few that are
-left. All three kinds of record can share a catalog.
+a stock, a pack or a waived fee gets **a limited record** (src/limited.stet), whatever the size of its
+numbers. That lists *lots*, each the orders that one offer takes at one price and fee, less most of those
+that another offer beats and delivers no later. A lookup sifts 64 lots at once by one-byte keys, and
+prices the few that are left. All three kinds of record can share a catalog.
 
 The builder packs items about 2,000 at a time, on all cores. In a catalog of over 4 MB, the cores also
 share the checks on loading, and a `lookup_all` of 96 or more queries. That last one helps when such
@@ -107,9 +116,19 @@ took 2.8 GB, with the same lookup times. Other mixes of stocks and five pack siz
 an item. The smallest gain was just over three times, when asking for millions of units, so that many
 offers are out of the running or the answer is short.
 
+Waivers cost about what stocks and packs do. Here seven offers in ten waive their fee, from $25 to
+$2,500. These were measured together on 4 cores, on a day when the machine was faster than above.
+
+| A million items with | Stocks and packs | Waivers | Both |
+|-|-:|-:|-:|
+| The block | 562 MB | 471 MB | 608 MB |
+| Building | 9 s | 13 s | 10 s |
+| A random `lookup` | 650 ns | 520 ns | 600 ns |
+| The same in `lookup_all` | 140 ns | 110 ns | 140 ns |
+
 To measure it yourself, run
 `stet build bench/main.stet -o tmp/bench && tmp/bench part 1000000 tmp/catalog`. In place of `part`,
-write `costly` for general records, or `stocked` for limited ones.
+write `costly` for general records, or `stocked`, `waived` or `stocked_waived` for limited ones.
 
 Nothing limits one item's size, so if strangers send the offers, limit how many an item may have. At
 worst, the size grows about as fast as the number of prices times the square of the number of different
@@ -117,9 +136,10 @@ lead times. Offers that are made to do that (`sawtooth` in tests/samples.stet) t
 them, 8.4 MB for 500 and 7.9 GB for 5,000, and three times that while they're built. Even with one lead
 time, building can take time in the square of the offers: 12 s for 40,000 that all win somewhere.
 
-A limited record has at most one lot for each price, so its size and a lookup's time only grow in step
-with the prices. Building one can take time in their square: 9 s for 40,000 offers that all win
-somewhere, and 20 s for one offer with 100,000 breaks.
+A limited record has at most one lot for each price, or two with a waiver, so its size and a lookup's
+time only grow in step with the prices. Building one can take time in their square: 9 s for 40,000
+offers that all win somewhere, and 20 s for one offer with 100,000 breaks, or four times that if a
+waiver splits every one.
 
 ## What's proved
 These hold for every list of offers, quantity and deadline, and for all three kinds of record, from
@@ -130,6 +150,9 @@ you make, and src/proofs/ has the reasons.
 - Each order in an answer has the supplier and lead time of the offer that it names, and exactly the
   total that offer charges. It arrives by the deadline, meets the offer's minimum order, is within its
   stock and is a whole number of its packs. That includes the order in a short answer.
+- That total includes the fee just when the order's value is below the offer's `fee_waived_from`, or it
+  gives none. The rules below all compare such totals. An offer with no waiver, or no fee, always charges
+  its fee plus the order's value.
 - If any offer takes just that quantity in time, you get an exact order, and no such offer is cheaper.
   A tie goes to the earlier delivery, and then to the offer that's listed first.
 - Extra is suggested just when some larger order costs strictly less, or when only a larger one can be
@@ -157,8 +180,9 @@ loop's result, and that memory doesn't run out.
 - That damage to more than one byte is refused, as when a block is cut short. That rests on a 32-bit
   checksum, which can miss about one accident in four billion. It's no defense against a forger, who can
   change the answers.
-- That a block which an earlier package wrote, in version 1 or 2, gives its offers' answers.
-- That a new block is in version 3 just when it has a stock or a pack.
+- That a block which an earlier package wrote, in version 1, 2 or 3, gives its offers' answers, and that
+  an item which waives no fee is saved as it was before there were waivers.
+- That a new block is in version 3 just when it has a stock, a pack or a waived fee.
 - Which `LoadError` a bad block gets.
 - Everything about size: that only pieces which are cheapest somewhere are kept, each once, that
   ordinary items get compact records, and that lots which are beaten get dropped.
@@ -166,6 +190,6 @@ loop's result, and that memory doesn't run out.
   version of the package.
 - That the built program does what the source says, on real vector instructions and threads.
   test/full_size.stet compares it with pricing every offer (tests/plain.stet), on a million items, on
-  200,000 with stocks and packs, on ties and on the largest numbers of a record. It only tries the
-  widest vectors that its machine has. The other tests make the same comparison, which also checks
-  src/rules.stet against a second reading of the spec.
+  200,000 with stocks and packs, on 200,000 with waivers, on ties and on the largest numbers of a record.
+  It only tries the widest vectors that its machine has. The other tests make the same comparison, which
+  also checks src/rules.stet against a second reading of the spec.
