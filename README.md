@@ -142,23 +142,22 @@ offers that all win somewhere, and 20 s for one offer with 100,000 breaks, or fo
 waiver splits every one.
 
 ## What's proved
-These hold for every list of offers, quantity and deadline, and for all three kinds of record, from
-`add_item` through the bytes to the answer. src/rules.stet says what a right answer is, and shares no
-code with the package. proved.stet and the claims in cheapest.stet state the rules on the calls that
+These hold for every list of offers that you give `add_item`, at every quantity and deadline, both
+before and after the catalog is saved and loaded. src/rules.stet says what a right answer is, and shares
+no code with the package. proved.stet and the claims in cheapest.stet state the rules on the calls that
 you make, and src/proofs/ has the reasons.
 
 - Each order in an answer has the supplier and lead time of the offer that it names, and exactly the
   total that offer charges. It arrives by the deadline, meets the offer's minimum order, is within its
   stock and is a whole number of its packs. That includes the order in a short answer.
-- That total includes the fee just when the order's value is below the offer's `fee_waived_from`, or it
-  gives none. The rules below all compare such totals. An offer with no waiver, or no fee, always charges
-  its fee plus the order's value.
-- If any offer takes just that quantity in time, you get an exact order, and no such offer is cheaper.
+- The total is the order's value plus the whole fee. The fee is left off just when the offer has a
+  `fee_waived_from` and the value is at least that.
+- If any offer takes exactly your quantity in time, you get an exact order, and no such offer is cheaper.
   A tie goes to the earlier delivery, and then to the offer that's listed first.
-- Extra is suggested just when some larger order costs strictly less, or when only a larger one can be
-  placed. It's the cheapest of all larger orders, with ties going to the earlier delivery and then to
-  the smaller order.
-- The answer is short just when some order can be placed in time, but none for the quantity or more. It
+- Ordering extra is suggested just when a larger order that arrives in time costs strictly less, or is
+  the only way to cover your quantity. You're shown the cheapest such order, with ties going to the
+  earlier delivery and then to the smaller order.
+- The answer is short just when some order can be placed in time, but none for your quantity or more. It
   names the largest, with ties going to the lower total, the earlier delivery and then the offer that's
   listed first. It has no exact order and no cheapest order.
 - The answer is unavailable just when no order of any size can be placed in time.
@@ -169,14 +168,15 @@ you make, and src/proofs/ has the reasons.
 - Any catalog's `bytes()` load again, with the same answers.
 - A block only loads if its checksum matches. A change to any one byte is refused, at any size.
 - Loading and looking up always end, and never panic, even on a forged block.
-- No index, sum or conversion can fail while building either, and packing an item always ends. Two
-  things are left to run time: a panic if one item's record would have over 2^63 bytes, and the overflow
-  check on the count of items.
+- Packing an item always ends. Building can only panic if one item would take over 2^63 bytes, or if the
+  count of items overflows.
 
-The proofs assume that the standard library does what it says, that work on several cores has a plain
-loop's result, and that memory doesn't run out.
+The proofs only cover numbers that are in range. One that isn't, such as a quantity of 0, panics in your
+own code, before the call. They also assume that the standard library does what it says, that work on
+several cores has a plain loop's result, and that memory doesn't run out.
 
 ## What's only tested
+- That an offer has no fee, minimum, break, stock limit, pack or waiver unless you give it one.
 - That damage to more than one byte is refused, as when a block is cut short. That rests on a 32-bit
   checksum, which can miss about one accident in four billion. It's no defense against a forger, who can
   change the answers.
