@@ -176,6 +176,34 @@ test "a catalog that's cut short or has a flipped bit is refused" {
   }
 }
 
+// The second item's suppliers spell out the end of a catalog that has only the first.
+fn items_with_false_end() -> List<List<Offer>> {
+  spelling = List.filled_by(130, k => Offer {
+    supplier: match k {
+      41 => 4_492_770_672_640
+      42 => 4_294_967_296
+      43 => 3_709_787_304_819_163_136
+      else => 1 << 62
+    },
+    lead_days: 3,
+    unit_price: 200 - k,
+    setup_fee: k * k,
+  })
+
+  [[Offer { supplier: 1, lead_days: 3, unit_price: 100 }], spelling]
+}
+
+test "a catalog is refused at every cut, even where its offers spell out a catalog's end" {
+  items = items_with_false_end()
+  bytes = each(bytes_of(items), block_of(items.map(record_of)))
+  expect Catalog.from_bytes(bytes).size == 2
+  for size in 0..7 {
+    expect Catalog.from_bytes(copy bytes[..size]) fails :not_a_catalog
+  }
+
+  for size in 7..bytes.size { expect Catalog.from_bytes(copy bytes[..size]) fails :damaged }
+}
+
 // Lays out version 2 of the format around these records, whatever they hold.
 fn block_of(records: [List<u8>]) -> List<u8> {
   var bytes = concat(["CHEAPST2", records.join([]), [0; compact.reach]])
