@@ -19,6 +19,7 @@ None.
 9. The total that I'm quoted includes the fee just when that order's value is below the supplier's
    figure, or the supplier gives none. The value is the quantity times the unit price, without the fee.
 10. An item in which no offer waives its fee gets the same answers as before there were waivers.
+11. A catalog that I build and save now is refused if it's cut short, wherever the cut falls.
 
 ## Other rules
 - An offer that arrives on the day of the deadline is in time.

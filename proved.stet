@@ -194,3 +194,12 @@ pub fn load_damaged(catalog: Catalog, at: Size, byte: u8) -> Catalog {
   proof cheapest.one_byte_unseals(catalog.bytes(), damaged, at, byte)
   Catalog.from_bytes(damaged)
 }
+
+// Rule 11. No part of a catalog that's built passes for a whole one, whatever its offers are.
+pub fn load_cut(take builder: Builder, size: Size) -> Catalog? {
+  claim fails or result is none
+
+  built = builder.finish()
+  if size >= built.bytes().size { return none }
+  Catalog.from_bytes(copy built.bytes()[..size])
+}
