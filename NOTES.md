@@ -1,6 +1,8 @@
 # Notes
 ## Open questions
-None.
+- Should loading a catalog of version 1, 2 or 3 convert it? Today `bytes()` returns just what was loaded,
+  so saving it again makes a copy of the old catalog, which rule 11 doesn't cover. Converting would move
+  and checksum the whole block on every load.
 
 ## Rules that must always hold
 1. Every order that I'm quoted is one that its supplier will take: in time, in stock, in whole packs

@@ -67,7 +67,12 @@ before you set `fee_waived_from`, where it would mean that the fee is never waiv
 | `catalog.lookup(item, quantity, deadline)` | Returns an `Answer`. It fails if there's no such item. |
 | `catalog.lookup_all(queries)` | Does the same for a list of `Query`, and is faster in a large catalog. |
 | `answer.exact_order()`, `answer.cheapest_order()` | Return the best `Order` without extra, or with extra allowed, if there is one. Extra that only ties isn't chosen, even if it arrives sooner. Both return none for a short answer. |
-| `catalog.bytes()`, `Catalog.from_bytes(bytes)` | Save and load the block. Loading refuses a damaged one. A new block is in version 3 of the format if any offer has a stock, a pack or a waived fee, and otherwise in version 2. One in version 1 still loads, and stays in that version. |
+| `catalog.bytes()`, `Catalog.from_bytes(bytes)` | Save and load the block. Loading refuses one that's damaged or cut short. |
+
+A new block is in version 4 of the format, which earlier versions of this package can't load. One in
+version 1, 2 or 3 still loads, and stays in its version if you save it again. **A cut can't always be
+noticed in those,** since they don't say how long they are, and an item's numbers can spell out the end
+of a shorter catalog. Build such a catalog again from its offers to rule that out.
 
 An `Order` has the `supplier`, `total`, `quantity` and `lead_days`, and `offer`, its position in the
 item's list. demo/main.stet is a longer example: `stet build demo/main.stet -o tmp/demo && tmp/demo`.
@@ -167,6 +172,7 @@ you make, and src/proofs/ has the reasons.
   quantity. Items are numbered in order, and one that's refused takes no number and changes no answer.
 - Any catalog's `bytes()` load again, with the same answers.
 - A block only loads if its checksum matches. A change to any one byte is refused, at any size.
+- A catalog that you build is refused if it's cut short, at any length and whatever its offers are.
 - Loading and looking up always end, and never panic, even on a forged block.
 - Packing an item always ends. Building can only panic if one item would take over 2^63 bytes, or if the
   count of items overflows.
@@ -177,12 +183,10 @@ several cores has a plain loop's result, and that memory doesn't run out.
 
 ## What's only tested
 - That an offer has no fee, minimum, break, stock limit, pack or waiver unless you give it one.
-- That damage to more than one byte is refused, as when a block is cut short. That rests on a 32-bit
-  checksum, which can miss about one accident in four billion. It's no defense against a forger, who can
-  change the answers.
-- That a block which an earlier package wrote, in version 1, 2 or 3, gives its offers' answers, and that
-  an item which waives no fee is saved as it was before there were waivers.
-- That a new block is in version 3 just when it has a stock, a pack or a waived fee.
+- That other damage to more than one byte is refused, and so are most cuts in a block of an earlier
+  version. That rests on a 32-bit checksum, which can miss about one accident in four billion. It's no
+  defense against a forger, who can change the answers.
+- That a block which an earlier package wrote, in version 1, 2 or 3, gives its offers' answers.
 - Which `LoadError` a bad block gets.
 - Everything about size: that only pieces which are cheapest somewhere are kept, each once, that
   ordinary items get compact records, and that lots which are beaten get dropped.

@@ -2,7 +2,8 @@
 //
 // The block has, in this order, with every number's lowest byte first:
 //
-//   8 bytes        `signature`, or `limited_signature` if it has a limited record
+//   8 bytes        `signature`
+//   8 bytes        the size of the whole block
 //   for each item  its compact record (src/compact.stet), or else `general_mark` and either its
 //                  general record (src/record.stet) or its limited record (src/limited.stet)
 //   1,024 bytes    zeros, since a search reads past the end of its record
@@ -11,8 +12,13 @@
 //   8 bytes        how many items there are
 //   4 bytes        the CRC-32 of all that comes before
 //
-// Version 1, which is still read, has only general records, with no marks or zeros. In place of the
-// sizes it has where each record starts, in as many bytes as that list's own start needs.
+// The size is what shows that a block was cut short. The rest is found from the block's end, and an
+// item's numbers can spell out such an end, with its checksum.
+//
+// Earlier versions are still read, and don't give their size. That's all that sets version 3 apart,
+// and version 2 also has no limited records. Version 1 has only general records, with no marks or
+// zeros. In place of the sizes it has where each record starts, in as many bytes as that list's own
+// start needs.
 
 pub module
 
@@ -45,12 +51,12 @@ pub type Order = offers.Order
 pub type Answer = offers.Answer
 pub type ConflictingBreaks = offers.ConflictingBreaks
 
-// The last byte is the format's version. Version 3 only adds limited records, which a package that
-// reads version 2 would take for damage. A block with none stays in version 2, so that it still
-// can.
-const signature = "CHEAPST2"
-const limited_signature = "CHEAPST3"
+// The last byte is the format's version.
+const signature = "CHEAPST4"
 const old_signature = "CHEAPST1"
+
+// The signature and the block's size.
+const header_size = 16
 
 // The trailer also serves as the padding that reads of version 1's records and starts need.
 const trailer_size = 20
@@ -83,8 +89,6 @@ const batches_at_once = 32
 // Only the last few thousand items' offers are kept, and the rest are packed.
 pub unique type Builder {
   block: List<u8>,
-  // Of the block so far. It's quicker to work out while each record is still in a cache.
-  checksum: u32,
   index: Index,
   item_count: Size = 0,
   batches: List<Batch>,
@@ -96,19 +100,16 @@ pub unique type Builder {
 }
   claim @item_count == @items.size and @filling < @batches.size <= batches_at_once
   claim @index.count() <= @items.size
-    and is_started(@block, @checksum, @index.starts, @items[..@index.count()])
+    and is_started(@block, @index.starts, @items[..@index.count()])
   claim @items[@index.count()..] == items_in(@batches[..=@filling])
   claim every later in @filling + 1..@batches.size { @batches[later].items.is_empty() }
 
 pub fn Builder.new() -> Builder {
   claim result.items.is_empty()
 
-  Builder {
-    block: copy signature.bytes,
-    checksum: crc.crc32(0, signature),
-    index: Index(signature.size),
-    batches: [Batch()],
-  }
+  var block = copy signature.bytes
+  block.grow_to(header_size, 0)
+  Builder { block, index: Index(header_size), batches: [Batch()] }
 }
 
 // Adds an item and returns its number. Items count up from 0, and one that's refused takes none.
@@ -148,15 +149,9 @@ fn Builder.pack(edit self) {
   spec waiting = @batches[..=@filling]
   pack_each(edit @batches[..=@filling])
   for at, batch in @batches[..=@filling] {
-    invariant is_started(@block, @checksum, @index.starts, done + items_in(waiting[..at]))
+    invariant is_started(@block, @index.starts, done + items_in(waiting[..at]))
 
-    append_batch(
-      edit @block,
-      edit @checksum,
-      edit @index,
-      batch,
-      proof_only(done + items_in(waiting[..at])),
-    )
+    append_batch(edit @block, edit @index, batch, proof_only(done + items_in(waiting[..at])))
     prove items_in(waiting[..at + 1]) == items_in(waiting[..at]) + batch.packed
   }
 
@@ -174,14 +169,13 @@ fn pack_each(edit batches: [Batch]) {
 
 fn append_batch(
   edit block: List<u8>,
-  edit checksum: u32,
   edit index: Index,
   batch: Batch,
   items: ProofOnly<List<List<Offer>>>,
 ) {
-  proved require is_started(block, checksum, index.starts, items)
+  proved require is_started(block, index.starts, items)
 
-  claim is_started(block, checksum, index.starts, items + batch.packed)
+  claim is_started(block, index.starts, items + batch.packed)
 
   for at, end in batch.ends {
     invariant are_shifted(old index.starts, index.starts, batch.ends[..at], block.size)
@@ -190,7 +184,6 @@ fn append_batch(
   }
 
   block.extend(batch.records)
-  checksum = crc.crc32(checksum, batch.records)
   proof records_join(
     old block,
     old index.starts,
@@ -203,28 +196,21 @@ fn append_batch(
 }
 
 pub fn Builder.finish(take self) -> Catalog {
-  claim result.size == (old self).items.size
+  claim result.size == (old self).items.size and gives_size(result.bytes())
   claim every item, item_offers in (old self).items { result.holds(item, item_offers) }
 
   @pack()
   spec starts = @index.starts
   spec items = @items
-  var block = take @block, checksum = @checksum
-  if @batches.any(batch => batch.has_taken_limited) {
-    spec before = block
-    block[..signature.size].copy_from(limited_signature)
-    checksum = crc.crc32(0, block)
-    proof records_ignore_signature(before, block, starts, items)
-  }
-
+  var block = take @block
   spec records = block
-  records_end = block.size
   block.grow_by(compact.reach, 0)
   sizes_start = block.size
   put_sizes(edit block, @index)
   block.put_le_i64(sizes_start)
   block.put_le_i64(@item_count)
-  block.put_le32(crc.crc32(checksum, block[records_end..]))
+  block.store_le64(signature.size, u64(block.size + checksum_size))
+  block.put_le32(crc.crc32(0, block))
   proof finished_block(records, block, starts, items)
   Catalog { block, index: take @index, is_old: false, size: @item_count }
 }
@@ -251,16 +237,19 @@ pub fn Catalog.from_bytes(take block: List<u8>) -> Catalog fails LoadError {
   claim never panics
   claim terminates
   claim if succeeds { result.bytes() == old block and is_sealed(old block) }
+  claim if succeeds and signature.bytes.is_prefix_of(old block) { gives_size(old block) }
   claim every starts: List<Size> {
     if is_block(old block, starts) { succeeds and result.index.starts == starts }
   }
 
   if not block.starts_with(signature[..signature.size - 1]) { fail :not_a_catalog }
   if block.size < signature.size + trailer_size { fail :damaged }
-  is_old = block.starts_with(old_signature)
-  if not (is_old or block.starts_with(signature) or block.starts_with(limited_signature)) {
-    fail :other_version
+  if block[signature.size - 1] is not '1'..='4' { fail :other_version }
+  if block.starts_with(signature) and block.load_le64(signature.size) != block.size {
+    fail :damaged
   }
+
+  is_old = block.starts_with(old_signature)
 
   // Anyone can write a matching checksum, so the structure is checked too.
   (is_intact, found) = if block.size < min_shared_bytes {
@@ -321,7 +310,8 @@ fn read_index(block: [u8], is_old: Bool) -> Index? {
   if verdicts.has(false) { none } else { index }
 }
 
-// Returns none unless the list reaches the trailer, and its records fill the space that they have.
+// Returns none unless the list reaches the trailer, and its records fill the space before the
+// zeros.
 fn read_sizes(block: [u8], list_start: Size, count: Size) -> Index? {
   require list_start + trailer_size <= block.size
 
@@ -334,16 +324,23 @@ fn read_sizes(block: [u8], list_start: Size, count: Size) -> Index? {
 
   list = block[list_start..block.size - trailer_size]
   records_end = list_start - compact.reach
-  var index = Index(signature.size), at = 0, end: Size = signature.size
+  records_start: Size = if block.starts_with(signature) { header_size } else { signature.size }
+
+  // In a block that doesn't give its size, these make it far harder for a cut to pass for the end.
+  if records_end < records_start or block[records_end..list_start].any(byte => byte != 0) {
+    return none
+  }
+
+  var index = Index(records_start), at = 0, end = records_start
   for item in 0..count {
     invariant 0 <= at <= list.size
       and index.count() == item
       and index.starts[item] == end
-      and index.starts[0] == signature.size
+      and index.starts[0] == records_start
     invariant every done in 0..item { index.starts[done] < index.starts[done + 1] <= records_end }
     invariant every starts: List<Size> {
       starts.size != count + 1
-        or starts[0] != signature.size
+        or starts[0] != records_start
         or are_sizes(list, 0, starts, 0)
           == (index.starts.is_prefix_of(starts) and are_sizes(list, at, starts, item))
     }

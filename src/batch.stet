@@ -33,8 +33,6 @@ pub type Batch {
   // What `pack` made, and where each record ends in it.
   pub readonly records: List<u8> = [],
   pub readonly ends: List<Size> = [],
-  // Whether it has ever taken an item with a stock, a pack or a waived fee.
-  pub readonly has_taken_limited: Bool = false,
   // The offers of the items that are waiting, and of those that `pack` made records of.
   pub readonly items: ProofOnly<List<List<Offer>>> = proof_only([]),
   pub readonly packed: ProofOnly<List<List<Offer>>> = proof_only([]),
@@ -74,7 +72,6 @@ pub fn Batch.add(edit self, offers: [Offer], edit envelopes: Envelopes) fails Co
     lots = list_lots(offers)
     @lot_room -= min(lots.size, @lot_room)
     @waiting.push(:limited(lots))
-    @has_taken_limited = true
   } else {
     start = @general_records.size
     write_general(edit @general_records, offers, edit envelopes)

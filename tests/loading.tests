@@ -64,7 +64,24 @@ test "these tests write version 1 just as the old package did" {
   expect old_bytes_of(sample_items(1)) == codec.from_hex(saved.join(""))
 }
 
-test "items without stocks or packs are saved just as they were before there were any" {
+// The saved block still loads, and a new one has the same records.
+fn expect_saved_as(items: [List<Offer>], hex: Str) {
+  saved = codec.from_hex(hex) else panic("that isn't hex")
+  expect records_in(bytes_of(items)) == saved[8..records_end(saved)]
+  catalog = Catalog.from_bytes(saved)
+  expect catalog.size == items.size
+  for item, offers in items {
+    for quantity in 1..=samples.crowded_stock + 2 {
+      deadline = quantity % 6
+      expect catalog.lookup(item, quantity, deadline) == plain.answer(offers, quantity, deadline)
+    }
+  }
+}
+
+fn records_end(bytes: [u8]) -> Int { Int(bytes.load_le64(bytes.size - 20)) - compact.reach }
+fn records_in(bytes: [u8]) -> [u8] { bytes[16..records_end(bytes)] }
+
+test "items without stocks or packs get the records that version 2 gave them" {
   records = [
     "434845415053543206040304040002ffff04ff0304130010000a000100090001000000020000000300030003",
     "0000030006090c2400020007040000040003031200010004041300000002001b000200000200ff3178400301",
@@ -73,10 +90,10 @@ test "items without stocks or packs are saved just as they were before there wer
   ]
 
   saved = records.join("") + "00".repeat(1024) + "49012728a1040000000000000400000000000000c8abada7"
-  expect bytes_of(sample_items(1)) == codec.from_hex(saved)
+  expect_saved_as(sample_items(1), saved)
 }
 
-test "items with stocks and packs are saved just as version 3 first saved them" {
+test "items with stocks and packs get the records that version 3 gave them" {
   records = [
     "4348454150535433ffff01010101010b01040300161600010b140200030f040205080600010e020318180101",
     "151e01040a220505190004062300070001010101010107060402000102030314020003011003050302220101",
@@ -87,10 +104,10 @@ test "items with stocks and packs are saved just as version 3 first saved them" 
   ]
 
   saved = records.join("") + "00".repeat(1024) + "7f0d0167fc0400000000000004000000000000006402b181"
-  expect bytes_of(limited_items(3)) == codec.from_hex(saved)
+  expect_saved_as(limited_items(3), saved)
 }
 
-test "a block is in version 3 just when it has an item with a stock, a pack or a waived fee" {
+test "a new block is in version 4, with or without a stock, a pack or a waived fee" {
   plain_offer = Offer { supplier: 1, lead_days: 2, unit_price: 3 }
   offer = each(
     plain_offer,
@@ -102,7 +119,7 @@ test "a block is in version 3 just when it has an item with a stock, a pack or a
   var items = List.filled(2100, List.filled(1, plain_offer))
   items[each(0, 100, 2099)] = [plain_offer, offer]
   bytes = bytes_of(items)
-  expect bytes.starts_with(if offer == plain_offer { "CHEAPST2" } else { "CHEAPST3" })
+  expect bytes.starts_with("CHEAPST4")
   expect Catalog.from_bytes(bytes).size == 2100
 }
 
@@ -112,7 +129,7 @@ test "a loaded catalog gives the same answers" (
   deadline: u8,
 ) {
   items = sample_items(seed)
-  for bytes in [bytes_of(items), old_bytes_of(items)] {
+  for bytes in [bytes_of(items), block_of(items.map(record_of)), old_bytes_of(items)] {
     catalog = Catalog.from_bytes(bytes)
     expect catalog.size == items.size and catalog.bytes() == bytes
     for item, offers in items {
@@ -125,11 +142,12 @@ test "a loaded catalog gives the same answers" (
 
 test "the block's format, worked by hand" {
   expected = concat([
-    "CHEAPST2",
-    [0, 0],  // Two records without offers
+    "CHEAPST4",
+    [0x28, 4, 0, 0, 0, 0, 0, 0],  // The block's size
+    [0, 0],                       // Two records without offers
     [0; 1024],
     [1, 1],                       // Their sizes
-    [0x0a, 4, 0, 0, 0, 0, 0, 0],  // Where the sizes start
+    [0x12, 4, 0, 0, 0, 0, 0, 0],  // Where the sizes start
     [2, 0, 0, 0, 0, 0, 0, 0],     // The number of items
     [0, 0, 0, 0],
   ])
@@ -160,12 +178,18 @@ test "other data and other versions are told apart from damage" {
   expect Catalog.from_bytes([]) fails :not_a_catalog
   expect Catalog.from_bytes(copy "item,supplier,price".bytes) fails :not_a_catalog
   var bytes = bytes_of([])
-  bytes[7] = '4'
+  bytes[7] = each(u8('0'), '5')
   expect Catalog.from_bytes(bytes) fails :other_version
 }
 
 test "a catalog that's cut short or has a flipped bit is refused" {
-  bytes = each(bytes_of(sample_items(1)), old_bytes_of(sample_items(1)), bytes_of(limited_items(1)))
+  bytes = each(
+    bytes_of(sample_items(1)),
+    old_bytes_of(sample_items(1)),
+    block_of(sample_items(1).map(record_of)),
+    bytes_of(limited_items(1)),
+  )
+
   for at in 8..bytes.size {
     expect Catalog.from_bytes(copy bytes[..at]) fails :damaged
     for bit in 0..8 {
@@ -204,6 +228,12 @@ test "a catalog is refused at every cut, even where its offers spell out a catal
   for size in 7..bytes.size { expect Catalog.from_bytes(copy bytes[..size]) fails :damaged }
 }
 
+test "a block that's whole but for the size that it gives is refused" {
+  var bytes = bytes_of(sample_items(1))
+  bytes.store_le64(8, u64(bytes.size + each(-1, 1, 1 << 32)))
+  expect Catalog.from_bytes(with_matching_checksum(bytes)) fails :damaged
+}
+
 // Lays out version 2 of the format around these records, whatever they hold.
 fn block_of(records: [List<u8>]) -> List<u8> {
   var bytes = concat(["CHEAPST2", records.join([]), [0; compact.reach]])
@@ -215,10 +245,7 @@ fn block_of(records: [List<u8>]) -> List<u8> {
   with_matching_checksum(bytes)
 }
 
-fn record_of(offers: List<Offer>) -> List<u8> {
-  bytes = bytes_of([offers])
-  copy bytes[8..Int(bytes.load_le64(bytes.size - 20)) - compact.reach]
-}
+fn record_of(offers: List<Offer>) -> List<u8> { copy records_in(bytes_of([offers])) }
 
 // The claims allow either kind, but a general record is several times slower to build and search.
 test "the builder gives an ordinary item a compact record" {

@@ -35,17 +35,21 @@ spec fn are_sizes(list: [u8], at: Int, starts: [Size], item: Int) -> Bool {
     and are_sizes(list, at + length, starts, item + 1)
 }
 
-spec fn fill(starts: [Size], count: Int, end: Int) -> Bool {
+spec fn fill(starts: [Size], count: Int, start: Int, end: Int) -> Bool {
   count >= 0
     and starts.size == count + 1
-    and starts[0] == signature.size
+    and starts[0] == start
     and starts[count] == end
     and every item in 0..count { starts[item] < starts[item + 1] <= end }
 }
 
 spec fn lists_sizes(block: [u8], list_start: Int, count: Int, starts: [Size]) -> Bool {
-  0 <= list_start <= block.size - trailer_size
-    and fill(starts, count, list_start - compact.reach)
+  records_start = if signature.bytes.is_prefix_of(block) { header_size } else { signature.size }
+  records_end = list_start - compact.reach
+  records_start <= records_end
+    and list_start <= block.size - trailer_size
+    and fill(starts, count, records_start, records_end)
+    and (every at in records_end..list_start { block[at] == 0 })
     and are_sizes(block[list_start..block.size - trailer_size], 0, starts, 0)
 }
 
@@ -56,7 +60,7 @@ spec fn listed_start(block: [u8], list_start: Size, count: Int, item: Int) -> In
 
 spec fn lists_starts(block: [u8], list_start: Size, count: Int, starts: [Size]) -> Bool {
   list_start + count * width_of(list_start) == block.size - trailer_size
-    and fill(starts, count, list_start)
+    and fill(starts, count, signature.size, list_start)
     and every item in 0..=count { starts[item] == listed_start(block, list_start, count, item) }
 }
 
@@ -98,13 +102,21 @@ spec fn is_indexed(block: [u8], is_old: Bool, starts: [Size]) -> Bool {
     and every item in 0..count { is_sound(block, is_old, starts, item) }
 }
 
-spec fn has_new_signature(block: [u8]) -> Bool {
-  signature.bytes.is_prefix_of(block) or limited_signature.bytes.is_prefix_of(block)
+// The block is in the latest version, and is as long as it says.
+pub spec fn gives_size(block: [u8]) -> Bool {
+  signature.bytes.is_prefix_of(block)
+    and block.size >= header_size
+    and block.load_le64(signature.size) == block.size
+}
+
+spec fn is_earlier_version(block: [u8]) -> Bool {
+  "CHEAPST".bytes.is_prefix_of(block) and block.size > 7 and '1' <= block[7] <= '3'
 }
 
 pub spec fn is_block(block: [u8], starts: [Size]) -> Bool {
-  is_old = old_signature.bytes.is_prefix_of(block)
-  (is_old or has_new_signature(block)) and is_sealed(block) and is_indexed(block, is_old, starts)
+  (gives_size(block) or is_earlier_version(block))
+    and is_sealed(block)
+    and is_indexed(block, old_signature.bytes.is_prefix_of(block), starts)
 }
 
 spec fn record_holds(block: [u8], is_old: Bool, start: Int, item_offers: [Offer]) -> Bool {

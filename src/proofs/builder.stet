@@ -8,11 +8,10 @@ spec fn items_in(batches: [Batch]) -> [List<Offer>] {
 }
 
 // The block has its signature, and the records of these items.
-spec fn is_started(block: [u8], checksum: u32, starts: [Size], items: [List<Offer>]) -> Bool {
+spec fn is_started(block: [u8], starts: [Size], items: [List<Offer>]) -> Bool {
   signature.bytes.is_prefix_of(block)
-    and checksum == crc.crc32_of(0, block)
     and are_records(block, starts, items)
-    and starts[0] == signature.size
+    and starts[0] == header_size <= block.size
 }
 
 spec fn are_shifted(before: [Size], starts: [Size], ends: [Size], shift: Int) -> Bool {
@@ -77,10 +76,9 @@ proof fn record_in_block(block: [u8], starts: [Size], item: Int, item_offers: [O
   }
 }
 
-proof fn records_ignore_signature(before: [u8], block: [u8], starts: [Size], items: [List<Offer>]) {
-  require are_records(before, starts, items), every start in starts { start >= signature.size }
-  require block.size == before.size,
-    every at in signature.size..block.size { block[at] == before[at] }
+proof fn records_ignore_header(before: [u8], block: [u8], starts: [Size], items: [List<Offer>]) {
+  require are_records(before, starts, items), every start in starts { start >= header_size }
+  require block.size == before.size, every at in header_size..block.size { block[at] == before[at] }
 
   claim are_records(block, starts, items)
 }
@@ -89,13 +87,10 @@ proof fn finished_block(records: [u8], block: [u8], starts: [Size], items: [List
   spec list_start = records.size + compact.reach
   spec trailer = block.size - trailer_size
 
-  require has_new_signature(records),
-    are_records(records, starts, items),
-    starts[0] == signature.size
-  require records.is_prefix_of(block),
-    list_start <= trailer,
-    block[list_start..trailer] == sizes_from(starts, 0),
-    is_sealed(block)
+  require is_started(records, starts, items), gives_size(block), list_start <= trailer
+  require every at in header_size..records.size { block[at] == records[at] }
+  require every at in records.size..list_start { block[at] == 0 }
+  require block[list_start..trailer] == sizes_from(starts, 0), is_sealed(block)
   require block.size <= Size.largest(), items.size <= Size.largest()
   require block.load_le64(trailer) == list_start, block.load_le64(trailer + 8) == items.size
 
@@ -103,6 +98,7 @@ proof fn finished_block(records: [u8], block: [u8], starts: [Size], items: [List
   claim every item, item_offers in items { record_holds(block, false, starts[item], item_offers) }
 
   prove block[7] != '1'
+  records_ignore_header(records, block[..records.size], starts, items)
   prove every item in 0..items.size {
     starts[item] < starts[item + 1] <= records.size
       and is_sound(block, false, starts, item)
