@@ -1,0 +1,80 @@
+import cheapest { Answer, Offer, Order, PriceBreak }
+import random
+import ./supply { catalog_of }
+
+fn size_of(offers: List<Offer>) -> Int { catalog_of([offers]).bytes().size }
+
+fn answer_of(offers: List<Offer>, quantity: Int, deadline: Int = 7) -> Answer {
+  catalog_of([offers]).lookup(0, quantity, deadline)
+}
+
+fn order_of(offers: [Offer], position: Int, quantity: Int, total: Int) -> Order {
+  Offer { supplier, lead_days, .. } = offers[position]
+  Order { offer: position, supplier, lead_days, quantity, total }
+}
+
+// Suppliers 60 down to 1, who differ only in their fees.
+fn sharing_a_price_list() -> List<Offer> {
+  breaks = [(10, 95), (25, 90), (50, 85), (100, 80), (250, 75), (500, 70), (1000, 65)].map(
+    ((quantity, unit_price)) => PriceBreak { quantity, unit_price }
+  )
+
+  List.filled_by(60, position => {
+    supplier = 60 - position
+    Offer { supplier, lead_days: 3, unit_price: 100, setup_fee: 100 * supplier, breaks }
+  })
+}
+
+fn with_stocks(offers: [Offer]) -> List<Offer> {
+  offers.map(offer => Offer { ..offer, stock: 3_000_000 })
+}
+
+fn in_fives(offers: [Offer]) -> List<Offer> { offers.map(offer => Offer { ..offer, pack_size: 5 }) }
+
+test "offers that share a price list take the room of the one with the lowest fee, in any order" {
+  offers = each(with_stocks(sharing_a_price_list()), in_fives(sharing_a_price_list()))
+  var shuffled = copy offers, rng = random.new(1)
+  rng.shuffle(edit shuffled)
+  expect size_of(each(offers, offers.reversed(), shuffled)) == size_of([offers[59]])
+}
+
+test "offers that share a price list get the answers that were worked by hand" {
+  stocked = with_stocks(sharing_a_price_list())
+  expect answer_of(stocked, 1) == :exact(order_of(stocked, 59, 1, 200))
+  expect answer_of(stocked, 999)
+    == :cheaper_with_extra(order_of(stocked, 59, 999, 70_030), order_of(stocked, 59, 1000, 65_100))
+  expect answer_of(stocked, 3_000_001) == :short(order_of(stocked, 59, 3_000_000, 195_000_100))
+
+  packed = in_fives(sharing_a_price_list())
+  expect answer_of(packed, 1) == :only_with_extra(order_of(packed, 59, 5, 600))
+
+  waiving = sharing_a_price_list().map(offer => Offer { ..offer, fee_waived_from: 5000 })
+  expect answer_of(waiving, 10) == :exact(order_of(waiving, 59, 10, 1050))
+  expect answer_of(waiving, 100) == :exact(order_of(waiving, 0, 100, 8000))
+}
+
+const feeless = Offer { supplier: 0, lead_days: 3, unit_price: 100, stock: 500 }
+
+// It would catch up with `feeless` just past their stock.
+fn undercutting(k: Int) -> Offer {
+  Offer { ..feeless, supplier: k, unit_price: 100 - k, setup_fee: 500 * k + 1 }
+}
+
+test "offers whose lower prices never make up for their fees take no room" {
+  position = each(0, 59)
+  var offers = List.filled_by(59, at => undercutting(at + 1))
+  offers.insert(position, feeless)
+  expect answer_of(offers, 500) == :exact(order_of(offers, position, 500, 50_000))
+  expect answer_of(offers, 501) == :short(order_of(offers, position, 500, 50_000))
+  expect size_of(offers) == size_of([feeless])
+}
+
+test "a dearer offer is still named where it has more stock, or arrives sooner" {
+  more: List<Offer> = [feeless, Offer { ..undercutting(1), stock: 501 }]
+  expect answer_of(more, 500) == :exact(order_of(more, 0, 500, 50_000))
+  expect answer_of(more, 501) == :exact(order_of(more, 1, 501, 50_100))
+
+  sooner: List<Offer> = [feeless, Offer { ..undercutting(1), lead_days: 2 }]
+  expect answer_of(sooner, 500) == :exact(order_of(sooner, 0, 500, 50_000))
+  expect answer_of(sooner, 500, 2) == :exact(order_of(sooner, 1, 500, 50_001))
+}
