@@ -22,6 +22,8 @@
    figure, or the supplier gives none. The value is the quantity times the unit price, without the fee.
 10. An item in which no offer waives its fee gets the same answers as before there were waivers.
 11. A catalog that I build and save now is refused if it's cut short, wherever the cut falls.
+12. An offer takes no room if one other offer with the same pack size is no later, takes all its orders,
+    and is cheaper for each, however I list them.
 
 ## Other rules
 - An offer that arrives on the day of the deadline is in time.

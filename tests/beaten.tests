@@ -1,5 +1,7 @@
 import cheapest { Answer, Offer, Order, PriceBreak }
 import random
+import ./plain
+import ./samples
 import ./supply { catalog_of }
 
 fn size_of(offers: List<Offer>) -> Int { catalog_of([offers]).bytes().size }
@@ -77,4 +79,51 @@ test "a dearer offer is still named where it has more stock, or arrives sooner" 
   sooner: List<Offer> = [feeless, Offer { ..undercutting(1), lead_days: 2 }]
   expect answer_of(sooner, 500) == :exact(order_of(sooner, 0, 500, 50_000))
   expect answer_of(sooner, 500, 2) == :exact(order_of(sooner, 1, 500, 50_001))
+}
+
+// Rule 12's words, for offers whose stocks are small enough to try every order.
+fn is_beaten(offer: Offer, rival: Offer) -> Bool {
+  if rival.pack_size != offer.pack_size or rival.lead_days > offer.lead_days { return false }
+  for quantity in 1..=offer.stock {
+    own = plain.best_exact([offer], quantity, offer.lead_days) else continue
+    other = plain.best_exact([rival], quantity, offer.lead_days) else return false
+    if other.total >= own.total { return false }
+  }
+
+  true
+}
+
+// An offer on much the same terms, which may be better or worse.
+fn variant_of(offer: Offer, edit rng: random.Rng) -> Offer {
+  change = rng.between(-1, 1)
+  Offer {
+    ..offer,
+    lead_days: offer.lead_days + rng.below(3) / 2,
+    unit_price: max(0, offer.unit_price + change),
+    breaks: offer.breaks.map(each => PriceBreak {
+      ..each,
+      unit_price: max(0, each.unit_price + change),
+    }),
+    setup_fee: max(0, offer.setup_fee + rng.between(-10, 40)),
+    min_order: offer.min_order + rng.below(3),
+    stock: max(0, offer.stock - rng.below(3)),
+    fee_waived_from: if rng.chance(0.5) { offer.fee_waived_from } else { none },
+  }
+}
+
+test "an item is as large without the offers that another beats, however it's listed" (seed: Int) {
+  var rng = random.new(seed)
+  supply = samples.crowded_supply(edit rng)
+  originals = each(supply, samples.with_crowded_waivers(supply, edit rng))
+    .map(offer => Offer { ..offer, stock: min(offer.stock, samples.crowded_stock) })
+
+  // Nothing beats the first, so there's always an offer left.
+  var offers: List<Offer> = [Offer { ..feeless, pack_size: 7 }] + originals
+  for offer in originals {
+    for _ in 0..rng.below(4) { offers.push(variant_of(offer, edit rng)) }
+  }
+
+  rng.shuffle(edit offers)
+  unbeaten = offers.filter(offer => not offers.any(rival => is_beaten(offer, rival)))
+  expect size_of(offers) == size_of(unbeaten)
 }
