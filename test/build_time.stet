@@ -1,0 +1,124 @@
+// Checks that long items with stocks, packs or waivers build in a time that's in step with their
+// length.
+
+import cheapest { Answer, Builder, Catalog, Offer, Order, PriceBreak }
+
+data TooSlow { item: Text, ms: Int }
+data TooSteep { item: Text, micros: Int, micros_for_an_eighth: Int }
+data TooLarge { item: Text, size: Int }
+data WrongAnswer { item: Text, quantity: Int, deadline: Int }
+
+// `length` counts each offer's breaks, or else the offers. `most_bytes` is what it took in
+// version 3.
+table Long        | length: Size | most_bytes: Size {
+  stocked_tables  | 5000         | 3_601_101
+  packed_tables   | 5000         | 3_601_101
+  waived_table    | 100_000      | 1_300_038
+  rising_stocks   | 40_000       | 680_020
+  falling_waivers | 40_000       | 720_038
+}
+
+fn with_table(offer: Offer, length: Size) -> Offer {
+  breaks = List.filled_by(length, at => PriceBreak {
+    quantity: 10 * (at + 1),
+    unit_price: offer.unit_price - (at + 1),
+  })
+
+  Offer { ..offer, breaks }
+}
+
+fn offers_of(item: Long, length: Size) -> List<Offer> {
+  base = Offer { supplier: 1, lead_days: 3, unit_price: 100 }
+  match item {
+    :stocked_tables | :packed_tables => List.filled_by(60, k => {
+      pack_size = if item == :packed_tables { [1, 2, 3, 5, 7][k % 5] } else { 1 }
+      offer = Offer { supplier: k, lead_days: 60 - k, unit_price: 1_000_000 + k, pack_size }
+      with_table(Offer { ..offer, setup_fee: 700, stock: 1_000_000 }, length)
+    })
+    :waived_table => {
+      offer = Offer { ..base, unit_price: 1_000_000, setup_fee: 700, fee_waived_from: 5000 }
+      [with_table(offer, length)]
+    }
+    :rising_stocks => List.filled_by(length, k => Offer { ..base, supplier: k, stock: k + 1 })
+    :falling_waivers => List.filled_by(length, k => Offer {
+      ..base,
+      supplier: k,
+      setup_fee: 700,
+      fee_waived_from: 100 * (length - k),
+    })
+  }
+}
+
+// Each is a quantity, a deadline and the answer that was worked by hand.
+fn questions_of(item: Long, offers: [Offer]) -> List<(Int, Int, Answer)> {
+  match item {
+    :stocked_tables => [
+      (10, 60, :exact(order_of(offers, 0, 10, 10_000_690))),
+      (10, 1, :exact(order_of(offers, 59, 10, 10_001_280))),
+      (1_000_001, 60, :short(order_of(offers, 0, 1_000_000, 995_000_000_700))),
+    ]
+    :packed_tables => [(10, 60, :exact(order_of(offers, 0, 10, 10_000_690)))]
+    :waived_table => [
+      (1, 7, :exact(order_of(offers, 0, 1, 1_000_000))),
+      (1_000_000, 7, :exact(order_of(offers, 0, 1_000_000, 900_000_000_000))),
+    ]
+    :rising_stocks => [
+      (25_000, 7, :exact(order_of(offers, 24_999, 25_000, 2_500_000))),
+      (40_001, 7, :short(order_of(offers, 39_999, 40_000, 4_000_000))),
+    ]
+    :falling_waivers => [(25_000, 7, :exact(order_of(offers, 15_000, 25_000, 2_500_000)))]
+  }
+}
+
+fn order_of(offers: [Offer], position: Int, quantity: Int, total: Int) -> Order {
+  Offer { supplier, lead_days, .. } = offers[position]
+  Order { offer: position, supplier, lead_days, quantity, total }
+}
+
+fn catalog_of(offers: [Offer]) -> Catalog {
+  var builder = Builder()
+  _ = builder.add_item(offers)
+  builder.finish()
+}
+
+fn time_to_build(offers: [Offer]) -> Duration {
+  start = Clock.monotonic()
+  _ = catalog_of(offers)
+  Clock.monotonic() - start
+}
+
+// Eight times the length would take 64 times as long if each price faced all the others. The best
+// of several builds counts, since other scripts share the machine.
+fn check_times(item: Str, whole: [Offer], eighth: [Offer]) {
+  var time = time_to_build(whole), short_time = time_to_build(eighth)
+  for _ in 0..20 {
+    if time < 1s and time < short_time * 24 {
+      Console.print("{item}: {time.ms()} ms")
+      return
+    }
+
+    if time > 5s { break }
+    time = min(time, time_to_build(whole))
+    short_time = min(short_time, time_to_build(eighth))
+  }
+
+  if time >= 1s { fail TooSlow { item, ms: time.ms() } }
+  fail TooSteep { item, micros: time.micros(), micros_for_an_eighth: short_time.micros() }
+}
+
+fn check_worked(item: Long) {
+  offers = offers_of(item, item.length)
+  check_times(item.name, offers, offers_of(item, item.length / 8))
+  catalog = catalog_of(offers)
+  size = catalog.bytes().size - Builder().finish().bytes().size
+  if size > item.most_bytes { fail TooLarge { item: item.name, size } }
+  for (quantity, deadline, answer) in questions_of(item, offers) {
+    if catalog.lookup(0, quantity, deadline) != answer {
+      fail WrongAnswer { item: item.name, quantity, deadline }
+    }
+  }
+}
+
+fn main() {
+  for item in Long.all { check_worked(item) }
+}
