@@ -2,6 +2,8 @@
 // length.
 
 import cheapest { Answer, Builder, Catalog, Offer, Order, PriceBreak }
+import random
+import /tests/plain
 
 data TooSlow { item: Text, ms: Int }
 data TooSteep { item: Text, micros: Int, micros_for_an_eighth: Int }
@@ -119,6 +121,52 @@ fn check_worked(item: Long) {
   }
 }
 
+// An item with about this many prices, in anything from one long table to an offer for each. The
+// seed alone decides its shape. It has a usual number of lead times and pack sizes, and a sooner
+// offer, or one with more stock, tends to be dearer, so that many of its prices win somewhere.
+fn drawn(seed: Int, prices: Size) -> List<Offer> {
+  var rng = random.new(seed)
+  few = 1 << rng.below(7)
+  (count, length) = if rng.chance(0.5) { (few, prices / few) } else { (prices / few, few - 1) }
+  (days, packs, jitter) = (rng.between(1, 12), rng.between(1, 5), rng.below(4))
+  (has_stocks, has_waivers) = [(true, false), (false, true), (true, true)][rng.below(3)]
+  var offers = List.filled_by(count, k => {
+    lead_days = rng.below(days)
+    unit_price = 1_000_000 - lead_days + jitter * k + rng.below(1 + jitter)
+    offer = Offer {
+      supplier: k,
+      lead_days,
+      unit_price,
+      setup_fee: 700 + rng.below(1 + jitter),
+      pack_size: 1 + rng.below(packs),
+      stock: if has_stocks { 10 * (length + k + 1) } else { Int.max_value() },
+      fee_waived_from: if has_waivers { unit_price * (count - k + length) } else { none },
+    }
+
+    with_table(offer, length)
+  })
+
+  if rng.chance(0.5) { rng.shuffle(edit offers) } else if rng.chance(0.5) { offers.reverse() }
+  offers
+}
+
+fn check_drawn(seed: Int) {
+  (item, offers) = ("seed {seed}", drawn(seed, 80_000))
+  check_times(item, offers, drawn(seed, 10_000))
+  catalog = catalog_of(offers)
+  var rng = random.new(seed)
+  for _ in 0..20 {
+    (quantity, deadline) = (1 + rng.below(1 << rng.below(21)), rng.below(13))
+
+    // The plain version would take too long to try every break of a long table as extra.
+    if catalog.lookup(0, quantity, deadline).exact_order()
+        != plain.best_exact(offers, quantity, deadline) {
+      fail WrongAnswer { item, quantity, deadline }
+    }
+  }
+}
+
 fn main() {
+  for seed in 0..60 { check_drawn(seed) }
   for item in Long.all { check_worked(item) }
 }
