@@ -1,95 +1,103 @@
 // Drops the orders that no lookup can name, since another offer beats them with the same quantity
 // and is no later. Only a rival whose packs divide a lot's takes all of its quantities.
+//
+// Offers take turns by lead time and then by pack size, so all of a lot's rivals have had their
+// turn by the end of its own, however they were listed. It only has to face the best of them at
+// each quantity, and those are kept in one list for each pack size.
 
-part proofs/pruning
+import ./lots { Lot, are_lots_of }
+import ./offers { Days, Offer, Quantity }
+import ./pieces { Piece, overlaid, unbeaten }
 
-import ./lots { Lot, Terms, are_lots_of, cost_in, down_to_packs, is_in, is_offered, is_outdone }
-import ./offers { Offer, Quantity }
+data Turn { lead_days: Days, pack_size: Quantity }
 
-// Cuts such orders off the ends of each lot, and drops a lot that has no others. Some are left,
-// which only costs room: those in the middle of a lot, and a few whose rival comes later here.
-pub fn pruned(take lots: List<Lot>, offers: ProofOnly<List<Offer>>) -> List<Lot> {
+// The lots in start..end have one turn, and each begins past the one before, as one offer's do.
+data Run { turn: Turn, start: Size, end: Size }
+
+// The best orders of the turns so far that have this pack size.
+data Front { pack_size: Quantity, pieces: List<Piece> }
+
+// Cuts such orders off the ends of each lot, and drops a lot that has no others. Those in the
+// middle of a lot are left, since splitting it would take more room.
+pub fn pruned(lots: [Lot], offers: ProofOnly<List<Offer>>) -> List<Lot> {
   proved require are_lots_of(lots, offers)
 
   claim are_lots_of(result, offers)
 
-  lots.sort_by(lot => (lot.terms.lead_days, lot.terms.pack_size, lot.unit_price))
-  var kept = List<Lot>()
+  var runs = runs_of(lots)
+  runs.sort_by(run => (run.turn.lead_days, run.turn.pack_size))
+
+  // For each lot, from its first order that's unbeaten to its last.
+  var spans: List<Piece?> = List.filled(lots.size, none), fronts = List<Front>()
+  for rivals in runs.chunks_by(run => run.turn) {
+    pack_size = rivals[0].turn.pack_size
+    winners = past_fronts(best_of(rivals, pack_size, lots), pack_size, fronts, lots)
+    if winners.is_empty() { continue }
+    for piece in winners {
+      spans[piece.lot] = Piece { ..piece, first: spans[piece.lot]?.first else piece.first }
+    }
+
+    if edit fronts.first_where(front => front.pack_size == pack_size) is some(own) {
+      own.pieces = overlaid(own.pieces, winners, pack_size)
+    } else {
+      fronts.push(Front { pack_size, pieces: winners })
+    }
+  }
+
+  spans.filter_map(span => span.map(rest => Lot {
+    ..lots[rest.lot],
+    first: rest.first,
+    last: rest.last,
+  }))
+}
+
+inline fn turn_of(lot: Lot) -> Turn {
+  Turn { lead_days: lot.terms.lead_days, pack_size: lot.terms.pack_size }
+}
+
+fn runs_of(lots: [Lot]) -> List<Run> {
+  var runs = List<Run>(), start: Size = 0
+  runs.reserve(lots.size)
   for at, lot in lots {
-    invariant every each in kept {
-      is_offered(each, offers) and at > 0 and each.terms.lead_days <= lots[at - 1].terms.lead_days
+    if lots.get(at + 1) is some(next) and lot.last < next.first and turn_of(next) == turn_of(lot) {
+      continue
     }
 
-    invariant every done in 0..at { is_kept(lots[done], kept, offers) }
-
-    if trimmed(lot, kept, offers) is some(rest) { kept.push(rest) }
+    runs.push(Run { turn: turn_of(lot), start, end: at + 1 })
+    start = at + 1
   }
 
-  kept
+  runs
 }
 
-// The rivals have to be no later than the lot.
-inline fn trimmed(whole: Lot, rivals: [Lot], offers: ProofOnly<List<Offer>>) -> Lot? {
-  proved require is_offered(whole, offers)
-  proved require every rival in rivals {
-    is_offered(rival, offers) and rival.terms.lead_days <= whole.terms.lead_days
+// The best order of each quantity in these runs. Halving them keeps thousands of offers from each
+// facing all the others.
+fn best_of(runs: [Run], pack_size: Quantity, lots: [Lot]) -> List<Piece> {
+  claim terminates
+
+  if runs is [run] {
+    return List.filled_by(run.end - run.start, at => {
+      lot = run.start + at
+      Piece { lot, first: lots[lot].first, last: lots[lot].last }
+    })
   }
 
-  claim is_rest_of(whole, result, offers)
-
-  var lot = whole
-  for rival in rivals {
-    invariant is_rest_of(whole, lot, offers)
-
-    has_first = (rival.first <= lot.first) & (lot.first <= rival.last)
-    has_last = (rival.first <= lot.last) & (lot.last <= rival.last)
-    if (has_first | has_last)
-        and lot.terms.pack_size % rival.terms.pack_size == 0
-        and beaten_range(lot, rival) is some((low, high)) {
-      proof range_is_outdone(lot, rival, offers, low, high)
-      lot = try without(lot, low, high, offers)
-    }
-  }
-
-  lot
+  half = runs.size / 2
+  (left, right) = (best_of(runs[..half], pack_size, lots), best_of(runs[half..], pack_size, lots))
+  overlaid(left, unbeaten(right, left, pack_size, lots), pack_size)
 }
 
-// The quantities in both lots' ranges at which the rival's line wins.
-inline fn beaten_range(lot: Lot, rival: Lot) -> (Quantity, Quantity)? {
-  proved require max(lot.first, rival.first) <= min(lot.last, rival.last)
-
-  claim if result is some((from, to)) { is_beaten_range(lot, rival, from, to) }
-
-  (low, high) = (max(lot.first, rival.first), min(lot.last, rival.last))
-  (at_low, at_high) = (margin(lot, rival, low), margin(lot, rival, high))
-  match (at_low >= 0, at_high >= 0) {
-    (true, true) => (low, high)
-    (true, false) => (low, low + Int(at_low / (rival.unit_price - lot.unit_price)))
-    (false, true) => (high - Int(at_high / (lot.unit_price - rival.unit_price)), high)
-    (false, false) => none
+// The orders that no earlier turn beats.
+fn past_fronts(
+  take pieces: List<Piece>,
+  pack_size: Quantity,
+  fronts: [Front],
+  lots: [Lot],
+) -> List<Piece> {
+  for front in fronts {
+    if pieces.is_empty() { break }
+    if pack_size % front.pack_size == 0 { pieces = unbeaten(pieces, front.pieces, pack_size, lots) }
   }
-}
 
-// How much more the rival could charge for this quantity and still win. It's negative if it loses.
-inline fn margin(lot: Lot, rival: Lot, quantity: Quantity) -> i128 {
-  claim result == margin_at(lot, rival, quantity)
-
-  wins_ties = (rival.terms.lead_days, rival.terms.offer) < (lot.terms.lead_days, lot.terms.offer)
-  lot.cost(quantity) - rival.cost(quantity) - Int(not wins_ties)
-}
-
-// Cuts low..=high off the lot if it's at an end. Returns none if nothing is left.
-inline fn without(lot: Lot, low: Quantity, high: Quantity, offers: ProofOnly<List<Offer>>) -> Lot? {
-  proved require is_offered(lot, offers) and lot.first <= low <= high <= lot.last
-  proved require are_outdone(offers, lot.terms, low, high)
-
-  claim is_rest_of(lot, result, offers)
-
-  pack_size = lot.terms.pack_size
-  match (low <= lot.first, high >= lot.last) {
-    (true, true) => none
-    (true, false) => Lot { ..lot, first: (high + 1).round_up(pack_size) }
-    (false, true) => Lot { ..lot, last: down_to_packs(low - 1, pack_size) }
-    (false, false) => lot
-  }
+  pieces
 }

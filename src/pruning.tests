@@ -31,10 +31,22 @@ test "a lot is cut where the lines cross, and the tie there goes to the earlier 
   expect kept_of([cheap, Offer { ..dear, lead_days: 3 }]) == [(0, 1, 600), (1, 1, 99)]
 
   // On one day, it goes to the offer that's listed first.
-  expect kept_of([cheap, dear]) == [(0, 1, 600), (1, 1, 99)]
-  expect kept_of([dear, cheap]) == [(0, 1, 100), (1, 1, 600)]
+  expect kept_of([cheap, dear]) == [(0, 100, 600), (1, 1, 99)]
+  expect kept_of([dear, cheap]) == [(0, 1, 100), (1, 101, 600)]
 }
 
 test "of offers that are alike, only the first is kept" {
   expect kept_of(List.filled(5, boxes(2, 5, 10))) == [(0, 10, 600)]
+}
+
+test "a lot is dropped where several rivals beat it between them, and isn't split by one" {
+  (low, middle, high) = (
+    Offer { ..boxes(2, 5, 1), stock: 200 },
+    Offer { ..boxes(1, 6, 2), min_order: 200, stock: 400 },
+    Offer { ..boxes(3, 7, 4), min_order: 400 },
+  )
+
+  dear = boxes(3, 9, 20)
+  expect kept_of([dear, middle]) == [(0, 20, 600), (1, 200, 400)]
+  expect kept_of([dear, middle, high, low]) == [(1, 200, 400), (2, 404, 600), (3, 1, 200)]
 }

@@ -64,10 +64,12 @@ test "these tests write version 1 just as the old package did" {
   expect old_bytes_of(sample_items(1)) == codec.from_hex(saved.join(""))
 }
 
-// The saved block still loads, and a new one has the same records.
-fn expect_saved_as(items: [List<Offer>], hex: Str) {
-  saved = codec.from_hex(hex) else panic("that isn't hex")
-  expect records_in(bytes_of(items)) == saved[8..records_end(saved)]
+// Joins the hex of what comes before a block's zeros and after them.
+fn saved_block(records: [Str], end: Str) -> List<u8> {
+  codec.from_hex(records.join("") + "00".repeat(1024) + end) else panic("that isn't hex")
+}
+
+fn expect_loads(saved: [u8], items: [List<Offer>]) {
   catalog = Catalog.from_bytes(saved)
   expect catalog.size == items.size
   for item, offers in items {
@@ -89,11 +91,12 @@ test "items without stocks or packs get the records that version 2 gave them" {
     "0100010002000300000306040002000202010001000101000000000000",
   ]
 
-  saved = records.join("") + "00".repeat(1024) + "49012728a1040000000000000400000000000000c8abada7"
-  expect_saved_as(sample_items(1), saved)
+  saved = saved_block(records, "49012728a1040000000000000400000000000000c8abada7")
+  expect_loads(saved, sample_items(1))
+  expect records_in(bytes_of(sample_items(1))) == saved[8..records_end(saved)]
 }
 
-test "items with stocks and packs get the records that version 3 gave them" {
+test "items with stocks and packs that version 3 saved still get their answers" {
   records = [
     "4348454150535433ffff01010101010b01040300161600010b140200030f040205080600010e020318180101",
     "151e01040a220505190004062300070001010101010107060402000102030314020003011003050302220101",
@@ -103,8 +106,22 @@ test "items with stocks and packs get the records that version 3 gave them" {
     "0000000002b70f9ff10c8a12041c610e9ea36d3c06f5259e30bf154b0399f7f7",
   ]
 
-  saved = records.join("") + "00".repeat(1024) + "7f0d0167fc0400000000000004000000000000006402b181"
-  expect_saved_as(limited_items(3), saved)
+  saved = saved_block(records, "7f0d0167fc0400000000000004000000000000006402b181")
+  expect_loads(saved, limited_items(3))
+}
+
+test "items with stocks and packs are saved as they were when this was written" {
+  records = [
+    "43484541505354341c05000000000000ffff01010101010b01040300161600010b140200030f040205080600",
+    "18180101090a0203151e01040a22050519000406230007000101010101010706040200010203031402000301",
+    "1003050302220101030424010704010e0103040326010203020102030204010302010d0903050e080d090e10",
+    "040d0d0b080e090f10f7f7ffff000101010100010101010100ffff0105080501020300000000fbffffffffff",
+    "ff7f059a1b0c0200f5259e30bf00000000000000004e0300000001010108030505020311c4bd03e67456005c",
+    "0000ffff010000030000000002b70f9ff10c8a12041c610e9ea36d3c06f5259e30bf154b0399f7f7",
+  ]
+
+  saved = saved_block(records, "7f0d016704050000000000000400000000000000b9ddde50")
+  expect bytes_of(limited_items(3)) == saved
 }
 
 test "a new block is in version 4, with or without a stock, a pack or a waived fee" {
