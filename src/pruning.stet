@@ -5,7 +5,7 @@
 // turn by the end of its own, however they were listed. It only has to face the best of them at
 // each quantity, and those are kept in one list for each pack size.
 
-import ./lots { Lot, are_lots_of }
+import ./lots { Lot, are_lots_of, down_to_packs }
 import ./offers { Days, Offer, Quantity }
 import ./pieces { Piece, overlaid, unbeaten }
 
@@ -44,11 +44,26 @@ pub fn pruned(lots: [Lot], offers: ProofOnly<List<Offer>>) -> List<Lot> {
     }
   }
 
-  spans.filter_map(span => span.map(rest => Lot {
-    ..lots[rest.lot],
-    first: rest.first,
-    last: rest.last,
-  }))
+  cut_to(spans.filter_map(span => span), lots)
+}
+
+// Usual breaks and minimums fit in two bytes, but a cut at a rival's stock may not. That would add
+// a byte to every lot of the record, so if only a few would be cut so far, they're cut less.
+const short_quantity = 65_535
+const few_lots = 8
+
+fn cut_to(spans: [Piece], lots: [Lot]) -> List<Lot> {
+  are_few_long = spans.count(span => span.first > short_quantity) <= few_lots
+  spans.map(span => {
+    lot = lots[span.lot]
+    first = if are_few_long and lot.first <= short_quantity < span.first {
+      down_to_packs(short_quantity, lot.terms.pack_size)
+    } else {
+      span.first
+    }
+
+    Lot { ..lot, first, last: span.last }
+  })
 }
 
 inline fn turn_of(lot: Lot) -> Turn {

@@ -50,3 +50,9 @@ test "a lot is dropped where several rivals beat it between them, and isn't spli
   expect kept_of([dear, middle]) == [(0, 20, 600), (1, 200, 400)]
   expect kept_of([dear, middle, high, low]) == [(1, 200, 400), (2, 404, 600), (3, 1, 200)]
 }
+
+test "a few lots aren't cut to start past two bytes, but many are" {
+  rising = List.filled_by(10, k => Offer { ..boxes(2, k, 10), stock: 100_000 * (k + 1) })
+  expect kept_of(rising[..9]).last() == (8, 65_530, 900_000)
+  expect kept_of(rising)[8] == (8, 800_010, 900_000)
+}

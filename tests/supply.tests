@@ -174,5 +174,5 @@ test "items keep their numbers when many lots fill a batch early, across several
 test "a usual item with stocks and packs takes about as much room as README.md says" {
   var rng = random.new(1)
   catalog = catalog_of(List.filled_by(200, _ => samples.stocked(edit rng)))
-  expect catalog.bytes().size <= 200 * 600
+  expect catalog.bytes().size <= 200 * 550
 }

@@ -75,5 +75,5 @@ test "realistic waivers agree with pricing every offer" (seed: Int) {
 test "a usual item with waivers takes about as much room as README.md says" {
   var rng = random.new(1)
   items = List.filled_by(200, _ => samples.with_usual_waivers(samples.part(edit rng), edit rng))
-  expect catalog_of(items).bytes().size <= 200 * 520
+  expect catalog_of(items).bytes().size <= 200 * 460
 }
