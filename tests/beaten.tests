@@ -55,6 +55,19 @@ test "offers that share a price list get the answers that were worked by hand" {
   expect answer_of(waiving, 100) == :exact(order_of(waiving, 0, 100, 8000))
 }
 
+test "a beaten offer takes no room, even if it alone has a stock, a waiver or a large number" {
+  maker = sharing_a_price_list()[59]
+  dearer = Offer { ..maker, setup_fee: 200 }
+  beaten = each(
+    Offer { ..dearer, stock: 5000 },
+    Offer { ..dearer, lead_days: 4, fee_waived_from: 5000, breaks: [], unit_price: 300 },
+    Offer { ..dearer, setup_fee: 70_000 },
+  )
+
+  others = samples.layered(8, 8).map(offer => Offer { ..offer, lead_days: offer.lead_days + 5 })
+  expect size_of(others + [beaten, maker]) == size_of(others + [maker])
+}
+
 const feeless = Offer { supplier: 0, lead_days: 3, unit_price: 100, stock: 500 }
 
 // It would catch up with `feeless` just past their stock.
