@@ -1,8 +1,9 @@
+import arrays
 import cheapest { Answer, Offer, Order, PriceBreak }
 import random
 import ./plain
 import ./samples
-import ./supply { catalog_of }
+import ./supply { catalog_of, expect_plain_answers }
 
 fn size_of(offers: List<Offer>) -> Int { catalog_of([offers]).bytes().size }
 
@@ -139,4 +140,42 @@ test "an item is as large without the offers that another beats, however it's li
   rng.shuffle(edit offers)
   unbeaten = offers.filter(offer => not offers.any(rival => is_beaten(offer, rival)))
   expect size_of(offers) == size_of(unbeaten)
+}
+
+// An offer that the rival is sure to beat. Each of its numbers may be of any size.
+fn beaten_by(rival: Offer, edit rng: random.Rng) -> Offer {
+  [markup, surcharge, delay] = arrays.map([0; 3], _ => rng.below(1 << rng.below(20)))
+  rise = rival.setup_fee + 1 + markup
+  Offer {
+    ..rival,
+    supplier: rng.below(1 << rng.below(20)),
+    lead_days: rival.lead_days + delay / 1000,
+    unit_price: rival.unit_price + rise,
+    breaks: rival.breaks.map(each => PriceBreak { ..each, unit_price: each.unit_price + rise }),
+    setup_fee: surcharge,
+    stock: if rng.chance(0.3) { min(rival.stock, rng.below(5000)) } else { rival.stock },
+    fee_waived_from: if rng.chance(0.3) { rng.below(1 << rng.below(30)) } else { none },
+  }
+}
+
+test "beaten offers add no room to an item, whatever kind of record it has" (seed: Int) {
+  var rng = random.new(seed)
+  originals = each(
+    samples.crowded(edit rng),
+    samples.part(edit rng),
+    samples.market(edit rng),
+    samples.in_currency(samples.part(edit rng), 1000),
+    samples.with_usual_waivers(samples.part(edit rng), edit rng),
+    samples.stocked(edit rng),
+  )
+
+  var offers = copy originals
+  for _ in 0..min(originals.size, rng.between(1, 4)) {
+    beaten = beaten_by(originals[rng.below(originals.size)], edit rng)
+    offers.insert(rng.between(0, offers.size), beaten)
+  }
+
+  // A general record takes no byte for the position of a lone winner that's listed first.
+  expect size_of(offers) <= size_of(originals) + 1
+  expect_plain_answers(offers, edit rng)
 }
