@@ -12,6 +12,7 @@ import ./proofs/unlimited { are_unlimited }
 import ./pruning { pruned }
 import ./record
 import ./rules { has_one_price_each }
+import ./substitutes { substitutes }
 import ./sweep { Sweep }
 
 const batch_size = 64
@@ -88,7 +89,7 @@ pub fn Batch.pack(edit self) {
 
   @records.clear()
   @ends.clear()
-  var sweep = Sweep(), envelopes = Envelopes()
+  var spare_items = NarrowItems(), sweep = Sweep(), envelopes = Envelopes()
   for at, next in @waiting {
     invariant are_records(@records, [0] + @ends, @items[..at])
 
@@ -96,7 +97,14 @@ pub fn Batch.pack(edit self) {
       :narrow(place) =>
         write_narrow(edit @records, @narrow_items.get(place), edit sweep, edit envelopes)
       :general(start, end) => @records.extend(@general_records[start..end])
-      :limited(lots) => write_limited(edit @records, lots, proof_only(@items[at]))
+      :limited(lots) => write_lots(
+        edit @records,
+        lots,
+        proof_only(@items[at]),
+        edit spare_items,
+        edit sweep,
+        edit envelopes,
+      )
     }
 
     @ends.push(@records.size)
@@ -146,11 +154,45 @@ fn write_general(edit out: List<u8>, offers: [Offer], edit envelopes: Envelopes)
   )
 }
 
-fn write_limited(edit out: List<u8>, lots: [Lot], offers: ProofOnly<List<Offer>>) {
+// If no offer that wins is limited, the item gets an envelope's record instead, unless that's
+// larger. The last three parameters are only scratch space.
+fn write_lots(
+  edit out: List<u8>,
+  lots: [Lot],
+  offers: ProofOnly<List<Offer>>,
+  edit narrow_items: NarrowItems,
+  edit sweep: Sweep,
+  edit envelopes: Envelopes,
+) {
+  proved require are_lots_of(lots, offers)
+
+  claim (old out).is_prefix_of(out) and is_record(out[old out.size..], offers)
+
+  kept = pruned(lots, offers)
+  others = substitutes(lots, kept) else return write_limited(edit out, kept, offers)
+  var listed = List<u8>(), envelope = List<u8>()
+  write_limited(edit listed, kept, offers)
+  narrow_items.clear()
+  if narrow_items.add(others) is some(place) {
+    write_narrow(edit envelope, narrow_items.get(place), edit sweep, edit envelopes)
+  } else if least_general_size(kept) <= listed.size {
+    write_general(edit envelope, others, edit envelopes) catch _ { never }
+  }
+
+  out.extend(if 0 < envelope.size <= listed.size { envelope } else { listed })
+}
+
+fn write_limited(edit out: List<u8>, take lots: List<Lot>, offers: ProofOnly<List<Offer>>) {
   proved require are_lots_of(lots, offers)
 
   claim (old out).is_prefix_of(out) and is_record(out[old out.size..], offers)
 
   out.push(general_mark)
-  out.append(limited.record_of(pruned(lots, offers), offers))
+  out.append(limited.record_of(lots, offers))
+}
+
+// A general record has two bits for each piece and lead time. This spares building one of
+// gigabytes.
+fn least_general_size(kept: [Lot]) -> i128 {
+  i128(Set.of(kept.map(lot => lot.terms.lead_days)).size) * kept.size / 4
 }

@@ -70,6 +70,7 @@ pub fn list_lots(offers: [Offer]) -> List<Lot> fails ConflictingBreaks {
   claim if succeeds { are_lots_of(result, offers) }
 
   var lots = List<Lot>(), tiers = List<PriceBreak>()
+  lots.reserve(4 * offers.size)
   for position, offer in offers {
     offer.list_tiers(position, edit tiers)
     add_lots(edit lots, offers, position, tiers)

@@ -112,15 +112,15 @@ test "items with stocks and packs that version 3 saved still get their answers" 
 
 test "items with stocks and packs are saved as they were when this was written" {
   records = [
-    "43484541505354341c05000000000000ffff01010101010b01040300161600010b140200030f040205080600",
+    "43484541505354341005000000000000ffff01010101010b01040300161600010b140200030f040205080600",
     "18180101090a0203151e01040a22050519000406230007000101010101010706040200010203031402000301",
     "1003050302220101030424010704010e0103040326010203020102030204010302010d0903050e080d090e10",
-    "040d0d0b080e090f10f7f7ffff000101010100010101010100ffff0105080501020300000000fbffffffffff",
-    "ff7f059a1b0c0200f5259e30bf00000000000000004e0300000001010108030505020311c4bd03e67456005c",
-    "0000ffff010000030000000002b70f9ff10c8a12041c610e9ea36d3c06f5259e30bf154b0399f7f7",
+    "040d0d0b080e090f10f7f70000ffff0105080501020300000000fbffffffffffff7f059a1b0c0200f5259e30",
+    "bf00000000000000004e0300000001010108030505020311c4bd03e67456005c0000ffff0100000300000000",
+    "02b70f9ff10c8a12041c610e9ea36d3c06f5259e30bf154b0399f7f7",
   ]
 
-  saved = saved_block(records, "7f0d016704050000000000000400000000000000b9ddde50")
+  saved = saved_block(records, "7f010167f8040000000000000400000000000000665196dd")
   expect bytes_of(limited_items(3)) == saved
 }
 

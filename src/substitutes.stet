@@ -1,0 +1,68 @@
+// Offers without stocks, packs or waivers that give the same answers as an item's own. With those,
+// an item gets the record that it would have had without its beaten offers.
+
+import ./lots { Lot, Terms, are_lots_of, list_lots }
+import ./offers { Offer, PriceBreak }
+import ./proofs/unlimited { are_unlimited }
+import ./pruning { pruned }
+import ./rules { has_one_price_each, max_quantity }
+
+// `lots` are all of the item's, and `kept` those that pruning left, both in the order of their
+// offers. Returns none if an offer that's kept has a stock, a pack or a fee that's only sometimes
+// due.
+pub fn substitutes(lots: [Lot], kept: [Lot]) -> List<Offer>? {
+  claim if result is some(offers) { are_unlimited(offers) and are_lots_of(kept, offers) }
+  claim if result is some(offers) {
+    every offer in offers { has_one_price_each(offer.breaks) }
+  }
+
+  var offers = List<Offer>()
+  if kept.is_empty() { return offers }
+  filler = try loser_to(try kept.first_where(lot => lot.last == max_quantity))
+  for lot in kept {
+    position = lot.terms.offer
+    if position < offers.size { continue }
+    rest = lots[lots.partition_point(each => each.terms.offer < position)..]
+    offer = try unlimited_offer(rest[..rest.partition_point(each => each.terms.offer == position)])
+    offers.grow_to(position, filler)
+    offers.push(offer)
+  }
+
+  // Two lists of offers that come down to the same lots have the same answers.
+  own_lots = list_lots(offers) catch _ { return none }
+  if pruned(own_lots, proof_only(offers)) == kept { offers } else { none }
+}
+
+// An offer that the lot always beats. It fills a dropped offer's place, so the rest keep their
+// positions.
+fn loser_to(lot: Lot) -> Offer? {
+  Terms { supplier, lead_days, setup_fee, .. } = lot.terms
+  Offer {
+    supplier,
+    lead_days,
+    unit_price: lot.unit_price,
+    setup_fee: try setup_fee.checked_add(1),
+    min_order: lot.first,
+  }
+}
+
+// The offer that has just these lots, if it needs no stock, pack or waiver.
+fn unlimited_offer(lots: [Lot]) -> Offer? {
+  base = try lots.first()
+  if base.terms.pack_size > 1
+      or lots.last()?.last != max_quantity
+      or lots.any(lot => lot.terms != base.terms) {
+    return none
+  }
+
+  Terms { supplier, lead_days, setup_fee, .. } = base.terms
+  breaks = lots[1..].map(lot => PriceBreak { quantity: lot.first, unit_price: lot.unit_price })
+  Offer {
+    supplier,
+    lead_days,
+    unit_price: base.unit_price,
+    setup_fee,
+    min_order: base.first,
+    breaks,
+  }
+}
