@@ -6,7 +6,7 @@ import ./compact { general_mark }
 import ./deadlines { Envelopes }
 import ./limited
 import ./lots { Lot, are_lots_of, list_lots }
-import ./narrow { NarrowItem, NarrowItems, Place }
+import ./narrow { NarrowItem, NarrowItems, Place, are_narrow }
 import ./offers { ConflictingBreaks, Offer }
 import ./proofs/unlimited { are_unlimited }
 import ./pruning { pruned }
@@ -23,7 +23,7 @@ const full_bytes = 1 << 16
 const full_lots = 1 << 13
 
 // A general item is packed at once, since its offers are only borrowed and may have to be refused.
-type Waiting = narrow(Place) | general(Size, Size) | limited(List<Lot>)
+type Waiting = narrow(Place) | general(Size, Size) | lots(List<Lot>)
 
 pub type Batch {
   waiting: List<Waiting> = [],
@@ -70,16 +70,28 @@ pub fn Batch.add(edit self, offers: [Offer], edit envelopes: Envelopes) fails Co
   if found is some(place) {
     @waiting.push(:narrow(place))
   } else if offers.any(offer => offer.is_limited()) {
-    lots = list_lots(offers)
-    @lot_room -= min(lots.size, @lot_room)
-    @waiting.push(:limited(lots))
+    @waiting.push(lots_to_wait(offers, edit @lot_room))
   } else {
     start = @general_records.size
     write_general(edit @general_records, offers, edit envelopes)
-    @waiting.push(:general(start, @general_records.size))
+
+    // An offer that wins nowhere mustn't cost the item its compact record.
+    @waiting.push(
+      if are_narrow(offers, envelopes.winners) {
+        lots_to_wait(offers, edit @lot_room)
+      } else {
+        :general(start, @general_records.size)
+      }
+    )
   }
 
   @items = proof_only(@items + [offers])
+}
+
+inline fn lots_to_wait(offers: [Offer], edit lot_room: Size) -> Waiting fails ConflictingBreaks {
+  lots = list_lots(offers)
+  lot_room -= min(lots.size, lot_room)
+  :lots(lots)
 }
 
 // Replaces the records with those of the items that were waiting.
@@ -97,7 +109,7 @@ pub fn Batch.pack(edit self) {
       :narrow(place) =>
         write_narrow(edit @records, @narrow_items.get(place), edit sweep, edit envelopes)
       :general(start, end) => @records.extend(@general_records[start..end])
-      :limited(lots) => write_lots(
+      :lots(lots) => write_lots(
         edit @records,
         lots,
         proof_only(@items[at]),
@@ -136,6 +148,10 @@ inline fn write_narrow(
 
 fn write_general(edit out: List<u8>, offers: [Offer], edit envelopes: Envelopes)
     fails ConflictingBreaks {
+  claim if succeeds {
+    every position in envelopes.winners { position < offers.size }
+  }
+
   claim succeeds == every offer in offers { has_one_price_each(offer.breaks) }
   claim if fails ConflictingBreaks(conflict) { conflict.is_in(offers) }
   claim (old out).is_prefix_of(out)

@@ -142,6 +142,30 @@ pub fn NarrowItems.add(edit self, offers: [Offer]) -> Place? {
   Place { first_offer, end_offer, first_price, source: proof_only(offers) }
 }
 
+// Whether the offers at these positions, which mustn't be limited, would be narrow without the
+// rest.
+pub fn are_narrow(offers: [Offer], positions: [Size]) -> Bool {
+  proved require every position in positions { position < offers.size }
+
+  var count: Size = 0
+  for position in positions {
+    offer = offers[position]
+    if position >= max_offers
+        or offer.setup_fee > max_fee
+        or offer.lead_days > max_days
+        or u16.of(offer.supplier) is none
+        or offer.breaks.size >= max_prices - count
+        or packed(offer.min_order, offer.unit_price) is none
+        or offer.breaks.any(each => packed(each.quantity, each.unit_price) is none) {
+      return false
+    }
+
+    count += 1 + offer.breaks.size
+  }
+
+  true
+}
+
 // Returns how many prices it wrote.
 simd fn put_offers(offers: [Offer], edit out: [NarrowOffer], edit prices: [PackedPrice]) -> Size? {
   require out.size == offers.size, prices.size == price_room

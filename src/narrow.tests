@@ -28,12 +28,15 @@ test "each number may reach its limit, and no more" {
   )
 
   expect is_narrow([offer]) == (over == 0)
+  if not offer.is_limited() { expect are_narrow([offer], [0]) == (over == 0) }
 }
 
 test "so may the counts of offers and prices" {
   over = each(0, 1)
-  expect is_narrow(List.filled(256 + over, with_breaks([]))) == (over == 0)
-  expect is_narrow([with_breaks(List.filled_by(2047 + over, at => (at + 1, 1)))]) == (over == 0)
+  many = List.filled(256 + over, with_breaks([]))
+  expect is_narrow(many) == (over == 0) and are_narrow(many, [255 + over]) == (over == 0)
+  long = [with_breaks(List.filled_by(2047 + over, at => (at + 1, 1)))]
+  expect is_narrow(long) == (over == 0) and are_narrow(long, [0]) == (over == 0)
 }
 
 test "breaks come out in order, however many there are and wherever two were swapped" {

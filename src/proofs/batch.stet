@@ -44,7 +44,7 @@ spec fn is_waiting(
   match next {
     :narrow(place) => narrow_items.has(place) and place.source == offers and are_unlimited(offers)
     :general(start, end) => has_record(general_records, start, end, offers)
-    :limited(lots) => are_lots_of(lots, offers)
+    :lots(lots) => are_lots_of(lots, offers)
   }
 }
 
