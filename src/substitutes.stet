@@ -2,6 +2,7 @@
 // an item gets the record that it would have had without its beaten offers.
 
 import ./lots { Lot, Terms, are_lots_of, list_lots }
+import ./narrow { max_days, max_fee }
 import ./offers { Offer, PriceBreak }
 import ./proofs/unlimited { are_unlimited }
 import ./pruning { pruned }
@@ -33,17 +34,20 @@ pub fn substitutes(lots: [Lot], kept: [Lot]) -> List<Offer>? {
   if pruned(own_lots, proof_only(offers)) == kept { offers } else { none }
 }
 
-// An offer that the lot always beats. It fills a dropped offer's place, so the rest keep their
-// positions.
+// An offer that the lot always beats, and that's narrow if it can be. It fills a dropped offer's
+// place, so that the rest keep their positions.
 fn loser_to(lot: Lot) -> Offer? {
   Terms { supplier, lead_days, setup_fee, .. } = lot.terms
-  Offer {
-    supplier,
-    lead_days,
-    unit_price: lot.unit_price,
-    setup_fee: try setup_fee.checked_add(1),
-    min_order: lot.first,
+  twin = Offer { supplier, lead_days, unit_price: lot.unit_price, setup_fee, min_order: lot.first }
+  if setup_fee != max_fee and setup_fee.checked_add(1) is some(fee) {
+    return Offer { ..twin, setup_fee: fee }
   }
+
+  if lead_days != max_days and lead_days.checked_add(1) is some(days) {
+    return Offer { ..twin, lead_days: days }
+  }
+
+  Offer { ..twin, unit_price: try lot.unit_price.checked_add(1) }
 }
 
 // The offer that has just these lots, if it needs no stock, pack or waiver.

@@ -1,3 +1,5 @@
+import ./narrow { are_narrow }
+
 fn substitutes_for(offers: [Offer]) -> List<Offer>? {
   lots = list_lots(offers)
   substitutes(lots, pruned(lots, proof_only(offers)))
@@ -33,4 +35,11 @@ test "there are none if an offer with a stock, a pack or a waiver wins somewhere
   )
 
   expect substitutes_for([maker, limited]) is none
+}
+
+test "a filler stays narrow, and is found, when the winner's numbers are at their limits" {
+  (setup_fee, lead_days) = (each(max_fee, Int.max_value()), each(3, max_days))
+  winner = Offer { ..maker, setup_fee, lead_days }
+  offers = substitutes_for([Offer { ..winner, stock: 0 }, winner]) else panic("there are some")
+  expect offers[1] == winner and are_narrow(offers, [0]) == are_narrow(offers, [1])
 }
