@@ -39,12 +39,12 @@ pub fn substitutes(lots: [Lot], kept: [Lot]) -> List<Offer>? {
 fn loser_to(lot: Lot) -> Offer? {
   Terms { supplier, lead_days, setup_fee, .. } = lot.terms
   twin = Offer { supplier, lead_days, unit_price: lot.unit_price, setup_fee, min_order: lot.first }
-  if setup_fee != max_fee and setup_fee.checked_add(1) is some(fee) {
-    return Offer { ..twin, setup_fee: fee }
-  }
-
   if lead_days != max_days and lead_days.checked_add(1) is some(days) {
     return Offer { ..twin, lead_days: days }
+  }
+
+  if setup_fee != max_fee and setup_fee.checked_add(1) is some(fee) {
+    return Offer { ..twin, setup_fee: fee }
   }
 
   Offer { ..twin, unit_price: try lot.unit_price.checked_add(1) }

@@ -16,7 +16,7 @@ const maker = Offer {
 
 test "a winner keeps its terms and its position, and the offers after the last one are left out" {
   beaten = Offer { ..maker, setup_fee: 60, stock: 500 }
-  filler = Offer { supplier: 1, lead_days: 3, unit_price: 7, setup_fee: 51, min_order: 100 }
+  filler = Offer { supplier: 1, lead_days: 4, unit_price: 7, setup_fee: 50, min_order: 100 }
   expect substitutes_for([beaten, beaten, maker, beaten]) == [filler, filler, maker]
 }
 
@@ -38,7 +38,7 @@ test "there are none if an offer with a stock, a pack or a waiver wins somewhere
 }
 
 test "a filler stays narrow, and is found, when the winner's numbers are at their limits" {
-  (setup_fee, lead_days) = (each(max_fee, Int.max_value()), each(3, max_days))
+  (setup_fee, lead_days) = (each(max_fee, Int.max_value()), each(3, max_days, Int.max_value()))
   winner = Offer { ..maker, setup_fee, lead_days }
   offers = substitutes_for([Offer { ..winner, stock: 0 }, winner]) else panic("there are some")
   expect offers[1] == winner and are_narrow(offers, [0]) == are_narrow(offers, [1])
