@@ -29,7 +29,7 @@ part src/proofs/block, src/proofs/builder
 import crc
 import leb128
 import parallel
-import ./src/batch { Batch, are_records, has_record }
+import ./src/batch { Batch, are_records, has_record, is_own_record }
 import ./src/compact { general_mark }
 import ./src/deadlines { Envelopes }
 import ./src/index { Index }
@@ -39,6 +39,7 @@ import ./src/packing { Column, width_of }
 import ./src/proofs/unlimited { are_unlimited }
 import ./src/record
 import ./src/rules { has_one_price_each, is_right }
+import ./src/substitutes { is_right_too, stand_for }
 
 pub type Cents = offers.Cents
 pub type Quantity = offers.Quantity
@@ -429,6 +430,10 @@ pub inline fn Catalog.lookup(self, item: Int, quantity: Quantity, deadline: Int)
     if @holds(item, item_offers) {
       succeeds and is_right(result, item_offers, quantity, deadline)
     }
+  } by {
+    if succeeds {
+      right_for_all(@block, @is_old, @index.starts[item], quantity, deadline, result)
+    }
   }
 
   // The answer only depends on the block, whatever is in it.
@@ -498,7 +503,7 @@ fn search_any(block: [u8], is_old: Bool, start: Size, quantity: Quantity, deadli
     or block[start] == general_mark
     or compact.is_answer_in(block[start..], quantity, deadline, result)
   claim every item_offers: List<Offer> {
-    if record_holds(block, is_old, start, item_offers) {
+    if is_made_from(block, is_old, start, item_offers) {
       is_right(result, item_offers, quantity, deadline)
     }
   }

@@ -5,14 +5,14 @@ part proofs/batch
 import ./compact { general_mark }
 import ./deadlines { Envelopes }
 import ./limited
-import ./lots { Lot, are_lots_of, list_lots }
+import ./lots { Lot, are_all_lots_of, are_lots_of, list_lots }
 import ./narrow { NarrowItem, NarrowItems, Place, are_narrow }
 import ./offers { ConflictingBreaks, Offer }
 import ./proofs/unlimited { are_unlimited }
 import ./pruning { pruned }
 import ./record
 import ./rules { has_one_price_each }
-import ./substitutes { substitutes }
+import ./substitutes { same_lots_same_answers, stand_for, substitutes }
 import ./sweep { Sweep }
 
 const batch_size = 64
@@ -138,7 +138,7 @@ inline fn write_narrow(
 ) {
   proved require item.is_faithful() and are_unlimited(item.source)
 
-  claim (old out).is_prefix_of(out) and is_record(out[old out.size..], item.source)
+  claim (old out).is_prefix_of(out) and is_own_record(out[old out.size..], item.source)
 
   if sweep.run(item) and compact.write(edit out, item, sweep) { return }
   offers = item.widened()
@@ -180,12 +180,13 @@ fn write_lots(
   edit sweep: Sweep,
   edit envelopes: Envelopes,
 ) {
-  proved require are_lots_of(lots, offers)
+  proved require are_all_lots_of(lots, offers)
 
   claim (old out).is_prefix_of(out) and is_record(out[old out.size..], offers)
 
   kept = pruned(lots, offers)
   others = substitutes(lots, kept) else return write_limited(edit out, kept, offers)
+  proof same_lots_same_answers(kept, others, offers)
   var listed = List<u8>(), envelope = List<u8>()
   write_limited(edit listed, kept, offers)
   narrow_items.clear()
@@ -195,6 +196,7 @@ fn write_lots(
     write_general(edit envelope, others, edit envelopes) catch _ { never }
   }
 
+  prove envelope.is_empty() or is_own_record(envelope, others)
   out.extend(if 0 < envelope.size <= listed.size { envelope } else { listed })
 }
 

@@ -23,7 +23,7 @@ import ./lots {
   Lot, Terms, are_lots_of, cost_in, covering_in, down_to_packs, has_stand_in, is_offered,
   is_order_of, packs_are_apart, stands_in,
 }
-import ./offers { Answer, Cents, Days, Offer, Order, Quantity }
+import ./offers { Answer, Days, Offer, Order, Quantity }
 import ./packing { Natural, padding }
 import ./rules { beats, can_order, charge, is_quote, is_right, max_quantity }
 
@@ -70,15 +70,15 @@ pub fn record_of(take lots: List<Lot>, offers: ProofOnly<List<Offer>>) -> List<u
 fn rows_of(lots: [Lot]) -> (List<LotRow>, List<TermsRow>) {
   claim are_rows_of(result.0, result.1, lots)
 
-  var lot_rows = List<LotRow>(), terms_rows = List<TermsRow>()
+  var lot_rows = List<LotRow>(), terms_rows = List<TermsRow>(), numbers = Map<TermsRow, Size>()
   lot_rows.reserve(lots.size)
+  for at, lot in lots {
+    invariant are_rows_of(lot_rows, terms_rows, lots[..at])
+    invariant every row, number in numbers { terms_rows.get(number) == row }
 
-  // An offer and a fee decide the rest of the terms.
-  var numbers = Map<(Size, Cents), Size>()
-  for lot in lots {
     Terms { offer, supplier, lead_days, setup_fee, pack_size } = lot.terms
     terms_row: TermsRow = [offer, supplier, lead_days, setup_fee, pack_size]
-    number = numbers.get_or_insert((offer, setup_fee), terms_rows.size)
+    number = numbers.get_or_insert(terms_row, terms_rows.size)
     if number == terms_rows.size { terms_rows.push(terms_row) }
     is_unlimited = lot.last == down_to_packs(max_quantity, pack_size)
     lot_rows.push([lot.first, if is_unlimited { 0 } else { lot.last }, lot.unit_price, number])

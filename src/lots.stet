@@ -67,7 +67,7 @@ pub inline fn down_to_packs(units: Int, pack_size: Quantity) -> Int {
 pub fn list_lots(offers: [Offer]) -> List<Lot> fails ConflictingBreaks {
   claim succeeds == every offer in offers { has_one_price_each(offer.breaks) }
   claim if fails ConflictingBreaks(conflict) { conflict.is_in(offers) }
-  claim if succeeds { are_lots_of(result, offers) }
+  claim if succeeds { are_all_lots_of(result, offers) }
 
   var lots = List<Lot>(), tiers = List<PriceBreak>()
   lots.reserve(4 * offers.size)

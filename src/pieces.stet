@@ -1,62 +1,200 @@
 // Lists of pieces of lots, by rising quantity. Each list has one pack size, and at most one order
 // of each quantity, so two lists are compared in a single pass.
 
-import ./lots { Lot, down_to_packs }
+part proofs/pieces
+
+import ./lots { Lot, cost_in, down_to_packs, packs_are_apart }
 import ./offers { Quantity }
+import ./rules { max_quantity }
 
 // The orders from `first` to `last` of the lot at index `lot` among its item's.
 pub data Piece { lot: Size, first: Quantity, last: Quantity }
 
 // Returns the orders in `pieces` that the rival with the same quantity, if any, doesn't beat.
 pub fn unbeaten(pieces: [Piece], rivals: [Piece], pack_size: Quantity, lots: [Lot]) -> List<Piece> {
+  proved require is_list(pieces, pack_size) and are_rising(rivals)
+  proved require are_of(pieces, lots) and are_of(rivals, lots)
+
+  claim is_list(result, pack_size)
+  claim every quantity in 1..=max_quantity {
+    quantity % pack_size != 0
+      or lot_at(result, quantity) == unbeaten_at(pieces, rivals, lots, quantity)
+  }
+
   var out = List<Piece>(), passed: Size = 0
   out.reserve(pieces.size)
-  for piece in pieces {
-    while passed < rivals.size and rivals[passed].last < piece.first { passed += 1 }
+  for at, piece in pieces {
+    spec end = if at == 0 { 0 } else { pieces[at - 1].last }
 
-    // The piece's orders up to `done` have been kept or dropped.
-    var done = piece.first - 1
-    for rival in rivals[passed..] {
-      if rival.first > piece.last { break }
-      (low, high) = (max(piece.first, rival.first), min(piece.last, rival.last))
-      if beaten_range(lots[piece.lot], lots[rival.lot], low, high) is some((from, to)) {
-        add_part(edit out, piece, done, from - 1, pack_size)
-        done = to
-      }
+    invariant is_unbeaten_to(out, pieces, rivals, pack_size, lots, end)
+    invariant passed <= rivals.size and every gone in 0..passed { rivals[gone].last <= end }
+
+    while passed < rivals.size and rivals[passed].last < piece.first {
+      invariant passed <= rivals.size
+        and every gone in 0..passed { rivals[gone].last < piece.first }
+
+      passed += 1
     }
 
-    add_part(edit out, piece, done, piece.last, pack_size)
+    spec before = out
+    add_unbeaten(edit out, piece, rivals, passed, pack_size, lots)
+    proof piece_has_its_range(pieces, at)
+    prove every quantity in end + 1..piece.first {
+      lot_at(pieces, quantity) is none and lot_at(before, quantity) is none
+    }
   }
 
   out
 }
 
+// The first `passed` rivals are those that end before the piece.
+inline fn add_unbeaten(
+  edit out: List<Piece>,
+  piece: Piece,
+  rivals: [Piece],
+  passed: Size,
+  pack_size: Quantity,
+  lots: [Lot],
+) {
+  proved require is_list(out, pack_size) and ends_by(out, piece.first - 1)
+  proved require is_piece(piece, pack_size) and are_rising(rivals)
+  proved require piece.lot < lots.size and are_of(rivals, lots)
+  proved require passed <= rivals.size
+    and every at, rival in rivals { (rival.last < piece.first) == (at < passed) }
+
+  claim has_unbeaten(out, old out, piece, rivals, pack_size, lots, piece.last)
+
+  // The piece's orders up to `done` have been kept or dropped.
+  var done = piece.first - 1
+  for at in passed..rivals.size {
+    spec reached = if at == passed { piece.first - 1 } else { min(piece.last, rivals[at - 1].last) }
+
+    invariant piece.first - 1 <= done <= reached
+    invariant has_unbeaten(out, old out, piece, rivals, pack_size, lots, done)
+    invariant every quantity in done + 1..=reached {
+      not loses_to(lots[piece.lot], rivals, lots, quantity)
+    }
+
+    rival = rivals[at]
+    prove every quantity in reached + 1..min(piece.last + 1, rival.first) {
+      lot_at(rivals, quantity) is none
+    }
+
+    if rival.first > piece.last { break }
+    proof piece_has_its_range(rivals, at)
+    (low, high) = (max(piece.first, rival.first), min(piece.last, rival.last))
+    if beaten_range(lots[piece.lot], lots[rival.lot], low, high) is some((from, to)) {
+      add_part(edit out, piece, done, from - 1, pack_size)
+      done = to
+    }
+  }
+
+  prove every quantity in done + 1..=piece.last {
+    not loses_to(lots[piece.lot], rivals, lots, quantity)
+  }
+
+  add_part(edit out, piece, done, piece.last, pack_size)
+}
+
 // Returns the winners, and the orders in `held` of the quantities that no winner has.
 pub fn overlaid(held: [Piece], winners: [Piece], pack_size: Quantity) -> List<Piece> {
+  proved require is_list(held, pack_size) and is_list(winners, pack_size)
+
+  claim is_list(result, pack_size)
+  claim every quantity in 1..=max_quantity {
+    quantity % pack_size != 0 or lot_at(result, quantity) == overlaid_at(held, winners, quantity)
+  }
+
+  // The quantities up to `done` are settled.
   var out = List<Piece>(), next: Size = 0, done = 0
   out.reserve(held.size + winners.size)
-  for piece in held {
+  for at, piece in held {
+    invariant is_overlaid_to(out, held, winners, pack_size, done)
+      and has_passed(winners, next, done)
+    invariant at == 0 or held[at - 1].last <= done
+
+    proof piece_has_its_range(held, at)
     while next < winners.size and winners[next].first <= piece.last {
-      add_part(edit out, piece, max(done, piece.first - 1), winners[next].first - 1, pack_size)
-      out.push(winners[next])
-      done = winners[next].last
-      next += 1
+      invariant is_overlaid_to(out, held, winners, pack_size, done)
+        and has_passed(winners, next, done)
+      invariant at == 0 or held[at - 1].last <= done
+
+      spec before = out
+      winner = winners[next]
+      proof piece_has_its_range(winners, next)
+      prove every quantity in done + 1..piece.first { lot_at(held, quantity) is none }
+      prove every quantity in done + 1..winner.first {
+        lot_at(winners, quantity) is none and lot_at(before, quantity) is none
+      }
+
+      add_part(edit out, piece, max(done, piece.first - 1), winner.first - 1, pack_size)
+      prove is_overlaid_to(out, held, winners, pack_size, winner.first - 1)
+      add_piece(edit out, winner)
+      (next, done) = (next + 1, winner.last)
+    }
+
+    spec earlier = out
+    prove every quantity in done + 1..piece.first { lot_at(held, quantity) is none }
+    prove every quantity in done + 1..=piece.last {
+      lot_at(winners, quantity) is none and lot_at(earlier, quantity) is none
     }
 
     add_part(edit out, piece, max(done, piece.first - 1), piece.last, pack_size)
+    done = max(done, piece.last)
   }
 
-  out.extend(winners[next..])
+  for at in next..winners.size {
+    spec end = if at == next { done } else { winners[at - 1].last }
+
+    invariant is_overlaid_to(out, held, winners, pack_size, end)
+
+    spec before = out
+    proof piece_has_its_range(winners, at)
+    prove every quantity in end + 1..winners[at].first {
+      lot_at(held, quantity) is none
+        and lot_at(winners, quantity) is none
+        and lot_at(before, quantity) is none
+    }
+
+    add_piece(edit out, winners[at])
+  }
+
   out
 }
 
 // Adds the piece's orders that are above `done` and at most `end`, if there are any.
 inline fn add_part(edit out: List<Piece>, piece: Piece, done: Int, end: Int, pack_size: Quantity) {
+  proved require is_list(out, pack_size) and is_piece(piece, pack_size) and ends_by(out, done)
+  proved require piece.first - 1 <= done and end <= piece.last
+
+  claim is_list(out, pack_size) and ends_by(out, max(done, end))
+  claim every quantity in 1..=max_quantity {
+    quantity % pack_size != 0
+      or lot_at(out, quantity)
+        == if done < quantity <= end { piece.lot } else { lot_at(old out, quantity) }
+  }
+
   if end <= done { return }
   last = if end == piece.last { end } else { down_to_packs(end, pack_size) }
   if last <= done { return }
   first = if done < piece.first { piece.first } else { (done + 1).round_up(pack_size) }
-  out.push(Piece { ..piece, first, last })
+  prove every quantity in done + 1..=max_quantity {
+    if quantity % pack_size == 0 { first <= quantity }
+  } by {
+    packs_are_apart(quantity, first, pack_size)
+  }
+
+  add_piece(edit out, Piece { ..piece, first, last })
+}
+
+inline fn add_piece(edit out: List<Piece>, piece: Piece) {
+  claim out == old out + [piece]
+  claim every quantity in 1..=max_quantity {
+    lot_at(out, quantity)
+      == if piece.first <= quantity <= piece.last { piece.lot } else { lot_at(old out, quantity) }
+  }
+
+  out.push(piece)
 }
 
 // The quantities in low..=high at which the rival's line wins.
@@ -66,6 +204,16 @@ inline fn beaten_range(
   low: Quantity,
   high: Quantity,
 ) -> (Quantity, Quantity)? {
+  proved require low <= high
+
+  claim if result is some((from, to)) { low <= from <= to <= high }
+  claim every quantity in low..=high {
+    wins(rival, lot, quantity) == (result is some((from, to)) and from <= quantity <= to)
+  } by {
+    margin_is_straight(lot, rival, low, quantity)
+    margin_is_straight(lot, rival, high, quantity)
+  }
+
   (at_low, at_high) = (margin(lot, rival, low), margin(lot, rival, high))
   match (at_low >= 0, at_high >= 0) {
     (true, true) => (low, high)
@@ -77,6 +225,8 @@ inline fn beaten_range(
 
 // How much more the rival could charge for this quantity and still win. It's negative if it loses.
 inline fn margin(lot: Lot, rival: Lot, quantity: Quantity) -> i128 {
+  claim result == margin_at(lot, rival, quantity)
+
   wins_ties = (rival.terms.lead_days, rival.terms.offer) < (lot.terms.lead_days, lot.terms.offer)
   fee_margin = lot.terms.setup_fee - rival.terms.setup_fee - Int(not wins_ties)
   i128(lot.unit_price - rival.unit_price) * quantity + fee_margin

@@ -5,9 +5,17 @@
 // turn by the end of its own, however they were listed. It only has to face the best of them at
 // each quantity, and those are kept in one list for each pack size.
 
-import ./lots { Lot, are_lots_of, down_to_packs }
+part proofs/pruning
+
+import ./lots {
+  Lot, are_all_lots_of, are_lots_of, cost_in, down_to_packs, is_in, is_offered, is_outdone,
+}
 import ./offers { Days, Offer, Quantity }
-import ./pieces { Piece, overlaid, unbeaten }
+import ./pieces {
+  Piece, is_list, loses_to, lot_at, overlaid, overlaid_at, piece_has_its_range, unbeaten,
+  unbeaten_at, wins,
+}
+import ./rules { always_beats, beats, can_order, charge, is_beaten, max_quantity, takes }
 
 data Turn { lead_days: Days, pack_size: Quantity }
 
@@ -20,50 +28,32 @@ data Front { pack_size: Quantity, pieces: List<Piece> }
 // Cuts such orders off the ends of each lot, and drops a lot that has no others. Those in the
 // middle of a lot are left, since splitting it would take more room.
 pub fn pruned(lots: [Lot], offers: ProofOnly<List<Offer>>) -> List<Lot> {
-  proved require are_lots_of(lots, offers)
+  proved require are_all_lots_of(lots, offers)
 
   claim are_lots_of(result, offers)
+  claim every lot in result { not is_beaten(offers, lot.terms.offer) }
 
   var runs = runs_of(lots)
   runs.sort_by(run => (run.turn.lead_days, run.turn.pack_size))
+  prove are_runs_of(runs, lots) and are_by_turn(runs) and are_whole(lots)
 
   // For each lot, from its first order that's unbeaten to its last.
-  var spans: List<Piece?> = List.filled(lots.size, none), fronts = List<Front>()
-  for rivals in runs.chunks_by(run => run.turn) {
-    pack_size = rivals[0].turn.pack_size
-    winners = past_fronts(best_of(rivals, pack_size, lots), pack_size, fronts, lots)
-    if winners.is_empty() { continue }
-    for piece in winners {
-      spans[piece.lot] = Piece { ..piece, first: spans[piece.lot]?.first else piece.first }
-    }
+  var spans: List<Piece?> = List.filled(lots.size, none), fronts = List<Front>(), start: Size = 0
+  proof nothing_is_done(spans, fronts, runs, lots)
+  for at, run in runs {
+    invariant is_done_up_to(spans, fronts, runs, lots, start)
+    invariant start == at or (start < at < runs.size and runs[start].turn == runs[at].turn)
 
-    if edit fronts.first_where(front => front.pack_size == pack_size) is some(own) {
-      own.pieces = overlaid(own.pieces, winners, pack_size)
-    } else {
-      fronts.push(Front { pack_size, pieces: winners })
-    }
+    if runs.get(at + 1)?.turn == run.turn { continue }
+    proof turn_is_whole(runs, lots, start, at + 1)
+    take_turn(edit spans, edit fronts, runs[start..=at], run.turn, lots)
+    proof next_turn(spans, fronts, runs, lots, at + 1)
+    start = at + 1
   }
 
-  cut_to(spans.filter_map(span => span), lots)
-}
-
-// Usual breaks and minimums fit in two bytes, but a cut at a rival's stock may not. That would add
-// a byte to every lot of the record, so if only a few would be cut so far, they're cut less.
-const short_quantity = 65_535
-const few_lots = 8
-
-fn cut_to(spans: [Piece], lots: [Lot]) -> List<Lot> {
-  are_few_long = spans.count(span => span.first > short_quantity) <= few_lots
-  spans.map(span => {
-    lot = lots[span.lot]
-    first = if are_few_long and lot.first <= short_quantity < span.first {
-      down_to_packs(short_quantity, lot.terms.pack_size)
-    } else {
-      span.first
-    }
-
-    Lot { ..lot, first, last: span.last }
-  })
+  kept = cut_to(spans, lots)
+  proof kept_are_right(kept, spans, fronts, lots, offers)
+  kept
 }
 
 inline fn turn_of(lot: Lot) -> Turn {
@@ -71,9 +61,19 @@ inline fn turn_of(lot: Lot) -> Turn {
 }
 
 fn runs_of(lots: [Lot]) -> List<Run> {
+  proved require are_whole(lots)
+
+  claim are_runs_of(result, lots)
+
   var runs = List<Run>(), start: Size = 0
   runs.reserve(lots.size)
   for at, lot in lots {
+    invariant start == at
+      or (start < at < lots.size
+        and is_run(Run { turn: turn_of(lots[at]), start, end: at + 1 }, lots))
+    invariant every run in runs { is_run(run, lots) }
+    invariant every index in 0..start { is_in_a_run(runs, index) }
+
     if lots.get(at + 1) is some(next) and lot.last < next.first and turn_of(next) == turn_of(lot) {
       continue
     }
@@ -85,34 +85,147 @@ fn runs_of(lots: [Lot]) -> List<Run> {
   runs
 }
 
+// `runs` are all of the turn's.
+inline fn take_turn(
+  edit spans: [Piece?],
+  edit fronts: List<Front>,
+  runs: [Run],
+  turn: Turn,
+  lots: [Lot],
+) {
+  proved require is_done_before(spans, fronts, lots, turn.lead_days, turn.pack_size)
+  proved require are_whole(lots) and are_in_turn(runs, turn, lots) and has_turn(runs, turn, lots)
+
+  claim is_done_before(spans, fronts, lots, turn.lead_days, turn.pack_size + 1)
+
+  best = best_of(runs, turn, lots)
+  spec all_best = best
+  winners = past_fronts(best, turn, fronts, lots)
+  proof rest_are_winners(winners, all_best, fronts, lots, turn)
+  proof winners_are_spans(winners, fronts, lots, turn)
+  widen(edit spans, winners, proof_only(lots))
+  proof turn_is_spanned(spans, old spans, winners, fronts, lots, turn)
+  spec all_winners = winners
+  if not winners.is_empty() { add_to_front(edit fronts, winners, turn, proof_only(lots)) }
+  proof turn_is_matched(fronts, old fronts, all_winners, lots, turn)
+}
+
 // The best order of each quantity in these runs. Halving them keeps thousands of offers from each
 // facing all the others.
-fn best_of(runs: [Run], pack_size: Quantity, lots: [Lot]) -> List<Piece> {
+fn best_of(runs: [Run], turn: Turn, lots: [Lot]) -> List<Piece> {
+  proved require are_whole(lots) and are_in_turn(runs, turn, lots)
+  decreases runs.size
+
   claim terminates
+  claim are_from_turn(result, lots, turn) and is_best_of(result, runs, lots)
 
   if runs is [run] {
-    return List.filled_by(run.end - run.start, at => {
+    pieces = List.filled_by(run.end - run.start, at => {
       lot = run.start + at
       Piece { lot, first: lots[lot].first, last: lots[lot].last }
     })
+
+    proof run_is_its_best(pieces, run, lots)
+    return pieces
   }
 
   half = runs.size / 2
-  (left, right) = (best_of(runs[..half], pack_size, lots), best_of(runs[half..], pack_size, lots))
-  overlaid(left, unbeaten(right, left, pack_size, lots), pack_size)
+
+  // allow(deep-input): each call has half of the runs.
+  (left, right) = (best_of(runs[..half], turn, lots), best_of(runs[half..], turn, lots))
+  proof pieces_are_of(left, lots, turn.pack_size, turn.lead_days, turn.lead_days)
+  proof pieces_are_of(right, lots, turn.pack_size, turn.lead_days, turn.lead_days)
+  rest = unbeaten(right, left, turn.pack_size, lots)
+  best = overlaid(left, rest, turn.pack_size)
+  proof halves_join(best, left, right, rest, runs, half, turn, lots)
+  best
 }
 
 // The orders that no earlier turn beats.
-fn past_fronts(
-  take pieces: List<Piece>,
-  pack_size: Quantity,
-  fronts: [Front],
-  lots: [Lot],
-) -> List<Piece> {
-  for front in fronts {
+fn past_fronts(take pieces: List<Piece>, turn: Turn, fronts: [Front], lots: [Lot]) -> List<Piece> {
+  proved require are_from_turn(pieces, lots, turn) and are_fronts(fronts, lots, turn.lead_days)
+
+  claim are_from_turn(result, lots, turn)
+    and are_past(result, old pieces, fronts, lots, turn.pack_size)
+
+  for at, front in fronts {
+    invariant are_from_turn(pieces, lots, turn)
+      and are_past(pieces, old pieces, fronts[..at], lots, turn.pack_size)
+
     if pieces.is_empty() { break }
-    if pack_size % front.pack_size == 0 { pieces = unbeaten(pieces, front.pieces, pack_size, lots) }
+    if turn.pack_size % front.pack_size == 0 {
+      proof pieces_are_of(pieces, lots, turn.pack_size, turn.lead_days, turn.lead_days)
+      proof pieces_are_of(front.pieces, lots, front.pack_size, 0, turn.lead_days)
+      pieces = unbeaten(pieces, front.pieces, turn.pack_size, lots)
+    }
   }
 
   pieces
+}
+
+inline fn widen(edit spans: [Piece?], winners: [Piece], lots: ProofOnly<List<Lot>>) {
+  proved require are_spans(spans, lots) and every piece in winners { is_span(piece, lots) }
+
+  claim are_spans(spans, lots) and are_wider(spans, old spans)
+  claim every piece in winners { spans_have(spans, piece.lot, piece.first, piece.last) }
+
+  for at, piece in winners {
+    invariant are_spans(spans, lots) and are_wider(spans, old spans)
+    invariant every done in winners[..at] { spans_have(spans, done.lot, done.first, done.last) }
+
+    span = spans[piece.lot] else piece
+    spans[piece.lot] = Piece {
+      ..piece,
+      first: min(span.first, piece.first),
+      last: max(span.last, piece.last),
+    }
+  }
+}
+
+inline fn add_to_front(
+  edit fronts: List<Front>,
+  take winners: List<Piece>,
+  turn: Turn,
+  lots: ProofOnly<List<Lot>>,
+) {
+  proved require are_fronts(fronts, lots, turn.lead_days) and are_from_turn(winners, lots, turn)
+
+  claim are_fronts(fronts, lots, turn.lead_days)
+    and have_winners(fronts, old fronts, old winners, turn.pack_size)
+
+  if fronts.find_where(front => front.pack_size == turn.pack_size) is some(own) {
+    fronts[own].pieces = overlaid(fronts[own].pieces, winners, turn.pack_size)
+  } else {
+    fronts.push(Front { pack_size: turn.pack_size, pieces: winners })
+  }
+}
+
+// Usual breaks and minimums fit in two bytes, but a cut at a rival's stock may not. That would add
+// a byte to every lot of the record, so if only a few would be cut so far, they're cut less.
+const short_quantity = 65_535
+const few_lots = 8
+
+fn cut_to(spans: [Piece?], lots: [Lot]) -> List<Lot> {
+  proved require are_whole(lots) and are_spans(spans, lots)
+
+  claim are_cut_to(result, spans, lots)
+
+  are_few_long =
+    spans.count(found => found is some(span) and span.first > short_quantity) <= few_lots
+  var kept = List<Lot>()
+  kept.reserve(lots.size)
+  for at, lot in lots {
+    invariant are_cut_to(kept, spans[..at], lots)
+
+    span = spans[at] else continue
+    first = if are_few_long and lot.first <= short_quantity < span.first {
+      down_to_packs(short_quantity, lot.terms.pack_size)
+    } else {
+      span.first
+    }
+
+    kept.push(Lot { ..lot, first, last: span.last })
+  }
+
+  kept
 }

@@ -74,6 +74,22 @@ pub spec fn beats(offers: [Offer], position: Int, quantity: Int, other: Int, amo
       < (charge(offers[other], amount), Int(offers[other].lead_days), amount, other)
 }
 
+// The rival has the same pack size, is no later, takes all the offer's orders, and is cheaper for
+// each.
+pub spec fn always_beats(rival: Offer, offer: Offer) -> Bool {
+  rival.pack_size == offer.pack_size
+    and rival.lead_days <= offer.lead_days
+    and every quantity in 1..=max_quantity {
+      if takes(offer, quantity) {
+        takes(rival, quantity) and charge(rival, quantity) < charge(offer, quantity)
+      }
+    }
+}
+
+pub spec fn is_beaten(offers: [Offer], position: Int) -> Bool {
+  offers.get(position) is some(offer) and any rival in offers { always_beats(rival, offer) }
+}
+
 // The order can be placed, and none of a quantity in low..=high beats it.
 pub spec fn is_best(
   offers: [Offer],

@@ -1,12 +1,16 @@
 // Offers without stocks, packs or waivers that give the same answers as an item's own. With those,
 // an item gets the record that it would have had without its beaten offers.
 
-import ./lots { Lot, Terms, are_lots_of, list_lots }
+part proofs/substitutes
+
+import ./lots { Lot, Terms, are_lots_of, has_stand_in, list_lots, stands_in }
 import ./narrow { max_days, max_fee }
-import ./offers { Offer, PriceBreak }
+import ./offers { Answer, Offer, Order, PriceBreak, Quantity }
 import ./proofs/unlimited { are_unlimited }
 import ./pruning { pruned }
-import ./rules { has_one_price_each, max_quantity }
+import ./rules {
+  beats, can_order, charge, has_one_price_each, is_best_quote, is_right, max_quantity,
+}
 
 // `lots` are all of the item's, and `kept` those that pruning left, both in the order of their
 // offers. Returns none if an offer that's kept has a stock, a pack or a fee that's only sometimes

@@ -8,8 +8,19 @@ pub spec fn is_general(bytes: [u8], offers: [Offer]) -> Bool {
     and record.holds(bytes, 1, offers)
 }
 
-// These bytes are just the record of these offers, of any kind.
+// These bytes are just the record of these offers, or of others that give the same answers.
 pub spec fn is_record(bytes: [u8], offers: [Offer]) -> Bool {
+  opaque
+
+  claim if result { bytes.size > 0 }
+  claim if is_own_record(bytes, offers) { result }
+
+  is_own_record(bytes, offers)
+    or any others: List<Offer> { is_own_record(bytes, others) and stand_for(others, offers) }
+}
+
+// The record may be of any kind.
+pub spec fn is_own_record(bytes: [u8], offers: [Offer]) -> Bool {
   opaque
 
   claim if result { bytes.size > 0 }
@@ -44,7 +55,7 @@ spec fn is_waiting(
   match next {
     :narrow(place) => narrow_items.has(place) and place.source == offers and are_unlimited(offers)
     :general(start, end) => has_record(general_records, start, end, offers)
-    :lots(lots) => are_lots_of(lots, offers)
+    :lots(lots) => are_all_lots_of(lots, offers)
   }
 }
 

@@ -119,7 +119,41 @@ pub spec fn is_block(block: [u8], starts: [Size]) -> Bool {
     and is_indexed(block, old_signature.bytes.is_prefix_of(block), starts)
 }
 
+// The record was made from these offers, or from others that give the same answers.
 spec fn record_holds(block: [u8], is_old: Bool, start: Int, item_offers: [Offer]) -> Bool {
+  is_made_from(block, is_old, start, item_offers) or any others: List<Offer> {
+    is_made_from(block, is_old, start, others) and stand_for(others, item_offers)
+  }
+}
+
+proof fn right_for_all(
+  block: [u8],
+  is_old: Bool,
+  start: Int,
+  quantity: Quantity,
+  deadline: Int,
+  answer: Answer,
+) {
+  require every own: List<Offer> {
+    if is_made_from(block, is_old, start, own) { is_right(answer, own, quantity, deadline) }
+  }
+
+  claim every item_offers: List<Offer> {
+    if record_holds(block, is_old, start, item_offers) {
+      is_right(answer, item_offers, quantity, deadline)
+    }
+  } by {
+    prove every others: List<Offer> {
+      if is_made_from(block, is_old, start, others) and stand_for(others, item_offers) {
+        is_right(answer, item_offers, quantity, deadline)
+      }
+    } by {
+      is_right_too(answer, others, item_offers, quantity, deadline)
+    }
+  }
+}
+
+spec fn is_made_from(block: [u8], is_old: Bool, start: Int, item_offers: [Offer]) -> Bool {
   if not (0 <= start < block.size) { return false }
   if not is_old and is_limited_at(block, start) {
     return limited.holds(block[start + 1..], item_offers)
@@ -131,7 +165,7 @@ spec fn record_holds(block: [u8], is_old: Bool, start: Int, item_offers: [Offer]
   compact.holds(block[start..], item_offers)
 }
 
-// The item's record was made from these offers.
+// The item's record stands for these offers.
 pub spec fn Catalog.holds(self, item: Int, item_offers: [Offer]) -> Bool {
   0 <= item < @size and record_holds(@block, @is_old, @index.starts[item], item_offers)
 }

@@ -63,6 +63,24 @@ proof fn record_in_block(block: [u8], starts: [Size], item: Int, item_offers: [O
   claim is_sound(block, false, starts, item)
     and record_holds(block, false, starts[item], item_offers)
 
+  own = block[starts[item]..starts[item + 1]]
+  if is_own_record(own, item_offers) { own_record_in_block(block, starts, item, item_offers) }
+  prove every others: List<Offer> {
+    if is_own_record(own, others) {
+      is_sound(block, false, starts, item) and is_made_from(block, false, starts[item], others)
+    }
+  } by {
+    own_record_in_block(block, starts, item, others)
+  }
+}
+
+proof fn own_record_in_block(block: [u8], starts: [Size], item: Int, item_offers: [Offer]) {
+  require 0 <= item < starts.size - 1, starts[item] < starts[item + 1] <= block.size
+  require is_own_record(block[starts[item]..starts[item + 1]], item_offers)
+
+  claim is_sound(block, false, starts, item)
+    and is_made_from(block, false, starts[item], item_offers)
+
   (start, size) = (starts[item], starts[item + 1] - starts[item])
   own = block[start..start + size]
   if block[start] != general_mark {

@@ -40,6 +40,12 @@ pub spec fn are_lots_of(lots: [Lot], offers: [Offer]) -> Bool {
   }
 }
 
+// The lots have just the orders that the offers take.
+pub spec fn are_all_lots_of(lots: [Lot], offers: [Offer]) -> Bool {
+  (every lot in lots { is_offered(lot, offers) })
+    and every position, offer in offers { has_orders(lots, position, offer, max_quantity) }
+}
+
 // Each order that can be placed is in a lot, or an order of its size that beats it is.
 pub proof fn has_stand_in(
   lots: [Lot],
