@@ -39,7 +39,7 @@ import ./src/packing { Column, width_of }
 import ./src/proofs/unlimited { are_unlimited }
 import ./src/record
 import ./src/rules { has_one_price_each, is_right }
-import ./src/substitutes { is_right_too, stand_for }
+import ./src/substitutes { stand_for }
 
 pub type Cents = offers.Cents
 pub type Quantity = offers.Quantity

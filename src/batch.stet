@@ -148,14 +148,13 @@ inline fn write_narrow(
 
 fn write_general(edit out: List<u8>, offers: [Offer], edit envelopes: Envelopes)
     fails ConflictingBreaks {
-  claim if succeeds {
-    every position in envelopes.winners { position < offers.size }
-  }
-
   claim succeeds == every offer in offers { has_one_price_each(offer.breaks) }
   claim if fails ConflictingBreaks(conflict) { conflict.is_in(offers) }
   claim (old out).is_prefix_of(out)
   claim if succeeds { is_general(out[old out.size..], offers) } else { out == old out }
+  claim if succeeds {
+    every position in envelopes.winners { position < offers.size }
+  }
 
   envelopes.rebuild(offers)
   out.push(general_mark)

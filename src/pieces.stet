@@ -3,7 +3,7 @@
 
 part proofs/pieces
 
-import ./lots { Lot, cost_in, down_to_packs, packs_are_apart }
+import ./lots { Lot, cost_in, down_to_packs }
 import ./offers { Quantity }
 import ./rules { max_quantity }
 
@@ -29,19 +29,10 @@ pub fn unbeaten(pieces: [Piece], rivals: [Piece], pack_size: Quantity, lots: [Lo
     invariant is_unbeaten_to(out, pieces, rivals, pack_size, lots, end)
     invariant passed <= rivals.size and every gone in 0..passed { rivals[gone].last <= end }
 
-    while passed < rivals.size and rivals[passed].last < piece.first {
-      invariant passed <= rivals.size
-        and every gone in 0..passed { rivals[gone].last < piece.first }
+    while passed < rivals.size and rivals[passed].last < piece.first { passed += 1 }
 
-      passed += 1
-    }
-
-    spec before = out
     add_unbeaten(edit out, piece, rivals, passed, pack_size, lots)
     proof piece_has_its_range(pieces, at)
-    prove every quantity in end + 1..piece.first {
-      lot_at(pieces, quantity) is none and lot_at(before, quantity) is none
-    }
   }
 
   out
@@ -76,10 +67,6 @@ inline fn add_unbeaten(
     }
 
     rival = rivals[at]
-    prove every quantity in reached + 1..min(piece.last + 1, rival.first) {
-      lot_at(rivals, quantity) is none
-    }
-
     if rival.first > piece.last { break }
     proof piece_has_its_range(rivals, at)
     (low, high) = (max(piece.first, rival.first), min(piece.last, rival.last))
@@ -87,10 +74,6 @@ inline fn add_unbeaten(
       add_part(edit out, piece, done, from - 1, pack_size)
       done = to
     }
-  }
-
-  prove every quantity in done + 1..=piece.last {
-    not loses_to(lots[piece.lot], rivals, lots, quantity)
   }
 
   add_part(edit out, piece, done, piece.last, pack_size)
@@ -129,7 +112,7 @@ pub fn overlaid(held: [Piece], winners: [Piece], pack_size: Quantity) -> List<Pi
 
       add_part(edit out, piece, max(done, piece.first - 1), winner.first - 1, pack_size)
       prove is_overlaid_to(out, held, winners, pack_size, winner.first - 1)
-      add_piece(edit out, winner)
+      out.push(winner)
       (next, done) = (next + 1, winner.last)
     }
 
@@ -156,7 +139,7 @@ pub fn overlaid(held: [Piece], winners: [Piece], pack_size: Quantity) -> List<Pi
         and lot_at(before, quantity) is none
     }
 
-    add_piece(edit out, winners[at])
+    out.push(winners[at])
   }
 
   out
@@ -178,23 +161,7 @@ inline fn add_part(edit out: List<Piece>, piece: Piece, done: Int, end: Int, pac
   last = if end == piece.last { end } else { down_to_packs(end, pack_size) }
   if last <= done { return }
   first = if done < piece.first { piece.first } else { (done + 1).round_up(pack_size) }
-  prove every quantity in done + 1..=max_quantity {
-    if quantity % pack_size == 0 { first <= quantity }
-  } by {
-    packs_are_apart(quantity, first, pack_size)
-  }
-
-  add_piece(edit out, Piece { ..piece, first, last })
-}
-
-inline fn add_piece(edit out: List<Piece>, piece: Piece) {
-  claim out == old out + [piece]
-  claim every quantity in 1..=max_quantity {
-    lot_at(out, quantity)
-      == if piece.first <= quantity <= piece.last { piece.lot } else { lot_at(old out, quantity) }
-  }
-
-  out.push(piece)
+  out.push(Piece { ..piece, first, last })
 }
 
 // The quantities in low..=high at which the rival's line wins.
@@ -209,9 +176,6 @@ inline fn beaten_range(
   claim if result is some((from, to)) { low <= from <= to <= high }
   claim every quantity in low..=high {
     wins(rival, lot, quantity) == (result is some((from, to)) and from <= quantity <= to)
-  } by {
-    margin_is_straight(lot, rival, low, quantity)
-    margin_is_straight(lot, rival, high, quantity)
   }
 
   (at_low, at_high) = (margin(lot, rival, low), margin(lot, rival, high))

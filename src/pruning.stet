@@ -42,7 +42,6 @@ pub fn pruned(lots: [Lot], offers: ProofOnly<List<Offer>>) -> List<Lot> {
   proof nothing_is_done(spans, fronts, runs, lots)
   for at, run in runs {
     invariant is_done_up_to(spans, fronts, runs, lots, start)
-    invariant start == at or (start < at < runs.size and runs[start].turn == runs[at].turn)
 
     if runs.get(at + 1)?.turn == run.turn { continue }
     proof turn_is_whole(runs, lots, start, at + 1)
@@ -68,10 +67,6 @@ fn runs_of(lots: [Lot]) -> List<Run> {
   var runs = List<Run>(), start: Size = 0
   runs.reserve(lots.size)
   for at, lot in lots {
-    invariant start == at
-      or (start < at < lots.size
-        and is_run(Run { turn: turn_of(lots[at]), start, end: at + 1 }, lots))
-    invariant every run in runs { is_run(run, lots) }
     invariant every index in 0..start { is_in_a_run(runs, index) }
 
     if lots.get(at + 1) is some(next) and lot.last < next.first and turn_of(next) == turn_of(lot) {
@@ -120,13 +115,10 @@ fn best_of(runs: [Run], turn: Turn, lots: [Lot]) -> List<Piece> {
   claim are_from_turn(result, lots, turn) and is_best_of(result, runs, lots)
 
   if runs is [run] {
-    pieces = List.filled_by(run.end - run.start, at => {
+    return List.filled_by(run.end - run.start, at => {
       lot = run.start + at
       Piece { lot, first: lots[lot].first, last: lots[lot].last }
     })
-
-    proof run_is_its_best(pieces, run, lots)
-    return pieces
   }
 
   half = runs.size / 2
@@ -154,7 +146,6 @@ fn past_fronts(take pieces: List<Piece>, turn: Turn, fronts: [Front], lots: [Lot
 
     if pieces.is_empty() { break }
     if turn.pack_size % front.pack_size == 0 {
-      proof pieces_are_of(pieces, lots, turn.pack_size, turn.lead_days, turn.lead_days)
       proof pieces_are_of(front.pieces, lots, front.pack_size, 0, turn.lead_days)
       pieces = unbeaten(pieces, front.pieces, turn.pack_size, lots)
     }
@@ -169,10 +160,7 @@ inline fn widen(edit spans: [Piece?], winners: [Piece], lots: ProofOnly<List<Lot
   claim are_spans(spans, lots) and are_wider(spans, old spans)
   claim every piece in winners { spans_have(spans, piece.lot, piece.first, piece.last) }
 
-  for at, piece in winners {
-    invariant are_spans(spans, lots) and are_wider(spans, old spans)
-    invariant every done in winners[..at] { spans_have(spans, done.lot, done.first, done.last) }
-
+  for piece in winners {
     span = spans[piece.lot] else piece
     spans[piece.lot] = Piece {
       ..piece,

@@ -3,7 +3,7 @@
 
 part proofs/substitutes
 
-import ./lots { Lot, Terms, are_lots_of, has_stand_in, list_lots, stands_in }
+import ./lots { Lot, Terms, are_lots_of, has_stand_in, list_lots }
 import ./narrow { max_days, max_fee }
 import ./offers { Answer, Offer, Order, PriceBreak, Quantity }
 import ./proofs/unlimited { are_unlimited }

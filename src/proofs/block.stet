@@ -142,14 +142,6 @@ proof fn right_for_all(
     if record_holds(block, is_old, start, item_offers) {
       is_right(answer, item_offers, quantity, deadline)
     }
-  } by {
-    prove every others: List<Offer> {
-      if is_made_from(block, is_old, start, others) and stand_for(others, item_offers) {
-        is_right(answer, item_offers, quantity, deadline)
-      }
-    } by {
-      is_right_too(answer, others, item_offers, quantity, deadline)
-    }
   }
 }
 

@@ -69,8 +69,6 @@ proof fn record_in_block(block: [u8], starts: [Size], item: Int, item_offers: [O
     if is_own_record(own, others) {
       is_sound(block, false, starts, item) and is_made_from(block, false, starts[item], others)
     }
-  } by {
-    own_record_in_block(block, starts, item, others)
   }
 }
 
@@ -94,13 +92,6 @@ proof fn own_record_in_block(block: [u8], starts: [Size], item: Int, item_offers
   }
 }
 
-proof fn records_ignore_header(before: [u8], block: [u8], starts: [Size], items: [List<Offer>]) {
-  require are_records(before, starts, items), every start in starts { start >= header_size }
-  require block.size == before.size, every at in header_size..block.size { block[at] == before[at] }
-
-  claim are_records(block, starts, items)
-}
-
 proof fn finished_block(records: [u8], block: [u8], starts: [Size], items: [List<Offer>]) {
   spec list_start = records.size + compact.reach
   spec trailer = block.size - trailer_size
@@ -115,8 +106,6 @@ proof fn finished_block(records: [u8], block: [u8], starts: [Size], items: [List
   claim is_block(block, starts) and not old_signature.bytes.is_prefix_of(block)
   claim every item, item_offers in items { record_holds(block, false, starts[item], item_offers) }
 
-  prove block[7] != '1'
-  records_ignore_header(records, block[..records.size], starts, items)
   prove every item in 0..items.size {
     starts[item] < starts[item + 1] <= records.size
       and is_sound(block, false, starts, item)

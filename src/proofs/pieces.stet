@@ -41,22 +41,11 @@ pub spec fn are_of(pieces: [Piece], lots: [Lot]) -> Bool {
   every piece in pieces { piece.lot < lots.size }
 }
 
-proof fn lot_at_is(pieces: [Piece], at: Int, quantity: Int) {
-  require are_rising(pieces), 0 <= at < pieces.size
-  require pieces[at].first <= quantity <= pieces[at].last
-
-  claim lot_at(pieces, quantity) == pieces[at].lot
-
-  if at < pieces.size - 1 { lot_at_is(pieces[..pieces.size - 1], at, quantity) }
-}
-
 pub proof fn piece_has_its_range(pieces: [Piece], at: Int) {
   require are_rising(pieces), 0 <= at < pieces.size
 
   claim every quantity in pieces[at].first..=pieces[at].last {
     lot_at(pieces, quantity) == pieces[at].lot
-  } by {
-    lot_at_is(pieces, at, quantity)
   }
 }
 
@@ -140,9 +129,4 @@ spec fn is_overlaid_to(
 spec fn margin_at(lot: Lot, rival: Lot, quantity: Int) -> Int {
   wins_ties = (rival.terms.lead_days, rival.terms.offer) < (lot.terms.lead_days, lot.terms.offer)
   cost_in(lot, quantity) - cost_in(rival, quantity) - if wins_ties { 0 } else { 1 }
-}
-
-proof fn margin_is_straight(lot: Lot, rival: Lot, from: Int, to: Int) {
-  claim margin_at(lot, rival, to)
-    == margin_at(lot, rival, from) + (lot.unit_price - rival.unit_price) * (to - from)
 }

@@ -12,14 +12,6 @@ spec fn are_whole(lots: [Lot]) -> Bool {
 
 spec fn divides(small: Quantity, large: Int) -> Bool { large % small == 0 }
 
-proof fn divides_through(small: Quantity, middle: Quantity, large: Quantity) {
-  require divides(small, middle), divides(middle, large)
-
-  claim divides(small, large) and small <= middle
-
-  prove large == (large / middle * (middle / small)) * small
-}
-
 // The rival has the same order no later, and beats the lot with it.
 spec fn is_rival(rival: Lot, lot: Lot, quantity: Int) -> Bool {
   rival.terms.lead_days <= lot.terms.lead_days
@@ -84,8 +76,6 @@ proof fn turn_is_whole(runs: [Run], lots: [Lot], start: Int, end: Int) {
 
   claim are_in_turn(runs[start..end], runs[start].turn, lots)
   claim has_turn(runs[start..end], runs[start].turn, lots)
-
-  prove every at, run in runs { (run.turn == runs[start].turn) == (start <= at < end) }
 }
 
 // The lot that the pieces name at this quantity.
@@ -131,7 +121,6 @@ proof fn pieces_are_of(
 
   claim every at in 0..pieces.size { pieces[at].lot < lots.size } by {
     piece_has_its_range(pieces, at)
-    prove lot_at(pieces, pieces[at].first) == pieces[at].lot
   }
 }
 
@@ -144,20 +133,6 @@ spec fn matches_all(pieces: [Piece], lots: [Lot], lot: Lot) -> Bool {
 spec fn is_best_of(pieces: [Piece], runs: [Run], lots: [Lot]) -> Bool {
   every index, lot in lots {
     not is_in_a_run(runs, index) or matches_all(pieces, lots, lot)
-  }
-}
-
-proof fn run_is_its_best(pieces: [Piece], run: Run, lots: [Lot]) {
-  require are_whole(lots), is_run(run, lots), pieces.size == run.end - run.start
-  require every at, piece in pieces {
-    piece.lot == run.start + at
-      and piece.first == lots[piece.lot].first
-      and piece.last == lots[piece.lot].last
-  }
-
-  claim are_from_turn(pieces, lots, run.turn)
-  claim every index in run.start..run.end { matches_all(pieces, lots, lots[index]) } by {
-    piece_has_its_range(pieces, index - run.start)
   }
 }
 
@@ -181,13 +156,6 @@ proof fn halves_join(
   }
 
   claim are_from_turn(best, lots, turn) and is_best_of(best, runs, lots)
-
-  prove every index, lot in lots {
-    if is_in_a_run(runs, index) { matches_all(best, lots, lot) }
-  } by {
-    prove turn_of(lot) == turn
-    prove is_in_a_run(runs[..half], index) or is_in_a_run(runs[half..], index)
-  }
 }
 
 // Fronts
@@ -253,36 +221,6 @@ spec fn are_winners(winners: [Piece], fronts: [Front], lots: [Lot], turn: Turn) 
     }
 }
 
-proof fn rival_loses(
-  best: [Piece],
-  fronts: [Front],
-  lots: [Lot],
-  turn: Turn,
-  lot: Lot,
-  rival: Lot,
-  quantity: Quantity,
-) {
-  require match_before(fronts, lots, turn.lead_days, turn.pack_size)
-  require turn_of(rival) != turn or matches_all(best, lots, rival)
-  require named(best, lots, quantity) == lot,
-    turn_of(lot) == turn,
-    lots.has(rival),
-    is_rival(rival, lot, quantity)
-
-  claim loses_to_any(lot, fronts, lots, quantity)
-
-  prove rival.terms.pack_size <= lot.terms.pack_size
-  prove is_before(turn_of(rival), turn.lead_days, turn.pack_size)
-  prove is_matched(fronts, lots, rival, quantity)
-  prove every front in fronts {
-    if divides(front.pack_size, rival.terms.pack_size) {
-      divides(front.pack_size, lot.terms.pack_size)
-    }
-  } by {
-    divides_through(front.pack_size, rival.terms.pack_size, lot.terms.pack_size)
-  }
-}
-
 proof fn rest_are_winners(
   winners: [Piece],
   best: [Piece],
@@ -305,8 +243,6 @@ proof fn rest_are_winners(
     if named(winners, lots, quantity) is some(lot) {
       prove every rival in lots {
         if is_rival(rival, lot, quantity) { false }
-      } by {
-        rival_loses(best, fronts, lots, turn, lot, rival, quantity)
       }
     }
   }
@@ -362,7 +298,6 @@ proof fn stays_matched(
       matches(fronts[at].pieces, lots, lot, quantity)
     }
   } by {
-    divides_through(front.pack_size, lot.terms.pack_size, quantity)
     if fronts[at] != front
         and named(winners, lots, quantity) is some(winner)
         and named(front.pieces, lots, quantity) is some(held) {
@@ -412,7 +347,6 @@ proof fn winners_are_spans(winners: [Piece], fronts: [Front], lots: [Lot], turn:
 
   claim every at in 0..winners.size { is_span(winners[at], lots) } by {
     piece_has_its_range(winners, at)
-    prove lot_at(winners, winners[at].first) == winners[at].lot == lot_at(winners, winners[at].last)
   }
 }
 
@@ -452,35 +386,6 @@ spec fn span_before(spans: [Piece?], lots: [Lot], days: Int, pack_size: Int) -> 
   }
 }
 
-proof fn unbeaten_is_a_winner(
-  winners: [Piece],
-  fronts: [Front],
-  lots: [Lot],
-  lot: Lot,
-  quantity: Quantity,
-) {
-  require are_fronts(fronts, lots, lot.terms.lead_days),
-    are_winners(winners, fronts, lots, turn_of(lot))
-  require lots.has(lot), is_unbeaten(lots, lot, quantity)
-
-  claim named(winners, lots, quantity) is some(winner) and winner.terms.offer == lot.terms.offer
-
-  prove every front in fronts {
-    if divides(front.pack_size, lot.terms.pack_size) {
-      not loses_to(lot, front.pieces, lots, quantity)
-    }
-  } by {
-    divides_through(front.pack_size, lot.terms.pack_size, quantity)
-    if named(front.pieces, lots, quantity) is some(held) {
-      prove lots.has(held) and not is_rival(held, lot, quantity)
-    }
-  }
-
-  if named(winners, lots, quantity) is some(winner) {
-    prove lots.has(winner) and not is_rival(winner, lot, quantity)
-  }
-}
-
 proof fn turn_is_spanned(
   spans: [Piece?],
   before: [Piece?],
@@ -494,21 +399,6 @@ proof fn turn_is_spanned(
   require every piece in winners { spans_have(spans, piece.lot, piece.first, piece.last) }
 
   claim span_before(spans, lots, turn.lead_days, turn.pack_size + 1)
-
-  prove every lot in lots {
-    every quantity in 1..=max_quantity {
-      if is_before(turn_of(lot), turn.lead_days, turn.pack_size + 1)
-          and is_unbeaten(lots, lot, quantity) {
-        is_spanned(spans, lots, lot.terms.offer, quantity)
-      }
-    }
-  } by {
-    if turn_of(lot) == turn {
-      unbeaten_is_a_winner(winners, fronts, lots, lot, quantity)
-    } else {
-      prove is_spanned(before, lots, lot.terms.offer, quantity)
-    }
-  }
 }
 
 // Every turn before this lead time and pack size has been taken.
@@ -542,11 +432,6 @@ proof fn nothing_is_done(spans: [Piece?], fronts: [Front], runs: [Run], lots: [L
   require spans.size == lots.size, every span in spans { span is none }
 
   claim is_done_up_to(spans, fronts, runs, lots, 0)
-
-  prove every index, lot in lots {
-    is_in_a_run(runs, index)
-      and not is_before(turn_of(lot), runs[0].turn.lead_days, runs[0].turn.pack_size)
-  }
 }
 
 proof fn next_turn(spans: [Piece?], fronts: [Front], runs: [Run], lots: [Lot], at: Int) {
@@ -560,14 +445,6 @@ proof fn next_turn(spans: [Piece?], fronts: [Front], runs: [Run], lots: [Lot], a
   )
 
   claim is_done_up_to(spans, fronts, runs, lots, at)
-
-  turn = runs[at - 1].turn
-  prove every index, lot in lots {
-    is_in_a_run(runs, index)
-      and (is_before(turn_of(lot), turn.lead_days, turn.pack_size + 1)
-        or (at < runs.size
-          and not is_before(turn_of(lot), runs[at].turn.lead_days, runs[at].turn.pack_size)))
-  }
 }
 
 // From lots to offers
@@ -609,7 +486,6 @@ proof fn order_is_kept(
       if is_rival(rival, lot, quantity) { is_outdone(offers, position, quantity) }
     } by {
       prove can_order(offers, offers[position].lead_days, rival.terms.offer, quantity)
-      prove beats(offers, rival.terms.offer, quantity, position, quantity)
     }
   }
 }
@@ -624,11 +500,8 @@ proof fn offer_is_unbeaten(lot: Lot, lots: [Lot], offers: [Offer], quantity: Qua
   prove every other in 0..offers.size {
     if always_beats(offers[other], offer) { false }
   } by {
-    prove takes(offers[other], quantity)
     prove every rival in lots {
       if is_in(rival, other, quantity) { is_rival(rival, lot, quantity) }
-    } by {
-      prove charge(offers[other], quantity) == cost_in(rival, quantity)
     }
   }
 }

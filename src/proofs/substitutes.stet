@@ -19,18 +19,6 @@ pub spec fn stand_for(others: [Offer], offers: [Offer]) -> Bool {
   }
 }
 
-pub proof fn is_right_too(
-  answer: Answer,
-  others: [Offer],
-  offers: [Offer],
-  quantity: Quantity,
-  deadline: Int,
-) {
-  require stand_for(others, offers), is_right(answer, others, quantity, deadline)
-
-  claim is_right(answer, offers, quantity, deadline)
-}
-
 // Both lists take this order in time, on the same terms.
 spec fn is_shared(
   offers: [Offer],
@@ -75,11 +63,6 @@ proof fn best_is_shared(
   claim has_shared(offers, others, deadline, position, amount)
 
   has_stand_in(lots, offers, deadline, position, amount)
-  prove every lot in lots {
-    if stands_in(lot, offers, deadline, position, amount) {
-      is_shared(offers, others, deadline, lot.terms.offer, amount)
-    }
-  }
 }
 
 proof fn quote_is_shared(
@@ -97,7 +80,6 @@ proof fn quote_is_shared(
 
   claim is_best_quote(offers, deadline, order, low, high)
 
-  best_is_shared(lots, others, offers, deadline, order.offer, order.quantity)
   prove is_shared(others, offers, deadline, order.offer, order.quantity)
   prove every other in 0..offers.size {
     every amount in low..=high {
