@@ -6,7 +6,7 @@ import random
 import /tests/plain
 
 data TooSlow { item: Text, ms: Int }
-data TooSteep { item: Text, micros: Int, micros_for_an_eighth: Int }
+data TooSteep { item: Text, micros: Int, micros_in_eighths: Int }
 data TooLarge { item: Text, size: Int }
 data WrongAnswer { item: Text, quantity: Int, deadline: Int }
 
@@ -83,29 +83,30 @@ fn catalog_of(offers: [Offer]) -> Catalog {
   builder.finish()
 }
 
-fn time_to_build(offers: [Offer]) -> Duration {
+fn time_to_build(offers: [Offer], times: Size) -> Duration {
   start = Clock.monotonic()
-  _ = catalog_of(offers)
+  for _ in 0..times { _ = catalog_of(offers) }
   Clock.monotonic() - start
 }
 
-// Eight times the length would take 64 times as long if each price faced all the others. The best
-// of several builds counts, since other scripts share the machine.
+// If each price faced all the others, the whole would take 8 times as long as eight eighths.
+// Sorting and caches make it up to twice as long. The best of several tries counts, since other
+// scripts share the machine.
 fn check_times(item: Str, whole: [Offer], eighth: [Offer]) {
-  var time = time_to_build(whole), short_time = time_to_build(eighth)
+  var time = time_to_build(whole, 1), in_eighths = time_to_build(eighth, 8)
   for _ in 0..20 {
-    if time < 1s and time < short_time * 24 {
+    if time < 1s and time < in_eighths * 4 {
       Console.print("{item}: {time.ms()} ms")
       return
     }
 
     if time > 5s { break }
-    time = min(time, time_to_build(whole))
-    short_time = min(short_time, time_to_build(eighth))
+    time = min(time, time_to_build(whole, 1))
+    in_eighths = time_to_build(eighth, 8)
   }
 
   if time >= 1s { fail TooSlow { item, ms: time.ms() } }
-  fail TooSteep { item, micros: time.micros(), micros_for_an_eighth: short_time.micros() }
+  fail TooSteep { item, micros: time.micros(), micros_in_eighths: in_eighths.micros() }
 }
 
 fn check_worked(item: Long) {
