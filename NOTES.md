@@ -3,6 +3,9 @@
 - Should loading a catalog of version 1, 2 or 3 convert it? Today `bytes()` returns just what was loaded,
   so saving it again makes a copy of the old catalog, which rule 11 doesn't cover. Converting would move
   and checksum the whole block on every load.
+- Is rule 12 meant to hold to the byte at the limits of a compact record? A beaten offer keeps its
+  position, since answers name positions, so it can push a winner past the 256 that such a record can
+  name. README.md gives the cases. Ruling them out would make every compact record larger or slower.
 
 ## Rules that must always hold
 1. Every order that I'm quoted is one that its supplier will take: in time, in stock, in whole packs

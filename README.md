@@ -94,9 +94,19 @@ So number your suppliers from 0, and rebuild an old catalog to get the faster lo
 
 With packs, the cheapest offer may change with every unit, so there's no such envelope. An item that has
 a stock, a pack or a waived fee gets **a limited record** (src/limited.stet), whatever the size of its
-numbers. That lists *lots*, each the orders that one offer takes at one price and fee, less most of those
-that another offer beats and delivers no later. A lookup sifts 64 lots at once by one-byte keys, and
-prices the few that are left. All three kinds of record can share a catalog.
+numbers. That lists *lots*, each the orders that one offer takes at one price and fee. A lookup sifts 64
+lots at once by one-byte keys, and prices the few that are left. All three kinds of record can share a
+catalog.
+
+A lot is dropped if each of its orders is beaten by an offer that's no later, and whose packs divide its
+own (src/pruning.stet). So an offer takes no room if another with the same pack size is no later, takes
+all its orders and is cheaper for each, however they're listed. Nor do its stock, waiver or large numbers
+cost the item a smaller kind of record (src/substitutes.stet).
+
+A dropped offer does keep its place in the list. So it can push a winner to position 256 or later, which
+takes another byte for each winner, and rules out a compact record. It can also tip an item that's at a
+compact record's limits, such as 32 pieces for one deadline, into a general one. That has cost up to 200
+bytes.
 
 The builder packs items about 2,000 at a time, on all cores. In a catalog of over 4 MB, the cores also
 share the checks on loading, and a `lookup_all` of 96 or more queries. That last one helps when such
@@ -108,7 +118,7 @@ has five pack sizes from 1 to 5,000, and nine offers in ten have a stock, from 0
 
 | | Compact, 4 cores | Compact, 1 core | General, 4 cores | Limited, 4 cores | Limited, 1 core |
 |-|-:|-:|-:|-:|-:|
-| The block | 301 MB | 301 MB | 375 MB | 562 MB | 562 MB |
+| The block | 301 MB | 301 MB | 375 MB | 525 MB | 525 MB |
 | Building | 1.6 s | 3.4 s | 13 s | 15 s | 40 s |
 | Checking it on loading | 30 ms | 75 ms | 45 ms | 120 ms | 370 ms |
 | A random `lookup` | 140 ns | 140 ns | 400 ns | 740 ns | 740 ns |
@@ -116,35 +126,42 @@ has five pack sizes from 1 to 5,000, and nine offers in ten have a stock, from 0
 
 Those lookups mostly wait for memory. Among a thousand items one takes about 20 ns in a compact record
 and 270 ns in a limited one, and pricing every offer takes 2,500 to 4,500 ns. Among the million limited
-items, pricing every offer took 5,300 ns, or seven times as long as a `lookup`. Five million of them
-took 2.8 GB, with the same lookup times. Other mixes of stocks and five pack sizes took 650 to 950 bytes
-an item. The smallest gain was just over three times, when asking for millions of units, so that many
-offers are out of the running or the answer is short.
+items, pricing every offer took 5,300 ns, or seven times as long as a `lookup`. Five million of them had
+the same lookup times. Other mixes of stocks and five pack sizes took up to 950 bytes an item. The
+smallest gain was just over three times, when asking for millions of units, so that many offers are out
+of the running or the answer is short.
 
 Waivers cost about what stocks and packs do. Here seven offers in ten waive their fee, from $25 to
 $2,500. These were measured together on 4 cores, on a day when the machine was faster than above.
 
 | A million items with | Stocks and packs | Waivers | Both |
 |-|-:|-:|-:|
-| The block | 562 MB | 471 MB | 608 MB |
-| Building | 9 s | 13 s | 10 s |
-| A random `lookup` | 650 ns | 520 ns | 600 ns |
-| The same in `lookup_all` | 140 ns | 110 ns | 140 ns |
+| The block | 525 MB | 439 MB | 569 MB |
+| Building | 6 s | 7 s | 6 s |
+| A random `lookup` | 460 ns | 460 ns | 440 ns |
+| The same in `lookup_all` | 110 ns | 90 ns | 90 ns |
 
 To measure it yourself, run
 `stet build bench/main.stet -o tmp/bench && tmp/bench part 1000000 tmp/catalog`. In place of `part`,
 write `costly` for general records, or `stocked`, `waived` or `stocked_waived` for limited ones.
 
-Nothing limits one item's size, so if strangers send the offers, limit how many an item may have. At
-worst, the size grows about as fast as the number of prices times the square of the number of different
-lead times. Offers that are made to do that (`sawtooth` in tests/samples.stet) take 23 KB for 60 of
-them, 8.4 MB for 500 and 7.9 GB for 5,000, and three times that while they're built. Even with one lead
-time, building can take time in the square of the offers: 12 s for 40,000 that all win somewhere.
+## Items that can be slow or large
+No item is refused for its size. An item's *prices* are its offers and all of their breaks together.
 
-A limited record has at most one lot for each price, or two with a waiver, so its size and a lookup's
-time only grow in step with the prices. Building one can take time in their square: 9 s for 40,000
-offers that all win somewhere, and 20 s for one offer with 100,000 breaks, or four times that if a
-waiver splits every one.
+**Where an offer with a stock, a pack or a waiver wins somewhere,** there's at most one lot for each
+price, or two with a waiver. So the size and a lookup's time grow in step with the prices. So does
+building, about: 60 offers with 5,000 breaks each take under 0.1 s, and 40,000 offers that all win take
+10 ms. But at worst that's multiplied by the number of different pairs of lead time and pack size. Those
+40,000 offers take 5 s if each has its own lead time.
+
+**In any other item,** building can take time in the offers times the prices, even with one lead time:
+several seconds for 40,000 offers that all win somewhere. At worst, the size grows about as fast as the
+prices times the square of the number of different lead times, and building takes at least as long.
+Offers that are made to do that (`sawtooth` in tests/samples.stet) take 23 KB for 60 of them, 8.4 MB for
+500 and 7.9 GB for 5,000, and three times that while they're built.
+
+So if strangers send the offers, limit all three of an item's **prices, offers and different lead
+times**. Limiting the offers alone isn't enough, since one offer can have any number of breaks.
 
 ## What's proved
 These hold for every list of offers that you give `add_item`, at every quantity and deadline, both
@@ -171,6 +188,9 @@ you make, and src/proofs/ has the reasons.
 - `add_item` fails just when an offer has two prices for one quantity, and it names that offer and
   quantity. Items are numbered in order, and one that's refused takes no number and changes no answer.
 - Any catalog's `bytes()` load again, with the same answers.
+- Among an item's lots, pruning leaves none of an offer that another with the same pack size beats in
+  the way described above, in whatever order they're listed. That the item's bytes are then no more is
+  only tested.
 - A block only loads if its checksum matches. A change to any one byte is refused, at any size.
 - A catalog that you build is refused if it's cut short, at any length and whatever its offers are.
 - Loading and looking up always end, and never panic, even on a forged block.
@@ -188,8 +208,10 @@ several cores has a plain loop's result, and that memory doesn't run out.
   defense against a forger, who can change the answers.
 - That a block which an earlier package wrote, in version 1, 2 or 3, gives its offers' answers.
 - Which `LoadError` a bad block gets.
-- Everything about size: that only pieces which are cheapest somewhere are kept, each once, that
-  ordinary items get compact records, and that lots which are beaten get dropped.
+- The rest about size: that only pieces which are cheapest somewhere are kept, each once, that ordinary
+  items get compact records, and that a beaten offer doesn't make an item larger.
+- Everything about time. test/build_time.stet checks that long items with stocks, packs or waivers build
+  in under a second, and about in step with their length.
 - That the format stays as it's written down, so that a block which you save today loads in a later
   version of the package.
 - That the built program does what the source says, on real vector instructions and threads.
