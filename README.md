@@ -105,8 +105,8 @@ cost the item a smaller kind of record (src/substitutes.stet).
 
 A dropped offer does keep its place in the list. So it can push a winner to position 256 or later, which
 takes another byte for each winner, and rules out a compact record. It can also tip an item that's at a
-compact record's limits, such as 32 pieces for one deadline, into a general one. That has cost up to 200
-bytes.
+compact record's limits, of about 30 pieces for one deadline, into a general one. That has cost up to
+200 bytes.
 
 The builder packs items about 2,000 at a time, on all cores. In a catalog of over 4 MB, the cores also
 share the checks on loading, and a `lookup_all` of 96 or more queries. That last one helps when such

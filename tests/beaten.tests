@@ -1,4 +1,3 @@
-import arrays
 import cheapest { Answer, Offer, Order, PriceBreak }
 import random
 import ./plain
@@ -142,17 +141,18 @@ test "an item is as large without the offers that another beats, however it's li
   expect size_of(offers) == size_of(unbeaten)
 }
 
+fn up_to_a_million(edit rng: random.Rng) -> Int { rng.below(1 << rng.below(21)) }
+
 // An offer that the rival is sure to beat. Each of its numbers may be of any size.
 fn beaten_by(rival: Offer, edit rng: random.Rng) -> Offer {
-  [markup, surcharge, delay] = arrays.map([0; 3], _ => rng.below(1 << rng.below(20)))
-  rise = rival.setup_fee + 1 + markup
+  rise = rival.setup_fee + 1 + up_to_a_million(edit rng)
   Offer {
     ..rival,
-    supplier: rng.below(1 << rng.below(20)),
-    lead_days: rival.lead_days + delay / 1000,
+    supplier: up_to_a_million(edit rng),
+    lead_days: rival.lead_days + up_to_a_million(edit rng) / 1000,
     unit_price: rival.unit_price + rise,
     breaks: rival.breaks.map(each => PriceBreak { ..each, unit_price: each.unit_price + rise }),
-    setup_fee: surcharge,
+    setup_fee: up_to_a_million(edit rng),
     stock: if rng.chance(0.3) { min(rival.stock, rng.below(5000)) } else { rival.stock },
     fee_waived_from: if rng.chance(0.3) { rng.below(1 << rng.below(30)) } else { none },
   }
