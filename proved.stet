@@ -150,7 +150,7 @@ pub proof fn fees_are_due(answer: Answer, offers: [Offer], quantity: Quantity, d
   claim if answer is :short(most) { has_due_fee(most, offers) }
 }
 
-// Rule 10. The rules only see a waiver through `charge`, which without one is what it always was.
+// The rules only see a waiver through `charge`. Without one, it's always the fee plus the value.
 pub proof fn charge_is_as_before(offer: Offer, quantity: Quantity) {
   require offer.fee_waived_from is none or offer.setup_fee == 0
 
@@ -170,7 +170,7 @@ pub proof fn one_answer_is_right(
   claim answer == other
 }
 
-// Rule 6.
+// The rest are rule 6.
 
 // Any catalog loads again, with the same answers. That includes one that was loaded from version 1.
 pub fn loads_back(catalog: Catalog, item: Size, quantity: Quantity, deadline: Int) -> Bool {
@@ -195,7 +195,7 @@ pub fn load_damaged(catalog: Catalog, at: Size, byte: u8) -> Catalog {
   Catalog.from_bytes(damaged)
 }
 
-// Rule 11. No part of a catalog that's built passes for a whole one, whatever its offers are.
+// No part of a catalog that's built passes for a whole one, whatever its offers are.
 pub fn load_cut(take builder: Builder, size: Size) -> Catalog? {
   claim fails or result is none
 

@@ -94,7 +94,7 @@ test "a dearer offer is still named where it has more stock, or arrives sooner" 
   expect answer_of(sooner, 500, 2) == :exact(order_of(sooner, 1, 500, 50_001))
 }
 
-// Rule 12's words, for offers whose stocks are small enough to try every order.
+// The words of rule 10 in NOTES.md, for offers whose stocks are small enough to try every order.
 fn is_beaten(offer: Offer, rival: Offer) -> Bool {
   if rival.pack_size != offer.pack_size or rival.lead_days > offer.lead_days { return false }
   for quantity in 1..=offer.stock {
