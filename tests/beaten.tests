@@ -185,3 +185,12 @@ test "an item keeps its limited record where an envelope's would be larger" {
   offers = samples.sawtooth(count) + [Offer { ..feeless, stock: 0 }]
   expect size_of(offers) - size_of([]) <= 25 * count
 }
+
+// The exception in rule 10.
+test "a beaten offer costs room if it pushes a winner past the positions of a compact record" {
+  (loser_count, size) = each((0, 2271), (172, 2271), (173, 6562))
+  loser = Offer { supplier: 0, lead_days: 200, unit_price: 900 }
+  offers = List.filled(loser_count, loser) + samples.layered(84, 3)
+  expect size_of(offers) - catalog_of([]).bytes().size == size
+  expect answer_of(offers, 20, 83) == :exact(order_of(offers, loser_count + 83, 20, 20))
+}

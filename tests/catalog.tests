@@ -121,6 +121,15 @@ test "an item that isn't in the catalog is refused" {
   expect catalog_of([]).lookup(0, 1, 1) fails UnknownItem { item: 0 }
 }
 
+test "a refused offer and an unknown item are shown in plain words" {
+  twice = with_break(with_break(flat(2, 3, 100), 10, 90), 10, 80)
+  var builder = Builder()
+  expect builder.add_item([flat(1, 3, 100), twice]) fails ConflictingBreaks(conflict)
+    and "{conflict}" == "offer 1 has two prices for a quantity of 10"
+  expect catalog_of([[flat(1, 3, 100)]]).lookup(7, 1, 7) fails UnknownItem(unknown)
+    and "{unknown}" == "the catalog has no item 7"
+}
+
 test "an item that's refused leaves the builder as it was" {
   breaks = [4, 3].map(unit_price => PriceBreak { quantity: 10, unit_price })
   var builder = Builder()

@@ -71,7 +71,7 @@ fn saved_block(records: [Str], end: Str) -> List<u8> {
 
 fn expect_loads(saved: [u8], items: [List<Offer>]) {
   catalog = Catalog.from_bytes(saved)
-  expect catalog.size == items.size
+  expect catalog.size == items.size and catalog.bytes() == saved
   for item, offers in items {
     for quantity in 1..=samples.crowded_stock + 2 {
       deadline = quantity % 6
@@ -96,7 +96,7 @@ test "items without stocks or packs get the records that version 2 gave them" {
   expect records_in(bytes_of(sample_items(1))) == saved[8..records_end(saved)]
 }
 
-test "items with stocks and packs that version 3 saved still get their answers" {
+test "items with stocks and packs that version 3 saved keep their answers and their bytes" {
   records = [
     "4348454150535433ffff01010101010b01040300161600010b140200030f040205080600010e020318180101",
     "151e01040a220505190004062300070001010101010107060402000102030314020003011003050302220101",
@@ -197,6 +197,26 @@ test "other data and other versions are told apart from damage" {
   var bytes = bytes_of([])
   bytes[7] = each(u8('0'), '5')
   expect Catalog.from_bytes(bytes) fails :other_version
+}
+
+fn refusal_of(bytes: [u8]) -> Text {
+  _ = Catalog.from_bytes(bytes) catch failure { return "{failure}" }
+  "it loads"
+}
+
+test "each refusal is shown in plain words" {
+  expect refusal_of("item,supplier,price") == "the bytes aren't a catalog"
+  var bytes = bytes_of(sample_items(1))
+  bytes[7] = '5'
+  expect refusal_of(bytes) == "the catalog is in another version of the format"
+  bytes[7] = '3'
+  expect refusal_of(bytes) == "the catalog is damaged or incomplete"
+}
+
+test "a new catalog is refused if a zero or a second copy is added at its end" {
+  bytes = bytes_of(sample_items(1))
+  expect Catalog.from_bytes(concat([bytes, [0]])) fails :damaged
+  expect Catalog.from_bytes(concat([bytes, bytes])) fails :damaged
 }
 
 test "a catalog that's cut short or has a flipped bit is refused" {

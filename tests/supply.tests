@@ -1,5 +1,6 @@
 import cheapest { Answer, Builder, Catalog, ConflictingBreaks, Offer, Order, PriceBreak, Query }
 import random
+import ./basic_cases
 import ./plain
 import ./samples
 import ./supply_cases { Case, Question }
@@ -11,7 +12,7 @@ pub fn catalog_of(items: [List<Offer>]) -> Catalog {
 }
 
 test "each item that was worked by hand gets its answers" {
-  for case in supply_cases.all() {
+  for case in each(basic_cases.all(), supply_cases.all()) {
     catalog = catalog_of([case.offers])
     for question in case.questions {
       expect catalog.lookup(0, question.quantity, question.deadline) == question.answer
@@ -44,11 +45,11 @@ pub fn expect_answers_in_one_list(worked: [Case]) {
 }
 
 test "they get them in one list too, saved and loaded among items that use neither feature" {
-  expect_answers_in_one_list(supply_cases.all())
+  expect_answers_in_one_list(each(basic_cases.all(), supply_cases.all()))
 }
 
 test "pricing every offer gives the answers that were worked by hand" {
-  for case in supply_cases.all() {
+  for case in each(basic_cases.all(), supply_cases.all()) {
     for question in case.questions {
       expect plain.answer(case.offers, question.quantity, question.deadline) == question.answer
     }
