@@ -13,12 +13,8 @@
 //   4 bytes        the CRC-32 of all that comes before
 //
 // The size is what shows that a block was cut short. The rest is found from the block's end, and an
-// item's numbers can spell out such an end, with its checksum.
-//
-// Earlier versions are still read, and don't give their size. That's all that sets version 3 apart,
-// and version 2 also has no limited records. Version 1 has only general records, with no marks or
-// zeros. In place of the sizes it has where each record starts, in as many bytes as that list's own
-// start needs.
+// item's numbers can spell out such an end, with its checksum. Earlier versions are still read,
+// and `Version` says how they differ.
 
 pub module
 
@@ -52,9 +48,25 @@ pub type Order = offers.Order
 pub type Answer = offers.Answer
 pub type ConflictingBreaks = offers.ConflictingBreaks
 
-// The last byte is the format's version.
+// Every block begins with this, and then with its version's digit.
+const format_name = "CHEAPST"
+
+// How a new block begins.
 const signature = "CHEAPST4"
-const old_signature = "CHEAPST1"
+
+// Without marks, every record is a general one. A block that doesn't list its records' sizes lists
+// their starts, and has no zeros. Versions 2 and 3 are read alike, though only 3 was ever given
+// limited records.
+table Version | digit: u8 | has_marks: Bool | lists_sizes: Bool | has_own_size: Bool {
+  v1          | '1'       | false           | false             | false
+  v2          | '2'       | true            | true              | false
+  v3          | '3'       | true            | true              | false
+  v4          | '4'       | true            | true              | true
+}
+
+fn Version.records_start(self) -> Size {
+  if @has_own_size { header_size } else { signature.size }
+}
 
 // The signature and the block's size.
 const header_size = 16
@@ -213,7 +225,7 @@ pub fn Builder.finish(take self) -> Catalog {
   block.store_le64(signature.size, u64(block.size + checksum_size))
   block.put_le32(crc.crc32(0, block))
   proof finished_block(records, block, starts, items)
-  Catalog { block, index: take @index, is_old: false, size: @item_count }
+  Catalog { block, index: take @index, version: :v4, size: @item_count }
 }
 
 fn put_sizes(edit block: List<u8>, index: Index) {
@@ -225,10 +237,8 @@ fn put_sizes(edit block: List<u8>, index: Index) {
 }
 
 // `size` is the number of items.
-pub type Catalog { block: List<u8>, index: Index, is_old: Bool, pub readonly size: Size }
-  claim @size == @index.count()
-    and @is_old == @block.starts_with(old_signature)
-    and is_block(@block, @index.starts)
+pub type Catalog { block: List<u8>, index: Index, version: Version, pub readonly size: Size }
+  claim @size == @index.count() and is_block_in(@block, @version, @index.starts)
 
 // The whole catalog, to save or send.
 pub fn Catalog.bytes(self) -> [u8] { @block }
@@ -243,26 +253,36 @@ pub fn Catalog.from_bytes(take block: List<u8>) -> Catalog fails LoadError {
     if is_block(old block, starts) { succeeds and result.index.starts == starts }
   }
 
-  if not block.starts_with(signature[..signature.size - 1]) { fail :not_a_catalog }
-  if block.size < signature.size + trailer_size { fail :damaged }
-  if block[signature.size - 1] is not '1'..='4' { fail :other_version }
-  if block.starts_with(signature) and block.load_le64(signature.size) != block.size {
-    fail :damaged
-  }
-
-  is_old = block.starts_with(old_signature)
+  version = read_version(block)
+  if version.has_own_size and block.load_le64(signature.size) != block.size { fail :damaged }
 
   // Anyone can write a matching checksum, so the structure is checked too.
   (is_intact, found) = if block.size < min_shared_bytes {
-    (has_matching_checksum(block), read_index(block, is_old))
+    (has_matching_checksum(block), read_index(block, version))
   } else {
-    parallel.both_complete(() => has_matching_checksum(block), () => read_index(block, is_old))
+    parallel.both_complete(() => has_matching_checksum(block), () => read_index(block, version))
   }
 
   if not is_intact { fail :damaged }
   index = take found else fail :damaged
   size = index.count()
-  Catalog { block, index, is_old, size }
+  Catalog { block, index, version, size }
+}
+
+// It also refuses a block that's too short to be in any version.
+inline fn read_version(block: [u8]) -> Version fails LoadError {
+  claim succeeds
+    == (block.size >= signature.size + trailer_size
+      and any version: Version { is_in_version(block, version) })
+  claim if succeeds { is_in_version(block, result) }
+
+  if not block.starts_with(format_name) { fail :not_a_catalog }
+  if block.size < signature.size + trailer_size { fail :damaged }
+  for version in Version.all {
+    if version.digit == block[format_name.size] { return version }
+  }
+
+  fail :other_version
 }
 
 fn has_matching_checksum(block: [u8]) -> Bool {
@@ -277,12 +297,12 @@ fn has_matching_checksum(block: [u8]) -> Bool {
 const records_per_share = 4096
 
 // Returns none unless every record can be searched.
-fn read_index(block: [u8], is_old: Bool) -> Index? {
+fn read_index(block: [u8], version: Version) -> Index? {
   require block.size >= signature.size + trailer_size
 
-  claim if result is some(index) { is_indexed(block, is_old, index.starts) }
+  claim if result is some(index) { is_indexed(block, version, index.starts) }
   claim every starts: List<Size> {
-    if is_indexed(block, is_old, starts) { result is some(index) and index.starts == starts }
+    if is_indexed(block, version, starts) { result is some(index) and index.starts == starts }
   }
 
   trailer = block.size - trailer_size
@@ -290,20 +310,20 @@ fn read_index(block: [u8], is_old: Bool) -> Index? {
   count = try Size.of(block.load_le64(trailer + 8))
   if not (signature.size <= list_start <= trailer) { return none }
 
-  index = try if is_old {
-    read_starts(block, list_start, count)
+  index = try if version.lists_sizes {
+    read_sizes(block, version, list_start, count)
   } else {
-    read_sizes(block, list_start, count)
+    read_starts(block, list_start, count)
   }
 
   verdicts = parallel.filled_by(
     count.ceil_div(records_per_share),
-    share => are_searchable(block, is_old, index, share),
+    share => are_searchable(block, version, index, share),
   )
   prove if not verdicts.has(false) {
-    every item in 0..count { is_sound(block, is_old, index.starts, item) }
+    every item in 0..count { is_sound(block, version, index.starts, item) }
   } by {
-    prove every item in 0..count { is_sound(block, is_old, index.starts, item) } by {
+    prove every item in 0..count { is_sound(block, version, index.starts, item) } by {
       prove verdicts[item / records_per_share]
     }
   }
@@ -313,19 +333,19 @@ fn read_index(block: [u8], is_old: Bool) -> Index? {
 
 // Returns none unless the list reaches the trailer, and its records fill the space before the
 // zeros.
-fn read_sizes(block: [u8], list_start: Size, count: Size) -> Index? {
+fn read_sizes(block: [u8], version: Version, list_start: Size, count: Size) -> Index? {
   require list_start + trailer_size <= block.size
 
-  claim if result is some(index) { lists_sizes(block, list_start, count, index.starts) }
+  claim if result is some(index) { lists_sizes(block, version, list_start, count, index.starts) }
   claim every starts: List<Size> {
-    if lists_sizes(block, list_start, count, starts) {
+    if lists_sizes(block, version, list_start, count, starts) {
       result is some(index) and index.starts == starts
     }
   }
 
   list = block[list_start..block.size - trailer_size]
   records_end = list_start - compact.reach
-  records_start: Size = if block.starts_with(signature) { header_size } else { signature.size }
+  records_start = version.records_start()
 
   // In a block that doesn't give its size, these make it far harder for a cut to pass for the end.
   if records_end < records_start or block[records_end..list_start].any(byte => byte != 0) {
@@ -388,32 +408,32 @@ fn read_starts(block: [u8], list_start: Size, count: Size) -> Index? {
 }
 
 // Checks one share of the records.
-fn are_searchable(block: [u8], is_old: Bool, index: Index, share: Size) -> Bool {
-  proved require are_inside(block, is_old, index.starts)
+fn are_searchable(block: [u8], version: Version, index: Index, share: Size) -> Bool {
+  proved require are_inside(block, version, index.starts)
     and share * records_per_share < index.count()
 
   claim never panics
   claim result
     == every item in share * records_per_share
         ..min((share + 1) * records_per_share, index.count()) {
-          is_sound(block, is_old, index.starts, item)
+          is_sound(block, version, index.starts, item)
         }
 
   first = share * records_per_share
   for item in first..min(first + records_per_share, index.count()) {
-    if not is_searchable(block, is_old, index, item) { return false }
+    if not is_searchable(block, version, index, item) { return false }
   }
 
   true
 }
 
-inline fn is_searchable(block: [u8], is_old: Bool, index: Index, item: Size) -> Bool {
-  proved require are_inside(block, is_old, index.starts) and item < index.count()
+inline fn is_searchable(block: [u8], version: Version, index: Index, item: Size) -> Bool {
+  proved require are_inside(block, version, index.starts) and item < index.count()
 
-  claim result == is_sound(block, is_old, index.starts, item)
+  claim result == is_sound(block, version, index.starts, item)
 
   (start, end) = (index.start(item), index.start(item + 1))
-  if is_old { return record.is_searchable(block, start, end) }
+  if not version.has_marks { return record.is_searchable(block, start, end) }
   if block[start] != general_mark { return compact.is_searchable(block, start, end) }
   if block[start + 1] != limited.mark { return record.is_searchable(block, start + 1, end) }
   limited.is_searchable(block[start + 1..], end - start - 1)
@@ -432,13 +452,13 @@ pub inline fn Catalog.lookup(self, item: Int, quantity: Quantity, deadline: Int)
     }
   } by {
     if succeeds {
-      right_for_all(@block, @is_old, @index.starts[item], quantity, deadline, result)
+      right_for_all(@block, @version, @index.starts[item], quantity, deadline, result)
     }
   }
 
   // The answer only depends on the block, whatever is in it.
   claim if succeeds {
-    result == search_any(@block, @is_old, @index.starts[item], quantity, deadline)
+    result == search_any(@block, @version, @index.starts[item], quantity, deadline)
   }
 
   if not (0 <= item < @size) { fail UnknownItem { item } }
@@ -471,12 +491,12 @@ inline fn Catalog.fetch(self, item: Size) -> Size {
 }
 
 inline fn Catalog.search(self, start: Size, quantity: Quantity, deadline: Int) -> Answer {
-  proved require can_search(@block, @is_old, start)
+  proved require can_search(@block, @version, start)
 
   claim never panics
-  claim result == search_any(@block, @is_old, start, quantity, deadline)
+  claim result == search_any(@block, @version, start, quantity, deadline)
 
-  if not @is_old {
+  if @version.has_marks {
     bytes = @block[start..start + compact.reach]
     if compact.is_quick(bytes[0], quantity, deadline) {
       proof compact.reach_is_enough(@block[start..], bytes, quantity, deadline)
@@ -485,7 +505,7 @@ inline fn Catalog.search(self, start: Size, quantity: Quantity, deadline: Int) -
   }
 
   // If this were returned whole, the compiler would pass the usual answer through memory too.
-  match search_any(@block, @is_old, start, quantity, deadline) {
+  match search_any(@block, @version, start, quantity, deadline) {
     :unavailable => :unavailable
     :exact(order) => :exact(order)
     :cheaper_with_extra(order, extra) => :cheaper_with_extra(order, extra)
@@ -494,21 +514,27 @@ inline fn Catalog.search(self, start: Size, quantity: Quantity, deadline: Int) -
   }
 }
 
-fn search_any(block: [u8], is_old: Bool, start: Size, quantity: Quantity, deadline: Int) -> Answer {
-  proved require can_search(block, is_old, start)
+fn search_any(
+  block: [u8],
+  version: Version,
+  start: Size,
+  quantity: Quantity,
+  deadline: Int,
+) -> Answer {
+  proved require can_search(block, version, start)
 
   claim never panics
   claim terminates
-  claim is_old
+  claim version == :v1
     or block[start] == general_mark
     or compact.is_answer_in(block[start..], quantity, deadline, result)
   claim every item_offers: List<Offer> {
-    if is_made_from(block, is_old, start, item_offers) {
+    if is_made_from(block, version, start, item_offers) {
       is_right(result, item_offers, quantity, deadline)
     }
   }
 
-  if is_old { return record.lookup(block, start, quantity, deadline) }
+  if not version.has_marks { return record.lookup(block, start, quantity, deadline) }
   if block[start] == general_mark {
     if block[start + 1] != limited.mark {
       return record.lookup(block, start + 1, quantity, deadline)

@@ -43,8 +43,14 @@ spec fn fill(starts: [Size], count: Int, start: Int, end: Int) -> Bool {
     and every item in 0..count { starts[item] < starts[item + 1] <= end }
 }
 
-spec fn lists_sizes(block: [u8], list_start: Int, count: Int, starts: [Size]) -> Bool {
-  records_start = if signature.bytes.is_prefix_of(block) { header_size } else { signature.size }
+spec fn lists_sizes(
+  block: [u8],
+  version: Version,
+  list_start: Int,
+  count: Int,
+  starts: [Size],
+) -> Bool {
+  records_start = if version == :v4 { header_size } else { signature.size }
   records_end = list_start - compact.reach
   records_start <= records_end
     and list_start <= block.size - trailer_size
@@ -65,11 +71,11 @@ spec fn lists_starts(block: [u8], list_start: Size, count: Int, starts: [Size]) 
 }
 
 // Each record is followed by as many bytes as a search may read.
-spec fn are_inside(block: [u8], is_old: Bool, starts: [Size]) -> Bool {
+spec fn are_inside(block: [u8], version: Version, starts: [Size]) -> Bool {
   every item in 0..starts.size - 1 {
     starts[item]
       < starts[item + 1]
-      <= block.size - if is_old { packing.padding } else { compact.reach }
+      <= block.size - if version == :v1 { packing.padding } else { compact.reach }
   }
 }
 
@@ -77,29 +83,29 @@ spec fn is_limited_at(block: [u8], start: Int) -> Bool {
   block.get(start) == general_mark and block.get(start + 1) == limited.mark
 }
 
-spec fn is_sound(block: [u8], is_old: Bool, starts: [Size], item: Int) -> Bool {
+spec fn is_sound(block: [u8], version: Version, starts: [Size], item: Int) -> Bool {
   opaque
 
   if not (0 <= item < starts.size - 1 and starts[item] < block.size) { return false }
   (start, end) = (starts[item], starts[item + 1])
-  if is_old { return record.is_sound(block, start, end) }
+  if version == :v1 { return record.is_sound(block, start, end) }
   if is_limited_at(block, start) { return limited.is_sound(block[start + 1..], end - start - 1) }
   if block[start] == general_mark { return record.is_sound(block, start + 1, end) }
   compact.is_sound(block[start..], end - start)
 }
 
-spec fn is_indexed(block: [u8], is_old: Bool, starts: [Size]) -> Bool {
+spec fn is_indexed(block: [u8], version: Version, starts: [Size]) -> Bool {
   trailer = block.size - trailer_size
   if trailer < signature.size { return false }
   list_start = Size.of(block.load_le64(trailer)) else return false
   count = Size.of(block.load_le64(trailer + 8)) else return false
   signature.size <= list_start <= trailer
-    and (if is_old {
+    and (if version == :v1 {
       lists_starts(block, list_start, count, starts)
     } else {
-      lists_sizes(block, list_start, count, starts)
+      lists_sizes(block, version, list_start, count, starts)
     })
-    and every item in 0..count { is_sound(block, is_old, starts, item) }
+    and every item in 0..count { is_sound(block, version, starts, item) }
 }
 
 // The block is in the latest version, and is as long as it says.
@@ -109,61 +115,74 @@ pub spec fn gives_size(block: [u8]) -> Bool {
     and block.load_le64(signature.size) == block.size
 }
 
-spec fn is_earlier_version(block: [u8]) -> Bool {
-  "CHEAPST".bytes.is_prefix_of(block) and block.size > 7 and '1' <= block[7] <= '3'
+// The block's signature names this version.
+spec fn is_in_version(block: [u8], version: Version) -> Bool {
+  "CHEAPST".bytes.is_prefix_of(block)
+    and block.size > 7
+    and block[7] == match version {
+      :v1 => '1'
+      :v2 => '2'
+      :v3 => '3'
+      :v4 => '4'
+    }
+}
+
+spec fn is_block_in(block: [u8], version: Version, starts: [Size]) -> Bool {
+  is_in_version(block, version)
+    and (version != :v4 or gives_size(block))
+    and is_sealed(block)
+    and is_indexed(block, version, starts)
 }
 
 pub spec fn is_block(block: [u8], starts: [Size]) -> Bool {
-  (gives_size(block) or is_earlier_version(block))
-    and is_sealed(block)
-    and is_indexed(block, old_signature.bytes.is_prefix_of(block), starts)
+  any version: Version { is_block_in(block, version, starts) }
 }
 
 // The record was made from these offers, or from others that give the same answers.
-spec fn record_holds(block: [u8], is_old: Bool, start: Int, item_offers: [Offer]) -> Bool {
-  is_made_from(block, is_old, start, item_offers) or any others: List<Offer> {
-    is_made_from(block, is_old, start, others) and stand_for(others, item_offers)
+spec fn record_holds(block: [u8], version: Version, start: Int, item_offers: [Offer]) -> Bool {
+  is_made_from(block, version, start, item_offers) or any others: List<Offer> {
+    is_made_from(block, version, start, others) and stand_for(others, item_offers)
   }
 }
 
 proof fn right_for_all(
   block: [u8],
-  is_old: Bool,
+  version: Version,
   start: Int,
   quantity: Quantity,
   deadline: Int,
   answer: Answer,
 ) {
   require every own: List<Offer> {
-    if is_made_from(block, is_old, start, own) { is_right(answer, own, quantity, deadline) }
+    if is_made_from(block, version, start, own) { is_right(answer, own, quantity, deadline) }
   }
 
   claim every item_offers: List<Offer> {
-    if record_holds(block, is_old, start, item_offers) {
+    if record_holds(block, version, start, item_offers) {
       is_right(answer, item_offers, quantity, deadline)
     }
   }
 }
 
-spec fn is_made_from(block: [u8], is_old: Bool, start: Int, item_offers: [Offer]) -> Bool {
+spec fn is_made_from(block: [u8], version: Version, start: Int, item_offers: [Offer]) -> Bool {
   if not (0 <= start < block.size) { return false }
-  if not is_old and is_limited_at(block, start) {
+  if version != :v1 and is_limited_at(block, start) {
     return limited.holds(block[start + 1..], item_offers)
   }
 
   if not are_unlimited(item_offers) { return false }
-  if is_old { return record.holds(block, start, item_offers) }
+  if version == :v1 { return record.holds(block, start, item_offers) }
   if block[start] == general_mark { return record.holds(block, start + 1, item_offers) }
   compact.holds(block[start..], item_offers)
 }
 
 // The item's record stands for these offers.
 pub spec fn Catalog.holds(self, item: Int, item_offers: [Offer]) -> Bool {
-  0 <= item < @size and record_holds(@block, @is_old, @index.starts[item], item_offers)
+  0 <= item < @size and record_holds(@block, @version, @index.starts[item], item_offers)
 }
 
-spec fn can_search(block: [u8], is_old: Bool, start: Int) -> Bool {
-  if is_old { return record.can_search(block, start) }
+spec fn can_search(block: [u8], version: Version, start: Int) -> Bool {
+  if version == :v1 { return record.can_search(block, start) }
   0 <= start <= block.size - compact.reach
     and if is_limited_at(block, start) {
       limited.can_search(block[start + 1..])
@@ -177,16 +196,16 @@ spec fn can_search(block: [u8], is_old: Bool, start: Int) -> Bool {
 proof fn item_can_be_searched(catalog: Catalog, item: Int) {
   require 0 <= item < catalog.size
 
-  claim can_search(catalog.block, catalog.is_old, catalog.index.starts[item])
+  claim can_search(catalog.block, catalog.version, catalog.index.starts[item])
 
-  prove is_sound(catalog.block, catalog.is_old, catalog.index.starts, item)
+  prove is_sound(catalog.block, catalog.version, catalog.index.starts, item)
 }
 
 spec fn Catalog.gives(self, query: Query, answer: Answer) -> Bool {
   opaque
 
   0 <= query.item < @size
-    and can_search(@block, @is_old, @index.starts[query.item])
-    and search_any(@block, @is_old, @index.starts[query.item], query.quantity, query.deadline)
+    and can_search(@block, @version, @index.starts[query.item])
+    and search_any(@block, @version, @index.starts[query.item], query.quantity, query.deadline)
       == answer
 }

@@ -60,14 +60,13 @@ proof fn record_in_block(block: [u8], starts: [Size], item: Int, item_offers: [O
   require 0 <= item < starts.size - 1,
     has_record(block, starts[item], starts[item + 1], item_offers)
 
-  claim is_sound(block, false, starts, item)
-    and record_holds(block, false, starts[item], item_offers)
+  claim is_sound(block, :v4, starts, item) and record_holds(block, :v4, starts[item], item_offers)
 
   own = block[starts[item]..starts[item + 1]]
   if is_own_record(own, item_offers) { own_record_in_block(block, starts, item, item_offers) }
   prove every others: List<Offer> {
     if is_own_record(own, others) {
-      is_sound(block, false, starts, item) and is_made_from(block, false, starts[item], others)
+      is_sound(block, :v4, starts, item) and is_made_from(block, :v4, starts[item], others)
     }
   }
 }
@@ -76,8 +75,7 @@ proof fn own_record_in_block(block: [u8], starts: [Size], item: Int, item_offers
   require 0 <= item < starts.size - 1, starts[item] < starts[item + 1] <= block.size
   require is_own_record(block[starts[item]..starts[item + 1]], item_offers)
 
-  claim is_sound(block, false, starts, item)
-    and is_made_from(block, false, starts[item], item_offers)
+  claim is_sound(block, :v4, starts, item) and is_made_from(block, :v4, starts[item], item_offers)
 
   (start, size) = (starts[item], starts[item + 1] - starts[item])
   own = block[start..start + size]
@@ -103,13 +101,13 @@ proof fn finished_block(records: [u8], block: [u8], starts: [Size], items: [List
   require block.size <= Size.largest(), items.size <= Size.largest()
   require block.load_le64(trailer) == list_start, block.load_le64(trailer + 8) == items.size
 
-  claim is_block(block, starts) and not old_signature.bytes.is_prefix_of(block)
-  claim every item, item_offers in items { record_holds(block, false, starts[item], item_offers) }
+  claim is_block_in(block, :v4, starts)
+  claim every item, item_offers in items { record_holds(block, :v4, starts[item], item_offers) }
 
   prove every item in 0..items.size {
     starts[item] < starts[item + 1] <= records.size
-      and is_sound(block, false, starts, item)
-      and record_holds(block, false, starts[item], items[item])
+      and is_sound(block, :v4, starts, item)
+      and record_holds(block, :v4, starts[item], items[item])
   } by {
     record_in_block(block, starts, item, items[item])
   }
