@@ -4,7 +4,7 @@
 //
 //   8 bytes        `signature`
 //   8 bytes        the size of the whole block
-//   for each item  its compact record (src/compact.stet), or else `general_mark` and either its
+//   for each item  its compact record (src/compact.stet), or else `not_compact` and either its
 //                  general record (src/record.stet) or its limited record (src/limited.stet)
 //   1,024 bytes    zeros, since a search reads past the end of its record
 //   for each item  the size of its record, in LEB128
@@ -26,9 +26,10 @@ import crc
 import leb128
 import parallel
 import ./src/batch { Batch, are_records, has_record, is_own_record }
-import ./src/compact { general_mark }
+import ./src/compact
 import ./src/deadlines { Envelopes }
 import ./src/index { Index }
+import ./src/kinds { not_compact, record_at }
 import ./src/limited
 import ./src/offers
 import ./src/packing { Column, width_of }
@@ -432,11 +433,12 @@ inline fn is_searchable(block: [u8], version: Version, index: Index, item: Size)
 
   claim result == is_sound(block, version, index.starts, item)
 
-  (start, end) = (index.start(item), index.start(item + 1))
-  if not version.has_marks { return record.is_searchable(block, start, end) }
-  if block[start] != general_mark { return compact.is_searchable(block, start, end) }
-  if block[start + 1] != limited.mark { return record.is_searchable(block, start + 1, end) }
-  limited.is_searchable(block[start + 1..], end - start - 1)
+  end = index.start(item + 1)
+  match record_at(block, index.start(item), version.has_marks) {
+    :compact(start) => compact.is_searchable(block, start, end)
+    :general(start) => record.is_searchable(block, start, end)
+    :limited(start) => limited.is_searchable(block[start..], end - start)
+  }
 }
 
 // Finds the cheapest way to get `quantity` units of an item in at most `deadline` days.
@@ -526,7 +528,7 @@ fn search_any(
   claim never panics
   claim terminates
   claim version == :v1
-    or block[start] == general_mark
+    or block[start] == not_compact
     or compact.is_answer_in(block[start..], quantity, deadline, result)
   claim every item_offers: List<Offer> {
     if is_made_from(block, version, start, item_offers) {
@@ -534,25 +536,22 @@ fn search_any(
     }
   }
 
-  if not version.has_marks { return record.lookup(block, start, quantity, deadline) }
-  if block[start] == general_mark {
-    if block[start + 1] != limited.mark {
-      return record.lookup(block, start + 1, quantity, deadline)
+  match record_at(block, start, version.has_marks) {
+    :general(at) => record.lookup(block, at, quantity, deadline)
+    :limited(at) => limited.lookup(block[at..], quantity, deadline)
+    :compact(at) => {
+      answer = compact.lookup(block[at..], quantity, deadline)
+      prove every item_offers: List<Offer> {
+        if compact.holds(block[at..], item_offers) and are_unlimited(item_offers) {
+          is_right(answer, item_offers, quantity, deadline)
+        }
+      } by {
+        compact.answer_is_right(block[at..], item_offers, quantity, deadline, answer)
+      }
+
+      answer
     }
-
-    return limited.lookup(block[start + 1..], quantity, deadline)
   }
-
-  answer = compact.lookup(block[start..], quantity, deadline)
-  prove every item_offers: List<Offer> {
-    if compact.holds(block[start..], item_offers) and are_unlimited(item_offers) {
-      is_right(answer, item_offers, quantity, deadline)
-    }
-  } by {
-    compact.answer_is_right(block[start..], item_offers, quantity, deadline, answer)
-  }
-
-  answer
 }
 
 pub data Query { item: Int, quantity: Quantity, deadline: Int }

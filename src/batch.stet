@@ -2,8 +2,9 @@
 
 part proofs/batch
 
-import ./compact { general_mark }
+import ./compact
 import ./deadlines { Envelopes }
+import ./kinds { not_compact }
 import ./limited
 import ./lots { Lot, are_all_lots_of, are_lots_of, list_lots }
 import ./narrow { NarrowItem, NarrowItems, Place, are_narrow }
@@ -157,7 +158,7 @@ fn write_general(edit out: List<u8>, offers: [Offer], edit envelopes: Envelopes)
   }
 
   envelopes.rebuild(offers)
-  out.push(general_mark)
+  out.push(not_compact)
   record.write(edit out, offers, envelopes)
   proof record.moves(
     out,
@@ -204,7 +205,7 @@ fn write_limited(edit out: List<u8>, take lots: List<Lot>, offers: ProofOnly<Lis
 
   claim (old out).is_prefix_of(out) and is_record(out[old out.size..], offers)
 
-  out.push(general_mark)
+  out.push(not_compact)
   out.append(limited.record_of(lots, offers))
 }
 

@@ -36,9 +36,6 @@ const pieces_at_once = 64
 // A search may read this many bytes from a record's start, though it ignores those past its end.
 pub const reach = 1024
 
-// No compact record begins with this byte, so it marks a general record.
-pub const general_mark: u8 = 255
-
 // `bytes` starts at the record, and goes on past its end.
 data Compact { bytes: [u8], count: u8 }
 

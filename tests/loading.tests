@@ -5,6 +5,7 @@ import leb128
 import random
 import /src/compact
 import /src/deadlines { Envelopes }
+import /src/kinds { not_compact }
 import /src/limited
 import /src/lots { list_lots }
 import /src/packing { put_column, width_of }
@@ -289,12 +290,12 @@ test "the builder gives an ordinary item a compact record" {
   var rng = random.new(1)
   for _ in 0..50 {
     for offers in [samples.part(edit rng), samples.market(edit rng)] {
-      expect record_of(offers)[0] != compact.general_mark
+      expect record_of(offers)[0] != not_compact
     }
   }
 
-  expect record_of(samples.layered(85, 1))[0] != compact.general_mark
-  expect record_of(samples.layered(86, 1))[0] == compact.general_mark
+  expect record_of(samples.layered(85, 1))[0] != not_compact
+  expect record_of(samples.layered(86, 1))[0] == not_compact
 }
 
 // A block of 4 MB or more is checked by other code, on several cores.
@@ -344,7 +345,7 @@ test "a limited record with about 64 or 128 lots loads, and agrees with pricing 
 
   lots = list_lots(offers)
   expect lots.size == count
-  unpruned = concat([[compact.general_mark], limited.record_of(lots, proof_only(offers))])
+  unpruned = concat([[not_compact], limited.record_of(lots, proof_only(offers))])
   catalog = Catalog.from_bytes(block_of([unpruned]))
   for deadline in [0, count / 2, count] {
     for quantity in 1..=2 * count + 1 {

@@ -80,7 +80,7 @@ spec fn are_inside(block: [u8], version: Version, starts: [Size]) -> Bool {
 }
 
 spec fn is_limited_at(block: [u8], start: Int) -> Bool {
-  block.get(start) == general_mark and block.get(start + 1) == limited.mark
+  block.get(start) == not_compact and block.get(start + 1) == limited.mark
 }
 
 spec fn is_sound(block: [u8], version: Version, starts: [Size], item: Int) -> Bool {
@@ -90,7 +90,7 @@ spec fn is_sound(block: [u8], version: Version, starts: [Size], item: Int) -> Bo
   (start, end) = (starts[item], starts[item + 1])
   if version == :v1 { return record.is_sound(block, start, end) }
   if is_limited_at(block, start) { return limited.is_sound(block[start + 1..], end - start - 1) }
-  if block[start] == general_mark { return record.is_sound(block, start + 1, end) }
+  if block[start] == not_compact { return record.is_sound(block, start + 1, end) }
   compact.is_sound(block[start..], end - start)
 }
 
@@ -172,7 +172,7 @@ spec fn is_made_from(block: [u8], version: Version, start: Int, item_offers: [Of
 
   if not are_unlimited(item_offers) { return false }
   if version == :v1 { return record.holds(block, start, item_offers) }
-  if block[start] == general_mark { return record.holds(block, start + 1, item_offers) }
+  if block[start] == not_compact { return record.holds(block, start + 1, item_offers) }
   compact.holds(block[start..], item_offers)
 }
 
@@ -186,7 +186,7 @@ spec fn can_search(block: [u8], version: Version, start: Int) -> Bool {
   0 <= start <= block.size - compact.reach
     and if is_limited_at(block, start) {
       limited.can_search(block[start + 1..])
-    } else if block[start] == general_mark {
+    } else if block[start] == not_compact {
       record.can_search(block, start + 1)
     } else {
       compact.can_search(block[start..])

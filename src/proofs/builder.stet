@@ -79,7 +79,7 @@ proof fn own_record_in_block(block: [u8], starts: [Size], item: Int, item_offers
 
   (start, size) = (starts[item], starts[item + 1] - starts[item])
   own = block[start..start + size]
-  if block[start] != general_mark {
+  if block[start] != not_compact {
     prove compact.is_record(own, item_offers)
   } else if limited.is_record(own[1..], item_offers) {
     limited.stays(own[1..], block[start + 1..], item_offers)

@@ -4,7 +4,7 @@ part of compact
 
 // These bytes are just the record of these offers.
 pub spec fn is_record(bytes: [u8], offers: [Offer]) -> Bool {
-  is_sound(bytes, bytes.size) and bytes[0] != general_mark and holds(bytes, offers)
+  is_sound(bytes, bytes.size) and bytes[0] <= max_pieces and holds(bytes, offers)
 }
 
 spec fn is_stored(stored: Stored, piece: NarrowPiece) -> Bool {
