@@ -151,11 +151,7 @@ pub fn are_narrow(offers: [Offer], positions: [Size]) -> Bool {
   for position in positions {
     offer = offers[position]
     if position >= max_offers
-        or offer.setup_fee > max_fee
-        or offer.lead_days > max_days
-        or u16.of(offer.supplier) is none
-        or offer.breaks.size >= max_prices - count
-        or packed(offer.min_order, offer.unit_price) is none
+        or narrowed(offer, count) is none
         or offer.breaks.any(each => packed(each.quantity, each.unit_price) is none) {
       return false
     }
@@ -182,23 +178,15 @@ simd fn put_offers(offers: [Offer], edit out: [NarrowOffer], edit prices: [Packe
     invariant count == price_count_of(out[..position]) and are_few(out[..position])
 
     spec before = prices[..count]
-    if offer.setup_fee > max_fee or offer.lead_days > max_days or offer.is_limited() { return none }
-    if offer.breaks.size >= max_prices - count { return none }
-    supplier = try u16.of(offer.supplier)
-    prices[count] = try packed(offer.min_order, offer.unit_price)
+    if offer.is_limited() { return none }
+    (narrow, base_price) = try narrowed(offer, count)
+    prices[count] = base_price
     if not put_few_breaks(offer.breaks, edit prices[count + 1..]) {
       if not put_any_breaks(offer.breaks, edit prices[count + 1..]) { return none }
     }
 
     end = count + 1 + offer.breaks.size
-    out[position] = NarrowOffer {
-      setup_fee: u16(offer.setup_fee),
-      supplier,
-      lead_days: u8(offer.lead_days),
-      first_price: u16(count),
-      end_price: u16(end),
-    }
-
+    out[position] = narrow
     prove is_offer(out[position], prices[..end], offer)
     prove every at in 0..position { is_offer(out[at], prices[..end], offers[at]) } by {
       offer_stays(out[at], before, prices[..end], offers[at])
@@ -208,6 +196,22 @@ simd fn put_offers(offers: [Offer], edit out: [NarrowOffer], edit prices: [Packe
   }
 
   count
+}
+
+// The offer's narrow form and its base price, if its item has `price_count` prices before it.
+// Returns none if a number is past its limit. The breaks are only counted here.
+inline fn narrowed(offer: Offer, price_count: Size) -> (NarrowOffer, PackedPrice)? {
+  if offer.setup_fee > max_fee or offer.lead_days > max_days { return none }
+  if offer.breaks.size >= max_prices - price_count { return none }
+  narrow = NarrowOffer {
+    setup_fee: u16(offer.setup_fee),
+    supplier: try u16.of(offer.supplier),
+    lead_days: u8(offer.lead_days),
+    first_price: u16(price_count),
+    end_price: u16(price_count + 1 + offer.breaks.size),
+  }
+
+  (narrow, try packed(offer.min_order, offer.unit_price))
 }
 
 inline fn packed(quantity: Int, unit_price: Int) -> PackedPrice? {
