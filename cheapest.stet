@@ -17,11 +17,11 @@ part src/proofs/block, src/proofs/builder
 import crc
 import leb128
 import parallel
-import ./src/batch { Batch, are_records, has_record, is_own_record }
+import ./src/batch { Batch }
 import ./src/compact
 import ./src/deadlines { Envelopes }
 import ./src/index { Index }
-import ./src/kinds { not_compact, record_at }
+import ./src/kinds { are_records, has_record, is_own_record, not_compact, record_at }
 import ./src/limited
 import ./src/offers
 import ./src/packing { Column, width_of }

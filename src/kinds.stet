@@ -1,10 +1,20 @@
-// The three kinds of record, and the marks that tell them apart in a block.
+// The three kinds of record, and the marks that tell them apart in a block. src/choice.stet says
+// which kind an item gets.
 //
 //   a compact record  has no mark, and begins with its count of pieces (src/compact.stet)
 //   a general record  follows `not_compact` (src/record.stet)
 //   a limited record  follows `not_compact` too, and begins with `limited.mark` (src/limited.stet)
 
+part proofs/kinds
+
+import ./compact
+import ./deadlines { Envelopes }
 import ./limited
+import ./lots { Lot, are_lots_of }
+import ./offers { Offer }
+import ./proofs/unlimited { are_unlimited }
+import ./record
+import ./substitutes { stand_for }
 
 // No compact record has this many pieces.
 pub const not_compact: u8 = 255
@@ -21,4 +31,30 @@ pub inline fn record_at(block: [u8], start: Size, has_marks: Bool) -> Record {
   if not has_marks { return :general(start) }
   if block[start] != not_compact { return :compact(start) }
   if block[start + 1] == limited.mark { :limited(start + 1) } else { :general(start + 1) }
+}
+
+pub fn write_general(edit out: List<u8>, offers: [Offer], envelopes: Envelopes) {
+  proved require envelopes.are_of(offers)
+
+  claim (old out).is_prefix_of(out) and is_general(out[old out.size..], offers)
+
+  out.push(not_compact)
+  record.write(edit out, offers, envelopes)
+  proof record.moves(
+    out,
+    old out.size + 1,
+    out[old out.size..],
+    1,
+    out.size - old out.size - 1,
+    offers,
+  )
+}
+
+pub fn write_limited(edit out: List<u8>, take lots: List<Lot>, offers: ProofOnly<List<Offer>>) {
+  proved require are_lots_of(lots, offers)
+
+  claim (old out).is_prefix_of(out) and is_record(out[old out.size..], offers)
+
+  out.push(not_compact)
+  out.append(limited.record_of(lots, offers))
 }

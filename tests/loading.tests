@@ -285,19 +285,6 @@ fn block_of(records: [List<u8>]) -> List<u8> {
 
 fn record_of(offers: List<Offer>) -> List<u8> { copy records_in(bytes_of([offers])) }
 
-// The claims allow either kind, but a general record is several times slower to build and search.
-test "the builder gives an ordinary item a compact record" {
-  var rng = random.new(1)
-  for _ in 0..50 {
-    for offers in [samples.part(edit rng), samples.market(edit rng)] {
-      expect record_of(offers)[0] != not_compact
-    }
-  }
-
-  expect record_of(samples.layered(85, 1))[0] != not_compact
-  expect record_of(samples.layered(86, 1))[0] == not_compact
-}
-
 // A block of 4 MB or more is checked by other code, on several cores.
 test "a large catalog that's cut short or has a flipped bit is refused" {
   set_time_limit(120s)

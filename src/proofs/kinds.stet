@@ -1,6 +1,6 @@
-// What a batch holds, and what it means for bytes to be an item's record.
+// What it means for bytes to be an item's record.
 
-part of batch
+part of kinds
 
 pub spec fn is_general(bytes: [u8], offers: [Offer]) -> Bool {
   bytes.first() == not_compact
@@ -44,43 +44,4 @@ pub proof fn record_stays(bytes: [u8], more: [u8], start: Int, end: Int, offers:
   require bytes.is_prefix_of(more), has_record(bytes, start, end, offers)
 
   claim has_record(more, start, end, offers)
-}
-
-spec fn is_waiting(
-  next: Waiting,
-  narrow_items: NarrowItems,
-  general_records: [u8],
-  offers: [Offer],
-) -> Bool {
-  match next {
-    :narrow(place) => narrow_items.has(place) and place.source == offers and are_unlimited(offers)
-    :general(start, end) => has_record(general_records, start, end, offers)
-    :lots(lots) => are_all_lots_of(lots, offers)
-  }
-}
-
-spec fn are_waiting(
-  waiting: [Waiting],
-  narrow_items: NarrowItems,
-  general_records: [u8],
-  items: [List<Offer>],
-) -> Bool {
-  waiting.size == items.size and every at, offers in items {
-    is_waiting(waiting[at], narrow_items, general_records, offers)
-  }
-}
-
-proof fn keep_waiting(
-  waiting: [Waiting],
-  narrow_items: NarrowItems,
-  more_items: NarrowItems,
-  records: [u8],
-  more_records: [u8],
-  items: [List<Offer>],
-) {
-  require are_waiting(waiting, narrow_items, records, items),
-    more_items.keeps(narrow_items),
-    records.is_prefix_of(more_records)
-
-  claim are_waiting(waiting, more_items, more_records, items)
 }
