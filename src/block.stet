@@ -23,15 +23,17 @@ const format_name = "CHEAPST"
 // How a new block begins.
 const signature = "CHEAPST4"
 
-// Without marks, every record is a general one. A block that doesn't list its records' sizes lists
-// their starts, and has no zeros. Versions 2 and 3 are read alike, though only 3 was ever given
-// limited records.
-table Version | digit: u8 | has_marks: Bool | lists_sizes: Bool | has_own_size: Bool {
-  v1          | '1'       | false           | false             | false
-  v2          | '2'       | true            | true              | false
-  v3          | '3'       | true            | true              | false
-  v4          | '4'       | true            | true              | true
+// A block that doesn't list its records' sizes lists their starts, and has no zeros. Versions 2 and
+// 3 are read alike, though only 3 was ever given limited records.
+table Version | digit: u8 | lists_sizes: Bool | has_own_size: Bool {
+  v1          | '1'       | false             | false
+  v2          | '2'       | true              | false
+  v3          | '3'       | true              | false
+  v4          | '4'       | true              | true
 }
+
+// Without marks, every record is a general one. As a column, this would cost each lookup a load.
+inline fn Version.has_marks(self) -> Bool { self != :v1 }
 
 fn Version.records_start(self) -> Size {
   if @has_own_size { header_size } else { signature.size }

@@ -16,6 +16,7 @@
 
 part proofs/limited, proofs/limited_search
 
+import hint
 import masks
 import cpu/simd512
 import ./grid { Grid, Shape, grid_stays, is_grid, is_just_grid, put_grid, shape_at }
@@ -142,6 +143,8 @@ pub fn is_searchable(bytes: [u8], size: Size) -> Bool {
   claim never panics
   claim result == is_sound(bytes, size)
 
+  // Inlined in the loop over all records, it takes more instructions for each lot.
+  hint.no_inline()
   lots = Grid<4>.checked(bytes, 1, size) else return false
   terms = Grid<5>.checked(bytes, lots.end(), size) else return false
   if terms.end() + 3 * lots.count != size { return false }

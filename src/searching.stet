@@ -32,7 +32,7 @@ inline fn Catalog.search(self, start: Size, quantity: Quantity, deadline: Int) -
   claim never panics
   claim result == search_any(@block, @version, start, quantity, deadline)
 
-  if @version.has_marks {
+  if @version.has_marks() {
     bytes = @block[start..start + compact.reach]
     if compact.is_quick(bytes[0], quantity, deadline) {
       proof compact.reach_is_enough(@block[start..], bytes, quantity, deadline)
@@ -70,7 +70,7 @@ fn search_any(
     }
   }
 
-  match record_at(block, start, version.has_marks) {
+  match record_at(block, start, version.has_marks()) {
     :general(at) => record.lookup(block, at, quantity, deadline)
     :limited(at) => limited.lookup(block[at..], quantity, deadline)
     :compact(at) => {
