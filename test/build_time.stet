@@ -1,9 +1,10 @@
 // Checks that long items with stocks, packs or waivers build in a time that's in step with their
 // length.
 
-import cheapest { Answer, Builder, Catalog, Offer, Order, PriceBreak }
+import cheapest { Answer, Offer, PriceBreak }
 import random
 import /tests/plain
+import /tests/tools { catalog_of, order_of }
 
 data TooSlow { item: Text, ms: Int }
 data TooSteep { item: Text, micros: Int, micros_in_eighths: Int }
@@ -72,20 +73,10 @@ fn questions_of(item: Long, offers: [Offer]) -> List<(Int, Int, Answer)> {
   }
 }
 
-fn order_of(offers: [Offer], position: Int, quantity: Int, total: Int) -> Order {
-  Offer { supplier, lead_days, .. } = offers[position]
-  Order { offer: position, supplier, lead_days, quantity, total }
-}
-
-fn catalog_of(offers: [Offer]) -> Catalog {
-  var builder = Builder()
-  _ = builder.add_item(offers)
-  builder.finish()
-}
-
 fn time_to_build(offers: [Offer], times: Size) -> Duration {
+  items: List<List<Offer>> = [offers]
   start = Clock.monotonic()
-  for _ in 0..times { _ = catalog_of(offers) }
+  for _ in 0..times { _ = catalog_of(items) }
   Clock.monotonic() - start
 }
 
@@ -112,8 +103,8 @@ fn check_times(item: Str, whole: [Offer], eighth: [Offer]) {
 fn check_worked(item: Long) {
   offers = offers_of(item, item.length)
   check_times(item.name, offers, offers_of(item, item.length / 8))
-  catalog = catalog_of(offers)
-  size = catalog.bytes().size - Builder().finish().bytes().size
+  catalog = catalog_of([offers])
+  size = catalog.bytes().size - catalog_of([]).bytes().size
   if size > item.most_bytes { fail TooLarge { item: item.name, size } }
   for (quantity, deadline, answer) in questions_of(item, offers) {
     if catalog.lookup(0, quantity, deadline) != answer {
@@ -154,7 +145,7 @@ fn drawn(seed: Int, prices: Size) -> List<Offer> {
 fn check_drawn(seed: Int) {
   (item, offers) = ("seed {seed}", drawn(seed, 80_000))
   check_times(item, offers, drawn(seed, 10_000))
-  catalog = catalog_of(offers)
+  catalog = catalog_of([offers])
   var rng = random.new(seed)
   for _ in 0..20 {
     (quantity, deadline) = (1 + rng.below(1 << rng.below(21)), rng.below(13))

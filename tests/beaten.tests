@@ -1,18 +1,14 @@
-import cheapest { Answer, Offer, Order, PriceBreak }
+import cheapest { Answer, Offer, PriceBreak }
 import random
+import ./comparing { expect_plain_near_random_edges }
 import ./plain
 import ./samples
-import ./supply { catalog_of, expect_plain_answers }
+import ./tools { catalog_of, order_of }
 
 fn size_of(offers: List<Offer>) -> Int { catalog_of([offers]).bytes().size }
 
 fn answer_of(offers: List<Offer>, quantity: Int, deadline: Int = 7) -> Answer {
   catalog_of([offers]).lookup(0, quantity, deadline)
-}
-
-fn order_of(offers: [Offer], position: Int, quantity: Int, total: Int) -> Order {
-  Offer { supplier, lead_days, .. } = offers[position]
-  Order { offer: position, supplier, lead_days, quantity, total }
 }
 
 // Suppliers 60 down to 1, who differ only in their fees.
@@ -177,7 +173,7 @@ test "beaten offers add no room to an item, whatever kind of record it has" (see
 
   // A general record takes no byte for the position of a lone winner that's listed first.
   expect size_of(offers) <= size_of(originals) + 1
-  expect_plain_answers(offers, edit rng)
+  expect_plain_near_random_edges(offers, edit rng)
 }
 
 test "an item keeps its limited record where an envelope's would be larger" {

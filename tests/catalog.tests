@@ -2,35 +2,13 @@ import cheapest {
   Builder, Catalog, ConflictingBreaks, Offer, Order, PriceBreak, Query, UnknownItem,
 }
 import random
+import ./comparing { expect_plain_at_every_edge }
 import ./plain
 import ./samples
-
-fn catalog_of(items: [List<Offer>]) -> Catalog {
-  var builder = Builder()
-  for number, offers in items { expect builder.add_item(offers) == number }
-  builder.finish()
-}
+import ./tools { catalog_of }
 
 fn flat(supplier: Int, lead_days: Int, unit_price: Int) -> Offer {
   Offer { supplier, lead_days, unit_price }
-}
-
-// Compares the two versions on each side of every quantity and deadline at which something changes.
-fn expect_plain_answers(catalog: Catalog, item: Int, offers: [Offer], more_quantities: [Int]) {
-  var quantities = Set.of(more_quantities), deadlines = Set.of([Int.min_value(), Int.max_value()])
-  for offer in offers {
-    deadlines.extend([offer.lead_days - 1, offer.lead_days])
-    quantities.extend([offer.min_order - 1, offer.min_order])
-    for each in offer.breaks { quantities.extend([each.quantity - 1, each.quantity]) }
-  }
-
-  quantities.extend([1, Int.max_value()])
-  quantities.retain(quantity => quantity >= 1)
-  for deadline in deadlines {
-    for quantity in quantities {
-      expect catalog.lookup(item, quantity, deadline) == plain.answer(offers, quantity, deadline)
-    }
-  }
 }
 
 test "an offer is in time on the day of the deadline, and not a day later" {
@@ -141,7 +119,7 @@ test "an item that's refused leaves the builder as it was" {
   catalog = builder.finish()
   expect catalog.bytes() == catalog_of([[flat(3, 2, 8)]]).bytes()
   expect catalog.size == 1
-  expect_plain_answers(catalog, 0, [flat(3, 2, 8)], [])
+  expect_plain_at_every_edge(catalog, 0, [flat(3, 2, 8)], [])
 }
 
 test "a refusal names the offer by its place in the list, whenever it arrives" {
@@ -157,7 +135,7 @@ test "crowded items agree with pricing every offer" (seed: Int) {
   items = List.filled_by(3, _ => samples.crowded(edit rng))
   catalog = catalog_of(items)
   for item, offers in items {
-    expect_plain_answers(catalog, item, offers, List.filled_by(60, quantity => quantity))
+    expect_plain_at_every_edge(catalog, item, offers, List.filled_by(60, quantity => quantity))
   }
 }
 
@@ -165,46 +143,46 @@ test "numbers of every size agree with pricing every offer" (seed: Int) {
   var rng = random.new(seed)
   offers = samples.extreme(edit rng)
   quantities = List.filled_by(20, _ => samples.any_size(edit rng))
-  expect_plain_answers(catalog_of([offers]), 0, offers, quantities)
+  expect_plain_at_every_edge(catalog_of([offers]), 0, offers, quantities)
 }
 
 test "realistic items agree with pricing every offer" (seed: Int) {
   var rng = random.new(seed)
   offers = if rng.chance(0.5) { samples.part(edit rng) } else { samples.market(edit rng) }
   quantities = List.filled_by(10, _ => rng.between(1, 50_000 >> rng.below(15)))
-  expect_plain_answers(catalog_of([offers]), 0, offers, quantities)
+  expect_plain_at_every_edge(catalog_of([offers]), 0, offers, quantities)
 }
 
 test "numbers that just fit in 16 bits agree with pricing every offer" (seed: Int) {
   var rng = random.new(seed)
   offers = samples.barely_narrow(edit rng)
   quantities = List.filled_by(20, _ => samples.near_ends(65_537, edit rng))
-  expect_plain_answers(catalog_of([offers]), 0, offers, quantities)
+  expect_plain_at_every_edge(catalog_of([offers]), 0, offers, quantities)
 }
 
 test "the dearest line that fits in 16 bits is still an offer, and can be beaten by a cent" {
   dearest = Offer { ..flat(1, 1, 65_535), setup_fee: 65_534, min_order: each(1, 65_535) }
   offers = [dearest, Offer { ..dearest, supplier: 2, lead_days: 2, setup_fee: 65_533 }]
-  expect_plain_answers(catalog_of([offers]), 0, offers, [65_534, 65_535, 65_536])
+  expect_plain_at_every_edge(catalog_of([offers]), 0, offers, [65_534, 65_535, 65_536])
 }
 
 test "prices that go up and down agree with pricing every offer" (seed: Int) {
   var rng = random.new(seed)
   offers = samples.jagged(rng.below(8), rng.between(1, 50), edit rng)
-  expect_plain_answers(catalog_of([offers]), 0, offers, [])
+  expect_plain_at_every_edge(catalog_of([offers]), 0, offers, [])
 }
 
 test "items on each side of a compact record's limits agree with pricing every offer" {
   (count, tier_count) =
     each((8, 8), (13, 5), (2, 32), (2, 33), (85, 1), (86, 1), (84, 3), (85, 3), (23, 11))
   offers = samples.layered(count, tier_count)
-  expect_plain_answers(catalog_of([offers]), 0, offers, [])
+  expect_plain_at_every_edge(catalog_of([offers]), 0, offers, [])
 }
 
 test "the last of many offers can win" {
   count = each(64, 65, 256, 257)
   offers = List.filled_by(count, position => flat(position, (count - position) % 3, 300 - position))
-  expect_plain_answers(catalog_of([offers]), 0, offers, [])
+  expect_plain_at_every_edge(catalog_of([offers]), 0, offers, [])
 }
 
 test "an item may have hundreds of pieces and deadlines" {
@@ -219,7 +197,7 @@ test "an item may have hundreds of pieces and deadlines" {
 
 test "offers that each win many separate ranges agree with pricing every offer" {
   offers = samples.sawtooth(60)
-  expect_plain_answers(catalog_of([offers]), 0, offers, [])
+  expect_plain_at_every_edge(catalog_of([offers]), 0, offers, [])
 }
 
 test "such offers take no more room than README.md says" {

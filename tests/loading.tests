@@ -1,4 +1,4 @@
-import cheapest { Builder, Catalog, Offer, Query }
+import cheapest { Catalog, Offer, Query }
 import codec
 import crc
 import leb128
@@ -12,13 +12,9 @@ import /src/packing { put_column, width_of }
 import /src/record
 import ./plain
 import ./samples
+import ./tools { catalog_of }
 
-fn bytes_of(items: [List<Offer>]) -> List<u8> {
-  var builder = Builder()
-  for offers in items { _ = builder.add_item(offers) }
-  catalog = builder.finish()
-  copy catalog.bytes()
-}
+fn bytes_of(items: [List<Offer>]) -> List<u8> { copy catalog_of(items).bytes() }
 
 fn sample_items(seed: Int) -> List<List<Offer>> {
   var rng = random.new(seed)

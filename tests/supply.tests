@@ -1,15 +1,11 @@
 import cheapest { Answer, Builder, Catalog, ConflictingBreaks, Offer, Order, PriceBreak, Query }
 import random
 import ./basic_cases
+import ./comparing { expect_plain_near_random_edges, orders_up_to, tried_answer }
 import ./plain
 import ./samples
 import ./supply_cases { Case, Question }
-
-pub fn catalog_of(items: [List<Offer>]) -> Catalog {
-  var builder = Builder()
-  for number, offers in items { expect builder.add_item(offers) == number }
-  builder.finish()
-}
+import ./tools { catalog_of }
 
 test "each item that was worked by hand gets its answers" {
   for case in each(basic_cases.all(), supply_cases.all()) {
@@ -74,34 +70,6 @@ test "two prices for one quantity are refused, even from an offer that's sold ou
   expect builder.finish().bytes() == catalog_of([[good]]).bytes()
 }
 
-// Tries every order of every offer, so it assumes nothing about which are worth trying.
-pub fn tried_answer(quantity: Int, deadline: Int, all_orders: [Order]) -> Answer {
-  orders = all_orders.filter(order => order.lead_days <= deadline)
-  exact = orders.first_where(order => order.quantity == quantity)
-  extra = orders.first_where(order => order.quantity > quantity)
-  match (exact, extra, orders.max_by(order => order.quantity)?.quantity) {
-    (some(asked), some(more), _) if more.total < asked.total => :cheaper_with_extra(asked, more)
-    (some(asked), _, _) => :exact(asked)
-    (none, some(more), _) => :only_with_extra(more)
-    (none, none, some(most)) => :short(orders.filter(order => order.quantity == most)[0])
-    (none, none, none) => :unavailable
-  }
-}
-
-// Best first.
-pub fn orders_up_to(offers: [Offer], most: Int) -> List<Order> {
-  var orders = List<Order>()
-  for position, offer in offers {
-    for quantity in 1..=most {
-      if plain.best_exact([offer], quantity, offer.lead_days) is some(order) {
-        orders.push(Order { ..order, offer: position })
-      }
-    }
-  }
-
-  orders.sorted_by(order => (order.total, order.lead_days, order.quantity, order.offer))
-}
-
 test "crowded items agree with trying every order of every offer" (seed: Int) {
   var rng = random.new(seed)
   offers = samples.crowded_supply(edit rng)
@@ -116,46 +84,14 @@ test "crowded items agree with trying every order of every offer" (seed: Int) {
   }
 }
 
-// Compares the two versions around some of the quantities at which something changes.
-pub fn expect_plain_answers(offers: List<Offer>, edit rng: random.Rng) {
-  built = catalog_of([offers])
-  catalog = Catalog.from_bytes(copy built.bytes())
-  var edges: List<Int> = [1, Int.max_value()]
-  var deadlines: List<Int> = [Int.min_value(), Int.max_value()]
-  for offer in offers {
-    deadlines.extend([offer.lead_days - 1, offer.lead_days])
-    edges.extend([offer.min_order, offer.pack_size, offer.stock])
-    edges.push(offer.stock - offer.stock % offer.pack_size)
-    edges.extend(offer.breaks.map(each => Int(each.quantity)))
-    figure = offer.fee_waived_from else continue
-    for unit_price in [offer.unit_price] + offer.breaks.map(each => each.unit_price) {
-      if unit_price > 0 { edges.push(figure / unit_price) }
-    }
-  }
-
-  for _ in 0..300 {
-    edge = edges[rng.below(edges.size)]
-    quantity = if rng.chance(0.8) {
-      edge.checked_add(rng.between(-1, 1))
-    } else {
-      rng.below(max(edge, 1))
-    }
-
-    deadline = deadlines[rng.below(deadlines.size)]
-    if quantity is some(asked) and asked >= 1 {
-      expect catalog.lookup(0, asked, deadline) == plain.answer(offers, asked, deadline)
-    }
-  }
-}
-
 test "stocks and packs of every size agree with pricing every offer" (seed: Int) {
   var rng = random.new(seed)
-  expect_plain_answers(samples.extreme_supply(edit rng), edit rng)
+  expect_plain_near_random_edges(samples.extreme_supply(edit rng), edit rng)
 }
 
 test "realistic stocks and packs agree with pricing every offer" (seed: Int) {
   var rng = random.new(seed)
-  expect_plain_answers(samples.stocked(edit rng), edit rng)
+  expect_plain_near_random_edges(samples.stocked(edit rng), edit rng)
 }
 
 test "items keep their numbers when many lots fill a batch early, across several rounds of packing" {

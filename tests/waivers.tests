@@ -1,10 +1,10 @@
 import cheapest { Offer }
 import random
+import ./comparing { expect_plain_near_random_edges, orders_up_to, tried_answer }
 import ./plain
 import ./samples
-import ./supply {
-  catalog_of, expect_answers_in_one_list, expect_plain_answers, orders_up_to, tried_answer,
-}
+import ./supply { expect_answers_in_one_list }
+import ./tools { catalog_of }
 import ./waiver_cases
 
 test "each item with a waiver that was worked by hand gets its answers" {
@@ -63,13 +63,13 @@ test "crowded waivers agree with trying every order of every offer" (seed: Int) 
 test "waivers of every size agree with pricing every offer" (seed: Int) {
   var rng = random.new(seed)
   offers = each(samples.extreme(edit rng), samples.extreme_supply(edit rng))
-  expect_plain_answers(samples.with_extreme_waivers(offers, edit rng), edit rng)
+  expect_plain_near_random_edges(samples.with_extreme_waivers(offers, edit rng), edit rng)
 }
 
 test "realistic waivers agree with pricing every offer" (seed: Int) {
   var rng = random.new(seed)
   offers = each(samples.part(edit rng), samples.stocked(edit rng))
-  expect_plain_answers(samples.with_usual_waivers(offers, edit rng), edit rng)
+  expect_plain_near_random_edges(samples.with_usual_waivers(offers, edit rng), edit rng)
 }
 
 test "a usual item with waivers takes about as much room as README.md says" {
