@@ -1,7 +1,7 @@
 // Items that show the basic rules, and their answers, worked by hand.
 
 import cheapest { Offer, Order, PriceBreak }
-import ./supply_cases { Case, ask, offer, order }
+import ./cases { Case, ask, offer, order }
 
 pub fn all() -> List<Case> {
   [same_day(), one_supplier(), minimum_at_waiver(), one_winner()]

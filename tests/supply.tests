@@ -1,56 +1,9 @@
-import cheapest { Answer, Builder, Catalog, ConflictingBreaks, Offer, Order, PriceBreak, Query }
+import cheapest { Answer, Builder, ConflictingBreaks, Offer, Order, PriceBreak }
 import random
-import ./basic_cases
 import ./comparing { expect_plain_near_random_edges, orders_up_to, tried_answer }
 import ./plain
 import ./samples
-import ./supply_cases { Case, Question }
 import ./tools { catalog_of }
-
-test "each item that was worked by hand gets its answers" {
-  for case in each(basic_cases.all(), supply_cases.all()) {
-    catalog = catalog_of([case.offers])
-    for question in case.questions {
-      expect catalog.lookup(0, question.quantity, question.deadline) == question.answer
-    }
-  }
-}
-
-fn unlimited_case(supplier: Int) -> Case {
-  order = Order { offer: 0, supplier, lead_days: 1, quantity: 9, total: 27 }
-  Case {
-    offers: [Offer { supplier, lead_days: 1, unit_price: 3 }],
-    questions: [Question { quantity: 9, deadline: 7, answer: :exact(order) }],
-  }
-}
-
-// Asks one saved catalog all the questions, with an ordinary item before, between and after these.
-pub fn expect_answers_in_one_list(worked: [Case]) {
-  var cases: List<Case> = [unlimited_case(0)], queries = List<Query>(), answers = List<Answer>()
-  for case in worked { cases.extend([case, unlimited_case(cases.size << 14)]) }
-  for item, case in cases {
-    for question in case.questions {
-      queries.push(Query { item, quantity: question.quantity, deadline: question.deadline })
-      answers.push(question.answer)
-    }
-  }
-
-  built = catalog_of(cases.map(case => case.offers))
-  loaded = Catalog.from_bytes(copy built.bytes())
-  expect built.lookup_all(queries) == answers and loaded.lookup_all(queries) == answers
-}
-
-test "they get them in one list too, saved and loaded among items that use neither feature" {
-  expect_answers_in_one_list(each(basic_cases.all(), supply_cases.all()))
-}
-
-test "pricing every offer gives the answers that were worked by hand" {
-  for case in each(basic_cases.all(), supply_cases.all()) {
-    for question in case.questions {
-      expect plain.answer(case.offers, question.quantity, question.deadline) == question.answer
-    }
-  }
-}
 
 test "a short answer can't pass for a full one" {
   answer = Answer.short(Order { offer: 0, supplier: 1, lead_days: 2, quantity: 500, total: 5000 })

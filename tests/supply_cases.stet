@@ -1,22 +1,7 @@
 // Items with stock and packs, and their answers, worked by hand.
 
-import cheapest { Answer, Offer, Order, PriceBreak, Quantity }
-
-pub data Question { quantity: Quantity, deadline: Int, answer: Answer }
-pub data Case { offers: List<Offer>, questions: List<Question> }
-
-// Suppliers are named by letter, and each item lists them in order from A.
-pub fn offer(letter: u8, lead_days: Int, unit_price: Int) -> Offer {
-  Offer { supplier: letter, lead_days, unit_price }
-}
-
-pub fn order(letter: u8, lead_days: Int, quantity: Quantity, total: i128) -> Order {
-  Order { offer: letter - 'A', supplier: letter, lead_days, quantity, total }
-}
-
-pub fn ask(quantity: Quantity, answer: Answer, deadline: Int = 7) -> Question {
-  Question { quantity, deadline, answer }
-}
+import cheapest { Offer, PriceBreak }
+import ./cases { Case, ask, offer, order }
 
 pub fn all() -> List<Case> {
   [low_stock(), reels()] + uneven_terms() + rising_break() + [tied_extra(), tied_short(), largest()]

@@ -1,7 +1,7 @@
 // Items whose offers waive their fees, and their answers, worked by hand.
 
 import cheapest { Cents, Offer, PriceBreak, Quantity }
-import ./supply_cases { Case, ask, offer, order }
+import ./cases { Case, ask, offer, order }
 
 pub fn all() -> List<Case> {
   [two_suppliers(), tied(), value_at_break(), fee_comes_back(), boxes(), tied_extra()]

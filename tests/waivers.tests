@@ -3,30 +3,7 @@ import random
 import ./comparing { expect_plain_near_random_edges, orders_up_to, tried_answer }
 import ./plain
 import ./samples
-import ./supply { expect_answers_in_one_list }
 import ./tools { catalog_of }
-import ./waiver_cases
-
-test "each item with a waiver that was worked by hand gets its answers" {
-  for case in waiver_cases.all() {
-    catalog = catalog_of([case.offers])
-    for question in case.questions {
-      expect catalog.lookup(0, question.quantity, question.deadline) == question.answer
-    }
-  }
-}
-
-test "they get them in one list too, saved and loaded among items that waive nothing" {
-  expect_answers_in_one_list(waiver_cases.all())
-}
-
-test "pricing every offer gives the answers for waivers that were worked by hand" {
-  for case in waiver_cases.all() {
-    for question in case.questions {
-      expect plain.answer(case.offers, question.quantity, question.deadline) == question.answer
-    }
-  }
-}
 
 test "a waiver on an offer with no fee changes no byte of the catalog" (seed: Int) {
   var rng = random.new(seed)
