@@ -1,5 +1,9 @@
-import cheapest { Answer, Builder, ConflictingBreaks, Offer, Order, PriceBreak }
+import cheapest { Answer, Builder, Catalog, ConflictingBreaks, Offer, Order, PriceBreak }
 import random
+import /src/kinds { not_compact }
+import /src/limited
+import /src/lots { list_lots }
+import ./blocks { block_around }
 import ./comparing { expect_plain_near_random_edges, orders_up_to, tried_answer }
 import ./plain
 import ./samples
@@ -45,6 +49,26 @@ test "stocks and packs of every size agree with pricing every offer" (seed: Int)
 test "realistic stocks and packs agree with pricing every offer" (seed: Int) {
   var rng = random.new(seed)
   expect_plain_near_random_edges(samples.stocked(edit rng), edit rng)
+}
+
+test "a limited record with about 64 or 128 lots loads, and agrees with pricing every offer" {
+  count = each(63, 64, 65, 128, 129)
+  offers = samples.all_winners(count).map(offer => Offer {
+    ..offer,
+    min_order: 1 + offer.supplier * 5 % count,
+    stock: 2 * count - offer.supplier,
+    pack_size: 1 + offer.supplier % 3,
+  })
+
+  lots = list_lots(offers)
+  expect lots.size == count
+  unpruned = concat([[not_compact], limited.record_of(lots, proof_only(offers))])
+  catalog = Catalog.from_bytes(block_around([unpruned], version: each(2, 3, 4)))
+  for deadline in [0, count / 2, count] {
+    for quantity in 1..=2 * count + 1 {
+      expect catalog.lookup(0, quantity, deadline) == plain.answer(offers, quantity, deadline)
+    }
+  }
 }
 
 test "items keep their numbers when many lots fill a batch early, across several rounds of packing" {
