@@ -86,7 +86,7 @@ answers.
   numbers are below 65,535, with lead times below 255 days, at most 256 offers and an envelope of
   ordinary size. Each piece has the quantity and the deadline from which it applies, and they're
   ordered so that the first one that applies is the cheapest. A lookup compares 64 pieces at once.
-- **A general record** (src/record.stet) is for any other such item, and for all those in a version 1
+- **A general record** (src/general.stet) is for any other such item, and for all those in a version 1
   block. Each deadline has a row of bits that pick its pieces. A lookup finds its deadline and its
   quantity by binary search, and then takes the nearest set bit on each side.
 

@@ -20,13 +20,13 @@ import parallel
 import ./src/batch { Batch }
 import ./src/compact
 import ./src/deadlines { Envelopes }
+import ./src/general
 import ./src/index { Index }
 import ./src/kinds { are_records, has_record, is_own_record, not_compact, record_at }
 import ./src/limited
 import ./src/offers
 import ./src/packing { Column, width_of }
 import ./src/proofs/unlimited { are_unlimited }
-import ./src/record
 import ./src/rules { has_one_price_each, is_right }
 import ./src/substitutes { stand_for }
 

@@ -17,13 +17,13 @@ part proofs/choice
 
 import ./compact
 import ./deadlines { Envelopes }
+import ./general
 import ./kinds { has_record, is_own_record, is_record, write_general, write_limited }
 import ./lots { Lot, are_all_lots_of, list_lots }
 import ./narrow { NarrowItem, NarrowItems, Place, are_narrow }
 import ./offers { ConflictingBreaks, Offer }
 import ./proofs/unlimited { are_unlimited }
 import ./pruning { pruned }
-import ./record
 import ./rules { has_one_price_each }
 import ./substitutes { same_lots_same_answers, substitutes }
 import ./sweep { Sweep }
@@ -112,7 +112,7 @@ inline fn write_narrow(
   offers = item.widened()
   envelopes.rebuild(offers) catch _ { never }
   write_general(edit out, offers, envelopes)
-  proof record.holds_alike(out[old out.size..], 1, offers, item.source)
+  proof general.holds_alike(out[old out.size..], 1, offers, item.source)
 }
 
 // Lines 3 and 4.

@@ -2,18 +2,18 @@
 // which kind an item gets.
 //
 //   a compact record  has no mark, and begins with its count of pieces (src/compact.stet)
-//   a general record  follows `not_compact` (src/record.stet)
+//   a general record  follows `not_compact` (src/general.stet)
 //   a limited record  follows `not_compact` too, and begins with `limited.mark` (src/limited.stet)
 
 part proofs/kinds
 
 import ./compact
 import ./deadlines { Envelopes }
+import ./general
 import ./limited
 import ./lots { Lot, are_lots_of }
 import ./offers { Offer }
 import ./proofs/unlimited { are_unlimited }
-import ./record
 import ./substitutes { stand_for }
 
 // No compact record has this many pieces.
@@ -39,8 +39,8 @@ pub fn write_general(edit out: List<u8>, offers: [Offer], envelopes: Envelopes) 
   claim (old out).is_prefix_of(out) and is_general(out[old out.size..], offers)
 
   out.push(not_compact)
-  record.write(edit out, offers, envelopes)
-  proof record.moves(
+  general.write(edit out, offers, envelopes)
+  proof general.moves(
     out,
     old out.size + 1,
     out[old out.size..],

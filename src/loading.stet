@@ -189,7 +189,7 @@ inline fn is_searchable(block: [u8], version: Version, index: Index, item: Size)
   end = index.start(item + 1)
   match record_at(block, index.start(item), version.has_marks()) {
     :compact(start) => compact.is_searchable(block, start, end)
-    :general(start) => record.is_searchable(block, start, end)
+    :general(start) => general.is_searchable(block, start, end)
     :limited(start) => limited.is_searchable(block[start..], end - start)
   }
 }

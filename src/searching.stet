@@ -71,7 +71,7 @@ fn search_any(
   }
 
   match record_at(block, start, version.has_marks()) {
-    :general(at) => record.lookup(block, at, quantity, deadline)
+    :general(at) => general.lookup(block, at, quantity, deadline)
     :limited(at) => limited.lookup(block[at..], quantity, deadline)
     :compact(at) => {
       answer = compact.lookup(block[at..], quantity, deadline)

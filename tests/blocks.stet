@@ -6,8 +6,8 @@ import leb128
 import random
 import /src/compact
 import /src/deadlines { Envelopes }
+import /src/general
 import /src/packing { put_column, width_of }
-import /src/record
 import ./samples
 import ./tools { catalog_of }
 
@@ -27,7 +27,7 @@ fn in_version_1(items: [List<Offer>]) -> List<u8> {
   for offers in items {
     starts.push(bytes.size)
     envelopes.rebuild(offers)
-    record.write(edit bytes, offers, envelopes)
+    general.write(edit bytes, offers, envelopes)
   }
 
   index_start = bytes.size

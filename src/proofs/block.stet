@@ -88,9 +88,9 @@ spec fn is_sound(block: [u8], version: Version, starts: [Size], item: Int) -> Bo
 
   if not (0 <= item < starts.size - 1 and starts[item] < block.size) { return false }
   (start, end) = (starts[item], starts[item + 1])
-  if version == :v1 { return record.is_sound(block, start, end) }
+  if version == :v1 { return general.is_sound(block, start, end) }
   if is_limited_at(block, start) { return limited.is_sound(block[start + 1..], end - start - 1) }
-  if block[start] == not_compact { return record.is_sound(block, start + 1, end) }
+  if block[start] == not_compact { return general.is_sound(block, start + 1, end) }
   compact.is_sound(block[start..], end - start)
 }
 
@@ -171,8 +171,8 @@ spec fn is_made_from(block: [u8], version: Version, start: Int, item_offers: [Of
   }
 
   if not are_unlimited(item_offers) { return false }
-  if version == :v1 { return record.holds(block, start, item_offers) }
-  if block[start] == not_compact { return record.holds(block, start + 1, item_offers) }
+  if version == :v1 { return general.holds(block, start, item_offers) }
+  if block[start] == not_compact { return general.holds(block, start + 1, item_offers) }
   compact.holds(block[start..], item_offers)
 }
 
@@ -182,12 +182,12 @@ pub spec fn Catalog.holds(self, item: Int, item_offers: [Offer]) -> Bool {
 }
 
 spec fn can_search(block: [u8], version: Version, start: Int) -> Bool {
-  if version == :v1 { return record.can_search(block, start) }
+  if version == :v1 { return general.can_search(block, start) }
   0 <= start <= block.size - compact.reach
     and if is_limited_at(block, start) {
       limited.can_search(block[start + 1..])
     } else if block[start] == not_compact {
-      record.can_search(block, start + 1)
+      general.can_search(block, start + 1)
     } else {
       compact.can_search(block[start..])
     }

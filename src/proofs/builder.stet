@@ -85,8 +85,8 @@ proof fn own_record_in_block(block: [u8], starts: [Size], item: Int, item_offers
     limited.stays(own[1..], block[start + 1..], item_offers)
   } else {
     // A general record can't begin with a limited one's mark.
-    record.first_byte_is_widths(own, 1, size)
-    record.moves(own, 1, block, start + 1, size - 1, item_offers)
+    general.first_byte_is_widths(own, 1, size)
+    general.moves(own, 1, block, start + 1, size - 1, item_offers)
   }
 }
 

@@ -4,8 +4,8 @@ part of kinds
 
 pub spec fn is_general(bytes: [u8], offers: [Offer]) -> Bool {
   bytes.first() == not_compact
-    and record.is_sound(bytes, 1, bytes.size)
-    and record.holds(bytes, 1, offers)
+    and general.is_sound(bytes, 1, bytes.size)
+    and general.holds(bytes, 1, offers)
 }
 
 // These bytes are just the record of these offers, or of others that give the same answers.

@@ -1,6 +1,6 @@
 // Why a general record reads back as it was written, wherever it's copied to.
 
-part of record
+part of general
 
 proof fn widths_read_back(widths: Widths) {
   spec bits = widths.bits()

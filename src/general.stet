@@ -1,4 +1,5 @@
-// One item's envelopes as bytes, and the search in them. A record has, in this order:
+// A general record, which holds an item's envelopes whatever the size of their numbers, and the
+// search in it. It has, in this order:
 //
 //   4 bytes        seven widths of 4 bits each, as `Widths` lists them
 //   3 numbers      how many rows, pieces and winning offers there are
@@ -13,7 +14,7 @@
 // and the last piece of that row within the second count is the cheapest. The first bargain past
 // that count is the best way to order extra.
 
-part proofs/record, proofs/record_writing
+part proofs/general, proofs/general_writing
 
 import hint
 import ./deadlines { Envelopes, SharedPiece, is_row_for, seen_in }

@@ -1,6 +1,6 @@
 // What a general record means, and why searching it gives the right answer.
 
-part of record
+part of general
 
 // The format again, in numbers that can't overflow.
 
