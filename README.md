@@ -93,7 +93,7 @@ answers.
 So number your suppliers from 0, and rebuild an old catalog to get the faster lookups.
 
 With packs, the cheapest offer may change with every unit, so there's no such envelope. An item that has
-a stock, a pack or a waived fee gets **a limited record** (src/limited.stet), whatever the size of its
+a stock, a pack or a waived fee gets **a lot record** (src/lot_record.stet), whatever the size of its
 numbers. That lists *lots*, each the orders that one offer takes at one price and fee. A lookup sifts 64
 lots at once by one-byte keys, and prices the few that are left. All three kinds of record can share a
 catalog.
@@ -116,7 +116,7 @@ These are from a shared virtual machine with AVX-512, and vary by a fifth from r
 has a million items of 20 to 60 offers each, with 12 lead times. In the limited columns each item also
 has five pack sizes from 1 to 5,000, and nine offers in ten have a stock, from 0 to 4 million.
 
-| | Compact, 4 cores | Compact, 1 core | General, 4 cores | Limited, 4 cores | Limited, 1 core |
+| | Compact, 4 cores | Compact, 1 core | General, 4 cores | LotRecord, 4 cores | LotRecord, 1 core |
 |-|-:|-:|-:|-:|-:|
 | The block | 301 MB | 301 MB | 375 MB | 525 MB | 525 MB |
 | Building | 1.6 s | 3.4 s | 13 s | 15 s | 40 s |
@@ -125,7 +125,7 @@ has five pack sizes from 1 to 5,000, and nine offers in ten have a stock, from 0
 | The same in `lookup_all` | 55 ns | 95 ns | 90 ns | 210 ns | 430 ns |
 
 Those lookups mostly wait for memory. Among a thousand items one takes about 20 ns in a compact record
-and 270 ns in a limited one, and pricing every offer takes 2,500 to 4,500 ns. Among the million limited
+and 270 ns in a lot record, and pricing every offer takes 2,500 to 4,500 ns. Among the million limited
 items, pricing every offer took 5,300 ns, or seven times as long as a `lookup`. Five million of them had
 the same lookup times. Other mixes of stocks and five pack sizes took up to 950 bytes an item. The
 smallest gain was just over three times, when asking for millions of units, so that many offers are out
@@ -143,7 +143,7 @@ $2,500. These were measured together on 4 cores, on a day when the machine was f
 
 To measure it yourself, run
 `stet build bench/main.stet -o tmp/bench && tmp/bench part 1000000 tmp/catalog`. In place of `part`,
-write `costly` for general records, or `stocked`, `waived` or `stocked_waived` for limited ones.
+write `costly` for general records, or `stocked`, `waived` or `stocked_waived` for lot records.
 
 ## Items that can be slow or large
 No item is refused for its size. An item's *prices* are its offers and all of their breaks together.

@@ -23,7 +23,7 @@ import ./src/deadlines { Envelopes }
 import ./src/general
 import ./src/index { Index }
 import ./src/kinds { are_records, has_record, is_own_record, not_compact, record_at }
-import ./src/limited
+import ./src/lot_record
 import ./src/offers
 import ./src/packing { Column, width_of }
 import ./src/proofs/unlimited { are_unlimited }

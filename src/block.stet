@@ -24,7 +24,7 @@ const format_name = "CHEAPST"
 const signature = "CHEAPST4"
 
 // A block that doesn't list its records' sizes lists their starts, and has no zeros. Versions 2 and
-// 3 are read alike, though only 3 was ever given limited records.
+// 3 are read alike, though only 3 was ever given lot records.
 table Version | digit: u8 | lists_sizes: Bool | has_own_size: Bool {
   v1          | '1'       | false             | false
   v2          | '2'       | true              | false

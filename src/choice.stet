@@ -6,9 +6,9 @@
 //   2. No offer is limited, and the winners wouldn't be narrow even without the losers. It gets a
 //      general record.
 //   3. It has no substitutes (src/substitutes.stet), as when a limited offer wins somewhere. It
-//      gets a limited record.
+//      gets a lot record.
 //   4. Otherwise it gets the record of its substitutes, which is as in line 1 if they're narrow and
-//      general if not. But it gets a limited record if that's smaller.
+//      general if not. But it gets a lot record if that's smaller.
 //
 // That takes two steps. `Drafts.add` does what can't wait, since the offers are only borrowed and
 // may have to be refused. `Drafts.write` does the rest later, on any core.
@@ -18,7 +18,7 @@ part proofs/choice
 import ./compact
 import ./deadlines { Envelopes }
 import ./general
-import ./kinds { has_record, is_own_record, is_record, write_general, write_limited }
+import ./kinds { has_record, is_own_record, is_record, write_general, write_lot_record }
 import ./lots { Lot, are_all_lots_of, list_lots }
 import ./narrow { NarrowItem, NarrowItems, Place, are_narrow }
 import ./offers { ConflictingBreaks, Offer }
@@ -93,7 +93,7 @@ pub inline fn Drafts.write(
     :narrow(place) =>
       write_narrow(edit out, @narrow_items.get(place), edit scratch.sweep, edit scratch.envelopes)
     :general(start, end) => out.extend(@general_records[start..end])
-    :lots(lots) => write_lots(edit out, lots, offers, edit scratch)
+    :lots(lots) => write_from_lots(edit out, lots, offers, edit scratch)
   }
 }
 
@@ -116,7 +116,7 @@ inline fn write_narrow(
 }
 
 // Lines 3 and 4.
-fn write_lots(
+fn write_from_lots(
   edit out: List<u8>,
   lots: [Lot],
   offers: ProofOnly<List<Offer>>,
@@ -127,10 +127,10 @@ fn write_lots(
   claim (old out).is_prefix_of(out) and is_record(out[old out.size..], offers)
 
   kept = pruned(lots, offers)
-  others = substitutes(lots, kept) else return write_limited(edit out, kept, offers)
+  others = substitutes(lots, kept) else return write_lot_record(edit out, kept, offers)
   proof same_lots_same_answers(kept, others, offers)
   var listed = List<u8>(), envelope = List<u8>()
-  write_limited(edit listed, kept, offers)
+  write_lot_record(edit listed, kept, offers)
   scratch.narrow_items.clear()
   if scratch.narrow_items.add(others) is some(place) {
     item = scratch.narrow_items.get(place)

@@ -30,18 +30,18 @@ test "an item gets a general record if it has too many winners, or one with a la
   expect record_for([costly]) is :general(_)
 }
 
-test "an item gets a limited record if a winner has a stock, a pack or a waiver" {
+test "an item gets a lot record if a winner has a stock, a pack or a waiver" {
   winner = each(
     Offer { ..cheap, stock: 9 },
     Offer { ..cheap, pack_size: 2 },
     Offer { ..cheap, setup_fee: 1, fee_waived_from: 900 },
   )
 
-  expect record_for([winner]) is :limited(_)
+  expect record_for([winner]) is :lots(_)
 }
 
-test "a loser doesn't decide the kind of record, unless a limited one is smaller" {
+test "a loser doesn't decide the kind of record, unless a lot record is smaller" {
   expect record_for([each(costly, sold_out), cheap]) is :compact(_)
   expect record_for([sold_out, costly]) is :general(_)
-  expect record_for(samples.sawtooth(60) + [sold_out]) is :limited(_)
+  expect record_for(samples.sawtooth(60) + [sold_out]) is :lots(_)
 }

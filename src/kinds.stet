@@ -3,14 +3,14 @@
 //
 //   a compact record  has no mark, and begins with its count of pieces (src/compact.stet)
 //   a general record  follows `not_compact` (src/general.stet)
-//   a limited record  follows `not_compact` too, and begins with `limited.mark` (src/limited.stet)
+//   a lot record      follows it too, and begins with `lot_record.mark` (src/lot_record.stet)
 
 part proofs/kinds
 
 import ./compact
 import ./deadlines { Envelopes }
 import ./general
-import ./limited
+import ./lot_record
 import ./lots { Lot, are_lots_of }
 import ./offers { Offer }
 import ./proofs/unlimited { are_unlimited }
@@ -20,7 +20,7 @@ import ./substitutes { stand_for }
 pub const not_compact: u8 = 255
 
 // Each case has where the record itself starts, which is after any `not_compact`.
-pub type Record = compact(Size) | general(Size) | limited(Size)
+pub type Record = compact(Size) | general(Size) | lots(Size)
 
 // The record of the item whose bytes begin at `start`.
 pub inline fn record_at(block: [u8], start: Size, has_marks: Bool) -> Record {
@@ -30,7 +30,7 @@ pub inline fn record_at(block: [u8], start: Size, has_marks: Bool) -> Record {
 
   if not has_marks { return :general(start) }
   if block[start] != not_compact { return :compact(start) }
-  if block[start + 1] == limited.mark { :limited(start + 1) } else { :general(start + 1) }
+  if block[start + 1] == lot_record.mark { :lots(start + 1) } else { :general(start + 1) }
 }
 
 pub fn write_general(edit out: List<u8>, offers: [Offer], envelopes: Envelopes) {
@@ -50,11 +50,11 @@ pub fn write_general(edit out: List<u8>, offers: [Offer], envelopes: Envelopes) 
   )
 }
 
-pub fn write_limited(edit out: List<u8>, take lots: List<Lot>, offers: ProofOnly<List<Offer>>) {
+pub fn write_lot_record(edit out: List<u8>, take lots: List<Lot>, offers: ProofOnly<List<Offer>>) {
   proved require are_lots_of(lots, offers)
 
   claim (old out).is_prefix_of(out) and is_record(out[old out.size..], offers)
 
   out.push(not_compact)
-  out.append(limited.record_of(lots, offers))
+  out.append(lot_record.record_of(lots, offers))
 }

@@ -190,6 +190,6 @@ inline fn is_searchable(block: [u8], version: Version, index: Index, item: Size)
   match record_at(block, index.start(item), version.has_marks()) {
     :compact(start) => compact.is_searchable(block, start, end)
     :general(start) => general.is_searchable(block, start, end)
-    :limited(start) => limited.is_searchable(block[start..], end - start)
+    :lots(start) => lot_record.is_searchable(block[start..], end - start)
   }
 }

@@ -1,7 +1,9 @@
-// The orders that an item's offers take, when they have stocks, packs or waivers.
+// The orders that an item's offers take, listed as lots.
 //
-// An envelope can't hold these. With packs the cheapest offer may change with every unit, and an
-// envelope's record has just one fee for each offer.
+// Any offers can be listed so. Those with stocks, packs or waivers have to be, since an envelope
+// can't hold them: with packs the cheapest offer may change with every unit, and an envelope's
+// record has just one fee for each offer. Other items come this way to be rid of losers whose
+// numbers are large (src/choice.stet).
 
 part proofs/lots
 

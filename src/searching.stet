@@ -72,7 +72,7 @@ fn search_any(
 
   match record_at(block, start, version.has_marks()) {
     :general(at) => general.lookup(block, at, quantity, deadline)
-    :limited(at) => limited.lookup(block[at..], quantity, deadline)
+    :lots(at) => lot_record.lookup(block[at..], quantity, deadline)
     :compact(at) => {
       answer = compact.lookup(block[at..], quantity, deadline)
       prove every item_offers: List<Offer> {

@@ -176,7 +176,7 @@ test "beaten offers add no room to an item, whatever kind of record it has" (see
   expect_plain_near_random_edges(offers, edit rng)
 }
 
-test "an item keeps its limited record where an envelope's would be larger" {
+test "an item keeps its lot record where an envelope's would be larger" {
   count = each(60, 2000)
   offers = samples.sawtooth(count) + [Offer { ..feeless, stock: 0 }]
   expect size_of(offers) - size_of([]) <= 25 * count

@@ -1,7 +1,7 @@
 import cheapest { Answer, Builder, Catalog, ConflictingBreaks, Offer, Order, PriceBreak }
 import random
 import /src/kinds { not_compact }
-import /src/limited
+import /src/lot_record
 import /src/lots { list_lots }
 import ./blocks { block_around }
 import ./comparing { expect_plain_near_random_edges, orders_up_to, tried_answer }
@@ -51,7 +51,7 @@ test "realistic stocks and packs agree with pricing every offer" (seed: Int) {
   expect_plain_near_random_edges(samples.stocked(edit rng), edit rng)
 }
 
-test "a limited record with about 64 or 128 lots loads, and agrees with pricing every offer" {
+test "a lot record with about 64 or 128 lots loads, and agrees with pricing every offer" {
   count = each(63, 64, 65, 128, 129)
   offers = samples.all_winners(count).map(offer => Offer {
     ..offer,
@@ -62,7 +62,7 @@ test "a limited record with about 64 or 128 lots loads, and agrees with pricing 
 
   lots = list_lots(offers)
   expect lots.size == count
-  unpruned = concat([[not_compact], limited.record_of(lots, proof_only(offers))])
+  unpruned = concat([[not_compact], lot_record.record_of(lots, proof_only(offers))])
   catalog = Catalog.from_bytes(block_around([unpruned], version: each(2, 3, 4)))
   for deadline in [0, count / 2, count] {
     for quantity in 1..=2 * count + 1 {

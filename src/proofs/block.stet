@@ -79,8 +79,8 @@ spec fn are_inside(block: [u8], version: Version, starts: [Size]) -> Bool {
   }
 }
 
-spec fn is_limited_at(block: [u8], start: Int) -> Bool {
-  block.get(start) == not_compact and block.get(start + 1) == limited.mark
+spec fn is_lot_record_at(block: [u8], start: Int) -> Bool {
+  block.get(start) == not_compact and block.get(start + 1) == lot_record.mark
 }
 
 spec fn is_sound(block: [u8], version: Version, starts: [Size], item: Int) -> Bool {
@@ -89,7 +89,10 @@ spec fn is_sound(block: [u8], version: Version, starts: [Size], item: Int) -> Bo
   if not (0 <= item < starts.size - 1 and starts[item] < block.size) { return false }
   (start, end) = (starts[item], starts[item + 1])
   if version == :v1 { return general.is_sound(block, start, end) }
-  if is_limited_at(block, start) { return limited.is_sound(block[start + 1..], end - start - 1) }
+  if is_lot_record_at(block, start) {
+    return lot_record.is_sound(block[start + 1..], end - start - 1)
+  }
+
   if block[start] == not_compact { return general.is_sound(block, start + 1, end) }
   compact.is_sound(block[start..], end - start)
 }
@@ -166,8 +169,8 @@ proof fn right_for_all(
 
 spec fn is_made_from(block: [u8], version: Version, start: Int, item_offers: [Offer]) -> Bool {
   if not (0 <= start < block.size) { return false }
-  if version != :v1 and is_limited_at(block, start) {
-    return limited.holds(block[start + 1..], item_offers)
+  if version != :v1 and is_lot_record_at(block, start) {
+    return lot_record.holds(block[start + 1..], item_offers)
   }
 
   if not are_unlimited(item_offers) { return false }
@@ -184,8 +187,8 @@ pub spec fn Catalog.holds(self, item: Int, item_offers: [Offer]) -> Bool {
 spec fn can_search(block: [u8], version: Version, start: Int) -> Bool {
   if version == :v1 { return general.can_search(block, start) }
   0 <= start <= block.size - compact.reach
-    and if is_limited_at(block, start) {
-      limited.can_search(block[start + 1..])
+    and if is_lot_record_at(block, start) {
+      lot_record.can_search(block[start + 1..])
     } else if block[start] == not_compact {
       general.can_search(block, start + 1)
     } else {

@@ -81,10 +81,10 @@ proof fn own_record_in_block(block: [u8], starts: [Size], item: Int, item_offers
   own = block[start..start + size]
   if block[start] != not_compact {
     prove compact.is_record(own, item_offers)
-  } else if limited.is_record(own[1..], item_offers) {
-    limited.stays(own[1..], block[start + 1..], item_offers)
+  } else if lot_record.is_record(own[1..], item_offers) {
+    lot_record.stays(own[1..], block[start + 1..], item_offers)
   } else {
-    // A general record can't begin with a limited one's mark.
+    // A general record can't begin with a lot record's mark.
     general.first_byte_is_widths(own, 1, size)
     general.moves(own, 1, block, start + 1, size - 1, item_offers)
   }

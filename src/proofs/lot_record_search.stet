@@ -1,6 +1,6 @@
-// Why searching a limited record gives the right answer.
+// Why searching a lot record gives the right answer.
 
-part of limited
+part of lot_record
 
 spec fn shift_of(number: Natural) -> Int {
   claim 0 <= result <= 60

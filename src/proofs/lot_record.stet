@@ -1,7 +1,7 @@
-// What a limited record means, and why it reads back as it was written. Here `bytes` always starts
+// What a lot record means, and why it reads back as it was written. Here `bytes` always starts
 // at the record.
 
-part of limited
+part of lot_record
 
 spec fn lots_shape(bytes: [u8]) -> Shape { shape_at(bytes, 1, 4) }
 spec fn terms_shape(bytes: [u8]) -> Shape { shape_at(bytes, lots_shape(bytes).end(), 5) }
@@ -68,7 +68,7 @@ pub spec fn can_search(bytes: [u8]) -> Bool {
   is_sound(bytes, size_in(bytes)) and size_in(bytes) + overrun <= bytes.size
 }
 
-spec fn Limited.is_read(self) -> Bool {
+spec fn LotRecord.is_read(self) -> Bool {
   can_search(@bytes)
     and @lots.follows(lots_shape(@bytes))
     and @terms.follows(terms_shape(@bytes))

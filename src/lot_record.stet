@@ -1,5 +1,5 @@
-// The lots of an item with stocks, packs or waived fees as bytes, and the search in them. A limited
-// record has, in this order:
+// A lot record, which lists an item's lots (src/lots.stet), and the search in it. It's the only
+// kind that can hold a stock, a pack or a waiver. It has, in this order:
 //
 //   1 byte         `mark`
 //   a grid         for each lot its first, its last, its unit price and the row of its terms
@@ -14,7 +14,7 @@
 // may be in time and have its quantity in their range. The lots are in order of their first orders,
 // best first, so of those that start past the quantity it only needs one.
 
-part proofs/limited, proofs/limited_search
+part proofs/lot_record, proofs/lot_record_search
 
 import hint
 import masks
@@ -99,9 +99,9 @@ fn put_keys(edit out: List<u8>, lots: [Lot]) {
 }
 
 // `bytes` starts at the record, and goes on past its end.
-data Limited { bytes: [u8], lots: Grid<4>, terms: Grid<5>, keys_start: Size }
+data LotRecord { bytes: [u8], lots: Grid<4>, terms: Grid<5>, keys_start: Size }
 
-inline fn Limited.read(bytes: [u8]) -> Limited {
+inline fn LotRecord.read(bytes: [u8]) -> LotRecord {
   proved require can_search(bytes)
 
   claim never panics
@@ -109,15 +109,15 @@ inline fn Limited.read(bytes: [u8]) -> Limited {
 
   lots = Grid<4>.read(bytes, 1)
   terms = Grid<5>.read(bytes, lots.end())
-  Limited { bytes, lots, terms, keys_start: terms.end() }
+  LotRecord { bytes, lots, terms, keys_start: terms.end() }
 }
 
 // The keys of one kind, from the first lot's on.
-inline fn Limited.lead_keys(self) -> [u8] { @bytes[@keys_start..] }
-inline fn Limited.first_keys(self) -> [u8] { @bytes[@keys_start + @lots.count..] }
-inline fn Limited.last_keys(self) -> [u8] { @bytes[@keys_start + 2 * @lots.count..] }
+inline fn LotRecord.lead_keys(self) -> [u8] { @bytes[@keys_start..] }
+inline fn LotRecord.first_keys(self) -> [u8] { @bytes[@keys_start + @lots.count..] }
+inline fn LotRecord.last_keys(self) -> [u8] { @bytes[@keys_start + 2 * @lots.count..] }
 
-inline fn Limited.lot(self, index: Size) -> Lot {
+inline fn LotRecord.lot(self, index: Size) -> Lot {
   proved require @is_read() and index < @lots.count
 
   claim never panics
@@ -184,7 +184,7 @@ pub simd fn lookup(bytes: [u8], quantity: Quantity, deadline: Int) -> Answer {
   if deadline < 0 { return :unavailable }
 
   spec lots = lots_in(bytes)
-  record = Limited.read(bytes)
+  record = LotRecord.read(bytes)
   var best = Best {}
   for from in 0..record.lots.count by lots_at_once {
     invariant best.is_from(lots, quantity, deadline)
@@ -206,7 +206,7 @@ pub simd fn lookup(bytes: [u8], quantity: Quantity, deadline: Int) -> Answer {
 }
 
 // Searches the 64 lots that begin at `from`.
-inline fn Limited.search(self, from: Size, quantity: Quantity, deadline: Days, edit best: Best) {
+inline fn LotRecord.search(self, from: Size, quantity: Quantity, deadline: Days, edit best: Best) {
   spec lots = lots_in(@bytes)
   spec end = min(from + lots_at_once, lots.size)
   proved require @is_read() and from < @lots.count and best.is_from(lots, quantity, deadline)
@@ -261,7 +261,7 @@ inline fn Best.consider(edit self, lot: Lot, quantity: Quantity) {
 
 // Has a bit for each of the 64 lots that begin at `from`. The first mask has those that may be in
 // time and cover the quantity, and the second has those that may start at or below it.
-inline fn Limited.sift(self, from: Size, quantity: Quantity, deadline: Days) -> (u64, u64) {
+inline fn LotRecord.sift(self, from: Size, quantity: Quantity, deadline: Days) -> (u64, u64) {
   proved require @is_read() and from < @lots.count
 
   spec lots = lots_in(@bytes)
@@ -303,7 +303,7 @@ inline fn low_bits(count: Int) -> u64 {
 }
 
 // The best order of the largest quantity that can be had in time.
-inline fn Limited.largest(self, deadline: Days) -> Order? {
+inline fn LotRecord.largest(self, deadline: Days) -> Order? {
   proved require @is_read()
 
   spec lots = lots_in(@bytes)
