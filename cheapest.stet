@@ -26,7 +26,7 @@ import ./src/kinds { are_records, has_record, is_own_record, not_compact, record
 import ./src/lot_record
 import ./src/offers
 import ./src/packing { Column, width_of }
-import ./src/proofs/unlimited { are_unlimited }
+import ./src/proofs/simple { are_simple }
 import ./src/rules { has_one_price_each, is_right }
 import ./src/substitutes { stand_for }
 

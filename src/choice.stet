@@ -3,10 +3,10 @@
 //
 //   1. All its offers are narrow (src/narrow.stet). It gets a compact record, or a general one if
 //      it has too many pieces or winners for that.
-//   2. No offer is limited, and the winners wouldn't be narrow even without the losers. It gets a
-//      general record.
-//   3. It has no substitutes (src/substitutes.stet), as when a limited offer wins somewhere. It
-//      gets a lot record.
+//   2. All its offers are simple, so have no stock, pack or waiver, and its winners wouldn't be
+//      narrow even without its losers. It gets a general record.
+//   3. It has no substitutes (src/substitutes.stet), as when an offer that isn't simple wins
+//      somewhere. It gets a lot record.
 //   4. Otherwise it gets the record of its substitutes, which is as in line 1 if they're narrow and
 //      general if not. But it gets a lot record if that's smaller.
 //
@@ -22,7 +22,7 @@ import ./kinds { has_record, is_own_record, is_record, write_general, write_lot_
 import ./lots { Lot, are_all_lots_of, list_lots }
 import ./narrow { NarrowItem, NarrowItems, Place, are_narrow }
 import ./offers { ConflictingBreaks, Offer }
-import ./proofs/unlimited { are_unlimited }
+import ./proofs/simple { are_simple }
 import ./pruning { pruned }
 import ./rules { has_one_price_each }
 import ./substitutes { same_lots_same_answers, substitutes }
@@ -59,7 +59,7 @@ pub inline fn Drafts.add(edit self, offers: [Offer], edit envelopes: Envelopes) 
   claim @keeps(old self)
 
   if @narrow_items.add(offers) is some(place) { return :narrow(place) }
-  if offers.any(offer => offer.is_limited()) { return :lots(list_lots(offers)) }
+  if not offers.all(offer => offer.is_simple()) { return :lots(list_lots(offers)) }
   envelopes.rebuild(offers)
   if are_narrow(offers, envelopes.winners) { return :lots(list_lots(offers)) }
 
@@ -104,7 +104,7 @@ inline fn write_narrow(
   edit sweep: Sweep,
   edit envelopes: Envelopes,
 ) {
-  proved require item.is_faithful() and are_unlimited(item.source)
+  proved require item.is_faithful() and are_simple(item.source)
 
   claim (old out).is_prefix_of(out) and is_own_record(out[old out.size..], item.source)
 

@@ -22,7 +22,7 @@ import cpu/simd512
 import ./narrow { NarrowItem, NarrowOffer, max_days, top_quantity }
 import ./offers { Answer, Offer, Order, Quantity, total_cost }
 import ./proofs/model { Seen, serves }
-import ./proofs/unlimited { are_unlimited }
+import ./proofs/simple { are_simple }
 import ./rules { is_right }
 import ./sweep { NarrowPiece, Sweep, head, max_pieces, pieces_are_sound, pieces_serve }
 

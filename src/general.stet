@@ -24,7 +24,7 @@ import ./packing {
   put_column, width_for, width_of,
 }
 import ./proofs/model
-import ./proofs/unlimited { are_unlimited }
+import ./proofs/simple { are_simple }
 import ./rules { is_right }
 
 data Widths {
@@ -365,7 +365,7 @@ pub fn lookup(bytes: [u8], start: Size, quantity: Quantity, deadline: Int) -> An
   claim never panics
   claim terminates
   claim every offers: List<Offer> {
-    if holds(bytes, start, offers) and are_unlimited(offers) {
+    if holds(bytes, start, offers) and are_simple(offers) {
       is_right(result, offers, quantity, deadline)
     }
   }

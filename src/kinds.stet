@@ -13,7 +13,7 @@ import ./general
 import ./lot_record
 import ./lots { Lot, are_lots_of }
 import ./offers { Offer }
-import ./proofs/unlimited { are_unlimited }
+import ./proofs/simple { are_simple }
 import ./substitutes { stand_for }
 
 // No compact record has this many pieces.

@@ -7,7 +7,7 @@ import cpu/simd
 import cpu/simd512
 import ./offers { Offer, PriceBreak }
 import ./proofs/model { are_alike }
-import ./proofs/unlimited { are_unlimited }
+import ./proofs/simple { are_simple }
 import ./rules { break_reached, has_one_price_each, max_quantity, price_at }
 
 // No two narrow lines cross past this quantity, so whatever is cheapest there stays cheapest.
@@ -121,7 +121,7 @@ const price_room = max_prices + 1 + price_stride
 // Copies an item in. Returns none if it isn't narrow, or an offer has two prices for one quantity.
 pub fn NarrowItems.add(edit self, offers: [Offer]) -> Place? {
   claim if result is some(place) {
-    @has(place) and place.source == offers and are_unlimited(offers)
+    @has(place) and place.source == offers and are_simple(offers)
   }
 
   claim result is none or every offer in offers { has_one_price_each(offer.breaks) }
@@ -142,7 +142,7 @@ pub fn NarrowItems.add(edit self, offers: [Offer]) -> Place? {
   Place { first_offer, end_offer, first_price, source: proof_only(offers) }
 }
 
-// Whether the offers at these positions, which mustn't be limited, would be narrow without the
+// Whether the offers at these positions, which have to be simple, would be narrow without the
 // rest.
 pub fn are_narrow(offers: [Offer], positions: [Size]) -> Bool {
   proved require every position in positions { position < offers.size }
@@ -166,7 +166,7 @@ pub fn are_narrow(offers: [Offer], positions: [Size]) -> Bool {
 simd fn put_offers(offers: [Offer], edit out: [NarrowOffer], edit prices: [PackedPrice]) -> Size? {
   require out.size == offers.size, prices.size == price_room
 
-  claim result is none or (are_few(out) and are_unlimited(offers))
+  claim result is none or (are_few(out) and are_simple(offers))
   claim if result is some(count) {
     count <= max_prices and every at, offer in offers { is_offer(out[at], prices[..count], offer) }
   }
@@ -178,7 +178,7 @@ simd fn put_offers(offers: [Offer], edit out: [NarrowOffer], edit prices: [Packe
     invariant count == price_count_of(out[..position]) and are_few(out[..position])
 
     spec before = prices[..count]
-    if offer.is_limited() { return none }
+    if not offer.is_simple() { return none }
     (narrow, base_price) = try narrowed(offer, count)
     prices[count] = base_price
     if not put_few_breaks(offer.breaks, edit prices[count + 1..]) {

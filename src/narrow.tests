@@ -28,7 +28,7 @@ test "each number may reach its limit, and no more" {
   )
 
   expect is_narrow([offer]) == (over == 0)
-  if not offer.is_limited() { expect are_narrow([offer], [0]) == (over == 0) }
+  if offer.is_simple() { expect are_narrow([offer], [0]) == (over == 0) }
 }
 
 test "so may the counts of offers and prices" {

@@ -28,10 +28,13 @@ pub data Offer {
   fee_waived_from: Cents? = none,
 }
 
-// Whether it limits its orders by a stock or a pack, or its fee by a waiver.
-pub fn Offer.is_limited(self) -> Bool {
-  @stock < max_quantity or @pack_size > 1 or (@fee_waived_from is not none and @setup_fee > 0)
+// A simple offer has no stock, no pack, and no waiver of a fee that it charges.
+internal fn Offer.is_simple(self) -> Bool {
+  @stock == max_quantity and @pack_size == 1 and (@fee_waived_from is none or @setup_fee == 0)
 }
+
+// The package no longer uses this name. It stays because callers can reach it through `Offer`.
+pub fn Offer.is_limited(self) -> Bool { not @is_simple() }
 
 // The most units that still pay the fee at this price. It's 0 if none do.
 pub fn Offer.most_with_fee(self, unit_price: Cents) -> Int {

@@ -35,3 +35,17 @@ test "the largest total is exact" {
   most = Int.max_value()
   expect total_cost(most, most, most) == 85_070_591_730_234_615_856_620_279_821_087_277_056
 }
+
+test "an offer is simple unless it has a stock, a pack or a waiver of a fee that it charges" {
+  base = Offer { supplier: 1, lead_days: 3, unit_price: 100 }
+  (offer, is_simple) = each(
+    (base, true),
+    (Offer { ..base, setup_fee: 700 }, true),
+    (Offer { ..base, fee_waived_from: 5000 }, true),
+    (Offer { ..base, setup_fee: 700, fee_waived_from: 5000 }, false),
+    (Offer { ..base, stock: max_quantity - 1 }, false),
+    (Offer { ..base, pack_size: 2 }, false),
+  )
+
+  expect offer.is_simple() == is_simple and offer.is_limited() != is_simple
+}

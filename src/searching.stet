@@ -76,7 +76,7 @@ fn search_any(
     :compact(at) => {
       answer = compact.lookup(block[at..], quantity, deadline)
       prove every item_offers: List<Offer> {
-        if compact.holds(block[at..], item_offers) and are_unlimited(item_offers) {
+        if compact.holds(block[at..], item_offers) and are_simple(item_offers) {
           is_right(answer, item_offers, quantity, deadline)
         }
       } by {

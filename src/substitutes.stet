@@ -6,7 +6,7 @@ part proofs/substitutes
 import ./lots { Lot, Terms, are_lots_of, has_stand_in, list_lots }
 import ./narrow { max_days, max_fee }
 import ./offers { Answer, Offer, Order, PriceBreak, Quantity }
-import ./proofs/unlimited { are_unlimited }
+import ./proofs/simple { are_simple }
 import ./pruning { pruned }
 import ./rules {
   beats, can_order, charge, has_one_price_each, is_best_quote, is_right, max_quantity,
@@ -16,7 +16,7 @@ import ./rules {
 // offers. Returns none if an offer that's kept has a stock, a pack or a fee that's only sometimes
 // due.
 pub fn substitutes(lots: [Lot], kept: [Lot]) -> List<Offer>? {
-  claim if result is some(offers) { are_unlimited(offers) and are_lots_of(kept, offers) }
+  claim if result is some(offers) { are_simple(offers) and are_lots_of(kept, offers) }
   claim if result is some(offers) {
     every offer in offers { has_one_price_each(offer.breaks) }
   }
@@ -28,7 +28,7 @@ pub fn substitutes(lots: [Lot], kept: [Lot]) -> List<Offer>? {
     position = lot.terms.offer
     if position < offers.size { continue }
     rest = lots[lots.partition_point(each => each.terms.offer < position)..]
-    offer = try unlimited_offer(rest[..rest.partition_point(each => each.terms.offer == position)])
+    offer = try simple_offer(rest[..rest.partition_point(each => each.terms.offer == position)])
     offers.grow_to(position, filler)
     offers.push(offer)
   }
@@ -55,7 +55,7 @@ fn loser_to(lot: Lot) -> Offer? {
 }
 
 // The offer that has just these lots, if it needs no stock, pack or waiver.
-fn unlimited_offer(lots: [Lot]) -> Offer? {
+fn simple_offer(lots: [Lot]) -> Offer? {
   base = try lots.first()
   if base.terms.pack_size > 1
       or lots.last()?.last != max_quantity

@@ -28,13 +28,13 @@ test "an item that's sold out needs no offers, and a fee that's never due needs 
 
 test "there are none if an offer with a stock, a pack or a waiver wins somewhere" {
   sooner = Offer { ..maker, lead_days: 2 }
-  limited = each(
+  winner = each(
     Offer { ..sooner, stock: 500 },
     Offer { ..sooner, pack_size: 7 },
     Offer { ..sooner, fee_waived_from: 46 },
   )
 
-  expect substitutes_for([maker, limited]) is none
+  expect substitutes_for([maker, winner]) is none
 }
 
 test "a filler stays narrow, and is found, when the winner's numbers are at their limits" {

@@ -173,7 +173,7 @@ spec fn is_made_from(block: [u8], version: Version, start: Int, item_offers: [Of
     return lot_record.holds(block[start + 1..], item_offers)
   }
 
-  if not are_unlimited(item_offers) { return false }
+  if not are_simple(item_offers) { return false }
   if version == :v1 { return general.holds(block, start, item_offers) }
   if block[start] == not_compact { return general.holds(block, start + 1, item_offers) }
   compact.holds(block[start..], item_offers)

@@ -4,7 +4,7 @@ part of choice
 
 pub spec fn Drafts.has(self, draft: Draft, offers: [Offer]) -> Bool {
   match draft {
-    :narrow(place) => @narrow_items.has(place) and place.source == offers and are_unlimited(offers)
+    :narrow(place) => @narrow_items.has(place) and place.source == offers and are_simple(offers)
     :general(start, end) => has_record(@general_records, start, end, offers)
     :lots(lots) => are_all_lots_of(lots, offers)
   }

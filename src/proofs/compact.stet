@@ -241,9 +241,7 @@ pub proof fn answer_is_right(
   answer: Answer,
 ) {
   require Int.min_value() <= deadline <= Int.max_value()
-  require holds(bytes, offers),
-    are_unlimited(offers),
-    is_answer_in(bytes, quantity, deadline, answer)
+  require holds(bytes, offers), are_simple(offers), is_answer_in(bytes, quantity, deadline, answer)
 
   claim is_right(answer, offers, quantity, deadline)
 

@@ -173,13 +173,13 @@ proof fn lowest_is_winning(
   prove every other in 0..offers.size {
     if can_order(offers, day, other, quantity) {
       keyed != no_tier.line()
-        and not unlimited.beats(offers, other, quantity, keyed.offer % 256, quantity)
+        and not simple.beats(offers, other, quantity, keyed.offer % 256, quantity)
     }
   } by {
     prove every at, tier in tiers {
       if key_in(tier) % 256 == other and tier.covers(quantity) {
         keyed != no_tier.line()
-          and not unlimited.beats(offers, other, quantity, keyed.offer % 256, quantity)
+          and not simple.beats(offers, other, quantity, keyed.offer % 256, quantity)
       }
     } by {
       prove is_tier_of(offers, tier) and is_keyed(offers, tier.line(), quantity) and at < end

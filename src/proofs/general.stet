@@ -352,7 +352,7 @@ proof fn found_is_right(
   require is_found(bytes, plan_at(bytes, start), quantity, deadline, rows, reached, exact, extra)
 
   claim every offers: List<Offer> {
-    if holds(bytes, start, offers) and are_unlimited(offers) {
+    if holds(bytes, start, offers) and are_simple(offers) {
       is_right(Answer.of(exact, extra), offers, quantity, deadline)
     }
   } by {
@@ -390,7 +390,7 @@ proof fn found_in_envelopes(
   extra: Order?,
 ) {
   require Int.min_value() <= deadline <= Int.max_value()
-  require envelopes.are_of(offers), stores(bytes, plan, offers, envelopes), are_unlimited(offers)
+  require envelopes.are_of(offers), stores(bytes, plan, offers, envelopes), are_simple(offers)
   require is_found(bytes, plan, quantity, deadline, rows, reached, exact, extra)
 
   claim is_right(Answer.of(exact, extra), offers, quantity, deadline)

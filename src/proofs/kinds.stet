@@ -25,7 +25,7 @@ pub spec fn is_own_record(bytes: [u8], offers: [Offer]) -> Bool {
 
   claim if result { bytes.size > 0 }
 
-  (are_unlimited(offers) and (is_general(bytes, offers) or compact.is_record(bytes, offers)))
+  (are_simple(offers) and (is_general(bytes, offers) or compact.is_record(bytes, offers)))
     or (bytes.first() == not_compact and lot_record.is_record(bytes[1..], offers))
 }
 

@@ -3,7 +3,7 @@
 import ../offers { Offer }
 import ../rules { max_quantity, price_at }
 import ./model { is_bargain, is_drop, is_quiet, wins }
-import ./unlimited { beats, can_order, charge, is_supplied }
+import ./simple { beats, can_order, charge, is_supplied }
 
 pub spec data Line { offer: Int, unit_price: Int, setup_fee: Int }
 

@@ -3,8 +3,8 @@
 
 import ../offers { Answer, Offer, Order }
 import ../rules { is_right, max_quantity, price_at }
-import ./unlimited {
-  are_unlimited, beats, can_order, charge, is_best, is_best_quote, is_supplied, same_orders,
+import ./simple {
+  are_simple, beats, can_order, charge, is_best, is_best_quote, is_supplied, same_orders,
 }
 
 // A piece, as a search for one deadline sees it. The search takes the live piece with the lowest
@@ -134,7 +134,7 @@ pub proof fn search_is_right(
   exact: Order?,
   extra: Order?,
 ) {
-  require 1 <= quantity <= max_quantity, serves(pieces, offers, deadline), are_unlimited(offers)
+  require 1 <= quantity <= max_quantity, serves(pieces, offers, deadline), are_simple(offers)
   require found_exact(pieces, offers, quantity, exact), found_extra(pieces, offers, quantity, extra)
 
   claim is_right(Answer.of(exact, extra), offers, quantity, deadline)

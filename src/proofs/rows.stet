@@ -221,7 +221,7 @@ proof fn day_is_quiet(book: Book, days: [u8], pieces: [Tier], offers: [Offer], d
       if can_order(offers, day, position, quantity) {
         any other in 0..offers.size {
           can_order(offers, day - 1, other, quantity)
-            and not unlimited.beats(offers, position, quantity, other, quantity)
+            and not simple.beats(offers, position, quantity, other, quantity)
         }
       }
     }

@@ -4,7 +4,7 @@
 import ../offers { Offer, Order }
 import ../rules { max_quantity, price_at }
 
-pub spec fn are_unlimited(offers: [Offer]) -> Bool {
+pub spec fn are_simple(offers: [Offer]) -> Bool {
   every offer in offers {
     offer.stock == max_quantity
       and offer.pack_size == 1
@@ -66,7 +66,7 @@ pub spec fn is_supplied(offers: [Offer], deadline: Int, quantity: Int) -> Bool {
 }
 
 pub proof fn same_orders(offers: [Offer], deadline: Int) {
-  require are_unlimited(offers)
+  require are_simple(offers)
 
   claim every position in 0..offers.size {
     every quantity in 1..=max_quantity {
