@@ -7,14 +7,14 @@
 
 part proofs/pruning
 
+import ./lot_pieces {
+  LotPiece, is_list, loses_to, lot_at, overlaid, overlaid_at, piece_has_its_range, unbeaten,
+  unbeaten_at, wins,
+}
 import ./lots {
   Lot, are_all_lots_of, are_lots_of, cost_in, down_to_packs, is_in, is_offered, is_outdone,
 }
 import ./offers { Days, Offer, Quantity }
-import ./pieces {
-  Piece, is_list, loses_to, lot_at, overlaid, overlaid_at, piece_has_its_range, unbeaten,
-  unbeaten_at, wins,
-}
 import ./rules { always_beats, beats, can_order, charge, is_beaten, max_quantity, takes }
 
 data Turn { lead_days: Days, pack_size: Quantity }
@@ -23,7 +23,7 @@ data Turn { lead_days: Days, pack_size: Quantity }
 data Run { turn: Turn, start: Size, end: Size }
 
 // The best orders of the turns so far that have this pack size.
-data Front { pack_size: Quantity, pieces: List<Piece> }
+data Front { pack_size: Quantity, pieces: List<LotPiece> }
 
 // Cuts such orders off the ends of each lot, and drops a lot that has no others. Those in the
 // middle of a lot are left, since splitting it would take more room.
@@ -38,7 +38,7 @@ pub fn pruned(lots: [Lot], offers: ProofOnly<List<Offer>>) -> List<Lot> {
   prove are_runs_of(runs, lots) and are_by_turn(runs) and are_whole(lots)
 
   // For each lot, from its first order that's unbeaten to its last.
-  var spans: List<Piece?> = List.filled(lots.size, none), fronts = List<Front>(), start: Size = 0
+  var spans: List<LotPiece?> = List.filled(lots.size, none), fronts = List<Front>(), start: Size = 0
   proof nothing_is_done(spans, fronts, runs, lots)
   for at, run in runs {
     invariant is_done_up_to(spans, fronts, runs, lots, start)
@@ -82,7 +82,7 @@ fn runs_of(lots: [Lot]) -> List<Run> {
 
 // `runs` are all of the turn's.
 inline fn take_turn(
-  edit spans: [Piece?],
+  edit spans: [LotPiece?],
   edit fronts: List<Front>,
   runs: [Run],
   turn: Turn,
@@ -107,7 +107,7 @@ inline fn take_turn(
 
 // The best order of each quantity in these runs. Halving them keeps thousands of offers from each
 // facing all the others.
-fn best_of(runs: [Run], turn: Turn, lots: [Lot]) -> List<Piece> {
+fn best_of(runs: [Run], turn: Turn, lots: [Lot]) -> List<LotPiece> {
   proved require are_whole(lots) and are_in_turn(runs, turn, lots)
   decreases runs.size
 
@@ -117,7 +117,7 @@ fn best_of(runs: [Run], turn: Turn, lots: [Lot]) -> List<Piece> {
   if runs is [run] {
     return List.filled_by(run.end - run.start, at => {
       lot = run.start + at
-      Piece { lot, first: lots[lot].first, last: lots[lot].last }
+      LotPiece { lot, first: lots[lot].first, last: lots[lot].last }
     })
   }
 
@@ -134,7 +134,12 @@ fn best_of(runs: [Run], turn: Turn, lots: [Lot]) -> List<Piece> {
 }
 
 // The orders that no earlier turn beats.
-fn past_fronts(take pieces: List<Piece>, turn: Turn, fronts: [Front], lots: [Lot]) -> List<Piece> {
+fn past_fronts(
+  take pieces: List<LotPiece>,
+  turn: Turn,
+  fronts: [Front],
+  lots: [Lot],
+) -> List<LotPiece> {
   proved require are_from_turn(pieces, lots, turn) and are_fronts(fronts, lots, turn.lead_days)
 
   claim are_from_turn(result, lots, turn)
@@ -154,7 +159,7 @@ fn past_fronts(take pieces: List<Piece>, turn: Turn, fronts: [Front], lots: [Lot
   pieces
 }
 
-inline fn widen(edit spans: [Piece?], winners: [Piece], lots: ProofOnly<List<Lot>>) {
+inline fn widen(edit spans: [LotPiece?], winners: [LotPiece], lots: ProofOnly<List<Lot>>) {
   proved require are_spans(spans, lots) and every piece in winners { is_span(piece, lots) }
 
   claim are_spans(spans, lots) and are_wider(spans, old spans)
@@ -162,7 +167,7 @@ inline fn widen(edit spans: [Piece?], winners: [Piece], lots: ProofOnly<List<Lot
 
   for piece in winners {
     span = spans[piece.lot] else piece
-    spans[piece.lot] = Piece {
+    spans[piece.lot] = LotPiece {
       ..piece,
       first: min(span.first, piece.first),
       last: max(span.last, piece.last),
@@ -172,7 +177,7 @@ inline fn widen(edit spans: [Piece?], winners: [Piece], lots: ProofOnly<List<Lot
 
 inline fn add_to_front(
   edit fronts: List<Front>,
-  take winners: List<Piece>,
+  take winners: List<LotPiece>,
   turn: Turn,
   lots: ProofOnly<List<Lot>>,
 ) {
@@ -193,7 +198,7 @@ inline fn add_to_front(
 const short_quantity = 65_535
 const few_lots = 8
 
-fn cut_to(spans: [Piece?], lots: [Lot]) -> List<Lot> {
+fn cut_to(spans: [LotPiece?], lots: [Lot]) -> List<Lot> {
   proved require are_whole(lots) and are_spans(spans, lots)
 
   claim are_cut_to(result, spans, lots)

@@ -79,18 +79,18 @@ proof fn turn_is_whole(runs: [Run], lots: [Lot], start: Int, end: Int) {
 }
 
 // The lot that the pieces name at this quantity.
-spec fn named(pieces: [Piece], lots: [Lot], quantity: Int) -> Lot? {
+spec fn named(pieces: [LotPiece], lots: [Lot], quantity: Int) -> Lot? {
   lots.get(try lot_at(pieces, quantity))
 }
 
 // The pieces have an order of this quantity that the lot's doesn't beat.
-spec fn matches(pieces: [Piece], lots: [Lot], lot: Lot, quantity: Int) -> Bool {
+spec fn matches(pieces: [LotPiece], lots: [Lot], lot: Lot, quantity: Int) -> Bool {
   named(pieces, lots, quantity) is some(own) and not wins(lot, own, quantity)
 }
 
 // Each order in the pieces is one of a lot with this pack size, that takes first_day..=last_day.
 spec fn are_from(
-  pieces: [Piece],
+  pieces: [LotPiece],
   lots: [Lot],
   pack_size: Quantity,
   first_day: Int,
@@ -106,12 +106,12 @@ spec fn are_from(
   }
 }
 
-spec fn are_from_turn(pieces: [Piece], lots: [Lot], turn: Turn) -> Bool {
+spec fn are_from_turn(pieces: [LotPiece], lots: [Lot], turn: Turn) -> Bool {
   are_from(pieces, lots, turn.pack_size, turn.lead_days, turn.lead_days)
 }
 
 proof fn pieces_are_of(
-  pieces: [Piece],
+  pieces: [LotPiece],
   lots: [Lot],
   pack_size: Quantity,
   first_day: Int,
@@ -124,23 +124,23 @@ proof fn pieces_are_of(
   }
 }
 
-spec fn matches_all(pieces: [Piece], lots: [Lot], lot: Lot) -> Bool {
+spec fn matches_all(pieces: [LotPiece], lots: [Lot], lot: Lot) -> Bool {
   every quantity in 1..=max_quantity {
     not has_order(lot, quantity) or matches(pieces, lots, lot, quantity)
   }
 }
 
-spec fn is_best_of(pieces: [Piece], runs: [Run], lots: [Lot]) -> Bool {
+spec fn is_best_of(pieces: [LotPiece], runs: [Run], lots: [Lot]) -> Bool {
   every index, lot in lots {
     not is_in_a_run(runs, index) or matches_all(pieces, lots, lot)
   }
 }
 
 proof fn halves_join(
-  best: [Piece],
-  left: [Piece],
-  right: [Piece],
-  rest: [Piece],
+  best: [LotPiece],
+  left: [LotPiece],
+  right: [LotPiece],
+  rest: [LotPiece],
   runs: [Run],
   half: Int,
   turn: Turn,
@@ -189,8 +189,8 @@ spec fn loses_to_any(lot: Lot, fronts: [Front], lots: [Lot], quantity: Int) -> B
 
 // `rest` has the orders in `pieces` that none of the fronts beats.
 spec fn are_past(
-  rest: [Piece],
-  pieces: [Piece],
+  rest: [LotPiece],
+  pieces: [LotPiece],
   fronts: [Front],
   lots: [Lot],
   pack_size: Quantity,
@@ -205,7 +205,7 @@ spec fn are_past(
 
 // No rival beats a winner, and each other order of the turn is no better than a winner or loses to
 // a front.
-spec fn are_winners(winners: [Piece], fronts: [Front], lots: [Lot], turn: Turn) -> Bool {
+spec fn are_winners(winners: [LotPiece], fronts: [Front], lots: [Lot], turn: Turn) -> Bool {
   are_from_turn(winners, lots, turn)
     and (every quantity in 1..=max_quantity {
       if divides(turn.pack_size, quantity) and named(winners, lots, quantity) is some(lot) {
@@ -222,8 +222,8 @@ spec fn are_winners(winners: [Piece], fronts: [Front], lots: [Lot], turn: Turn) 
 }
 
 proof fn rest_are_winners(
-  winners: [Piece],
-  best: [Piece],
+  winners: [LotPiece],
+  best: [LotPiece],
   fronts: [Front],
   lots: [Lot],
   turn: Turn,
@@ -252,7 +252,7 @@ proof fn rest_are_winners(
 spec fn have_winners(
   fronts: [Front],
   before: [Front],
-  winners: [Piece],
+  winners: [LotPiece],
   pack_size: Quantity,
 ) -> Bool {
   before.size <= fronts.size
@@ -270,7 +270,12 @@ spec fn have_winners(
     }
 }
 
-spec fn is_overlaid(pieces: [Piece], held: [Piece], winners: [Piece], pack_size: Quantity) -> Bool {
+spec fn is_overlaid(
+  pieces: [LotPiece],
+  held: [LotPiece],
+  winners: [LotPiece],
+  pack_size: Quantity,
+) -> Bool {
   every quantity in 1..=max_quantity {
     not divides(pack_size, quantity)
       or lot_at(pieces, quantity) == overlaid_at(held, winners, quantity)
@@ -280,7 +285,7 @@ spec fn is_overlaid(pieces: [Piece], held: [Piece], winners: [Piece], pack_size:
 proof fn stays_matched(
   fronts: [Front],
   before: [Front],
-  winners: [Piece],
+  winners: [LotPiece],
   lots: [Lot],
   turn: Turn,
   lot: Lot,
@@ -309,7 +314,7 @@ proof fn stays_matched(
 proof fn turn_is_matched(
   fronts: [Front],
   before: [Front],
-  winners: [Piece],
+  winners: [LotPiece],
   lots: [Lot],
   turn: Turn,
 ) {
@@ -335,14 +340,14 @@ proof fn turn_is_matched(
 
 // Spans
 
-spec fn is_span(span: Piece, lots: [Lot]) -> Bool {
+spec fn is_span(span: LotPiece, lots: [Lot]) -> Bool {
   lots.get(span.lot) is some(lot)
     and span.first <= span.last
     and has_order(lot, span.first)
     and is_unbeaten(lots, lot, span.last)
 }
 
-proof fn winners_are_spans(winners: [Piece], fronts: [Front], lots: [Lot], turn: Turn) {
+proof fn winners_are_spans(winners: [LotPiece], fronts: [Front], lots: [Lot], turn: Turn) {
   require are_winners(winners, fronts, lots, turn)
 
   claim every at in 0..winners.size { is_span(winners[at], lots) } by {
@@ -350,33 +355,33 @@ proof fn winners_are_spans(winners: [Piece], fronts: [Front], lots: [Lot], turn:
   }
 }
 
-spec fn are_spans(spans: [Piece?], lots: [Lot]) -> Bool {
+spec fn are_spans(spans: [LotPiece?], lots: [Lot]) -> Bool {
   spans.size == lots.size and every index, found in spans {
     found is not some(span) or (span.lot == index and is_span(span, lots))
   }
 }
 
-spec fn spans_have(spans: [Piece?], index: Int, first: Int, last: Int) -> Bool {
+spec fn spans_have(spans: [LotPiece?], index: Int, first: Int, last: Int) -> Bool {
   0 <= index < spans.size
     and spans[index] is some(span)
     and span.first <= first
     and last <= span.last
 }
 
-spec fn are_wider(spans: [Piece?], before: [Piece?]) -> Bool {
+spec fn are_wider(spans: [LotPiece?], before: [LotPiece?]) -> Bool {
   every index, found in before {
     found is not some(span) or spans_have(spans, index, span.first, span.last)
   }
 }
 
-spec fn is_spanned(spans: [Piece?], lots: [Lot], position: Int, quantity: Int) -> Bool {
+spec fn is_spanned(spans: [LotPiece?], lots: [Lot], position: Int, quantity: Int) -> Bool {
   any index in 0..lots.size {
     lots[index].terms.offer == position and spans_have(spans, index, quantity, quantity)
   }
 }
 
 // The spans have every unbeaten order whose turn has passed.
-spec fn span_before(spans: [Piece?], lots: [Lot], days: Int, pack_size: Int) -> Bool {
+spec fn span_before(spans: [LotPiece?], lots: [Lot], days: Int, pack_size: Int) -> Bool {
   every lot in lots {
     every quantity in 1..=max_quantity {
       if is_before(turn_of(lot), days, pack_size) and is_unbeaten(lots, lot, quantity) {
@@ -387,9 +392,9 @@ spec fn span_before(spans: [Piece?], lots: [Lot], days: Int, pack_size: Int) -> 
 }
 
 proof fn turn_is_spanned(
-  spans: [Piece?],
-  before: [Piece?],
-  winners: [Piece],
+  spans: [LotPiece?],
+  before: [LotPiece?],
+  winners: [LotPiece],
   fronts: [Front],
   lots: [Lot],
   turn: Turn,
@@ -403,7 +408,7 @@ proof fn turn_is_spanned(
 
 // Every turn before this lead time and pack size has been taken.
 spec fn is_done_before(
-  spans: [Piece?],
+  spans: [LotPiece?],
   fronts: [Front],
   lots: [Lot],
   days: Int,
@@ -418,7 +423,13 @@ spec fn is_done_before(
 }
 
 // The turns of the runs before `at` have been taken.
-spec fn is_done_up_to(spans: [Piece?], fronts: [Front], runs: [Run], lots: [Lot], at: Int) -> Bool {
+spec fn is_done_up_to(
+  spans: [LotPiece?],
+  fronts: [Front],
+  runs: [Run],
+  lots: [Lot],
+  at: Int,
+) -> Bool {
   is_boundary(runs, at)
     and if runs.get(at) is some(run) {
       is_done_before(spans, fronts, lots, run.turn.lead_days, run.turn.pack_size)
@@ -427,14 +438,14 @@ spec fn is_done_up_to(spans: [Piece?], fronts: [Front], runs: [Run], lots: [Lot]
     }
 }
 
-proof fn nothing_is_done(spans: [Piece?], fronts: [Front], runs: [Run], lots: [Lot]) {
+proof fn nothing_is_done(spans: [LotPiece?], fronts: [Front], runs: [Run], lots: [Lot]) {
   require are_runs_of(runs, lots), are_by_turn(runs), fronts.is_empty()
   require spans.size == lots.size, every span in spans { span is none }
 
   claim is_done_up_to(spans, fronts, runs, lots, 0)
 }
 
-proof fn next_turn(spans: [Piece?], fronts: [Front], runs: [Run], lots: [Lot], at: Int) {
+proof fn next_turn(spans: [LotPiece?], fronts: [Front], runs: [Run], lots: [Lot], at: Int) {
   require are_runs_of(runs, lots), are_by_turn(runs), at > 0, is_boundary(runs, at)
   require is_done_before(
     spans,
@@ -450,7 +461,7 @@ proof fn next_turn(spans: [Piece?], fronts: [Front], runs: [Run], lots: [Lot], a
 // From lots to offers
 
 // `kept` is a whole number of packs of the span's lot, and has all of the span.
-spec fn is_cut_to(kept: Lot, span: Piece, lots: [Lot]) -> Bool {
+spec fn is_cut_to(kept: Lot, span: LotPiece, lots: [Lot]) -> Bool {
   lots.get(span.lot) is some(lot)
     and kept == Lot { ..lot, first: kept.first, last: span.last }
     and kept.first <= span.first
@@ -459,7 +470,7 @@ spec fn is_cut_to(kept: Lot, span: Piece, lots: [Lot]) -> Bool {
 
 proof fn order_is_kept(
   kept: [Lot],
-  spans: [Piece?],
+  spans: [LotPiece?],
   lots: [Lot],
   offers: [Offer],
   position: Int,
@@ -508,7 +519,7 @@ proof fn offer_is_unbeaten(lot: Lot, lots: [Lot], offers: [Offer], quantity: Qua
 
 proof fn kept_are_right(
   kept: [Lot],
-  spans: [Piece?],
+  spans: [LotPiece?],
   fronts: [Front],
   lots: [Lot],
   offers: [Offer],
@@ -537,7 +548,7 @@ proof fn kept_are_right(
   }
 }
 
-spec fn are_cut_to(kept: [Lot], spans: [Piece?], lots: [Lot]) -> Bool {
+spec fn are_cut_to(kept: [Lot], spans: [LotPiece?], lots: [Lot]) -> Bool {
   (every found in spans {
     found is not some(span) or any rest in kept { is_cut_to(rest, span, lots) }
   })

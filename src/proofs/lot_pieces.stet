@@ -1,6 +1,6 @@
 // What a list of pieces says about each quantity.
 
-part of pieces
+part of lot_pieces
 
 // The rival's order of this quantity is cheaper. Or they tie, and it's sooner, or then listed
 // first.
@@ -10,7 +10,7 @@ pub spec fn wins(rival: Lot, lot: Lot, quantity: Int) -> Bool {
 }
 
 // The index of the lot that has a piece at this quantity.
-pub spec fn lot_at(pieces: [Piece], quantity: Int) -> Size? {
+pub spec fn lot_at(pieces: [LotPiece], quantity: Int) -> Size? {
   claim if result is some(lot) {
     any piece in pieces { piece.lot == lot and piece.first <= quantity <= piece.last }
   }
@@ -23,25 +23,25 @@ pub spec fn lot_at(pieces: [Piece], quantity: Int) -> Size? {
   }
 }
 
-pub spec fn is_piece(piece: Piece, pack_size: Quantity) -> Bool {
+pub spec fn is_piece(piece: LotPiece, pack_size: Quantity) -> Bool {
   piece.first <= piece.last and piece.first % pack_size == 0 and piece.last % pack_size == 0
 }
 
-pub spec fn are_rising(pieces: [Piece]) -> Bool {
+pub spec fn are_rising(pieces: [LotPiece]) -> Bool {
   (every piece in pieces { piece.first <= piece.last }) and every later in 0..pieces.size {
     every at in 0..later { pieces[at].last < pieces[later].first }
   }
 }
 
-pub spec fn is_list(pieces: [Piece], pack_size: Quantity) -> Bool {
+pub spec fn is_list(pieces: [LotPiece], pack_size: Quantity) -> Bool {
   are_rising(pieces) and every piece in pieces { is_piece(piece, pack_size) }
 }
 
-pub spec fn are_of(pieces: [Piece], lots: [Lot]) -> Bool {
+pub spec fn are_of(pieces: [LotPiece], lots: [Lot]) -> Bool {
   every piece in pieces { piece.lot < lots.size }
 }
 
-pub proof fn piece_has_its_range(pieces: [Piece], at: Int) {
+pub proof fn piece_has_its_range(pieces: [LotPiece], at: Int) {
   require are_rising(pieces), 0 <= at < pieces.size
 
   claim every quantity in pieces[at].first..=pieces[at].last {
@@ -50,30 +50,35 @@ pub proof fn piece_has_its_range(pieces: [Piece], at: Int) {
 }
 
 // One of the rivals beats the lot's order of this quantity.
-pub spec fn loses_to(lot: Lot, rivals: [Piece], lots: [Lot], quantity: Int) -> Bool {
+pub spec fn loses_to(lot: Lot, rivals: [LotPiece], lots: [Lot], quantity: Int) -> Bool {
   lot_at(rivals, quantity) is some(index)
     and lots.get(index) is some(rival)
     and wins(rival, lot, quantity)
 }
 
-pub spec fn unbeaten_at(pieces: [Piece], rivals: [Piece], lots: [Lot], quantity: Int) -> Size? {
+pub spec fn unbeaten_at(
+  pieces: [LotPiece],
+  rivals: [LotPiece],
+  lots: [Lot],
+  quantity: Int,
+) -> Size? {
   index = try lot_at(pieces, quantity)
   if loses_to(try lots.get(index), rivals, lots, quantity) { none } else { index }
 }
 
-pub spec fn overlaid_at(held: [Piece], winners: [Piece], quantity: Int) -> Size? {
+pub spec fn overlaid_at(held: [LotPiece], winners: [LotPiece], quantity: Int) -> Size? {
   lot_at(winners, quantity) else lot_at(held, quantity)
 }
 
-spec fn ends_by(pieces: [Piece], end: Int) -> Bool {
+spec fn ends_by(pieces: [LotPiece], end: Int) -> Bool {
   every piece in pieces { piece.last <= end }
 }
 
 // `out` is the answer of `unbeaten` for the quantities up to `end`.
 spec fn is_unbeaten_to(
-  out: [Piece],
-  pieces: [Piece],
-  rivals: [Piece],
+  out: [LotPiece],
+  pieces: [LotPiece],
+  rivals: [LotPiece],
   pack_size: Quantity,
   lots: [Lot],
   end: Int,
@@ -86,10 +91,10 @@ spec fn is_unbeaten_to(
 
 // `out` is `before` and then the piece's unbeaten orders up to `end`.
 spec fn has_unbeaten(
-  out: [Piece],
-  before: [Piece],
-  piece: Piece,
-  rivals: [Piece],
+  out: [LotPiece],
+  before: [LotPiece],
+  piece: LotPiece,
+  rivals: [LotPiece],
   pack_size: Quantity,
   lots: [Lot],
   end: Int,
@@ -106,7 +111,7 @@ spec fn has_unbeaten(
 }
 
 // The first `count` pieces end by `end`, and the rest begin past it.
-spec fn has_passed(pieces: [Piece], count: Int, end: Int) -> Bool {
+spec fn has_passed(pieces: [LotPiece], count: Int, end: Int) -> Bool {
   0 <= end <= max_quantity
     and 0 <= count <= pieces.size
     and (count == 0 or pieces[count - 1].last <= end)
@@ -115,9 +120,9 @@ spec fn has_passed(pieces: [Piece], count: Int, end: Int) -> Bool {
 
 // `out` is the answer of `overlaid` for the quantities up to `end`.
 spec fn is_overlaid_to(
-  out: [Piece],
-  held: [Piece],
-  winners: [Piece],
+  out: [LotPiece],
+  held: [LotPiece],
+  winners: [LotPiece],
   pack_size: Quantity,
   end: Int,
 ) -> Bool {

@@ -1,17 +1,22 @@
 // Lists of pieces of lots, by rising quantity. Each list has one pack size, and at most one order
 // of each quantity, so two lists are compared in a single pass.
 
-part proofs/pieces
+part proofs/lot_pieces
 
 import ./lots { Lot, cost_in, down_to_packs }
 import ./offers { Quantity }
 import ./rules { max_quantity }
 
 // The orders from `first` to `last` of the lot at index `lot` among its item's.
-pub data Piece { lot: Size, first: Quantity, last: Quantity }
+pub data LotPiece { lot: Size, first: Quantity, last: Quantity }
 
 // Returns the orders in `pieces` that the rival with the same quantity, if any, doesn't beat.
-pub fn unbeaten(pieces: [Piece], rivals: [Piece], pack_size: Quantity, lots: [Lot]) -> List<Piece> {
+pub fn unbeaten(
+  pieces: [LotPiece],
+  rivals: [LotPiece],
+  pack_size: Quantity,
+  lots: [Lot],
+) -> List<LotPiece> {
   proved require is_list(pieces, pack_size) and are_rising(rivals)
   proved require are_of(pieces, lots) and are_of(rivals, lots)
 
@@ -21,7 +26,7 @@ pub fn unbeaten(pieces: [Piece], rivals: [Piece], pack_size: Quantity, lots: [Lo
       or lot_at(result, quantity) == unbeaten_at(pieces, rivals, lots, quantity)
   }
 
-  var out = List<Piece>(), passed: Size = 0
+  var out = List<LotPiece>(), passed: Size = 0
   out.reserve(pieces.size)
   for at, piece in pieces {
     spec end = if at == 0 { 0 } else { pieces[at - 1].last }
@@ -40,9 +45,9 @@ pub fn unbeaten(pieces: [Piece], rivals: [Piece], pack_size: Quantity, lots: [Lo
 
 // The first `passed` rivals are those that end before the piece.
 inline fn add_unbeaten(
-  edit out: List<Piece>,
-  piece: Piece,
-  rivals: [Piece],
+  edit out: List<LotPiece>,
+  piece: LotPiece,
+  rivals: [LotPiece],
   passed: Size,
   pack_size: Quantity,
   lots: [Lot],
@@ -80,7 +85,7 @@ inline fn add_unbeaten(
 }
 
 // Returns the winners, and the orders in `held` of the quantities that no winner has.
-pub fn overlaid(held: [Piece], winners: [Piece], pack_size: Quantity) -> List<Piece> {
+pub fn overlaid(held: [LotPiece], winners: [LotPiece], pack_size: Quantity) -> List<LotPiece> {
   proved require is_list(held, pack_size) and is_list(winners, pack_size)
 
   claim is_list(result, pack_size)
@@ -89,7 +94,7 @@ pub fn overlaid(held: [Piece], winners: [Piece], pack_size: Quantity) -> List<Pi
   }
 
   // The quantities up to `done` are settled.
-  var out = List<Piece>(), next: Size = 0, done = 0
+  var out = List<LotPiece>(), next: Size = 0, done = 0
   out.reserve(held.size + winners.size)
   for at, piece in held {
     invariant is_overlaid_to(out, held, winners, pack_size, done)
@@ -146,7 +151,13 @@ pub fn overlaid(held: [Piece], winners: [Piece], pack_size: Quantity) -> List<Pi
 }
 
 // Adds the piece's orders that are above `done` and at most `end`, if there are any.
-inline fn add_part(edit out: List<Piece>, piece: Piece, done: Int, end: Int, pack_size: Quantity) {
+inline fn add_part(
+  edit out: List<LotPiece>,
+  piece: LotPiece,
+  done: Int,
+  end: Int,
+  pack_size: Quantity,
+) {
   proved require is_list(out, pack_size) and is_piece(piece, pack_size) and ends_by(out, done)
   proved require piece.first - 1 <= done and end <= piece.last
 
@@ -161,7 +172,7 @@ inline fn add_part(edit out: List<Piece>, piece: Piece, done: Int, end: Int, pac
   last = if end == piece.last { end } else { down_to_packs(end, pack_size) }
   if last <= done { return }
   first = if done < piece.first { piece.first } else { (done + 1).round_up(pack_size) }
-  out.push(Piece { ..piece, first, last })
+  out.push(LotPiece { ..piece, first, last })
 }
 
 // The quantities in low..=high at which the rival's line wins.

@@ -9,7 +9,7 @@ fn lots_of(prices: [(Int, Int)], pack_size: Int) -> List<Lot> {
   })
 }
 
-fn piece(lot: Size, first: Int, last: Int) -> Piece { Piece { lot, first, last } }
+fn piece(lot: Size, first: Int, last: Int) -> LotPiece { LotPiece { lot, first, last } }
 
 test "a piece is split around a cheaper rival, in whole packs, and a dearer one changes nothing" {
   lots = lots_of([(9, 0), (5, 0), (10, 0)], 10)
