@@ -11,7 +11,7 @@ import ./offers {
 }
 import ./proofs/lines { Line, Rank }
 import ./proofs/model { Seen, is_bargain, serves }
-import ./proofs/simple { can_order, is_supplied }
+import ./proofs/simple { can_order_if_simple, is_supplied_if_simple }
 import ./rules { has_one_price_each, max_quantity, price_at }
 
 // A piece of the envelopes of the rows in first_row..end_row. `winner` is an index into `winners`.

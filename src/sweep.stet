@@ -19,7 +19,7 @@ import ./narrow {
 import ./offers { Offer }
 import ./proofs/lines { Line, Rank }
 import ./proofs/model { Seen, is_bargain, serves }
-import ./proofs/simple { can_order, is_supplied }
+import ./proofs/simple { beats_if_simple, can_order_if_simple, is_supplied_if_simple }
 import ./rules { max_quantity, price_at }
 
 pub const max_pieces = 254

@@ -142,7 +142,7 @@ spec fn is_span(offers: [Offer], day: Int, piece: Tier) -> Bool {
       and lines.spans(offers, day, real_line(piece.line()), piece.first, span_end(piece))
   } else {
     piece.first == 1
-      and every quantity in 1..=span_end(piece) { not is_supplied(offers, day, quantity) }
+      and every quantity in 1..=span_end(piece) { not is_supplied_if_simple(offers, day, quantity) }
   }
 }
 
@@ -163,7 +163,7 @@ proof fn lowest_is_winning(
   require 1 <= quantity <= top_quantity, is_lowest_at(keyed, offers, tiers, end, 0, 0, quantity)
 
   claim if keyed.setup_fee == lanes.unsupplied {
-    not is_supplied(offers, day, quantity)
+    not is_supplied_if_simple(offers, day, quantity)
   } else {
     lines.is_winning(offers, day, real_line(keyed), quantity)
       and is_keyed(offers, keyed, quantity)
@@ -171,15 +171,15 @@ proof fn lowest_is_winning(
   }
 
   prove every other in 0..offers.size {
-    if can_order(offers, day, other, quantity) {
+    if can_order_if_simple(offers, day, other, quantity) {
       keyed != no_tier.line()
-        and not simple.beats(offers, other, quantity, keyed.offer % 256, quantity)
+        and not beats_if_simple(offers, other, quantity, keyed.offer % 256, quantity)
     }
   } by {
     prove every at, tier in tiers {
       if key_in(tier) % 256 == other and tier.covers(quantity) {
         keyed != no_tier.line()
-          and not simple.beats(offers, other, quantity, keyed.offer % 256, quantity)
+          and not beats_if_simple(offers, other, quantity, keyed.offer % 256, quantity)
       }
     } by {
       prove is_tier_of(offers, tier) and is_keyed(offers, tier.line(), quantity) and at < end
@@ -241,7 +241,7 @@ spec fn is_winning_piece(offers: [Offer], day: Int, piece: Tier, quantity: Int) 
       and is_keyed(offers, piece.line(), quantity)
       and day_in(piece) <= day
   } else {
-    not is_supplied(offers, day, quantity)
+    not is_supplied_if_simple(offers, day, quantity)
   }
 }
 

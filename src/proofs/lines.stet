@@ -3,7 +3,7 @@
 import ../offers { Offer }
 import ../rules { max_quantity, price_at }
 import ./model { is_bargain, is_drop, is_quiet, wins }
-import ./simple { beats, can_order, charge, is_supplied }
+import ./simple { beats_if_simple, can_order_if_simple, charge_if_simple, is_supplied_if_simple }
 
 pub spec data Line { offer: Int, unit_price: Int, setup_fee: Int }
 
@@ -37,7 +37,7 @@ pub spec fn is_lowest(offers: [Offer], day: Int, next: Int, found: Line?, quanti
       or (is_added(offers, day, next, line.offer) and is_offered(offers, line, quantity)))
     and every other in 0..offers.size {
       if is_added(offers, day, next, other) and offers[other].min_order <= quantity {
-        found is some(best) and not beats(offers, other, quantity, best.offer, quantity)
+        found is some(best) and not beats_if_simple(offers, other, quantity, best.offer, quantity)
       }
     }
 }
@@ -70,7 +70,7 @@ pub proof fn lowest_stays(
 
 // It's the best line for this quantity among the offers that arrive by the deadline.
 pub spec fn is_winning(offers: [Offer], deadline: Int, found: Line?, quantity: Int) -> Bool {
-  line = found else return not is_supplied(offers, deadline, quantity)
+  line = found else return not is_supplied_if_simple(offers, deadline, quantity)
   wins(offers, deadline, line.offer, line.unit_price, quantity)
     and line.setup_fee == offers[line.offer].setup_fee
 }
@@ -128,7 +128,7 @@ pub spec fn Rank.is_at_most(self, other: Rank) -> Bool {
 }
 
 pub spec fn rank_of(offer: Offer, quantity: Int) -> Rank {
-  Rank { total: charge(offer, quantity), lead_days: offer.lead_days }
+  Rank { total: charge_if_simple(offer, quantity), lead_days: offer.lead_days }
 }
 
 // It's the best rank of any order of at least `from`.
@@ -138,12 +138,13 @@ pub spec fn is_least(offers: [Offer], deadline: Int, found: Rank?, from: Int) ->
   best = found else return from > max_quantity
   (any other in 0..offers.size {
     any amount in from..=max_quantity {
-      can_order(offers, deadline, other, amount) and rank_of(offers[other], amount) == best
+      can_order_if_simple(offers, deadline, other, amount)
+        and rank_of(offers[other], amount) == best
     }
   })
     and every other in 0..offers.size {
       every amount in from..=max_quantity {
-        if can_order(offers, deadline, other, amount) {
+        if can_order_if_simple(offers, deadline, other, amount) {
           best.is_at_most(rank_of(offers[other], amount))
         }
       }
@@ -170,8 +171,8 @@ pub proof fn least_with_span(
 
   prove every other in 0..offers.size {
     every amount in first..=last {
-      if can_order(offers, deadline, other, amount) {
-        not beats(offers, other, amount, line.offer, first)
+      if can_order_if_simple(offers, deadline, other, amount) {
+        not beats_if_simple(offers, other, amount, line.offer, first)
       }
     }
   }

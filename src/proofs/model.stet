@@ -4,7 +4,8 @@
 import ../offers { Answer, Offer, Order }
 import ../rules { is_right, max_quantity, price_at }
 import ./simple {
-  are_simple, beats, can_order, charge, is_best, is_best_quote, is_supplied, same_orders,
+  are_simple, beats_if_simple, can_order_if_simple, charge_if_simple, is_best_if_simple,
+  is_best_quote_if_simple, is_supplied_if_simple, same_orders,
 }
 
 // A piece, as a search for one deadline sees it. The search takes the live piece with the lowest
@@ -36,18 +37,18 @@ pub spec fn wins(
   unit_price: Int,
   quantity: Int,
 ) -> Bool {
-  is_best(offers, deadline, offer, quantity, quantity, quantity)
+  is_best_if_simple(offers, deadline, offer, quantity, quantity, quantity)
     and price_at(offers[offer], quantity) == unit_price
 }
 
 // No larger order beats this one.
 pub spec fn is_bargain(offers: [Offer], deadline: Int, offer: Int, quantity: Int) -> Bool {
-  is_best(offers, deadline, offer, quantity, quantity, max_quantity)
+  is_best_if_simple(offers, deadline, offer, quantity, quantity, max_quantity)
 }
 
 // Nor does an order of one unit less, so this can be the best way to order extra.
 pub spec fn is_drop(offers: [Offer], deadline: Int, offer: Int, quantity: Int) -> Bool {
-  is_best(offers, deadline, offer, quantity, quantity - 1, max_quantity)
+  is_best_if_simple(offers, deadline, offer, quantity, quantity - 1, max_quantity)
 }
 
 pub spec fn answers(
@@ -67,7 +68,7 @@ pub spec fn answers(
 }
 
 pub spec fn serves_quantity(pieces: [Seen], offers: [Offer], deadline: Int, quantity: Int) -> Bool {
-  if is_supplied(offers, deadline, quantity) {
+  if is_supplied_if_simple(offers, deadline, quantity) {
     any piece in pieces { answers(pieces, offers, deadline, piece, quantity) }
   } else {
     every piece in pieces { not is_reached(piece, quantity) }
@@ -144,7 +145,7 @@ pub proof fn search_is_right(
   extra_is_nearest(pieces, offers, quantity, deadline, extra)
   prove every other in 0..offers.size {
     every amount in quantity + 1..=max_quantity {
-      if can_order(offers, deadline, other, amount) {
+      if can_order_if_simple(offers, deadline, other, amount) {
         is_covered(offers, exact, extra, other, amount)
       }
     }
@@ -154,21 +155,21 @@ pub proof fn search_is_right(
 
   prove if exact is none and extra is none {
     every position, offer in offers {
-      not can_order(offers, deadline, position, max(quantity, offer.min_order))
+      not can_order_if_simple(offers, deadline, position, max(quantity, offer.min_order))
     }
   }
 }
 
 spec fn is_best_exact(offers: [Offer], quantity: Int, deadline: Int, exact: Order?) -> Bool {
-  order = exact else return not is_supplied(offers, deadline, quantity)
-  is_best_quote(offers, deadline, order, quantity, quantity)
+  order = exact else return not is_supplied_if_simple(offers, deadline, quantity)
+  is_best_quote_if_simple(offers, deadline, order, quantity, quantity)
 }
 
 // `extra` is a bargain past the quantity, and there's no drop between them.
 spec fn is_nearest(offers: [Offer], quantity: Int, deadline: Int, extra: Order?) -> Bool {
   (extra is not some(order)
       or order.quantity > quantity
-        and is_best_quote(offers, deadline, order, order.quantity, max_quantity))
+        and is_best_quote_if_simple(offers, deadline, order, order.quantity, max_quantity))
     and every other in 0..offers.size {
       every amount in quantity + 1..=max_quantity {
         if is_drop(offers, deadline, other, amount) {
@@ -180,8 +181,9 @@ spec fn is_nearest(offers: [Offer], quantity: Int, deadline: Int, extra: Order?)
 
 spec fn is_covered(offers: [Offer], exact: Order?, extra: Order?, other: Int, amount: Int) -> Bool {
   0 <= other < offers.size
-    and ((exact is some(asked) and asked.total <= charge(offers[other], amount))
-      or (extra is some(order) and not beats(offers, other, amount, order.offer, order.quantity)))
+    and ((exact is some(asked) and asked.total <= charge_if_simple(offers[other], amount))
+      or (extra is some(order)
+        and not beats_if_simple(offers, other, amount, order.offer, order.quantity)))
 }
 
 proof fn exact_is_best(
@@ -230,16 +232,16 @@ proof fn larger_is_covered(
 ) {
   require is_best_exact(offers, quantity, deadline, exact),
     is_nearest(offers, quantity, deadline, extra)
-  require can_order(offers, deadline, other, amount), amount > quantity
-  decreases (charge(offers[other], amount), offers[other].lead_days, amount, other)
+  require can_order_if_simple(offers, deadline, other, amount), amount > quantity
+  decreases (charge_if_simple(offers[other], amount), offers[other].lead_days, amount, other)
 
   claim is_covered(offers, exact, extra, other, amount)
 
   if not is_drop(offers, deadline, other, amount) {
     prove every better in 0..offers.size {
       every size in amount - 1..=max_quantity {
-        if can_order(offers, deadline, better, size)
-            and beats(offers, better, size, other, amount) {
+        if can_order_if_simple(offers, deadline, better, size)
+            and beats_if_simple(offers, better, size, other, amount) {
           is_covered(offers, exact, extra, other, amount)
         }
       }
@@ -255,10 +257,10 @@ proof fn larger_is_covered(
 pub spec fn is_quiet(offers: [Offer], from: Int, to: Int) -> Bool {
   from <= to and every position in 0..offers.size {
     every quantity in 1..=max_quantity {
-      if can_order(offers, to, position, quantity) {
+      if can_order_if_simple(offers, to, position, quantity) {
         any other in 0..offers.size {
-          can_order(offers, from, other, quantity)
-            and not beats(offers, position, quantity, other, quantity)
+          can_order_if_simple(offers, from, other, quantity)
+            and not beats_if_simple(offers, position, quantity, other, quantity)
         }
       }
     }
@@ -276,8 +278,8 @@ proof fn best_stays(
 ) {
   require is_quiet(offers, from, to)
 
-  claim is_best(offers, from, position, quantity, low, high)
-    == is_best(offers, to, position, quantity, low, high)
+  claim is_best_if_simple(offers, from, position, quantity, low, high)
+    == is_best_if_simple(offers, to, position, quantity, low, high)
 }
 
 pub proof fn serves_later(pieces: [Seen], offers: [Offer], from: Int, to: Int) {
@@ -370,8 +372,8 @@ proof fn best_is_alike(
 ) {
   require are_alike(offers, others)
 
-  claim is_best(offers, deadline, position, quantity, low, high)
-    == is_best(others, deadline, position, quantity, low, high)
+  claim is_best_if_simple(offers, deadline, position, quantity, low, high)
+    == is_best_if_simple(others, deadline, position, quantity, low, high)
 }
 
 pub proof fn serves_alike(pieces: [Seen], offers: [Offer], others: [Offer], deadline: Int) {

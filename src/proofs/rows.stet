@@ -72,7 +72,7 @@ spec fn seen_in(book: Book, days: [u8], day: Int) -> [Seen] {
 }
 
 spec fn is_orderable(offers: [Offer], piece: NarrowPiece) -> Bool {
-  can_order(offers, piece.first_day, piece.offer, piece.start)
+  can_order_if_simple(offers, piece.first_day, piece.offer, piece.start)
 }
 
 spec fn is_sound_book(book: Book, days: [u8], offers: [Offer]) -> Bool {
@@ -204,7 +204,7 @@ proof fn span_at(pieces: [Tier], offers: [Offer], day: Int, quantity: Int) {
 
   spec piece = pieces[lanes.lane_at(pieces, min(quantity, top_quantity))]
   claim piece.first <= quantity <= span_end(piece) and is_span(offers, day, piece)
-  claim is_real(piece) == is_supplied(offers, day, quantity)
+  claim is_real(piece) == is_supplied_if_simple(offers, day, quantity)
   claim not is_real(piece) or lines.is_winning(offers, day, real_line(piece.line()), quantity)
 
   lanes.lane_covers(pieces, min(quantity, top_quantity))
@@ -218,10 +218,10 @@ proof fn day_is_quiet(book: Book, days: [u8], pieces: [Tier], offers: [Offer], d
 
   prove every position in 0..offers.size {
     every quantity in 1..=max_quantity {
-      if can_order(offers, day, position, quantity) {
+      if can_order_if_simple(offers, day, position, quantity) {
         any other in 0..offers.size {
-          can_order(offers, day - 1, other, quantity)
-            and not simple.beats(offers, position, quantity, other, quantity)
+          can_order_if_simple(offers, day - 1, other, quantity)
+            and not beats_if_simple(offers, position, quantity, other, quantity)
         }
       }
     }
@@ -376,7 +376,8 @@ proof fn numbers_are_known(
     Int(not is_real(spans[0])) <= lane < spans.size
   require is_recording(before, book, held, offers, day, row, lane + 1, right)
 
-  claim is_real(held[lane]) and can_order(offers, day, key_in(held[lane]) % 256, held[lane].first)
+  claim is_real(held[lane])
+    and can_order_if_simple(offers, day, key_in(held[lane]) % 256, held[lane].first)
   claim right == head or right < book.pieces.size
   claim held[lane].has_moved()
     or (number_in(held[lane]) < book.pieces.size and bargain_end(book, held[lane]) <= row)

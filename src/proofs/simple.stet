@@ -1,5 +1,6 @@
 // The terms of src/rules.stet as an envelope sees them, which is without stocks, packs or waived
-// fees. They mean the same for the items that get envelopes, which have none. Nothing here runs.
+// fees. Each `…_if_simple` agrees with the rule of that name only if the offers are simple, as
+// those of every envelope are. Nothing here runs.
 
 import ../offers { Offer, Order }
 import ../rules { max_quantity, price_at }
@@ -12,24 +13,39 @@ pub spec fn are_simple(offers: [Offer]) -> Bool {
   }
 }
 
-pub spec fn charge(offer: Offer, quantity: Int) -> Int {
+pub spec fn charge_if_simple(offer: Offer, quantity: Int) -> Int {
   offer.setup_fee + price_at(offer, quantity) * quantity
 }
 
-pub spec fn beats(offers: [Offer], position: Int, quantity: Int, other: Int, amount: Int) -> Bool {
+pub spec fn beats_if_simple(
+  offers: [Offer],
+  position: Int,
+  quantity: Int,
+  other: Int,
+  amount: Int,
+) -> Bool {
   0 <= position < offers.size
     and 0 <= other < offers.size
-    and (charge(offers[position], quantity), Int(offers[position].lead_days), quantity, position)
-      < (charge(offers[other], amount), Int(offers[other].lead_days), amount, other)
+    and (
+      charge_if_simple(offers[position], quantity),
+      Int(offers[position].lead_days),
+      quantity,
+      position,
+    ) < (charge_if_simple(offers[other], amount), Int(offers[other].lead_days), amount, other)
 }
 
-pub spec fn can_order(offers: [Offer], deadline: Int, position: Int, quantity: Int) -> Bool {
+pub spec fn can_order_if_simple(
+  offers: [Offer],
+  deadline: Int,
+  position: Int,
+  quantity: Int,
+) -> Bool {
   0 <= position < offers.size
     and offers[position].lead_days <= deadline
     and offers[position].min_order <= quantity <= max_quantity
 }
 
-pub spec fn is_best(
+pub spec fn is_best_if_simple(
   offers: [Offer],
   deadline: Int,
   position: Int,
@@ -37,17 +53,17 @@ pub spec fn is_best(
   low: Int,
   high: Int,
 ) -> Bool {
-  can_order(offers, deadline, position, quantity)
+  can_order_if_simple(offers, deadline, position, quantity)
     and low <= quantity <= high
     and every other in 0..offers.size {
       every amount in low..=high {
-        not (can_order(offers, deadline, other, amount)
-          and beats(offers, other, amount, position, quantity))
+        not (can_order_if_simple(offers, deadline, other, amount)
+          and beats_if_simple(offers, other, amount, position, quantity))
       }
     }
 }
 
-pub spec fn is_best_quote(
+pub spec fn is_best_quote_if_simple(
   offers: [Offer],
   deadline: Int,
   order: Order,
@@ -57,12 +73,12 @@ pub spec fn is_best_quote(
   offers.get(order.offer) is some(offer)
     and order.supplier == offer.supplier
     and order.lead_days == offer.lead_days
-    and order.total == charge(offer, order.quantity)
-    and is_best(offers, deadline, order.offer, order.quantity, low, high)
+    and order.total == charge_if_simple(offer, order.quantity)
+    and is_best_if_simple(offers, deadline, order.offer, order.quantity, low, high)
 }
 
-pub spec fn is_supplied(offers: [Offer], deadline: Int, quantity: Int) -> Bool {
-  any position in 0..offers.size { can_order(offers, deadline, position, quantity) }
+pub spec fn is_supplied_if_simple(offers: [Offer], deadline: Int, quantity: Int) -> Bool {
+  any position in 0..offers.size { can_order_if_simple(offers, deadline, position, quantity) }
 }
 
 pub proof fn same_orders(offers: [Offer], deadline: Int) {
@@ -71,11 +87,13 @@ pub proof fn same_orders(offers: [Offer], deadline: Int) {
   claim every position in 0..offers.size {
     every quantity in 1..=max_quantity {
       rules.can_order(offers, deadline, position, quantity)
-        == can_order(offers, deadline, position, quantity)
+        == can_order_if_simple(offers, deadline, position, quantity)
     }
   }
 
   claim every offer in offers {
-    every quantity in 1..=max_quantity { rules.charge(offer, quantity) == charge(offer, quantity) }
+    every quantity in 1..=max_quantity {
+      rules.charge(offer, quantity) == charge_if_simple(offer, quantity)
+    }
   }
 }
