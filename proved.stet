@@ -151,7 +151,7 @@ pub proof fn fees_are_due(answer: Answer, offers: [Offer], quantity: Quantity, d
 }
 
 // The rules only see a waiver through `charge`. Without one, it's always the fee plus the value.
-pub proof fn charge_is_as_before(offer: Offer, quantity: Quantity) {
+pub proof fn fee_is_due_without_waiver(offer: Offer, quantity: Quantity) {
   require offer.fee_waived_from is none or offer.setup_fee == 0
 
   claim charge(offer, quantity) == offer.setup_fee + quantity * price_at(offer, quantity)

@@ -27,7 +27,7 @@ fn ordinary_case(supplier: Int) -> Case {
   }
 }
 
-test "they get them in one list too, saved and loaded with ordinary items before, between and after" {
+test "they get them in one list too, saved and loaded among ordinary items" {
   var mixed: List<Case> = [ordinary_case(0)], queries = List<Query>(), answers = List<Answer>()
   for case in worked_cases() { mixed.extend([case, ordinary_case(mixed.size << 14)]) }
   for item, case in mixed {
