@@ -61,6 +61,7 @@ pub fn Batch.pack(edit self) {
   @ends.clear()
   var scratch = Scratch()
   for at, draft in @waiting {
+    // Each item so far has its record, in order.
     invariant are_records(@records, [0] + @ends, @items[..at])
 
     @drafts.write(edit @records, draft, proof_only(@items[at]), edit scratch)

@@ -78,7 +78,6 @@ pub fn Envelope.add(edit self, offer: Size, setup_fee: Cents, tiers: [PriceBreak
       invariant is_merged(@pieces, @spare, offer, setup_fee, tiers, first)
       decreases tier_last - first
 
-      spec before = @pieces
       if next < @spare.size and @spare[next].start == first { next += 1 }
       last = if next < @spare.size { min(tier_last, @spare[next].start - 1) } else { tier_last }
       if next == 0 {
@@ -93,7 +92,6 @@ pub fn Envelope.add(edit self, offer: Size, setup_fee: Cents, tiers: [PriceBreak
         line_at_is(@spare, next - 1, quantity)
       }
 
-      proof merges_more(before, @pieces, @spare, offer, setup_fee, tiers, at, first, last)
       if last == tier_last { break }
       first = last + 1
     }

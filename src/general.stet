@@ -235,12 +235,10 @@ inline fn write_pieces(
   write_rows(edit out, envelopes)
   spec with_rows = out
   put_column(edit out, widths.price, envelopes.pieces, piece => piece.unit_price)
-  spec with_prices = out
   put_column(edit out, widths.count, envelopes.pieces, piece => piece.winner)
   proof rows_move(
     with_rows, plan.rows_start, out, plan.rows_start, plan.row_count, envelopes.pieces,
   )
-  proof field_stays(with_prices, out, plan.prices, plan.piece_count)
 }
 
 inline fn write_winners(

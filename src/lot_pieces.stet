@@ -101,30 +101,17 @@ pub fn overlaid(held: [LotPiece], winners: [LotPiece], pack_size: Quantity) -> L
       and has_passed(winners, next, done)
     invariant at == 0 or held[at - 1].last <= done
 
-    proof piece_has_its_range(held, at)
     while next < winners.size and winners[next].first <= piece.last {
       invariant is_overlaid_to(out, held, winners, pack_size, done)
         and has_passed(winners, next, done)
       invariant at == 0 or held[at - 1].last <= done
 
-      spec before = out
       winner = winners[next]
       proof piece_has_its_range(winners, next)
-      prove every quantity in done + 1..piece.first { lot_at(held, quantity) is none }
-      prove every quantity in done + 1..winner.first {
-        lot_at(winners, quantity) is none and lot_at(before, quantity) is none
-      }
 
       add_part(edit out, piece, max(done, piece.first - 1), winner.first - 1, pack_size)
-      prove is_overlaid_to(out, held, winners, pack_size, winner.first - 1)
       out.push(winner)
       (next, done) = (next + 1, winner.last)
-    }
-
-    spec earlier = out
-    prove every quantity in done + 1..piece.first { lot_at(held, quantity) is none }
-    prove every quantity in done + 1..=piece.last {
-      lot_at(winners, quantity) is none and lot_at(earlier, quantity) is none
     }
 
     add_part(edit out, piece, max(done, piece.first - 1), piece.last, pack_size)
@@ -135,14 +122,6 @@ pub fn overlaid(held: [LotPiece], winners: [LotPiece], pack_size: Quantity) -> L
     spec end = if at == next { done } else { winners[at - 1].last }
 
     invariant is_overlaid_to(out, held, winners, pack_size, end)
-
-    spec before = out
-    proof piece_has_its_range(winners, at)
-    prove every quantity in end + 1..winners[at].first {
-      lot_at(held, quantity) is none
-        and lot_at(winners, quantity) is none
-        and lot_at(before, quantity) is none
-    }
 
     out.push(winners[at])
   }

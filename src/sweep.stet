@@ -109,7 +109,6 @@ simd fn Queue.fill(edit self, item: NarrowItem, keys: [u16]) {
     invariant size
       == prices_up_to(item.offers, if done == 0 { -1 } else { Int(keys[done - 1]) })
       <= max_prices
-    invariant day_count <= done and are_days(@list(size), @day_ends[..day_count + 1])
     invariant day == if done == 0 { max_days + 1 } else { keys[done - 1] / 256 }
 
     spec before = @list(size)

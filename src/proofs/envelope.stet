@@ -20,29 +20,3 @@ spec fn has_reached(pieces: [Piece], count: Int, end: Int) -> Bool {
     and (count == 0 or pieces[count - 1].start < end)
     and (count == pieces.size or end <= pieces[count].start)
 }
-
-proof fn merges_more(
-  before: [Piece],
-  pieces: [Piece],
-  held: [Piece],
-  offer: Int,
-  setup_fee: Int,
-  tiers: [PriceBreak],
-  at: Int,
-  first: Int,
-  last: Int,
-) {
-  require are_rising(tiers), 0 <= at < tiers.size
-  require tiers[at].quantity <= first <= last <= tier_end(tiers, at)
-  require is_merged(before, held, offer, setup_fee, tiers, first), ends_before(pieces, last + 1)
-  require every quantity in 1..first { line_at(pieces, quantity) == line_at(before, quantity) }
-  require every quantity in first..=last {
-    line_at(pieces, quantity) == cheaper(
-      line_at(held, quantity),
-      Line { offer, unit_price: tiers[at].unit_price, setup_fee },
-      quantity,
-    )
-  }
-
-  claim is_merged(pieces, held, offer, setup_fee, tiers, last + 1)
-}

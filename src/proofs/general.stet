@@ -407,14 +407,5 @@ proof fn found_in_envelopes(
         == (rows > 0 and index >= reached and bit_at(bytes, at + half_row(plan.piece_count), index))
   }
 
-  prove every index in 0..seen.size {
-    (exact is not some(order)
-        or not is_order_in(bytes, plan, index, quantity, order)
-        or model.is_on(offers, seen[index], order, quantity))
-      and (extra is not some(more)
-        or not is_order_in(bytes, plan, index, plan.starts.at(bytes, index), more)
-        or model.is_on(offers, seen[index], more, seen[index].start))
-  }
-
   model.search_is_right(seen, offers, quantity, deadline, exact, extra)
 }

@@ -95,6 +95,4 @@ pub proof fn grid_stays(bytes: [u8], more: [u8], start: Int, columns: Int, end: 
       shape.cell(more, index, column) == shape.cell(bytes, index, column)
     }
   }
-
-  header_stays(bytes, more, start, columns)
 }

@@ -224,10 +224,6 @@ proof fn wins_nothing(pieces: [Tier], rival: Tier, wins_first: u32, wins_last: u
   require are_ends_won(pieces, rival, wins_first, wins_last), wins_first | wins_last == 0
 
   claim withstands(pieces, rival)
-
-  prove every lane in 0..pieces.size { is_unbeaten(pieces[lane], rival) } by {
-    wins_at_an_end(rival, pieces[lane])
-  }
 }
 
 proof fn run_of_bits(wins_first: u32, wins_last: u32, left: Int, right: Int) {
@@ -410,6 +406,4 @@ proof fn splice_takes(
   } by {
     if lane != splice.lane { moving_keeps_line(before[splice.source(lane)].tag) }
   }
-
-  withstands_each(pieces, rival)
 }

@@ -13,8 +13,6 @@ spec fn shift_of(number: Natural) -> Int {
 
 proof fn keys_rise(smaller: Natural, larger: Natural) {
   claim smaller > larger or key_of(smaller) <= key_of(larger)
-
-  if smaller <= larger { prove shift_of(smaller) <= shift_of(larger) }
 }
 
 // What decides between two orders.

@@ -267,21 +267,6 @@ pub spec fn is_quiet(offers: [Offer], from: Int, to: Int) -> Bool {
   }
 }
 
-proof fn best_stays(
-  offers: [Offer],
-  from: Int,
-  to: Int,
-  position: Int,
-  quantity: Int,
-  low: Int,
-  high: Int,
-) {
-  require is_quiet(offers, from, to)
-
-  claim is_best_if_simple(offers, from, position, quantity, low, high)
-    == is_best_if_simple(offers, to, position, quantity, low, high)
-}
-
 pub proof fn serves_later(pieces: [Seen], offers: [Offer], from: Int, to: Int) {
   require is_quiet(offers, from, to), serves(pieces, offers, from)
 
@@ -293,8 +278,6 @@ pub proof fn serves_later(pieces: [Seen], offers: [Offer], from: Int, to: Int) {
       if answers(pieces, offers, from, piece, quantity) {
         answers(pieces, offers, to, piece, quantity)
       }
-    } by {
-      best_stays(offers, from, to, piece.offer, quantity, quantity, quantity)
     }
   }
 }

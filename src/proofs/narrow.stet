@@ -112,10 +112,6 @@ proof fn same_prices(narrow: NarrowOffer, prices: [PackedPrice], wide: Offer, of
 
   claim has_one_price_each(wide.breaks)
   claim every quantity in 1..=max_quantity { price_at(wide, quantity) == price_at(offer, quantity) }
-
-  prove every quantity in 1..=max_quantity {
-    break_reached(wide.breaks, quantity) == break_reached(offer.breaks, quantity)
-  }
 }
 
 // The last quantity that one of an offer's prices applies to, in the lanes.

@@ -302,12 +302,6 @@ proof fn stays_matched(
         and matches(front.pieces, lots, lot, quantity) {
       matches(fronts[at].pieces, lots, lot, quantity)
     }
-  } by {
-    if fronts[at] != front
-        and named(winners, lots, quantity) is some(winner)
-        and named(front.pieces, lots, quantity) is some(held) {
-      prove lots.has(held) and not is_rival(held, winner, quantity)
-    }
   }
 }
 

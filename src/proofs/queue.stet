@@ -108,25 +108,6 @@ proof fn prices_are_part(offers: [NarrowOffer], key: Int) {
   if offers.size > 0 { prices_are_part(offers[..offers.size - 1], key) }
 }
 
-proof fn prices_between(offers: [NarrowOffer], low: Int, high: Int, position: Int) {
-  require low < high,
-    position >= 0,
-    every at, offer in offers {
-      (low < 256 * offer.lead_days + at <= high) == (at == position)
-    }
-
-  claim prices_up_to(offers, high) - prices_up_to(offers, low)
-    == if position < offers.size {
-      offers[position].end_price - offers[position].first_price
-    } else {
-      0
-    }
-
-  if offers.size > 0 {
-    prices_between(offers[..offers.size - 1], low, high, position)
-  }
-}
-
 proof fn prices_with_offer(offers: [NarrowOffer], keys: [u16], done: Int) {
   require narrow.are_few(offers),
     is_delivery_order(offers, keys),
@@ -138,7 +119,6 @@ proof fn prices_with_offer(offers: [NarrowOffer], keys: [u16], done: Int) {
     == prices_up_to(offers, keys[done])
     <= max_prices
 
-  prices_between(offers, previous, keys[done], keys[done] % 256)
   prices_are_part(offers, keys[done])
 }
 

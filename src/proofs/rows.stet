@@ -421,8 +421,6 @@ proof fn records_lane(
   prove extends(before, after, offers, day, row)
   prove is_recorded(after, pieces[lane])
   prove every at in lane + 1..held.size { is_done(after, pieces[at], offers, day, row) }
-
-  prove every at in 0..lane { is_to_do(after, pieces[at], offers, day, row) }
 }
 
 proof fn row_serves(
