@@ -64,15 +64,18 @@ pub fn records_start(version: Version) -> Size {
   if version == 4 { 16 } else { 8 }
 }
 
-pub fn records_in(bytes: [u8], version: Version) -> [u8] {
+// What's between a block's header and its zeros. It's none if the bytes aren't laid out as a block.
+pub fn records_in(bytes: [u8], version: Version) -> [u8]? {
   require version >= 2
 
-  bytes[records_start(version)..Int(bytes.load_le64(bytes.size - 20)) - compact.reach]
+  sizes_start = try Size.of(try bytes.le64(bytes.size - 20))
+  bytes.slice(records_start(version), sizes_start - compact.reach)
 }
 
 // The record that the package gives these offers, with its mark.
 pub fn record_of(offers: List<Offer>) -> List<u8> {
-  copy records_in(catalog_of([offers]).bytes(), version: 4)
+  catalog = catalog_of([offers])
+  copy (records_in(catalog.bytes(), version: 4) else panic("a catalog is a block"))
 }
 
 // Items without stocks, packs or waivers, which every version can hold.

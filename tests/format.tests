@@ -46,8 +46,8 @@ test "items without stocks or packs get the records that version 2 gave them" {
   saved = saved_block(records, "49012728a1040000000000000400000000000000c8abada7")
   expect_loads(saved, simple_items(1))
   expect bytes_of(simple_items(1), version: 2) == saved
-  expect records_in(bytes_of(simple_items(1), version: 4), version: 4)
-    == records_in(saved, version: 2)
+  expect records_in(saved, version: 2) is some(kept)
+    and records_in(bytes_of(simple_items(1), version: 4), version: 4) == kept
 }
 
 test "items with stocks and packs that version 3 saved keep their answers and their bytes" {
