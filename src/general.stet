@@ -16,7 +16,6 @@
 
 part proofs/general, proofs/general_writing
 
-import hint
 import ./deadlines { Envelopes, SharedPiece, is_row_for, seen_in }
 import ./offers { Answer, Cents, Days, Offer, Order, Quantity, SupplierId, total_cost }
 import ./packing {
@@ -368,8 +367,6 @@ pub fn lookup(bytes: [u8], start: Size, quantity: Quantity, deadline: Int) -> An
     }
   }
 
-  // Inlined in its one caller, this would slow the search of the other kinds of record.
-  hint.no_inline()
   plan: ProofOnly<Plan> = proof_only(plan_at(bytes, start))
   proof all_can_be_read(bytes, start)
   layout = Layout.read(bytes, start)

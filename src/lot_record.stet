@@ -16,7 +16,6 @@
 
 part proofs/lot_record, proofs/lot_record_search
 
-import hint
 import masks
 import cpu/simd512
 import ./grid { Grid, Shape, grid_stays, is_grid, is_just_grid, put_grid, shape_at }
@@ -136,15 +135,13 @@ inline fn LotRecord.lot(self, index: Size) -> Lot {
 
 // Whether the first `size` bytes are a record that a lookup can search without reading outside it,
 // or finding a number that's outside its type. It can't tell whether the lots are the suppliers'
-// own.
-pub fn is_searchable(bytes: [u8], size: Size) -> Bool {
+// own. As a `simd` function it's built for each processor, which makes loading faster.
+pub simd fn is_searchable(bytes: [u8], size: Size) -> Bool {
   require size + padding <= bytes.size
 
   claim never panics
   claim result == is_sound(bytes, size)
 
-  // Inlined in the loop over all records, it takes more instructions for each lot.
-  hint.no_inline()
   lots = Grid<4>.checked(bytes, 1, size) else return false
   terms = Grid<5>.checked(bytes, lots.end(), size) else return false
   if terms.end() + 3 * lots.count != size { return false }

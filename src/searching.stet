@@ -50,7 +50,8 @@ inline fn Catalog.search(self, start: Size, quantity: Quantity, deadline: Int) -
   }
 }
 
-fn search_any(
+// It's inline so that a lookup pays for one call, to the search of its own kind of record.
+inline fn search_any(
   block: [u8],
   version: Version,
   start: Size,
